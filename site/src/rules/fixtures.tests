@@ -1,0 +1,59 @@
+// Shorthand for the rules' tests.
+import ./records { Decisions, Entry, Records, Roll }
+
+// Makes a list from text such as "1@Bore 2@Creek".
+pub fn roll(text: Str) -> Roll {
+  var entries = Roll()
+  for word in text.words() {
+    (tag, paddock) = word.cut('@')
+    entries[tag] = Entry { tag, paddock: paddock else panic("write tag@paddock") }
+  }
+
+  entries
+}
+
+// Two musters, of which the second covered Bore and Creek.
+pub fn musters(last: Str, this: Str) -> Records {
+  Records {
+    year: 2026,
+    opening: roll(last),
+    sightings: roll(this),
+    mustered: Set.of(["Bore", "Creek"]),
+  }
+}
+
+// With so few tags and paddocks, generated lists often name the same ones.
+pub type Tag = a | b | c | d | e
+pub type Paddock = bore | creek | ridge
+
+pub type Fact =
+  | listed(Tag, Paddock)
+  | bought(Tag, Paddock)
+  | sighted(Tag, Paddock)
+  | moved(Tag, Paddock)
+  | sold(Tag)
+  | died(Tag)
+  | mustered(Paddock)
+  | matched(Tag, Tag)
+  | sent_home(Tag)
+  | ruled(Tag, records.Verdict)
+
+pub fn world_of(facts: [Fact]) -> (Records, Decisions) {
+  var lists = Records { year: 2026 }, decisions = Decisions {}
+  for fact in facts {
+    match fact {
+      :listed(tag, at) => lists.opening[tag.name] = Entry { tag: tag.name, paddock: at.name }
+      :bought(tag, at) => lists.purchases[tag.name] = Entry { tag: tag.name, paddock: at.name }
+      :sighted(tag, at) => lists.sightings[tag.name] = Entry { tag: tag.name, paddock: at.name }
+      :moved(tag, to) => lists.transfers.get_or_insert(tag.name, []).push(to.name)
+      :sold(tag) => lists.sold.add(tag.name)
+      :died(tag) => lists.dead.add(tag.name)
+      :mustered(paddock) => lists.mustered.add(paddock.name)
+      :matched(tag, former) => decisions.identities[tag.name] = :same_as(former.name)
+      :sent_home(tag) => decisions.identities[tag.name] = :neighbours
+      :ruled(tag, verdict) => decisions.verdicts[tag.name] = verdict
+    }
+  }
+
+  (lists, decisions)
+}

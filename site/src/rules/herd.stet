@@ -1,0 +1,249 @@
+// Reconciles the two musters: who each animal is, how it came onto the books and what became of it.
+import ./records { Decisions, Entry, Records, Traits }
+
+// An `unidentified` animal stands as an addition until the manager says who it is.
+pub table Origin | label: Str {
+  opening        | "On last season's list"
+  bought         | "Bought"
+  calf           | "Calves"
+  missed_before  | "Missed last season"
+  neighbours     | "Neighbours' strays"
+  unidentified   | "Not yet identified"
+}
+
+// A `carried` animal belongs in a paddock that wasn't mustered, so nobody has looked for it.
+pub table Fate | label: Str     | is_removal: Bool {
+  seen         | "Seen"         | false
+  missing      | "Missing"      | false
+  carried      | "Not mustered" | false
+  sold         | "Sold"         | true
+  died         | "Died"         | true
+  written_off  | "Written off"  | true
+  returned     | "Sent home"    | true
+}
+
+// An animal's first entry in the lists, and its sighting at this muster. `latest_id` is the id that
+// it was sighted under, which differs from its own if it was retagged.
+data Account { origin: Origin, entry: Entry, latest_id: Text, sighting: Entry? = none }
+
+pub data Animal {
+  key id: Text,
+  origin: Origin,
+  entry: Entry,
+  latest_id: Text,
+  sighting: Entry?,
+  transfers: List<Text>,
+  fate: Fate,
+}
+
+// Where the books put the animal, once its recorded transfers are followed.
+pub fn Animal.expected_in(self) -> Str { @transfers.last() else @entry.paddock }
+
+// Where it was found, or else where it should be.
+pub fn Animal.paddock(self) -> Str {
+  if @sighting is some(found) { found.paddock } else { @expected_in() }
+}
+
+pub fn Animal.tag(self) -> Str {
+  if @sighting is some(found) { found.tag } else { @entry.tag }
+}
+
+pub fn Animal.is_retagged(self) -> Bool { @latest_id != @id }
+
+pub fn Animal.is_unseen(self) -> Bool { @fate is :missing | :carried }
+
+// The latest description, except that a birth year on the books beats one guessed in the yards.
+pub fn Animal.traits(self) -> Traits {
+  before = @entry.traits
+  now = @sighting?.traits else return before
+  Traits {
+    sex: if now.sex is none { before.sex } else { now.sex },
+    born: if before.born is none { now.born } else { before.born },
+    markings: if now.markings.is_empty() { before.markings } else { now.markings },
+  }
+}
+
+pub fn reconcile(records: Records, decisions: Decisions) -> List<Animal> {
+  // Every animal on last season's list is counted once, and so is every one that was yarded.
+  claim result.count(animal => animal.origin == :opening) == records.opening.size
+  claim result.count(animal => animal.sighting is not none) == records.sightings.size
+  claim every id, _ in records.opening {
+    any animal in result { animal.id == id }
+  }
+
+  // An animal whose tag was read at this muster is never taken to be unseen, or to be another.
+  claim every animal in result {
+    if records.sightings.has(animal.id) { animal.sighting == records.sightings.get(animal.id) }
+  }
+
+  claim every animal in result {
+    if animal.is_retagged() {
+      decisions.identities.get(animal.latest_id) == some(:same_as(animal.id))
+    }
+  }
+
+  claim every animal in result { has_a_fair_fate(animal, records, decisions) }
+  claim every animal in result { has_its_transfers(animal, records) }
+
+  var accounts = open_accounts(records)
+  enter_sightings(edit accounts, records, decisions)
+  accounts.map((id, account) => close_account(id, account, records, decisions))
+}
+
+// Nothing leaves the books without a record or the manager's word, and nothing is missing from a
+// paddock that wasn't mustered.
+spec fn has_a_fair_fate(animal: Animal, records: Records, decisions: Decisions) -> Bool {
+  is_unseen = animal.sighting is none
+  match animal.fate {
+    :seen => not is_unseen
+    :missing => is_unseen and records.mustered.has(animal.paddock())
+    :carried => is_unseen and not records.mustered.has(animal.paddock())
+    :sold => records.sold.has(animal.id) or records.sold.has(animal.latest_id)
+    :died => records.dead.has(animal.id) or records.dead.has(animal.latest_id)
+    :written_off => is_unseen and decisions.verdicts.get(animal.id) == some(:write_off)
+    :returned => not is_unseen and decisions.identities.get(animal.id) == some(:neighbours)
+  }
+}
+
+// No transfer of an animal on the books is overlooked, whichever of its tags it's recorded under.
+spec fn has_its_transfers(animal: Animal, records: Records) -> Bool {
+  animal.origin is not (:opening | :bought) or every id in [animal.id, animal.latest_id] {
+    if records.transfers.get(id) is some(moves) {
+      every to in moves { animal.transfers.has(to) }
+    }
+  }
+}
+
+// Opens an account for each animal that was on the books before this muster.
+fn open_accounts(records: Records) -> Map<Text, Account> {
+  claim result.values().count(is_opening) == records.opening.size
+  claim every id, _ in records.opening { result.has(id) }
+  claim every id, account in result { is_fresh(id, account) }
+
+  var accounts = Map<Text, Account>()
+  for id, entry in records.opening {
+    invariant accounts.values().count(is_opening) == records.opening.size - _rest.size()
+    invariant every done, _ in accounts { not _rest.has(done) }
+
+    accounts[id] = Account { origin: :opening, entry, latest_id: id }
+  }
+
+  for id, entry in records.purchases {
+    if not accounts.has(id) {
+      accounts[id] = Account { origin: :bought, entry, latest_id: id }
+    }
+  }
+
+  accounts
+}
+
+spec fn is_opening(account: Account) -> Bool { account.origin == :opening }
+spec fn is_sighted(account: Account) -> Bool { account.sighting is not none }
+
+spec fn is_fresh(id: Str, account: Account) -> Bool {
+  account.latest_id == id and account.sighting is none and account.origin is :opening | :bought
+}
+
+// An account is only retagged, or taken for a neighbour's, on the manager's word.
+spec fn follows_decisions(id: Str, account: Account, decisions: Decisions) -> Bool {
+  identity = decisions.identities.get(account.latest_id)
+  (account.latest_id == id or identity == some(:same_as(id)))
+    and (account.origin != :neighbours
+      or (account.latest_id == id and is_sighted(account) and identity == some(:neighbours)))
+}
+
+fn enter_sightings(edit accounts: Map<Text, Account>, records: Records, decisions: Decisions) {
+  proved require every id, account in accounts { is_fresh(id, account) }
+  claim accounts.values().count(is_opening) == (old accounts).values().count(is_opening)
+  claim accounts.values().count(is_sighted) == records.sightings.size
+  claim every id, _ in old accounts { accounts.has(id) }
+  claim every id, account in accounts { follows_decisions(id, account, decisions) }
+  claim every id, account in accounts {
+    if records.sightings.has(id) { account.sighting == records.sightings.get(id) }
+  }
+
+  for id, entry in records.sightings {
+    invariant accounts.values().count(is_sighted) + _rest.size() == records.sightings.size
+    invariant every other, account in accounts {
+      if records.sightings.has(other) {
+        account.sighting == if _rest.has(other) { none } else { records.sightings.get(other) }
+      }
+    }
+
+    owner = if accounts.has(id) { id } else { former_id(id, accounts, records, decisions) else id }
+    if edit accounts.get(owner) is some(account) {
+      (account.latest_id, account.sighting) = (id, entry)
+    } else {
+      origin = origin_of_newcomer(id, entry, records, decisions)
+      accounts[id] = Account { origin, entry, latest_id: id, sighting: entry }
+    }
+  }
+}
+
+// The animal that the manager says this one is, unless that one has been sighted in its own right.
+fn former_id(
+  id: Str,
+  accounts: Map<Text, Account>,
+  records: Records,
+  decisions: Decisions,
+) -> Text? {
+  :same_as(former) = try decisions.identities.get(id) else return none
+  account = try accounts.get(former)
+  if account.sighting is not none or records.sightings.has(former) { return none }
+  former
+}
+
+// An animal that was born this year can't have been at the last muster, so it needs no decision.
+fn origin_of_newcomer(id: Str, entry: Entry, records: Records, decisions: Decisions) -> Origin {
+  match decisions.identities.get(id) {
+    some(:calf) => :calf
+    some(:missed_before) => :missed_before
+    some(:neighbours) => :neighbours
+    else => if entry.traits.born == records.year { :calf } else { :unidentified }
+  }
+}
+
+fn close_account(id: Str, account: Account, records: Records, decisions: Decisions) -> Animal {
+  var animal = Animal {
+    id,
+    origin: account.origin,
+    entry: account.entry,
+    latest_id: account.latest_id,
+    sighting: account.sighting,
+    transfers: transfers_of(id, account, records),
+    fate: :seen,
+  }
+
+  animal.fate = fate_of(animal, records, decisions)
+  animal
+}
+
+// A newcomer enters the books where it was found, so earlier moves don't concern it.
+fn transfers_of(id: Str, account: Account, records: Records) -> List<Text> {
+  if account.origin is not (:opening | :bought) { return [] }
+  earlier = records.transfers.get(id) else []
+  if account.latest_id == id { return earlier }
+  earlier + (records.transfers.get(account.latest_id) else [])
+}
+
+// The sale or death that's recorded under either of the animal's tags.
+pub fn recorded_removal(animal: Animal, records: Records) -> Fate? {
+  if records.sold.has(animal.id) or records.sold.has(animal.latest_id) { return :sold }
+  if records.dead.has(animal.id) or records.dead.has(animal.latest_id) { return :died }
+  none
+}
+
+fn fate_of(animal: Animal, records: Records, decisions: Decisions) -> Fate {
+  verdict = decisions.verdicts.get(animal.id)
+  removal = recorded_removal(animal, records)
+  if animal.sighting is not none {
+    if animal.origin == :neighbours { return :returned }
+
+    // A sighting outweighs a record, until the manager says that the animal left afterwards.
+    return if verdict == some(:left_after_muster) { removal else :seen } else { :seen }
+  }
+
+  if removal is some(recorded) { return recorded }
+  if verdict == some(:write_off) { return :written_off }
+  if records.mustered.has(animal.expected_in()) { :missing } else { :carried }
+}

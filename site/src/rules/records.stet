@@ -1,0 +1,45 @@
+// What the manager tells the page: the lists that he pastes, and the decisions that he makes.
+
+pub table Sex | label: Str | is_female: Bool {
+  cow         | "Cow"      | true
+  heifer      | "Heifer"   | true
+  female      | "Female"   | true
+  bull        | "Bull"     | false
+  steer       | "Steer"    | false
+  male        | "Male"     | false
+}
+
+pub type Year = Int where 1900 <= it <= 2200
+
+// What can be told about an animal without its tag.
+pub data Traits { sex: Sex? = none, born: Year? = none, markings: Text = "" }
+
+// One line of a list. The tag is empty if the animal had none. `was_seen` is false for an animal
+// that an earlier herd list carried on the books without a sighting.
+pub data Entry { tag: Text, paddock: Text, traits: Traits = Traits {}, was_seen: Bool = true }
+
+// A list's entries by id. An id is the tag, or one that's made up for an animal that had none.
+pub type Roll = Map<Text, Entry>
+
+pub data Records {
+  year: Year,
+  opening: Roll = Map(),
+  purchases: Roll = Map(),
+  sightings: Roll = Map(),
+  sold: Set<Text> = Set(),
+  dead: Set<Text> = Set(),
+  // The paddocks that each animal was moved to, in order.
+  transfers: Map<Text, List<Text>> = Map(),
+  // The paddocks that were mustered this season.
+  mustered: Set<Text> = Set(),
+}
+
+// Who an animal is, when it turns up with a tag that the books don't know.
+pub type Identity = same_as(id: Text) | calf | missed_before | neighbours
+
+// The first two are for an animal that wasn't seen. The others are for one that was seen, though
+// it's recorded as sold or dead.
+pub type Verdict = keep_looking | write_off | left_after_muster | still_here
+
+// A decision only applies while the lists still raise its question.
+pub data Decisions { identities: Map<Text, Identity> = Map(), verdicts: Map<Text, Verdict> = Map() }
