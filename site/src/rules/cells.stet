@@ -1,0 +1,98 @@
+// Reads one cell of a pasted list, however the person in the yards happened to write it.
+import unicode
+import ./records { Sex, Year }
+
+const no_tag_words: List<Text> = [
+  "no tag", "notag", "nt", "untagged", "lost", "lost tag", "none", "-", "?",
+]
+
+const age_units: List<Text> = ["", "y", "yo", "yr", "yrs", "year", "years", "years old"]
+const oldest_age = 30
+const digits = ascii_set("0123456789")
+const tag_characters = ascii_set_where(c => c is '0'..='9' | 'A'..='Z' | 'a'..='z' | '-' | '/')
+
+pub fn means_no_tag(cell: Str) -> Bool { no_tag_words.has(cell.lower_ascii()) }
+
+pub fn has_digit(cell: Str) -> Bool { cell.bytes.any(c => digits.has(c)) }
+
+// A tag is one word with a digit in it. It may follow a short prefix, as in "Y 104", and an
+// electronic one may have a space after its maker's code. Two dashes or slashes make it a date.
+pub fn is_tag(cell: Str) -> Bool {
+  if cell.cut(' ') is (prefix, some(rest)) {
+    is_electronic = prefix.size == 3 and rest.size == 12 and is_number(prefix) and is_number(rest)
+    is_lettered = prefix.size <= 2 and prefix.bytes.all(c => c is 'A'..='Z' | 'a'..='z')
+    return is_electronic or (is_lettered and is_number(rest))
+  }
+
+  has_digit(cell)
+    and cell.bytes.all(c => tag_characters.has(c))
+    and cell.bytes.count(c => c is '-' | '/') <= 1
+}
+
+fn is_number(cell: Str) -> Bool { not cell.is_empty() and cell.bytes.all(c => digits.has(c)) }
+
+// The spellings of a tag share an id, even after a spreadsheet has dropped its leading zeros.
+pub fn id_of(tag: Str) -> Text {
+  id = tag.upper_ascii().replace(" ", "")
+  if is_number(id) { return "{id.to_int() else return id}" }
+  if id.bytes.first() is some('A'..='Z') { id.replace("-", "") } else { id }
+}
+
+pub fn sex_of(cell: Str) -> Sex? {
+  word = cell.lower_ascii()
+  match word.strip_suffix(" calf") else word {
+    "cow" | "c" => :cow
+    "heifer" | "h" | "hfr" => :heifer
+    "female" | "f" => :female
+    "bull" | "b" | "mickey" => :bull
+    "steer" | "s" | "str" | "bullock" => :steer
+    "male" | "m" => :male
+    else => none
+  }
+}
+
+// Reads a year, a date or an age, for a list that was made in `year`.
+pub fn born_of(cell: Str, year: Int) -> Year? {
+  word = cell.lower_ascii()
+  if word == "calf" or word.ends_with(" calf") { return Year.of(year) }
+  if age_of(word) is some(age) { return Year.of(year - age) }
+
+  parts = word.replace("/", "-").split('-').list()
+  if not parts.all(is_number) { return none }
+  born = try (try parts.first_where(part => part.size == 4)).to_int()
+  if year - oldest_age <= born <= year { Year.of(born) } else { none }
+}
+
+// In a column of birth years, 19 means 2019 and not nineteen years old.
+pub fn birth_year_of(cell: Str, year: Int) -> Year? {
+  born_of(if cell.size == 2 and is_number(cell) { "20{cell}" } else { cell }, year)
+}
+
+fn age_of(word: Str) -> Int? {
+  end = word.bytes.skip(0, digits)
+  age = try word[..end].to_int()
+  if age <= oldest_age and age_units.has(word[end..].trim()) { age } else { none }
+}
+
+// Gives every spelling of a paddock's name the form in which it was first met, so that "Bore",
+// "bore" and "Bore paddock" are one place.
+pub type PaddockNames { spellings: Map<Text, Text> = Map() }
+
+pub fn PaddockNames.new() -> PaddockNames { PaddockNames {} }
+
+pub fn PaddockNames.spell(edit self, typed: Str) -> Text {
+  name = without_suffix(typed)
+  @spellings.get_or_insert(unicode.name_key(name), name)
+}
+
+pub fn PaddockNames.has(self, typed: Str) -> Bool {
+  @spellings.has(unicode.name_key(without_suffix(typed)))
+}
+
+pub fn PaddockNames.all(self) -> List<Text> { @spellings.values() }
+
+fn without_suffix(typed: Str) -> Str {
+  name = unicode.trim(typed)
+  (start, some(last)) = name.cut_last(' ') else return name
+  if last.lower_ascii() is "paddock" | "pdk" { start.trim() } else { name }
+}

@@ -1,0 +1,37 @@
+test "what is a tag" {
+  for cell in ["1042", "Y104", "y 104", "21/104", "982 000123456789"] { expect is_tag(cell) }
+  for cell in ["", "Bore", "Bore 2", "1042 1043", "2026-03-04", "$1200", "1.5"] {
+    expect not is_tag(cell)
+  }
+}
+
+test "spellings of one tag share an id, and different tags don't" {
+  expect ["y104", "Y 104", "Y-104"].map(id_of) == ["Y104", "Y104", "Y104"]
+  expect id_of("0042") == id_of("42")
+  expect id_of("1-23") != id_of("12-3")
+  expect id_of("99999999999999999999999") == "99999999999999999999999"
+}
+
+test "a birth year is read from a year, a date or an age" {
+  for cell in ["2019", "4/3/2019", "2019-03-04", "7", "7y", "7 Yrs"] {
+    expect born_of(cell, 2026) == 2019
+  }
+
+  expect born_of("Heifer calf", 2026) == 2026 and sex_of("Heifer calf") == some(:heifer)
+  expect birth_year_of("19", 2026) == 2019
+  for cell in ["", "red", "2027", "1042", "450", "2 notches"] { expect born_of(cell, 2026) is none }
+}
+
+test "a paddock keeps its first spelling" {
+  var names = PaddockNames()
+  for typed in ["NW Bore paddock", "nw bore", " NW BORE Pdk"] {
+    expect names.spell(typed) == "NW Bore"
+  }
+
+  expect names.spell("Paddock") == "Paddock"
+  expect names.all() == ["NW Bore", "Paddock"]
+}
+
+test "any text can be tried as a cell" (cell: Text) {
+  _ = (is_tag(cell), id_of(cell), sex_of(cell), birth_year_of(cell, 2026))
+}
