@@ -1,0 +1,251 @@
+// Reads a pasted list. Each line is a header row, a paddock's heading, a run of tags or one animal.
+// A line that can't be read for certain is reported, and never guessed at.
+import csv
+import unicode
+import ./cells { PaddockNames }
+import ./records { Entry, Traits }
+
+pub table Source | title: Str             | needs_paddock: Bool | allows_untagged: Bool {
+  last_muster    | "Last season's muster" | true                | true
+  this_muster    | "This season's muster" | true                | true
+  sales          | "Sales"                | false               | false
+  deaths         | "Known deaths"         | false               | false
+  transfers      | "Transfers"            | true                | false
+  purchases      | "Purchases"            | true                | false
+}
+
+pub data Row { line: Int, id: Text, entry: Entry }
+pub data Problem { line: Int, message: Text }
+pub data Sheet { rows: List<Row> = [], problems: List<Problem> = [] }
+
+type Unreadable { message: Text }
+type Column = tag | paddock | destination | sex | born | age | markings | status | other
+
+table column_named(name: Str) -> Column {
+  "tag" or "tags" or "tag no" or "tag number" or "ear tag" or "id" => :tag
+  "vid" or "eid" or "nlis" or "rfid"           => :tag
+  "paddock" or "pdk" or "location"             => :paddock
+  "to" or "to paddock" or "moved to" or "into" => :destination
+  "sex" or "class" or "gender"                 => :sex
+  "born" or "birth year" or "year" or "drop" or "dob" or "yob" => :born
+  "age"                                        => :age
+  "markings" or "marks" or "colour" or "color" or "description" or "earmark" => :markings
+  "status"                                     => :status
+  else                                         => :other
+}
+
+type Reader {
+  source: Source,
+  year: Int,
+  line: Int = 0,
+  columns: List<Column>? = none,
+  heading: Text? = none,
+  untagged_so_far: Map<Text, Int> = Map(),
+  sheet: Sheet = Sheet {},
+}
+
+// `year` is when the list was made, which its ages count back from.
+pub fn read(text: Str, source: Source, year: Int, edit names: PaddockNames) -> Sheet {
+  var reader = Reader { source, year }
+  for index, line in text
+      .replace("\u{feff}", "")
+      .replace("\r\n", "\n")
+      .replace("\r", "\n")
+      .lines() {
+    reader.line = index + 1
+    reader.read_line(line, edit names) catch Unreadable(e) {
+      reader.report("{e.message} It was left out.")
+    }
+  }
+
+  reader.sheet
+}
+
+fn Reader.report(edit self, message: Str) { @sheet.problems.push(Problem { line: @line, message }) }
+
+fn Reader.read_line(edit self, line: Str, edit names: PaddockNames) {
+  values = split(line)
+  filled = values.filter(value => not value.is_empty())
+  first = filled.first() else return
+  columns = values.map(value => column_named(value.lower_ascii().replace(".", "")))
+  if columns.has(:tag) and not cells.is_tag(first) {
+    @columns = columns
+  } else if first.cut(':') is (name, some(rest)) and @is_heading(name, rest, filled) {
+    @heading = names.spell(name)
+    @add_run(words_of(rest) + filled[1..], edit names)
+  } else if filled.size == 1 and @is_bare_heading(first) {
+    @heading = names.spell(first)
+  } else if @columns is some(named) {
+    @add(@entry_by_header(values, named), edit names)
+  } else {
+    @read_without_header(line, filled, edit names)
+  }
+}
+
+fn split(line: Str) -> List<Text> {
+  separator: csv.Separator = if line.has('\t') { '\t' } else if line.has(',') { ',' } else { ';' }
+  rows = csv.rows(csv.repair(line, separator), separator) catch _ {
+    fail Unreadable { message: "This line has a quote mark that isn't closed." }
+  }
+
+  // A spreadsheet puts an apostrophe before a number that has to stay as text.
+  (rows.first() else []).map(cell => "{unicode.trim(cell.strip_prefix("'") else cell)}")
+}
+
+// A heading ends in a colon, after which its tags may follow. A time of day isn't one.
+fn Reader.is_heading(self, name: Str, rest: Str, filled: [Text]) -> Bool {
+  is_alone = rest.is_blank() and filled.size == 1
+  not name.is_blank() and (is_alone or (@columns is none and not cells.is_tag(name)))
+}
+
+// The colon can be left off a name that couldn't be anything else.
+fn Reader.is_bare_heading(self, cell: Str) -> Bool {
+  if not @source.needs_paddock or cells.has_digit(cell) or cells.means_no_tag(cell) { return false }
+  describes_an_animal = words_of(cell).any(word => word.size > 1 and cells.sex_of(word) is not none)
+  not describes_an_animal or cell.lower_ascii().ends_with(" paddock")
+}
+
+fn words_of(text: Str) -> List<Text> { text.words().list().map(word => "{word}") }
+
+fn Reader.read_without_header(edit self, line: Str, filled: [Text], edit names: PaddockNames) {
+  if filled is [only] and not cells.is_tag(only) and not cells.means_no_tag(only) {
+    words = words_of(only)
+    if words.all(word => @is_only_a_tag(word)) { return @add_run(words, edit names) }
+    if @source.needs_paddock and @heading is none {
+      fail Unreadable {
+        message: "“{only}” needs commas between its parts, or a colon if it's a paddock.",
+      }
+    }
+
+    return @add(@entry_by_looks(words, names), edit names)
+  }
+
+  has_its_paddock = @heading is not none or not @source.needs_paddock
+  if filled.size > 1
+      and has_its_paddock
+      and not line.has('\t')
+      and filled.all(cell => @is_only_a_tag(cell)) {
+    // "1042, 1200" could as well be a tag and a price, and would then sell the wrong animal.
+    if filled.size == 2 or filled.any(cell => cell.size != filled[0].size) {
+      fail Unreadable {
+        message: "This could be several tags or one animal. Put spaces between tags, or add a header row.",
+      }
+    }
+
+    return @add_run(filled, edit names)
+  }
+
+  @add(@entry_by_looks(filled, names), edit names)
+}
+
+// "5y" has the shape of a tag, but is an age.
+fn Reader.is_only_a_tag(self, cell: Str) -> Bool {
+  cells.is_tag(cell) and (cell.to_int() is not none or cells.born_of(cell, @year) is none)
+}
+
+fn Reader.add_run(edit self, tags: [Text], edit names: PaddockNames) {
+  if tags.first_where(tag => not cells.is_tag(tag)) is some(odd) {
+    fail Unreadable { message: "“{odd}” isn't a tag." }
+  }
+
+  for tag in tags { @add(Entry { tag, paddock: "" }, edit names) }
+}
+
+fn Reader.entry_by_header(edit self, values: [Text], columns: [Column]) -> Entry {
+  var entry = Entry { tag: "", paddock: "" }, markings = List<Text>()
+  has_destination = columns.has(:destination)
+  for index, value in values {
+    if value.is_empty() { continue }
+
+    // An unquoted comma in the last column makes extra cells, which belong to that column.
+    column = columns.get(index)
+      else if columns.last() == some(:markings) { :markings } else { :other }
+    match column {
+      :tag => if entry.tag.is_empty() { entry.tag = value }
+      :paddock => if not has_destination { entry.paddock = value }
+      :destination => entry.paddock = value
+      :sex => entry.traits.sex = cells.sex_of(value) else @doubt(value, "a sex")
+      :born =>
+        entry.traits.born = cells.birth_year_of(value, @year) else @doubt(value, "a birth year")
+      :age => entry.traits.born = cells.born_of(value, @year) else @doubt(value, "an age")
+      :markings => markings.push(value)
+      :status => entry.was_seen = value.lower_ascii() is not ("missing" | "not mustered")
+      :other => {}
+    }
+  }
+
+  entry.traits.markings = markings.join(", ")
+  entry
+}
+
+fn Reader.doubt<T>(edit self, value: Str, wanted: Str) -> T? {
+  if @source.needs_paddock {
+    @report("“{value}” isn't {wanted}. The animal is counted without it.")
+  }
+
+  none
+}
+
+// With no header, the tag comes first and then any paddock. The rest are told by their looks.
+fn Reader.entry_by_looks(self, values: [Text], names: PaddockNames) -> Entry {
+  var entry = Entry { tag: values[0], paddock: "" }, markings = List<Text>()
+  if not @source.needs_paddock { return entry }
+  for index, value in values[1..] {
+    sex = cells.sex_of(value)
+    born = cells.born_of(value, @year)
+    if index == 0 and (@heading is none or names.has(value)) {
+      entry.paddock = value
+    } else if sex is none and born is none {
+      markings.push(value)
+    } else {
+      if sex is not none { entry.traits.sex = sex }
+      if entry.traits.born is none { entry.traits.born = born }
+    }
+  }
+
+  if @source == :transfers and not markings.is_empty() {
+    fail Unreadable {
+      message: "It isn't clear where this one went. Add a header row such as “tag, from, to”.",
+    }
+  }
+
+  entry.traits.markings = markings.join(", ")
+  entry
+}
+
+fn Reader.add(edit self, take typed: Entry, edit names: PaddockNames) {
+  var entry = typed
+  is_untagged = entry.tag.is_empty() or cells.means_no_tag(entry.tag)
+  if is_untagged and not @source.allows_untagged {
+    fail Unreadable { message: "Without a tag, there's no telling which animal this is." }
+  }
+
+  if not is_untagged and not cells.is_tag(entry.tag) {
+    fail Unreadable {
+      message: "“{entry.tag}” isn't a tag. If it's a paddock, end the line with a colon.",
+    }
+  }
+
+  entry.paddock = if not @source.needs_paddock {
+    ""
+  } else if entry.paddock.is_empty() {
+    @heading
+      else fail Unreadable { message: "This has no paddock. Put a line such as “Bore:” above it." }
+  } else {
+    names.spell(entry.paddock)
+  }
+
+  entry.tag = if is_untagged { "" } else { entry.tag.upper_ascii() }
+  id = if is_untagged { @untagged_id(entry) } else { cells.id_of(entry.tag) }
+  @sheet.rows.push(Row { line: @line, id, entry })
+}
+
+// The id comes from the description and not the line, so that a decision about the animal stays
+// with it when other lines are added or removed.
+fn Reader.untagged_id(edit self, entry: Entry) -> Text {
+  Traits { sex, born, markings } = entry.traits
+  looks = "{@source.name} {entry.paddock} {sex?.name else ""} {born else 0} {markings}"
+  edit count = @untagged_so_far.get_or_insert(looks, 0)
+  count += 1
+  "{looks} #{count}"
+}

@@ -1,0 +1,95 @@
+fn sheet_of(text: Str, source: Source = :this_muster) -> Sheet {
+  var names = PaddockNames()
+  read(text, source, 2026, edit names)
+}
+
+fn places(text: Str, source: Source = :this_muster) -> List<Text> {
+  sheet = sheet_of(text, source: source)
+  expect sheet.problems == []
+  sheet.rows.map(row => "{row.entry.tag}@{row.entry.paddock}")
+}
+
+fn refused_lines(text: Str, source: Source = :this_muster) -> List<Int> {
+  sheet_of(text, source: source).problems.map(problem => problem.line)
+}
+
+const red_cow = Entry {
+  tag: "1042",
+  paddock: "Bore",
+  traits: Traits { sex: :cow, born: 2019, markings: "red, torn ear" },
+}
+
+test "one animal, written in several ways" {
+  text = each(
+    "1042, Bore, cow, 2019, red, torn ear",
+    "Bore paddock:\n1042, 7y, Cow, red, torn ear",
+    "Bore\r\n1042\tcow\t2019\tred, torn ear\r\n",
+    "Sex\tAge\tTag No.\tWeight\tPaddock\tColour\tMarks\nC\t7\t1042\t450\tBore\tred\ttorn ear",
+    "\u{feff}tag,paddock,sex,born,markings\n'1042,Bore,cow,19,\"red, torn ear\"",
+    "tag;sex;born;markings\rBore:\r1042;cow;2019;red;torn ear",
+  )
+  sheet = sheet_of(text)
+  expect sheet.rows.map(row => row.entry) == [red_cow] and sheet.problems == []
+}
+
+test "bare tags go under the heading above them" {
+  expect places("Bore: 1 2\n3\n\nNo 2 Dam:\n11, 12, 13\n982 000123456789\nbore\n4 5") == [
+    "1@Bore", "2@Bore", "3@Bore", "11@No 2 Dam", "12@No 2 Dam", "13@No 2 Dam",
+    "982 000123456789@No 2 Dam", "4@Bore", "5@Bore",
+  ]
+  expect places("1, P1\n2, 7") == ["1@P1", "2@7"]
+}
+
+test "a price or a date beside a sold tag isn't taken for another tag" {
+  expect places("1042\t1200\n1043, 2026-03-04, 1200\n1044 1045", source: :sales)
+    == ["1042@", "1043@", "1044@", "1045@"]
+  expect places("tag,price\n1042,1200", source: :sales) == ["1042@"]
+  expect refused_lines("1042,1200\n1043,450,1200", source: :sales) == [1, 2]
+}
+
+test "a transfer goes to its destination, or is refused if that's unclear" {
+  expect places("tag,paddock,to\n1,Bore,Creek", source: :transfers) == ["1@Creek"]
+  expect refused_lines("1,Creek\n2,Bore,Creek", source: :transfers) == [2]
+}
+
+test "lines that can't be read are reported by number" {
+  expect refused_lines("1042\nBore:\n1043\nTotal 45 head\nRidge: not mustered") == [1, 4, 5]
+  expect refused_lines("no tag\nsome steers", source: :deaths) == [1, 2]
+}
+
+test "an animal with an unreadable sex is still counted" {
+  sheet = sheet_of("tag,paddock,sex\n1,Bore,xx")
+  expect sheet.rows.size == 1 and sheet.problems.map(problem => problem.line) == [2]
+}
+
+test "untagged animals are told apart, and keep their ids when the list grows" {
+  ids = sheet_of("Bore:\nno tag, cow, red\nNT, cow, red").rows.map(row => row.id)
+  later = sheet_of("Bore:\n7\n-, bull\nno tag, cow, red\nNT, cow, red").rows.map(row => row.id)
+  expect ids[0] != ids[1] and later[2..] == ids
+}
+
+type Piece = tag | name | colon | comma | tab | space | quote | newline | header | sex
+
+test "no line with a tag in it is dropped without a word" (pieces: List<Piece>, source: Source) {
+  text = pieces
+    .map(piece => match piece {
+      :tag => "1042"
+      :name => "Bore"
+      :colon => ":"
+      :comma => ","
+      :tab => "\t"
+      :space => " "
+      :quote => "\""
+      :newline => "\n"
+      :header => "\ntag,paddock\n"
+      :sex => "cow"
+    })
+    .join("")
+
+  sheet = sheet_of(text, source: source)
+  for index, line in text.lines() {
+    if not line.contains("1042") or line.has(':') { continue }
+    expect sheet.rows.any(row => row.line == index + 1)
+      or sheet.problems.any(it => it.line == index + 1)
+  }
+}
