@@ -1,4 +1,5 @@
 // Shorthand for the rules' tests.
+import ./layout { Fence, Layout, Square }
 import ./records { Decisions, Entry, Records, Roll }
 
 // Makes a list from text such as "1@Bore 2@Creek".
@@ -20,6 +21,15 @@ pub fn musters(last: Str, this: Str) -> Records {
     sightings: roll(this),
     mustered: Set.of(["Bore", "Creek"]),
   }
+}
+
+// Bore, Creek and Ridge from west to east. Ridge's fence is the shorter.
+pub fn three_in_a_row() -> List<Fence> {
+  var map = Layout {}
+  map.paint(Square { column: 0, row: 0 }, Square { column: 0, row: 3 }, "Bore")
+  map.paint(Square { column: 1, row: 0 }, Square { column: 1, row: 3 }, "Creek")
+  map.paint(Square { column: 2, row: 0 }, Square { column: 2, row: 1 }, "Ridge")
+  map.fences()
 }
 
 // With so few tags and paddocks, generated lists often name the same ones.

@@ -1,0 +1,82 @@
+// Finds the movements that no record explains, and puts the fences that they crossed in order.
+import ./herd { Animal }
+import ./layout { Fence, Sides }
+import ./records { Decisions, Records }
+
+pub type Movement =
+  | as_recorded
+  // It's in a paddock that it was recorded as leaving. The transfer may never have been made, or
+  // may be listed out of order, so this says nothing about a fence.
+  | back_again
+  | unexplained
+
+pub fn movement_of(animal: Animal) -> Movement {
+  found = animal.paddock()
+  if animal.origin is not (:opening | :bought) or found == animal.expected_in() {
+    return :as_recorded
+  }
+
+  if found == animal.entry.paddock or animal.transfers.has(found) {
+    :back_again
+  } else {
+    :unexplained
+  }
+}
+
+pub fn is_stray(animal: Animal) -> Bool { movement_of(animal) == :unexplained }
+
+// The two paddocks that it went between, whichever way it went.
+pub fn route_of(animal: Animal) -> Sides { layout.sides_of(animal.expected_in(), animal.paddock()) }
+
+pub data Inspection { fence: Fence, strays: List<Animal> }
+
+pub fn Inspection.crossed_into(self, paddock: Str) -> Int {
+  @strays.count(animal => animal.paddock() == paddock)
+}
+
+// The fence that the most cattle crossed comes first. Of two that tie, the shorter is quicker to
+// ride.
+pub fn inspection_order(animals: [Animal], fences: [Fence]) -> List<Inspection> {
+  claim every inspection in result {
+    fences.has(inspection.fence) and not inspection.strays.is_empty()
+  }
+
+  claim every inspection in result {
+    every stray in inspection.strays {
+      animals.has(stray) and is_stray(stray) and route_of(stray) == inspection.fence.sides
+    }
+  }
+
+  claim every animal in animals {
+    every fence in fences {
+      if is_stray(animal) and route_of(animal) == fence.sides {
+        any inspection in result { inspection.fence == fence and inspection.strays.has(animal) }
+      }
+    }
+  }
+
+  claim every place in 1..result.size { result[place - 1].strays.size >= result[place].strays.size }
+
+  strays = animals.filter(is_stray)
+  fences
+    .map(fence => Inspection { fence, strays: strays.filter(it => route_of(it) == fence.sides) })
+    .filter(inspection => not inspection.strays.is_empty())
+    .sorted_by(inspection => (-inspection.strays.size, inspection.fence.edges.size))
+}
+
+// No fence is blamed for an animal that was found where a transfer took it, under either of its
+// tags, or where it started.
+pub proof fn transfers_are_never_evidence(records: Records, decisions: Decisions, fences: [Fence]) {
+  claim every inspection in inspection_order(herd.reconcile(records, decisions), fences) {
+    every stray in inspection.strays {
+      stray.sighting is some(found)
+        and found.paddock != stray.entry.paddock
+        and not was_moved_to(records, stray.id, found.paddock)
+        and not was_moved_to(records, stray.latest_id, found.paddock)
+    }
+  }
+}
+
+spec fn was_moved_to(records: Records, id: Str, paddock: Str) -> Bool {
+  records.transfers.get(id) is some(moves) and moves.has(paddock)
+}
