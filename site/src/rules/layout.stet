@@ -26,6 +26,10 @@ pub fn sides_of(one: Str, other: Str) -> Sides {
 
 pub fn Sides.title(self) -> Text { "{@first} – {@second}" }
 
+fn Sides.across_from(self, paddock: Str) -> Text? {
+  if paddock == @first { @second } else if paddock == @second { @first } else { none }
+}
+
 pub data Fence { sides: Sides, edges: List<Edge> }
 
 pub data Layout { squares: List<Text> = List.filled(columns * rows, "") }
@@ -102,9 +106,8 @@ pub fn Layout.fences(self) -> List<Fence> {
   by_sides.map((sides, edges) => Fence { sides, edges })
 }
 
-pub fn are_neighbours(fences: [Fence], one: Str, other: Str) -> Bool {
-  sides = sides_of(one, other)
-  fences.any(fence => fence.sides == sides)
+pub fn neighbours_of(fences: [Fence], paddock: Str) -> List<Text> {
+  fences.filter_map(fence => fence.sides.across_from(paddock))
 }
 
 fn outline(layout: Layout) -> List<Text> {

@@ -1,0 +1,201 @@
+// Suggests who an unidentified animal might be, from among those that weren't seen. It only
+// suggests: nothing here changes the books.
+import unicode
+import ./herd { Animal }
+import ./layout { Fence }
+import ./records { Sex, Traits }
+
+// Sex, birth year and paddock give six points at most, so a likely match needs markings too.
+const possible_score = 5
+const likely_score = 10
+const winning_margin = 3
+const most_candidates = 3
+
+// Ages are guessed from teeth, and are often out by a year or two.
+const most_years_out = 2
+
+const filler_words: List<Text> = ["a", "an", "and", "in", "of", "on", "the", "with"]
+
+// White isn't here, since it's more often a face or a patch than a coat.
+const coats: List<Text> = [
+  "black", "brindle", "brown", "cream", "dun", "grey", "red", "roan", "tan",
+]
+
+pub data Candidate { former: Animal, score: Int, shared_words: List<Text> }
+
+// The best candidate is first. A suggestion is likely if that one is clearly ahead of the others,
+// and no other newcomer fits it nearly as well.
+pub data Suggestion { newcomer: Animal, candidates: List<Candidate>, is_likely: Bool = false }
+
+pub fn Suggestion.likely_id(self) -> Text? {
+  if @is_likely { @candidates.first()?.former.id } else { none }
+}
+
+pub fn could_become(before: Traits, now: Traits) -> Bool {
+  claim if before.sex is some(was)
+      and now.sex is some(is_now)
+      and was.is_female != is_now.is_female {
+    not result
+  }
+
+  claim if before.born is some(then) and now.born is some(later) and (then - later).abs() > 2 {
+    not result
+  }
+
+  if before.sex is some(was) and now.sex is some(is_now) and not can_turn_into(was, is_now) {
+    return false
+  }
+
+  (years_apart(before, now) else 0) <= most_years_out
+}
+
+// A bull can be made a steer, but not the other way round.
+fn can_turn_into(was: Sex, is_now: Sex) -> Bool {
+  was.is_female == is_now.is_female and not (was == :steer and is_now == :bull)
+}
+
+pub fn years_apart(one: Traits, other: Traits) -> Int? {
+  (Int(try one.born) - (try other.born)).abs()
+}
+
+// Returns a suggestion for each unidentified animal, which may have no candidates.
+pub fn suggest(animals: [Animal], fences: [Fence]) -> List<Suggestion> {
+  claim every suggestion in result {
+    every candidate in suggestion.candidates {
+      candidate.former.is_unseen()
+        and could_become(candidate.former.entry.traits, suggestion.newcomer.entry.traits)
+    }
+  }
+
+  weights = word_weights(animals)
+  unseen = animals.filter(animal => animal.is_unseen()).map(describe)
+  ranked = animals.filter(animal => animal.origin == :unidentified).map(newcomer => Suggestion {
+    newcomer,
+    candidates: best_candidates(describe(newcomer), unseen, weights, fences),
+  })
+
+  ranked.map(suggestion => Suggestion { ..suggestion, is_likely: stands_out(suggestion, ranked) })
+}
+
+data Described { animal: Animal, words: List<Text> }
+
+fn describe(animal: Animal) -> Described {
+  Described { animal, words: words_in(animal.entry.traits.markings) }
+}
+
+fn best_candidates(
+  newcomer: Described,
+  unseen: [Described],
+  weights: Map<Text, Int>,
+  fences: [Fence],
+) -> List<Candidate> {
+  claim every candidate in result {
+    could_become(candidate.former.entry.traits, newcomer.animal.entry.traits)
+      and any described in unseen { described.animal == candidate.former }
+  }
+
+  here = newcomer.animal.paddock()
+  next_door = layout.neighbours_of(fences, here)
+  var best = List<Candidate>()
+  for former in unseen {
+    if not could_become(former.animal.entry.traits, newcomer.animal.entry.traits) { continue }
+    there = former.animal.expected_in()
+    nearness = if there == here { 2 } else if next_door.has(there) { 1 } else { 0 }
+    score = nearness
+      + score_sex_and_age(former.animal.entry.traits, newcomer.animal.entry.traits)
+      + score_markings(former.words, newcomer.words, weights)
+
+    place = best.count(other => other.score >= score)
+    if score < possible_score or place >= most_candidates { continue }
+    shared_words = former.words.filter(word => newcomer.words.has(word))
+    best.insert(place, Candidate { former: former.animal, score, shared_words })
+    best.truncate(most_candidates)
+  }
+
+  best
+}
+
+fn score_sex_and_age(before: Traits, now: Traits) -> Int {
+  for_sex = if before.sex is none or now.sex is none { 0 } else { 1 }
+  for_age = match years_apart(before, now) {
+    some(0) => 3
+    some(1) => 1
+    else => 0
+  }
+
+  for_sex + for_age
+}
+
+// One description is often briefer than the other, so only the briefer one's extra words count
+// against a match.
+fn score_markings(before: [Text], now: [Text], weights: Map<Text, Int>) -> Int {
+  var score = 0, shared = 0
+  for word in before {
+    if now.has(word) {
+      score += weights.get(word) else panic("every word in the herd has a weight")
+      shared += 1
+    }
+  }
+
+  if disagree(before, now, coats) { score -= 5 }
+  if disagree(before, now, ["left", "right"]) { score -= 5 }
+  score - (min(before.size, now.size) - shared)
+}
+
+// Whether each description names one of the choices, and they have none in common.
+fn disagree(before: [Text], now: [Text], choices: [Text]) -> Bool {
+  before.any(word => choices.has(word))
+    and now.any(word => choices.has(word))
+    and not before.any(word => choices.has(word) and now.has(word))
+}
+
+// A word is worth more the fewer animals it describes. In a red herd, "red" says little.
+fn word_weights(animals: [Animal]) -> Map<Text, Int> {
+  var uses = Map<Text, Int>()
+  for animal in animals {
+    for word in words_in(animal.entry.traits.markings) { uses.get_or_insert(word, 0) += 1 }
+  }
+
+  for _, edit count in uses {
+    count = if count <= max(2, animals.size / 50) {
+      3
+    } else if count <= animals.size / 10 {
+      2
+    } else {
+      1
+    }
+  }
+
+  uses
+}
+
+fn stands_out(suggestion: Suggestion, all: [Suggestion]) -> Bool {
+  best = suggestion.candidates.first() else return false
+  bar = best.score - winning_margin
+  best.score >= likely_score
+    and suggestion.candidates[1..].all(other => other.score <= bar)
+    and all.all(
+      rival => rival.newcomer.id == suggestion.newcomer.id
+        or rival.candidates.all(other => other.score <= bar or other.former.id != best.former.id)
+    )
+}
+
+fn words_in(markings: Str) -> List<Text> {
+  var found = List<Text>()
+  for typed in markings.replace(",", " ").replace(";", " ").replace("/", " ").words() {
+    word = stem(typed)
+    if not word.is_empty() and not filler_words.has(word) and not found.has(word) {
+      found.push(word)
+    }
+  }
+
+  found
+}
+
+// Makes "Horned," and "horns" the same word as "horn".
+pub fn stem(typed: Str) -> Text {
+  word =
+    unicode.lower(typed).replace(",", "").replace(".", "").replace(";", "").replace("gray", "grey")
+  if word.size <= 3 { return word }
+  word.strip_suffix("ed") else word.strip_suffix("s") else word
+}

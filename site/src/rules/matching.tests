@@ -1,0 +1,54 @@
+import ./cells { PaddockNames }
+import ./fixtures { three_in_a_row }
+import ./paste
+import ./records { Decisions, Records, Roll }
+
+fn roll_of(text: Str) -> Roll {
+  var names = PaddockNames()
+  Map.of(paste.read(text, :this_muster, 2026, edit names).rows, row => (row.id, row.entry))
+}
+
+// Lists each newcomer's candidates, with a ! if the first is likely.
+fn suggested(last: Str, this: Str) -> List<Text> {
+  records = Records { year: 2026, opening: roll_of(last), sightings: roll_of(this) }
+  suggest(herd.reconcile(records, Decisions {}), three_in_a_row()).map(it => {
+    ids = it.candidates.map(candidate => candidate.former.id).join(" ")
+    "{it.newcomer.id}: {ids}{if it.is_likely { "!" } else { "" }}"
+  })
+}
+
+test "distinctive markings make a likely match, in any order and a year out" {
+  last = "1, Bore, heifer, 2023, red, broken left horn\n2, Bore, heifer, 2023, black"
+  expect suggested(last, "9, Bore, cow, 2022, Left horn broken; red") == ["9: 1!"]
+}
+
+test "sex or age rules an animal out, whatever its markings" {
+  last = "Bore:\n1, cow, 2020, roan, bob tail\n2, steer, 2020, roan, bob tail\n3, bull, 2017, roan, bob tail"
+  expect suggested(last, "9, Bore, bull, 2020, roan, bob tail") == ["9: "]
+
+  // All four share these markings, and the age is two years out, so this is no more than possible.
+  expect suggested(last, "9, Bore, steer, 2015, roan, bob tail") == ["9: 3"]
+}
+
+test "lookalikes on either side are only possible" {
+  looks = "Bore, cow, 2020, roan, bob tail"
+  expect suggested("1, {looks}\n2, {looks}", "9, {looks}") == ["9: 1 2"]
+  expect suggested("1, {looks}", "8, {looks}\n9, {looks}") == ["8: 1", "9: 1"]
+}
+
+test "without markings, the nearest of the same age is first but never likely" {
+  last = "1, Ridge, cow, 2020\n2, Creek, cow, 2020\n3, Bore, cow, 2020"
+  expect suggested(last, "9, Bore, cow, 2020") == ["9: 3 2"]
+}
+
+test "another coat, or the other ear, counts against a match" {
+  expect suggested("1, Bore, cow, 2020, red", "9, Bore, cow, 2020, black") == ["9: "]
+  expect suggested("1, Bore, cow, 2020, torn left ear", "9, Bore, cow, 2020, torn right ear")
+    == ["9: 1"]
+}
+
+test "bare tags suggest nothing, and an animal that was seen is never offered" {
+  expect suggested("Bore: 1", "Bore: 9") == ["9: "]
+  looks = "Bore, cow, 2020, roan, bob tail"
+  expect suggested("1, {looks}", "1, {looks}\n9, {looks}") == ["9: "]
+}
