@@ -37,9 +37,9 @@ pub data Records {
 // Who an animal is, when it turns up with a tag that the books don't know.
 pub type Identity = same_as(id: Text) | calf | missed_before | neighbours
 
-// The first two are for an animal that wasn't seen. The others are for one that was seen, though
+// The first is for an animal that wasn't seen. The others are for one that was seen, though
 // it's recorded as sold or dead.
-pub type Verdict = keep_looking | write_off | left_after_muster | still_here
+pub type Verdict = write_off | left_after_muster | still_here
 
 // A decision only applies while the lists still raise its question.
 pub data Decisions { identities: Map<Text, Identity> = Map(), verdicts: Map<Text, Verdict> = Map() }
