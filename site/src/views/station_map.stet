@@ -1,0 +1,67 @@
+// The station, with a dot for each animal.
+import extra/zoomable { Zoomable }
+import ../map/geometry
+import ../map/scene { Dot, Field }
+import ../state
+import ./land { FenceLines, Ground, Hatching, Name }
+
+pub view StationMap() {
+  live fields = scene.fields_of(state.station.layout, state.findings.paddocks)
+
+  <figure class="panel">
+    <Zoomable label="Map of {state.station.name}">
+      <svg
+        class="map"
+        viewBox="0 0 {geometry.width} {geometry.height}"
+        role="group"
+        aria-label="Paddocks"
+      >
+        <Hatching/>
+        for field in @fields {
+          <g class="paddock" data-paddock={field.name}>
+            <Ground field={field}/>
+            <Cattle field={field}/>
+          </g>
+        }
+        <FenceLines map={state.station.layout}/>
+        for field in @fields { <Name field={field} caption={caption_for(field)}/> }
+      </svg>
+    </Zoomable>
+    <Legend/>
+  </figure>
+}
+
+fn caption_for(field: Field) -> Text {
+  tally = field.paddock.tally
+  if not field.paddock.is_mustered { return "not mustered" }
+  seen = "{tally.seen.with_commas()} seen"
+  if tally.missing == 0 { seen } else { "{seen} · {tally.missing.with_commas()} missing" }
+}
+
+view Cattle(field: Field) {
+  for mob in scene.mobs_in(field, state.station.layout, state.findings) {
+    <Dots dot={mob.dot} path={mob.path}/>
+  }
+}
+
+// An animal that wasn't seen is drawn as a ring.
+view Dots(dot: Dot, path: Str) {
+  <path class="dots {dot.name}" d={path}/>
+  if dot is :missing | :carried { <path class="hollow" d={path}/> }
+}
+
+view Legend() {
+  each = scene.head_per_dot(state.findings)
+
+  <figcaption>
+    for dot in Dot.all {
+      <span>
+        <svg viewBox="0 0 12 12" width="12" aria-hidden="true"><Dots dot={dot} path="M6 6h0"/></svg>
+        {dot.label}
+      </span>
+    }
+    <span>
+      if each == 1 { "One dot for each animal" } else { "One dot for up to {each} head" }
+    </span>
+  </figcaption>
+}
