@@ -11,3 +11,5 @@ figure { margin: 0 }
 
 figcaption { display: flex; flex-wrap: wrap; gap: 0.2rem 1rem; color: var(--muted-foreground); font-size: 0.8rem }
 figcaption span { display: inline-flex; align-items: center; gap: 0.35rem }
+.key-stray { color: var(--stray) }
+.key-transfer { color: var(--transfer) }

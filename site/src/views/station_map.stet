@@ -1,11 +1,13 @@
-// The station, with a dot for each animal.
+// The station, with a dot for each animal and an arrow for each movement.
 import extra/zoomable { Zoomable }
 import ../map/geometry
 import ../map/scene { Dot, Field }
+import ../rules/layout { Sides }
 import ../state
 import ./land { FenceLines, Ground, Hatching, Name }
+import ./movements { Movements }
 
-pub view StationMap() {
+pub view StationMap(picked: Sides? = none) {
   live fields = scene.fields_of(state.station.layout, state.findings.paddocks)
 
   <figure class="panel">
@@ -24,6 +26,7 @@ pub view StationMap() {
           </g>
         }
         <FenceLines map={state.station.layout}/>
+        <Movements picked={picked}/>
         for field in @fields { <Name field={field} caption={caption_for(field)}/> }
       </svg>
     </Zoomable>
@@ -60,6 +63,8 @@ view Legend() {
         {dot.label}
       </span>
     }
+    <span><b class="key-stray">"➜"</b>"Unexplained"</span>
+    <span><b class="key-transfer">"⇨"</b>"Recorded transfer"</span>
     <span>
       if each == 1 { "One dot for each animal" } else { "One dot for up to {each} head" }
     </span>
