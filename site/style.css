@@ -19,7 +19,7 @@
   --tag: #f6c945;
 }
 
-body { background: var(--paper) }
+body { --background: var(--sheet); background: var(--paper) }
 
 h1, h2, h3 { font-family: var(--font-heading) }
 h2 { font-size: 1.3rem }

@@ -53,7 +53,7 @@ pub view PaddockTable() {
     column("this_found", "Found {state.station.year}"),
   ]
 
-  live table = data_table.table(@lines, line => line.name, @columns, is_paged: false)
+  live table = data_table.table(@lines, line => line.name, @columns)
 
   <section class="panel" id="paddock-books">
     <hgroup>
@@ -77,6 +77,7 @@ pub view PaddockTable() {
         }
       }
     </data_table.Table>
+    if @table.page_count > 1 { <data_table.Footer table={@table}/> }
   </section>
 }
 

@@ -1,0 +1,107 @@
+// What the two musters show, in words.
+import ../rules/completeness { Estimate }
+import ../rules/report { Report }
+import ../rules/strays
+import ../state
+
+pub view Findings() {
+  report = state.findings
+
+  <section class="panel">
+    <h2>"What the musters show"</h2>
+    <Finding class="stray" count={report.animals.count(strays.is_stray)} title="Strayed">
+      {about_strays(report)}
+    </Finding>
+    <Finding
+      class="tag"
+      count={confirmed_retags(report) + likely_retags(report)}
+      title="Lost a tag"
+    >
+      {about_tags(report)}
+    </Finding>
+    <Finding class="missed" count={report.absent_for(:missed)} title="Probably missed">
+      {about_missing(report)}
+    </Finding>
+  </section>
+}
+
+view Finding(count: Int, title: Str, children: view(), ...div) {
+  <div class="finding" ...>
+    <strong>{count.with_commas()}</strong>
+    <div><h3>{title}</h3><p>children()</p></div>
+  </div>
+}
+
+fn about_strays(report: Report) -> Text {
+  if report.inspections.first() is some(worst) {
+    return "The {worst.fence.sides.title()} fence was crossed most, by {worst.strays.size} head."
+  }
+
+  if report.far_strays.is_empty() {
+    "No move is left unexplained."
+  } else {
+    "None of their paddocks share a fence on the map."
+  }
+}
+
+fn confirmed_retags(report: Report) -> Int { report.animals.count(it => it.is_retagged()) }
+fn likely_retags(report: Report) -> Int { report.suggestions.count(it => it.is_likely) }
+
+fn about_tags(report: Report) -> Text {
+  (confirmed, likely) = (confirmed_retags(report), likely_retags(report))
+  others = report.suggestions.size - likely
+  start = "{confirmed} confirmed and {likely} likely."
+  if others == 0 { start } else { "{start} {others.with_noun("other")} still to identify." }
+}
+
+fn about_missing(report: Report) -> Text {
+  missing = report.tally.missing
+  if missing == 0 {
+    return "Nothing is missing from the paddocks that were mustered."
+  }
+
+  retagged = report.absent_for(:lost_tag)
+  doubtful = report.absent_for(:old_age) + report.absent_for(:unseen_twice)
+  var others = List<Text>()
+  if retagged > 0 { others.push("{retagged} probably lost a tag") }
+  if doubtful > 0 { others.push("{doubtful} may have died") }
+  if others.is_empty() { return "They stay on the books until you say otherwise." }
+  "Of the rest of the {missing} missing, {others.join(" and ")}."
+}
+
+pub view Completeness() {
+  Report { last_muster, this_muster, .. } = state.findings
+
+  <section class="panel">
+    <h2>"How complete were they?"</h2>
+    <Gauge year={state.station.year - 1} estimate={last_muster} sample="grown cattle seen since"/>
+    <Gauge
+      year={state.station.year}
+      estimate={this_muster}
+      sample="expected, counting likely retags"
+    />
+    <p class="footnote">
+      if completeness.never_seen(last_muster, this_muster) is some(head) and head > 0 {
+        "About {head} head may have dodged both. "
+      }
+      "Each muster is checked against the other, so unknown deaths lower these, and cattle that always hide raise them."
+    </p>
+  </section>
+}
+
+view Gauge(year: Int, estimate: Estimate, sample: Str) {
+  <div class="gauge">
+    if estimate.percent() is some(percent) and estimate.range() is some((low, high)) {
+      <div><b>"{year} muster"</b><span><strong>"{percent}%"</strong>" ({low}–{high}%)"</span></div>
+      <div class="track" aria-hidden="true">
+        <div class="found" style.width="{percent}%"></div>
+        <div class="doubt" style.left="{low}%" style.width="{high - low}%"></div>
+      </div>
+      <small>
+        "Found {estimate.found.with_commas()} of {estimate.sample.with_commas()} {sample}"
+      </small>
+    } else {
+      <div><b>"{year} muster"</b><span>"Not enough to go on"</span></div>
+    }
+  </div>
+}

@@ -1,0 +1,25 @@
+import test_tabs { css, open_tab }
+
+with test_tabs
+
+test "strays, lost tags and missed cattle are told apart" {
+  tab = open_tab("/")
+  expect tab.texts(css(".finding > strong")) == ["24", "4", "26"]
+  expect tab.texts(css(".finding p")) == [
+    "The Bore – Ten Mile fence was crossed most, by 13 head.",
+    "0 confirmed and 4 likely. 5 others still to identify.",
+    "Of the rest of the 33 missing, 4 probably lost a tag and 3 may have died.",
+  ]
+}
+
+// This season's sample is the 370 and 3 bought, less 31 removed and Ironstone's 37. Of those, 33
+// are missing and 4 of them are likely retags. Last season's is the 272 seen again, those 4, and
+// the 5 grown cattle that match nobody for sure.
+test "each muster's completeness" {
+  tab = open_tab("/")
+  expect tab.texts(css(".gauge small")) == [
+    "Found 276 of 281 grown cattle seen since",
+    "Found 276 of 305 expected, counting likely retags",
+  ]
+  expect tab.texts(css(".gauge strong")) == ["98%", "90%"]
+}
