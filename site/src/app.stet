@@ -1,16 +1,47 @@
 // Compares two cattle musters. The rules are in rules/, and the screens are in views/.
+import widgets/tabs
+import widgets/toasts
+import ./screens { Screen }
 import ./state
+import ./views/lists { Lists }
+import ./views/masthead { ExampleNotice, Masthead }
 import ./views/overview { Overview }
 
 view Page() {
   <div class="app">
-    <header class="masthead">
-      <img src="/tag.svg" alt="" width="40" height="40"/>
-      <hgroup>
-        <h1>{state.station.name}</h1>
-        <p>"The {state.station.year - 1} and {state.station.year} musters compared"</p>
-      </hgroup>
-    </header>
-    <main><Overview/></main>
+    <Masthead/>
+    <tabs.Tabs
+      id="screens"
+      class="no-print"
+      aria-label="Screens"
+      items={Screen.all}
+      selected={screens.showing}
+      on.select={screens.show(value)}
+    >
+      view label(screen) {
+        {screen.label}
+        if waiting_on(screen) > 0 {
+          " " <span class="badge warning">{waiting_on(screen)}</span>
+        }
+      }
+    </tabs.Tabs>
+    <main>
+      if state.current.is_example { <ExampleNotice/> }
+      <tabs.Panel id="screens">
+        match screens.showing {
+          :overview => <Overview/>
+          :lists => <Lists/>
+        }
+      </tabs.Panel>
+    </main>
+    <toasts.ToastList/>
   </div>
+}
+
+// How many things on a screen need the manager's attention.
+fn waiting_on(screen: Screen) -> Int {
+  match screen {
+    :overview => 0
+    :lists => state.findings.problem_count()
+  }
 }

@@ -221,9 +221,8 @@ fn Reader.add(edit self, take typed: Entry, edit names: PaddockNames) {
   }
 
   if not is_untagged and not cells.is_tag(entry.tag) {
-    fail Unreadable {
-      message: "“{entry.tag}” isn't a tag. If it's a paddock, end the line with a colon.",
-    }
+    hint = if @source.needs_paddock { " If it's a paddock, end the line with a colon." } else { "" }
+    fail Unreadable { message: "“{entry.tag}” isn't a tag.{hint}" }
   }
 
   entry.paddock = if not @source.needs_paddock {

@@ -31,6 +31,10 @@ pub data Station {
 
 pub Station is Json
 
+pub fn Station.title(self) -> Str {
+  if @name.is_blank() { "My station" } else { @name.trim() }
+}
+
 pub fn Station.list(self, source: Source) -> Str { @lists.get(source) else "" }
 
 pub data Reading { records: Records, paddocks: List<Text>, sheets: Map<Source, Sheet> }

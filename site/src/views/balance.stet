@@ -8,7 +8,7 @@ pub view Balance() {
 
   <section class="panel balance" aria-label="The books">
     <div class="side">
-      <Term label="Opening" count={tally.opening} detail="on the {state.station.year - 1} list"/>
+      <Term label="Opening" count={tally.opening} detail="on the {state.current.year - 1} list"/>
       <span class="sign">"+"</span>
       <Term label="Additions" count={tally.additions} detail={additions_in(animals)}/>
       <span class="sign">"−"</span>
@@ -22,7 +22,7 @@ pub view Balance() {
         class="seen"
         label="Seen"
         count={tally.seen}
-        detail="at the {state.station.year} muster"
+        detail="at the {state.current.year} muster"
       />
       <span class="sign">"+"</span>
       <Term

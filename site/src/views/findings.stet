@@ -74,9 +74,9 @@ pub view Completeness() {
 
   <section class="panel">
     <h2>"How complete were they?"</h2>
-    <Gauge year={state.station.year - 1} estimate={last_muster} sample="grown cattle seen since"/>
+    <Gauge year={state.current.year - 1} estimate={last_muster} sample="grown cattle seen since"/>
     <Gauge
-      year={state.station.year}
+      year={state.current.year}
       estimate={this_muster}
       sample="expected, counting likely retags"
     />

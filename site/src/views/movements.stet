@@ -29,10 +29,10 @@ pub view Movements(picked: Sides?) {
       d={geometry.line_along(inspection.fence.edges)}
     />
   }
-  for curve in flows.curves(@routes, state.station.layout) {
+  for curve in flows.curves(@routes, state.current.layout) {
     <Wander curve={curve} is_faded={picked is not none}/>
   }
-  for arrow in flows.arrows(@routes, state.station.layout) {
+  for arrow in flows.arrows(@routes, state.current.layout) {
     sides = layout.sides_of(arrow.route.from, arrow.route.to)
     <Crossing arrow={arrow} is_faded={picked is not none and picked != sides}/>
   }

@@ -49,8 +49,8 @@ pub view PaddockTable() {
     column("seen", "Seen"),
     column("missing", "Missing"),
     column("carried", "Not mustered"),
-    column("last_found", "Found {state.station.year - 1}"),
-    column("this_found", "Found {state.station.year}"),
+    column("last_found", "Found {state.current.year - 1}"),
+    column("this_found", "Found {state.current.year}"),
   ]
 
   live table = data_table.table(@lines, line => line.name, @columns)

@@ -8,10 +8,10 @@ import ./land { FenceLines, Ground, Hatching, Name }
 import ./movements { Movements }
 
 pub view StationMap(picked: Sides? = none) {
-  live fields = scene.fields_of(state.station.layout, state.findings.paddocks)
+  live fields = scene.fields_of(state.current.layout, state.findings.paddocks)
 
   <figure class="panel">
-    <Zoomable label="Map of {state.station.name}">
+    <Zoomable label="Map of {state.current.title()}">
       <svg
         class="map"
         viewBox="0 0 {geometry.width} {geometry.height}"
@@ -25,7 +25,7 @@ pub view StationMap(picked: Sides? = none) {
             <Cattle field={field}/>
           </g>
         }
-        <FenceLines map={state.station.layout}/>
+        <FenceLines map={state.current.layout}/>
         <Movements picked={picked}/>
         for field in @fields { <Name field={field} caption={caption_for(field)}/> }
       </svg>
@@ -42,7 +42,7 @@ fn caption_for(field: Field) -> Text {
 }
 
 view Cattle(field: Field) {
-  for mob in scene.mobs_in(field, state.station.layout, state.findings) {
+  for mob in scene.mobs_in(field, state.current.layout, state.findings) {
     <Dots dot={mob.dot} path={mob.path}/>
   }
 }

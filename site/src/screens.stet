@@ -1,0 +1,9 @@
+// Which screen is showing.
+pub table Screen | label: Str {
+  overview       | "Overview"
+  lists          | "Lists"
+}
+
+pub var showing = Screen.overview
+
+pub fn show(screen: Screen) { @showing = screen }

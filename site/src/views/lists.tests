@@ -1,0 +1,75 @@
+import test_tabs { css, open_tab }
+import ../steps { books, books_now, go_to, open_with }
+
+with test_tabs
+
+test "pasted lists are counted, and are still there after a reload" {
+  tab = open_with("Bore: 1 2 3 4 5\nRidge: 6", "Bore: 1 2 9")
+  tab.type("Station", "Wirra")
+  tab.type("Sales", "3")
+  tab.type("Known deaths", "4")
+  tab.type("Purchases", "7, Bore")
+  expect tab.texts(css(".summary")) == [
+    "6 head, 2 paddocks", "3 head, 1 paddock", "1 head", "1 head", "Nothing listed",
+    "1 head, 1 paddock",
+  ]
+
+  tab.reload()
+  expect tab.texts(css("h1")) == ["Wirra"]
+  expect books(tab) == "6 2 2 3 2 1"
+}
+
+test "ticking a paddock as mustered makes its unseen cattle missing" {
+  tab = open_with("Bore: 1 2\nRidge: 3 4 5", "Bore: 1")
+  expect tab.is_checked("Bore") and not tab.is_checked("Ridge")
+  tab.click("Ridge")
+  expect books_now(tab) == "5 0 0 1 4"
+  go_to(tab, "Lists")
+  tab.click("Bore")
+  expect books_now(tab) == "5 0 0 1 3 1"
+}
+
+test "a line that can't be read is named, and counted on the tab" {
+  tab = open_with("1\nBore: 2 2", "")
+  expect tab.texts(css(".problems li")) == [
+    "Line 1: This has no paddock. Put a line such as “Bore:” above it. It was left out.",
+    "Line 2: 2 is listed twice. It's counted once, in Bore.",
+  ]
+  expect tab.is_visible("Lists 2")
+}
+
+test "a list can be opened from a file, but not from a workbook" {
+  tab = open_with("Bore: 1", "")
+  tab.add_file("muster.csv", "text/csv", "Tag,Paddock\r\n1,Bore\r\n".bytes)
+  tab.add_file("muster.xlsx", "application/zip", [80, 75, 3, 4, 0, 0])
+  tab.drop_files("This season's muster", ["muster.csv"])
+  tab.drop_files("This season's muster", ["muster.xlsx"])
+  expect tab.is_visible("That isn't a text file. Save it as CSV in UTF-8, or paste its cells.")
+  expect books_now(tab) == "1 0 0 1 0"
+}
+
+test "undo takes back one field's typing at a time, and then brings back the example" {
+  tab = open_tab("/")
+  tab.click("Use my own lists")
+  tab.type("Sales", "1")
+  tab.type("Sales", "1 2")
+  tab.type("Known deaths", "3")
+  tab.click("Undo")
+  expect (tab.value("Sales"), tab.value("Known deaths")) == ("1 2", "")
+  tab.click("Undo")
+  expect tab.value("Sales") == ""
+  tab.click("Undo")
+  expect tab.texts(css("h1")) == ["Mulga Downs"] and tab.is_disabled("Undo")
+  tab.click("Redo")
+  expect tab.texts(css("h1")) == ["My station"]
+}
+
+test "two tabs keep each other's work, and neither can undo the other's" {
+  first = open_with("Bore: 1 2 3", "Bore: 1")
+  second = open_tab("/")
+  go_to(second, "Lists")
+  second.type("Sales", "2")
+  expect first.is_disabled("Undo")
+  first.type("Known deaths", "3")
+  expect books_now(first) == "3 0 2 1 0" and books_now(second) == "3 0 2 1 0"
+}
