@@ -4,6 +4,7 @@ import widgets/toasts
 import ./screens { Screen }
 import ./state
 import ./views/lists { Lists }
+import ./views/map_editor { MapEditor }
 import ./views/masthead { ExampleNotice, Masthead }
 import ./views/overview { Overview }
 
@@ -31,6 +32,7 @@ view Page() {
         match screens.showing {
           :overview => <Overview/>
           :lists => <Lists/>
+          :paddocks => <MapEditor/>
         }
       </tabs.Panel>
     </main>
@@ -43,5 +45,6 @@ fn waiting_on(screen: Screen) -> Int {
   match screen {
     :overview => 0
     :lists => state.findings.problem_count()
+    :paddocks => state.findings.unmapped().size
   }
 }

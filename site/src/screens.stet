@@ -2,6 +2,7 @@
 pub table Screen | label: Str {
   overview       | "Overview"
   lists          | "Lists"
+  paddocks       | "Map"
 }
 
 pub var showing = Screen.overview

@@ -2,6 +2,7 @@
 import storage
 import extra/undo
 import ./rules/example
+import ./rules/layout { Square }
 import ./rules/paste { Source }
 import ./rules/records { Year }
 import ./rules/report
@@ -61,3 +62,9 @@ pub fn set_list(source: Source, text: Str) {
 pub fn set_mustered(paddock: Str, is_mustered: Bool) {
   change(it => it.mustered[paddock] = is_mustered)
 }
+
+pub fn paint(from: Square, to: Square, paddock: Str) {
+  change(it => it.layout.paint(from, to, paddock))
+}
+
+pub fn set_width(width: station.Kilometres) { change(it => it.width = width) }

@@ -53,6 +53,10 @@ pub fn Report.open_questions(self) -> Int { @suggestions.size + @conflicts.size 
 
 pub fn Report.problem_count(self) -> Int { @sheets.values().sum(sheet => sheet.problems.size) }
 
+pub fn Report.unmapped(self) -> List<Text> {
+  @paddocks.filter(paddock => not paddock.is_on_map).map(paddock => paddock.name)
+}
+
 pub fn Report.absent_for(self, reason: Reason) -> Int { @absences.count(it => it.reason == reason) }
 
 pub fn of(saved: Station) -> Report {

@@ -3,12 +3,22 @@ import extra/zoomable { Zoomable }
 import ../map/geometry
 import ../map/scene { Dot, Field }
 import ../rules/layout { Sides }
+import ../screens
 import ../state
 import ./land { FenceLines, Ground, Hatching, Name }
 import ./movements { Movements }
 
 pub view StationMap(picked: Sides? = none) {
   live fields = scene.fields_of(state.current.layout, state.findings.paddocks)
+
+  if @fields.is_empty() {
+    <section class="panel empty">
+      <h2>"There's no map yet"</h2>
+      <p>"Sketch which paddock lies next to which, and the strays will point to fences."</p>
+      <button class="no-print" on.click={screens.show(:paddocks)}>"Draw the map"</button>
+    </section>
+    return
+  }
 
   <figure class="panel">
     <Zoomable label="Map of {state.current.title()}">
@@ -31,6 +41,10 @@ pub view StationMap(picked: Sides? = none) {
       </svg>
     </Zoomable>
     <Legend/>
+    unmapped = state.findings.unmapped()
+    if not unmapped.is_empty() {
+      <p class="warning">"Not on the map yet: {unmapped.join(", ")}."</p>
+    }
   </figure>
 }
 

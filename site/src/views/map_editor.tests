@@ -1,0 +1,73 @@
+import test_tabs { BrowserTab, css }
+import ../map/geometry
+import ../steps { go_to, open_with }
+
+with test_tabs
+
+const pad = "Sketch of the station"
+
+fn point_at(tab: BrowserTab, column: Int, row: Int) {
+  at = geometry.at(F64(column) + 0.5, F64(row) + 0.5)
+  scale = tab.bounding_box(pad).width / geometry.width
+  tab.point_at(pad, at.x * scale, at.y * scale)
+}
+
+fn drag(tab: BrowserTab, from: (Int, Int), to: (Int, Int)) {
+  point_at(tab, from.0, from.1)
+  tab.pointer_down()
+  point_at(tab, to.0, to.1)
+  tab.pointer_up()
+}
+
+fn open_map() -> BrowserTab {
+  tab = open_with("Bore: 1 2\nCreek: 3", "Bore: 1\nCreek: 2 3")
+  go_to(tab, "Map")
+  tab
+}
+
+fn drawn(tab: BrowserTab) -> List<Text> { tab.texts(css(".pad .title")) }
+
+test "each paddock is asked for in turn, and a stray then crosses their fence" {
+  tab = open_map()
+  expect tab.is_visible("Map 2") and tab.is_visible("Drag across the map to draw Bore.")
+  drag(tab, (0, 0), (5, 4))
+  expect tab.is_visible("Drag across the map to draw Creek.")
+  drag(tab, (5, 8), (0, 5))
+  go_to(tab, "Overview")
+  expect tab.attribute(css("[aria-label='1 strayed from Bore to Creek'] path"), "transform")
+    == "rotate(90)"
+}
+
+test "an empty paddock drawn between two others leaves them no fence" {
+  tab = open_map()
+  drag(tab, (0, 0), (5, 4))
+  drag(tab, (6, 0), (11, 4))
+  tab.type("A paddock that's in no list", "Laneway")
+  tab.click("Draw it")
+  drag(tab, (6, 0), (6, 4))
+  expect drawn(tab) == ["Bore", "Creek", "Laneway"]
+  go_to(tab, "Overview")
+  expect tab.count(css(".suspect")) == 0 and tab.count(css(".wander")) == 1
+}
+
+test "Escape abandons a drag, and erasing takes a paddock off the map" {
+  tab = open_map()
+  point_at(tab, 1, 1)
+  tab.pointer_down()
+  point_at(tab, 4, 4)
+  tab.press("escape")
+  tab.pointer_up()
+  expect drawn(tab) == []
+  drag(tab, (1, 1), (4, 4))
+  expect drawn(tab) == ["Bore"]
+  tab.click("Erase")
+  drag(tab, (0, 0), (5, 5))
+  expect drawn(tab) == []
+}
+
+test "a paddock can be drawn by the keys, which stop at the edge" {
+  tab = open_map()
+  tab.focus(pad)
+  for key in ["left", "enter", "right", "down", "enter"] { tab.press(key) }
+  expect tab.attribute(css(".pad .name"), "transform") == "translate(52 52)"
+}
