@@ -7,6 +7,7 @@ import ./views/lists { Lists }
 import ./views/map_editor { MapEditor }
 import ./views/masthead { ExampleNotice, Masthead }
 import ./views/overview { Overview }
+import ./views/settle { Settle }
 
 view Page() {
   <div class="app">
@@ -33,6 +34,7 @@ view Page() {
           :overview => <Overview/>
           :lists => <Lists/>
           :paddocks => <MapEditor/>
+          :settle => <Settle/>
         }
       </tabs.Panel>
     </main>
@@ -46,5 +48,6 @@ fn waiting_on(screen: Screen) -> Int {
     :overview => 0
     :lists => state.findings.problem_count()
     :paddocks => state.findings.unmapped().size
+    :settle => state.findings.open_questions()
   }
 }

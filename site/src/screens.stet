@@ -3,6 +3,7 @@ pub table Screen | label: Str {
   overview       | "Overview"
   lists          | "Lists"
   paddocks       | "Map"
+  settle         | "Settle"
 }
 
 pub var showing = Screen.overview

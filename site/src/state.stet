@@ -4,7 +4,7 @@ import extra/undo
 import ./rules/example
 import ./rules/layout { Square }
 import ./rules/paste { Source }
-import ./rules/records { Year }
+import ./rules/records { Identity, Year }
 import ./rules/report
 import ./rules/station { Station }
 
@@ -68,3 +68,8 @@ pub fn paint(from: Square, to: Square, paddock: Str) {
 }
 
 pub fn set_width(width: station.Kilometres) { change(it => it.width = width) }
+
+// Each pair is a newcomer's id, and who it is.
+pub fn identify(answers: [(Text, Identity)]) {
+  change(it => for (id, identity) in answers { it.decisions.identities[id] = identity })
+}

@@ -14,6 +14,13 @@ pub type Year = Int where 1900 <= it <= 2200
 // What can be told about an animal without its tag.
 pub data Traits { sex: Sex? = none, born: Year? = none, markings: Text = "" }
 
+// As in "Cow, born 2019", which is empty if neither is known.
+pub fn Traits.sex_and_age(self) -> Text {
+  sex = @sex?.label else ""
+  year = @born else return sex
+  if sex.is_empty() { "Born {year}" } else { "{sex}, born {year}" }
+}
+
 // One line of a list. The tag is empty if the animal had none. `was_seen` is false for an animal
 // that an earlier herd list carried on the books without a sighting.
 pub data Entry { tag: Text, paddock: Text, traits: Traits = Traits {}, was_seen: Bool = true }

@@ -3,3 +3,4 @@
 .brushes button[aria-pressed="true"] .badge { background: var(--sheet) }
 
 form { display: grid; grid-template-columns: 1fr auto; align-items: end; gap: 0.5rem }
+form button { align-self: end }

@@ -1,0 +1,65 @@
+import test_tabs { BrowserTab, css, open_tab }
+import ../steps { books_now, go_to, open_with }
+
+with test_tabs
+
+fn open_example() -> BrowserTab {
+  tab = open_tab("/")
+  go_to(tab, "Settle")
+  tab
+}
+
+test "a retag is one addition fewer and one fewer missing" {
+  tab = open_example()
+  expect tab.texts(css("[aria-label='Who is G196?'] .who"))
+    == ["Y196 Likely", "Y302 Possible", "Y314 Possible"]
+  expect tab.texts(css("[aria-label='Who is G196?'] .likely mark"))
+    == ["red,", "broken", "left", "horn"]
+  tab.click("G196 is Y196")
+  expect tab.count(css(".newcomer")) == 8
+  expect books_now(tab) == "370 46 31 319 32 34"
+}
+
+test "accepting the likely matches is one step, and shows that one of them strayed" {
+  tab = open_example()
+  tab.click("Accept 4 likely matches")
+  expect books_now(tab) == "370 43 31 319 29 34"
+  expect tab.texts(css(".finding > strong")) == ["25", "4", "26"]
+  tab.click("Undo")
+  expect books_now(tab) == "370 47 31 319 33 34"
+}
+
+test "an animal that's been claimed isn't offered to its lookalike" {
+  tab = open_with("1, Bore, cow, 2020, roan", "8, Bore, cow, 2020, roan\n9, Bore, cow, 2020, roan")
+  go_to(tab, "Settle")
+  expect tab.is_visible("9 is 1")
+  tab.click("8 is 1")
+  expect not tab.is_visible("9 is 1")
+}
+
+test "a neighbour's stray comes onto the books and goes off again" {
+  tab = open_example()
+  tab.click("KD77 is a neighbour's")
+  tab.click("The 2 with no match are…")
+  tab.click("All missed last season")
+  expect books_now(tab) == "370 47 32 318 33 34"
+  expect tab.is_visible("35 born, 3 bought, 2 missed before, 1 from next door, 6 to identify")
+  expect tab.is_visible("27 sold, 4 died, 1 sent home")
+}
+
+test "any unseen animal can be picked by its tag, but not one that was seen" {
+  tab = open_with("Bore: 11 12", "Bore: 11 9")
+  go_to(tab, "Settle")
+  tab.type("Former tag of 9", "1")
+  expect tab.texts(css("[role=option]")) == ["12 · Bore"]
+  tab.click("12 · Bore")
+  expect tab.is_visible("Every animal that was seen has been identified.")
+  expect books_now(tab) == "2 0 0 2 0"
+}
+
+test "a double click settles only one animal" {
+  tab = open_with("Bore: 1", "Bore: 1 7 8 9")
+  go_to(tab, "Settle")
+  tab.double_click("7 is a calf")
+  expect tab.count(css(".newcomer")) == 2
+}

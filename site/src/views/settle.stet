@@ -1,0 +1,8 @@
+// The leftovers that only the manager can decide.
+import ./newcomers { Newcomers }
+
+pub view Settle() {
+  <div class="screen">
+    <Newcomers/>
+  </div>
+}
