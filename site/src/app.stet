@@ -1,4 +1,5 @@
 // Compares two cattle musters. The rules are in rules/, and the screens are in views/.
+import widgets/dialog
 import widgets/tabs
 import widgets/toasts
 import ./screens { Screen }
@@ -38,6 +39,7 @@ view Page() {
         }
       </tabs.Panel>
     </main>
+    <dialog.ConfirmDialog/>
     <toasts.ToastList/>
   </div>
 }

@@ -4,8 +4,9 @@ import extra/undo
 import ./rules/example
 import ./rules/layout { Square }
 import ./rules/paste { Source }
-import ./rules/records { Identity, Year }
+import ./rules/records { Identity, Verdict, Year }
 import ./rules/report
+import ./rules/rulings
 import ./rules/station { Station }
 
 var history = undo.History<Station>.new(max_steps: 50)
@@ -73,3 +74,9 @@ pub fn set_width(width: station.Kilometres) { change(it => it.width = width) }
 pub fn identify(answers: [(Text, Identity)]) {
   change(it => for (id, identity) in answers { it.decisions.identities[id] = identity })
 }
+
+pub fn rule_on(ids: [Text], verdict: Verdict) {
+  change(it => for id in ids { it.decisions.verdicts[id] = verdict })
+}
+
+pub fn reopen(question: rulings.Question) { change(it => rulings.reopen(edit it, question)) }

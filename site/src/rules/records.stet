@@ -14,6 +14,8 @@ pub type Year = Int where 1900 <= it <= 2200
 // What can be told about an animal without its tag.
 pub data Traits { sex: Sex? = none, born: Year? = none, markings: Text = "" }
 
+pub fn Traits.born_text(self) -> Text { "{@born else return ""}" }
+
 // As in "Cow, born 2019", which is empty if neither is known.
 pub fn Traits.sex_and_age(self) -> Text {
   sex = @sex?.label else ""

@@ -1,0 +1,97 @@
+// The animals that are still missing. This is the only place where one can be written off.
+import fields
+import extra/data_table { DataTable, column }
+import widgets/dialog
+import ../rules/report { Absence, Reason }
+import ../state
+import ./ear_tag { EarTag }
+
+data Line {
+  id: Text,
+  tag: Text,
+  paddock: Text,
+  sex: Text,
+  born: Text,
+  markings: Text,
+  reason: Text,
+}
+
+Line is fields.Fields
+
+fn line_for(absence: Absence) -> Line {
+  animal = absence.animal
+  traits = animal.traits()
+  Line {
+    id: animal.id,
+    tag: animal.tag(),
+    paddock: animal.paddock(),
+    sex: traits.sex?.label else "",
+    born: traits.born_text(),
+    markings: traits.markings,
+    reason: absence.reason.label,
+  }
+}
+
+pub view Absences() {
+  live lines = state.findings.absences.map(line_for)
+  live columns = [
+    column("tag", "Tag"),
+    column("paddock", "Paddock", filter: true),
+    column("sex", "Sex"),
+    column("born", "Born"),
+    column("markings", "Markings"),
+    column("reason", "Likeliest reason", filter: true),
+  ]
+
+  live table =
+    data_table.table(@lines, line => line.id, @columns, default_sort: "reason", selectable: true)
+
+  // An animal may have been matched to a newcomer since it was ticked.
+  live ticked = @lines.filter(line => @table.selected.has(line.id))
+
+  action write_off() {
+    skip if running
+
+    ids = @ticked.map(line => line.id)
+    if await dialog.confirm(
+      "Write off {ids.size} head?",
+      detail: warning_for(@ticked),
+      accept: "Write off",
+      is_destructive: true,
+    ) {
+      state.rule_on(ids, :write_off)
+      @table.clear_selection()
+    }
+  }
+
+  <section class="panel" id="absences">
+    <hgroup>
+      <h2>"Still missing"</h2>
+      <p>
+        "Most will turn up next season, so they stay on the books. Tick any that you've given up on."
+      </p>
+    </hgroup>
+    <DataTable
+      table={@table}
+      label="Missing cattle"
+      empty="Nothing is missing from the paddocks that were mustered."
+    >
+      view cell(line, field) {
+        if field == "tag" { <EarTag tag={line.tag}/> } else { {@table.cell_text(line, field)} }
+      }
+      view buttons() {
+        <button disabled={@ticked.is_empty()} on.click={write_off()}>"Write off…"</button>
+      }
+    </DataTable>
+  </section>
+}
+
+fn warning_for(lines: [Line]) -> Text {
+  retagged = lines.count(line => line.reason == Reason.lost_tag.label)
+  effect = "They come off the herd list as removals. You can reopen this later."
+  if retagged == 0 {
+    effect
+  } else {
+    "{retagged} of them may have been seen under a new tag. {effect}"
+  }
+}
