@@ -4,6 +4,7 @@ import widgets/tabs
 import widgets/toasts
 import ./screens { Screen }
 import ./state
+import ./views/fences { Fences }
 import ./views/lists { Lists }
 import ./views/map_editor { MapEditor }
 import ./views/masthead { ExampleNotice, Masthead }
@@ -36,6 +37,7 @@ view Page() {
           :lists => <Lists/>
           :paddocks => <MapEditor/>
           :settle => <Settle/>
+          :fences => <Fences/>
         }
       </tabs.Panel>
     </main>
@@ -51,5 +53,7 @@ fn waiting_on(screen: Screen) -> Int {
     :lists => state.findings.problem_count()
     :paddocks => state.findings.unmapped().size
     :settle => state.findings.open_questions()
+    :fences =>
+      state.findings.inspections.count(it => state.current.state_of(it.fence) == :unchecked)
   }
 }

@@ -4,6 +4,7 @@ pub table Screen | label: Str {
   lists          | "Lists"
   paddocks       | "Map"
   settle         | "Settle"
+  fences         | "Fences"
 }
 
 pub var showing = Screen.overview

@@ -8,6 +8,7 @@ import ./rules/records { Identity, Verdict, Year }
 import ./rules/report
 import ./rules/rulings
 import ./rules/station { Station }
+import ./rules/strays
 
 var history = undo.History<Station>.new(max_steps: 50)
 
@@ -80,3 +81,12 @@ pub fn rule_on(ids: [Text], verdict: Verdict) {
 }
 
 pub fn reopen(question: rulings.Question) { change(it => rulings.reopen(edit it, question)) }
+
+// Records that these cattle were taken to where they were found.
+pub fn record_transfer(mob: strays.Mob) {
+  change(it => for animal in mob.animals { it.late_transfers[animal.latest_id] = mob.to })
+}
+
+pub fn set_fence_state(sides: layout.Sides, found: station.FenceState) {
+  change(it => it.fence_states[sides] = found)
+}

@@ -18,9 +18,9 @@ pub fn in_force(animals: [Animal], saved: Station) -> List<Ruling> {
       found.push(Ruling { question: :verdict(animal.id), tag, outcome })
     }
 
-    if saved.late_transfers.get(animal.id) is some(paddock) {
+    if saved.late_transfers.get(animal.latest_id) is some(paddock) {
       found.push(Ruling {
-        question: :transfer(animal.id),
+        question: :transfer(animal.latest_id),
         tag,
         outcome: "Moved to {paddock} on purpose",
       })

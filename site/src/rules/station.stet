@@ -35,6 +35,14 @@ pub fn Station.title(self) -> Str {
   if @name.is_blank() { "My station" } else { @name.trim() }
 }
 
+pub fn Station.length_of(self, fence: layout.Fence) -> F64 {
+  F64(fence.edges.size) * F64(@width) / F64(layout.columns)
+}
+
+pub fn Station.state_of(self, fence: layout.Fence) -> FenceState {
+  @fence_states.get(fence.sides) else :unchecked
+}
+
 pub fn Station.list(self, source: Source) -> Str { @lists.get(source) else "" }
 
 pub data Reading { records: Records, paddocks: List<Text>, sheets: Map<Source, Sheet> }

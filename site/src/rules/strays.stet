@@ -30,8 +30,18 @@ pub fn route_of(animal: Animal) -> Sides { layout.sides_of(animal.expected_in(),
 
 pub data Inspection { fence: Fence, strays: List<Animal> }
 
-pub fn Inspection.crossed_into(self, paddock: Str) -> Int {
-  @strays.count(animal => animal.paddock() == paddock)
+// Cattle that should have been in one paddock, and were found in another.
+pub data Mob { from: Text, to: Text, animals: List<Animal> }
+
+// The largest mob comes first.
+pub fn mobs_of(animals: [Animal]) -> List<Mob> {
+  var by_route = Map<(Text, Text), List<Animal>>()
+  for animal in animals {
+    by_route.get_or_insert((animal.expected_in(), animal.paddock()), []).push(animal)
+  }
+
+  mobs = by_route.map((route, members) => Mob { from: route.0, to: route.1, animals: members })
+  mobs.sorted_by(mob => -mob.animals.size)
 }
 
 // The fence that the most cattle crossed comes first. Of two that tie, the shorter is quicker to

@@ -1,0 +1,66 @@
+import test_tabs { BrowserTab, css, open_tab }
+import ../steps { books_now, go_to, open_with }
+
+with test_tabs
+
+fn open_fences() -> BrowserTab {
+  tab = open_tab("/")
+  go_to(tab, "Fences")
+  tab
+}
+
+fn order(tab: BrowserTab) -> List<Text> { tab.texts(css(".fence-card h3")) }
+
+test "the fences are in order, with their evidence and their lengths" {
+  tab = open_fences()
+  expect order(tab)
+    == ["Bore – Ten Mile", "Coolibah – Gidgee", "Gidgee – Ironstone", "Claypan – Ten Mile"]
+
+  // They're 6, 5, 8 and 6 squares long, and a square is 1.25 km.
+  expect tab.texts(css(".size")) == [
+    "13 head · about 7.5 km",
+    "6 head · about 6.3 km",
+    "3 head · about 10.0 km",
+    "1 head · about 7.5 km",
+  ]
+  expect tab.texts(css(".fence-card summary"))[..2]
+    == ["11 from Ten Mile to Bore", "2 from Bore to Ten Mile"]
+  expect tab.texts(css("#far-strays summary")) == ["1 from Claypan to Gidgee"]
+}
+
+test "owning up to a move clears its fence, and leaves the books alone" {
+  tab = open_fences()
+  tab.click("11 from Ten Mile to Bore")
+  tab.click("We moved Y182")
+  expect tab.texts(css(".size"))[0] == "12 head · about 7.5 km"
+  tab.click("We moved all 10")
+  expect order(tab)[..3] == ["Coolibah – Gidgee", "Gidgee – Ironstone", "Bore – Ten Mile"]
+  expect books_now(tab) == "370 47 31 319 33 34"
+  go_to(tab, "Settle")
+  tab.click("Reopen Y182: Moved to Bore on purpose")
+  go_to(tab, "Fences")
+  expect tab.texts(css(".size"))[1] == "3 head · about 7.5 km"
+}
+
+test "a fence that's been checked stays so, and no longer counts as waiting" {
+  tab = open_fences()
+  expect tab.is_visible("Fences 4")
+  tab.type("State of the Coolibah – Gidgee fence", "Mended")
+  tab.reload()
+  tab.click("Fences 3")
+  expect tab.texts(css(".done h3")) == ["Coolibah – Gidgee"]
+}
+
+test "pointing at a fence picks it out on the map" {
+  tab = open_fences()
+  tab.hover(css("h3", text: "Coolibah – Gidgee"))
+  expect tab.texts(css(".flow-arrow:not(.faded) text")) == ["6"]
+}
+
+test "an animal that's back where it was transferred from is listed, but isn't a stray" {
+  tab = open_with("Bore: 1", "Bore: 1")
+  tab.type("Transfers", "Creek: 1")
+  go_to(tab, "Fences")
+  expect tab.texts(css("#back-again summary")) == ["1 from Creek to Bore"]
+  expect tab.count(css("#far-strays")) == 0 and order(tab) == []
+}
