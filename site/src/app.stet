@@ -5,6 +5,7 @@ import widgets/toasts
 import ./screens { Screen }
 import ./state
 import ./views/fences { Fences }
+import ./views/herd_table { Herd }
 import ./views/lists { Lists }
 import ./views/map_editor { MapEditor }
 import ./views/masthead { ExampleNotice, Masthead }
@@ -38,6 +39,7 @@ view Page() {
           :paddocks => <MapEditor/>
           :settle => <Settle/>
           :fences => <Fences/>
+          :herd => <Herd/>
         }
       </tabs.Panel>
     </main>
@@ -49,7 +51,7 @@ view Page() {
 // How many things on a screen need the manager's attention.
 fn waiting_on(screen: Screen) -> Int {
   match screen {
-    :overview => 0
+    :overview | :herd => 0
     :lists => state.findings.problem_count()
     :paddocks => state.findings.unmapped().size
     :settle => state.findings.open_questions()

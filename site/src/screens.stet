@@ -5,6 +5,7 @@ pub table Screen | label: Str {
   paddocks       | "Map"
   settle         | "Settle"
   fences         | "Fences"
+  herd           | "Herd"
 }
 
 pub var showing = Screen.overview

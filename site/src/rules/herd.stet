@@ -5,9 +5,9 @@ import ./records { Decisions, Entry, Records, Traits }
 pub table Origin | label: Str {
   opening        | "On last season's list"
   bought         | "Bought"
-  calf           | "Calves"
+  calf           | "Calf"
   missed_before  | "Missed last season"
-  neighbours     | "Neighbours' strays"
+  neighbours     | "A neighbour's"
   unidentified   | "Not yet identified"
 }
 

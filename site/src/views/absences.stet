@@ -1,35 +1,14 @@
 // The animals that are still missing. This is the only place where one can be written off.
-import fields
 import extra/data_table { DataTable, column }
 import widgets/dialog
+import ../rules/herd_list { Line }
 import ../rules/report { Absence, Reason }
 import ../state
 import ./ear_tag { EarTag }
 
-data Line {
-  id: Text,
-  tag: Text,
-  paddock: Text,
-  sex: Text,
-  born: Text,
-  markings: Text,
-  reason: Text,
-}
-
-Line is fields.Fields
-
+// The note's place is taken by the likeliest reason.
 fn line_for(absence: Absence) -> Line {
-  animal = absence.animal
-  traits = animal.traits()
-  Line {
-    id: animal.id,
-    tag: animal.tag(),
-    paddock: animal.paddock(),
-    sex: traits.sex?.label else "",
-    born: traits.born_text(),
-    markings: traits.markings,
-    reason: absence.reason.label,
-  }
+  Line { ..herd_list.line_for(absence.animal), note: absence.reason.label }
 }
 
 pub view Absences() {
@@ -40,11 +19,11 @@ pub view Absences() {
     column("sex", "Sex"),
     column("born", "Born"),
     column("markings", "Markings"),
-    column("reason", "Likeliest reason", filter: true),
+    column("note", "Likeliest reason", filter: true),
   ]
 
   live table =
-    data_table.table(@lines, line => line.id, @columns, default_sort: "reason", selectable: true)
+    data_table.table(@lines, line => line.id, @columns, default_sort: "note", selectable: true)
 
   // An animal may have been matched to a newcomer since it was ticked.
   live ticked = @lines.filter(line => @table.selected.has(line.id))
@@ -87,7 +66,7 @@ pub view Absences() {
 }
 
 fn warning_for(lines: [Line]) -> Text {
-  retagged = lines.count(line => line.reason == Reason.lost_tag.label)
+  retagged = lines.count(line => line.note == Reason.lost_tag.label)
   effect = "They come off the herd list as removals. You can reopen this later."
   if retagged == 0 {
     effect

@@ -1,0 +1,47 @@
+import test_tabs { BrowserTab, css }
+import ../steps { books_now, go_to, open_with }
+
+with test_tabs
+
+fn open_herd() -> BrowserTab {
+  tab = open_with("Bore: 1 2 3\nRidge: 4", "Bore: 1\nCreek: 9")
+  tab.type("Sales", "3")
+  go_to(tab, "Herd")
+  tab
+}
+
+test "the herd list keeps the unseen, and shows the removed apart" {
+  tab = open_herd()
+  expect tab.is_visible("4 head on the books, including any that weren't seen.")
+  expect tab.texts(css("#herd .ear-tag")) == ["1", "2", "9", "4"]
+  expect tab.texts(css("#herd .status")) == ["Seen", "Missing", "Seen", "Not mustered"]
+  tab.click("Show the 1 removed")
+  expect tab.texts(css("#herd .ear-tag")) == ["3"] and tab.texts(css("#herd .status")) == ["Sold"]
+}
+
+test "the download is the whole herd, whatever the table is showing" {
+  tab = open_herd()
+  tab.click("Show the 1 removed")
+  tab.click("Download herd list")
+  [file] = tab.downloads() else panic("one file is downloaded")
+  expect file.name == "My station herd 2026.csv"
+  expect file.text().lines()[1..] == [
+    "1,Bore,,,,Seen,",
+    "2,Bore,,,,Missing,",
+    "9,Creek,,,,Seen,Not yet identified",
+    "4,Ridge,,,,Not mustered,",
+  ]
+}
+
+test "next season starts from this herd, and remembers who was unseen" {
+  tab = open_herd()
+  tab.click("Start next season…")
+  expect tab.has_text(css("dialog"), "There are still 1 to settle.")
+  tab.click("Start 2027")
+  expect tab.is_visible("The 2026 and 2027 musters compared") and tab.value("Sales") == ""
+  expect tab.texts(css(".summary"))[0] == "4 head, 3 paddocks"
+  tab.type("This season's muster", "Bore: 1\nCreek: 9\nRidge: 4")
+  expect books_now(tab) == "4 0 0 3 1"
+  go_to(tab, "Settle")
+  expect tab.is_visible("Unseen two musters running")
+}
