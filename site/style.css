@@ -42,6 +42,7 @@ h3 { font-size: 1.1rem }
 .panel > header { display: flex; flex-wrap: wrap; align-items: start; justify-content: space-between; gap: 0.75rem }
 .panel > header > hgroup { flex: 1 1 18rem }
 .panel hgroup p { max-width: 46rem; margin-top: 0.2rem; color: var(--muted-foreground) }
+.panel.empty { align-content: center; justify-items: center; min-height: 20rem }
 
 .beside-map { display: grid; grid-template-columns: minmax(0, 1fr) 23rem; gap: 1.25rem; align-items: start }
 

@@ -24,3 +24,4 @@
 .track { position: relative; height: 10px; border-radius: 5px; background: var(--rule) }
 .found { height: 100%; border-radius: 5px; background: var(--seen); transition: width 0.3s }
 .doubt { position: absolute; top: -3px; bottom: -3px; border-inline: 2px solid var(--ink) }
+.finding h3 button { color: inherit; font: inherit; text-decoration-color: var(--rule) }

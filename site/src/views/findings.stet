@@ -2,6 +2,7 @@
 import ../rules/completeness { Estimate }
 import ../rules/report { Report }
 import ../rules/strays
+import ../screens { Screen }
 import ../state
 
 pub view Findings() {
@@ -9,26 +10,40 @@ pub view Findings() {
 
   <section class="panel">
     <h2>"What the musters show"</h2>
-    <Finding class="stray" count={report.animals.count(strays.is_stray)} title="Strayed">
+    <Finding
+      class="stray"
+      count={report.animals.count(strays.is_stray)}
+      title="Strayed"
+      screen={:fences}
+    >
       {about_strays(report)}
     </Finding>
     <Finding
       class="tag"
       count={confirmed_retags(report) + likely_retags(report)}
       title="Lost a tag"
+      screen={:settle}
     >
       {about_tags(report)}
     </Finding>
-    <Finding class="missed" count={report.absent_for(:missed)} title="Probably missed">
+    <Finding
+      class="missed"
+      count={report.absent_for(:missed)}
+      title="Probably missed"
+      screen={:settle}
+    >
       {about_missing(report)}
     </Finding>
   </section>
 }
 
-view Finding(count: Int, title: Str, children: view(), ...div) {
+view Finding(count: Int, title: Str, screen: Screen, children: view(), ...div) {
   <div class="finding" ...>
     <strong>{count.with_commas()}</strong>
-    <div><h3>{title}</h3><p>children()</p></div>
+    <div>
+      <h3><button class="link" on.click={screens.show(screen)}>{title}</button></h3>
+      <p>children()</p>
+    </div>
   </div>
 }
 
@@ -66,7 +81,7 @@ fn about_missing(report: Report) -> Text {
   if retagged > 0 { others.push("{retagged} probably lost a tag") }
   if doubtful > 0 { others.push("{doubtful} may have died") }
   if others.is_empty() { return "They stay on the books until you say otherwise." }
-  "Of the rest of the {missing} missing, {others.join(" and ")}."
+  "Of the other {retagged + doubtful} missing, {others.join(" and ")}."
 }
 
 pub view Completeness() {

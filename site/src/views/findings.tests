@@ -8,7 +8,7 @@ test "strays, lost tags and missed cattle are told apart" {
   expect tab.texts(css(".finding p")) == [
     "The Bore – Ten Mile fence was crossed most, by 13 head.",
     "0 confirmed and 4 likely. 5 others still to identify.",
-    "Of the rest of the 33 missing, 4 probably lost a tag and 3 may have died.",
+    "Of the other 7 missing, 4 probably lost a tag and 3 may have died.",
   ]
 }
 
@@ -22,4 +22,10 @@ test "each muster's completeness" {
     "Found 276 of 305 expected, counting likely retags",
   ]
   expect tab.texts(css(".gauge strong")) == ["98%", "90%"]
+}
+
+test "a finding leads to its screen" {
+  tab = open_tab("/")
+  tab.click("Strayed")
+  expect tab.is_visible("Inspection order")
 }

@@ -1,10 +1,7 @@
 // The top of every screen.
 import icons { Icon }
-import locale
-import ../rules/records { Year }
-import ../rules/station { Station }
-import ../screens
 import ../state
+import ./station_menu { StationMenu, start_afresh }
 
 pub view Masthead() {
   <header class="masthead">
@@ -31,6 +28,7 @@ pub view Masthead() {
     >
       <Icon name={icons.redo_2}/>
     </button>
+    <StationMenu/>
   </header>
 }
 
@@ -43,11 +41,3 @@ pub view ExampleNotice() {
     <button class="primary" on.click={start_afresh()}>"Use my own lists"</button>
   </aside>
 }
-
-fn start_afresh() {
-  year = this_year() else state.current.year
-  state.replace_station(Station { name: "", year })
-  screens.show(:lists)
-}
-
-fn this_year() -> Year? { Year.of((try locale.local_date(Clock.now())).year) }

@@ -13,5 +13,3 @@ figcaption { display: flex; flex-wrap: wrap; gap: 0.2rem 1rem; color: var(--mute
 figcaption span { display: inline-flex; align-items: center; gap: 0.35rem }
 .key-stray { color: var(--stray) }
 .key-transfer { color: var(--transfer) }
-
-.empty { align-content: center; justify-items: center; min-height: 20rem }

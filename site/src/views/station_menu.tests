@@ -1,0 +1,36 @@
+import test_tabs { BrowserTab, css }
+import ../steps { books_now, go_to, open_with }
+
+with test_tabs
+
+fn choose(tab: BrowserTab, item: Str) {
+  tab.click("Station menu")
+  tab.click(item)
+}
+
+test "the manager's own station is only replaced after a yes" {
+  tab = open_with("Bore: 1 2", "Bore: 1")
+  choose(tab, "New station")
+  tab.click("Cancel")
+  expect books_now(tab) == "2 0 0 1 1"
+  choose(tab, "Show the example")
+  tab.click("Replace")
+  expect books_now(tab) == "370 47 31 319 33 34"
+}
+
+test "a backup brings back the lists and the decisions, and another file changes nothing" {
+  tab = open_with("Bore: 1 2", "Bore: 1 9")
+  go_to(tab, "Settle")
+  tab.click("9 is a neighbour's")
+  choose(tab, "Save a backup")
+  tab.add_file("backup.json", "application/json", tab.downloads()[0].text().bytes)
+  tab.add_file("other.json", "application/json", `{"name": "Wirra"}`.bytes)
+  choose(tab, "New station")
+  tab.click("Replace")
+  choose(tab, "Open a backup…")
+  tab.drop_files("Choose the file", ["other.json"])
+  expect tab.is_visible("That isn't a backup from this page.")
+  tab.drop_files("Choose the file", ["backup.json"])
+  expect tab.count(css("dialog")) == 0
+  expect books_now(tab) == "2 1 1 1 1"
+}
