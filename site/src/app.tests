@@ -1,5 +1,5 @@
 import test_tabs { css, open_tab }
-import ./steps { books }
+import ./steps { books, go_to, open_with }
 
 with test_tabs
 
@@ -17,4 +17,38 @@ test "each paddock has its own books, and an unmustered one has nothing missing"
   expect rows.size == 7
   expect rows[0] == "Bore 75 +16 – −16 +9 81 3 – 100% 96%"
   expect rows[5] == "Ironstone 37 – – – −3 0 – 34 100% –"
+}
+
+test "every screen has something to say about an empty station" {
+  tab = open_with("", "")
+  for (screen, words) in [
+    ("Overview", "No cattle yet"),
+    ("Map", "Choose a paddock, and then drag across the map to draw it."),
+    ("Settle", "Nothing is missing from the paddocks that were mustered."),
+    ("Fences", "There's no map yet"),
+    ("Herd", "There are no cattle here."),
+  ] {
+    go_to(tab, screen)
+    expect tab.is_visible(words)
+  }
+}
+
+test "the overview warns when a line was left out" {
+  tab = open_with("Bore: 1\n2 and 3?", "Bore: 1\n??")
+  go_to(tab, "Overview")
+  expect tab.has_text(css(".alert"), "the lists have 2 lines to check")
+}
+
+test "every screen fits a phone" {
+  tab = open_tab("/")
+  tab.resize(360, 740)
+  for screen in ["Overview", "Lists", "Map", "Settle", "Fences", "Herd"] {
+    go_to(tab, screen)
+    expect not tab.overflows_horizontally(css("html"))
+  }
+}
+
+test "no run of presses breaks the page" {
+  set_time_limit(120s)
+  open_tab("/").run_random_steps(80)
 }

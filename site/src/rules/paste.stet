@@ -92,15 +92,17 @@ fn split(line: Str) -> List<Text> {
   (rows.first() else []).map(cell => "{unicode.trim(cell.strip_prefix("'") else cell)}")
 }
 
-// A heading ends in a colon, after which its tags may follow. A time of day isn't one.
+// A heading ends in a colon, after which its tags may follow. A colon after a tag doesn't make one.
 fn Reader.is_heading(self, name: Str, rest: Str, filled: [Text]) -> Bool {
   is_alone = rest.is_blank() and filled.size == 1
-  not name.is_blank() and (is_alone or (@columns is none and not cells.is_tag(name)))
+  has_tags = not rest.is_blank() and words_of(rest).all(cells.is_tag)
+  not name.is_blank() and (is_alone or (@columns is none and (has_tags or not cells.is_tag(name))))
 }
 
-// The colon can be left off a name that couldn't be anything else.
+// The colon can be left off a name that has letters, and couldn't be anything else.
 fn Reader.is_bare_heading(self, cell: Str) -> Bool {
   if not @source.needs_paddock or cells.has_digit(cell) or cells.means_no_tag(cell) { return false }
+  if unicode.lower(cell) == unicode.upper(cell) { return false }
   describes_an_animal = words_of(cell).any(word => word.size > 1 and cells.sex_of(word) is not none)
   not describes_an_animal or cell.lower_ascii().ends_with(" paddock")
 }
@@ -109,33 +111,45 @@ fn words_of(text: Str) -> List<Text> { text.words().list().map(word => "{word}")
 
 fn Reader.read_without_header(edit self, line: Str, filled: [Text], edit names: PaddockNames) {
   if filled is [only] and not cells.is_tag(only) and not cells.means_no_tag(only) {
-    words = words_of(only)
-    if words.all(word => @is_only_a_tag(word)) { return @add_run(words, edit names) }
-    if @source.needs_paddock and @heading is none {
-      fail Unreadable {
-        message: "“{only}” needs commas between its parts, or a colon if it's a paddock.",
-      }
-    }
-
-    return @add(@entry_by_looks(words, names), edit names)
+    return @read_words(only, edit names)
   }
 
-  has_its_paddock = @heading is not none or not @source.needs_paddock
-  if filled.size > 1
-      and has_its_paddock
-      and not line.has('\t')
-      and filled.all(cell => @is_only_a_tag(cell)) {
-    // "1042, 1200" could as well be a tag and a price, and would then sell the wrong animal.
-    if filled.size == 2 or filled.any(cell => cell.size != filled[0].size) {
-      fail Unreadable {
-        message: "This could be several tags or one animal. Put spaces between tags, or add a header row.",
-      }
-    }
+  // "1042, 1200" could as well be a tag and a price, and would then sell the wrong animal.
+  is_run = filled.size > 2
+    and not line.has('\t')
+    and filled.all(cell => @is_only_a_tag(cell) and cell.size == filled[0].size)
 
-    return @add_run(filled, edit names)
+  if is_run { return @add_run(filled, edit names) }
+  if filled.get(1) is some(second) and @may_be_another_tag(second, names) {
+    fail Unreadable {
+      message: "This could be several tags or one animal. Put spaces between tags, or add a header row.",
+    }
   }
 
   @add(@entry_by_looks(filled, names), edit names)
+}
+
+// Reads a line that has only spaces between its parts.
+fn Reader.read_words(edit self, line: Str, edit names: PaddockNames) {
+  words = words_of(line)
+  if words.all(word => @is_only_a_tag(word)) { return @add_run(words, edit names) }
+  lacks_paddock = @source.needs_paddock and @heading is none
+  if lacks_paddock or words[1..].any(word => cells.has_digit(word) and not @is_an_age(word)) {
+    fail Unreadable {
+      message: "“{line}” needs commas between its parts, or a colon if it's a paddock.",
+    }
+  }
+
+  @add(@entry_by_looks(words, names), edit names)
+}
+
+fn Reader.may_be_another_tag(self, cell: Str, names: PaddockNames) -> Bool {
+  is_paddock = @source.needs_paddock and (@heading is none or names.has(cell))
+  cells.is_tag(cell) and not is_paddock and not @is_an_age(cell)
+}
+
+fn Reader.is_an_age(self, cell: Str) -> Bool {
+  @source.needs_paddock and cells.born_of(cell, @year) is not none
 }
 
 // "5y" has the shape of a tag, but is an age.

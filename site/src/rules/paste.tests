@@ -38,13 +38,20 @@ test "bare tags go under the heading above them" {
     "982 000123456789@No 2 Dam", "4@Bore", "5@Bore",
   ]
   expect places("1, P1\n2, 7") == ["1@P1", "2@7"]
+  expect places("P1: 1 2") == ["1@P1", "2@P1"]
 }
 
 test "a price or a date beside a sold tag isn't taken for another tag" {
-  expect places("1042\t1200\n1043, 2026-03-04, 1200\n1044 1045", source: :sales)
+  expect places("1042\tSmith\n1043, 2026-03-04, 1200\n1044 1045", source: :sales)
     == ["1042@", "1043@", "1044@", "1045@"]
   expect places("tag,price\n1042,1200", source: :sales) == ["1042@"]
-  expect refused_lines("1042,1200\n1043,450,1200", source: :sales) == [1, 2]
+  expect refused_lines("1042,1200\n1043,450,1200\n1044\t1200", source: :sales) == [1, 2, 3]
+}
+
+test "a tag isn't lost among the words that follow another" {
+  expect refused_lines("1042 1043 to Smith\n1044, 1045, Smith\n6 and 7", source: :sales)
+    == [1, 2, 3]
+  expect refused_lines("Bore:\n2 and 3?\n??\n1042, 1043, red\n1044 cow 2019 red") == [2, 3, 4]
 }
 
 test "a transfer goes to its destination, or is refused if that's unclear" {
