@@ -12,6 +12,9 @@ import ./views/masthead { ExampleNotice, Masthead }
 import ./views/overview { Overview }
 import ./views/settle { Settle }
 
+// No handler writes an animal off unless the manager has just said yes.
+claim before state.rule_on(_, verdict) { verdict != :write_off or dialog.confirm returned true }
+
 view Page() {
   <div class="app">
     <Masthead/>

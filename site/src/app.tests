@@ -1,5 +1,5 @@
 import test_tabs { css, open_tab }
-import ./steps { books, go_to, open_with }
+import ./steps { books, books_now, go_to, open_with }
 
 with test_tabs
 
@@ -51,4 +51,39 @@ test "every screen fits a phone" {
 test "no run of presses breaks the page" {
   set_time_limit(120s)
   open_tab("/").run_random_steps(80)
+}
+
+const looks: List<Text> = ["red", "red, white face", "grey, horned", "black", "brindle, bob tail"]
+
+fn muster(head: Int, tag_of: fn(Int) -> Text?) -> Text {
+  var text = "Tag,Paddock,Sex,Born,Markings\n"
+  for n in 0..head {
+    text.add("{tag_of(n) else continue},Run {n % 30},cow,{2014 + n % 11},{looks[n % 7 % 5]}\n")
+  }
+
+  text
+}
+
+fn books_for(last: Str, this: Str) -> Text {
+  tab = open_tab("/")
+  tab.click("Use my own lists")
+  tab.type("This season's year", "2026")
+  tab.add_file("last.csv", "text/csv", last.bytes)
+  tab.add_file("this.csv", "text/csv", this.bytes)
+  tab.drop_files("Last season's muster", ["last.csv"])
+  tab.drop_files("This season's muster", ["this.csv"])
+  for screen in ["Settle", "Herd"] { go_to(tab, screen) }
+  books_now(tab)
+}
+
+test "ten thousand head, of which a thousand are unseen and half of those have new tags" {
+  set_time_limit(120s)
+  this = muster(10_000, n => if n < 9000 { "Y{n}" } else if n < 9500 { "G{n}" } else { none })
+  expect books_for(muster(10_000, n => "Y{n}"), this) == "10,000 500 0 9,500 1,000"
+}
+
+test "ten thousand head that all have new tags" {
+  set_time_limit(120s)
+  expect books_for(muster(10_000, n => "Y{n}"), muster(10_000, n => "G{n}"))
+    == "10,000 10,000 0 10,000 10,000"
 }

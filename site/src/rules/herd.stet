@@ -83,6 +83,12 @@ pub fn reconcile(records: Records, decisions: Decisions) -> List<Animal> {
   }
 
   claim every animal in result { has_a_fair_fate(animal, records, decisions) }
+  claim every animal in result {
+    if animal.is_unseen() {
+      not records.sold.has(animal.id) and not records.dead.has(animal.id)
+    }
+  }
+
   claim every animal in result { has_its_transfers(animal, records) }
 
   var accounts = open_accounts(records)

@@ -25,7 +25,12 @@ pub data Candidate { former: Animal, score: Int, shared_words: List<Text> }
 
 // The best candidate is first. A suggestion is likely if that one is clearly ahead of the others,
 // and no other newcomer fits it nearly as well.
-pub data Suggestion { newcomer: Animal, candidates: List<Candidate>, is_likely: Bool = false }
+pub data Suggestion {
+  newcomer: Animal,
+  candidates: List<Candidate>,
+  is_likely: Bool = false,
+  is_compared: Bool = true,
+}
 
 pub fn Suggestion.likely_id(self) -> Text? {
   if @is_likely { @candidates.first()?.former.id } else { none }
@@ -58,8 +63,13 @@ pub fn years_apart(one: Traits, other: Traits) -> Int? {
   (Int(try one.born) - (try other.born)).abs()
 }
 
-// Returns a suggestion for each unidentified animal, which may have no candidates.
-pub fn suggest(animals: [Animal], fences: [Fence]) -> List<Suggestion> {
+// Returns a suggestion for each unidentified animal, which may have no candidates. If thousands of
+// tags differ, comparing every pair would freeze the page, so the later newcomers wait their turn.
+pub fn suggest(
+  animals: [Animal],
+  fences: [Fence],
+  most_comparisons: Int = 3_000_000,
+) -> List<Suggestion> {
   claim every suggestion in result {
     every candidate in suggestion.candidates {
       candidate.former.is_unseen()
@@ -69,17 +79,32 @@ pub fn suggest(animals: [Animal], fences: [Fence]) -> List<Suggestion> {
 
   weights = word_weights(animals)
   unseen = animals.filter(animal => animal.is_unseen()).map(describe)
-  ranked = animals.filter(animal => animal.origin == :unidentified).map(newcomer => Suggestion {
-    newcomer,
-    candidates: best_candidates(describe(newcomer), unseen, weights, fences),
+  newcomers = animals.filter(animal => animal.origin == :unidentified)
+  waiting = ids_beyond(most_comparisons / max(unseen.size, 1), newcomers)
+  ranked = newcomers.map(newcomer => if waiting.has(newcomer.id) {
+    Suggestion { newcomer, candidates: [], is_compared: false }
+  } else {
+    Suggestion {
+      newcomer,
+      candidates: best_candidates(describe(newcomer), unseen, weights, fences),
+    }
   })
 
-  ranked.map(suggestion => Suggestion { ..suggestion, is_likely: stands_out(suggestion, ranked) })
+  // One that wasn't compared could be a rival for any match.
+  ranked.map(it => Suggestion { ..it, is_likely: waiting.is_empty() and stands_out(it, ranked) })
+}
+
+// A bare tag has nothing to compare, so it takes up no room.
+fn ids_beyond(room: Int, newcomers: [Animal]) -> Set<Text> {
+  ids = newcomers.filter(it => it.entry.traits != Traits {}).map(it => it.id)
+  Set.of(ids[room.clamp(0, ids.size)..])
 }
 
 data Described { animal: Animal, words: List<Text> }
 
 fn describe(animal: Animal) -> Described {
+  claim result.animal == animal
+
   Described { animal, words: words_in(animal.entry.traits.markings) }
 }
 
@@ -89,11 +114,13 @@ fn best_candidates(
   weights: Map<Text, Int>,
   fences: [Fence],
 ) -> List<Candidate> {
+  proved require every described in unseen { described.animal.is_unseen() }
   claim every candidate in result {
-    could_become(candidate.former.entry.traits, newcomer.animal.entry.traits)
-      and any described in unseen { described.animal == candidate.former }
+    candidate.former.is_unseen()
+      and could_become(candidate.former.entry.traits, newcomer.animal.entry.traits)
   }
 
+  if newcomer.animal.entry.traits == Traits {} { return [] }
   here = newcomer.animal.paddock()
   next_door = layout.neighbours_of(fences, here)
   var best = List<Candidate>()

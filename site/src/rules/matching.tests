@@ -52,3 +52,16 @@ test "bare tags suggest nothing, and an animal that was seen is never offered" {
   looks = "Bore, cow, 2020, roan, bob tail"
   expect suggested("1, {looks}", "1, {looks}\n9, {looks}") == ["9: "]
 }
+
+test "past the limit, newcomers wait, and no match is called likely" {
+  looks = "Bore, cow, 2020, roan, bob tail"
+  records = Records {
+    year: 2026,
+    opening: roll_of("1, {looks}"),
+    sightings: roll_of("8, {looks}\n9, {looks}"),
+  }
+
+  found = suggest(herd.reconcile(records, Decisions {}), [], most_comparisons: 1)
+  expect found.map(it => (it.candidates.size, it.is_compared, it.is_likely))
+    == [(1, true, false), (0, false, false)]
+}

@@ -63,6 +63,10 @@ pub fn of(saved: Station) -> Report {
   // These are the figures at the top of the page.
   claim result.tally.opening + result.tally.additions - result.tally.removals
     == result.tally.seen + result.tally.missing + result.tally.carried
+  claim result.tally.opening == saved.read().records.opening.size
+  claim every paddock in result.paddocks {
+    if paddock.is_mustered { paddock.tally.carried == 0 } else { paddock.tally.missing == 0 }
+  }
 
   station.Reading { records, paddocks, sheets } = saved.read()
   animals = herd.reconcile(records, saved.decisions)
@@ -103,6 +107,10 @@ fn describe_paddock(
   records: Records,
   likely: Map<Text, Text>,
 ) -> Paddock {
+  claim result.is_mustered == records.mustered.has(name)
+  claim result.tally.missing == animals.count(it => it.fate == :missing and it.paddock() == name)
+  claim result.tally.carried == animals.count(it => it.fate == :carried and it.paddock() == name)
+
   Paddock {
     name,
     is_mustered: records.mustered.has(name),

@@ -47,7 +47,8 @@ pub view Newcomers() {
 view AllAtOnce(waiting: [Suggestion]) {
   live likely =
     waiting.filter_map(it => some((it.newcomer.id, Identity.same_as(try it.likely_id()))))
-  live unmatched = waiting.filter(it => it.candidates.is_empty()).map(it => it.newcomer.id)
+  live unmatched =
+    waiting.filter(it => it.is_compared and it.candidates.is_empty()).map(it => it.newcomer.id)
 
   fn call_unmatched(identity: Identity) { settle(@unmatched.map(id => (id, identity))) }
 
@@ -111,7 +112,11 @@ view Card(suggestion: Suggestion) {
           </button>
         </div>
       }
-      if suggestion.candidates.is_empty() {
+      if not suggestion.is_compared {
+        <p class="muted">
+          "There are too many to compare at once. Settle some of the others first."
+        </p>
+      } else if suggestion.candidates.is_empty() {
         <p class="muted">"No unseen animal looks like this one."</p>
       }
     </div>
