@@ -34,6 +34,11 @@ view Page() {
       }
     </tabs.Tabs>
     <main>
+      if state.is_unreadable {
+        <p class="alert danger" role="alert">
+          "What this browser had saved can't be read. Open a backup from the menu."
+        </p>
+      }
       if state.current.is_example { <ExampleNotice/> }
       <tabs.Panel id="screens">
         match screens.showing {

@@ -87,3 +87,26 @@ test "ten thousand head that all have new tags" {
   expect books_for(muster(10_000, n => "Y{n}"), muster(10_000, n => "G{n}"))
     == "10,000 10,000 0 10,000 10,000"
 }
+
+test "a paddock with one sighting is queried, and then has nothing missing" {
+  tab = open_with("Ridge: 1 2 3 4 5 6 7", "Ridge: 1")
+  expect books_now(tab) == "7 0 0 1 6"
+  expect tab.has_text(css(".alert"), "Only 1 of 7 turned up in Ridge.")
+  tab.click("Ridge wasn't mustered")
+  expect books(tab) == "7 0 0 1 0 6" and tab.count(css(".alert")) == 0
+}
+
+test "the manager is told if his saved station can't be read" {
+  tab = open_tab("/")
+  tab.store(:local, "station", "\{ half a station")
+  tab.reload()
+  expect tab.is_visible("What this browser had saved can't be read. Open a backup from the menu.")
+}
+
+test "work goes on when the browser's storage is full" {
+  tab = open_with("Bore: 1 2 3", "Bore: 1")
+  tab.set_storage_full(true)
+  tab.type("Sales", "2")
+  tab.type("Known deaths", "3")
+  expect books_now(tab) == "3 0 2 1 0"
+}

@@ -1,5 +1,6 @@
 // The station, which is saved in the browser, and every change that can be made to it.
 import storage
+import unicode
 import extra/undo
 import ./rules/example
 import ./rules/layout { Square }
@@ -20,6 +21,7 @@ live saved = storage.slot("station", example.mulga_downs, on.outside_change: for
 
 pub live current = @saved.value
 pub live findings = report.of(@current)
+pub live is_unreadable = @saved.is_unreadable
 pub live can_undo = @history.can_undo()
 pub live can_redo = @history.can_redo()
 
@@ -62,7 +64,11 @@ pub fn set_list(source: Source, text: Str) {
 }
 
 pub fn set_mustered(paddock: Str, is_mustered: Bool) {
-  change(it => it.mustered[paddock] = is_mustered)
+  change(it => {
+    // An answer under another spelling of the name would contradict this one.
+    it.mustered.retain((other, _) => unicode.name_key(other) != unicode.name_key(paddock))
+    it.mustered[paddock] = is_mustered
+  })
 }
 
 pub fn paint(from: Square, to: Square, paddock: Str) {

@@ -34,6 +34,11 @@ pub data Paddock {
   this_muster: Estimate,
 }
 
+// A few cattle picked up in passing don't make a muster, though they'd be listed as if they did.
+pub fn Paddock.looks_unmustered(self) -> Bool {
+  @is_mustered and @tally.missing >= 5 and @tally.missing > 3 * @tally.seen
+}
+
 pub data Report {
   sheets: Map<Source, Sheet>,
   animals: List<Animal>,

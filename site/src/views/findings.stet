@@ -99,7 +99,8 @@ pub view Completeness() {
       if completeness.never_seen(last_muster, this_muster) is some(head) and head > 0 {
         "About {head} head may have dodged both. "
       }
-      "Each muster is checked against the other, so unknown deaths lower these, and cattle that always hide raise them."
+      "Unrecorded deaths make this season's figure too low, and cattle that always hide make both too high. "
+      if not state.findings.suggestions.is_empty() { "Settling the newcomers will firm them up." }
     </p>
   </section>
 }

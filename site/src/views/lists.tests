@@ -73,3 +73,13 @@ test "two tabs keep each other's work, and neither can undo the other's" {
   first.type("Known deaths", "3")
   expect books_now(first) == "3 0 2 1 0" and books_now(second) == "3 0 2 1 0"
 }
+
+test "what the Tab and Enter keys put in a list is saved too" {
+  tab = open_with("1", "")
+  tab.focus("Last season's muster")
+  for key in ["end", "tab", "B", "enter", "2", "tab", "B"] { tab.press(key) }
+  tab.press("enter")
+  tab.reload()
+  go_to(tab, "Lists")
+  expect tab.value("Last season's muster") == "1\tB\n2\tB\n"
+}

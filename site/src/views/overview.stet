@@ -7,8 +7,6 @@ import ./paddock_table { PaddockTable }
 import ./station_map { StationMap }
 
 pub view Overview() {
-  problems = state.findings.problem_count()
-
   if state.findings.animals.is_empty() {
     <section class="panel empty">
       <h2>"No cattle yet"</h2>
@@ -19,14 +17,7 @@ pub view Overview() {
   }
 
   <div class="screen">
-    if problems > 0 {
-      <p class="alert warning">
-        <span>
-          "These figures may be out, as the lists have {problems.with_noun("line")} to check. "
-          <button class="link no-print" on.click={screens.show(:lists)}>"See which"</button>
-        </span>
-      </p>
-    }
+    <Doubts/>
     <Balance/>
     <div class="beside-map">
       <StationMap/>
@@ -34,4 +25,41 @@ pub view Overview() {
     </div>
     <PaddockTable/>
   </div>
+}
+
+// Reasons not to trust the figures yet.
+view Doubts() {
+  problems = state.findings.problem_count()
+
+  if problems > 0 {
+    <p class="alert warning">
+      <span>
+        "These figures may be out, as the lists have {problems.with_noun("line")} to check. "
+        <button class="link no-print" on.click={screens.show(:lists)}>"See which"</button>
+      </span>
+    </p>
+  }
+  for paddock in state.findings.paddocks if paddock.looks_unmustered() {
+    if state.current.mustered.has(paddock.name) { continue }
+    <p class="alert warning">
+      <span>
+        "Only {paddock.tally.seen} of {paddock.tally.on_books()} turned up in {paddock.name}. Was it mustered? "
+        <button
+          class="small"
+          aria-label="{paddock.name} was mustered"
+          on.click={state.set_mustered(paddock.name, true)}
+        >
+          "Yes"
+        </button>
+        " "
+        <button
+          class="small"
+          aria-label="{paddock.name} wasn't mustered"
+          on.click={state.set_mustered(paddock.name, false)}
+        >
+          "No"
+        </button>
+      </span>
+    </p>
+  }
 }
