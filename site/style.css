@@ -7,6 +7,7 @@
   --radius: 8px;
   --paper: light-dark(#f8f2e7, #1a1512);
   --sheet: light-dark(#fffdf8, #241e19);
+  --background: var(--sheet);
   --rule: light-dark(#e3d7c2, #41362c);
   --ink: light-dark(#3a2414, #f0e4d2);
 
@@ -19,7 +20,7 @@
   --tag: #f6c945;
 }
 
-body { --background: var(--sheet); background: var(--paper) }
+body { background: var(--paper) }
 
 h1, h2, h3 { font-family: var(--font-heading) }
 h2 { font-size: 1.3rem }
@@ -56,6 +57,6 @@ h3 { font-size: 1.1rem }
 
 @media print {
   body { background: none }
-  .no-print { display: none !important }
+  .no-print, figure button { display: none !important }
   .panel { padding: 0; border: 0; background: none }
 }

@@ -4,4 +4,7 @@ main > :global([role="tabpanel"]) { margin: 0; padding: 0 }
 
 @media (max-width: 40rem) {
   .app { padding-inline: 0.6rem }
+  .app :global([role="tablist"]) { justify-content: space-between; gap: 0 }
+  .app :global([role="tab"]) { gap: 0.15rem; margin: 0; padding-inline: 0.15rem; font-size: 0.85rem }
+  .badge { padding-inline: 0.25rem }
 }

@@ -62,6 +62,14 @@ pub fn label_point(map: Layout, paddock: Str) -> Point? {
   middles.min_by(middle => middle.distance_to(centre).to_int_clamped(0, 10_000))
 }
 
+// How much a name has to shrink to fit across its paddock, though never so much that it can't be
+// read.
+pub fn label_scale(map: Layout, paddock: Str, label: Point) -> F64 {
+  row = square_at(label).row
+  room = F64(map.squares_of(paddock).count(square => square.row == row)) * square_size
+  (room / max(F64(paddock.char_count()) * 17.0, 200.0)).clamp(0.5, 1.0)
+}
+
 // A point that's off the map gives the nearest square on it.
 pub fn square_at(point: Point) -> Square {
   Square {
@@ -73,7 +81,8 @@ pub fn square_at(point: Point) -> Square {
 // Returns `count` places for cattle in a paddock, which keep clear of its name. They only overlap
 // once the paddock is full.
 pub fn scatter(squares: [Square], label: Point, count: Int) -> List<Point> {
-  var dice = random.new(squares.size), spots = List<Point>()
+  var dice = random.new((label.x * height + label.y).to_int_clamped(0, 1_000_000))
+  var spots = List<Point>()
   for square in squares {
     for spot in 0..9 {
       spots.push(

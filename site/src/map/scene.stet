@@ -17,7 +17,14 @@ pub table Dot | label: Str {
 
 pub data Mob { key dot: Dot, path: Text }
 
-pub data Field { key name: Text, paddock: Paddock, area: Text, label: Point, tint: Int }
+pub data Field {
+  key name: Text,
+  paddock: Paddock,
+  area: Text,
+  label: Point,
+  label_scale: F64,
+  tint: Int,
+}
 
 pub fn fields_of(map: Layout, paddocks: [Paddock]) -> List<Field> {
   fences = map.fences()
@@ -31,7 +38,8 @@ pub fn fields_of(map: Layout, paddocks: [Paddock]) -> List<Field> {
     choices = List.filled_by(tint_count, step => (fields.size + step) % tint_count)
     tint = choices.first_where(choice => not taken.has(choice)) else choices[0]
     area = geometry.area_of(map.squares_of(paddock.name))
-    fields.push(Field { name: paddock.name, paddock, area, label, tint })
+    label_scale = geometry.label_scale(map, paddock.name, label)
+    fields.push(Field { name: paddock.name, paddock, area, label, label_scale, tint })
   }
 
   fields

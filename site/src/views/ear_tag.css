@@ -1,5 +1,6 @@
 .ear-tag {
   display: inline-block;
+  flex: none;
   padding: 0.1rem 0.45rem;
   border-radius: 8px 8px 4px 4px;
   background: var(--tag);
@@ -20,6 +21,7 @@
   font-size: 1rem;
 }
 
+.long { font-size: 0.68rem }
 .absent { background: var(--rule); color: var(--ink); font-weight: 500 }
 
 .looks { min-width: 0; line-height: 1.35; overflow-wrap: anywhere }

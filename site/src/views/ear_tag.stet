@@ -7,7 +7,14 @@ pub fn tag_text(tag: Str) -> Str {
 }
 
 pub view EarTag(tag: Str, is_large: Bool = false) {
-  <span class="ear-tag" class.large={is_large} class.absent={tag.is_empty()}>{tag_text(tag)}</span>
+  <span
+    class="ear-tag"
+    class.large={is_large}
+    class.long={tag.size > 8}
+    class.absent={tag.is_empty()}
+  >
+    {tag_text(tag)}
+  </span>
 }
 
 // Any of `shared_words` that are in the markings stand out.

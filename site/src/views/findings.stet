@@ -81,7 +81,7 @@ fn about_missing(report: Report) -> Text {
   if retagged > 0 { others.push("{retagged} probably lost a tag") }
   if doubtful > 0 { others.push("{doubtful} may have died") }
   if others.is_empty() { return "They stay on the books until you say otherwise." }
-  "Of the other {retagged + doubtful} missing, {others.join(" and ")}."
+  "Among the other missing cattle, {others.join(" and ")}."
 }
 
 pub view Completeness() {

@@ -8,7 +8,7 @@ test "strays, lost tags and missed cattle are told apart" {
   expect tab.texts(css(".finding p")) == [
     "The Bore – Ten Mile fence was crossed most, by 13 head.",
     "0 confirmed and 4 likely. 5 others still to identify.",
-    "Of the other 7 missing, 4 probably lost a tag and 3 may have died.",
+    "Among the other missing cattle, 4 probably lost a tag and 3 may have died.",
   ]
 }
 

@@ -3,6 +3,7 @@ import browser
 import icons { Icon }
 import extra/data_table { DataTable, column }
 import widgets/dialog
+import ../rules/herd { Fate }
 import ../rules/herd_list
 import ../screens
 import ../state
@@ -52,7 +53,13 @@ pub view Herd() {
       view cell(line, field) {
         match field {
           "tag" => <EarTag tag={line.tag}/>
-          "status" => <span class="status" data-status={line.status}>{line.status}</span>
+          "status" => <span
+            class="status"
+            class.success={line.status == Fate.seen.label}
+            class.danger={line.status == Fate.missing.label}
+          >
+            {line.status}
+          </span>
           else => "{@table.cell_text(line, field)}"
         }
       }

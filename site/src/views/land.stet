@@ -32,7 +32,7 @@ pub view FenceLines(map: Layout) {
 }
 
 pub view Name(field: Field, caption: Str = "") {
-  <g class="name" transform="translate({field.label.x} {field.label.y})">
+  <g class="name" transform="translate({field.label.x} {field.label.y}) scale({field.label_scale})">
     <text class="title" y={if caption.is_empty() { 7 } else { -2 }}>
       {field.name}
     </text>

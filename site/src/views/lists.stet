@@ -51,7 +51,7 @@ view Details() {
     <p class="muted">
       "Paste columns from a spreadsheet with their header row, or type a paddock's name with a colon and its tags below. "
       "Sex, birth year or age, and markings are optional, but they're how a lost tag is traced. "
-      "Write “no tag” for an animal without one. It all stays in this browser."
+      "Write “no tag” for an animal without one. It all stays in this browser. To leave a list by keyboard, press Escape and then Tab."
     </p>
   </section>
 }

@@ -69,5 +69,5 @@ test "a paddock can be drawn by the keys, which stop at the edge" {
   tab = open_map()
   tab.focus(pad)
   for key in ["left", "enter", "right", "down", "enter"] { tab.press(key) }
-  expect tab.attribute(css(".pad .name"), "transform") == "translate(52 52)"
+  expect tab.attribute(css(".pad .name"), "transform") == "translate(52 52) scale(0.5)"
 }

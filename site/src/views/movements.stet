@@ -39,7 +39,9 @@ pub view Movements(picked: Sides?) {
 }
 
 view Crossing(arrow: Arrow, is_faded: Bool) {
-  size = min(0.85 + F64(arrow.head).sqrt() * 0.11, 1.5)
+  // The more paddocks there are, the less room each has for arrows.
+  room = (3.0 / F64(max(state.findings.paddocks.size, 1)).sqrt()).clamp(0.6, 1.0)
+  size = room * min(0.85 + F64(arrow.head).sqrt() * 0.11, 1.5)
 
   <g
     class="flow-arrow"

@@ -13,3 +13,8 @@ figcaption { display: flex; flex-wrap: wrap; gap: 0.2rem 1rem; color: var(--mute
 figcaption span { display: inline-flex; align-items: center; gap: 0.35rem }
 .key-stray { color: var(--stray) }
 .key-transfer { color: var(--transfer) }
+
+/* This keeps the zoom buttons off the map's corner. */
+@media screen {
+  .map { padding-bottom: 2.4rem }
+}
