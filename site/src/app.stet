@@ -2,6 +2,7 @@
 import widgets/dialog
 import widgets/tabs
 import widgets/toasts
+import widgets/tooltips
 import ./screens { Screen }
 import ./state
 import ./views/fences { Fences }
@@ -53,6 +54,7 @@ view Page() {
     </main>
     <dialog.ConfirmDialog/>
     <toasts.ToastList/>
+    <tooltips.Tooltips/>
   </div>
 }
 

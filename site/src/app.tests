@@ -16,6 +16,7 @@ test "each paddock has its own books, and an unmustered one has nothing missing"
   rows = tab.texts(css("#paddock-books tbody td")).chunks(11).map(row => row.join(" "))
   expect rows.size == 7
   expect rows[0] == "Bore 75 +16 – −16 +9 81 3 – 100% 96%"
+  expect rows[1] == "Claypan 62 +1 −27 – – 34 2 – 97% 94%"
   expect rows[5] == "Ironstone 37 – – – −3 0 – 34 100% –"
 }
 

@@ -28,3 +28,17 @@ test "next season opens with exactly the cattle that this one closed with" {
 fn described(animals: [Animal]) -> List<Text> {
   lines_for(animals).map(it => "{it.tag} {it.paddock} {it.sex} {it.born} {it.markings}")
 }
+
+test "next season keeps the map, and none of this season's decisions" {
+  var saved = mulga_downs
+  saved.decisions.verdicts["Y159"] = :write_off
+  saved.mustered["Bore"] = false
+  next = next_season(saved, []) else panic("2027 is a year")
+  expect next == Station {
+    name: "Mulga Downs",
+    year: 2027,
+    lists: next.lists,
+    layout: saved.layout,
+    width: 30,
+  }
+}

@@ -64,3 +64,11 @@ test "an animal that's back where it was transferred from is listed, but isn't a
   expect tab.texts(css("#back-again summary")) == ["1 from Creek to Bore"]
   expect tab.count(css("#far-strays")) == 0 and order(tab) == []
 }
+
+test "a fence's length follows the map's width" {
+  tab = open_tab("/")
+  go_to(tab, "Map")
+  tab.type("Width of the map, in km", "60")
+  go_to(tab, "Fences")
+  expect tab.texts(css(".size"))[0] == "13 head · about 15.0 km"
+}

@@ -22,6 +22,11 @@ test "each muster's completeness" {
     "Found 276 of 305 expected, counting likely retags",
   ]
   expect tab.texts(css(".gauge strong")) == ["98%", "90%"]
+  expect tab.texts(css(".gauge span")) == ["98% (95–100%)", "90% (86–94%)"]
+  expect tab.attribute(css(".gauge:last-of-type .found"), "style") == "width: 90%;"
+
+  // That's 5 × 29 ÷ 276, to the nearest head.
+  expect tab.has_text(css(".footnote"), "About 1 head may have dodged both.")
 }
 
 test "a finding leads to its screen" {

@@ -1,4 +1,4 @@
-import test_tabs { BrowserTab, css }
+import test_tabs { BrowserTab, css, open_blank_tab }
 import ../map/geometry
 import ../steps { go_to, open_with }
 
@@ -70,4 +70,20 @@ test "a paddock can be drawn by the keys, which stop at the edge" {
   tab.focus(pad)
   for key in ["left", "enter", "right", "down", "enter"] { tab.press(key) }
   expect tab.attribute(css(".pad .name"), "transform") == "translate(52 52) scale(0.5)"
+}
+
+test "a touch that the browser takes over draws nothing" {
+  open_map().close()
+  tab = open_blank_tab()
+  tab.add_touch_screen()
+  tab.visit("/")
+  go_to(tab, "Map")
+  tab.finger_down(pad, 50.0, 50.0)
+  tab.finger_move(pad, 150.0, 150.0)
+  tab.cancel_touch()
+  expect drawn(tab) == []
+  tab.finger_down(pad, 50.0, 50.0)
+  tab.finger_move(pad, 150.0, 150.0)
+  tab.finger_up()
+  expect drawn(tab) == ["Bore"]
 }

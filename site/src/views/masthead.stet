@@ -13,7 +13,7 @@ pub view Masthead() {
     <button
       class="ghost icon no-print"
       aria-label="Undo"
-      title="Undo"
+      data-tip="Undo"
       disabled={not state.can_undo}
       on.click={state.undo()}
     >
@@ -22,7 +22,7 @@ pub view Masthead() {
     <button
       class="ghost icon no-print"
       aria-label="Redo"
-      title="Redo"
+      data-tip="Redo"
       disabled={not state.can_redo}
       on.click={state.redo()}
     >
