@@ -23,10 +23,22 @@ pub fn movement_of(animal: Animal) -> Movement {
   }
 }
 
-pub fn is_stray(animal: Animal) -> Bool { movement_of(animal) == :unexplained }
+pub fn is_stray(animal: Animal) -> Bool {
+  // One of the station's own that's found where no record ever put it isn't overlooked.
+  claim if animal.origin is :opening | :bought and animal.sighting is some(found) {
+    result == (found.paddock != animal.entry.paddock and not animal.transfers.has(found.paddock))
+  }
+
+  movement_of(animal) == :unexplained
+}
 
 // The two paddocks that it went between, whichever way it went.
-pub fn route_of(animal: Animal) -> Sides { layout.sides_of(animal.expected_in(), animal.paddock()) }
+pub fn route_of(animal: Animal) -> Sides {
+  claim result == Sides { first: animal.expected_in(), second: animal.paddock() }
+    or result == Sides { first: animal.paddock(), second: animal.expected_in() }
+
+  layout.sides_of(animal.expected_in(), animal.paddock())
+}
 
 pub data Inspection { fence: Fence, strays: List<Animal> }
 
