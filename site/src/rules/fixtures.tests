@@ -1,6 +1,9 @@
 // Shorthand for the rules' tests.
 import ./layout { Fence, Layout, Square }
+import ./paste { Source }
 import ./records { Decisions, Entry, Records, Roll }
+import ./report { Report }
+import ./station { Station }
 
 // Makes a list from text such as "1@Bore 2@Creek".
 pub fn roll(text: Str) -> Roll {
@@ -24,12 +27,23 @@ pub fn musters(last: Str, this: Str) -> Records {
 }
 
 // Bore, Creek and Ridge from west to east. Ridge's fence is the shorter.
-pub fn three_in_a_row() -> List<Fence> {
+fn map_of_three() -> Layout {
   var map = Layout {}
   map.paint(Square { column: 0, row: 0 }, Square { column: 0, row: 3 }, "Bore")
   map.paint(Square { column: 1, row: 0 }, Square { column: 1, row: 3 }, "Creek")
   map.paint(Square { column: 2, row: 0 }, Square { column: 2, row: 1 }, "Ridge")
-  map.fences()
+  map
+}
+
+pub fn three_in_a_row() -> List<Fence> { map_of_three().fences() }
+
+// What the page makes of two musters and any other lists, on that map.
+pub fn pasted(last: Str, this: Str, others: [(Source, Str)] = []) -> Report {
+  var saved = Station { name: "Test", year: 2026, layout: map_of_three() }
+  saved.lists[:last_muster] = last
+  saved.lists[:this_muster] = this
+  for (source, text) in others { saved.lists[source] = text }
+  report.of(saved)
 }
 
 // With so few tags and paddocks, generated lists often name the same ones.
