@@ -45,3 +45,61 @@ test "a transfer that names another paddock in an unknown column is left out" {
   report = two_in_creek("Tag, Paddock, Shifted\n101, Bore, Creek\n102, Bore, Creek")
   expect reported(report, :transfers) == [2, 3] and report.sheets[:transfers].rows == []
 }
+
+table Place | title: Str {
+  bore      | "Bore"
+  creek     | "Creek"
+  numbered  | "12 Mile"
+  with_to   | "Road to Nowhere"
+}
+
+// How a move is written, with @ for where it began and # for where it ended. One that isn't
+// `is_clear` may be reported instead of understood.
+table Wording  | pattern: Str                           | is_clear: Bool {
+  to           | "Tag, From, To\n101, @, #"             | true
+  to_first     | "Tag, To, From paddock\n101, #, @"     | true
+  destination  | "Tag, Paddock, Destination\n101, @, #" | true
+  new_paddock  | "New paddock\tPdk\tTag\n#\t@\t101"     | true
+  other_column | "Tag, Old paddock, To\n101, @, #"      | true
+  paddock      | "Tag, From, Paddock\n101, @, #"        | true
+  repeated     | "Tag, Paddock, Note\n101, #, #"        | true
+  heading      | "#:\n101"                              | true
+  to_heading   | "To #:\n101"                           | true
+  both_heading | "@ to #: 101"                          | true
+  from_heading | "From @ paddock to # paddock:\n101"    | true
+  no_colon     | "@ to #\n101"                          | false
+  two_steps    | "@ to Ridge to #:\n101"                | false
+  copied_row   | "To #:\n101, @"                        | false
+  copied_sheet | "@ to #:\nTag, Paddock\n101, @"        | false
+  unknown      | "Tag, Paddock, Shifted\n101, @, #"     | false
+  untitled     | "Tag, Paddock\n101, @, #"              | false
+  below        | "@:\nTag, Shifted\n101, #"             | false
+  no_header    | "101, @, #"                            | false
+}
+
+fn written(wording: Wording, from: Place, to: Place) -> Text {
+  wording.pattern.replace("@", from.title).replace("#", to.title)
+}
+
+// Each place has an animal of its own that stays put, and 101 is in the one that's given.
+fn muster_with_101_in(place: Place) -> Text {
+  Place.all.map(it => "{it.title}: {Int(it) + 1}\n").join("") + "{place.title}: 101"
+}
+
+test "however a move is written, the animal is expected where it went, or a line is reported" {
+  for wording in Wording.all {
+    for from in Place.all {
+      for to in Place.all.filter(it => it != from) {
+        typed = written(wording, from, to)
+        for text in [typed, typed.upper_ascii()] {
+          report =
+            pasted(muster_with_101_in(from), muster_with_101_in(to), others: [(:transfers, text)])
+          expect (text, report.paddocks.size) == (text, Place.all.size + 1)
+          if not wording.is_clear and report.problem_count() > 0 { continue }
+          expect (text, report.problem_count()) == (text, 0)
+          expect (text, report.animals.filter(it => it.expected_in() != it.paddock())) == (text, [])
+        }
+      }
+    }
+  }
+}
