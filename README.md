@@ -27,7 +27,33 @@ The menu saves and opens a backup. A list can be spreadsheet columns under a hea
     no tag, steer, 3y, black
     Y103 Y104 Y105
 
-A line that's unclear, such as `1042, 1200` in the sales, is left out and reported by its number.
+A line that's unclear is left out and reported by its number.
+
+## How the lists are read
+
+### Column headers
+
+A header row has to have a Tag column. Capitals and full stops don't matter, and other columns are ignored.
+
+| Column | Headers |
+|-|-|
+| Tag | Tag, Tags, Tag no, Tag number, Ear tag, ID, VID, EID, NLIS, RFID |
+| Paddock | Paddock, Pdk, Location |
+| To | To, To paddock, Moved to, Into. In the transfers, also Destination and New paddock |
+| From | From, From paddock. In the transfers only |
+| Sex | Sex, Class, Gender |
+| Born | Born, Birth year, Year, Drop, DOB, YOB |
+| Age | Age |
+| Markings | Markings, Marks, Colour, Color, Description, Earmark |
+| Status | Status |
+
+### Transfers
+
+- An animal goes to its To column. If the header has none, it goes to its Paddock column. A row that doesn't say follows the heading above it.
+- If the header has no To column, a row that names another of your paddocks in an unknown column is left out and reported. Your paddocks are those on the map, in a muster or the purchases, or higher up in the transfers. Any other name isn't noticed.
+- The headings `Creek:`, `To Creek:`, `Bore to Creek:` and `From Bore to Creek:` all mean a move to Creek. One of your paddocks with "to" in its name is still that paddock. `Bore to Creek to Ridge:` is reported, and `From Bore:` by itself is taken for a paddock's name.
+- A row that gives its own paddock goes there, whatever its heading says. If that contradicts a heading with "to", and there's no To column, it's reported too.
+- A transfer that's left out explains nothing, so its animal can count as a stray until you mend the line.
 
 ## The rules
 

@@ -85,8 +85,10 @@ pub fn PaddockNames.spell(edit self, typed: Str) -> Text {
   @spellings.get_or_insert(unicode.name_key(name), name)
 }
 
-pub fn PaddockNames.has(self, typed: Str) -> Bool {
-  @spellings.has(unicode.name_key(without_suffix(typed)))
+pub fn PaddockNames.has(self, typed: Str) -> Bool { @find(typed) is not none }
+
+pub fn PaddockNames.find(self, typed: Str) -> Text? {
+  @spellings.get(unicode.name_key(without_suffix(typed)))
 }
 
 pub fn PaddockNames.all(self) -> List<Text> { @spellings.values() }

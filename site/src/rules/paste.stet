@@ -19,7 +19,7 @@ pub data Problem { line: Int, message: Text }
 pub data Sheet { rows: List<Row> = [], problems: List<Problem> = [] }
 
 type Unreadable { message: Text }
-type Column = tag | paddock | destination | sex | born | age | markings | status | other
+type Column = tag | paddock | from | destination | sex | born | age | markings | status | other
 
 table column_named(name: Str) -> Column {
   "tag" or "tags" or "tag no" or "tag number" or "ear tag" or "id" => :tag
@@ -34,12 +34,22 @@ table column_named(name: Str) -> Column {
   else                                         => :other
 }
 
+// In another list, a destination may be a saleyard.
+table transfer_column_named(name: Str) -> Column {
+  "destination" or "new paddock" => :destination
+  "from" or "from paddock"       => :from
+  else                           => column_named(name)
+}
+
+// A heading in the transfers `is_move` if it's written as one, such as "To Creek".
+type Heading { paddock: Text, is_move: Bool = false }
+
 type Reader {
   source: Source,
   year: Int,
   line: Int = 0,
   columns: List<Column>? = none,
-  heading: Text? = none,
+  heading: Heading? = none,
   untagged_so_far: Map<Text, Int> = Map(),
   sheet: Sheet = Sheet {},
 }
@@ -67,20 +77,27 @@ fn Reader.read_line(edit self, line: Str, edit names: PaddockNames) {
   values = split(line)
   filled = values.filter(value => not value.is_empty())
   first = filled.first() else return
-  columns = values.map(value => column_named(value.lower_ascii().replace(".", "")))
+  columns = values.map(value => @column_for(value))
   if columns.has(:tag) and not cells.is_tag(first) {
     @columns = columns
   } else if first.cut(':') is (name, some(rest)) and @is_heading(name, rest, filled) {
-    @heading = names.spell(name)
+    @start_heading(name, edit names)
     @add_run(words_of(rest) + filled[1..], edit names)
   } else if filled.size == 1 and @is_bare_heading(first) {
-    @heading = names.spell(first)
+    @start_heading(first, edit names)
   } else if @columns is some(named) {
-    @add(@entry_by_header(values, named), edit names)
+    @add(@entry_by_header(values, named, names), edit names)
   } else {
     @read_without_header(line, filled, edit names)
   }
 }
+
+fn Reader.column_for(self, header: Str) -> Column {
+  name = header.lower_ascii().replace(".", "")
+  if @source == :transfers { transfer_column_named(name) } else { column_named(name) }
+}
+
+fn Reader.has_column(self, column: Column) -> Bool { @columns?.has(column) else false }
 
 fn split(line: Str) -> List<Text> {
   separator: csv.Separator = if line.has('\t') { '\t' } else if line.has(',') { ',' } else { ';' }
@@ -105,6 +122,34 @@ fn Reader.is_bare_heading(self, cell: Str) -> Bool {
   if unicode.lower(cell) == unicode.upper(cell) { return false }
   describes_an_animal = words_of(cell).any(word => word.size > 1 and cells.sex_of(word) is not none)
   not describes_an_animal or cell.lower_ascii().ends_with(" paddock")
+}
+
+fn Reader.start_heading(edit self, title: Str, edit names: PaddockNames) {
+  // A heading in the sales may be a buyer, who mustn't be taken for one of the paddocks.
+  if not @source.needs_paddock { return }
+  if @source != :transfers or is_one_place(title, names) {
+    @heading = Heading { paddock: names.spell(title) }
+    return
+  }
+
+  // If this one can't be read, the cattle below it mustn't go where the last heading said.
+  @heading = none
+  words = words_of(title)
+  start = if words[0].lower_ascii() == "from" { 1 } else { 0 }
+  for at in start..words.size - 1 {
+    (from, to) = (words[start..at].join(" "), words[at + 1..].join(" "))
+    if words[at].lower_ascii() == "to" and is_one_place(from, names) and is_one_place(to, names) {
+      @heading = Heading { paddock: names.spell(to), is_move: true }
+      return
+    }
+  }
+
+  fail Unreadable { message: "“{title}” isn't one move. Write it like “Bore to Creek:”." }
+}
+
+// "Bore to Creek" is two places, unless there's a paddock of that name.
+fn is_one_place(name: Str, names: PaddockNames) -> Bool {
+  not " {name.trim().lower_ascii()}".contains(" to ") or names.has(name)
 }
 
 fn words_of(text: Str) -> List<Text> { text.words().list().map(word => "{word}") }
@@ -165,8 +210,13 @@ fn Reader.add_run(edit self, tags: [Text], edit names: PaddockNames) {
   for tag in tags { @add(Entry { tag, paddock: "" }, edit names) }
 }
 
-fn Reader.entry_by_header(edit self, values: [Text], columns: [Column]) -> Entry {
-  var entry = Entry { tag: "", paddock: "" }, markings = List<Text>()
+fn Reader.entry_by_header(
+  edit self,
+  values: [Text],
+  columns: [Column],
+  names: PaddockNames,
+) -> Entry {
+  var entry = Entry { tag: "", paddock: "" }, markings = List<Text>(), others = List<Text>()
   has_destination = columns.has(:destination)
   for index, value in values {
     if value.is_empty() { continue }
@@ -184,7 +234,19 @@ fn Reader.entry_by_header(edit self, values: [Text], columns: [Column]) -> Entry
       :age => entry.traits.born = cells.born_of(value, @year) else @doubt(value, "an age")
       :markings => markings.push(value)
       :status => entry.was_seen = value.lower_ascii() is not ("missing" | "not mustered")
-      :other => {}
+      :from => {}
+      :other => others.push(value)
+    }
+  }
+
+  if @source == :transfers and not has_destination {
+    to = names.find(
+      if entry.paddock.is_empty() { @heading?.paddock else "" } else { entry.paddock }
+    )
+    if others.first_where(cell => names.has(cell) and names.find(cell) != to) is some(other) {
+      fail Unreadable {
+        message: "It isn't clear whether this one went to {other}. Head the columns “From” and “To”.",
+      }
     }
   }
 
@@ -242,10 +304,20 @@ fn Reader.add(edit self, take typed: Entry, edit names: PaddockNames) {
   entry.paddock = if not @source.needs_paddock {
     ""
   } else if entry.paddock.is_empty() {
-    @heading
+    @heading?.paddock
       else fail Unreadable { message: "This has no paddock. Put a line such as “Bore:” above it." }
   } else {
     names.spell(entry.paddock)
+  }
+
+  // Below "To Creek:", the Bore in "101, Bore" could as well be where it came from.
+  if @heading is some(heading)
+      and heading.is_move
+      and heading.paddock != entry.paddock
+      and not @has_column(:destination) {
+    @report(
+      "This is taken as a move to {entry.paddock}, though its heading says {heading.paddock}."
+    )
   }
 
   entry.tag = if is_untagged { "" } else { entry.tag.upper_ascii() }

@@ -59,6 +59,23 @@ test "a transfer goes to its destination, or is refused if that's unclear" {
   expect refused_lines("1,Creek\n2,Bore,Creek", source: :transfers) == [2]
 }
 
+test "only the transfers have moves for headings, or know Destination" {
+  expect places("Tag, Paddock, Destination\n1, Bore, Creek") == ["1@Bore"]
+  expect places("Creek: 1\nTag, Paddock, Was in\n2, Bore, Creek") == ["1@Creek", "2@Bore"]
+  expect places("Bore to Creek: 1") == ["1@Bore to Creek"]
+}
+
+test "cattle under a heading that isn't one move don't follow the heading before it" {
+  expect refused_lines("Dam: 1\nBore to Creek to Ridge:\n2", source: :transfers) == [2, 3]
+}
+
+test "a row's own paddock beats a move's heading, with a warning" {
+  sheet = sheet_of("Ridge: 1\nTo Creek:\n2, Ridge\n3, Creek", source: :transfers)
+  expect sheet.rows.map(row => row.entry.paddock) == ["Ridge", "Ridge", "Creek"]
+  expect sheet.problems.map(problem => problem.line) == [3]
+  expect places("To Creek:\nTag, To\n1, Ridge", source: :transfers) == ["1@Ridge"]
+}
+
 test "lines that can't be read are reported by number" {
   expect refused_lines("1042\nBore:\n1043\nTotal 45 head\nRidge: not mustered") == [1, 4, 5]
   expect refused_lines("no tag\nsome steers", source: :deaths) == [1, 2]

@@ -46,6 +46,15 @@ test "a transfer that names another paddock in an unknown column is left out" {
   expect reported(report, :transfers) == [2, 3] and report.sheets[:transfers].rows == []
 }
 
+test "a buyer's name isn't one of the paddocks" {
+  report = pasted("Bore: 101 102", "Creek: 101", others: [
+    (:sales, "Smith: 102"),
+    (:transfers, "Tag, Paddock, Carrier\n101, Creek, Smith"),
+  ])
+
+  expect report.problem_count() == 0 and fences(report) == []
+}
+
 table Place | title: Str {
   bore      | "Bore"
   creek     | "Creek"
