@@ -1,5 +1,6 @@
 // Follows pasted text all the way to the books and the fences.
 import ./fixtures { pasted }
+import ./herd_list
 import ./paste { Source }
 import ./report { Report }
 import ./strays
@@ -53,6 +54,42 @@ test "a buyer's name isn't one of the paddocks" {
   ])
 
   expect report.problem_count() == 0 and fences(report) == []
+}
+
+fn one_in_creek(transfers: Str) -> Report {
+  pasted("Bore: 101 102", "Bore: 102\nCreek: 101", others: [(:transfers, transfers)])
+}
+
+test "an animal that's found where its transfer began blames no fence" {
+  report = one_in_creek(
+    each(
+      "Tag, From, To\n101, Creek, Ridge",
+      "Tag, From paddock, To\n101, creek paddock, Ridge",
+      "Tag, Paddock, Destination\n101, Creek, Ridge",
+      "Creek to Ridge:\n101",
+      "From Creek to Ridge: 101",
+    )
+  )
+
+  expect fences(report) == [] and report.problem_count() == 0
+  expect report.animals.map(strays.movement_of) == [:back_again, :as_recorded]
+  line = herd_list.line_for(report.animals[0])
+  expect (line.paddock, line.note) == ("Creek", "Transferred from Bore")
+}
+
+test "From changes nothing else" {
+  report = one_in_creek(
+    each(
+      "Tag, From, To\n101, Bore, Ridge",
+      "Tag, From, To\n101, Yards, Ridge",
+      "Tag, From, Paddock, To\n101, Bore, Creek, Ridge",
+      "Yards to Ridge: 101",
+      "Creek to Bore: 102\nRidge: 101",
+    )
+  )
+
+  expect fences(report) == ["Creek – Ridge: 1"] and report.problem_count() == 0
+  expect books(report) == "2 + 0 - 0 = 2 + 0" and paddocks(report) == ["Bore", "Creek", "Ridge"]
 }
 
 table Place | title: Str {

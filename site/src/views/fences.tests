@@ -65,6 +65,14 @@ test "an animal that's back where it was transferred from is listed, but isn't a
   expect tab.count(css("#far-strays")) == 0 and order(tab) == []
 }
 
+test "so is one that's found in its transfer's From paddock" {
+  tab = open_with("Bore: 101 102", "Bore: 102\nCreek: 101")
+  tab.type("Transfers", "Tag, From, To\n101, Creek, Ridge")
+  go_to(tab, "Fences")
+  expect tab.texts(css("#back-again summary")) == ["1 from Ridge to Creek"]
+  expect tab.count(css("#far-strays")) == 0 and order(tab) == []
+}
+
 test "a fence's length follows the map's width" {
   tab = open_tab("/")
   go_to(tab, "Map")
