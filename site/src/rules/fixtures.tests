@@ -1,7 +1,7 @@
 // Shorthand for the rules' tests.
 import ./layout { Fence, Layout, Square }
 import ./paste { Source }
-import ./records { Decisions, Entry, Records, Roll }
+import ./records { Decisions, Entry, Records, Roll, Transfer }
 import ./report { Report }
 import ./station { Station }
 
@@ -15,6 +15,8 @@ pub fn roll(text: Str) -> Roll {
 
   entries
 }
+
+pub fn moves_to(paddocks: [Str]) -> List<Transfer> { paddocks.map(to => Transfer { to }) }
 
 // Two musters, of which the second covered Bore and Creek.
 pub fn musters(last: Str, this: Str) -> Records {
@@ -69,7 +71,7 @@ pub fn world_of(facts: [Fact]) -> (Records, Decisions) {
       :listed(tag, at) => lists.opening[tag.name] = Entry { tag: tag.name, paddock: at.name }
       :bought(tag, at) => lists.purchases[tag.name] = Entry { tag: tag.name, paddock: at.name }
       :sighted(tag, at) => lists.sightings[tag.name] = Entry { tag: tag.name, paddock: at.name }
-      :moved(tag, to) => lists.transfers.get_or_insert(tag.name, []).push(to.name)
+      :moved(tag, to) => lists.transfers.get_or_insert(tag.name, []).push(Transfer { to: to.name })
       :sold(tag) => lists.sold.add(tag.name)
       :died(tag) => lists.dead.add(tag.name)
       :mustered(paddock) => lists.mustered.add(paddock.name)

@@ -1,5 +1,5 @@
 // Reconciles the two musters: who each animal is, how it came onto the books and what became of it.
-import ./records { Decisions, Entry, Records, Traits }
+import ./records { Decisions, Entry, Records, Traits, Transfer }
 
 // An `unidentified` animal stands as an addition until the manager says who it is.
 pub table Origin | label: Str {
@@ -32,12 +32,12 @@ pub data Animal {
   entry: Entry,
   latest_id: Text,
   sighting: Entry?,
-  transfers: List<Text>,
+  transfers: List<Transfer>,
   fate: Fate,
 }
 
 // Where the books put the animal, once its recorded transfers are followed.
-pub fn Animal.expected_in(self) -> Str { @transfers.last() else @entry.paddock }
+pub fn Animal.expected_in(self) -> Str { @transfers.last()?.to else @entry.paddock }
 
 // Where it was found, or else where it should be.
 pub fn Animal.paddock(self) -> Str {
@@ -115,7 +115,7 @@ spec fn has_a_fair_fate(animal: Animal, records: Records, decisions: Decisions) 
 spec fn has_its_transfers(animal: Animal, records: Records) -> Bool {
   animal.origin is not (:opening | :bought) or every id in [animal.id, animal.latest_id] {
     if records.transfers.get(id) is some(moves) {
-      every to in moves { animal.transfers.has(to) }
+      every move in moves { animal.transfers.has(move) }
     }
   }
 }
@@ -225,7 +225,7 @@ fn close_account(id: Str, account: Account, records: Records, decisions: Decisio
 }
 
 // A newcomer enters the books where it was found, so earlier moves don't concern it.
-fn transfers_of(id: Str, account: Account, records: Records) -> List<Text> {
+fn transfers_of(id: Str, account: Account, records: Records) -> List<Transfer> {
   if account.origin is not (:opening | :bought) { return [] }
   earlier = records.transfers.get(id) else []
   if account.latest_id == id { return earlier }

@@ -1,4 +1,4 @@
-import ./fixtures { Fact, musters, roll, world_of }
+import ./fixtures { Fact, moves_to, musters, roll, world_of }
 
 fn outline(records: Records, decisions: Decisions = Decisions {}) -> List<Text> {
   reconcile(records, decisions)
@@ -16,8 +16,8 @@ test "an unseen animal is missing only if its paddock was mustered" {
 
 test "an animal is looked for where its last transfer took it" {
   var records = musters("1@Bore 2@Ridge", "")
-  records.transfers["1"] = ["Creek", "Ridge"]
-  records.transfers["2"] = ["Creek"]
+  records.transfers["1"] = moves_to(["Creek", "Ridge"])
+  records.transfers["2"] = moves_to(["Creek"])
   expect outline(records) == ["1 opening carried Ridge", "2 opening missing Creek"]
 }
 

@@ -14,7 +14,8 @@ pub table Source | title: Str             | needs_paddock: Bool | allows_untagge
   purchases      | "Purchases"            | true                | false
 }
 
-pub data Row { line: Int, id: Text, entry: Entry }
+// Only a transfer has a `from`.
+pub data Row { line: Int, id: Text, entry: Entry, from: Text? = none }
 pub data Problem { line: Int, message: Text }
 pub data Sheet { rows: List<Row> = [], problems: List<Problem> = [] }
 

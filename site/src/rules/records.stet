@@ -30,6 +30,10 @@ pub data Entry { tag: Text, paddock: Text, traits: Traits = Traits {}, was_seen:
 // A list's entries by id. An id is the tag, or one that's made up for an animal that had none.
 pub type Roll = Map<Text, Entry>
 
+// `from` is where the record says that the move began, which needn't be where the books had the
+// animal.
+pub data Transfer { from: Text? = none, to: Text }
+
 pub data Records {
   year: Year,
   opening: Roll = Map(),
@@ -37,8 +41,8 @@ pub data Records {
   sightings: Roll = Map(),
   sold: Set<Text> = Set(),
   dead: Set<Text> = Set(),
-  // The paddocks that each animal was moved to, in order.
-  transfers: Map<Text, List<Text>> = Map(),
+  // Each animal's moves, in order.
+  transfers: Map<Text, List<Transfer>> = Map(),
   // The paddocks that were mustered this season.
   mustered: Set<Text> = Set(),
 }

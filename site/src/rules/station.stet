@@ -3,7 +3,7 @@ import json { Json }
 import ./cells { PaddockNames }
 import ./layout { Layout }
 import ./paste { Problem, Sheet, Source }
-import ./records { Decisions, Records, Roll, Year }
+import ./records { Decisions, Records, Roll, Transfer, Year }
 
 pub type Kilometres = Int where 1 <= it <= 1000, "Enter from 1 to 1000 km."
 
@@ -70,7 +70,7 @@ pub fn Station.read(self) -> Reading {
   for id, typed in @late_transfers {
     paddock = names.spell(typed)
     paddocks.add(paddock)
-    records.transfers.get_or_insert(id, []).push(paddock)
+    records.transfers.get_or_insert(id, []).push(Transfer { to: paddock })
   }
 
   for typed, is_mustered in @mustered {
@@ -113,7 +113,8 @@ fn enter(edit records: Records, source: Source, row: paste.Row) -> Text? {
       if records.dead.has(id) { return "{tag} is listed twice. It's counted once." }
       records.dead.add(id)
     }
-    :transfers => records.transfers.get_or_insert(id, []).push(row.entry.paddock)
+    :transfers => records.transfers.get_or_insert(id, [])
+      .push(Transfer { from: row.from, to: row.entry.paddock })
   }
 
   is_known = records.opening.has(id) or records.purchases.has(id) or records.sightings.has(id)

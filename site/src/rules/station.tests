@@ -1,3 +1,4 @@
+import ./fixtures { moves_to }
 import ./layout { Square }
 
 fn station_with(lists: [(Source, Str)]) -> Station {
@@ -49,7 +50,7 @@ test "lists that contradict each other are reported" {
 test "a late transfer follows the written ones" {
   var station = station_with([(:last_muster, "Bore: 1"), (:transfers, "Creek: 1")])
   station.late_transfers["1"] = "Ridge"
-  expect station.read().records.transfers["1"] == ["Creek", "Ridge"]
+  expect station.read().records.transfers["1"] == moves_to(["Creek", "Ridge"])
 }
 
 test "a station reads back from its saved form" (

@@ -1,7 +1,7 @@
 // Finds the movements that no record explains, and puts the fences that they crossed in order.
 import ./herd { Animal }
 import ./layout { Fence, Sides }
-import ./records { Decisions, Records }
+import ./records { Decisions, Records, Transfer }
 
 pub type Movement =
   | as_recorded
@@ -16,7 +16,7 @@ pub fn movement_of(animal: Animal) -> Movement {
     return :as_recorded
   }
 
-  if found == animal.entry.paddock or animal.transfers.has(found) {
+  if found == animal.entry.paddock or animal.transfers.any(move => move.to == found) {
     :back_again
   } else {
     :unexplained
@@ -26,7 +26,8 @@ pub fn movement_of(animal: Animal) -> Movement {
 pub fn is_stray(animal: Animal) -> Bool {
   // One of the station's own that's found where no record ever put it isn't overlooked.
   claim if animal.origin is :opening | :bought and animal.sighting is some(found) {
-    result == (found.paddock != animal.entry.paddock and not animal.transfers.has(found.paddock))
+    result
+      == (found.paddock != animal.entry.paddock and not mentions(animal.transfers, found.paddock))
   }
 
   movement_of(animal) == :unexplained
@@ -86,19 +87,25 @@ pub fn inspection_order(animals: [Animal], fences: [Fence]) -> List<Inspection> 
     .sorted_by(inspection => (-inspection.strays.size, inspection.fence.edges.size))
 }
 
-// No fence is blamed for an animal that was found where a transfer took it, under either of its
+// No fence is blamed for an animal that was found at either end of a transfer, under either of its
 // tags, or where it started.
 pub proof fn transfers_are_never_evidence(records: Records, decisions: Decisions, fences: [Fence]) {
   claim every inspection in inspection_order(herd.reconcile(records, decisions), fences) {
     every stray in inspection.strays {
       stray.sighting is some(found)
         and found.paddock != stray.entry.paddock
-        and not was_moved_to(records, stray.id, found.paddock)
-        and not was_moved_to(records, stray.latest_id, found.paddock)
+        and not is_on_record(records, stray.id, found.paddock)
+        and not is_on_record(records, stray.latest_id, found.paddock)
     }
   }
 }
 
-spec fn was_moved_to(records: Records, id: Str, paddock: Str) -> Bool {
-  records.transfers.get(id) is some(moves) and moves.has(paddock)
+spec fn is_on_record(records: Records, id: Str, paddock: Str) -> Bool {
+  records.transfers.get(id) is some(moves) and mentions(moves, paddock)
+}
+
+spec fn mentions(moves: [Transfer], paddock: Str) -> Bool {
+  any move in moves {
+    move.to == paddock or (move.from is some(from) and from == paddock)
+  }
 }

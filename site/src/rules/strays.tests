@@ -1,4 +1,4 @@
-import ./fixtures { musters, three_in_a_row }
+import ./fixtures { moves_to, musters, three_in_a_row }
 
 fn order(records: Records, decisions: Decisions = Decisions {}) -> List<Text> {
   inspection_order(herd.reconcile(records, decisions), three_in_a_row()).map(
@@ -22,8 +22,8 @@ test "a stray between paddocks that don't meet blames no fence" {
 
 test "only what happened after the last transfer is evidence" {
   var records = musters("1@Bore 2@Bore 3@Bore 4@Bore", "1@Creek 2@Bore 3@Ridge 4@Ridge")
-  for id in ["1", "2", "3"] { records.transfers[id] = ["Creek"] }
-  records.transfers["4"] = ["Ridge", "Creek"]
+  for id in ["1", "2", "3"] { records.transfers[id] = moves_to(["Creek"]) }
+  records.transfers["4"] = moves_to(["Ridge", "Creek"])
   expect order(records) == ["Creek – Ridge: 3"]
 }
 
@@ -31,6 +31,6 @@ test "a transfer under a retagged animal's new tag explains its move" {
   var records = musters("1@Bore", "9@Creek"), decisions = Decisions {}
   decisions.identities["9"] = :same_as("1")
   expect order(records, decisions: decisions) == ["Bore – Creek: 1"]
-  records.transfers["9"] = ["Creek"]
+  records.transfers["9"] = moves_to(["Creek"])
   expect order(records, decisions: decisions) == []
 }

@@ -1,9 +1,9 @@
-import ./fixtures { Fact, Paddock, musters, roll, world_of }
+import ./fixtures { Fact, Paddock, moves_to, musters, roll, world_of }
 
 fn busy_season() -> List<Animal> {
   var records =
     musters("1@Bore 2@Bore 3@Bore 4@Bore 5@Bore 6@Ridge", "1@Bore 2@Creek 3@Creek 9@Creek")
-  records.transfers["2"] = ["Creek"]
+  records.transfers["2"] = moves_to(["Creek"])
   records.sold.add("4")
   records.purchases = roll("7@Creek")
   herd.reconcile(records, Decisions {})
