@@ -53,6 +53,7 @@ A header row has to have a Tag column. Capitals and full stops don't matter, and
 - If the header has no To column, a row that names another of your paddocks in an unknown column is left out and reported. Your paddocks are those on the map, in a muster or the purchases, or higher up in the transfers. Any other name isn't noticed.
 - The headings `Creek:`, `To Creek:`, `Bore to Creek:` and `From Bore to Creek:` all mean a move to Creek. One of your paddocks with "to" in its name is still that paddock. `Bore to Creek to Ridge:` is reported, and `From Bore:` by itself is taken for a paddock's name.
 - A row that gives its own paddock goes there, whatever its heading says. If that contradicts a heading with "to", and there's no To column, it's reported too.
+- From is the row's From column, or else a Paddock column beside a To column, or else the first paddock in a heading such as `Bore to Creek:`. It only clears a fence: it moves no animal, makes no paddock, and isn't checked against the books.
 - A transfer that's left out explains nothing, so its animal can count as a stray until you mend the line.
 
 ## The rules
@@ -68,7 +69,7 @@ Where the brief is silent, the page works like this:
 - A paddock counts as mustered if this season's list has cattle in it. You can tick or untick any, and you're asked about one where hardly any turned up.
 - An unknown tag is an addition until it's settled. One on an animal born this year is taken to be a calf's.
 - An animal that was seen, though it's recorded as sold or dead, counts as seen until you say that it left afterwards. A write-off lapses if the animal turns up.
-- Transfers happened between the musters, in the order listed. An animal found where it started, or anywhere that a transfer took it, blames no fence. One found somewhere else counts against the fence between there and its last recorded paddock, if they share one.
+- Transfers happened between the musters, in the order listed. An animal found where it started, anywhere that a transfer took it, or in a paddock that one of its transfers names as From, blames no fence. Unless that's where it was expected, it's listed under "Back where they were". One found somewhere else counts against the fence between there and its last recorded paddock, if they share one.
 - Fences are ranked by how many head crossed them, and then shortest first.
 - A match is "likely" only if its markings agree and it has no close rival on either side. Nothing is matched until you accept it.
 - Completeness is by mark and recapture, with a 95% Wilson interval. It counts likely matches as found, and writing animals off doesn't raise it.
@@ -82,7 +83,7 @@ These hold for all lists once they've been read, and for any decisions.
 - An animal whose tag was read is never unseen, and is never taken for another.
 - An animal leaves the books only by a recorded sale or death, your write-off, or your saying that it's a neighbour's. It's only retagged on your word. The page's write-off step only runs after a yes in a dialog.
 - A paddock that wasn't mustered has nothing missing, and one that was has nothing "not mustered".
-- No fence is blamed for an animal that was found where it started, or where a transfer under its old or new tag took it. Every stray between two paddocks that share a fence counts against it, and the fences are in order of their strays.
+- No fence is blamed for an animal that was found where it started, or at either end of a transfer under its old or new tag. Every stray between two paddocks that share a fence counts against it, and the fences are in order of their strays.
 - A suggested match is always an unseen animal, and never one of the other sex or more than two years apart in age, where both are known.
 - The animals chosen for the herd list include every unseen one that's still on the books, and are as many as the books say.
 

@@ -43,7 +43,7 @@ table transfer_column_named(name: Str) -> Column {
 }
 
 // A heading in the transfers `is_move` if it's written as one, such as "To Creek".
-type Heading { paddock: Text, is_move: Bool = false }
+type Heading { paddock: Text, from: Text? = none, is_move: Bool = false }
 
 type Reader {
   source: Source,
@@ -87,7 +87,8 @@ fn Reader.read_line(edit self, line: Str, edit names: PaddockNames) {
   } else if filled.size == 1 and @is_bare_heading(first) {
     @start_heading(first, edit names)
   } else if @columns is some(named) {
-    @add(@entry_by_header(values, named, names), edit names)
+    from: Text = @from_cell(values, named)
+    @add(@entry_by_header(values, named, names), edit names, from: from)
   } else {
     @read_without_header(line, filled, edit names)
   }
@@ -140,7 +141,7 @@ fn Reader.start_heading(edit self, title: Str, edit names: PaddockNames) {
   for at in start..words.size - 1 {
     (from, to) = (words[start..at].join(" "), words[at + 1..].join(" "))
     if words[at].lower_ascii() == "to" and is_one_place(from, names) and is_one_place(to, names) {
-      @heading = Heading { paddock: names.spell(to), is_move: true }
+      @heading = Heading { paddock: names.spell(to), from: names.find(from), is_move: true }
       return
     }
   }
@@ -255,6 +256,18 @@ fn Reader.entry_by_header(
   entry
 }
 
+// With no From column, a Paddock column beside a To column says where the move began.
+fn Reader.from_cell(self, values: [Text], columns: [Column]) -> Str {
+  if @source != :transfers { return "" }
+  column: Column = if columns.has(:destination) and not columns.has(:from) {
+    :paddock
+  } else {
+    :from
+  }
+
+  values.get(columns.find(column) else return "") else ""
+}
+
 fn Reader.doubt<T>(edit self, value: Str, wanted: Str) -> T? {
   if @source.needs_paddock {
     @report("“{value}” isn't {wanted}. The animal is counted without it.")
@@ -290,7 +303,7 @@ fn Reader.entry_by_looks(self, values: [Text], names: PaddockNames) -> Entry {
   entry
 }
 
-fn Reader.add(edit self, take typed: Entry, edit names: PaddockNames) {
+fn Reader.add(edit self, take typed: Entry, edit names: PaddockNames, from: Str = "") {
   var entry = typed
   is_untagged = entry.tag.is_empty() or cells.means_no_tag(entry.tag)
   if is_untagged and not @source.allows_untagged {
@@ -323,7 +336,14 @@ fn Reader.add(edit self, take typed: Entry, edit names: PaddockNames) {
 
   entry.tag = if is_untagged { "" } else { entry.tag.upper_ascii() }
   id = if is_untagged { @untagged_id(entry) } else { cells.id_of(entry.tag) }
-  @sheet.rows.push(Row { line: @line, id, entry })
+  @sheet.rows.push(Row { line: @line, id, from: @start_of_move(from, entry.paddock, names), entry })
+}
+
+// From makes no new paddock. No animal was found in one that the musters don't name.
+fn Reader.start_of_move(self, from: Str, to: Str, names: PaddockNames) -> Text? {
+  if not from.is_empty() { return names.find(from) }
+  heading = try @heading
+  if heading.paddock == to { heading.from } else { none }
 }
 
 // The id comes from the description and not the line, so that a decision about the animal stays

@@ -85,6 +85,7 @@ test "From changes nothing else" {
       "Tag, From, Paddock, To\n101, Bore, Creek, Ridge",
       "Yards to Ridge: 101",
       "Creek to Bore: 102\nRidge: 101",
+      "Creek to Bore: 102\nTag, To\n101, Ridge",
     )
   )
 

@@ -16,11 +16,8 @@ pub fn movement_of(animal: Animal) -> Movement {
     return :as_recorded
   }
 
-  if found == animal.entry.paddock or animal.transfers.any(move => move.to == found) {
-    :back_again
-  } else {
-    :unexplained
-  }
+  is_on_trail = animal.transfers.any(move => move.to == found or move.from == found)
+  if found == animal.entry.paddock or is_on_trail { :back_again } else { :unexplained }
 }
 
 pub fn is_stray(animal: Animal) -> Bool {

@@ -34,3 +34,10 @@ test "a transfer under a retagged animal's new tag explains its move" {
   records.transfers["9"] = moves_to(["Creek"])
   expect order(records, decisions: decisions) == []
 }
+
+test "a From under either of a retagged animal's tags clears the fence" {
+  var records = musters("1@Bore", "9@Creek"), decisions = Decisions {}
+  decisions.identities["9"] = :same_as("1")
+  records.transfers[each("1", "9")] = [Transfer { from: "Creek", to: "Ridge" }]
+  expect order(records, decisions: decisions) == []
+}
