@@ -150,3 +150,16 @@ test "however a move is written, the animal is expected where it went, or a line
     }
   }
 }
+
+test "a weight and a price don't leave the books with the animal" {
+  source = each(Source.sales, Source.deaths)
+  (text, is_reported, sum) = each(
+    ("101, 450, 980", true, "4 + 0 - 0 = 1 + 3"),
+    ("Tag, Weight, Price\n101, 450, 980", false, "4 + 0 - 1 = 1 + 2"),
+    ("101 450 980", false, "4 + 0 - 3 = 1 + 0"),
+  )
+
+  report = pasted("Bore: 101 102 450 980", "Bore: 102", others: [(source, text)])
+  expect books(report) == sum
+  expect reported(report, source) == if is_reported { [1] } else { [] }
+}
