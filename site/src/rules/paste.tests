@@ -48,6 +48,35 @@ test "a price or a date beside a sold tag isn't taken for another tag" {
   expect refused_lines("1042,1200\n1043,450,1200\n1044\t1200", source: :sales) == [1, 2, 3]
 }
 
+// Every row of up to three of these.
+fn rows_of(choices: [Str]) -> List<List<Text>> {
+  var rows = List<List<Text>>()
+  for a in choices {
+    rows.push(["{a}"])
+    for b in choices {
+      rows.push(["{a}", "{b}"])
+      for c in choices { rows.push(["{a}", "{b}", "{c}"]) }
+    }
+  }
+
+  rows
+}
+
+test "whatever else is on its line, a figure after a comma or a semicolon removes no animal" {
+  source = each(Source.sales, Source.deaths)
+  start = each("", "101", "Y10", "101 102", "Smith:", "Smith: 101", "Lot 7: Y10 Y11")
+  separator = each(",", ", ", ";")
+  for rest in rows_of(["450", "\"450\"", "'450", "450 Y12", "Y12", "", "Smith"]) {
+    line = "{start}{separator}{rest.join(separator)}"
+    sheet = sheet_of(line, source: source)
+    expect (line, sheet.rows.any(row => row.id == "450")) == (line, false)
+    expect sheet.rows.is_empty() or sheet.problems.is_empty()
+    if start.contains("10") {
+      expect not sheet.rows.is_empty() or not sheet.problems.is_empty()
+    }
+  }
+}
+
 test "a tag isn't lost among the words that follow another" {
   expect refused_lines("1042 1043 to Smith\n1044, 1045, Smith\n6 and 7", source: :sales)
     == [1, 2, 3]
