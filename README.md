@@ -56,6 +56,10 @@ A header row has to have a Tag column. Capitals and full stops don't matter, and
 - From is the row's From column, or else a Paddock column beside a To column, or else the first paddock in a heading such as `Bore to Creek:`. It only clears a fence: it moves no animal, makes no paddock, and isn't checked against the books.
 - A transfer that's left out explains nothing, so its animal can count as a stray until you mend the line.
 
+### Sales and deaths
+
+With no header row, a plain number after a comma or a semicolon is never taken for a tag, since it may be a weight or a price. A line that would need that, such as `101, 450, 980` or `Smith: 101, 450`, is left out and reported. `Y101, Y102, Y103` is three tags. So is `101 450 980`, so figures with only spaces between them need a header row and commas.
+
 ## The rules
 
 - **The books balance.** Opening + additions − removals = seen + still missing.

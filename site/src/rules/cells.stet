@@ -29,7 +29,7 @@ pub fn is_tag(cell: Str) -> Bool {
     and cell.bytes.count(c => c is '-' | '/') <= 1
 }
 
-fn is_number(cell: Str) -> Bool { not cell.is_empty() and cell.bytes.all(c => digits.has(c)) }
+pub fn is_number(cell: Str) -> Bool { not cell.is_empty() and cell.bytes.all(c => digits.has(c)) }
 
 // The spellings of a tag share an id, even after a spreadsheet has dropped its leading zeros.
 pub fn id_of(tag: Str) -> Text {

@@ -82,6 +82,7 @@ fn Reader.read_line(edit self, line: Str, edit names: PaddockNames) {
   if columns.has(:tag) and not cells.is_tag(first) {
     @columns = columns
   } else if first.cut(':') is (name, some(rest)) and @is_heading(name, rest, filled) {
+    @refuse_figures(line, filled[1..])
     @start_heading(name, edit names)
     @add_run(words_of(rest) + filled[1..], edit names)
   } else if filled.size == 1 and @is_bare_heading(first) {
@@ -90,6 +91,7 @@ fn Reader.read_line(edit self, line: Str, edit names: PaddockNames) {
     from: Text = @from_cell(values, named)
     @add(@entry_by_header(values, named, names), edit names, from: from)
   } else {
+    if values[0].is_empty() { @refuse_figures(line, filled[..1]) }
     @read_without_header(line, filled, edit names)
   }
 }
@@ -166,7 +168,11 @@ fn Reader.read_without_header(edit self, line: Str, filled: [Text], edit names: 
     and not line.has('\t')
     and filled.all(cell => @is_only_a_tag(cell) and cell.size == filled[0].size)
 
-  if is_run { return @add_run(filled, edit names) }
+  if is_run {
+    @refuse_figures(line, filled[1..])
+    return @add_run(filled, edit names)
+  }
+
   if filled.get(1) is some(second) and @may_be_another_tag(second, names) {
     fail Unreadable {
       message: "This could be several tags or one animal. Put spaces between tags, or add a header row.",
@@ -174,6 +180,19 @@ fn Reader.read_without_header(edit self, line: Str, filled: [Text], edit names: 
   }
 
   @add(@entry_by_looks(filled, names), edit names)
+}
+
+// `later` has the cells that are about to be read as tags, though they aren't first on the line.
+fn Reader.refuse_figures(self, line: Str, later: [Text]) {
+  if @source is not (:sales | :deaths) or line.has('\t') { return }
+  for cell in later {
+    tag: Text = if cells.is_tag(cell) { cell } else { cell.cut(' ').0 }
+    if cells.is_number(tag) {
+      fail Unreadable {
+        message: "“{tag}” could be a weight or a price. Put only spaces between tags, or add a header row.",
+      }
+    }
+  }
 }
 
 // Reads a line that has only spaces between its parts.

@@ -48,6 +48,13 @@ test "a price or a date beside a sold tag isn't taken for another tag" {
   expect refused_lines("1042,1200\n1043,450,1200\n1044\t1200", source: :sales) == [1, 2, 3]
 }
 
+test "sold tags that can't be figures may still have commas, and a muster's always may" {
+  expect places("Y101, Y102, Y103\n1001; Y104; Y105\n,Y106\n\t107", source: :sales).size == 8
+  expect places("Smith: 101 102, Y103\n450, Smith, 450", source: :sales).size == 4
+  expect places(",982 000123456789", source: :deaths) == ["982 000123456789@"]
+  expect places("Bore: 101, 102\n103, 104, 105\n,106").size == 6
+}
+
 // Every row of up to three of these.
 fn rows_of(choices: [Str]) -> List<List<Text>> {
   var rows = List<List<Text>>()
