@@ -29,6 +29,19 @@ test "ticking a paddock as mustered makes its unseen cattle missing" {
   expect books_now(tab) == "5 0 0 1 3 1"
 }
 
+test "a row that's marked as missing or not mustered is no sighting" {
+  tab = open_with(
+    "Bore: 101 102\nCreek: 103 104",
+    "Tag, Paddock, Status\n101, Bore, Seen\n102, Bore, Missing\n103, Creek, Not mustered\n105, Bore, Missing",
+  )
+
+  expect tab.is_checked("Bore") and not tab.is_checked("Creek")
+  expect tab.texts(css(".summary"))[1] == "1 head, 1 paddock" and tab.count(css(".problems")) == 0
+  expect books_now(tab) == "4 0 0 1 1 2"
+  go_to(tab, "Herd")
+  expect tab.texts(css("#herd .ear-tag")) == ["101", "102", "103", "104"]
+}
+
 test "a line that can't be read is named, and counted on the tab" {
   tab = open_with("1\nBore: 2 2", "")
   expect tab.texts(css(".problems li")) == [
