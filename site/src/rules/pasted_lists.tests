@@ -1,5 +1,5 @@
 // Follows pasted text all the way to the books and the fences.
-import ./fixtures { pasted }
+import ./fixtures { Paddock, Tag, pasted }
 import ./herd_list
 import ./paste { Source }
 import ./report { Report }
@@ -162,4 +162,25 @@ test "a weight and a price don't leave the books with the animal" {
   report = pasted("Bore: 101 102 450 980", "Bore: 102", others: [(source, text)])
   expect books(report) == sum
   expect reported(report, source) == if is_reported { [1] } else { [] }
+}
+
+fn muster_of(cattle: Map<Tag, Paddock>) -> Text {
+  cattle.map((tag, paddock) => "{paddock.name}: {tag.name}1").join("\n")
+}
+
+fn outcomes(report: Report) -> List<Text> {
+  report.animals.map(it => "{it.id} {it.fate.name} {it.paddock()}").sorted()
+}
+
+test "the herd list, pasted as this season's muster, tells the same story" (
+  last: Map<Tag, Paddock>,
+  this: Map<Tag, Paddock>,
+  has_header: Bool,
+) {
+  first = pasted(muster_of(last), muster_of(this))
+  lines = herd_list.to_csv(first.animals).lines()
+  again = pasted(muster_of(last), lines[if has_header { 0 } else { 1 }..].join("\n"))
+  expect outcomes(again) == outcomes(first)
+  expect again.paddocks.map(it => it.is_mustered) == first.paddocks.map(it => it.is_mustered)
+  if has_header { expect again.problem_count() == 0 }
 }

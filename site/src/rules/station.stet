@@ -48,6 +48,14 @@ pub fn Station.list(self, source: Source) -> Str { @lists.get(source) else "" }
 pub data Reading { records: Records, paddocks: List<Text>, sheets: Map<Source, Sheet> }
 
 pub fn Station.read(self) -> Reading {
+  // Only cattle that were seen are sightings, and only they or a tick make a paddock mustered.
+  claim every _, entry in result.records.sightings { entry.was_seen }
+  claim if not @mustered.values().has(true) {
+    every paddock in result.records.mustered {
+      result.sheets.get(:this_muster) is some(sheet) and has_seen_cattle(sheet.rows, paddock)
+    }
+  }
+
   // The map's spelling of a name comes first, so that a list can't leave a paddock off the map.
   var names = PaddockNames(), paddocks = Set.of(@layout.paddocks())
   for name in paddocks { _ = names.spell(name) }
@@ -81,6 +89,10 @@ pub fn Station.read(self) -> Reading {
   var sorted = List<Text>()
   for name in paddocks { sorted.push(name) }
   Reading { records, paddocks: sorted.sorted_by(name => name.lower_ascii()), sheets }
+}
+
+spec fn has_seen_cattle(rows: [paste.Row], paddock: Str) -> Bool {
+  any row in rows { row.entry.was_seen and row.entry.paddock == paddock }
 }
 
 // The lists that bring animals in come first, so that the others can be checked against them.
