@@ -60,6 +60,10 @@ A header row has to have a Tag column. Capitals and full stops don't matter, and
 
 With no header row, a plain number after a comma or a semicolon is never taken for a tag, since it may be a weight or a price. A line that would need that, such as `101, 450, 980` or `Smith: 101, 450`, is left out and reported. `Y101, Y102, Y103` is three tags. So is `101 450 980`, so figures with only spaces between them need a header row and commas.
 
+### Status
+
+In this season's list, a row whose Status is `Missing` or `Not mustered` is no sighting. It adds no animal, and doesn't make its paddock mustered. Any other status, even `Sold` or a blank, counts as seen. With no header row, a line that has either as a whole cell is left out and reported. In last season's list, such an animal is still on the books.
+
 ## The rules
 
 - **The books balance.** Opening + additions − removals = seen + still missing.
@@ -70,7 +74,7 @@ Unseen cattle in an unmustered paddock are neither seen nor missing, so the firs
 
 Where the brief is silent, the page works like this:
 
-- A paddock counts as mustered if this season's list has cattle in it. You can tick or untick any, and you're asked about one where hardly any turned up.
+- A paddock counts as mustered if this season's list has cattle that were seen in it. You can tick or untick any, and you're asked about one where hardly any turned up.
 - An unknown tag is an addition until it's settled. One on an animal born this year is taken to be a calf's.
 - An animal that was seen, though it's recorded as sold or dead, counts as seen until you say that it left afterwards. A write-off lapses if the animal turns up.
 - Transfers happened between the musters, in the order listed. An animal found where it started, anywhere that a transfer took it, or in a paddock that one of its transfers names as From, blames no fence. Unless that's where it was expected, it's listed under "Back where they were". One found somewhere else counts against the fence between there and its last recorded paddock, if they share one.
@@ -83,7 +87,8 @@ Where the brief is silent, the page works like this:
 These hold for all lists once they've been read, and for any decisions.
 
 - The station's figures balance. So do each paddock's, counting its transfers and strays.
-- The opening number is the number of animals on last season's list, and each of them is accounted for. As many animals have a sighting as this season's list has.
+- The opening number is the number of animals on last season's list, and each of them is accounted for. As many animals have a sighting as were seen on this season's list.
+- A row of this season's list that was read as `Missing` or `Not mustered` is never a sighting. Until you tick a paddock yourself, none is mustered without a row for an animal that was seen in it.
 - An animal whose tag was read is never unseen, and is never taken for another.
 - An animal leaves the books only by a recorded sale or death, your write-off, or your saying that it's a neighbour's. It's only retagged on your word. The page's write-off step only runs after a yes in a dialog.
 - A paddock that wasn't mustered has nothing missing, and one that was has nothing "not mustered".
@@ -93,7 +98,7 @@ These hold for all lists once they've been read, and for any decisions.
 
 ## What's only tested
 
-Reading the pasted text, and so which paddocks count as mustered. Which paddocks share a fence. How matches are scored, and the completeness estimates. Writing the herd list as CSV, and carrying it into next season. Saving, backups and Undo. Everything that's drawn, which page tests read back and compare with known answers.
+Reading the pasted text, including its Status and From columns. That a paddock with cattle seen in it does count as mustered, and what your ticks do. Which paddocks share a fence. How matches are scored, and the completeness estimates. Writing the herd list as CSV, and carrying it into next season. Saving, backups and Undo. Everything that's drawn, which page tests read back and compare with known answers.
 
 The page is tested with 10,000 head, where a change took about half a second on the machine that built it. The matching has only been tried on made-up herds.
 

@@ -13,6 +13,8 @@ const tag_characters = ascii_set_where(c => c is '0'..='9' | 'A'..='Z' | 'a'..='
 
 pub fn means_no_tag(cell: Str) -> Bool { no_tag_words.has(cell.lower_ascii()) }
 
+pub fn means_unseen(cell: Str) -> Bool { cell.lower_ascii() is "missing" | "not mustered" }
+
 pub fn has_digit(cell: Str) -> Bool { cell.bytes.any(c => digits.has(c)) }
 
 // A tag is one word with a digit in it. It may follow a short prefix, as in "Y 104", and an

@@ -179,6 +179,13 @@ fn Reader.read_without_header(edit self, line: Str, filled: [Text], edit names: 
     }
   }
 
+  // With no Status column, "missing" could also be said of an ear or a tag.
+  if @source == :this_muster and filled[1..].first_where(cells.means_unseen) is some(status) {
+    fail Unreadable {
+      message: "“{status}” may mean that this one wasn't seen. Add a header row with a Status column.",
+    }
+  }
+
   @add(@entry_by_looks(filled, names), edit names)
 }
 
@@ -254,7 +261,7 @@ fn Reader.entry_by_header(
         entry.traits.born = cells.birth_year_of(value, @year) else @doubt(value, "a birth year")
       :age => entry.traits.born = cells.born_of(value, @year) else @doubt(value, "an age")
       :markings => markings.push(value)
-      :status => entry.was_seen = value.lower_ascii() is not ("missing" | "not mustered")
+      :status => entry.was_seen = not cells.means_unseen(value)
       :from => {}
       :other => others.push(value)
     }

@@ -184,3 +184,13 @@ test "the herd list, pasted as this season's muster, tells the same story" (
   expect again.paddocks.map(it => it.is_mustered) == first.paddocks.map(it => it.is_mustered)
   if has_header { expect again.problem_count() == 0 }
 }
+
+test "only a whole cell marks an animal as unseen, and only this season does that leave it out" {
+  report = pasted(
+    "1, Bore, Missing\nTag, Paddock, Status\n2, Bore, Missing\n3, Bore\n4, Bore",
+    "1, Bore, missing ear\nTag, Paddock, Marks, Status\n2, Bore, missing\n3, Ridge,, MISSING\n3, Bore",
+  )
+
+  expect books(report) == "4 + 0 - 0 = 3 + 1" and report.problem_count() == 0
+  expect report.paddocks.map(it => it.is_mustered) == [true, false, false]
+}

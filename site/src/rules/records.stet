@@ -24,7 +24,7 @@ pub fn Traits.sex_and_age(self) -> Text {
 }
 
 // One line of a list. The tag is empty if the animal had none. `was_seen` is false for an animal
-// that an earlier herd list carried on the books without a sighting.
+// that a herd list carried on the books without a sighting.
 pub data Entry { tag: Text, paddock: Text, traits: Traits = Traits {}, was_seen: Bool = true }
 
 // A list's entries by id. An id is the tag, or one that's made up for an animal that had none.

@@ -61,10 +61,21 @@ pub fn Station.read(self) -> Reading {
   for name in paddocks { _ = names.spell(name) }
 
   var records = Records { year: @year }, sheets = Map<Source, Sheet>()
-  for source in reading_order {
+  for at, source in reading_order {
+    invariant every _, entry in records.sightings { entry.was_seen }
+    invariant every paddock in records.mustered {
+      reading_order[..at].has(:this_muster) and sheets.get(:this_muster) is some(done) and has_seen_cattle(done.rows, paddock)
+    }
+
     year = if source == :last_muster { @year - 1 } else { @year }
     var sheet = paste.read(@list(source), source, year, edit names)
+    spec before = records.mustered
     for row in sheet.rows {
+      invariant every _, entry in records.sightings { entry.was_seen }
+      invariant every paddock in records.mustered {
+        before.has(paddock) or (source == :this_muster and has_seen_cattle(sheet.rows, paddock))
+      }
+
       if source.needs_paddock { paddocks.add(row.entry.paddock) }
       if enter(edit records, source, row) is some(message) {
         sheet.problems.push(Problem { line: row.line, message })
@@ -113,6 +124,7 @@ fn enter(edit records: Records, source: Source, row: paste.Row) -> Text? {
       return enter_once(edit records.purchases, row)
     }
     :this_muster => {
+      if not row.entry.was_seen { return none }
       records.mustered.add(row.entry.paddock)
       return enter_once(edit records.sightings, row)
     }

@@ -129,10 +129,11 @@ fn marks_for(problems: [paste.Problem], text: Str) -> List<code_view.Mark> {
 }
 
 fn summarize(sheet: Sheet, source: Source) -> Text {
-  head = Set.of(sheet.rows.map(row => row.id)).size
+  rows = sheet.rows.filter(row => source != :this_muster or row.entry.was_seen)
+  head = Set.of(rows.map(row => row.id)).size
   if head == 0 { return "Nothing listed" }
   if not source.needs_paddock { return "{head.with_commas()} head" }
-  paddocks = Set.of(sheet.rows.map(row => row.entry.paddock)).size
+  paddocks = Set.of(rows.map(row => row.entry.paddock)).size
   "{head.with_commas()} head, {paddocks.with_noun("paddock")}"
 }
 
