@@ -194,3 +194,21 @@ test "only a whole cell marks an animal as unseen, and only this season does tha
   expect books(report) == "4 + 0 - 0 = 3 + 1" and report.problem_count() == 0
   expect report.paddocks.map(it => it.is_mustered) == [true, false, false]
 }
+
+test "a numbered paddock with no colon is reported, and isn't an animal" {
+  report = pasted("Bore\n101 102\n{each("12 Mile", "No 3")}\n103 104", "")
+  expect reported(report, :last_muster) == [3] and report.tally.opening == 4
+}
+
+test "with its colon it's a paddock" {
+  report = pasted("Bore\n101 102\n12 Mile:\n103 104", "Bore: 101 102\n12 Mile: 103 104")
+  expect books(report) == "4 + 0 - 0 = 4 + 0" and report.problem_count() == 0
+  expect not report.animals.any(strays.is_stray)
+}
+
+test "a total is reported, and is neither a paddock nor an animal" {
+  report = pasted("Bore:\n101\n102\nTotal: 2\n103", "")
+  expect reported(report, :last_muster) == [4] and report.tally.opening == 3
+  expect report.animals.all(it => it.entry.paddock == "Bore")
+  expect paddocks(report) == ["Bore", "Creek", "Ridge"]
+}
