@@ -153,3 +153,46 @@ test "no line with a tag in it is dropped without a word" (pieces: List<Piece>, 
       or sheet.problems.any(it => it.line == index + 1)
   }
 }
+
+const titles: List<Text> = [
+  "Bore", "Ten Mile", "12 Mile", "40 Acre Dam", "No 3", "no 45", "No 2 Dam",
+]
+
+const totals: List<Text> = [
+  "Total", "Total: 2", "TOTAL:2", "total head: 45", "Total, 2", "Total 2", "\t\tTotal\t2",
+  "\"Total\",2",
+]
+
+// Each has # for its number.
+const beasts: List<Text> = [
+  "#", "Y #", "# cow red", "# red 3y", "# calf", "#, red", "#; red", "#\tred", "Y# red",
+]
+
+type Jotting = heading(u8, has_colon: Bool) | total(u8) | beast(u8)
+
+test "a typed list has just the cattle that were written, each under its heading unless that's reported" (
+  jottings: List<Jotting>,
+) {
+  var text = "Home:", paddock: Text = "Home", wanted = List<Text>()
+  source = each(Source.last_muster, Source.this_muster, Source.purchases)
+  for index, jotting in jottings {
+    line = index + 2
+    match jotting {
+      :heading(kind, has_colon) => {
+        title = titles[Int(kind) % titles.size]
+        text.add("\n{title}{if has_colon { ":" } else { "" }}")
+        if has_colon or not refused_lines(text, source: source).has(line) { paddock = title }
+      }
+      :total(kind) => {
+        text.add("\n{totals[Int(kind) % totals.size]}")
+        expect refused_lines(text, source: source).has(line)
+      }
+      :beast(kind) => {
+        text.add("\n{beasts[Int(kind) % beasts.size].replace("#", "{100 + line}")}")
+        wanted.push("{line}@{paddock}")
+      }
+    }
+  }
+
+  expect sheet_of(text, source: source).rows.map(row => "{row.line}@{row.entry.paddock}") == wanted
+}
