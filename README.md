@@ -64,6 +64,12 @@ With no header row, a plain number after a comma or a semicolon is never taken f
 
 In this season's list, a row whose Status is `Missing` or `Not mustered` is no sighting. It adds no animal, and doesn't make its paddock mustered. Any other status, even `Sold` or a blank, counts as seen. With no header row, a line that has either as a whole cell is left out and reported. In last season's list, such an animal is still on the books.
 
+### Headings and totals
+
+- A paddock's name needs a colon if it has a digit in it. In a muster or the purchases with no header row, a line with no comma, tab or colon is left out and reported if it's `No` and a number, or a plain number followed only by words of which none is a sex or an age. That's `No 3` or `12 Mile`, and also `106 red`, so write that animal as `106, red`. Until you mend the line, the cattle below it stay under the heading before.
+- `105 cow red` and `Y 107` are animals. So are `7 Bull Run` and `P1`, unless they end in a colon.
+- In any list, a line whose first word is `Total`, in any case, is left out and reported. That includes a paddock called Total Creek, and not `Totals` or `Grand total`.
+
 ## The rules
 
 - **The books balance.** Opening + additions − removals = seen + still missing.

@@ -75,6 +75,10 @@ pub fn read(text: Str, source: Source, year: Int, edit names: PaddockNames) -> S
 fn Reader.report(edit self, message: Str) { @sheet.problems.push(Problem { line: @line, message }) }
 
 fn Reader.read_line(edit self, line: Str, edit names: PaddockNames) {
+  if first_word(line).lower_ascii() == "total" {
+    fail Unreadable { message: "A total isn't an animal or a paddock." }
+  }
+
   values = split(line)
   filled = values.filter(value => not value.is_empty())
   first = filled.first() else return
@@ -102,6 +106,19 @@ fn Reader.column_for(self, header: Str) -> Column {
 }
 
 fn Reader.has_column(self, column: Column) -> Bool { @columns?.has(column) else false }
+
+fn first_word(line: Str) -> Text {
+  var word = ""
+  for c in line.chars {
+    if unicode.is_letter(c) or c.is_digit() {
+      word.push_char(c)
+    } else if not word.is_empty() {
+      break
+    }
+  }
+
+  word
+}
 
 fn split(line: Str) -> List<Text> {
   separator: csv.Separator = if line.has('\t') { '\t' } else if line.has(',') { ',' } else { ';' }
@@ -159,6 +176,12 @@ fn is_one_place(name: Str, names: PaddockNames) -> Bool {
 fn words_of(text: Str) -> List<Text> { text.words().list().map(word => "{word}") }
 
 fn Reader.read_without_header(edit self, line: Str, filled: [Text], edit names: PaddockNames) {
+  if filled is [only] and @may_be_a_numbered_paddock(line, only) {
+    fail Unreadable {
+      message: "“{only}” could be a paddock or an animal. A paddock's name needs a colon, and an animal a comma.",
+    }
+  }
+
   if filled is [only] and not cells.is_tag(only) and not cells.means_no_tag(only) {
     return @read_words(only, edit names)
   }
@@ -187,6 +210,19 @@ fn Reader.read_without_header(edit self, line: Str, filled: [Text], edit names: 
   }
 
   @add(@entry_by_looks(filled, names), edit names)
+}
+
+// "No 3" has the shape of a tag, and "12 Mile" that of a tag and a marking.
+fn Reader.may_be_a_numbered_paddock(self, line: Str, cell: Str) -> Bool {
+  if @source is not (:last_muster | :this_muster | :purchases) { return false }
+  if line.has(',') or line.has('\t') or line.has(':') { return false }
+  words = words_of(cell)
+  if words is [no, number] and no.lower_ascii() == "no" { return cells.is_number(number) }
+  words.size > 1
+    and cells.is_number(words[0])
+    and words[1..].all(
+      word => not cells.has_digit(word) and cells.sex_of(word) is none and not @is_an_age(word)
+    )
 }
 
 // `later` has the cells that are about to be read as tags, though they aren't first on the line.

@@ -196,3 +196,23 @@ test "a typed list has just the cattle that were written, each under its heading
 
   expect sheet_of(text, source: source).rows.map(row => "{row.line}@{row.entry.paddock}") == wanted
 }
+
+test "a numbered paddock is told how to mend its line, where it could be an animal" {
+  expect sheet_of("Bore:\n12 Mile").problems.map(problem => problem.message) == [
+    "“12 Mile” could be a paddock or an animal. A paddock's name needs a colon, and an animal a comma. It was left out.",
+  ]
+  expect places("Bore:\n105 cow red\n106, red\nY 107\nNo 3,\n108 red\t").size == 5
+  expect places("101 Smith\nNo 3", source: :sales) == ["101@", "NO 3@"]
+  expect places("Tag\nBore:\nNo 3") == ["NO 3@Bore"]
+}
+
+test "a total is left out of any list, with or without a header" (source: Source) {
+  for total in totals {
+    for start in ["Bore:\n1", "Tag, Paddock\n1, Bore"] {
+      sheet = sheet_of("{start}\n{total}", source: source)
+      expect sheet.rows.size == 1 and sheet.problems.map(problem => problem.line) == [3]
+    }
+  }
+
+  expect places("Totally Dry: 1\n2, total loss of tail") == ["1@Totally Dry", "2@Totally Dry"]
+}
