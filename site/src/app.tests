@@ -89,6 +89,30 @@ test "ten thousand head that all have new tags" {
     == "10,000 10,000 0 10,000 10,000"
 }
 
+test "ten thousand head that were all transferred, of which a thousand are marked as missing" {
+  set_time_limit(120s)
+  var this = "Tag,Paddock,Status\n", transfers = "Tag,Paddock,Destination,Date\n"
+  for n in 0..10_000 {
+    to = "Run {(n + 1) % 30}"
+    this.add("Y{n},{to},{if n < 9000 { "Seen" } else { "Missing" }}\n")
+    transfers.add("Y{n},Run {n % 30},{to},3/4/2026\n")
+  }
+
+  tab = open_with("", "")
+  for (list, text) in [
+    ("Last season's muster", muster(10_000, n => "Y{n}")),
+    ("This season's muster", this),
+    ("Transfers", transfers),
+  ] {
+    tab.add_file("{list}.csv", "text/csv", text.bytes)
+    tab.drop_files(list, ["{list}.csv"])
+  }
+
+  expect tab.count(css(".problems")) == 0 and books_now(tab) == "10,000 0 0 9,000 1,000"
+  go_to(tab, "Fences")
+  expect tab.count(css("#far-strays, #back-again")) == 0
+}
+
 test "a paddock with one sighting is queried, and then has nothing missing" {
   tab = open_with("Ridge: 1 2 3 4 5 6 7", "Ridge: 1")
   expect books_now(tab) == "7 0 0 1 6"
