@@ -58,7 +58,7 @@ A header row has to have a Tag column. Capitals and full stops don't matter, and
 
 ### Sales and deaths
 
-With no header row, a plain number after a comma or a semicolon is never taken for a tag, since it may be a weight or a price. A line that would need that, such as `101, 450, 980` or `Smith: 101, 450`, is left out and reported. `Y101, Y102, Y103` is three tags. So is `101 450 980`, so figures with only spaces between them need a header row and commas.
+With no header row, a plain number after a comma or a semicolon is never taken for a tag, since it may be a weight or a price. A line that would need that, such as `101, 450, 980` or `Smith: 101, 450`, is left out and reported. `Y101, Y102, Y103` is three tags. So is `101 450 980`, since a figure after a space can't be told from a tag. To list weights or prices, use a header row such as `Tag, Weight, Price`.
 
 ### Status
 

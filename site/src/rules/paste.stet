@@ -158,8 +158,9 @@ fn Reader.start_heading(edit self, title: Str, edit names: PaddockNames) {
   words = words_of(title)
   start = if words[0].lower_ascii() == "from" { 1 } else { 0 }
   for at in start..words.size - 1 {
+    if words[at].lower_ascii() != "to" { continue }
     (from, to) = (words[start..at].join(" "), words[at + 1..].join(" "))
-    if words[at].lower_ascii() == "to" and is_one_place(from, names) and is_one_place(to, names) {
+    if is_one_place(from, names) and is_one_place(to, names) {
       @heading = Heading { paddock: names.spell(to), from: names.find(from), is_move: true }
       return
     }
@@ -232,7 +233,7 @@ fn Reader.refuse_figures(self, line: Str, later: [Text]) {
     tag: Text = if cells.is_tag(cell) { cell } else { cell.cut(' ').0 }
     if cells.is_number(tag) {
       fail Unreadable {
-        message: "“{tag}” could be a weight or a price. Put only spaces between tags, or add a header row.",
+        message: "“{tag}” could be a weight or a price. Add a header row, or if they're all tags, put only spaces between them.",
       }
     }
   }

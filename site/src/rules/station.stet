@@ -64,7 +64,9 @@ pub fn Station.read(self) -> Reading {
   for at, source in reading_order {
     invariant every _, entry in records.sightings { entry.was_seen }
     invariant every paddock in records.mustered {
-      reading_order[..at].has(:this_muster) and sheets.get(:this_muster) is some(done) and has_seen_cattle(done.rows, paddock)
+      reading_order[..at].has(:this_muster)
+        and sheets.get(:this_muster) is some(done)
+        and has_seen_cattle(done.rows, paddock)
     }
 
     year = if source == :last_muster { @year - 1 } else { @year }
