@@ -93,7 +93,7 @@ Where the brief is silent, the page works like this:
 These hold for all lists once they've been read, and for any decisions.
 
 - The station's figures balance. So do each paddock's, counting its transfers and strays.
-- The opening number is the number of animals on last season's list, and each of them is accounted for. As many animals have a sighting as were seen on this season's list.
+- The opening number is the number of animals on last season's list, and each of them is accounted for. As many animals have a sighting as there are sightings taken from this season's list.
 - A row of this season's list that was read as `Missing` or `Not mustered` is never a sighting. Until you tick a paddock yourself, none is mustered without a row for an animal that was seen in it.
 - An animal whose tag was read is never unseen, and is never taken for another.
 - An animal leaves the books only by a recorded sale or death, your write-off, or your saying that it's a neighbour's. It's only retagged on your word. The page's write-off step only runs after a yes in a dialog.
@@ -104,7 +104,7 @@ These hold for all lists once they've been read, and for any decisions.
 
 ## What's only tested
 
-Reading the pasted text, including its Status and From columns. That a paddock with cattle seen in it does count as mustered, and what your ticks do. Which paddocks share a fence. How matches are scored, and the completeness estimates. Writing the herd list as CSV, and carrying it into next season. Saving, backups and Undo. Everything that's drawn, which page tests read back and compare with known answers.
+Reading the pasted text, including its Status and From columns. That the other rows of this season's list do become sightings and make their paddocks mustered, and what your ticks do. Which paddocks share a fence. How matches are scored, and the completeness estimates. Writing the herd list as CSV, and carrying it into next season. Saving, backups and Undo. Everything that's drawn, which page tests read back and compare with known answers.
 
 The page is tested with 10,000 head, where a change took about half a second on the machine that built it. The matching has only been tried on made-up herds.
 
