@@ -75,13 +75,25 @@ pub fn inspection_order(animals: [Animal], fences: [Fence]) -> List<Inspection> 
     }
   }
 
-  claim every place in 1..result.size { result[place - 1].strays.size >= result[place].strays.size }
+  // No stray counts twice against its fence.
+  claim every inspection in result {
+    inspection.strays.size
+      == animals.count(it => is_stray(it) and route_of(it) == inspection.fence.sides)
+  }
+
+  claim every place in 1..result.size { may_come_before(result[place - 1], result[place]) }
 
   strays = animals.filter(is_stray)
   fences
     .map(fence => Inspection { fence, strays: strays.filter(it => route_of(it) == fence.sides) })
     .filter(inspection => not inspection.strays.is_empty())
     .sorted_by(inspection => (-inspection.strays.size, inspection.fence.edges.size))
+}
+
+spec fn may_come_before(first: Inspection, second: Inspection) -> Bool {
+  first.strays.size > second.strays.size
+    or (first.strays.size == second.strays.size
+      and first.fence.edges.size <= second.fence.edges.size)
 }
 
 // No fence is blamed for an animal that was found at either end of a transfer, under either of its
