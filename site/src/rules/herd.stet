@@ -37,10 +37,18 @@ pub data Animal {
 }
 
 // Where the books put the animal, once its recorded transfers are followed.
-pub fn Animal.expected_in(self) -> Str { @transfers.last()?.to else @entry.paddock }
+pub fn Animal.expected_in(self) -> Str {
+  claim result
+    == if @transfers.is_empty() { @entry.paddock } else { @transfers[@transfers.size - 1].to }
+
+  @transfers.last()?.to else @entry.paddock
+}
 
 // Where it was found, or else where it should be.
 pub fn Animal.paddock(self) -> Str {
+  claim if @sighting is some(found) { result == found.paddock }
+  claim if @sighting is none { result == @expected_in() }
+
   if @sighting is some(found) { found.paddock } else { @expected_in() }
 }
 
@@ -71,6 +79,21 @@ pub fn reconcile(records: Records, decisions: Decisions) -> List<Animal> {
     any animal in result { animal.id == id }
   }
 
+  claim every id, _ in records.purchases {
+    any animal in result { animal.id == id }
+  }
+
+  // No animal is there twice, or is made up.
+  claim every later in 0..result.size {
+    every earlier in 0..later { result[earlier].id != result[later].id }
+  }
+
+  claim every animal in result {
+    is_as_listed(animal.id, animal.origin, animal.entry, records)
+  }
+
+  claim every animal in result { animal.sighting == records.sightings.get(animal.latest_id) }
+
   // An animal whose tag was read at this muster is never taken to be unseen, or to be another.
   claim every animal in result {
     if records.sightings.has(animal.id) { animal.sighting == records.sightings.get(animal.id) }
@@ -90,10 +113,25 @@ pub fn reconcile(records: Records, decisions: Decisions) -> List<Animal> {
   }
 
   claim every animal in result { has_its_transfers(animal, records) }
+  claim every animal in result { has_only_its_transfers(animal, records) }
+  claim every animal in result { leaves_when_it_should(animal, records, decisions) }
 
   var accounts = open_accounts(records)
   enter_sightings(edit accounts, records, decisions)
   accounts.map((id, account) => close_account(id, account, records, decisions))
+}
+
+// An animal's entry is its line in the first list that has it.
+spec fn is_as_listed(id: Str, origin: Origin, entry: Entry, records: Records) -> Bool {
+  if records.opening.has(id) {
+    return origin == :opening and records.opening.get(id) == entry
+  }
+
+  if records.purchases.has(id) {
+    return origin == :bought and records.purchases.get(id) == entry
+  }
+
+  origin is not (:opening | :bought) and records.sightings.get(id) == entry
 }
 
 // Nothing leaves the books without a record or the manager's word, and nothing is missing from a
@@ -111,6 +149,33 @@ spec fn has_a_fair_fate(animal: Animal, records: Records, decisions: Decisions) 
   }
 }
 
+// A record or a write-off takes an unseen animal off the books. One that was seen stays on them
+// until the manager says otherwise.
+spec fn leaves_when_it_should(animal: Animal, records: Records, decisions: Decisions) -> Bool {
+  is_sold = records.sold.has(animal.id) or records.sold.has(animal.latest_id)
+  is_dead = records.dead.has(animal.id) or records.dead.has(animal.latest_id)
+  verdict = decisions.verdicts.get(animal.id)
+  is_seen = animal.sighting is not none
+  if animal.origin == :neighbours { return animal.fate == :returned }
+  if is_seen and verdict != some(:left_after_muster) { return animal.fate == :seen }
+  if is_sold { return animal.fate == :sold }
+  if is_dead { return animal.fate == :died }
+  if is_seen { return animal.fate == :seen }
+  (animal.fate == :written_off) == (verdict == some(:write_off))
+}
+
+// They're in the order listed, with those under its old tag first.
+spec fn has_only_its_transfers(animal: Animal, records: Records) -> Bool {
+  if animal.origin is not (:opening | :bought) { return animal.transfers.is_empty() }
+  under_old_tag = records.transfers.get(animal.id) else []
+  under_new_tag = records.transfers.get(animal.latest_id) else []
+  if animal.latest_id == animal.id {
+    animal.transfers == under_old_tag
+  } else {
+    animal.transfers == under_old_tag + under_new_tag
+  }
+}
+
 // No transfer of an animal on the books is overlooked, whichever of its tags it's recorded under.
 spec fn has_its_transfers(animal: Animal, records: Records) -> Bool {
   animal.origin is not (:opening | :bought) or every id in [animal.id, animal.latest_id] {
@@ -124,6 +189,8 @@ spec fn has_its_transfers(animal: Animal, records: Records) -> Bool {
 fn open_accounts(records: Records) -> Map<Text, Account> {
   claim result.values().count(is_opening) == records.opening.size
   claim every id, _ in records.opening { result.has(id) }
+  claim every id, _ in records.purchases { result.has(id) }
+  claim every id, account in result { is_as_listed(id, account.origin, account.entry, records) }
   claim every id, account in result { is_fresh(id, account) }
 
   var accounts = Map<Text, Account>()
@@ -160,6 +227,17 @@ spec fn follows_decisions(id: Str, account: Account, decisions: Decisions) -> Bo
 
 fn enter_sightings(edit accounts: Map<Text, Account>, records: Records, decisions: Decisions) {
   proved require every id, account in accounts { is_fresh(id, account) }
+  proved require every id, _ in records.opening { accounts.has(id) }
+  proved require every id, _ in records.purchases { accounts.has(id) }
+  proved require every id, account in accounts {
+    is_as_listed(id, account.origin, account.entry, records)
+  }
+
+  claim every id, account in accounts { is_as_listed(id, account.origin, account.entry, records) }
+  claim every _, account in accounts {
+    account.sighting == records.sightings.get(account.latest_id)
+  }
+
   claim accounts.values().count(is_opening) == (old accounts).values().count(is_opening)
   claim accounts.values().count(is_sighted) == records.sightings.size
   claim every id, _ in old accounts { accounts.has(id) }
@@ -169,6 +247,25 @@ fn enter_sightings(edit accounts: Map<Text, Account>, records: Records, decision
   }
 
   for id, entry in records.sightings {
+    invariant every other, _ in old accounts { accounts.has(other) }
+    invariant every other, account in accounts {
+      is_as_listed(other, account.origin, account.entry, records)
+    }
+
+    invariant every other, account in accounts {
+      if account.latest_id != other {
+        account.sighting is not none
+          and account.sighting == records.sightings.get(account.latest_id)
+      }
+    }
+
+    invariant every other, account in accounts {
+      if account.latest_id == other and not records.sightings.has(other) {
+        account.sighting is none
+      }
+    }
+
+    invariant accounts.values().count(is_opening) == (old accounts).values().count(is_opening)
     invariant accounts.values().count(is_sighted) + _rest.size() == records.sightings.size
     invariant every other, account in accounts {
       if records.sightings.has(other) {
