@@ -73,6 +73,43 @@ pub fn of(saved: Station) -> Report {
     if paddock.is_mustered { paddock.tally.carried == 0 } else { paddock.tally.missing == 0 }
   }
 
+  claim every paddock in result.paddocks {
+    paddock.is_mustered == saved.read().records.mustered.has(paddock.name)
+  }
+
+  // What the screens list is what the rules were proved of, and what those figures count.
+  claim result.animals == herd.reconcile(saved.read().records, saved.decisions)
+  claim result.inspections == strays.inspection_order(result.animals, saved.layout.fences())
+  claim result.tally == tally.of_station(result.animals)
+  claim result.paddocks.map(it => it.name) == saved.read().paddocks
+  claim every paddock in result.paddocks {
+    paddock.tally == tally.of_paddock(result.animals, paddock.name)
+  }
+
+  claim result.absences.map(it => it.animal) == result.animals.filter(it => it.fate == :missing)
+  claim result.far_strays == result.animals.filter(
+    it => strays.is_stray(it)
+      and not any fence in saved.layout.fences() { fence.sides == strays.route_of(it) }
+  )
+
+  // Nothing is shown as written off without the manager's word.
+  claim every animal in result.animals {
+    if animal.fate == :written_off {
+      animal.sighting is none and saved.decisions.verdicts.get(animal.id) == some(:write_off)
+    }
+  }
+
+  // Nothing is offered for writing off from a paddock that wasn't mustered.
+  claim every absence in result.absences {
+    absence.animal.sighting is none
+      and saved.read().records.mustered.has(absence.animal.expected_in())
+  }
+
+  // No fence is shown as crossed by an animal that was found at either end of a transfer.
+  claim every inspection in result.inspections {
+    every stray in inspection.strays { strays.is_unrecorded(stray, saved.read().records) }
+  }
+
   station.Reading { records, paddocks, sheets } = saved.read()
   animals = herd.reconcile(records, saved.decisions)
   fences = saved.layout.fences()
@@ -112,6 +149,7 @@ fn describe_paddock(
   records: Records,
   likely: Map<Text, Text>,
 ) -> Paddock {
+  claim result.name == name and result.tally == tally.of_paddock(animals, name)
   claim result.is_mustered == records.mustered.has(name)
   claim result.tally.missing == animals.count(it => it.fate == :missing and it.paddock() == name)
   claim result.tally.carried == animals.count(it => it.fate == :carried and it.paddock() == name)

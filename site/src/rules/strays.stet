@@ -100,13 +100,15 @@ spec fn may_come_before(first: Inspection, second: Inspection) -> Bool {
 // tags, or where it started.
 pub proof fn transfers_are_never_evidence(records: Records, decisions: Decisions, fences: [Fence]) {
   claim every inspection in inspection_order(herd.reconcile(records, decisions), fences) {
-    every stray in inspection.strays {
-      stray.sighting is some(found)
-        and found.paddock != stray.entry.paddock
-        and not is_on_record(records, stray.id, found.paddock)
-        and not is_on_record(records, stray.latest_id, found.paddock)
-    }
+    every stray in inspection.strays { is_unrecorded(stray, records) }
   }
+}
+
+pub spec fn is_unrecorded(stray: Animal, records: Records) -> Bool {
+  stray.sighting is some(found)
+    and found.paddock != stray.entry.paddock
+    and not is_on_record(records, stray.id, found.paddock)
+    and not is_on_record(records, stray.latest_id, found.paddock)
 }
 
 spec fn is_on_record(records: Records, id: Str, paddock: Str) -> Bool {

@@ -22,6 +22,7 @@ pub fn of_station(animals: [Animal]) -> Tally {
   claim result.opening + result.additions - result.removals
     == result.seen + result.missing + result.carried
   claim result.opening == animals.count(animal => animal.origin == :opening)
+  claim result.additions == animals.count(animal => animal.origin != :opening)
   claim result.seen == animals.count(animal => animal.fate == :seen)
   claim result.missing == animals.count(animal => animal.fate == :missing)
   claim result.carried == animals.count(animal => animal.fate == :carried)
@@ -38,6 +39,10 @@ pub fn of_station(animals: [Animal]) -> Tally {
 pub fn of_paddock(animals: [Animal], paddock: Str) -> Tally {
   claim result.opening + result.additions - result.removals + result.transferred + result.strayed
     == result.seen + result.missing + result.carried
+  claim result.opening == animals.count(it => it.origin == :opening and it.entry.paddock == paddock)
+  claim result.additions
+    == animals.count(it => it.origin != :opening and it.entry.paddock == paddock)
+  claim result.seen == animals.count(it => it.fate == :seen and it.paddock() == paddock)
   claim result.missing == animals.count(it => it.fate == :missing and it.paddock() == paddock)
   claim result.carried == animals.count(it => it.fate == :carried and it.paddock() == paddock)
 
