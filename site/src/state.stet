@@ -1,6 +1,5 @@
 // The station, which is saved in the browser, and every change that can be made to it.
 import storage
-import unicode
 import extra/undo
 import ./rules/example
 import ./rules/layout { Square }
@@ -64,11 +63,7 @@ pub fn set_list(source: Source, text: Str) {
 }
 
 pub fn set_mustered(paddock: Str, is_mustered: Bool) {
-  change(it => {
-    // An answer under another spelling of the name would contradict this one.
-    it.mustered.retain((other, _) => unicode.name_key(other) != unicode.name_key(paddock))
-    it.mustered[paddock] = is_mustered
-  })
+  change(it => it.set_mustered(paddock, is_mustered))
 }
 
 pub fn paint(from: Square, to: Square, paddock: Str) {

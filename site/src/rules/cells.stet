@@ -83,17 +83,18 @@ pub type PaddockNames { spellings: Map<Text, Text> = Map() }
 pub fn PaddockNames.new() -> PaddockNames { PaddockNames {} }
 
 pub fn PaddockNames.spell(edit self, typed: Str) -> Text {
-  name = without_suffix(typed)
-  @spellings.get_or_insert(unicode.name_key(name), name)
+  @spellings.get_or_insert(key_of(typed), without_suffix(typed))
 }
 
 pub fn PaddockNames.has(self, typed: Str) -> Bool { @find(typed) is not none }
 
-pub fn PaddockNames.find(self, typed: Str) -> Text? {
-  @spellings.get(unicode.name_key(without_suffix(typed)))
-}
+pub fn PaddockNames.find(self, typed: Str) -> Text? { @spellings.get(key_of(typed)) }
 
 pub fn PaddockNames.all(self) -> List<Text> { @spellings.values() }
+
+pub fn is_same_paddock(one: Str, other: Str) -> Bool { key_of(one) == key_of(other) }
+
+fn key_of(typed: Str) -> Text { unicode.name_key(without_suffix(typed)) }
 
 fn without_suffix(typed: Str) -> Str {
   name = unicode.trim(typed)

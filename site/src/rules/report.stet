@@ -77,7 +77,17 @@ pub fn of(saved: Station) -> Report {
     paddock.is_mustered == saved.read().records.mustered.has(paddock.name)
   }
 
+  // Nothing is missing from a paddock that's been unticked, or that nobody has ticked or seen
+  // cattle in.
+  claim every paddock in result.paddocks {
+    if paddock.tally.missing > 0 {
+      saved.tick_for(paddock.name)
+        else station.has_seen_cattle(station.rows_in(result.sheets, :this_muster), paddock.name)
+    }
+  }
+
   // What the screens list is what the rules were proved of, and what those figures count.
+  claim result.sheets == saved.read().sheets
   claim result.animals == herd.reconcile(saved.read().records, saved.decisions)
   claim result.inspections == strays.inspection_order(result.animals, saved.layout.fences())
   claim result.tally == tally.of_station(result.animals)

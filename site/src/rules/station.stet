@@ -2,7 +2,7 @@
 import json { Json }
 import ./cells { PaddockNames }
 import ./layout { Layout }
-import ./paste { Problem, Sheet, Source }
+import ./paste { Problem, Row, Sheet, Source }
 import ./records { Decisions, Records, Roll, Transfer, Year }
 
 pub type Kilometres = Int where 1 <= it <= 1000, "Enter from 1 to 1000 km."
@@ -45,66 +45,181 @@ pub fn Station.state_of(self, fence: layout.Fence) -> FenceState {
 
 pub fn Station.list(self, source: Source) -> Str { @lists.get(source) else "" }
 
+// Whether the manager has said that the paddock was mustered, under any spelling of its name.
+pub fn Station.tick_for(self, paddock: Str) -> Bool? {
+  claim (result is none)
+    == every typed, _ in @mustered { not cells.is_same_paddock(typed, paddock) }
+  claim if result is some(answer) {
+    any typed, tick in @mustered { cells.is_same_paddock(typed, paddock) and tick == answer }
+  }
+
+  var latest: Bool? = none
+  for typed, tick in @mustered {
+    if cells.is_same_paddock(typed, paddock) { latest = tick }
+  }
+
+  latest
+}
+
+pub fn Station.set_mustered(edit self, paddock: Str, is_mustered: Bool) {
+  claim @mustered.get(paddock) == is_mustered
+  claim every other, tick in old @mustered {
+    cells.is_same_paddock(other, paddock) or @mustered.get(other) == tick
+  }
+
+  claim every other, _ in @mustered {
+    other == paddock or ((old @mustered).has(other) and not cells.is_same_paddock(other, paddock))
+  }
+
+  claim identical(self, Station { ..old self, mustered: @mustered })
+
+  // An answer under another spelling of the name would contradict this one.
+  @mustered.retain((other, _) => not cells.is_same_paddock(other, paddock))
+  @mustered[paddock] = is_mustered
+}
+
 pub data Reading { records: Records, paddocks: List<Text>, sheets: Map<Source, Sheet> }
 
 pub fn Station.read(self) -> Reading {
-  // Only cattle that were seen are sightings, and only they or a tick make a paddock mustered.
-  claim every _, entry in result.records.sightings { entry.was_seen }
-  claim if not @mustered.values().has(true) {
-    every paddock in result.records.mustered {
-      result.sheets.get(:this_muster) is some(sheet) and has_seen_cattle(sheet.rows, paddock)
+  // Every row that was read reaches the records, and nothing else does.
+  claim every source in [Source.last_muster, :purchases, :this_muster, :sales, :deaths] {
+    has_just(result.records, source, rows_in(result.sheets, source))
+  }
+
+  claim every id: Text { has_just_its_moves(id, result, @late_transfers.get(id)) }
+
+  // Every paddock that a list names has its own books.
+  claim every source, sheet in result.sheets {
+    if source.needs_paddock {
+      every row in sheet.rows { result.paddocks.has(row.entry.paddock) }
     }
+  }
+
+  // Only cattle that were seen are sightings.
+  claim every _, entry in result.records.sightings { entry.was_seen }
+
+  // A tick decides whether its paddock was mustered. Without one, the cattle seen in it do.
+  claim every paddock: Text {
+    result.records.mustered.has(paddock)
+      == (result.paddocks.has(paddock)
+        and (@tick_for(paddock)
+          else has_seen_cattle(rows_in(result.sheets, :this_muster), paddock)))
   }
 
   // The map's spelling of a name comes first, so that a list can't leave a paddock off the map.
   var names = PaddockNames(), paddocks = Set.of(@layout.paddocks())
   for name in paddocks { _ = names.spell(name) }
 
-  var records = Records { year: @year }, sheets = Map<Source, Sheet>()
-  for at, source in reading_order {
-    invariant every _, entry in records.sightings { entry.was_seen }
-    invariant every paddock in records.mustered {
-      reading_order[..at].has(:this_muster)
-        and sheets.get(:this_muster) is some(done)
-        and has_seen_cattle(done.rows, paddock)
-    }
-
-    year = if source == :last_muster { @year - 1 } else { @year }
-    var sheet = paste.read(@list(source), source, year, edit names)
-    spec before = records.mustered
-    for row in sheet.rows {
-      invariant every _, entry in records.sightings { entry.was_seen }
-      invariant every paddock in records.mustered {
-        before.has(paddock) or (source == :this_muster and has_seen_cattle(sheet.rows, paddock))
-      }
-
-      if source.needs_paddock { paddocks.add(row.entry.paddock) }
-      if enter(edit records, source, row) is some(message) {
-        sheet.problems.push(Problem { line: row.line, message })
-      }
-    }
-
-    sheet.problems.sort_by(problem => problem.line)
-    sheets[source] = sheet
-  }
-
+  var records = Records { year: @year }
+  sheets = @enter_lists(edit records, edit names)
+  add_paddocks(edit paddocks, sheets)
+  spec listed = paddocks
+  spec written = records
   for id, typed in @late_transfers {
-    paddock = names.spell(typed)
+    invariant identical(records, Records { ..written, transfers: records.transfers })
+    invariant every name in listed { paddocks.has(name) }
+    invariant every other: Text {
+      ends_with_late_move(
+        records.transfers.get(other) else [],
+        written.transfers.get(other) else [],
+        if _rest.has(other) { none } else { @late_transfers.get(other) },
+        paddocks,
+        listed,
+      )
+    }
+
+    paddock = if paddocks.has(typed) { typed } else { names.spell(typed) }
     paddocks.add(paddock)
     records.transfers.get_or_insert(id, []).push(Transfer { to: paddock })
   }
 
-  for typed, is_mustered in @mustered {
-    paddock = names.spell(typed)
-    if is_mustered { records.mustered.add(paddock) } else { records.mustered.swap_remove(paddock) }
-  }
-
-  var sorted = List<Text>()
-  for name in paddocks { sorted.push(name) }
-  Reading { records, paddocks: sorted.sorted_by(name => name.lower_ascii()), sheets }
+  sorted = in_order(paddocks)
+  records.mustered = @mustered_among(sorted, sheets[:this_muster].rows)
+  Reading { records, paddocks: sorted, sheets }
 }
 
-spec fn has_seen_cattle(rows: [paste.Row], paddock: Str) -> Bool {
+fn Station.enter_lists(
+  self,
+  edit records: Records,
+  edit names: PaddockNames,
+) -> Map<Source, Sheet> {
+  proved require every source: Source { has_just(records, source, []) }
+  claim every source: Source {
+    result.has(source) and has_just(records, source, rows_in(result, source))
+  }
+
+  // Each list is read from its own text, and its sheet has the rows that were read.
+  claim before paste.read(text, source, _, _) { text == @list(source) }
+  claim every paste.read(_, source, _, _) returned sheet { sheet.rows == rows_in(result, source) }
+  claim every source: Source { paste.read(source: source) called }
+
+  var sheets = Map<Source, Sheet>()
+  for at, source in reading_order {
+    invariant every other: Source { sheets.has(other) == reading_order[..at].has(other) }
+    invariant every other: Source { has_just(records, other, rows_in(sheets, other)) }
+    invariant every paste.read(_, other, _, _) returned sheet {
+      sheets.has(other) and sheet.rows == rows_in(sheets, other)
+    }
+
+    invariant every other, _ in sheets { paste.read(source: other) called }
+
+    year = if source == :last_muster { @year - 1 } else { @year }
+    var sheet = paste.read(@list(source), source, year, edit names)
+    sheet.problems.append(enter_all(edit records, source, sheet.rows))
+    sheet.problems.sort_by(problem => problem.line)
+    sheets[source] = sheet
+  }
+
+  sheets
+}
+
+fn add_paddocks(edit paddocks: Set<Text>, sheets: Map<Source, Sheet>) {
+  claim every source, sheet in sheets {
+    if source.needs_paddock {
+      every row in sheet.rows { paddocks.has(row.entry.paddock) }
+    }
+  }
+
+  for source, sheet in sheets {
+    if not source.needs_paddock { continue }
+    for row in sheet.rows { paddocks.add(row.entry.paddock) }
+  }
+}
+
+fn in_order(paddocks: Set<Text>) -> List<Text> {
+  claim every name: Text { result.has(name) == paddocks.has(name) }
+
+  var sorted = List<Text>()
+  for name in paddocks {
+    invariant every other: Text {
+      sorted.has(other) == (paddocks.has(other) and not _rest.has(other))
+    }
+
+    sorted.push(name)
+  }
+
+  sorted.sorted_by(name => name.lower_ascii())
+}
+
+fn Station.mustered_among(self, paddocks: [Text], rows: [Row]) -> Set<Text> {
+  claim every paddock: Text {
+    result.has(paddock)
+      == (paddocks.has(paddock) and (@tick_for(paddock) else has_seen_cattle(rows, paddock)))
+  }
+
+  var with_cattle = Set<Text>()
+  for at, row in rows {
+    invariant every paddock: Text {
+      with_cattle.has(paddock) == has_seen_cattle(rows[..at], paddock)
+    }
+
+    if row.entry.was_seen { with_cattle.add(row.entry.paddock) }
+  }
+
+  Set.of(paddocks.filter(paddock => @tick_for(paddock) else with_cattle.has(paddock)))
+}
+
+pub spec fn has_seen_cattle(rows: [Row], paddock: Str) -> Bool {
   any row in rows { row.entry.was_seen and row.entry.paddock == paddock }
 }
 
@@ -113,8 +228,92 @@ const reading_order: List<Source> = [
   :last_muster, :purchases, :this_muster, :sales, :deaths, :transfers,
 ]
 
+pub spec fn rows_in(sheets: Map<Source, Sheet>, source: Source) -> [Row] {
+  if sheets.get(source) is some(sheet) { sheet.rows } else { [] }
+}
+
+spec fn moves_in(rows: [Row], id: Str) -> [Transfer] {
+  rows.filter(row => row.id == id).map(row => Transfer { from: row.from, to: row.entry.paddock })
+}
+
+// An animal's transfers are its rows in order, and then any that the manager has owned up to.
+spec fn has_just_its_moves(id: Str, reading: Reading, late: Text?) -> Bool {
+  moves = reading.records.transfers.get(id) else []
+  written = moves_in(rows_in(reading.sheets, :transfers), id)
+  typed = late else return moves == written
+  last = moves.last() else return false
+  moves == written + [last]
+    and last.from is none
+    and reading.paddocks.has(last.to)
+    and (last.to == typed or not has_seen_cattle(rows_in(reading.sheets, :this_muster), typed))
+}
+
+spec fn ends_with_late_move(
+  moves: [Transfer],
+  written: [Transfer],
+  late: Text?,
+  paddocks: Set<Text>,
+  listed: Set<Text>,
+) -> Bool {
+  typed = late else return moves == written
+  last = moves.last() else return false
+  moves == written + [last]
+    and last.from is none
+    and paddocks.has(last.to)
+    and (last.to == typed or not listed.has(typed))
+}
+
+// What the records hold of one list, given its rows. An animal that's listed twice counts where it
+// was first listed.
+spec fn has_just(records: Records, source: Source, rows: [Row]) -> Bool {
+  every id: Text { has_just_for(id, records, source, rows) }
+}
+
+spec fn has_just_for(id: Str, records: Records, source: Source, rows: [Row]) -> Bool {
+  own = rows.filter(row => row.id == id)
+  match source {
+    :last_muster => records.opening.get(id) == own.first()?.entry
+    :purchases => records.purchases.get(id)
+      == if records.opening.has(id) { none } else { own.first()?.entry }
+    :this_muster => records.sightings.get(id)
+      == rows.filter(row => row.id == id and row.entry.was_seen).first()?.entry
+    :sales => records.sold.has(id) == not own.is_empty()
+    :deaths => records.dead.has(id) == (not own.is_empty() and not records.sold.has(id))
+    :transfers => (records.transfers.get(id) else []) == moves_in(rows, id)
+  }
+}
+
+fn enter_all(edit records: Records, source: Source, rows: [Row]) -> List<Problem> {
+  proved require has_just(records, source, [])
+  claim has_just(records, source, rows)
+  claim is_only_change(source, old records, records)
+
+  var problems = List<Problem>()
+  for at, row in rows {
+    invariant has_just(records, source, rows[..at])
+    invariant is_only_change(source, old records, records)
+
+    if enter(edit records, source, row) is some(message) {
+      problems.push(Problem { line: row.line, message })
+    }
+  }
+
+  problems
+}
+
+spec fn is_only_change(source: Source, was: Records, now: Records) -> Bool {
+  match source {
+    :last_muster => identical(now, Records { ..was, opening: now.opening })
+    :purchases => identical(now, Records { ..was, purchases: now.purchases })
+    :this_muster => identical(now, Records { ..was, sightings: now.sightings })
+    :sales => identical(now, Records { ..was, sold: now.sold })
+    :deaths => identical(now, Records { ..was, dead: now.dead })
+    :transfers => identical(now, Records { ..was, transfers: now.transfers })
+  }
+}
+
 // Returns what's odd about the row, if anything.
-fn enter(edit records: Records, source: Source, row: paste.Row) -> Text? {
+fn enter(edit records: Records, source: Source, row: Row) -> Text? {
   (id, tag) = (row.id, row.entry.tag)
   match source {
     :last_muster => return enter_once(edit records.opening, row)
@@ -127,7 +326,6 @@ fn enter(edit records: Records, source: Source, row: paste.Row) -> Text? {
     }
     :this_muster => {
       if not row.entry.was_seen { return none }
-      records.mustered.add(row.entry.paddock)
       return enter_once(edit records.sightings, row)
     }
     :sales => {
@@ -151,7 +349,7 @@ fn enter(edit records: Records, source: Source, row: paste.Row) -> Text? {
   }
 }
 
-fn enter_once(edit roll: Roll, row: paste.Row) -> Text? {
+fn enter_once(edit roll: Roll, row: Row) -> Text? {
   if roll.get(row.id) is some(first) {
     return "{row.entry.tag} is listed twice. It's counted once, in {first.paddock}."
   }

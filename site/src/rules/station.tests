@@ -61,3 +61,12 @@ test "a station reads back from its saved form" (
   station = Station { name: "Test", year: 2026, decisions, lists, fence_states }
   expect json.try_decode<Station>(json.encode(station)) == station
 }
+
+test "a tick replaces one under another spelling, and leaves the other paddocks alone" {
+  var station = station_with([(:this_muster, "Bore: 1\nBore Two: 2\nCreek: 3")])
+  station.set_mustered("Creek", false)
+  station.set_mustered("BORE", true)
+  station.set_mustered(" bore paddock", false)
+  expect station.mustered.keys() == ["Creek", " bore paddock"]
+  expect station.read().records.mustered == Set.of(["Bore Two"])
+}
