@@ -83,10 +83,7 @@ pub fn rule_on(ids: [Text], verdict: Verdict) {
 
 pub fn reopen(question: rulings.Question) { change(it => rulings.reopen(edit it, question)) }
 
-// Records that these cattle were taken to where they were found.
-pub fn record_transfer(mob: strays.Mob) {
-  change(it => for animal in mob.animals { it.late_transfers[animal.latest_id] = mob.to })
-}
+pub fn record_transfer(mob: strays.Mob) { change(it => it.record_transfer(mob)) }
 
 pub fn set_fence_state(sides: layout.Sides, found: station.FenceState) {
   change(it => it.fence_states[sides] = found)

@@ -120,7 +120,25 @@ pub fn of(saved: Station) -> Report {
     every stray in inspection.strays { strays.is_unrecorded(stray, saved.read().records) }
   }
 
+  // That goes for every row of the transfers, and for "We moved".
+  claim every inspection in result.inspections {
+    every stray in inspection.strays {
+      every row in station.rows_in(result.sheets, :transfers) {
+        if row.id == stray.id or row.id == stray.latest_id {
+          row.entry.paddock != stray.paddock() and row.from != some(stray.paddock())
+        }
+      }
+    }
+  }
+
+  claim every inspection in result.inspections {
+    every stray in inspection.strays {
+      saved.late_transfers.get(stray.latest_id) != some(stray.paddock())
+    }
+  }
+
   station.Reading { records, paddocks, sheets } = saved.read()
+  proof station.transfers_are_on_record(saved)
   animals = herd.reconcile(records, saved.decisions)
   fences = saved.layout.fences()
   suggestions = matching.suggest(animals, fences)

@@ -4,6 +4,7 @@ import ./cells { PaddockNames }
 import ./layout { Layout }
 import ./paste { Problem, Row, Sheet, Source }
 import ./records { Decisions, Records, Roll, Transfer, Year }
+import ./strays { Mob }
 
 pub type Kilometres = Int where 1 <= it <= 1000, "Enter from 1 to 1000 km."
 
@@ -78,6 +79,22 @@ pub fn Station.set_mustered(edit self, paddock: Str, is_mustered: Bool) {
   @mustered[paddock] = is_mustered
 }
 
+// Records that these cattle were taken to where they were found.
+pub fn Station.record_transfer(edit self, mob: Mob) {
+  claim every id: Text {
+    @late_transfers.get(id)
+      == if mob.animals.any(it => it.latest_id == id) {
+        some(mob.to)
+      } else {
+        (old @late_transfers).get(id)
+      }
+  }
+
+  claim identical(self, Station { ..old self, late_transfers: @late_transfers })
+
+  for animal in mob.animals { @late_transfers[animal.latest_id] = mob.to }
+}
+
 pub data Reading { records: Records, paddocks: List<Text>, sheets: Map<Source, Sheet> }
 
 pub fn Station.read(self) -> Reading {
@@ -136,6 +153,37 @@ pub fn Station.read(self) -> Reading {
   sorted = in_order(paddocks)
   records.mustered = @mustered_among(sorted, sheets[:this_muster].rows)
   Reading { records, paddocks: sorted, sheets }
+}
+
+// The records mention both ends of every transfer that was read, and of every one owned up to.
+pub proof fn transfers_are_on_record(saved: Station) {
+  spec reading = saved.read()
+  claim every row in rows_in(reading.sheets, :transfers) {
+    strays.is_on_record(reading.records, row.id, row.entry.paddock)
+      and if row.from is some(from) { strays.is_on_record(reading.records, row.id, from) }
+  }
+
+  claim every id, found in reading.records.sightings {
+    if saved.late_transfers.get(id) == some(found.paddock) {
+      strays.is_on_record(reading.records, id, found.paddock)
+    }
+  }
+
+  prove every row in rows_in(reading.sheets, :transfers) {
+    reading.records.transfers.get(row.id) is some(moves)
+      and moves.has(Transfer { from: row.from, to: row.entry.paddock })
+  } by {
+    prove has_just_its_moves(row.id, reading, saved.late_transfers.get(row.id))
+    prove moves_in(rows_in(reading.sheets, :transfers), row.id)
+      .has(Transfer { from: row.from, to: row.entry.paddock })
+  }
+
+  prove every id, found in reading.records.sightings {
+    has_seen_cattle(rows_in(reading.sheets, :this_muster), found.paddock)
+      and has_just_its_moves(id, reading, saved.late_transfers.get(id))
+  } by {
+    prove has_just_for(id, reading.records, :this_muster, rows_in(reading.sheets, :this_muster))
+  }
 }
 
 fn Station.enter_lists(

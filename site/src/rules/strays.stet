@@ -45,8 +45,24 @@ pub data Mob { from: Text, to: Text, animals: List<Animal> }
 
 // The largest mob comes first.
 pub fn mobs_of(animals: [Animal]) -> List<Mob> {
+  claim every mob in result {
+    every animal in mob.animals {
+      animals.has(animal) and animal.expected_in() == mob.from and animal.paddock() == mob.to
+    }
+  }
+
+  claim every animal in animals {
+    any mob in result { mob.animals.has(animal) }
+  }
+
   var by_route = Map<(Text, Text), List<Animal>>()
   for animal in animals {
+    invariant every route, members in by_route {
+      every member in members {
+        animals.has(member) and member.expected_in() == route.0 and member.paddock() == route.1
+      }
+    }
+
     by_route.get_or_insert((animal.expected_in(), animal.paddock()), []).push(animal)
   }
 
@@ -111,7 +127,7 @@ pub spec fn is_unrecorded(stray: Animal, records: Records) -> Bool {
     and not is_on_record(records, stray.latest_id, found.paddock)
 }
 
-spec fn is_on_record(records: Records, id: Str, paddock: Str) -> Bool {
+pub spec fn is_on_record(records: Records, id: Str, paddock: Str) -> Bool {
   records.transfers.get(id) is some(moves) and mentions(moves, paddock)
 }
 
