@@ -1,8 +1,10 @@
 // Compares two cattle musters. The rules are in rules/, and the screens are in views/.
+import json
 import widgets/dialog
 import widgets/tabs
 import widgets/toasts
 import widgets/tooltips
+import ./rules/station { Station }
 import ./screens { Screen }
 import ./state
 import ./views/fences { Fences }
@@ -13,8 +15,18 @@ import ./views/masthead { ExampleNotice, Masthead }
 import ./views/overview { Overview }
 import ./views/settle { Settle }
 
-// No handler writes an animal off unless the manager has just said yes.
-claim before state.rule_on(_, verdict) { verdict != :write_off or dialog.confirm returned true }
+// No handler writes an animal off unless the manager has just said yes to that question.
+claim before state.change(made) {
+  made is not :rule_on(_, :write_off) or dialog.confirm(accept: "Write off") returned true
+}
+
+// The only other change that can bring in a write-off is a backup, as it was decoded.
+claim before state.change(made) {
+  if made is :restore(backup) { json.try_decode<Station> returned some(backup) }
+}
+
+// Nothing else is saved, except that Undo and Redo put back what was there before.
+claim never uses Storage.set except [state.change, state.undo, state.redo]
 
 view Page() {
   <div class="app">

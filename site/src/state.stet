@@ -1,6 +1,7 @@
 // The station, which is saved in the browser, and every change that can be made to it.
 import storage
 import extra/undo
+import ./rules/changes { Change }
 import ./rules/example
 import ./rules/layout { Square }
 import ./rules/paste { Source }
@@ -29,9 +30,9 @@ fn forget_history() {
   @typing_in = none
 }
 
-fn change(make: pure fn(edit Station), field: Text? = none) {
+fn change(made: Change, field: Text? = none) {
   before = copy @current
-  @saved.change(make)
+  @saved.change(it => changes.apply(edit it, made))
   if @current == before { return }
   if field is none or field != @typing_in { @history.record(before) }
   @typing_in = field
@@ -51,40 +52,30 @@ pub fn redo() {
 
 pub fn stop_typing() { @typing_in = none }
 
-pub fn replace_station(other: Station) { change(it => it = copy other) }
+pub fn start(other: Station) { change(:start(other)) }
 
-pub fn rename(name: Str) { change(it => it.name = name, field: "name") }
+pub fn restore(backup: Station) { change(:restore(backup)) }
 
-pub fn set_year(year: Year) { change(it => it.year = year) }
+pub fn rename(name: Str) { change(:rename(name), field: "name") }
 
-// Once a list has been changed, the station is the manager's own work.
-pub fn set_list(source: Source, text: Str) {
-  change(it => (it.lists[source], it.is_example) = (text, false), field: source.name)
-}
+pub fn set_year(year: Year) { change(:set_year(year)) }
 
-pub fn set_mustered(paddock: Str, is_mustered: Bool) {
-  change(it => it.set_mustered(paddock, is_mustered))
-}
+pub fn set_list(source: Source, text: Str) { change(:set_list(source, text), field: source.name) }
 
-pub fn paint(from: Square, to: Square, paddock: Str) {
-  change(it => it.layout.paint(from, to, paddock))
-}
+pub fn set_mustered(paddock: Str, is_mustered: Bool) { change(:set_mustered(paddock, is_mustered)) }
 
-pub fn set_width(width: station.Kilometres) { change(it => it.width = width) }
+pub fn paint(from: Square, to: Square, paddock: Str) { change(:paint(from, to, paddock)) }
 
-// Each pair is a newcomer's id, and who it is.
-pub fn identify(answers: [(Text, Identity)]) {
-  change(it => for (id, identity) in answers { it.decisions.identities[id] = identity })
-}
+pub fn set_width(width: station.Kilometres) { change(:set_width(width)) }
 
-pub fn rule_on(ids: [Text], verdict: Verdict) {
-  change(it => for id in ids { it.decisions.verdicts[id] = verdict })
-}
+pub fn identify(answers: [(Text, Identity)]) { change(:identify(answers)) }
 
-pub fn reopen(question: rulings.Question) { change(it => rulings.reopen(edit it, question)) }
+pub fn rule_on(ids: [Text], verdict: Verdict) { change(:rule_on(ids, verdict)) }
 
-pub fn record_transfer(mob: strays.Mob) { change(it => it.record_transfer(mob)) }
+pub fn reopen(question: rulings.Question) { change(:reopen(question)) }
+
+pub fn record_transfer(mob: strays.Mob) { change(:record_transfer(mob)) }
 
 pub fn set_fence_state(sides: layout.Sides, found: station.FenceState) {
-  change(it => it.fence_states[sides] = found)
+  change(:set_fence_state(sides, found))
 }

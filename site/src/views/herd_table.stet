@@ -95,6 +95,6 @@ action start_next_season() {
 
   // Another tab may have started the season while the question was up.
   if state.current.year != year { return }
-  state.replace_station(herd_list.next_season(state.current, state.findings.animals) else return)
+  state.start(herd_list.next_season(state.current, state.findings.animals) else return)
   screens.show(:lists)
 }

@@ -37,7 +37,7 @@ view Restore(on.close) {
     found = json.try_decode<Station>(await Files.read_text(file) else "")
     @is_unreadable = found is none
     if found is some(backup) {
-      state.replace_station(backup)
+      state.restore(backup)
       toasts.show("Opened {backup.title()}.", kind: :success)
       await on.close()
     }
@@ -86,6 +86,6 @@ action switch_to(other: Station, screen: Screen) {
     }
   }
 
-  state.replace_station(other)
+  state.start(other)
   screens.show(screen)
 }
