@@ -1,6 +1,7 @@
 // The animals that are still missing. This is the only place where one can be written off.
 import extra/data_table { DataTable, column }
 import widgets/dialog
+import widgets/toasts
 import ../rules/herd_list { Line }
 import ../rules/report { Absence, Reason }
 import ../state
@@ -32,15 +33,24 @@ pub view Absences() {
     skip if running
 
     ids = @ticked.map(line => line.id)
-    if await dialog.confirm(
+    asked_about = copy state.current
+    is_sure = await dialog.confirm(
       "Write off {ids.size} head?",
       detail: warning_for(@ticked),
       accept: "Write off",
       is_destructive: true,
-    ) {
-      state.rule_on(ids, :write_off)
-      @table.clear_selection()
+    )
+
+    if not is_sure { return }
+
+    // By now, these tags may be another season's or another station's.
+    if state.current != asked_about {
+      toasts.show("The station was changed in another tab, so nothing was written off.", kind: :error)
+      return
     }
+
+    state.rule_on(ids, :write_off)
+    @table.clear_selection()
   }
 
   <section class="panel" id="absences">

@@ -1,4 +1,4 @@
-import test_tabs { BrowserTab, css, in_row }
+import test_tabs { BrowserTab, css, in_row, open_tab }
 import ../steps { books_now, go_to, open_with }
 
 with test_tabs
@@ -53,4 +53,18 @@ test "cattle that were seen and recorded as gone are settled one by one, or all 
     "Died after the muster",
   ]
   expect books_now(tab) == "4 0 3 1 0"
+}
+
+test "a yes writes nothing off if another tab has changed the station since the question" {
+  first = open_with("Bore: 11 12", "Bore: 11")
+  go_to(first, "Settle")
+  tick(first, "12")
+  first.click("Write off…")
+  second = open_tab("/")
+  go_to(second, "Herd")
+  second.click("Start next season…")
+  second.click("Start 2027")
+  first.click("Write off")
+  expect books_now(second) == "2 0 0 0 0 2"
+  expect first.is_visible("The station was changed in another tab, so nothing was written off.")
 }
