@@ -83,7 +83,7 @@ fn Reader.read_line(edit self, line: Str, edit names: PaddockNames) {
   filled = values.filter(value => not value.is_empty())
   first = filled.first() else return
   columns = values.map(value => @column_for(value))
-  if columns.has(:tag) and not cells.is_tag(first) {
+  if columns.has(:tag) and not cells.is_tag(first) and not @is_an_animal(values, columns, names) {
     @columns = columns
   } else if first.cut(':') is (name, some(rest)) and @is_heading(name, rest, filled) {
     @refuse_figures(line, filled[1..])
@@ -103,6 +103,26 @@ fn Reader.read_line(edit self, line: Str, edit names: PaddockNames) {
 fn Reader.column_for(self, header: Str) -> Column {
   name = header.lower_ascii().replace(".", "")
   if @source == :transfers { transfer_column_named(name) } else { column_named(name) }
+}
+
+// A marking such as "NLIS" is a name for the Tag column too. `as_header` has the columns that the
+// line would name, if it were a header row.
+fn Reader.is_an_animal(self, values: [Text], as_header: [Column], names: PaddockNames) -> Bool {
+  columns = @columns else return cells.means_no_tag(values[0])
+    and as_header.all(it => it is :tag | :markings | :other)
+
+  for index, value in values {
+    fits = match columns.get(index) else :other {
+      :tag => cells.is_tag(value) or cells.means_no_tag(value)
+      :paddock => names.has(value)
+      :sex => cells.sex_of(value) is not none
+      else => false
+    }
+
+    if fits { return true }
+  }
+
+  false
 }
 
 fn Reader.has_column(self, column: Column) -> Bool { @columns?.has(column) else false }

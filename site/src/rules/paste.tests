@@ -216,3 +216,22 @@ test "a total is left out of any list, with or without a header" (source: Source
 
   expect places("Totally Dry: 1\n2, total loss of tail") == ["1@Totally Dry", "2@Totally Dry"]
 }
+
+test "an animal whose markings name a kind of tag isn't a header row" {
+  marking = each("NLIS", "ear tag", "EID")
+  (start, tag) = each(
+    ("Bore:\nno tag, cow, #\n2", ""),
+    ("Tag, Paddock, Marks\nno tag, Bore, #\n2, Bore", ""),
+    ("Paddock, Tag, Marks\nBore, 1, #\nBore, 2", "1"),
+    ("Tag, Paddock, Sex, Marks\n, Bore, cow, #\n2, Bore", ""),
+    ("Bore:\nTag, Paddock, Marks\n, Bore, #\n2, Bore", ""),
+  )
+
+  expect places(start.replace("#", marking)) == ["{tag}@Bore", "2@Bore"]
+}
+
+test "a second header row still takes over from the first" {
+  expect places("Tag, Paddock, Marks\n1, Bore\nPaddock, Sex, NLIS\nCreek, cow, 2")
+    == ["1@Bore", "2@Creek"]
+  expect places("-, Tag, Paddock\n1, 7, Bore") == ["7@Bore"]
+}
