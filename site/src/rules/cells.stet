@@ -1,4 +1,5 @@
 // Reads one cell of a pasted list, however the person in the yards happened to write it.
+import csv
 import unicode
 import ./records { Sex, Year }
 
@@ -10,6 +11,19 @@ const age_units: List<Text> = ["", "y", "yo", "yr", "yrs", "year", "years", "yea
 const oldest_age = 30
 const digits = ascii_set("0123456789")
 const tag_characters = ascii_set_where(c => c is '0'..='9' | 'A'..='Z' | 'a'..='z' | '-' | '/')
+
+// Takes out the apostrophes that keep a spreadsheet from changing a cell, and any tab, which would
+// split the cell once it's in the herd list.
+pub fn tidy(cell: Str) -> Text {
+  spaced = cell.replace("\t", " ")
+  without_apostrophes(if spaced.has('\'') { csv.unescape_formula(spaced) } else { spaced })
+}
+
+fn without_apostrophes(text: Str) -> Str {
+  var rest = unicode.trim(text)
+  while rest.strip_prefix("'") is some(shorter) { rest = unicode.trim(shorter) }
+  rest
+}
 
 pub fn means_no_tag(cell: Str) -> Bool { no_tag_words.has(cell.lower_ascii()) }
 
@@ -94,10 +108,13 @@ pub fn PaddockNames.all(self) -> List<Text> { @spellings.values() }
 
 pub fn is_same_paddock(one: Str, other: Str) -> Bool { key_of(one) == key_of(other) }
 
-fn key_of(typed: Str) -> Text { unicode.name_key(without_suffix(typed)) }
+fn key_of(typed: Str) -> Text { unicode.name_key(without_suffix(without_apostrophes(typed))) }
 
 fn without_suffix(typed: Str) -> Str {
-  name = unicode.trim(typed)
-  (start, some(last)) = name.cut_last(' ') else return name
-  if last.lower_ascii() is "paddock" | "pdk" { start.trim() } else { name }
+  var name = unicode.trim(typed)
+  while name.cut_last(' ') is (start, some(last)) and last.lower_ascii() is "paddock" | "pdk" {
+    name = unicode.trim(start)
+  }
+
+  name
 }

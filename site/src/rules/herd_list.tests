@@ -42,3 +42,70 @@ test "next season keeps the map, and none of this season's decisions" {
     width: 30,
   }
 }
+
+const odd_tags: List<Text> = [
+  "no tag", "007", "Y 104", "1E5", "3-4", "-5", "982 000123456789", "5y", "No 3",
+]
+
+const odd_words: List<Text> = "Bore|12 Mile|Horse Paddock paddock| 'Roo Flat|''Roo|Dam, north|Dam; south|Dam\tWest|The \"Gums\"|=Yards|-|red, -horned|red;@yards|NLIS|Total Creek|Missing|Lot: 7|Ñandú".split(
+  '|'
+)
+  .list()
+  .map(word => "{word}")
+
+fn quoted(text: Str) -> Text { "\"{text.replace("\"", "\"\"")}\"" }
+
+// The herd of one season, and what the next one opens with.
+fn carried_over(muster: Str) -> (List<Text>, List<Text>) {
+  var saved = Station { name: "Test", year: 2026 }
+  saved.lists[:this_muster] = muster
+  closing = report.of(saved).animals
+  next = report.of(next_season(saved, closing) else panic("2027 is a year"))
+  expect next.problem_count() == 0
+  (described(closing), described(next.animals))
+}
+
+test "an animal reaches next season as it was, however odd its tag, paddock or markings" {
+  for tag in odd_tags {
+    for word in odd_words {
+      for place in ["{quoted(word)}\tred", "Bore\t{quoted(word)}"] {
+        (closing, opening) =
+          carried_over("Born\tTag\tPaddock\tMarks\n2020\t{tag}\t{place}\n2021\t2\tRidge")
+        expect closing.size == 2 and opening == closing
+      }
+    }
+  }
+}
+
+type Scrap =
+  | word
+  | suffix
+  | space
+  | tab
+  | comma
+  | semicolon
+  | colon
+  | quote
+  | apostrophe
+  | dash
+  | equals
+
+fn text_of(scraps: [Scrap]) -> Text {
+  scraps
+    .map(it => ["Roo", " paddock", " ", "\t", ",", ";", ":", "\"", "'", "-", "="][Int(it)])
+    .join("")
+}
+
+test "whatever a paddock and markings are made of, they reach next season unchanged" (
+  paddock: List<Scrap>,
+  markings: List<Scrap>,
+) {
+  (closing, opening) = carried_over(
+    "Tag\tPaddock\tMarks\nBore:\n1\t{quoted(text_of(paddock))}\t{quoted(text_of(markings))}"
+  )
+  expect closing.size == 1 and opening == closing
+}
+
+test "a tag that next season would take for a total is left out of this one" {
+  expect carried_over("Paddock, Tag\nBore, Total-1\nBore, 2") == (["2 Bore   "], ["2 Bore   "])
+}

@@ -75,10 +75,7 @@ pub fn read(text: Str, source: Source, year: Int, edit names: PaddockNames) -> S
 fn Reader.report(edit self, message: Str) { @sheet.problems.push(Problem { line: @line, message }) }
 
 fn Reader.read_line(edit self, line: Str, edit names: PaddockNames) {
-  if first_word(line).lower_ascii() == "total" {
-    fail Unreadable { message: "A total isn't an animal or a paddock." }
-  }
-
+  refuse_total(line)
   values = split(line)
   filled = values.filter(value => not value.is_empty())
   first = filled.first() else return
@@ -127,6 +124,12 @@ fn Reader.is_an_animal(self, values: [Text], as_header: [Column], names: Paddock
 
 fn Reader.has_column(self, column: Column) -> Bool { @columns?.has(column) else false }
 
+fn refuse_total(text: Str) {
+  if first_word(text).lower_ascii() == "total" {
+    fail Unreadable { message: "A total isn't an animal or a paddock." }
+  }
+}
+
 fn first_word(line: Str) -> Text {
   var word = ""
   for c in line.chars {
@@ -146,8 +149,7 @@ fn split(line: Str) -> List<Text> {
     fail Unreadable { message: "This line has a quote mark that isn't closed." }
   }
 
-  // A spreadsheet puts an apostrophe before a number that has to stay as text.
-  (rows.first() else []).map(cell => "{unicode.trim(cell.strip_prefix("'") else cell)}")
+  (rows.first() else []).map(cells.tidy)
 }
 
 // A heading ends in a colon, after which its tags may follow. A colon after a tag doesn't make one.
@@ -398,6 +400,8 @@ fn Reader.add(edit self, take typed: Entry, edit names: PaddockNames, from: Str 
     fail Unreadable { message: "“{entry.tag}” isn't a tag.{hint}" }
   }
 
+  // In the herd list, the tag will be its line's first word.
+  refuse_total(entry.tag)
   entry.paddock = if not @source.needs_paddock {
     ""
   } else if entry.paddock.is_empty() {

@@ -70,3 +70,12 @@ test "a tick replaces one under another spelling, and leaves the other paddocks 
   expect station.mustered.keys() == ["Creek", " bore paddock"]
   expect station.read().records.mustered == Set.of(["Bore Two"])
 }
+
+test "a paddock is the same with or without an apostrophe before it, or a second suffix" {
+  var station =
+    station_with([(:last_muster, "'Roo Flat: 1\n2, 'Roo Flat\nHorse Paddock paddock: 3\nHorse: 4")])
+  station.layout.paint(Square { column: 0, row: 0 }, Square { column: 1, row: 1 }, "'Roo Flat")
+  expect station.read().paddocks == ["'Roo Flat", "Horse"]
+  expect station.read().records.opening.values().map(it => it.paddock)
+    == ["'Roo Flat", "'Roo Flat", "Horse", "Horse"]
+}
