@@ -108,7 +108,7 @@ pub fn PaddockNames.all(self) -> List<Text> { @spellings.values() }
 
 pub fn is_same_paddock(one: Str, other: Str) -> Bool { key_of(one) == key_of(other) }
 
-fn key_of(typed: Str) -> Text { unicode.name_key(without_suffix(without_apostrophes(typed))) }
+pub fn key_of(typed: Str) -> Text { unicode.name_key(without_suffix(without_apostrophes(typed))) }
 
 fn without_suffix(typed: Str) -> Str {
   var name = unicode.trim(typed)

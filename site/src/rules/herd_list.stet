@@ -1,8 +1,9 @@
 // The updated herd list, which is also where next season starts.
 import csv
 import fields
+import ./cells
 import ./herd { Animal }
-import ./records { Year }
+import ./records { Entry, Year }
 import ./station { Station }
 import ./strays
 
@@ -28,6 +29,8 @@ pub fn on_books(animals: [Animal]) -> List<Animal> {
   claim every animal in animals {
     if animal.is_unseen() { result.has(animal) }
   }
+
+  claim result == animals.filter(it => it.fate is :seen | :missing | :carried)
 
   animals.filter(animal => not animal.fate.is_removal)
 }
@@ -77,7 +80,26 @@ pub fn to_csv(animals: [Animal]) -> Text {
 }
 
 // The map stays, and the herd list becomes last season's. Its Status column says who wasn't seen.
+// Returns none if the list wouldn't read back as the same cattle.
 pub fn next_season(saved: Station, animals: [Animal]) -> Station? {
+  claim if result is some(next) {
+    is_permutation(
+      next.read().records.opening.values().map(as_listed),
+      animals.filter(it => it.fate is :seen | :missing | :carried).map(as_closed),
+    )
+  }
+
+  // Nothing else comes along that could take an animal off the books, or make it missing.
+  claim if result is some(next) {
+    next.year == saved.year + 1
+      and next.layout == saved.layout
+      and every source, _ in next.lists { source == :last_muster }
+      and next.decisions.verdicts.is_empty()
+      and next.decisions.identities.is_empty()
+      and next.mustered.is_empty()
+      and next.late_transfers.is_empty()
+  }
+
   var next = Station {
     name: saved.name,
     year: try Year.of(saved.year + 1),
@@ -85,6 +107,17 @@ pub fn next_season(saved: Station, animals: [Animal]) -> Station? {
     width: saved.width,
   }
 
-  next.lists[:last_muster] = to_csv(on_books(animals))
-  next
+  closing = on_books(animals)
+  next.lists[:last_muster] = to_csv(closing)
+  opening = next.read().records.opening.values()
+  if opening.map(as_listed).sorted() == closing.map(as_closed).sorted() { next } else { none }
+}
+
+// A tag, its paddock in any spelling, and whether the animal was seen.
+type Standing = (Text, Text, Bool)
+
+fn as_listed(entry: Entry) -> Standing { (entry.tag, cells.key_of(entry.paddock), entry.was_seen) }
+
+fn as_closed(animal: Animal) -> Standing {
+  (animal.tag(), cells.key_of(animal.paddock()), animal.fate == :seen)
 }

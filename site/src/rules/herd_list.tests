@@ -109,3 +109,8 @@ test "whatever a paddock and markings are made of, they reach next season unchan
 test "a tag that next season would take for a total is left out of this one" {
   expect carried_over("Paddock, Tag\nBore, Total-1\nBore, 2") == (["2 Bore   "], ["2 Bore   "])
 }
+
+test "next season isn't started from a list that would lose an animal" {
+  herd = report.of(mulga_downs).animals
+  expect next_season(mulga_downs, herd + [herd[0]]) is none
+}

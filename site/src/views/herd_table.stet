@@ -3,6 +3,7 @@ import browser
 import icons { Icon }
 import extra/data_table { DataTable, column }
 import widgets/dialog
+import widgets/toasts
 import ../rules/herd { Fate }
 import ../rules/herd_list
 import ../screens
@@ -95,6 +96,14 @@ action start_next_season() {
 
   // Another tab may have started the season while the question was up.
   if state.current.year != year { return }
-  state.start(herd_list.next_season(state.current, state.findings.animals) else return)
+  next = herd_list.next_season(state.current, state.findings.animals) else {
+    toasts.show(
+      "Next season can't be started from this herd list. Download it, and paste it into a new station.",
+      kind: :error,
+    )
+    return
+  }
+
+  state.start(next)
   screens.show(:lists)
 }

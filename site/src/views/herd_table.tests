@@ -1,4 +1,4 @@
-import test_tabs { BrowserTab, css }
+import test_tabs { BrowserTab, css, open_tab }
 import ../steps { books_now, go_to, open_with }
 
 with test_tabs
@@ -44,4 +44,24 @@ test "next season starts from this herd, and remembers who was unseen" {
   expect books_now(tab) == "4 0 0 3 1"
   go_to(tab, "Settle")
   expect tab.is_visible("Unseen two musters running")
+}
+
+test "a season that can't be started says so, and changes nothing" {
+  tab = open_with("Bore: 1 2", "Bore: 1")
+  tab.type("This season's year", "2200")
+  go_to(tab, "Herd")
+  tab.click("Start next season…")
+  tab.click("Start 2201")
+  expect tab.screen().contains("Next season can't be started from this herd list.")
+  expect books_now(tab) == "2 0 0 1 1"
+}
+
+test "two tabs that both start next season start it once" {
+  first = open_herd()
+  second = open_tab("/")
+  go_to(second, "Herd")
+  for tab in [first, second] { tab.click("Start next season…") }
+  for tab in [first, second] { tab.click("Start 2027") }
+  expect second.is_visible("The 2026 and 2027 musters compared")
+  expect books_now(second) == "4 0 0 0 0 4"
 }
