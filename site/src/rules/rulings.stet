@@ -18,12 +18,9 @@ pub fn in_force(animals: [Animal], saved: Station) -> List<Ruling> {
       found.push(Ruling { question: :verdict(animal.id), tag, outcome })
     }
 
-    if saved.late_transfers.get(animal.latest_id) is some(paddock) {
-      found.push(Ruling {
-        question: :transfer(animal.latest_id),
-        tag,
-        outcome: "Moved to {paddock} on purpose",
-      })
+    for id in Set.of([animal.id, animal.latest_id]) {
+      paddock = saved.late_transfers.get(id) else continue
+      found.push(Ruling { question: :transfer(id), tag, outcome: "Moved to {paddock} on purpose" })
     }
   }
 
