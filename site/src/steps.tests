@@ -1,5 +1,7 @@
 // Steps and questions that the page tests share.
+import json
 import test_tabs { BrowserTab, css, open_tab }
+import ./rules/station { Station }
 
 // Opening, additions, removals, seen, missing, and any that weren't mustered.
 pub fn books(tab: BrowserTab) -> Text { tab.texts(css(".term strong")).join(" ") }
@@ -14,6 +16,19 @@ pub fn open_with(last: Str, this: Str) -> BrowserTab {
   tab.type("Last season's muster", last)
   tab.type("This season's muster", this)
   tab
+}
+
+// Opens the overview of a station that was saved before.
+pub fn open_saved(saved: Station) -> BrowserTab {
+  tab = open_tab("/")
+  tab.store(:local, "station", json.encode(saved))
+  tab.reload()
+  tab
+}
+
+// The tags from `first` to `last`, with spaces between them.
+pub fn tags(first: Int, last: Int) -> Text {
+  List.filled_by(last - first + 1, at => "{first + at}").join(" ")
 }
 
 pub fn books_now(tab: BrowserTab) -> Text {

@@ -39,13 +39,18 @@ fn map_of_three() -> Layout {
 
 pub fn three_in_a_row() -> List<Fence> { map_of_three().fences() }
 
-// What the page makes of two musters and any other lists, on that map.
-pub fn pasted(last: Str, this: Str, others: [(Source, Str)] = []) -> Report {
+// A station with two musters and any other lists, on that map.
+pub fn mapped(last: Str, this: Str, others: [(Source, Str)] = []) -> Station {
   var saved = Station { name: "Test", year: 2026, layout: map_of_three() }
   saved.lists[:last_muster] = last
   saved.lists[:this_muster] = this
   for (source, text) in others { saved.lists[source] = text }
-  report.of(saved)
+  saved
+}
+
+// What the page makes of them.
+pub fn pasted(last: Str, this: Str, others: [(Source, Str)] = []) -> Report {
+  report.of(mapped(last, this, others: others))
 }
 
 // With so few tags and paddocks, generated lists often name the same ones.
