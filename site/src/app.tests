@@ -8,12 +8,21 @@ test "the first visit shows the example's books" {
   expect tab.texts(css("h1")) == ["Mulga Downs"]
   expect books(tab) == "370 47 31 319 33 34"
   expect tab.is_visible("386 head")
-  expect tab.is_visible("35 born, 3 bought, 9 to identify") and tab.is_visible("27 sold, 4 died")
+  expect tab.texts(css(".term small")) == [
+    "on the 2025 list",
+    "35 born, 3 bought, 9 to identify",
+    "27 sold, 4 died",
+    "at the 2026 muster",
+    "and still on the books",
+    "so not counted as missing",
+  ]
 }
 
 test "each paddock has its own books, and an unmustered one has nothing missing" {
   tab = open_tab("/")
   rows = tab.texts(css("#paddock-books tbody td")).chunks(11).map(row => row.join(" "))
+  expect tab.texts(css("#paddock-books thead th")).join("|")
+    == "Paddock|Opening|Added|Removed|Transfers|Strays|Seen|Missing|Not mustered|Found 2025|Found 2026"
   expect rows.size == 7
   expect rows[0] == "Bore 75 +16 – −16 +9 81 3 – 100% 96%"
   expect rows[1] == "Claypan 62 +1 −27 – – 34 2 – 97% 94%"
@@ -119,6 +128,16 @@ test "a paddock with one sighting is queried, and then has nothing missing" {
   expect tab.has_text(css(".alert"), "Only 1 of 7 turned up in Ridge.")
   tab.click("Ridge wasn't mustered")
   expect books(tab) == "7 0 0 1 0 6" and tab.count(css(".alert")) == 0
+}
+
+test "a paddock that's said to be mustered keeps its missing, and isn't queried in a new spelling" {
+  tab = open_with("Ridge: 1 2 3 4 5 6 7", "Ridge: 1")
+  go_to(tab, "Overview")
+  tab.click("Ridge was mustered")
+  expect books(tab) == "7 0 0 1 6" and tab.count(css(".alert")) == 0
+  go_to(tab, "Lists")
+  tab.type("Last season's muster", "RIDGE: 1 2 3 4 5 6 7")
+  expect books_now(tab) == "7 0 0 1 6" and tab.count(css(".alert")) == 0
 }
 
 test "the manager is told if his saved station can't be read" {

@@ -1,4 +1,4 @@
-import ./fixtures { musters }
+import ./fixtures { musters, roll }
 import ./records { Decisions }
 
 test "this muster is judged only on cattle that it could have found" {
@@ -38,4 +38,24 @@ test "of a thousand head, musters of 80% and 90% both miss twenty" {
   expect never_seen(Estimate { found: 720, sample: 900 }, Estimate { found: 720, sample: 800 })
     == 20
   expect never_seen(Estimate {}, Estimate {}) is none
+}
+
+test "those that both missed are counted to the nearest head" {
+  last = Estimate { found: 9, sample: 10 }
+  expect never_seen(last, Estimate { found: 10, sample: 14 }) == 0
+  expect never_seen(last, Estimate { found: 10, sample: 16 }) == 1
+}
+
+test "this muster should have found the cattle that were bought" {
+  var records = musters("", "1@Bore")
+  records.purchases = roll("1@Bore 2@Bore 3@Ridge")
+  expect of_this_muster(herd.reconcile(records, Decisions {}), records, Map())
+    == Estimate { found: 1, sample: 2 }
+}
+
+test "the last muster isn't judged on a paddock where it saw nothing" {
+  var records = musters("1@Bore 2@Creek", "1@Bore 2@Creek")
+  records.opening["2"].was_seen = false
+  expect of_last_muster(herd.reconcile(records, Decisions {}), records, Map())
+    == Estimate { found: 1, sample: 1 }
 }

@@ -72,3 +72,11 @@ test "every entry of either muster belongs to exactly one animal" (facts: List<F
     expect animals.count(it => it.latest_id == id and it.sighting == entry) == 1
   }
 }
+
+test "an animal has its latest markings, or its old ones if none were noted" {
+  var records = musters("1@Bore 2@Bore", "1@Bore 2@Bore")
+  for id in ["1", "2"] { records.opening[id].traits.markings = "red" }
+  records.sightings["1"].traits.markings = "red, torn ear"
+  expect reconcile(records, Decisions {}).map(it => it.traits().markings)
+    == ["red, torn ear", "red"]
+}

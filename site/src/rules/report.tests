@@ -34,3 +34,17 @@ test "each missing animal gets its likeliest reason" {
   saved.mustered["Bore"] = true
   expect of(saved).absences.map(it => it.reason) == [:old_age, :missed, :unseen_twice]
 }
+
+test "a paddock is queried if at least five are missing, and under a quarter turned up" {
+  (seen, missing, is_queried) = each((1, 4, false), (1, 5, true), (2, 6, false), (2, 7, true))
+  paddock = Paddock {
+    name: "Bore",
+    is_mustered: true,
+    is_on_map: true,
+    tally: Tally { seen, missing },
+    last_muster: Estimate {},
+    this_muster: Estimate {},
+  }
+
+  expect paddock.looks_unmustered() == is_queried
+}

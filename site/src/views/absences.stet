@@ -45,7 +45,10 @@ pub view Absences() {
 
     // By now, these tags may be another season's or another station's.
     if state.current != asked_about {
-      toasts.show("The station was changed in another tab, so nothing was written off.", kind: :error)
+      toasts.show(
+        "The station was changed in another tab, so nothing was written off.",
+        kind: :error,
+      )
       return
     }
 

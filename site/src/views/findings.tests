@@ -1,4 +1,6 @@
 import test_tabs { css, open_tab }
+import ../rules/fixtures { mapped }
+import ../steps { open_saved }
 
 with test_tabs
 
@@ -21,9 +23,11 @@ test "each muster's completeness" {
     "Found 276 of 281 grown cattle seen since",
     "Found 276 of 305 expected, counting likely retags",
   ]
+  expect tab.texts(css(".gauge b")) == ["2025 muster", "2026 muster"]
   expect tab.texts(css(".gauge strong")) == ["98%", "90%"]
   expect tab.texts(css(".gauge span")) == ["98% (95–100%)", "90% (86–94%)"]
   expect tab.attribute(css(".gauge:last-of-type .found"), "style") == "width: 90%;"
+  expect tab.attribute(css(".gauge:last-of-type .doubt"), "style") == "left: 86%; width: 8%;"
 
   // That's 5 × 29 ÷ 276, to the nearest head.
   expect tab.has_text(css(".footnote"), "About 1 head may have dodged both.")
@@ -33,4 +37,14 @@ test "a finding leads to its screen" {
   tab = open_tab("/")
   tab.click("Strayed")
   expect tab.is_visible("Inspection order")
+}
+
+test "a stray with no shared fence is unexplained, and an animal unseen twice may have died" {
+  tab = open_saved(mapped("Tag, Status\nBore:\n1\n2\n3, Missing\n4", "Bore: 1\nRidge: 2"))
+  expect tab.texts(css(".finding > strong")) == ["1", "0", "1"]
+  expect tab.texts(css(".finding p")) == [
+    "None of their paddocks share a fence on the map.",
+    "0 confirmed and 0 likely.",
+    "Among the other missing cattle, 1 may have died.",
+  ]
 }

@@ -96,3 +96,8 @@ test "what the Tab and Enter keys put in a list is saved too" {
   go_to(tab, "Lists")
   expect tab.value("Last season's muster") == "1\tB\n2\tB\n"
 }
+
+test "only the first eight problems are listed, and the rest are counted" {
+  tab = open_with("1\n".repeat(11), "")
+  expect tab.texts(css(".problems li")).size == 9 and tab.is_visible("And 3 more.")
+}

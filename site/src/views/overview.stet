@@ -40,7 +40,7 @@ view Doubts() {
     </p>
   }
   for paddock in state.findings.paddocks if paddock.looks_unmustered() {
-    if state.current.mustered.has(paddock.name) { continue }
+    if state.current.tick_for(paddock.name) is not none { continue }
     <p class="alert warning">
       <span>
         "Only {paddock.tally.seen} of {paddock.tally.on_books()} turned up in {paddock.name}. Was it mustered? "
