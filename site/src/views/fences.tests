@@ -1,5 +1,6 @@
 import test_tabs { BrowserTab, css, open_tab }
-import ../steps { books_now, go_to, open_with }
+import ../rules/fixtures { mapped }
+import ../steps { books_now, go_to, open_saved, open_with }
 
 with test_tabs
 
@@ -15,6 +16,8 @@ test "the fences are in order, with their evidence and their lengths" {
   tab = open_fences()
   expect order(tab)
     == ["Bore – Ten Mile", "Coolibah – Gidgee", "Gidgee – Ironstone", "Claypan – Ten Mile"]
+
+  expect tab.texts(css(".rank")) == ["1", "2", "3", "4"]
 
   // They're 6, 5, 8 and 6 squares long, and a square is 1.25 km.
   expect tab.texts(css(".size")) == [
@@ -55,6 +58,27 @@ test "pointing at a fence picks it out on the map" {
   tab = open_fences()
   tab.hover(css("h3", text: "Coolibah – Gidgee"))
   expect tab.texts(css(".flow-arrow:not(.faded) text")) == ["6"]
+  expect tab.attribute(css(".suspect:not(.faded)"), "data-fence") == "Coolibah – Gidgee"
+  tab.hover(css("h1"))
+  expect tab.count(css(".faded")) == 0
+}
+
+test "so does reaching it by the keyboard" {
+  tab = open_fences()
+  tab.focus("State of the Gidgee – Ironstone fence")
+  expect tab.texts(css(".flow-arrow:not(.faded) text")) == ["3"]
+  tab.focus("Print")
+  expect tab.count(css(".faded")) == 0
+}
+
+test "owning up to a mob that has a retagged animal clears its fence, and no other" {
+  var saved = mapped("Bore: 1 2\nRidge: 3", "Creek: 9 2 3")
+  saved.decisions.identities["9"] = :same_as("1")
+  tab = open_saved(saved)
+  go_to(tab, "Fences")
+  tab.click("2 from Bore to Creek")
+  tab.click("We moved all 2")
+  expect order(tab) == ["Creek – Ridge"] and tab.count(css("#far-strays, #back-again")) == 0
 }
 
 test "an animal that's back where it was transferred from is listed, but isn't a stray" {

@@ -87,3 +87,33 @@ test "a touch that the browser takes over draws nothing" {
   tab.finger_up()
   expect drawn(tab) == ["Bore"]
 }
+
+test "the up and left keys move back" {
+  tab = open_map()
+  tab.focus(pad)
+  for key in ["down", "down", "up", "right", "right", "left", "enter", "enter"] { tab.press(key) }
+  expect tab.attribute(css(".pad .name"), "transform") == "translate(72 72) scale(0.5)"
+}
+
+test "leaving the map forgets the first corner" {
+  tab = open_map()
+  tab.press_in(pad, "enter")
+  expect tab.count(css(".held")) == 1
+  tab.focus("Erase")
+  expect tab.count(css(".held")) == 0
+}
+
+test "the right button draws nothing" {
+  tab = open_map()
+  tab.right_click(pad)
+  expect drawn(tab) == [] and tab.count(css(".held")) == 0
+  tab.click(pad)
+  expect drawn(tab) == ["Bore"]
+}
+
+test "a paddock that's typed in takes the lists' spelling" {
+  tab = open_map()
+  tab.type("A paddock that's in no list", "creek paddock")
+  tab.click("Draw it")
+  expect tab.is_visible("Drag across the map to draw Creek.")
+}

@@ -1,5 +1,6 @@
-import test_tabs { BrowserTab, css, open_tab }
-import ../steps { books_now, go_to, open_with }
+import test_tabs { BrowserTab, css, open_tab, wait }
+import ../rules/fixtures { mapped }
+import ../steps { books_now, go_to, open_saved, open_with, tags }
 
 with test_tabs
 
@@ -62,4 +63,36 @@ test "a double click settles only one animal" {
   go_to(tab, "Settle")
   tab.double_click("7 is a calf")
   expect tab.count(css(".newcomer")) == 2
+}
+
+test "a newcomer is settled as what its button says" {
+  tab = open_saved(mapped("Bore: 1", "Bore: 1 6 7 8 9"))
+  go_to(tab, "Settle")
+  tab.click("6 was missed last season")
+  wait(1s)
+  tab.click("7 is a calf")
+  tab.click("The 2 with no match are…")
+  tab.click("All calves")
+  expect tab.texts(css(".outcome")) == ["Missed last season", "A calf", "A calf", "A calf"]
+}
+
+test "the newcomers are shown twelve at a time" {
+  tab = open_saved(mapped("", "Bore: {tags(1, 25)}"))
+  go_to(tab, "Settle")
+  for shown in [12, 24] {
+    expect tab.count(css(".newcomer")) == shown
+    tab.click("Show more")
+  }
+
+  expect tab.count(css(".newcomer")) == 25 and not tab.is_visible("Show more")
+}
+
+// Three million comparisons are 1,500 newcomers with each of 2,000 unseen.
+test "cattle that weren't compared aren't among those with no match" {
+  set_time_limit(120s)
+  cows = tags(1, 2000).replace(" ", ", cow\n")
+  steers = tags(3001, 4600).replace(" ", ", steer\n")
+  tab = open_saved(mapped("Bore:\n{cows}, cow", "Bore:\n{steers}, steer"))
+  go_to(tab, "Settle")
+  expect tab.is_visible("The 1500 with no match are…")
 }

@@ -12,6 +12,7 @@ test "a write-off needs a tick and a yes, and can be reopened" {
   expect tab.is_disabled("Write off…")
   tick(tab, "13")
   tab.click("Write off…")
+  expect tab.is_visible("Write off 1 head?")
   tab.click("Cancel")
   expect tab.texts(css("#absences .ear-tag")) == ["12", "13"]
   tab.click("Write off…")
