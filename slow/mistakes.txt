@@ -1,0 +1,229 @@
+A paddock's removals lose their sign
+views/paddock_table.stet: app.tests --only own
+- removals: -tally.removals,
++ removals: tally.removals,
+
+Next season forgets the map's width
+rules/herd_list.stet: rules/herd_list.tests
+- width: saved.width,
++ width: 24,
+
+A fence's length ignores the map's width
+rules/station.stet: views/fences.tests
+- F64(@width) /
++ 30.0 /
+
+The interval is shown backwards
+views/findings.stet: views/findings.tests
+- ({low}–{high}%)
++ ({high}–{low}%)
+
+The gauge is filled to the interval's low end
+views/findings.stet: views/findings.tests
+- style.width="{percent}%"
++ style.width="{low}%"
+
+One head that dodged both musters isn't mentioned
+views/findings.stet: views/findings.tests
+- and head > 0
++ and head > 1
+
+A touch that's taken over still draws
+views/sketch_pad.stet: views/map_editor.tests
+- on.pointercancel={@anchor = none}
++ on.pointercancel={finish()}
+
+The gauge's doubt starts in the wrong place
+views/findings.stet: views/findings.tests
+- style.left="{low}%"
++ style.left="{percent}%"
+
+The last muster's gauge has this year on it
+views/findings.stet: views/findings.tests
+- year={state.current.year - 1} estimate
++ year={state.current.year} estimate
+
+Cattle unseen twice aren't said to be doubtful
+views/findings.stet: views/findings.tests
+- report.absent_for(:old_age) + report.absent_for(:unseen_twice)
++ report.absent_for(:old_age)
+
+Strays with no shared fence are called explained
+views/findings.stet: views/findings.tests
+- if report.far_strays.is_empty() {
++ if report.inspections.is_empty() {
+
+The opening figure is put down to this year's list
+views/balance.stet: app.tests --only first
+- on the {state.current.year - 1} list
++ on the {state.current.year} list
+
+The paddocks' two Found columns have the same year
+views/paddock_table.stet: app.tests --only own
+- "Found {state.current.year - 1}"
++ "Found {state.current.year}"
+
+A paddock's last muster is judged by where its cattle are now
+rules/report.stet: app.tests --only own
+- animals.filter(it => it.entry.paddock == name),
++ animals.filter(it => it.paddock() == name),
+
+A paddock's muster is judged by where its cattle were
+rules/report.stet: app.tests --only own
+- animals.filter(it => it.expected_in() == name),
++ animals.filter(it => it.entry.paddock == name),
+
+A paddock is queried for too few missing
+rules/report.stet: rules/report.tests
+- @tally.missing >= 5
++ @tally.missing >= 4
+
+A paddock is queried though a quarter turned up
+rules/report.stet: rules/report.tests
+- @tally.missing > 3 *
++ @tally.missing >= 3 *
+
+Saying that a paddock was mustered unticks it
+views/overview.stet: app.tests --only queried
+- state.set_mustered(paddock.name, true)
++ state.set_mustered(paddock.name, false)
+
+The fences are numbered from nought
+views/fences.stet: views/fences.tests
+- rank={index + 1}
++ rank={index}
+
+Leaving the list of fences keeps one picked out
+views/fences.stet: views/fences.tests
+- on.pointerleave={@pointed_at = none}
++ on.pointerleave={@pointed_at = @picked}
+
+The keyboard picks out no fence
+views/fences.stet: views/fences.tests
+- on.focusin={@pointed_at = inspection.fence.sides}
++ on.focusin={@pointed_at = none}
+
+The picked fence is the one that fades
+views/movements.stet: views/fences.tests
+- and sides != inspection.fence.sides
++ and sides == inspection.fence.sides
+
+A dot stands for too many cattle
+map/scene.stet: views/station_map.tests
+- .ceil_div(most_dots))
++ .floor_div(most_dots))
+
+A few cattle get no dot on a crowded map
+map/scene.stet: views/station_map.tests
+- .ceil_div(head_per_dot(report)))
++ .floor_div(head_per_dot(report)))
+
+The mustered paddocks are the hatched ones
+views/land.stet: views/station_map.tests
+- if not field.paddock.is_mustered {
++ if field.paddock.is_mustered {
+
+A stray's arrow starts from before its transfer
+map/flows.stet: views/station_map.tests
+- Route { from: expected, to: animal.paddock()
++ Route { from: start, to: animal.paddock()
+
+An animal that's back where it was gets a stray's arrow
+map/flows.stet: views/station_map.tests
+- if strays.is_stray(animal) {
++ if expected != animal.paddock() {
+
+An animal that's back where it was gets a stray's dot
+map/scene.stet: views/station_map.tests
+- if strays.is_stray(animal) {
++ if animal.expected_in() != animal.paddock() {
+
+A recorded transfer is drawn as a wandering stray
+map/flows.stet: views/station_map.tests
+- if route.is_recorded or fenced
++ if fenced
+
+The right button draws on the map
+views/sketch_pad.stet: views/map_editor.tests
+- event.button == 0
++ event.button >= 0
+
+Leaving the map keeps its first corner
+views/sketch_pad.stet: views/map_editor.tests
+- on.blur={@anchor = none}
++ on.blur={@anchor = @anchor}
+
+The up key goes down
+views/sketch_pad.stet: views/map_editor.tests
+- step(0, -1)
++ step(0, 1)
+
+A new paddock's name isn't matched to the lists' spelling
+views/map_editor.stet: views/map_editor.tests
+- on.add(names.spell(@typed))
++ on.add(copy @typed)
+
+The write-off dialog counts every missing animal
+views/absences.stet: views/settle.tests
+- "Write off {ids.size} head?"
++ "Write off {@lines.size} head?"
+
+A death is settled along with the sales
+views/settle.stet: views/settle.tests
+- it.recorded_as == :sold
++ it.recorded_as.is_removal
+
+"All calves" calls them missed
+views/newcomers.stet: views/newcomers.tests
+- call_unmatched(:calf)
++ call_unmatched(:missed_before)
+
+"Missed last season" calls it a calf
+views/newcomers.stet: views/newcomers.tests
+- answer(:missed_before)
++ answer(:calf)
+
+"Show more" shows no more
+views/newcomers.stet: views/newcomers.tests
+- @shown += cards_at_a_time
++ @shown = cards_at_a_time
+
+Cattle that weren't compared are said to have no match
+views/newcomers.stet: views/newcomers.tests
+- it.is_compared and it.candidates.is_empty()
++ it.candidates.is_empty()
+
+Two tabs both start next season
+views/herd_table.stet: views/herd_table.tests
+- if state.current.year != year { return }
++ if state.current.year < year { return }
+
+The count of further problems is too high
+views/lists.stet: views/lists.tests
+- {problems.size - most_problems_shown}
++ {problems.size}
+
+Changing a list leaves the station an example
+rules/changes.stet: rules/changes.tests
+- (text, false)
++ (text, saved.is_example)
+
+Cattle that dodged both musters are rounded down
+rules/completeness.stet: rules/completeness.tests
+- + this.found / 2)
++ + 0)
+
+A bought animal isn't looked for
+rules/completeness.stet: rules/completeness.tests
+- animal.origin is not (:opening | :bought) or
++ animal.origin != :opening or
+
+A paddock that was only carried last season counts as mustered then
+rules/completeness.stet: rules/completeness.tests
+- .filter(it => it.was_seen).map
++ .map
+
+The herd list has last season's markings
+rules/herd.stet: rules/herd.tests
+- if now.markings.is_empty() {
++ if not before.markings.is_empty() {
