@@ -177,6 +177,13 @@ fn describe_paddock(
   records: Records,
   likely: Map<Text, Text>,
 ) -> Paddock {
+  proved require every animal in animals {
+    if animal.is_unseen() {
+      (animal.fate == :missing) == records.mustered.has(animal.paddock())
+    }
+  }
+
+  claim if result.is_mustered { result.tally.carried == 0 } else { result.tally.missing == 0 }
   claim result.name == name and result.tally == tally.of_paddock(animals, name)
   claim result.is_mustered == records.mustered.has(name)
   claim result.tally.missing == animals.count(it => it.fate == :missing and it.paddock() == name)
