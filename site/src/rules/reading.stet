@@ -79,7 +79,6 @@ pub proof fn transfers_are_on_record(saved: Station) {
     reading.records.transfers.get(row.id) is some(moves)
       and moves.has(Transfer { from: row.from, to: row.entry.paddock })
   } by {
-    prove has_just_its_moves(row.id, reading, saved.late_transfers.get(row.id))
     prove moves_in(rows_in(reading.sheets, :transfers), row.id)
       .has(Transfer { from: row.from, to: row.entry.paddock })
   }
@@ -144,13 +143,7 @@ fn in_order(paddocks: Set<Text>) -> List<Text> {
   claim every name: Text { result.has(name) == paddocks.has(name) }
 
   var sorted = List<Text>()
-  for name in paddocks {
-    invariant every other: Text {
-      sorted.has(other) == (paddocks.has(other) and not _rest.has(other))
-    }
-
-    sorted.push(name)
-  }
+  for name in paddocks { sorted.push(name) }
 
   sorted.sorted_by(name => name.lower_ascii())
 }
