@@ -15,8 +15,8 @@ const tag_characters = ascii_set_where(c => c is '0'..='9' | 'A'..='Z' | 'a'..='
 // Takes out the apostrophes that keep a spreadsheet from changing a cell, and any tab, which would
 // split the cell once it's in the herd list.
 pub fn tidy(cell: Str) -> Text {
-  spaced = cell.replace("\t", " ")
-  without_apostrophes(if spaced.has('\'') { csv.unescape_formula(spaced) } else { spaced })
+  if not cell.has('\t') and not cell.has('\'') { return unicode.trim(cell) }
+  without_apostrophes(csv.unescape_formula(cell.replace("\t", " ")))
 }
 
 fn without_apostrophes(text: Str) -> Str {
