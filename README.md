@@ -8,6 +8,7 @@ It's written in Stet, whose pages are experimental. It has only been tried in Ch
     stet prove          # proves the claims
     stet test           # runs the tests, many of them in Chromium
     stet release        # writes the site to site/dist
+    slow/plant.py       # plants 46 mistakes, one at a time, to see that the tests catch them
 
 ## Using it
 
@@ -33,7 +34,7 @@ A line that's unclear is left out and reported by its number.
 
 ### Column headers
 
-A header row has to have a Tag column. Capitals and full stops don't matter, and other columns are ignored.
+A header row has to have a Tag column. Capitals and full stops don't matter, and other columns are ignored. An animal whose markings say `NLIS` or `ear tag` isn't taken for a header row, so long as its line starts with its tag or `no tag`, or has a tag, a sex or one of your paddocks in the right column of the header above it.
 
 | Column | Headers |
 |-|-|
@@ -68,7 +69,8 @@ In this season's list, a row whose Status is `Missing` or `Not mustered` is no s
 
 - A paddock's name needs a colon if it has a digit in it. In a muster or the purchases with no header row, a line with no comma, tab or colon is left out and reported if it's `No` and a number, or a plain number followed only by words of which none is a sex or an age. That's `No 3` or `12 Mile`, and also `106 red`, so write that animal as `106, red`. Until you mend the line, the cattle below it stay under the heading before.
 - `105 cow red` and `Y 107` are animals. So are `7 Bull Run` and `P1`, unless they end in a colon.
-- In any list, a line whose first word is `Total`, in any case, is left out and reported. That includes a paddock called Total Creek, and not `Totals` or `Grand total`.
+- In any list, a line whose first word is `Total`, in any case, is left out and reported. That includes a paddock called Total Creek and a tag such as `Total-1` in any column, and not `Totals` or `Grand total`.
+- A paddock is the same whatever its capitals, and with or without `paddock` or `pdk` after it or an apostrophe before it. An apostrophe at the start of a cell is dropped, and a tab inside one becomes a space.
 
 ## The rules
 
@@ -82,35 +84,63 @@ Where the brief is silent, the page works like this:
 
 - A paddock counts as mustered if this season's list has cattle that were seen in it. You can tick or untick any, and you're asked about one where hardly any turned up.
 - An unknown tag is an addition until it's settled. One on an animal born this year is taken to be a calf's.
-- An animal that was seen, though it's recorded as sold or dead, counts as seen until you say that it left afterwards. A write-off lapses if the animal turns up.
-- Transfers happened between the musters, in the order listed. An animal found where it started, anywhere that a transfer took it, or in a paddock that one of its transfers names as From, blames no fence. Unless that's where it was expected, it's listed under "Back where they were". One found somewhere else counts against the fence between there and its last recorded paddock, if they share one.
+- An animal that was seen, though it's recorded as sold or dead, counts as seen until you say that it left afterwards. A write-off lapses if the animal turns up. If another tab changes the station while you're being asked about a write-off, nothing is written off, and you're told.
+- Transfers happened between the musters, in the order listed, with a retagged animal's old tag before its new one, and "We moved" after the written ones under the same tag. An animal found where it started, anywhere that a transfer took it, or in a paddock that one of its transfers names as From, blames no fence. Unless that's where it was expected, it's listed under "Back where they were". One found somewhere else counts against the fence between there and its last recorded paddock, if they share one.
 - Fences are ranked by how many head crossed them, and then shortest first.
 - A match is "likely" only if its markings agree and it has no close rival on either side. Nothing is matched until you accept it.
 - Completeness is by mark and recapture, with a 95% Wilson interval. It counts likely matches as found, and writing animals off doesn't raise it.
 
 ## What's proved
 
-These hold for all lists once they've been read, and for any decisions.
+The proofs start at the rows that were read from each list, and end at the figures and lists that the screens are given. They hold for any rows, ticks and decisions.
 
-- The station's figures balance. So do each paddock's, counting its transfers and strays.
-- The opening number is the number of animals on last season's list, and each of them is accounted for. As many animals have a sighting as there are sightings taken from this season's list.
-- A row of this season's list that was read as `Missing` or `Not mustered` is never a sighting. Until you tick a paddock yourself, none is mustered without a row for an animal that was seen in it.
+**From the rows to the records**
+
+- Each list is read from its own text. Every animal, sale, death and transfer that was read reaches the records, and nothing else does but your "We moved". An animal that's listed twice counts where it was first listed, one on last season's list isn't bought as well, and one that's sold isn't dead as well.
+- This season's sightings are just its rows that weren't read as `Missing` or `Not mustered`.
+- A paddock that you've ticked is mustered, and one that you've unticked isn't. Any other is mustered just if it has a row for an animal that was seen. Ticking one changes no other's tick. Which spellings are the same paddock is only tested.
+
+**The books**
+
+- The station's figures balance. So do each paddock's, counting its transfers and strays. The figures count the same animals that the screens are given.
+- Each animal on last season's list or in the purchases is there once, with its own entry and just its own transfers. Every other animal is a sighting, and as many animals have a sighting as there are sightings.
 - An animal whose tag was read is never unseen, and is never taken for another.
-- An animal leaves the books only by a recorded sale or death, your write-off, or your saying that it's a neighbour's. It's only retagged on your word. The page's write-off step only runs after a yes in a dialog.
-- A paddock that wasn't mustered has nothing missing, and one that was has nothing "not mustered".
-- No fence is blamed for an animal that was found where it started, or at either end of a transfer under its old or new tag. Every stray between two paddocks that share a fence counts against it, and the fences are in order of their strays.
+- A paddock that wasn't mustered has nothing missing, and one that was has nothing "not mustered". The cattle offered for writing off are just the missing ones.
+
+**Leaving the books**
+
+- An animal leaves the books only by a recorded sale or death, your write-off, or your saying that it's a neighbour's. A sale, a death or a write-off does take an unseen animal off. One of yours that was seen stays until you say that it left afterwards. An animal is only retagged if a decision says so.
+- No handler on the page can add a write-off without a yes to the "Write off" dialog, except by opening a backup, or by Undo and Redo. No other change adds or alters a write-off, and a new station or season has none. That the animals written off are the ones you ticked is only tested, and so is what Undo and Redo bring back. A backup, and what the browser has saved, are taken on trust.
+
+**The fences**
+
+- No fence is blamed for an animal that was found where it started, or at either end of a transfer under its old or new tag, or where you said that you'd moved it.
+- "We moved all" records a move for each animal in its mob and for no other, and a mob's destination is where its cattle were found. That the button is given the right mob is only tested.
+- Every stray between two paddocks that share a fence counts once against it, and the rest are listed as having no shared fence. The fences are in order of their strays, and of two that tie, the shorter is first. Which paddocks share a fence, and how long it is, are only tested.
+
+**Matches and the herd list**
+
 - A suggested match is always an unseen animal, and never one of the other sex or more than two years apart in age, where both are known.
-- The animals chosen for the herd list include every unseen one that's still on the books, and are as many as the books say.
+- The animals chosen for the herd list are just those that are seen, missing or not mustered.
+- Next season has the same map, and no sales, deaths, transfers, ticks or decisions.
+
+The claims about handlers rest on Stet's model of a page, which is experimental. No claim covers a call that panics.
+
+## What's checked as it runs
+
+Each time that you start next season, the new list is read back. Unless it has exactly this herd, with each animal's tag, its paddock and whether it was seen, the season isn't started and you're told. It's proved that this check is made. That a herd passes it, and keeps its sexes, ages and markings, is only tested.
 
 ## What's only tested
 
-Reading the pasted text, including its Status and From columns. That the other rows of this season's list do become sightings and make their paddocks mustered, and what your ticks do. Which paddocks share a fence. How matches are scored, and the completeness estimates. Writing the herd list as CSV, and carrying it into next season. Saving, backups and Undo. Everything that's drawn, which page tests read back and compare with known answers.
+Besides the things named above: reading the pasted text into rows, including its Status and From columns. Which newcomers are calves. That a match is only accepted when you press its button, and that each decision can be reopened. How matches are scored, the likeliest reason for a missing animal, and the completeness estimates. The downloaded CSV. Saving, backups and Undo. Everything that's drawn, which page tests read back and compare with known answers.
+
+slow/mistakes.txt has 46 mistakes in the secondary figures, the drawing and the gestures, and the tests catch them all. Most of those tests were written after the mistake had got through, so other mistakes of that kind still may.
 
 The page is tested with 10,000 head, where a change took about half a second on the machine that built it. The matching has only been tried on made-up herds.
 
 ## The code
 
-In site/src, rules/ has the rules and their claims, with no page in them. Start at herd.stet. map/ works out the drawing, state.stet holds what's saved, and views/ has the screens.
+In site/src, rules/ has the rules and their claims, with no page in them. Start at herd.stet. Every change to the station is a case in changes.stet. map/ works out the drawing, state.stet holds what's saved, and views/ has the screens.
 
 The page uses Stet's look, data_table, zoomable, code_view's field, undo, uploads, icons, tabs, dialog, menus, toasts, tooltips and combobox. It leaves out these:
 
