@@ -110,7 +110,7 @@ The proofs start at the rows that were read from each list, and end at the figur
 **Leaving the books**
 
 - An animal leaves the books only by a recorded sale or death, your write-off, or your saying that it's a neighbour's. A sale, a death or a write-off does take an unseen animal off. One of yours that was seen stays until you say that it left afterwards. An animal is only retagged if a decision says so.
-- No handler on the page can add a write-off without a yes to the "Write off" dialog, except by opening a backup, or by Undo and Redo. No other change adds or alters a write-off, and a new station or season has none. That the animals written off are the ones you ticked is only tested, and so is what Undo and Redo bring back. A backup, and what the browser has saved, are taken on trust.
+- No handler on the page can add a write-off without a yes to the "Write off" dialog, except by opening a backup, or by Undo and Redo. No other change adds one, and a new station or season has none. That the animals written off are the ones you ticked is only tested, and so is what Undo and Redo bring back. A backup, and what the browser has saved, are taken on trust.
 
 **The fences**
 
