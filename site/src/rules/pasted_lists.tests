@@ -212,3 +212,21 @@ test "a total is reported, and is neither a paddock nor an animal" {
   expect report.animals.all(it => it.entry.paddock == "Bore")
   expect paddocks(report) == ["Bore", "Creek", "Ridge"]
 }
+
+test "a heifer stays under her heading, though there's a Heifer paddock" {
+  report = pasted("Heifer paddock: 201 202\nBore: 101", "Bore:\n101, heifer, 2023")
+  expect books(report) == "3 + 0 - 0 = 1 + 0, and 2 not mustered" and report.problem_count() == 0
+  expect report.animals[2].paddock() == "Bore" and report.animals[2].traits().sex == some(:heifer)
+}
+
+test "a transfer to the Heifer paddock isn't taken for a heifer that stayed where she was" {
+  report =
+    pasted("Bore: 101\nHeifer: 102", "Heifer: 101 102", others: [(:transfers, "101, Bore, Heifer")])
+
+  expect reported(report, :transfers) == [1]
+}
+
+test "a bull that's bought with no paddock doesn't make one called bull" {
+  report = pasted("Bore: 101", "Bore: 101", others: [(:purchases, "B17, bull, 2022, grey")])
+  expect reported(report, :purchases) == [1] and paddocks(report) == ["Bore", "Creek", "Ridge"]
+}
