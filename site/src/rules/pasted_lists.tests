@@ -98,6 +98,9 @@ table Place | title: Str {
   creek     | "Creek"
   numbered  | "12 Mile"
   with_to   | "Road to Nowhere"
+  a_sex     | "Heifer"
+  a_letter  | "B"
+  an_age    | "7"
 }
 
 // How a move is written, with @ for where it began and # for where it ended. One that isn't
@@ -147,6 +150,19 @@ test "however a move is written, the animal is expected where it went, or a line
           expect (text, report.animals.filter(it => it.expected_in() != it.paddock())) == (text, [])
         }
       }
+    }
+  }
+}
+
+test "whatever the paddocks are called, an animal that's typed under a heading is in that one" {
+  source = each(Source.this_muster, Source.purchases)
+  for place in Place.all {
+    for (looks, is_clear) in [("heifer", true), ("7y", true), ("B", false), ("7", false)] {
+      text = "{place.title}:\nY9, {looks}, red"
+      report = pasted(muster_with_101_in(place), "", others: [(source, text)])
+      if not is_clear and reported(report, source) == [2] { continue }
+      found = report.sheets[source].rows.map(it => (it.entry.paddock, it.entry.traits.markings))
+      expect (text, found, report.problem_count()) == (text, [("{place.title}", "red")], 0)
     }
   }
 }
