@@ -48,6 +48,14 @@ A header row has to have a Tag column. Capitals and full stops don't matter, and
 | Markings | Markings, Marks, Colour, Color, Description, Earmark |
 | Status | Status |
 
+### With no header row
+
+The tag comes first, and then the paddock unless there's a heading. The rest are told by their looks.
+
+- Below a heading, `101, heifer` is a heifer in that paddock, even if you have a Heifer paddock. `101, B` or `101, 7` is reported if you have a paddock of that name. Any other of your paddocks straight after the tag beats the heading, so `106, red` goes to a paddock called Red if you have one.
+- With no heading, `B17, bull` is reported as having no paddock, unless you have a Bull paddock.
+- A transfer that names two of your paddocks, such as `101, Bore, Heifer`, is reported.
+
 ### Transfers
 
 - An animal goes to its To column. If the header has none, it goes to its Paddock column. A row that doesn't say follows the heading above it.

@@ -368,9 +368,9 @@ fn Reader.entry_by_looks(self, values: [Text], names: PaddockNames) -> Entry {
   for index, value in values[1..] {
     sex = cells.sex_of(value)
     born = cells.born_of(value, @year)
-    if index == 0 and (@heading is none or names.has(value)) {
+    if index == 0 and @is_its_paddock(value, names) {
       entry.paddock = value
-    } else if sex is none and born is none {
+    } else if (sex is none and born is none) or (@source == :transfers and names.has(value)) {
       markings.push(value)
     } else {
       if sex is not none { entry.traits.sex = sex }
@@ -386,6 +386,23 @@ fn Reader.entry_by_looks(self, values: [Text], names: PaddockNames) -> Entry {
 
   entry.traits.markings = markings.join(", ")
   entry
+}
+
+// Whether the cell after a tag is a paddock, which may be called Heifer, B or 7.
+fn Reader.is_its_paddock(self, cell: Str, names: PaddockNames) -> Bool {
+  if cells.sex_of(cell) is none and not @is_an_age(cell) {
+    return @heading is none or names.has(cell)
+  }
+
+  is_short = cell.size == 1 or (cell.size == 2 and cells.is_number(cell))
+  if @heading is none { return is_short or names.has(cell) }
+  if names.has(cell) and (is_short or @source == :transfers) {
+    fail Unreadable {
+      message: "“{cell}” could be a paddock, or this one's sex or age. Add a header row.",
+    }
+  }
+
+  false
 }
 
 fn Reader.add(edit self, take typed: Entry, edit names: PaddockNames, from: Str = "") {
