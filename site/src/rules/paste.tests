@@ -235,3 +235,13 @@ test "a second header row still takes over from the first" {
     == ["1@Bore", "2@Creek"]
   expect places("-, Tag, Paddock\n1, 7, Bore") == ["7@Bore"]
 }
+
+test "low tags with commas between them aren't taken for one animal and its age" {
+  expect refused_lines("Bore:\n7, 8, 9, 10, 11\n21, 22\n2001, 2002\n45, 12, Y105") == [2, 3, 4, 5]
+  expect places("Bore:\n101, 5\n1042, 2019\n5, 2019\n7, 8, cow\n8, 9y").size == 5
+}
+
+test "a row with more cells than its header is reported" {
+  expect refused_lines("Bore:\nTags\n101, 102, 103") == [3]
+  expect refused_lines("Tag, Markings, Paddock\n1, red, white face, Bore\n2, red, Bore,,") == [2]
+}
