@@ -245,3 +245,18 @@ test "a row with more cells than its header is reported" {
   expect refused_lines("Bore:\nTags\n101, 102, 103") == [3]
   expect refused_lines("Tag, Markings, Paddock\n1, red, white face, Bore\n2, red, Bore,,") == [2]
 }
+
+test "a line of tags is read in full or is reported, whatever their numbers" (source: Source) {
+  start = each("Bore:", "Bore:\nTag")
+  separator = each(" ", ", ", ";", "\t")
+  for first in [1, 8, 9, 29, 98, 999, 1995, 2001, 2025] {
+    for count in 1..=4 {
+      tags = List.filled_by(count, at => "{first + at}")
+      text = "{start}\n{tags.join(separator)}"
+      sheet = sheet_of(text, source: source)
+      wanted = if sheet.problems.is_empty() { tags } else { [] }
+      expect (text, sheet.rows.map(row => row.id)) == (text, wanted)
+      if count == 1 { expect sheet.problems == [] }
+    }
+  }
+}
