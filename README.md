@@ -34,7 +34,7 @@ A line that's unclear is left out and reported by its number.
 
 ### Column headers
 
-A header row has to have a Tag column. Capitals and full stops don't matter, and other columns are ignored. An animal whose markings say `NLIS` or `ear tag` isn't taken for a header row, so long as its line starts with its tag or `no tag`, or has a tag, a sex or one of your paddocks in the right column of the header above it.
+A header row has to have a Tag column. Capitals and full stops don't matter, and other columns are ignored. A row with more cells than its header is left out and reported, unless the last column is Markings. An animal whose markings say `NLIS` or `ear tag` isn't taken for a header row, so long as its line starts with its tag or `no tag`, or has a tag, a sex or one of your paddocks in the right column of the header above it.
 
 | Column | Headers |
 |-|-|
@@ -55,6 +55,7 @@ The tag comes first, and then the paddock unless there's a heading. The rest are
 - Below a heading, `101, heifer` is a heifer in that paddock, even if you have a Heifer paddock. `101, B` or `101, 7` is reported if you have a paddock of that name. Any other of your paddocks straight after the tag beats the heading, so `106, red` goes to a paddock called Red if you have one.
 - With no heading, `B17, bull` is reported as having no paddock, unless you have a Bull paddock.
 - A transfer that names two of your paddocks, such as `101, Bore, Heifer`, is reported.
+- Below a heading, `101, 5` and `1042, 2019` are one animal and its age. `7, 8` and `2001, 2002`, whose numbers are close, could be two tags and are reported. So is `7, 8, 9, 10`. Spaces between tags are always safe.
 
 ### Transfers
 

@@ -219,7 +219,8 @@ fn Reader.read_without_header(edit self, line: Str, filled: [Text], edit names: 
     return @add_run(filled, edit names)
   }
 
-  if filled.get(1) is some(second) and @may_be_another_tag(second, names) {
+  if filled.get(1) is some(second)
+      and (@may_be_another_tag(second, names) or @may_be_low_tags(filled)) {
     fail Unreadable {
       message: "This could be several tags or one animal. Put spaces between tags, or add a header row.",
     }
@@ -280,6 +281,15 @@ fn Reader.may_be_another_tag(self, cell: Str, names: PaddockNames) -> Bool {
   cells.is_tag(cell) and not is_paddock and not @is_an_age(cell)
 }
 
+// The 8 in "7, 8" has the shape of an age, and so has the 2002 in "2001, 2002".
+fn Reader.may_be_low_tags(self, filled: [Text]) -> Bool {
+  [first, second, ..] = filled else return false
+  if @heading is none or not @is_an_age(second) { return false }
+  if not filled.all(cell => @is_only_a_tag(cell)) { return false }
+  tag = first.to_int() else return filled.size > 2
+  filled.size > 2 or (second.to_int() is some(next) and next - 30 <= tag <= next + 30)
+}
+
 fn Reader.is_an_age(self, cell: Str) -> Bool {
   @source.needs_paddock and cells.born_of(cell, @year) is not none
 }
@@ -308,10 +318,7 @@ fn Reader.entry_by_header(
   for index, value in values {
     if value.is_empty() { continue }
 
-    // An unquoted comma in the last column makes extra cells, which belong to that column.
-    column = columns.get(index)
-      else if columns.last() == some(:markings) { :markings } else { :other }
-    match column {
+    match column_at(index, columns) {
       :tag => if entry.tag.is_empty() { entry.tag = value }
       :paddock => if not has_destination { entry.paddock = value }
       :destination => entry.paddock = value
@@ -339,6 +346,16 @@ fn Reader.entry_by_header(
 
   entry.traits.markings = markings.join(", ")
   entry
+}
+
+// An unquoted comma in the markings makes extra cells. Unless that's the last column, it shifts the
+// others, and an extra cell could as well be another tag.
+fn column_at(index: Int, columns: [Column]) -> Column {
+  if columns.get(index) is some(column) { return column }
+  if columns.last() == some(:markings) { return :markings }
+  fail Unreadable {
+    message: "This has more cells than the header row. Put quotes round a cell that has a comma.",
+  }
 }
 
 // With no From column, a Paddock column beside a To column says where the move began.
