@@ -246,3 +246,10 @@ test "a bull that's bought with no paddock doesn't make one called bull" {
   report = pasted("Bore: 101", "Bore: 101", others: [(:purchases, "B17, bull, 2022, grey")])
   expect reported(report, :purchases) == [1] and paddocks(report) == ["Bore", "Creek", "Ridge"]
 }
+
+test "a cow that's in calf and has lost her tag is offered her old one" {
+  report =
+    pasted("101, Bore, cow, 2019, roan, bob tail", "Bore:\nno tag, cow, in calf, roan, bob tail")
+  expect report.suggestions.map(it => it.candidates.map(candidate => candidate.former.id))
+    == [["101"]]
+}
