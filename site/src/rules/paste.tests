@@ -1,3 +1,5 @@
+import ./records { Sex, Year }
+
 fn sheet_of(text: Str, source: Source = :this_muster) -> Sheet {
   var names = PaddockNames()
   read(text, source, 2026, edit names)
@@ -259,4 +261,24 @@ test "a line of tags is read in full or is reported, whatever their numbers" (so
       if count == 1 { expect sheet.problems == [] }
     }
   }
+}
+
+test "what's said about a calf doesn't change its mother's sex or age" {
+  separator = each(", ", " ")
+  for (mother, sex) in [("cow", Sex.cow), ("heifer", Sex.heifer)] {
+    for remark in ["in calf", "with calf", "& calf", "lost calf", "bull calf", "with heifer calf"] {
+      for (year, born) in [("", none), ("2022", Year.of(2022))] {
+        line = ["Y1", mother, remark, year].join(separator)
+        found =
+          sheet_of("Bore:\n{line}").rows.map(it => (it.entry.traits.sex, it.entry.traits.born))
+        expect (line, found) == (line, [(some(sex), born)])
+      }
+    }
+  }
+}
+
+test "a calf is still born this year" {
+  line =
+    each("Y1, calf", "Y1 calf", "Y1, red, calf", "Y1 bull calf", "Y1, heifer, calf", "Y1, Cow calf")
+  expect sheet_of("Bore:\n{line}").rows.map(it => it.entry.traits.born) == [2026]
 }
