@@ -56,6 +56,7 @@ The tag comes first, and then the paddock unless there's a heading. The rest are
 - With no heading, `B17, bull` is reported as having no paddock, unless you have a Bull paddock.
 - A transfer that names two of your paddocks, such as `101, Bore, Heifer`, is reported.
 - Below a heading, `101, 5` and `1042, 2019` are one animal and its age. `7, 8` and `2001, 2002`, whose numbers are close, could be two tags and are reported. So is `7, 8, 9, 10`. Spaces between tags are always safe.
+- `calf` or `bull calf` means born this year, unless it's about the calf of a `cow`. `in calf`, `with calf` and `red calf` are markings.
 
 ### Transfers
 

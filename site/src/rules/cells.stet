@@ -67,10 +67,16 @@ pub fn sex_of(cell: Str) -> Sex? {
   }
 }
 
+// "Bull calf" is a calf, and "in calf" is not.
+pub fn means_calf(cell: Str) -> Bool {
+  word = cell.lower_ascii()
+  word == "calf" or (word.ends_with(" calf") and sex_of(word) is not none)
+}
+
 // Reads a year, a date or an age, for a list that was made in `year`.
 pub fn born_of(cell: Str, year: Int) -> Year? {
   word = cell.lower_ascii()
-  if word == "calf" or word.ends_with(" calf") { return Year.of(year) }
+  if means_calf(word) { return Year.of(year) }
   if age_of(word) is some(age) { return Year.of(year - age) }
 
   parts = word.replace("/", "-").split('-').list()

@@ -273,7 +273,21 @@ fn Reader.read_words(edit self, line: Str, edit names: PaddockNames) {
     }
   }
 
-  @add(@entry_by_looks(words, names), edit names)
+  @add(@entry_by_looks(phrases_of(words), names), edit names)
+}
+
+// "calf" goes with the word before it, as in "bull calf" or "in calf", unless that's the tag.
+fn phrases_of(words: [Text]) -> List<Text> {
+  var phrases = List<Text>()
+  for word in words {
+    if phrases.size > 1 and cells.means_calf(word) {
+      phrases[phrases.size - 1].add(" {word}")
+    } else {
+      phrases.push(word)
+    }
+  }
+
+  phrases
 }
 
 fn Reader.may_be_another_tag(self, cell: Str, names: PaddockNames) -> Bool {
@@ -387,6 +401,8 @@ fn Reader.entry_by_looks(self, values: [Text], names: PaddockNames) -> Entry {
     born = cells.born_of(value, @year)
     if index == 0 and @is_its_paddock(value, names) {
       entry.paddock = value
+    } else if is_calf_at_foot(value, entry.traits) {
+      markings.push(value)
     } else if (sex is none and born is none) or (@source == :transfers and names.has(value)) {
       markings.push(value)
     } else {
@@ -403,6 +419,12 @@ fn Reader.entry_by_looks(self, values: [Text], names: PaddockNames) -> Entry {
 
   entry.traits.markings = markings.join(", ")
   entry
+}
+
+// In "cow, calf" or "heifer, bull calf", the calf is another animal.
+fn is_calf_at_foot(cell: Str, so_far: Traits) -> Bool {
+  sex = so_far.sex else return false
+  cells.means_calf(cell) and (sex == :cow or cells.sex_of(cell) is not none)
 }
 
 // Whether the cell after a tag is a paddock, which may be called Heifer, B or 7.
