@@ -253,3 +253,29 @@ test "a cow that's in calf and has lost her tag is offered her old one" {
   expect report.suggestions.map(it => it.candidates.map(candidate => candidate.former.id))
     == [["101"]]
 }
+
+fn with_ridge_unseen(this: Str) -> Report { pasted("Bore: Y1\nRidge: Y2 Y3", "Bore: Y1\n{this}") }
+
+test "“none” below a paddock isn't an animal that was mustered in it" {
+  report = with_ridge_unseen("Ridge:\nnone")
+  expect books(report) == "3 + 0 - 0 = 1 + 0, and 2 not mustered"
+  expect reported(report, :this_muster) == [3]
+}
+
+test "a Status of “Not seen” is no sighting" {
+  report = with_ridge_unseen("Tag, Paddock, Status\nY2, Ridge, Not seen")
+  expect books(report) == "3 + 0 - 0 = 1 + 0, and 2 not mustered" and report.problem_count() == 0
+}
+
+test "an animal that's said to be missing or dead isn't counted as seen without a word" {
+  report = with_ridge_unseen(
+    each(
+      "Missing: Y2",
+      "Ridge:\nY2 missing",
+      "Ridge:\nY2, dead",
+      "Tag, Paddock, Status\nY2, Ridge, Dead",
+    )
+  )
+
+  expect report.problem_count() == 1
+}
