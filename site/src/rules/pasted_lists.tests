@@ -279,3 +279,43 @@ test "an animal that's said to be missing or dead isn't counted as seen without 
 
   expect report.problem_count() == 1
 }
+
+test "however a list says that an animal wasn't there, it's no sighting or it's reported" {
+  pattern = each(
+    "Tag, Paddock, Status\nY2, Ridge, #",
+    "Tag, Paddock\nY2, #",
+    "#: Y2",
+    "#\nY2",
+    "Y2, Ridge, #",
+    "Ridge:\nY2, cow, #",
+    "Ridge:\nY2 #",
+    "Ridge:\nY2 cow red #",
+  )
+
+  for word in "Missing|Not mustered|Not seen|UNSEEN|not found|Absent|Missed|Sold|Dead|Died".split(
+    '|'
+  ) {
+    text = pattern.replace("#", word)
+    report = with_ridge_unseen(text)
+    expect (text, report.tally.seen == 1 or report.problem_count() > 0) == (text, true)
+  }
+}
+
+test "a line is only an untagged animal if it says so, or describes one" {
+  pattern = each("Ridge:\n#", "#, Ridge", "Tag, Paddock, Note\n#, Ridge, too wet")
+  for blank in ["", "none", "-", "?", "lost"] {
+    text = pattern.replace("#", blank)
+    expect (text, with_ridge_unseen(text).tally.seen) == (text, 1)
+  }
+
+  for stated in ["no tag", "NT", "untagged", "lost tag"] {
+    expect with_ridge_unseen(pattern.replace("#", stated)).tally.seen == 2
+  }
+
+  expect with_ridge_unseen("Ridge:\n-, cow\n?, red\nnone, 3y").tally.seen == 4
+}
+
+test "an animal that last season's list calls sold is on the books, and is reported" {
+  report = pasted("Tag, Paddock, Status\n1, Bore, Sold\n2, Bore, Wet", "Bore: 2")
+  expect books(report) == "2 + 0 - 0 = 1 + 1" and reported(report, :last_muster) == [2]
+}
