@@ -73,7 +73,10 @@ With no header row, a plain number after a comma or a semicolon is never taken f
 
 ### Status
 
-In this season's list, a row whose Status is `Missing` or `Not mustered` is no sighting. It adds no animal, and doesn't make its paddock mustered. Any other status, even `Sold` or a blank, counts as seen. With no header row, a line that has either as a whole cell is left out and reported. In last season's list, such an animal is still on the books.
+- In this season's list, a row whose Status is `Missing`, `Missed`, `Not mustered`, `Not seen`, `Unseen`, `Not found` or `Absent` is no sighting. It adds no animal, and doesn't make its paddock mustered. In last season's list, such an animal is still on the books.
+- Any other status counts as seen. `Sold`, `Dead` and `Died` do too, but they're reported, since only the sales and deaths remove an animal.
+- With no header row, a line of this season's list that has one of these words as a whole cell, or as its last words if it has no commas, is left out and reported. Cattle in a paddock of that name, as under `Missing:`, count as seen and are reported.
+- A tag that's blank, `none`, `lost`, `-` or `?` is an untagged animal only if it has a sex, an age or markings. Otherwise write `no tag`.
 
 ### Headings and totals
 
@@ -107,7 +110,7 @@ The proofs start at the rows that were read from each list, and end at the figur
 **From the rows to the records**
 
 - Each list is read from its own text. Every animal, sale, death and transfer that was read reaches the records, and nothing else does but your "We moved". An animal that's listed twice counts where it was first listed, one on last season's list isn't bought as well, and one that's sold isn't dead as well.
-- This season's sightings are just its rows that weren't read as `Missing` or `Not mustered`.
+- This season's sightings are just its rows whose Status wasn't read as unseen.
 - A paddock that you've ticked is mustered, and one that you've unticked isn't. Any other is mustered just if it has a row for an animal that was seen. Ticking one changes no other's tick. Which spellings are the same paddock is only tested.
 
 **The books**

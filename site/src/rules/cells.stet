@@ -3,8 +3,13 @@ import csv
 import unicode
 import ./records { Sex, Year }
 
-const no_tag_words: List<Text> = [
-  "no tag", "notag", "nt", "untagged", "lost", "lost tag", "none", "-", "?",
+const no_tag_words: List<Text> = ["no tag", "notag", "nt", "untagged", "lost tag"]
+
+// These may stand for a tag, or may mean that there was no animal.
+const blanks: List<Text> = ["lost", "none", "-", "?"]
+
+const unseen_words: List<Text> = [
+  "missing", "missed", "not mustered", "not seen", "unseen", "not found", "absent",
 ]
 
 const age_units: List<Text> = ["", "y", "yo", "yr", "yrs", "year", "years", "years old"]
@@ -25,9 +30,16 @@ fn without_apostrophes(text: Str) -> Str {
   rest
 }
 
-pub fn means_no_tag(cell: Str) -> Bool { no_tag_words.has(cell.lower_ascii()) }
+pub fn says_no_tag(cell: Str) -> Bool { no_tag_words.has(cell.lower_ascii()) }
 
-pub fn means_unseen(cell: Str) -> Bool { cell.lower_ascii() is "missing" | "not mustered" }
+pub fn means_no_tag(cell: Str) -> Bool { says_no_tag(cell) or blanks.has(cell.lower_ascii()) }
+
+pub fn means_unseen(cell: Str) -> Bool { unseen_words.has(cell.lower_ascii()) }
+
+// Such an animal may have left before the muster, or after it.
+pub fn means_gone(cell: Str) -> Bool { cell.lower_ascii() is "sold" | "dead" | "died" }
+
+pub fn casts_doubt_on_sighting(cell: Str) -> Bool { means_unseen(cell) or means_gone(cell) }
 
 pub fn has_digit(cell: Str) -> Bool { cell.bytes.any(c => digits.has(c)) }
 

@@ -226,14 +226,17 @@ fn Reader.read_without_header(edit self, line: Str, filled: [Text], edit names: 
     }
   }
 
-  // With no Status column, "missing" could also be said of an ear or a tag.
-  if @source == :this_muster and filled[1..].first_where(cells.means_unseen) is some(status) {
+  for cell in filled[1..] { @refuse_status(cell) }
+  @add(@entry_by_looks(filled, names), edit names)
+}
+
+// With no Status column, "missing" could also be said of an ear or a tag.
+fn Reader.refuse_status(self, text: Str) {
+  if @source == :this_muster and cells.casts_doubt_on_sighting(text) {
     fail Unreadable {
-      message: "“{status}” may mean that this one wasn't seen. Add a header row with a Status column.",
+      message: "“{text}” may mean that this one wasn't seen. Add a header row with a Status column.",
     }
   }
-
-  @add(@entry_by_looks(filled, names), edit names)
 }
 
 // "No 3" has the shape of a tag, and "12 Mile" that of a tag and a marking.
@@ -273,6 +276,7 @@ fn Reader.read_words(edit self, line: Str, edit names: PaddockNames) {
     }
   }
 
+  for start in 1..words.size { @refuse_status(words[start..].join(" ")) }
   @add(@entry_by_looks(phrases_of(words), names), edit names)
 }
 
@@ -341,7 +345,7 @@ fn Reader.entry_by_header(
         entry.traits.born = cells.birth_year_of(value, @year) else @doubt(value, "a birth year")
       :age => entry.traits.born = cells.born_of(value, @year) else @doubt(value, "an age")
       :markings => markings.push(value)
-      :status => entry.was_seen = not cells.means_unseen(value)
+      :status => entry.was_seen = @was_seen(value)
       :from => {}
       :other => others.push(value)
     }
@@ -382,6 +386,16 @@ fn Reader.from_cell(self, values: [Text], columns: [Column]) -> Str {
   }
 
   values.get(columns.find(column) else return "") else ""
+}
+
+fn Reader.was_seen(edit self, status: Str) -> Bool {
+  if @source is :last_muster | :this_muster and cells.means_gone(status) {
+    @report(
+      "This one is marked “{status}”, but counts as seen. Only the sales and deaths remove an animal."
+    )
+  }
+
+  not cells.means_unseen(status)
 }
 
 fn Reader.doubt<T>(edit self, value: Str, wanted: Str) -> T? {
@@ -451,6 +465,10 @@ fn Reader.add(edit self, take typed: Entry, edit names: PaddockNames, from: Str 
     fail Unreadable { message: "Without a tag, there's no telling which animal this is." }
   }
 
+  if is_untagged and not cells.says_no_tag(entry.tag) and entry.traits == Traits {} {
+    fail Unreadable { message: "This may not be an animal. If it is one, write “no tag”." }
+  }
+
   if not is_untagged and not cells.is_tag(entry.tag) {
     hint = if @source.needs_paddock { " If it's a paddock, end the line with a colon." } else { "" }
     fail Unreadable { message: "“{entry.tag}” isn't a tag.{hint}" }
@@ -465,6 +483,12 @@ fn Reader.add(edit self, take typed: Entry, edit names: PaddockNames, from: Str 
       else fail Unreadable { message: "This has no paddock. Put a line such as “Bore:” above it." }
   } else {
     names.spell(entry.paddock)
+  }
+
+  if @source == :this_muster and entry.was_seen and cells.casts_doubt_on_sighting(entry.paddock) {
+    @report(
+      "This counts as seen, in a paddock called {entry.paddock}. If it wasn't seen, take it out."
+    )
   }
 
   // Below "To Creek:", the Bore in "101, Bore" could as well be where it came from.
