@@ -319,3 +319,8 @@ test "an animal that last season's list calls sold is on the books, and is repor
   report = pasted("Tag, Paddock, Status\n1, Bore, Sold\n2, Bore, Wet", "Bore: 2")
   expect books(report) == "2 + 0 - 0 = 1 + 1" and reported(report, :last_muster) == [2]
 }
+
+test "a grand total in the sales sells nothing" {
+  report = pasted("Bore: 1 2 3 4", "Bore: 1", others: [(:sales, "3 4\nGrand total: 2")])
+  expect books(report) == "4 + 0 - 2 = 1 + 1" and reported(report, :sales) == [2]
+}
