@@ -219,6 +219,21 @@ test "a total is left out of any list, with or without a header" (source: Source
   expect places("Totally Dry: 1\n2, total loss of tail") == ["1@Totally Dry", "2@Totally Dry"]
 }
 
+test "a count is left out of any list, whatever it's called" (source: Source) {
+  start = each("Bore:\n1", "Tag, Paddock\n1, Bore", "Paddock, Tag\nBore, 1")
+  for name in "Totals|Grand total|Subtotal|Sub-total|Bore Total|12 Mile total|Head|Count|Tally".split(
+    '|'
+  ) {
+    for line in ["{name}", "{name}:", "{name}: 2", "{name}, 2", "{name}\t2"] {
+      sheet = sheet_of("{start}\n{line}", source: source)
+      expect (line, sheet.rows.size, sheet.problems.map(it => it.line)) == (line, 1, [3])
+    }
+  }
+
+  expect places("Tally Ho: 1\nHead, Tag, Paddock\n1, 2, Black Head")
+    == ["1@Tally Ho", "2@Black Head"]
+}
+
 test "an animal whose markings name a kind of tag isn't a header row" {
   marking = each("NLIS", "ear tag", "EID")
   (start, tag) = each(
