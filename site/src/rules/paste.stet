@@ -82,7 +82,11 @@ fn Reader.read_line(edit self, line: Str, edit names: PaddockNames) {
   columns = values.map(value => @column_for(value))
   if columns.has(:tag) and not cells.is_tag(first) and not @is_an_animal(values, columns, names) {
     @columns = columns
-  } else if first.cut(':') is (name, some(rest)) and @is_heading(name, rest, filled) {
+    return
+  }
+
+  refuse_count(first.cut(':').0)
+  if first.cut(':') is (name, some(rest)) and @is_heading(name, rest, filled) {
     @refuse_figures(line, filled[1..])
     @start_heading(name, edit names)
     @add_run(words_of(rest) + filled[1..], edit names)
@@ -126,6 +130,15 @@ fn Reader.has_column(self, column: Column) -> Bool { @columns?.has(column) else 
 
 fn refuse_total(text: Str) {
   if first_word(text).lower_ascii() == "total" {
+    fail Unreadable { message: "A total isn't an animal or a paddock." }
+  }
+}
+
+// `label` starts a line that isn't a header row, such as "Grand total: 45" or "Head, 45".
+fn refuse_count(label: Str) {
+  name = label.trim().lower_ascii()
+  words = words_of(name.replace("-", " ")).map(first_word)
+  if name is "head" | "count" | "tally" or words.any(it => it is "total" | "totals" | "subtotal") {
     fail Unreadable { message: "A total isn't an animal or a paddock." }
   }
 }
@@ -474,8 +487,8 @@ fn Reader.add(edit self, take typed: Entry, edit names: PaddockNames, from: Str 
     fail Unreadable { message: "“{entry.tag}” isn't a tag.{hint}" }
   }
 
-  // In the herd list, the tag will be its line's first word.
-  refuse_total(entry.tag)
+  // In the herd list, the tag will start its line.
+  refuse_count(entry.tag)
   entry.paddock = if not @source.needs_paddock {
     ""
   } else if entry.paddock.is_empty() {
