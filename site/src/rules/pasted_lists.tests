@@ -324,3 +324,20 @@ test "a grand total in the sales sells nothing" {
   report = pasted("Bore: 1 2 3 4", "Bore: 1", others: [(:sales, "3 4\nGrand total: 2")])
   expect books(report) == "4 + 0 - 2 = 1 + 1" and reported(report, :sales) == [2]
 }
+
+test "“From Bore:” isn't a paddock that an unseen animal was moved to" {
+  report = pasted("Bore: 101 102", "Bore: 102", others: [(:transfers, "From Bore:\n101")])
+  expect books(report) == "2 + 0 - 0 = 1 + 1" and reported(report, :transfers) == [1, 2]
+}
+
+test "“Cows”, or a note in a column of its own, isn't a paddock that cattle strayed to" {
+  this = each("Bore:\nCows\n101", "Tag, Note\nBore:\n, rain delay\n101")
+  report = pasted("Bore: 101", this)
+  expect paddocks(report) == ["Bore", "Creek", "Ridge"] and report.problem_count() == 1
+}
+
+test "a known paddock with no colon isn't taken for an animal" {
+  name = each("P1", "7 Bull Run")
+  report = pasted("Bore: 101\n{name}: 102", "Bore\n101\n{name}\n102")
+  expect report.tally.additions == 0 and reported(report, :this_muster) == [3]
+}
