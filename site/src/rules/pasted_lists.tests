@@ -119,6 +119,11 @@ table Wording  | pattern: Str                           | is_clear: Bool {
   from_heading | "From @ paddock to # paddock:\n101"    | true
   no_colon     | "@ to #\n101"                          | false
   two_steps    | "@ to Ridge to #:\n101"                | false
+  only_from    | "From @:\n101"                         | false
+  into         | "Into #:\n101"                         | false
+  dash         | "@ - #:\n101"                          | false
+  arrow        | "@ -> #:\n101"                         | false
+  drawn_arrow  | "@ → #:\n101"                          | false
   copied_row   | "To #:\n101, @"                        | false
   copied_sheet | "@ to #:\nTag, Paddock\n101, @"        | false
   unknown      | "Tag, Paddock, Shifted\n101, @, #"     | false
@@ -340,4 +345,26 @@ test "a known paddock with no colon isn't taken for an animal" {
   name = each("P1", "7 Bull Run")
   report = pasted("Bore: 101\n{name}: 102", "Bore\n101\n{name}\n102")
   expect report.tally.additions == 0 and reported(report, :this_muster) == [3]
+}
+
+test "a word alone on its line makes no paddock if it's about the cattle, and no animal if it's a paddock" {
+  known: List<Text> = ["P1", "7 Bull Run", "12 Mile", "Y 2", "Heifers"]
+  last = known.map(name => "{name}:\nno tag\n").join("") + "Bore: 101"
+  for line in known + ["Cows", "steers", "BULLS", "Calves"] {
+    report = pasted(last, "Bore:\n{line}\n101")
+    expect (line, paddocks(report), report.tally.seen) == (line, paddocks(pasted(last, "")), 1)
+    expect reported(report, :this_muster) == if line == "Heifers" { [] } else { [2] }
+  }
+}
+
+test "below a header row, a word alone is a heading only in the first column or the paddock's" {
+  (row, wanted) = each(
+    ("Creek,,,", "101@Creek"),
+    (",Creek,,", "101@Creek"),
+    (",,red,", "@Bore 101@Bore"),
+    (",,,rain", "101@Bore"),
+  )
+
+  report = pasted("", "Tag,Paddock,Colour,Note\nBore:\n{row}\n101")
+  expect report.animals.map(it => "{it.tag()}@{it.paddock()}").join(" ") == wanted
 }
