@@ -62,7 +62,7 @@ The tag comes first, and then the paddock unless there's a heading. The rest are
 
 - An animal goes to its To column. If the header has none, it goes to its Paddock column. A row that doesn't say follows the heading above it.
 - If the header has no To column, a row that names another of your paddocks in an unknown column is left out and reported. Your paddocks are those on the map, in a muster or the purchases, or higher up in the transfers. Any other name isn't noticed.
-- The headings `Creek:`, `To Creek:`, `Bore to Creek:` and `From Bore to Creek:` all mean a move to Creek. One of your paddocks with "to" in its name is still that paddock. `Bore to Creek to Ridge:` is reported, and `From Bore:` by itself is taken for a paddock's name.
+- The headings `Creek:`, `To Creek:`, `Bore to Creek:` and `From Bore to Creek:` all mean a move to Creek. One of your paddocks with "to" in its name is still that paddock. `Bore to Creek to Ridge:`, `From Bore:`, `Into Creek:`, `Bore - Creek:` and `Bore -> Creek:` are reported.
 - A row that gives its own paddock goes there, whatever its heading says. If that contradicts a heading with "to", and there's no To column, it's reported too.
 - From is the row's From column, or else a Paddock column beside a To column, or else the first paddock in a heading such as `Bore to Creek:`. It only clears a fence: it moves no animal, makes no paddock, and isn't checked against the books.
 - A transfer that's left out explains nothing, so its animal can count as a stray until you mend the line.
@@ -81,7 +81,8 @@ With no header row, a plain number after a comma or a semicolon is never taken f
 ### Headings and totals
 
 - A paddock's name needs a colon if it has a digit in it. In a muster or the purchases with no header row, a line with no comma, tab or colon is left out and reported if it's `No` and a number, or a plain number followed only by words of which none is a sex or an age. That's `No 3` or `12 Mile`, and also `106 red`, so write that animal as `106, red`. Until you mend the line, the cattle below it stay under the heading before.
-- `105 cow red` and `Y 107` are animals. So are `7 Bull Run` and `P1`, unless they end in a colon.
+- `105 cow red` and `Y 107` are animals. So are `7 Bull Run` and `P1` with no colon, but if the map or an earlier line has a paddock of that name, they're reported.
+- `Cows` or `Steers` with no colon is reported, unless you have such a paddock. Below a header row, a word by itself is only a heading in the first column or the paddock's.
 - In any list, a line whose first word is `Total`, in any case, is left out and reported. So is one whose heading or first cell has the word `total`, `totals` or `subtotal` in it, or is just `Head`, `Count` or `Tally`. That includes a paddock called Total Creek, and a tag such as `Total-1` in any column.
 - A paddock is the same whatever its capitals, and with or without `paddock` or `pdk` after it or an apostrophe before it. An apostrophe at the start of a cell is dropped, and a tab inside one becomes a space.
 

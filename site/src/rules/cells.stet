@@ -79,6 +79,10 @@ pub fn sex_of(cell: Str) -> Sex? {
   }
 }
 
+pub fn is_class_of_cattle(cell: Str) -> Bool {
+  cell.lower_ascii() is "cows" | "heifers" | "bulls" | "steers" | "bullocks" | "calves"
+}
+
 // "Bull calf" is a calf, and "in calf" is not.
 pub fn means_calf(cell: Str) -> Bool {
   word = cell.lower_ascii()

@@ -90,7 +90,9 @@ fn Reader.read_line(edit self, line: Str, edit names: PaddockNames) {
     @refuse_figures(line, filled[1..])
     @start_heading(name, edit names)
     @add_run(words_of(rest) + filled[1..], edit names)
-  } else if filled.size == 1 and @is_bare_heading(first) {
+  } else if filled.size == 1
+      and @is_in_a_headings_column(values)
+      and @is_bare_heading(first, names) {
     @start_heading(first, edit names)
   } else if @columns is some(named) {
     from: Text = @from_cell(values, named)
@@ -172,10 +174,18 @@ fn Reader.is_heading(self, name: Str, rest: Str, filled: [Text]) -> Bool {
   not name.is_blank() and (is_alone or (@columns is none and (has_tags or not cells.is_tag(name))))
 }
 
+// A cell that's alone in another column is a note, or the markings of an animal with no tag.
+fn Reader.is_in_a_headings_column(self, values: [Text]) -> Bool {
+  columns = @columns else return true
+  at = values.find_where(value => not value.is_empty()) else return false
+  at == 0 or columns.get(at) is some(:paddock | :destination)
+}
+
 // The colon can be left off a name that has letters, and couldn't be anything else.
-fn Reader.is_bare_heading(self, cell: Str) -> Bool {
+fn Reader.is_bare_heading(self, cell: Str, names: PaddockNames) -> Bool {
   if not @source.needs_paddock or cells.has_digit(cell) or cells.means_no_tag(cell) { return false }
   if unicode.lower(cell) == unicode.upper(cell) { return false }
+  if cells.is_class_of_cattle(cell) { return names.has(cell) }
   describes_an_animal = words_of(cell).any(word => word.size > 1 and cells.sex_of(word) is not none)
   not describes_an_animal or cell.lower_ascii().ends_with(" paddock")
 }
@@ -192,8 +202,9 @@ fn Reader.start_heading(edit self, title: Str, edit names: PaddockNames) {
   @heading = none
   words = words_of(title)
   start = if words[0].lower_ascii() == "from" { 1 } else { 0 }
+  is_only_a_start = names.has(words[start..].join(" "))
   for at in start..words.size - 1 {
-    if words[at].lower_ascii() != "to" { continue }
+    if is_only_a_start or words[at].lower_ascii() != "to" { continue }
     (from, to) = (words[start..at].join(" "), words[at + 1..].join(" "))
     if is_one_place(from, names) and is_one_place(to, names) {
       @heading = Heading { paddock: names.spell(to), from: names.find(from), is_move: true }
@@ -204,15 +215,18 @@ fn Reader.start_heading(edit self, title: Str, edit names: PaddockNames) {
   fail Unreadable { message: "“{title}” isn't one move. Write it like “Bore to Creek:”." }
 }
 
-// "Bore to Creek" is two places, unless there's a paddock of that name.
+const signs_of_a_move: List<Text> = [" to ", " from ", " into ", " - ", ">", "→"]
+
+// "Bore to Creek" is a move and not a place, unless there's a paddock of that name.
 fn is_one_place(name: Str, names: PaddockNames) -> Bool {
-  not " {name.trim().lower_ascii()}".contains(" to ") or names.has(name)
+  spaced = " {name.trim().lower_ascii()}"
+  not signs_of_a_move.any(sign => spaced.contains(sign)) or names.has(name)
 }
 
 fn words_of(text: Str) -> List<Text> { text.words().list().map(word => "{word}") }
 
 fn Reader.read_without_header(edit self, line: Str, filled: [Text], edit names: PaddockNames) {
-  if filled is [only] and @may_be_a_numbered_paddock(line, only) {
+  if filled is [only] and @may_be_a_numbered_paddock(line, only, names) {
     fail Unreadable {
       message: "“{only}” could be a paddock or an animal. A paddock's name needs a colon, and an animal a comma.",
     }
@@ -253,9 +267,10 @@ fn Reader.refuse_status(self, text: Str) {
 }
 
 // "No 3" has the shape of a tag, and "12 Mile" that of a tag and a marking.
-fn Reader.may_be_a_numbered_paddock(self, line: Str, cell: Str) -> Bool {
+fn Reader.may_be_a_numbered_paddock(self, line: Str, cell: Str, names: PaddockNames) -> Bool {
   if @source is not (:last_muster | :this_muster | :purchases) { return false }
   if line.has(',') or line.has('\t') or line.has(':') { return false }
+  if names.has(cell) and not cells.is_number(cell) { return true }
   words = words_of(cell)
   if words is [no, number] and no.lower_ascii() == "no" { return cells.is_number(number) }
   words.size > 1
