@@ -368,3 +368,8 @@ test "below a header row, a word alone is a heading only in the first column or 
   report = pasted("", "Tag,Paddock,Colour,Note\nBore:\n{row}\n101")
   expect report.animals.map(it => "{it.tag()}@{it.paddock()}").join(" ") == wanted
 }
+
+test "a row number in an ID column isn't sold in place of the animal" {
+  report = pasted("Bore: 1 2 101", "Bore: 2", others: [(:sales, "ID, Tag, Price\n1, 101, 980")])
+  expect report.animals.map(it => it.fate) == [:missing, :seen, :sold]
+}
