@@ -297,3 +297,14 @@ test "a calf is still born this year" {
     each("Y1, calf", "Y1 calf", "Y1, red, calf", "Y1 bull calf", "Y1, heifer, calf", "Y1, Cow calf")
   expect sheet_of("Bore:\n{line}").rows.map(it => it.entry.traits.born) == [2026]
 }
+
+test "an ID column is the tag only where there's no column for the ear tag" (source: Source) {
+  for header in ["Tag", "Tags", "Tag no.", "Tag number", "Ear tag", "VID"] {
+    expect places("ID, {header}, Paddock\n1, 101, Bore", source: source)
+      == places("{header}, ID, Paddock\n101, 1, Bore", source: source)
+    expect sheet_of("ID, {header}, Paddock\n1, , Bore", source: source).rows == []
+  }
+
+  expect sheet_of("ID, EID, Paddock\n101, 9820001, Bore", source: source).rows.map(it => it.id)
+    == ["101"]
+}
