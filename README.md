@@ -48,6 +48,8 @@ A header row has to have a Tag column. Capitals and full stops don't matter, and
 | Markings | Markings, Marks, Colour, Color, Description, Earmark |
 | Status | Status |
 
+If several columns could be the tag, the first that's filled in is used. An ID column is ignored if there's also a Tag, Ear tag or VID column.
+
 ### With no header row
 
 The tag comes first, and then the paddock unless there's a heading. The rest are told by their looks.

@@ -23,8 +23,8 @@ type Unreadable { message: Text }
 type Column = tag | paddock | from | destination | sex | born | age | markings | status | other
 
 table column_named(name: Str) -> Column {
-  "tag" or "tags" or "tag no" or "tag number" or "ear tag" or "id" => :tag
-  "vid" or "eid" or "nlis" or "rfid"           => :tag
+  "tag" or "tags" or "tag no" or "tag number" or "ear tag" or "vid" => :tag
+  "id" or "eid" or "nlis" or "rfid"            => :tag
   "paddock" or "pdk" or "location"             => :paddock
   "to" or "to paddock" or "moved to" or "into" => :destination
   "sex" or "class" or "gender"                 => :sex
@@ -79,7 +79,7 @@ fn Reader.read_line(edit self, line: Str, edit names: PaddockNames) {
   values = split(line)
   filled = values.filter(value => not value.is_empty())
   first = filled.first() else return
-  columns = values.map(value => @column_for(value))
+  columns = @columns_named_by(values)
   if columns.has(:tag) and not cells.is_tag(first) and not @is_an_animal(values, columns, names) {
     @columns = columns
     return
@@ -103,9 +103,22 @@ fn Reader.read_line(edit self, line: Str, edit names: PaddockNames) {
   }
 }
 
-fn Reader.column_for(self, header: Str) -> Column {
-  name = header.lower_ascii().replace(".", "")
-  if @source == :transfers { transfer_column_named(name) } else { column_named(name) }
+fn Reader.columns_named_by(self, headers: [Text]) -> List<Column> {
+  names = headers.map(header => header.lower_ascii().replace(".", ""))
+
+  // Beside the ear tag's own column, an ID may be just the row's number.
+  ignores_id = names.has("id") and names.any(is_the_ear_tag)
+  names.map(name => if ignores_id and name == "id" {
+    Column.other
+  } else if @source == :transfers {
+    transfer_column_named(name)
+  } else {
+    column_named(name)
+  })
+}
+
+fn is_the_ear_tag(name: Text) -> Bool {
+  column_named(name) == :tag and name is not ("id" | "eid" | "nlis" | "rfid")
 }
 
 // A marking such as "NLIS" is a name for the Tag column too. `as_header` has the columns that the
