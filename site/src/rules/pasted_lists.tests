@@ -373,3 +373,9 @@ test "a row number in an ID column isn't sold in place of the animal" {
   report = pasted("Bore: 1 2 101", "Bore: 2", others: [(:sales, "ID, Tag, Price\n1, 101, 980")])
   expect report.animals.map(it => it.fate) == [:missing, :seen, :sold]
 }
+
+test "an animal that was moved on from the yards isn't a stray in the paddock that it went to" {
+  report = pasted("Bore: 101\nCreek: 102", "Tag, Paddock, Moved to\n101, Bore, Creek")
+  expect fences(report) == [] and books(report) == "2 + 0 - 0 = 1 + 0, and 1 not mustered"
+  expect reported(report, :this_muster) == [2]
+}
