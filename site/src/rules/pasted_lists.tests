@@ -379,3 +379,21 @@ test "an animal that was moved on from the yards isn't a stray in the paddock th
   expect fences(report) == [] and books(report) == "2 + 0 - 0 = 1 + 0, and 1 not mustered"
   expect reported(report, :this_muster) == [2]
 }
+
+test "where cattle went after this muster changes neither the books nor the fences" (
+  last: Map<Tag, Paddock>,
+  this: Map<Tag, (Paddock, Paddock?)>,
+) {
+  header = each("To", "Moved to")
+  rows = this.map((tag, places) => "{tag.name}1, {places.0.name}, {places.1?.name else ""}")
+  with_moves = pasted(muster_of(last), "Tag, Paddock, {header}\n{rows.join("\n")}")
+  without = pasted(muster_of(last), "Tag, Paddock, Note\n{rows.join("\n")}")
+  expect outcomes(with_moves) == outcomes(without) and fences(with_moves) == fences(without)
+  expect with_moves.problem_count()
+    == this.count((_, places) => places.1 is some(to) and to != places.0)
+}
+
+test "last season's cattle start where they were moved to, or else where they were found" {
+  report = pasted("Tag, Paddock, Moved to\n1, Bore, Creek\n2, Bore,", "")
+  expect report.animals.map(it => it.entry.paddock) == ["Creek", "Bore"]
+}
