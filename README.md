@@ -50,6 +50,8 @@ A header row has to have a Tag column. Capitals and full stops don't matter, and
 
 If several columns could be the tag, the first that's filled in is used. An ID column is ignored if there's also a Tag, Ear tag or VID column.
 
+In last season's list and the purchases, an animal starts in its To column, or its Paddock column if that's blank. In this season's, it counts where it was found, and a different To is reported, since that move belongs in next season's transfers.
+
 ### With no header row
 
 The tag comes first, and then the paddock unless there's a heading. The rest are told by their looks.

@@ -373,14 +373,14 @@ fn Reader.entry_by_header(
   names: PaddockNames,
 ) -> Entry {
   var entry = Entry { tag: "", paddock: "" }, markings = List<Text>(), others = List<Text>()
-  has_destination = columns.has(:destination)
+  var destination = ""
   for index, value in values {
     if value.is_empty() { continue }
 
     match column_at(index, columns) {
       :tag => if entry.tag.is_empty() { entry.tag = value }
-      :paddock => if not has_destination { entry.paddock = value }
-      :destination => entry.paddock = value
+      :paddock => entry.paddock = value
+      :destination => destination = value
       :sex => entry.traits.sex = cells.sex_of(value) else @doubt(value, "a sex")
       :born =>
         entry.traits.born = cells.birth_year_of(value, @year) else @doubt(value, "a birth year")
@@ -392,7 +392,9 @@ fn Reader.entry_by_header(
     }
   }
 
-  if @source == :transfers and not has_destination {
+  if columns.has(:destination) {
+    entry.paddock = @paddock_given(entry.paddock, destination)
+  } else if @source == :transfers {
     to = names.find(
       if entry.paddock.is_empty() { @heading?.paddock else "" } else { entry.paddock }
     )
@@ -405,6 +407,22 @@ fn Reader.entry_by_header(
 
   entry.traits.markings = markings.join(", ")
   entry
+}
+
+// Chooses between a row's Paddock and To columns, either of which may be blank. This season's
+// cattle count where they were found, or a move from the yards would blame a fence.
+fn Reader.paddock_given(edit self, paddock: Str, destination: Str) -> Text {
+  if @source == :transfers { return destination }
+  if destination.is_empty() { return paddock }
+  if @source != :this_muster { return destination }
+  found: Text = if paddock.is_empty() { @heading?.paddock else return destination } else { paddock }
+  if not cells.is_same_paddock(found, destination) {
+    @report(
+      "This counts in {found}, where it was found. Put its move to {destination} in next season's transfers."
+    )
+  }
+
+  found
 }
 
 // An unquoted comma in the markings makes extra cells. Unless that's the last column, it shifts the
