@@ -65,3 +65,9 @@ test "past the limit, newcomers wait, and no match is called likely" {
   expect found.map(it => (it.candidates.size, it.is_compared, it.is_likely))
     == [(1, true, false), (0, false, false)]
 }
+
+test "a black cow isn't likely to be a red one, however much else they share" {
+  rest = "white face, torn left ear"
+  expect suggested("1, Bore, cow, 2020, red, {rest}", "9, Bore, cow, 2020, black, {rest}")
+    == ["9: 1"]
+}
