@@ -21,6 +21,8 @@ const coats: List<Text> = [
   "black", "brindle", "brown", "cream", "dun", "grey", "red", "roan", "tan",
 ]
 
+const sides: List<Text> = ["left", "right"]
+
 pub data Candidate { former: Animal, score: Int, shared_words: List<Text> }
 
 // The best candidate is first. A suggestion is likely if that one is clearly ahead of the others,
@@ -74,6 +76,13 @@ pub fn suggest(
     every candidate in suggestion.candidates {
       candidate.former.is_unseen()
         and could_become(candidate.former.entry.traits, suggestion.newcomer.entry.traits)
+    }
+  }
+
+  claim every suggestion in result {
+    if suggestion.is_likely {
+      suggestion.candidates.first() is some(best)
+        and not markings_clash(best.former.entry.traits, suggestion.newcomer.entry.traits)
     }
   }
 
@@ -165,8 +174,14 @@ fn score_markings(before: [Text], now: [Text], weights: Map<Text, Int>) -> Int {
   }
 
   if disagree(before, now, coats) { score -= 5 }
-  if disagree(before, now, ["left", "right"]) { score -= 5 }
+  if disagree(before, now, sides) { score -= 5 }
   score - (min(before.size, now.size) - shared)
+}
+
+// Whether the two have different coats, or are marked on opposite sides.
+fn markings_clash(one: Traits, other: Traits) -> Bool {
+  (before, now) = (words_in(one.markings), words_in(other.markings))
+  disagree(before, now, coats) or disagree(before, now, sides)
 }
 
 // Whether each description names one of the choices, and they have none in common.

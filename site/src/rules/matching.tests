@@ -71,3 +71,15 @@ test "a black cow isn't likely to be a red one, however much else they share" {
   expect suggested("1, Bore, cow, 2020, red, {rest}", "9, Bore, cow, 2020, black, {rest}")
     == ["9: 1"]
 }
+
+test "only markings that agree make a likely match" {
+  (before, now, wanted) = each(
+    ("notch left ear", "notch right ear", "9: 1"),
+    ("Gray", "dun", "9: 1"),
+    ("Gray", "grey roan", "9: 1!"),
+    ("notch left ear", "notch ear", "9: 1!"),
+  )
+
+  rest = "Bore, cow, 2020, bob tail, white star"
+  expect suggested("1, {rest}, {before}", "9, {rest}, {now}") == [wanted]
+}
