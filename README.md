@@ -105,7 +105,7 @@ Where the brief is silent, the page works like this:
 - An animal that was seen, though it's recorded as sold or dead, counts as seen until you say that it left afterwards. A write-off lapses if the animal turns up. If another tab changes the station while you're being asked about a write-off, nothing is written off, and you're told.
 - Transfers happened between the musters, in the order listed, with a retagged animal's old tag before its new one, and "We moved" after the written ones under the same tag. An animal found where it started, anywhere that a transfer took it, or in a paddock that one of its transfers names as From, blames no fence. Unless that's where it was expected, it's listed under "Back where they were". One found somewhere else counts against the fence between there and its last recorded paddock, if they share one.
 - Fences are ranked by how many head crossed them, and then shortest first.
-- A match is "likely" only if its markings agree and it has no close rival on either side. Nothing is matched until you accept it.
+- A match is "likely" only if it shares markings, has no other coat colour and no mark on the other side, and has no close rival on either side among the three best that are shown. Nothing is matched until you accept it.
 - Completeness is by mark and recapture, with a 95% Wilson interval. It counts likely matches as found, and writing animals off doesn't raise it.
 
 ## What's proved
@@ -138,7 +138,7 @@ The proofs start at the rows that were read from each list, and end at the figur
 
 **Matches and the herd list**
 
-- A suggested match is always an unseen animal, and never one of the other sex or more than two years apart in age, where both are known.
+- A suggested match is always an unseen animal, and never one of the other sex or more than two years apart in age, where both are known. A likely one never has a clashing coat or side. Which words clash is only tested.
 - The animals chosen for the herd list are just those that are seen, missing or not mustered.
 - Next season has the same map, and no sales, deaths, transfers, ticks or decisions.
 

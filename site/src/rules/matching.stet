@@ -212,9 +212,15 @@ fn word_weights(animals: [Animal]) -> Map<Text, Int> {
 }
 
 fn stands_out(suggestion: Suggestion, all: [Suggestion]) -> Bool {
+  claim if result {
+    suggestion.candidates.first() is some(first)
+      and not markings_clash(first.former.entry.traits, suggestion.newcomer.entry.traits)
+  }
+
   best = suggestion.candidates.first() else return false
   bar = best.score - winning_margin
   best.score >= likely_score
+    and not markings_clash(best.former.entry.traits, suggestion.newcomer.entry.traits)
     and suggestion.candidates[1..].all(other => other.score <= bar)
     and all.all(
       rival => rival.newcomer.id == suggestion.newcomer.id
