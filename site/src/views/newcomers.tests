@@ -96,3 +96,11 @@ test "cattle that weren't compared aren't among those with no match" {
   go_to(tab, "Settle")
   expect tab.is_visible("The 1500 with no match are…")
 }
+
+test "an animal whose tag is part of a year can still be picked" {
+  others = List.filled_by(9, at => "{101 + at}, cow, 2020\n").join("")
+  tab = open_with("Bore:\n{others}20, cow, 2019", "Bore: 900")
+  go_to(tab, "Settle")
+  tab.type("Former tag of 900", "20")
+  expect tab.texts(css("[role=option]"))[0] == "20 · Cow, born 2019 · Bore"
+}
