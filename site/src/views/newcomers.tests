@@ -104,3 +104,16 @@ test "an animal whose tag is part of a year can still be picked" {
   tab.type("Former tag of 900", "20")
   expect tab.texts(css("[role=option]"))[0] == "20 · Cow, born 2019 · Bore"
 }
+
+test "every unseen animal comes first when its tag is typed, in any spelling" {
+  var last = "Run 1234567890:\nY-7 Y71 0042\n"
+  for tag in reverse 1..=12 { last.add("{tag}, cow, 2012\n") }
+  tab = open_with(last, "Bore: 900")
+  go_to(tab, "Settle")
+  spellings: List<(Text, Text)> = [("y 7", "Y-7"), ("Y7", "Y-7"), (" 42", "0042")]
+  for (typed, tag) in spellings + List.filled_by(12, at => ("{at + 1}", "{at + 1}")) {
+    tab.type("Former tag of 900", typed)
+    found = tab.texts(css("[role=option]")).map(line => "{line.cut(' ').0}")
+    expect (typed, found.first(), found.count(it => it == tag)) == (typed, some(tag), 1)
+  }
+}
