@@ -3,6 +3,7 @@ import text_search
 import widgets/combobox
 import widgets/menus
 import widgets/toasts
+import ../rules/cells
 import ../rules/herd { Animal }
 import ../rules/matching { Candidate, Suggestion }
 import ../rules/records { Identity }
@@ -156,8 +157,13 @@ view FormerTag(name: Str, on.pick: Text) {
 
 fn search_unseen(animals: [Animal], typed: Str) -> List<Animal> {
   if typed.is_blank() { return [] }
-  var found =
-    animals.filter(it => it.is_unseen() and text_search.contains(one_line(it), typed.trim()))
+  id = cells.id_of(typed.trim())
+  var found = animals.filter(
+    it => it.is_unseen() and (it.id == id or text_search.contains(one_line(it), typed.trim()))
+  )
+
+  // A short tag is also part of many other tags and birth years.
+  found.sort_by(it => it.id != id)
   found.truncate(most_search_results)
   found
 }
