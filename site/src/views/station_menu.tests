@@ -1,4 +1,4 @@
-import test_tabs { BrowserTab, css }
+import test_tabs { BrowserTab, css, open_tab }
 import ../steps { books_now, go_to, open_with }
 
 with test_tabs
@@ -33,4 +33,12 @@ test "a backup brings back the lists and the decisions, and another file changes
   tab.drop_files("Choose the file", ["backup.json"])
   expect tab.count(css("dialog")) == 0
   expect books_now(tab) == "2 1 1 1 1"
+}
+
+test "a name that's given to the example isn't thrown away without a question" {
+  tab = open_tab("/")
+  go_to(tab, "Lists")
+  tab.type("Station", "Wirra")
+  tab.click("Use my own lists")
+  expect tab.is_visible("Replace Wirra?")
 }
