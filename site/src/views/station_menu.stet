@@ -77,7 +77,7 @@ fn this_year() -> Year? { Year.of((try locale.local_date(Clock.now())).year) }
 action switch_to(other: Station, screen: Screen) {
   skip if running
 
-  if not state.current.is_example {
+  if state.current != example.mulga_downs {
     detail =
       "Its lists, map and decisions go. Undo brings them back only until this page is closed."
     question = "Replace {state.current.title()}?"
