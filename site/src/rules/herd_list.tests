@@ -1,4 +1,5 @@
 import ./example { mulga_downs }
+import ./fixtures { mapped }
 import ./report
 
 test "the list has each animal's latest tag, place and story" {
@@ -113,4 +114,14 @@ test "a tag that next season would take for a total is left out of this one" {
 test "next season isn't started from a list that would lose an animal" {
   herd = report.of(mulga_downs).animals
   expect next_season(mulga_downs, herd + [herd[0]]) is none
+}
+
+test "a paddock that wasn't mustered isn't held against that muster, or its cattle, next season" {
+  var saved = mapped("Bore: 20\nRidge: 1 2 3 4 5 6 7", "Bore: 20\nRidge: 1")
+  saved.set_mustered("Ridge", false)
+  var next = next_season(saved, report.of(saved).animals) else panic("2027 is a year")
+  next.lists[:this_muster] = "Bore: 20\nRidge: 1 2 3 4 5 6"
+  later = report.of(next)
+  expect later.last_muster.percent() == 100
+  expect later.absences.map(it => it.reason) == [:missed]
 }
