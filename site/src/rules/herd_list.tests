@@ -1,5 +1,5 @@
 import ./example { mulga_downs }
-import ./fixtures { mapped }
+import ./fixtures { Paddock, Tag, mapped }
 import ./report
 
 test "the list has each animal's latest tag, place and story" {
@@ -124,4 +124,30 @@ test "a paddock that wasn't mustered isn't held against that muster, or its catt
   later = report.of(next)
   expect later.last_muster.percent() == 100
   expect later.absences.map(it => it.reason) == [:missed]
+}
+
+fn typed(cattle: Map<Tag, Paddock>) -> Text {
+  cattle.map((tag, paddock) => "{paddock.name}: {tag.name}1").join("\n")
+}
+
+test "next season only judges this muster where it was held, and only doubts the cattle it missed" (
+  last: Map<Tag, Paddock>,
+  this: Map<Tag, Paddock>,
+  following: Map<Tag, Paddock>,
+  unticked: Paddock,
+) {
+  var saved = mapped(typed(last), typed(this))
+  saved.set_mustered(unticked.name, false)
+  first = report.of(saved)
+  var next = next_season(saved, first.animals) else panic("2027 is a year")
+  next.lists[:this_muster] = typed(following)
+  later = report.of(next)
+  for at, paddock in first.paddocks {
+    if paddock.tally.carried > 0 { expect later.paddocks[at].last_muster.sample == 0 }
+  }
+
+  for absence in later.absences {
+    was_missing = first.absences.any(it => it.animal.id == absence.animal.id)
+    expect (absence.reason == :unseen_twice) == was_missing
+  }
 }
