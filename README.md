@@ -106,7 +106,7 @@ Where the brief is silent, the page works like this:
 - Transfers happened between the musters, in the order listed, with a retagged animal's old tag before its new one, and "We moved" after the written ones under the same tag. An animal found where it started, anywhere that a transfer took it, or in a paddock that one of its transfers names as From, blames no fence. Unless that's where it was expected, it's listed under "Back where they were". One found somewhere else counts against the fence between there and its last recorded paddock, if they share one.
 - Fences are ranked by how many head crossed them, and then shortest first.
 - A match is "likely" only if it shares markings, has no other coat colour and no mark on the other side, and has no close rival on either side among the three best that are shown. Nothing is matched until you accept it.
-- Completeness is by mark and recapture, with a 95% Wilson interval. It counts likely matches as found, and writing animals off doesn't raise it.
+- Completeness is by mark and recapture, with a 95% Wilson interval. It counts likely matches as found, and an animal that's written off as not found. Last season's muster isn't judged in a paddock where it saw nothing, or where any animal is listed as `Not mustered`.
 
 ## What's proved
 
@@ -146,7 +146,7 @@ The claims about handlers rest on Stet's model of a page, which is experimental.
 
 ## What's checked as it runs
 
-Each time that you start next season, the new list is read back. Unless it has exactly this herd, with each animal's tag, its paddock and whether it was seen, the season isn't started and you're told. It's proved that this check is made. That a herd passes it, and keeps its sexes, ages and markings, is only tested.
+Each time that you start next season, the new list is read back. Unless it has exactly this herd, with each animal's tag, its paddock and its status, the season isn't started and you're told. It's proved that this check is made. That a herd passes it, and keeps its sexes, ages and markings, is only tested.
 
 ## What's only tested
 

@@ -220,8 +220,8 @@ rules/completeness.stet: rules/completeness.tests
 
 A paddock that was only carried last season counts as mustered then
 rules/completeness.stet: rules/completeness.tests
-- .filter(it => it.was_seen).map
-+ .map
+- it.was_seen() and not skipped
++ not skipped
 
 The herd list has last season's markings
 rules/herd.stet: rules/herd.tests

@@ -1,16 +1,12 @@
 // Reads one cell of a pasted list, however the person in the yards happened to write it.
 import csv
 import unicode
-import ./records { Sex, Year }
+import ./records { Sex, Status, Year }
 
 const no_tag_words: List<Text> = ["no tag", "notag", "nt", "untagged", "lost tag"]
 
 // These may stand for a tag, or may mean that there was no animal.
 const blanks: List<Text> = ["lost", "none", "-", "?"]
-
-const unseen_words: List<Text> = [
-  "missing", "missed", "not mustered", "not seen", "unseen", "not found", "absent",
-]
 
 const age_units: List<Text> = ["", "y", "yo", "yr", "yrs", "year", "years", "years old"]
 const oldest_age = 30
@@ -34,12 +30,18 @@ pub fn says_no_tag(cell: Str) -> Bool { no_tag_words.has(cell.lower_ascii()) }
 
 pub fn means_no_tag(cell: Str) -> Bool { says_no_tag(cell) or blanks.has(cell.lower_ascii()) }
 
-pub fn means_unseen(cell: Str) -> Bool { unseen_words.has(cell.lower_ascii()) }
+pub fn status_of(cell: Str) -> Status {
+  match cell.lower_ascii() {
+    "missing" | "missed" | "not seen" | "unseen" | "not found" | "absent" => :missing
+    "not mustered" => :not_mustered
+    else => :seen
+  }
+}
 
 // Such an animal may have left before the muster, or after it.
 pub fn means_gone(cell: Str) -> Bool { cell.lower_ascii() is "sold" | "dead" | "died" }
 
-pub fn casts_doubt_on_sighting(cell: Str) -> Bool { means_unseen(cell) or means_gone(cell) }
+pub fn casts_doubt_on_sighting(cell: Str) -> Bool { status_of(cell) != :seen or means_gone(cell) }
 
 pub fn has_digit(cell: Str) -> Bool { cell.bytes.any(c => digits.has(c)) }
 

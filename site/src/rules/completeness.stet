@@ -1,7 +1,7 @@
 // Estimates how complete each muster was, by mark and recapture. The cattle that one muster found
 // are a sample of the herd, and the share of them that the other found is that one's completeness.
 import ./herd { Animal }
-import ./records { Records }
+import ./records { Entry, Records }
 
 // Of `sample` animals that should have been there, the muster found `found`.
 pub data Estimate { found: Size = 0, sample: Size = 0 } where found <= sample
@@ -55,14 +55,14 @@ pub fn of_this_muster(animals: [Animal], records: Records, likely: Map<Text, Tex
 // The sample is the cattle seen now that must have been on the station then, in a paddock that was
 // mustered. One that may be a calf isn't in it until the manager has said.
 pub fn of_last_muster(animals: [Animal], records: Records, likely: Map<Text, Text>) -> Estimate {
-  mustered = Set.of(records.opening.values().filter(it => it.was_seen).map(it => it.paddock))
+  mustered = mustered_last_season(records.opening.values())
   probably_seen = Set.of(likely.values())
   var estimate = Estimate {}
   for animal in animals {
     if not mustered.has(animal.entry.paddock) { continue }
     match animal.origin {
       :opening => if animal.sighting is not none or probably_seen.has(animal.id) {
-        estimate.add(animal.entry.was_seen)
+        estimate.add(animal.entry.was_seen())
       }
       :missed_before => estimate.add(false)
       :unidentified => {
@@ -74,6 +74,12 @@ pub fn of_last_muster(animals: [Animal], records: Records, likely: Map<Text, Tex
   }
 
   estimate
+}
+
+// A few cattle may have been seen in a paddock whose others are listed as not mustered.
+fn mustered_last_season(opening: [Entry]) -> Set<Text> {
+  skipped = Set.of(opening.filter(it => it.status == :not_mustered).map(it => it.paddock))
+  Set.of(opening.filter(it => it.was_seen() and not skipped.has(it.paddock)).map(it => it.paddock))
 }
 
 // How many cattle both musters are likely to have missed, to the nearest head. For each one that

@@ -15,7 +15,7 @@ test "this muster is judged only on cattle that it could have found" {
 
 test "the last muster is judged on the grown cattle that turned up since" {
   var records = musters("1@Bore 2@Bore 3@Bore", "1@Bore 2@Bore 6@Bore 7@Bore 8@Bore 9@Creek")
-  records.opening["2"].was_seen = false
+  records.opening["2"].status = :missing
   records.sightings["6"].traits.born = 2025
   for id in ["7", "9"] { records.sightings[id].traits.born = 2024 }
   var decisions = Decisions {}
@@ -55,7 +55,7 @@ test "this muster should have found the cattle that were bought" {
 
 test "the last muster isn't judged on a paddock where it saw nothing" {
   var records = musters("1@Bore 2@Creek", "1@Bore 2@Creek")
-  records.opening["2"].was_seen = false
+  records.opening["2"].status = :missing
   expect of_last_muster(herd.reconcile(records, Decisions {}), records, Map())
     == Estimate { found: 1, sample: 1 }
 }

@@ -3,7 +3,7 @@ import csv
 import fields
 import ./cells
 import ./herd { Animal }
-import ./records { Entry, Year }
+import ./records { Entry, Status, Year }
 import ./station { Station }
 import ./strays
 
@@ -113,11 +113,19 @@ pub fn next_season(saved: Station, animals: [Animal]) -> Station? {
   if opening.map(as_listed).sorted() == closing.map(as_closed).sorted() { next } else { none }
 }
 
-// A tag, its paddock in any spelling, and whether the animal was seen.
-type Standing = (Text, Text, Bool)
+// A tag, its paddock in any spelling, and its status as a number, so that these can be sorted.
+type Standing = (Text, Text, Int)
 
-fn as_listed(entry: Entry) -> Standing { (entry.tag, cells.key_of(entry.paddock), entry.was_seen) }
+fn as_listed(entry: Entry) -> Standing {
+  (entry.tag, cells.key_of(entry.paddock), Int(entry.status))
+}
 
 fn as_closed(animal: Animal) -> Standing {
-  (animal.tag(), cells.key_of(animal.paddock()), animal.fate == :seen)
+  status: Status = match animal.fate {
+    :seen => :seen
+    :carried => :not_mustered
+    else => :missing
+  }
+
+  (animal.tag(), cells.key_of(animal.paddock()), Int(status))
 }

@@ -22,7 +22,7 @@ test "next season opens with exactly the cattle that this one closed with" {
   closing = on_books(report.of(mulga_downs).animals)
   next = report.of(next_season(mulga_downs, closing) else panic("2027 is a year"))
   expect next.problem_count() == 0 and next.tally.opening == 386
-  expect next.animals.count(it => not it.entry.was_seen) == 33 + 34
+  expect next.animals.count(it => not it.entry.was_seen()) == 33 + 34
   expect described(next.animals) == described(closing)
 }
 

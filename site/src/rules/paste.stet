@@ -3,7 +3,7 @@
 import csv
 import unicode
 import ./cells { PaddockNames }
-import ./records { Entry, Traits }
+import ./records { Entry, Status, Traits }
 
 pub table Source | title: Str             | needs_paddock: Bool | allows_untagged: Bool {
   last_muster    | "Last season's muster" | true                | true
@@ -386,7 +386,7 @@ fn Reader.entry_by_header(
         entry.traits.born = cells.birth_year_of(value, @year) else @doubt(value, "a birth year")
       :age => entry.traits.born = cells.born_of(value, @year) else @doubt(value, "an age")
       :markings => markings.push(value)
-      :status => entry.was_seen = @was_seen(value)
+      :status => entry.status = @read_status(value)
       :from => {}
       :other => others.push(value)
     }
@@ -447,14 +447,14 @@ fn Reader.from_cell(self, values: [Text], columns: [Column]) -> Str {
   values.get(columns.find(column) else return "") else ""
 }
 
-fn Reader.was_seen(edit self, status: Str) -> Bool {
+fn Reader.read_status(edit self, status: Str) -> Status {
   if @source is :last_muster | :this_muster and cells.means_gone(status) {
     @report(
       "This one is marked “{status}”, but counts as seen. Only the sales and deaths remove an animal."
     )
   }
 
-  not cells.means_unseen(status)
+  cells.status_of(status)
 }
 
 fn Reader.doubt<T>(edit self, value: Str, wanted: Str) -> T? {
@@ -544,7 +544,7 @@ fn Reader.add(edit self, take typed: Entry, edit names: PaddockNames, from: Str 
     names.spell(entry.paddock)
   }
 
-  if @source == :this_muster and entry.was_seen and cells.casts_doubt_on_sighting(entry.paddock) {
+  if @source == :this_muster and entry.was_seen() and cells.casts_doubt_on_sighting(entry.paddock) {
     @report(
       "This counts as seen, in a paddock called {entry.paddock}. If it wasn't seen, take it out."
     )

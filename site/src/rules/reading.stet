@@ -19,7 +19,7 @@ pub fn Station.read(self) -> Reading {
   }
 
   // Only cattle that were seen are sightings.
-  claim every _, entry in result.records.sightings { entry.was_seen }
+  claim every _, entry in result.records.sightings { entry.was_seen() }
 
   // A tick decides whether its paddock was mustered. Without one, the cattle seen in it do.
   claim every paddock: Text {
@@ -160,14 +160,14 @@ fn Station.mustered_among(self, paddocks: [Text], rows: [Row]) -> Set<Text> {
       with_cattle.has(paddock) == has_seen_cattle(rows[..at], paddock)
     }
 
-    if row.entry.was_seen { with_cattle.add(row.entry.paddock) }
+    if row.entry.was_seen() { with_cattle.add(row.entry.paddock) }
   }
 
   Set.of(paddocks.filter(paddock => @tick_for(paddock) else with_cattle.has(paddock)))
 }
 
 pub spec fn has_seen_cattle(rows: [Row], paddock: Str) -> Bool {
-  any row in rows { row.entry.was_seen and row.entry.paddock == paddock }
+  any row in rows { row.entry.was_seen() and row.entry.paddock == paddock }
 }
 
 // The lists that bring animals in come first, so that the others can be checked against them.
@@ -223,7 +223,7 @@ spec fn has_just_for(id: Str, records: Records, source: Source, rows: [Row]) -> 
     :purchases => records.purchases.get(id)
       == if records.opening.has(id) { none } else { own.first()?.entry }
     :this_muster => records.sightings.get(id)
-      == rows.filter(row => row.id == id and row.entry.was_seen).first()?.entry
+      == rows.filter(row => row.id == id and row.entry.was_seen()).first()?.entry
     :sales => records.sold.has(id) == not own.is_empty()
     :deaths => records.dead.has(id) == (not own.is_empty() and not records.sold.has(id))
     :transfers => (records.transfers.get(id) else []) == moves_in(rows, id)
@@ -272,7 +272,7 @@ fn enter(edit records: Records, source: Source, row: Row) -> Text? {
       return enter_once(edit records.purchases, row)
     }
     :this_muster => {
-      if not row.entry.was_seen { return none }
+      if not row.entry.was_seen() { return none }
       return enter_once(edit records.sightings, row)
     }
     :sales => {

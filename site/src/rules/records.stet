@@ -23,9 +23,13 @@ pub fn Traits.sex_and_age(self) -> Text {
   if sex.is_empty() { "Born {year}" } else { "{sex}, born {year}" }
 }
 
-// One line of a list. The tag is empty if the animal had none. `was_seen` is false for an animal
-// that a herd list carried on the books without a sighting.
-pub data Entry { tag: Text, paddock: Text, traits: Traits = Traits {}, was_seen: Bool = true }
+// A herd list keeps an animal on the books though it was missed, or wasn't looked for.
+pub type Status = seen | missing | not_mustered
+
+// One line of a list. The tag is empty if the animal had none.
+pub data Entry { tag: Text, paddock: Text, traits: Traits = Traits {}, status: Status = :seen }
+
+pub fn Entry.was_seen(self) -> Bool { @status == :seen }
 
 // A list's entries by id. An id is the tag, or one that's made up for an animal that had none.
 pub type Roll = Map<Text, Entry>

@@ -221,7 +221,7 @@ fn absences_in(animals: [Animal], year: Int, likely: Map<Text, Text>) -> List<Ab
   animals.filter(animal => animal.fate == :missing).map(animal => {
     reason: Reason = if probably_retagged.has(animal.id) {
       :lost_tag
-    } else if not animal.entry.was_seen {
+    } else if animal.entry.status == :missing {
       :unseen_twice
     } else if animal.entry.traits.born is some(born) and year - born >= old_age {
       :old_age

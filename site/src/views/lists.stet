@@ -129,7 +129,7 @@ fn marks_for(problems: [paste.Problem], text: Str) -> List<code_view.Mark> {
 }
 
 fn summarize(sheet: Sheet, source: Source) -> Text {
-  rows = sheet.rows.filter(row => source != :this_muster or row.entry.was_seen)
+  rows = sheet.rows.filter(row => source != :this_muster or row.entry.was_seen())
   head = Set.of(rows.map(row => row.id)).size
   if head == 0 { return "Nothing listed" }
   if not source.needs_paddock { return "{head.with_commas()} head" }
