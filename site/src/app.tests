@@ -122,6 +122,13 @@ test "ten thousand head that were all transferred, of which a thousand are marke
   expect tab.count(css("#far-strays, #back-again")) == 0
 }
 
+// With no header row, the second cell is the paddock.
+test "ten thousand head whose electronic tags are taken for paddocks don't freeze the page" {
+  set_time_limit(120s)
+  list = List.filled_by(10_000, n => "Y{n}\t982 {n.zero_pad(12)}\tBore").join("\n")
+  expect books_for(list, list) == "500 0 0 500 0"
+}
+
 test "a paddock with one sighting is queried, and then has nothing missing" {
   tab = open_with("Ridge: 1 2 3 4 5 6 7", "Ridge: 1")
   expect books_now(tab) == "7 0 0 1 6"
