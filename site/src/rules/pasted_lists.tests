@@ -397,3 +397,16 @@ test "last season's cattle start where they were moved to, or else where they we
   report = pasted("Tag, Paddock, Moved to\n1, Bore, Creek\n2, Bore,", "")
   expect report.animals.map(it => it.entry.paddock) == ["Creek", "Bore"]
 }
+
+test "no list makes more than 500 paddocks, and every animal that's left out for it is reported" {
+  source = each(Source.last_muster, Source.this_muster, Source.purchases, Source.transfers)
+  pattern = each("Y#, Run #", "Run #: Y#", "Tag, Paddock\nY#, Run #", "To Run #:\nY#")
+  text = List.filled_by(520, n => pattern.replace("#", "{n}")).join("\n")
+  report = pasted("", "", others: [(source, "{text}\nTag, Paddock\nY999, Bore")])
+  expect report.paddocks.size == 500
+
+  // The map has three of them.
+  sheet = report.sheets[source]
+  expect sheet.rows.size == 497 + 1
+  expect sheet.problems.count(it => it.message.contains("500 paddocks")) == 23
+}
