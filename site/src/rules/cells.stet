@@ -128,6 +128,8 @@ pub fn PaddockNames.has(self, typed: Str) -> Bool { @find(typed) is not none }
 
 pub fn PaddockNames.find(self, typed: Str) -> Text? { @spellings.get(key_of(typed)) }
 
+pub fn PaddockNames.count(self) -> Int { @spellings.size }
+
 pub fn PaddockNames.all(self) -> List<Text> { @spellings.values() }
 
 pub fn is_same_paddock(one: Str, other: Str) -> Bool { key_of(one) == key_of(other) }

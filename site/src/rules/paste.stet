@@ -206,13 +206,14 @@ fn Reader.is_bare_heading(self, cell: Str, names: PaddockNames) -> Bool {
 fn Reader.start_heading(edit self, title: Str, edit names: PaddockNames) {
   // A heading in the sales may be a buyer, who mustn't be taken for one of the paddocks.
   if not @source.needs_paddock { return }
-  if @source != :transfers or is_one_place(title, names) {
-    @heading = Heading { paddock: names.spell(title) }
-    return
-  }
 
   // If this one can't be read, the cattle below it mustn't go where the last heading said.
   @heading = none
+  if @source != :transfers or is_one_place(title, names) {
+    @heading = Heading { paddock: paddock_named(title, edit names) }
+    return
+  }
+
   words = words_of(title)
   start = if words[0].lower_ascii() == "from" { 1 } else { 0 }
   is_only_a_start = names.has(words[start..].join(" "))
@@ -220,12 +221,31 @@ fn Reader.start_heading(edit self, title: Str, edit names: PaddockNames) {
     if is_only_a_start or words[at].lower_ascii() != "to" { continue }
     (from, to) = (words[start..at].join(" "), words[at + 1..].join(" "))
     if is_one_place(from, names) and is_one_place(to, names) {
-      @heading = Heading { paddock: names.spell(to), from: names.find(from), is_move: true }
+      @heading = Heading {
+        paddock: paddock_named(to, edit names),
+        from: names.find(from),
+        is_move: true,
+      }
+
       return
     }
   }
 
   fail Unreadable { message: "“{title}” isn't one move. Write it like “Bore to Creek:”." }
+}
+
+// This is more than the map has squares. Thousands would freeze the page, and only come of taking
+// some other column for the paddock.
+const most_paddocks = 500
+
+fn paddock_named(typed: Str, edit names: PaddockNames) -> Text {
+  if names.count() >= most_paddocks and not names.has(typed) {
+    fail Unreadable {
+      message: "“{typed}” would make more than {most_paddocks} paddocks. If it isn't one, add a header row.",
+    }
+  }
+
+  names.spell(typed)
 }
 
 const signs_of_a_move: List<Text> = [" to ", " from ", " into ", " - ", ">", "→"]
@@ -541,7 +561,7 @@ fn Reader.add(edit self, take typed: Entry, edit names: PaddockNames, from: Str 
     @heading?.paddock
       else fail Unreadable { message: "This has no paddock. Put a line such as “Bore:” above it." }
   } else {
-    names.spell(entry.paddock)
+    paddock_named(entry.paddock, edit names)
   }
 
   if @source == :this_muster and entry.was_seen() and cells.casts_doubt_on_sighting(entry.paddock) {
