@@ -90,6 +90,7 @@ pub fn of(saved: Station) -> Report {
   claim result.sheets == saved.read().sheets
   claim result.animals == herd.reconcile(saved.read().records, saved.decisions)
   claim result.inspections == strays.inspection_order(result.animals, saved.layout.fences())
+  claim result.suggestions == matching.suggest(result.animals, saved.layout.fences())
   claim result.tally == tally.of_station(result.animals)
   claim result.paddocks.map(it => it.name) == saved.read().paddocks
   claim every paddock in result.paddocks {

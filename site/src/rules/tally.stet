@@ -45,6 +45,12 @@ pub fn of_paddock(animals: [Animal], paddock: Str) -> Tally {
   claim result.seen == animals.count(it => it.fate == :seen and it.paddock() == paddock)
   claim result.missing == animals.count(it => it.fate == :missing and it.paddock() == paddock)
   claim result.carried == animals.count(it => it.fate == :carried and it.paddock() == paddock)
+  claim result.transferred
+    == animals.count(it => it.expected_in() == paddock)
+      - animals.count(it => it.entry.paddock == paddock)
+  claim result.strayed
+    == animals.count(it => it.paddock() == paddock)
+      - animals.count(it => it.expected_in() == paddock)
 
   var tally = Tally {}
   for animal in animals {
