@@ -161,3 +161,14 @@ test "work goes on when the browser's storage is full" {
   tab.type("Known deaths", "3")
   expect books_now(tab) == "3 0 2 1 0"
 }
+
+test "the manager is warned if he pastes his musters over the example, and leaves its sales" {
+  tab = open_tab("/")
+  go_to(tab, "Lists")
+  tab.type("Last season's muster", "Bore: Y100")
+  tab.type("This season's muster", "Bore: Y100")
+  go_to(tab, "Overview")
+  expect tab.texts(css("#made-up")) == [
+    "These figures still include the example's made-up lists: Sales, Known deaths, Transfers, Purchases.",
+  ]
+}
