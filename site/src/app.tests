@@ -1,4 +1,5 @@
 import test_tabs { css, open_tab }
+import ./rules/paste { Source }
 import ./steps { books, books_now, go_to, open_with }
 
 with test_tabs
@@ -171,4 +172,17 @@ test "the manager is warned if he pastes his musters over the example, and leave
   expect tab.texts(css("#made-up")) == [
     "These figures still include the example's made-up lists: Sales, Known deaths, Transfers, Purchases.",
   ]
+}
+
+test "each of the example's lists is named until it's been replaced" {
+  tab = open_tab("/")
+  expect tab.count(css("#made-up")) == 0
+  for at, source in Source.all {
+    go_to(tab, "Lists")
+    tab.type(source.title, "Bore: 1")
+    go_to(tab, "Overview")
+    left = Source.all[at + 1..].map(it => "{it.title}")
+    named = tab.texts(css("#made-up")).map(text => "{text.cut(':').1 else ""}")
+    expect named == if left.is_empty() { [] } else { [" {left.join(", ")}."] }
+  }
 }
