@@ -12,7 +12,7 @@ It's written in Stet, whose pages are experimental. It has only been tried in Ch
 
 ## Using it
 
-It opens on a made-up station. Press **Use my own lists** to start yours.
+It opens on a made-up station. Press **Use my own lists** to start yours. If you paste over the example instead, the Overview names any made-up lists that are left.
 
 1. **Lists.** Paste both musters, and any sales, deaths, transfers and purchases.
 2. **Map.** Drag out a block for each paddock. Where two meet, they share a fence.

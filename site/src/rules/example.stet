@@ -185,3 +185,8 @@ fn Writer.tell(edit self, place: Place, story: Story, sex: Str) {
     :bought => for source in [Source.purchases, :this_muster] { @write(source, entry) }
   }
 }
+
+// The example's lists that are still in a station, which may otherwise be the manager's own.
+pub fn lists_left_in(saved: Station) -> List<Source> {
+  Source.all.filter(source => saved.list(source) == mulga_downs.list(source))
+}

@@ -1,4 +1,5 @@
 // The first screen: the books, and what the two musters show.
+import ../rules/example
 import ../screens
 import ../state
 import ./balance { Balance }
@@ -30,7 +31,13 @@ pub view Overview() {
 // Reasons not to trust the figures yet.
 view Doubts() {
   problems = state.findings.problem_count()
+  made_up = example.lists_left_in(state.current).map(source => "{source.title}")
 
+  if not state.current.is_example and not made_up.is_empty() {
+    <p class="alert warning" id="made-up">
+      "These figures still include the example's made-up lists: {made_up.join(", ")}."
+    </p>
+  }
   if problems > 0 {
     <p class="alert warning">
       <span>
