@@ -3,7 +3,7 @@ import test_tabs { BrowserTab, css, open_tab }
 import ../rules/changes { Change }
 import ../rules/example { mulga_downs }
 import ../rules/layout { Square }
-import ../steps { books_now, go_to, open_saved, open_with }
+import ../steps { books_now, go_to, open_with }
 
 with test_tabs
 
@@ -48,20 +48,26 @@ test "a name that's given to the example isn't thrown away without a question" {
 }
 
 test "only the example as it came is replaced without a question" {
-  change: Change = each(
-    Change.rename("Wirra"),
+  set_time_limit(120s)
+  edits: List<Change> = [
+    :rename("Wirra"),
     :set_year(2030),
     :set_list(:sales, "1"),
     :set_mustered("Bore", false),
     :paint(Square { column: 0, row: 0 }, Square { column: 3, row: 3 }, "Dam"),
     :set_width(50),
     :rule_on(["Y903"], :still_here),
-  )
+  ]
 
-  var saved = copy mulga_downs
-  changes.apply(edit saved, change)
-  tab = open_saved(saved)
-  choose(tab, each("New station", "Show the example"))
-  tab.click("Cancel")
-  expect tab.stored(:local, "station") == json.encode(saved)
+  tab = open_tab("/")
+  for change in edits {
+    var saved = copy mulga_downs
+    changes.apply(edit saved, change)
+    tab.store(:local, "station", json.encode(saved))
+    for item in ["New station", "Show the example"] {
+      choose(tab, item)
+      tab.click("Cancel")
+      expect tab.stored(:local, "station") == json.encode(saved)
+    }
+  }
 }
