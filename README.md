@@ -86,7 +86,7 @@ With no header row, a plain number after a comma or a semicolon is never taken f
 
 - A paddock's name needs a colon if it has a digit in it. In a muster or the purchases with no header row, a line with no comma, tab or colon is left out and reported if it's `No` and a number, or a plain number followed only by words of which none is a sex or an age. That's `No 3` or `12 Mile`, and also `106 red`, so write that animal as `106, red`. Until you mend the line, the cattle below it stay under the heading before.
 - `105 cow red` and `Y 107` are animals. So are `7 Bull Run` and `P1` with no colon, but if the map or an earlier line has a paddock of that name, they're reported.
-- `Cows` or `Steers` with no colon is reported, unless you have such a paddock. Below a header row, a word by itself is only a heading in the first column or the paddock's.
+- `Cows` or `Steers` with no colon is reported, unless you have such a paddock. Below a header row, a new name by itself is only a heading in the first, the Tag or the Paddock column.
 - In any list, a line whose first word is `Total`, in any case, is left out and reported. So is one whose heading or first cell has the word `total`, `totals` or `subtotal` in it, or is just `Head`, `Count` or `Tally`. That includes a paddock called Total Creek, and a tag such as `Total-1` in any column.
 - A line that would make more than 500 paddocks is left out and reported.
 - A paddock is the same whatever its capitals, and with or without `paddock` or `pdk` after it or an apostrophe before it. An apostrophe at the start of a cell is dropped, and a tab inside one becomes a space.

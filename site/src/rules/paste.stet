@@ -91,7 +91,7 @@ fn Reader.read_line(edit self, line: Str, edit names: PaddockNames) {
     @start_heading(name, edit names)
     @add_run(words_of(rest) + filled[1..], edit names)
   } else if filled.size == 1
-      and @is_in_a_headings_column(values)
+      and (names.has(first) or @is_in_a_headings_column(values))
       and @is_bare_heading(first, names) {
     @start_heading(first, edit names)
   } else if @columns is some(named) {
@@ -191,7 +191,7 @@ fn Reader.is_heading(self, name: Str, rest: Str, filled: [Text]) -> Bool {
 fn Reader.is_in_a_headings_column(self, values: [Text]) -> Bool {
   columns = @columns else return true
   at = values.find_where(value => not value.is_empty()) else return false
-  at == 0 or columns.get(at) is some(:paddock | :destination)
+  at == 0 or columns.get(at) is some(:tag | :paddock | :destination)
 }
 
 // The colon can be left off a name that has letters, and couldn't be anything else.

@@ -357,8 +357,10 @@ test "a word alone on its line makes no paddock if it's about the cattle, and no
   }
 }
 
-test "below a header row, a word alone is a heading only in the first column or the paddock's" {
+test "below a header row, a word alone is a heading unless it's a note or a marking" {
   (row, wanted) = each(
+    (",,Creek,", "101@Creek"),
+    (",Tag\n,Dam\n,102\nTag", "102@Dam 101@Dam"),
     ("Creek,,,", "101@Creek"),
     (",Creek,,", "101@Creek"),
     (",,red,", "@Bore 101@Bore"),
