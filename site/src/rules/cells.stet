@@ -9,7 +9,7 @@ const no_tag_words: List<Text> = ["no tag", "notag", "nt", "untagged", "lost tag
 const blanks: List<Text> = ["lost", "none", "-", "?"]
 
 const age_units: List<Text> = ["", "y", "yo", "yr", "yrs", "year", "years", "years old"]
-const oldest_age = 30
+pub const oldest_age = 30
 const digits = ascii_set("0123456789")
 const tag_characters = ascii_set_where(c => c is '0'..='9' | 'A'..='Z' | 'a'..='z' | '-' | '/')
 

@@ -143,10 +143,10 @@ fn Reader.is_an_animal(self, values: [Text], as_header: [Column], names: Paddock
 
 fn Reader.has_column(self, column: Column) -> Bool { @columns?.has(column) else false }
 
+const about_totals = "A total isn't an animal or a paddock."
+
 fn refuse_total(text: Str) {
-  if first_word(text).lower_ascii() == "total" {
-    fail Unreadable { message: "A total isn't an animal or a paddock." }
-  }
+  if first_word(text).lower_ascii() == "total" { fail Unreadable { message: about_totals } }
 }
 
 // `label` starts a line that isn't a header row, such as "Grand total: 45" or "Head, 45".
@@ -154,7 +154,7 @@ fn refuse_count(label: Str) {
   name = label.trim().lower_ascii()
   words = words_of(name.replace("-", " ")).map(first_word)
   if name is "head" | "count" | "tally" or words.any(it => it is "total" | "totals" | "subtotal") {
-    fail Unreadable { message: "A total isn't an animal or a paddock." }
+    fail Unreadable { message: about_totals }
   }
 }
 
@@ -337,7 +337,8 @@ fn Reader.read_words(edit self, line: Str, edit names: PaddockNames) {
     }
   }
 
-  for start in 1..words.size { @refuse_status(words[start..].join(" ")) }
+  // A status is one word or two.
+  for start in max(1, words.size - 2)..words.size { @refuse_status(words[start..].join(" ")) }
   @add(@entry_by_looks(phrases_of(words), names), edit names)
 }
 
@@ -366,7 +367,8 @@ fn Reader.may_be_low_tags(self, filled: [Text]) -> Bool {
   if @heading is none or not @is_an_age(second) { return false }
   if not filled.all(cell => @is_only_a_tag(cell)) { return false }
   tag = first.to_int() else return filled.size > 2
-  filled.size > 2 or (second.to_int() is some(next) and next - 30 <= tag <= next + 30)
+  filled.size > 2
+    or (second.to_int() is some(next) and next - cells.oldest_age <= tag <= next + cells.oldest_age)
 }
 
 fn Reader.is_an_age(self, cell: Str) -> Bool {
