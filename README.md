@@ -10,6 +10,18 @@ It's written in Stet, whose pages are experimental. It has only been tried in Ch
     stet release        # writes the site to site/dist
     slow/plant.py       # plants 46 mistakes, one at a time, to see that the tests catch them
 
+## Open questions for the owner
+
+Each of these can give a wrong figure with no line reported. The spec doesn't settle them, so they've been left as they are.
+
+1. **Should changing the year by hand clear the ticks and decisions?** It keeps them, so that a mistyped year can be mended. But if you reuse a station that way, last year's tick makes cattle missing from a paddock that you didn't muster, and last year's write-offs and "We moved" apply to the new lists. **Start next season** clears them all.
+2. **Should transfers be put in order of their dates?** They're followed in the order listed. If the newest is first, an unseen animal is expected in the wrong paddock, and can be missing when it's really in one that wasn't mustered.
+3. **Should a move after the muster be carried into next season?** The herd list has each animal where it was found. Unless you enter that move again next season, it blames a fence.
+4. **Should an animal have both a visual and an electronic tag?** Only the first that's filled in is used. One that keeps its electronic tag isn't matched by it, and two musters with those columns in different orders don't match at all.
+5. **Should a column such as `Seen` or `Present` be read?** It's ignored, so a row with `N` there is a sighting. Only a Status column says otherwise.
+6. **Should a `Year` column mean the year of birth?** It does. If it's the muster's year, every unknown tag is taken for a calf's. An animal that's born this year is never asked about, so it can't be marked as a neighbour's either.
+7. **Should `101-105` be a range?** It's one tag, as `21-104` is. Likewise `Steers:` or `Paddock: 3` makes a paddock, `P1` with no colon is an animal until that paddock is known, and a row with only a paddock is a heading and not an untagged animal.
+
 ## Using it
 
 It opens on a made-up station. Press **Use my own lists** to start yours. If you paste over the example instead, the Overview names any made-up lists that are left.
@@ -121,7 +133,7 @@ The proofs start at the rows that were read from each list, and end at the figur
 
 **The books**
 
-- The station's figures balance. So do each paddock's, counting its transfers and strays. The figures count the same animals that the screens are given.
+- The station's figures balance. So do each paddock's, counting its transfers and strays. There, a stray is any animal that was found away from where it was expected, even one that's "Back where they were". The figures count the same animals that the screens are given.
 - Each animal on last season's list or in the purchases is there once, with its own entry and just its own transfers. Every other animal is a sighting, and as many animals have a sighting as there are sightings.
 - An animal whose tag was read is never unseen, and is never taken for another.
 - A paddock that wasn't mustered has nothing missing, and one that was has nothing "not mustered". The cattle offered for writing off are just the missing ones.
