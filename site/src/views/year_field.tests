@@ -1,5 +1,9 @@
-import test_tabs { BrowserTab, css, in_row }
-import ../steps { books_now, go_to, open_with }
+import json
+import test_tabs { BrowserTab, css, in_row, open_tab }
+import ../rules/fixtures { mapped }
+import ../rules/layout
+import ../rules/station { Station }
+import ../steps { books_now, go_to, open_saved, open_with }
 
 with test_tabs
 
@@ -43,4 +47,59 @@ test "with nothing to clear, the year just changes" {
   tab = open_with("Bore: 11 12", "Bore: 11")
   type_year(tab, "2027")
   expect tab.count(css("dialog")) == 0 and tab.is_visible("The 2026 and 2027 musters compared")
+}
+
+fn saved_in(tab: BrowserTab) -> Station? {
+  json.try_decode<Station>(try tab.stored(:local, "station"))
+}
+
+type Work = tick | untick | identity | verdict | we_moved | fence_result
+
+fn with_work(work: Work, take saved: Station) -> Station {
+  match work {
+    :tick | :untick => saved.mustered["Creek"] = work == :tick
+    :identity => saved.decisions.identities["9"] = :same_as("13")
+    :verdict => saved.decisions.verdicts["77"] = :write_off
+    :we_moved => saved.late_transfers["12"] = "Creek"
+    :fence_result => saved.fence_states[layout.sides_of("Bore", "Creek")] = :sound
+  }
+
+  saved
+}
+
+fn untouched() -> Station {
+  Station { ..mapped("Bore: 12 13", "Creek: 9 12"), width: 50 }
+}
+
+test "whatever has been settled, it only reaches another year if the manager keeps it" {
+  set_time_limit(120s)
+  tab = open_saved(untouched())
+  for work in Work.all {
+    before = with_work(work, untouched())
+    tab.store(:local, "station", json.encode(before))
+    for (year, answer, after) in [
+      ("2027", "Cancel", before),
+      ("2025", "Keep them", Station { ..before, year: 2025 }),
+      ("2027", "Clear them", Station { ..untouched(), year: 2027 }),
+    ] {
+      type_year(tab, year)
+      expect saved_in(tab) == before
+      tab.click(answer)
+      expect saved_in(tab) == after
+      if after != before { tab.click("Undo") }
+      expect saved_in(tab) == before and tab.value(field) == "2026"
+    }
+  }
+}
+
+test "an answer changes nothing if another tab has changed the station since the question" {
+  first = open_saved(with_work(:tick, untouched()))
+  type_year(first, "2030")
+  second = open_tab("/")
+  go_to(second, "Lists")
+  second.click("Ridge")
+  ticked = saved_in(second)
+  first.click(each("Keep them", "Clear them"))
+  expect saved_in(first) == ticked and first.value(field) == "2026"
+  expect first.is_visible("The station was changed in another tab, so the year wasn't changed.")
 }
