@@ -14,7 +14,6 @@ It's written in Stet, whose pages are experimental. It has only been tried in Ch
 
 Each of these can give a wrong figure with no line reported. The spec doesn't settle them, so they've been left as they are.
 
-1. **Should changing the year by hand clear the ticks and decisions?** It keeps them, so that a mistyped year can be mended. But if you reuse a station that way, last year's tick makes cattle missing from a paddock that you didn't muster, and last year's write-offs and "We moved" apply to the new lists. **Start next season** clears them all.
 2. **Should transfers be put in order of their dates?** They're followed in the order listed. If the newest is first, an unseen animal is expected in the wrong paddock, and can be missing when it's really in one that wasn't mustered.
 3. **Should a move after the muster be carried into next season?** The herd list has each animal where it was found. Unless you enter that move again next season, it blames a fence.
 4. **Should an animal have both a visual and an electronic tag?** Only the first that's filled in is used. One that keeps its electronic tag isn't matched by it, and two musters with those columns in different orders don't match at all.
@@ -114,6 +113,7 @@ Unseen cattle in an unmustered paddock are neither seen nor missing, so the firs
 Where the brief is silent, the page works like this:
 
 - A paddock counts as mustered if this season's list has cattle that were seen in it. You can tick or untick any, and you're asked about one where hardly any turned up.
+- If you change the year by hand, and there are ticks, decisions, "We moved" records or fence results, you're asked whether to keep them all, clear them all or cancel. The lists and the map stay, and one Undo restores everything. If another tab changes the station while you're being asked, the year isn't changed, and you're told. New lists that are pasted under the same year keep them all, with no question.
 - An unknown tag is an addition until it's settled. One on an animal born this year is taken to be a calf's.
 - An animal that was seen, though it's recorded as sold or dead, counts as seen until you say that it left afterwards. A write-off lapses if the animal turns up. If another tab changes the station while you're being asked about a write-off, nothing is written off, and you're told.
 - Transfers happened between the musters, in the order listed, with a retagged animal's old tag before its new one, and "We moved" after the written ones under the same tag. An animal found where it started, anywhere that a transfer took it, or in a paddock that one of its transfers names as From, blames no fence. Unless that's where it was expected, it's listed under "Back where they were". One found somewhere else counts against the fence between there and its last recorded paddock, if they share one.
@@ -154,6 +154,7 @@ The proofs start at the rows that were read from each list, and end at the figur
 - A suggested match is always an unseen animal, and never one of the other sex or more than two years apart in age, where both are known. A likely one never has a clashing coat or side. Which words clash is only tested.
 - The animals chosen for the herd list are just those that are seen, missing or not mustered.
 - Next season has the same map, and no sales, deaths, transfers, ticks or decisions.
+- Changing the year and keeping what was settled changes nothing else. Clearing it leaves no tick, decision, "We moved" or fence result, and the same lists and map. That you're asked is only tested.
 
 The claims about handlers rest on Stet's model of a page, which is experimental. No claim covers a call that panics.
 

@@ -60,6 +60,8 @@ pub fn rename(name: Str) { change(:rename(name), field: "name") }
 
 pub fn set_year(year: Year) { change(:set_year(year)) }
 
+pub fn set_year_and_clear(year: Year) { change(:set_year_and_clear(year)) }
+
 pub fn set_list(source: Source, text: Str) { change(:set_list(source, text), field: source.name) }
 
 pub fn set_mustered(paddock: Str, is_mustered: Bool) { change(:set_mustered(paddock, is_mustered)) }

@@ -12,6 +12,7 @@ pub type Change =
   | restore(backup: Station)
   | rename(Text)
   | set_year(Year)
+  | set_year_and_clear(Year)
   | set_list(Source, Text)
   | set_mustered(paddock: Text, is_mustered: Bool)
   | paint(from: Square, to: Square, paddock: Text)
@@ -44,11 +45,30 @@ pub fn apply(edit saved: Station, change: Change) {
     every animal in mob.animals { saved.late_transfers.get(animal.latest_id) == mob.to }
   }
 
+  // A new year keeps everything that was settled or nothing, and never touches the lists or the
+  // map.
+  claim if change is :set_year(year) { identical(saved, Station { ..old saved, year }) }
+  claim if change is :set_year_and_clear(year) {
+    saved.year == year
+      and not saved.has_anything_settled()
+      and saved.lists == (old saved).lists
+      and saved.layout == (old saved).layout
+      and saved.width == (old saved).width
+  }
+
   match change {
     :start(other) => saved = Station { ..other, decisions: Decisions {} }
     :restore(backup) => saved = backup
     :rename(name) => saved.name = name
     :set_year(year) => saved.year = year
+    :set_year_and_clear(year) => saved = Station {
+      ..saved,
+      year,
+      mustered: Map(),
+      decisions: Decisions {},
+      late_transfers: Map(),
+      fence_states: Map(),
+    }
     // Once a list has been changed, the station is the manager's own work.
     :set_list(source, text) => (saved.lists[source], saved.is_example) = (text, false)
     :set_mustered(paddock, is_mustered) => saved.set_mustered(paddock, is_mustered)

@@ -48,6 +48,15 @@ pub fn Station.state_of(self, fence: layout.Fence) -> FenceState {
 
 pub fn Station.list(self, source: Source) -> Str { @lists.get(source) else "" }
 
+// These belong to one season. A decision counts even if it has lapsed, since new lists may revive it.
+pub fn Station.has_anything_settled(self) -> Bool {
+  not (@mustered.is_empty()
+    and @decisions.identities.is_empty()
+    and @decisions.verdicts.is_empty()
+    and @late_transfers.is_empty()
+    and @fence_states.all((_, found) => found == :unchecked))
+}
+
 // Whether the manager has said that the paddock was mustered, under any spelling of its name.
 pub fn Station.tick_for(self, paddock: Str) -> Bool? {
   claim (result is none)

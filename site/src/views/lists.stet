@@ -3,8 +3,8 @@ import uploads
 import extra/code_view
 import widgets/toasts
 import ../rules/paste { Sheet, Source }
-import ../rules/records { Year }
 import ../state
+import ./year_field { YearField }
 
 const most_problems_shown = 8
 
@@ -32,8 +32,6 @@ pub view Lists() {
 }
 
 view Details() {
-  year: Year = state.current.year
-
   <section class="panel details">
     <label>
       "Station"
@@ -44,10 +42,7 @@ view Details() {
         on.blur={state.stop_typing()}
       />
     </label>
-    <label>
-      "This season's year"
-      <input inputmode="numeric" value={year} on.change={state.set_year(value)}/>
-    </label>
+    <YearField/>
     <p class="muted">
       "Paste columns from a spreadsheet with their header row, or type a paddock's name with a colon and its tags below. "
       "Sex, birth year or age, and markings are optional, but they're how a lost tag is traced. "

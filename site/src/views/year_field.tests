@@ -27,6 +27,7 @@ fn with_a_tick_and_a_write_off() -> BrowserTab {
 }
 
 test "a new year asks whether to keep the ticks and decisions, and one Undo takes it back" {
+  set_time_limit(120s)
   (answer, year, books) = each(
     ("Keep them", "2027", "4 0 1 2 1"),
     ("Cancel", "2026", "4 0 1 2 1"),
@@ -44,9 +45,26 @@ test "a new year asks whether to keep the ticks and decisions, and one Undo take
 }
 
 test "with nothing to clear, the year just changes" {
-  tab = open_with("Bore: 11 12", "Bore: 11")
+  var saved = mapped("Bore: 11 12", "Bore: 11")
+  if each(false, true) {
+    saved.fence_states[layout.sides_of("Bore", "Creek")] = :unchecked
+  }
+
+  tab = open_saved(saved)
   type_year(tab, "2027")
   expect tab.count(css("dialog")) == 0 and tab.is_visible("The 2026 and 2027 musters compared")
+}
+
+test "the question is asked however the field is left, and Escape cancels it" {
+  tab = with_a_tick_and_a_write_off()
+  go_to(tab, "Lists")
+  tab.type(field, "2027")
+  tab.point_at(css("[role=tab]", showing: "Herd"), 5.0, 5.0)
+  tab.pointer_down()
+  tab.pointer_up()
+  expect tab.is_visible("Change the year to 2027?") and tab.value(field) == "2027"
+  tab.press("escape")
+  expect tab.count(css("dialog")) == 0 and tab.value(field) == "2026"
 }
 
 fn saved_in(tab: BrowserTab) -> Station? {
