@@ -53,6 +53,26 @@ pub fn pasted(last: Str, this: Str, others: [(Source, Str)] = []) -> Report {
   report.of(mapped(last, this, others: others))
 }
 
+pub fn books(report: Report) -> Text {
+  it = report.tally
+  sum = "{it.opening} + {it.additions} - {it.removals} = {it.seen} + {it.missing}"
+  if it.carried == 0 { sum } else { "{sum}, and {it.carried} not mustered" }
+}
+
+pub fn reported(report: Report, source: Source) -> List<Int> {
+  report.sheets[source].problems.map(problem => problem.line)
+}
+
+pub fn fences(report: Report) -> List<Text> {
+  report.inspections.map(it => "{it.fence.sides.title()}: {it.strays.size}")
+}
+
+pub fn paddocks(report: Report) -> List<Text> { report.paddocks.map(it => it.name) }
+
+pub fn outcomes(report: Report) -> List<Text> {
+  report.animals.map(it => "{it.id} {it.fate.name} {it.paddock()}").sorted()
+}
+
 // With so few tags and paddocks, generated lists often name the same ones.
 pub type Tag = a | b | c | d | e
 pub type Paddock = bore | creek | ridge

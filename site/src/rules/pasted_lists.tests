@@ -1,25 +1,9 @@
 // Follows pasted text all the way to the books and the fences.
-import ./fixtures { Paddock, Tag, pasted }
+import ./fixtures { Paddock, Tag, books, fences, outcomes, paddocks, pasted, reported }
 import ./herd_list
 import ./paste { Source }
 import ./report { Report }
 import ./strays
-
-fn books(report: Report) -> Text {
-  it = report.tally
-  sum = "{it.opening} + {it.additions} - {it.removals} = {it.seen} + {it.missing}"
-  if it.carried == 0 { sum } else { "{sum}, and {it.carried} not mustered" }
-}
-
-fn reported(report: Report, source: Source) -> List<Int> {
-  report.sheets[source].problems.map(problem => problem.line)
-}
-
-fn fences(report: Report) -> List<Text> {
-  report.inspections.map(it => "{it.fence.sides.title()}: {it.strays.size}")
-}
-
-fn paddocks(report: Report) -> List<Text> { report.paddocks.map(it => it.name) }
 
 fn two_in_creek(transfers: Str) -> Report {
   pasted("Bore: 101 102 103", "Bore: 103\nCreek: 101 102", others: [(:transfers, transfers)])
@@ -187,10 +171,6 @@ test "a weight and a price don't leave the books with the animal" {
 
 fn muster_of(cattle: Map<Tag, Paddock>) -> Text {
   cattle.map((tag, paddock) => "{paddock.name}: {tag.name}1").join("\n")
-}
-
-fn outcomes(report: Report) -> List<Text> {
-  report.animals.map(it => "{it.id} {it.fate.name} {it.paddock()}").sorted()
 }
 
 test "the herd list, pasted as this season's muster, tells the same story" (
