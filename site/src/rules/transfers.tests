@@ -1,4 +1,4 @@
-import ./fixtures { books, pasted, reported }
+import ./fixtures { Paddock, books, mapped, pasted, reported }
 import ./report { Report }
 
 fn with_101_unseen(transfers: Str) -> Report {
@@ -27,4 +27,76 @@ test "an only transfer needs no date" {
   report = with_101_unseen("Date, Tag, To\nwinter, 101, Ridge")
   expect report.animals[0].fate == :carried and report.animals[0].paddock() == "Ridge"
   expect report.problem_count() == 0
+}
+
+// These are in order, which they wouldn't be as text, or with the month first.
+table Day  | short: Str | long: Str    | dashed: Str {
+  december | "31/12/25" | "31/12/2025" | "2025-12-31"
+  march    | "5/3/26"   | "05/03/2026" | "2026-03-05"
+  may      | "3/5/26"   | "3/5/2026"   | "2026-05-03"
+}
+
+type Style = short | long | dashed
+type Move { is_under_new_tag: Bool, from: Paddock?, to: Paddock, day: Day, style: Style }
+
+// One line of the transfers, whose date may have been left out.
+type Written { line: Int, move: Move, is_dated: Bool }
+
+fn Written.text(self) -> Text {
+  date = match @move.style {
+    :short => @move.day.short
+    :long => @move.day.long
+    :dashed => @move.day.dashed
+  }
+
+  tag = if @move.is_under_new_tag { 900 } else { 101 }
+  "{if @is_dated { date } else { "" }}, {tag}, {@move.from?.name else ""}, {@move.to.name}"
+}
+
+fn as_made(rows: [Written]) -> List<Written> {
+  if rows.any(row => not row.is_dated) { return rows }
+  Day.all.flat_map(day => rows.filter(row => row.move.day == day))
+}
+
+fn lines_to_check(rows: [Written]) -> List<Int> {
+  var lines = List<Int>()
+  made = as_made(rows)
+  for at, row in made {
+    if not row.is_dated and rows.size > 1 { lines.push(row.line) }
+    if at > 0 and row.move.from is some(from) and from != made[at - 1].move.to {
+      lines.push(row.line)
+    }
+  }
+
+  lines
+}
+
+test "however its transfers are listed, a retagged animal follows them as they were made" (
+  moves: List<Move>,
+  undated: u8?,
+  we_moved: Map<Bool, Paddock>,
+) {
+  rows = List.filled_by(moves.size, at => Written {
+    line: at + 2,
+    move: moves[at],
+    is_dated: undated is not some(n) or Int(n) % moves.size != at,
+  })
+
+  text = "Date, Tag, From, To\n{rows.map(row => row.text()).join("\n")}"
+  var saved = mapped("Bore: 101", "Creek: 900", others: [(:transfers, text)])
+  saved.decisions.identities["900"] = :same_as("101")
+  var late = List<Paddock>()
+  for (is_under_new_tag, id) in [(false, "101"), (true, "900")] {
+    to = we_moved.get(is_under_new_tag) else continue
+    saved.late_transfers[id] = to.name
+    late.push(to)
+  }
+
+  found = report.of(saved)
+  under_old = rows.filter(row => not row.move.is_under_new_tag)
+  under_new = rows.filter(row => row.move.is_under_new_tag)
+  trail = as_made(under_old + under_new).map(row => row.move.to) + late
+  expect found.animals[0].transfers.map(it => it.to.lower_ascii()) == trail.map(it => "{it.name}")
+  expect reported(found, :transfers)
+    == (lines_to_check(under_old) + lines_to_check(under_new)).sorted()
 }
