@@ -14,7 +14,6 @@ It's written in Stet, whose pages are experimental. It has only been tried in Ch
 
 Each of these can give a wrong figure with no line reported. The spec doesn't settle them, so they've been left as they are.
 
-2. **Should transfers be put in order of their dates?** They're followed in the order listed. If the newest is first, an unseen animal is expected in the wrong paddock, and can be missing when it's really in one that wasn't mustered.
 3. **Should a move after the muster be carried into next season?** The herd list has each animal where it was found. Unless you enter that move again next season, it blames a fence.
 4. **Should an animal have both a visual and an electronic tag?** Only the first that's filled in is used. One that keeps its electronic tag isn't matched by it, and two musters with those columns in different orders don't match at all.
 5. **Should a column such as `Seen` or `Present` be read?** It's ignored, so a row with `N` there is a sighting. Only a Status column says otherwise.
@@ -53,6 +52,7 @@ A header row has to have a Tag column. Capitals and full stops don't matter, and
 | Paddock | Paddock, Pdk, Location |
 | To | To, To paddock, Moved to, Into. In the transfers, also Destination and New paddock |
 | From | From, From paddock. In the transfers only |
+| Date | Date. In the transfers only |
 | Sex | Sex, Class, Gender |
 | Born | Born, Birth year, Year, Drop, DOB, YOB |
 | Age | Age |
@@ -79,7 +79,9 @@ The tag comes first, and then the paddock unless there's a heading. The rest are
 - If the header has no To column, a row that names another of your paddocks in an unknown column is left out and reported. Your paddocks are those on the map, in a muster or the purchases, or higher up in the transfers. Any other name isn't noticed.
 - The headings `Creek:`, `To Creek:`, `Bore to Creek:` and `From Bore to Creek:` all mean a move to Creek. One of your paddocks with "to" in its name is still that paddock. `Bore to Creek to Ridge:`, `From Bore:`, `Into Creek:`, `Bore - Creek:` and `Bore -> Creek:` are reported.
 - A row that gives its own paddock goes there, whatever its heading says. If that contradicts a heading with "to", and there's no To column, it's reported too.
-- From is the row's From column, or else a Paddock column beside a To column, or else the first paddock in a heading such as `Bore to Creek:`. It only clears a fence: it moves no animal, makes no paddock, and isn't checked against the books.
+- From is the row's From column, or else a Paddock column beside a To column, or else the first paddock in a heading such as `Bore to Creek:`. It clears a fence, but moves no animal and makes no paddock. It's reported if it isn't where that tag's previous transfer ended, and the transfer still counts. A tag's first From isn't checked.
+- An animal's transfers are followed by their dates, across its old and new tags. `5/3/2026`, `5/3/26` and `2026-03-05` are 5 March, and no other form is read. Those on the same day are followed in the order listed, with the old tag's first, and so are all of an animal's if any is undated. "We moved" always comes last. A date isn't checked against the musters' years.
+- A blank or unreadable date is reported only if its tag has several transfers, and the transfer still counts. A row with no Date column is reported only if another of that tag's rows has one. These checks take one tag at a time, so nothing is reported between a retagged animal's old tag and its new one.
 - A transfer that's left out explains nothing, so its animal can count as a stray until you mend the line.
 
 ### Sales and deaths
@@ -116,7 +118,7 @@ Where the brief is silent, the page works like this:
 - If you change the year by hand, and there are ticks, decisions, "We moved" records or fence results, you're asked whether to keep them all, clear them all or cancel. The lists and the map stay, and one Undo restores everything. If another tab changes the station while you're being asked, the year isn't changed, and you're told. New lists that are pasted under the same year keep them all, with no question.
 - An unknown tag is an addition until it's settled. One on an animal born this year is taken to be a calf's.
 - An animal that was seen, though it's recorded as sold or dead, counts as seen until you say that it left afterwards. A write-off lapses if the animal turns up. If another tab changes the station while you're being asked about a write-off, nothing is written off, and you're told.
-- Transfers happened between the musters, in the order listed, with a retagged animal's old tag before its new one, and "We moved" after the written ones under the same tag. An animal found where it started, anywhere that a transfer took it, or in a paddock that one of its transfers names as From, blames no fence. Unless that's where it was expected, it's listed under "Back where they were". One found somewhere else counts against the fence between there and its last recorded paddock, if they share one.
+- Transfers happened between the musters. An animal found where it started, anywhere that a transfer took it, or in a paddock that one of its transfers names as From, blames no fence. Unless that's where it was expected, it's listed under "Back where they were". One found somewhere else counts against the fence between there and its last recorded paddock, if they share one.
 - Fences are ranked by how many head crossed them, and then shortest first.
 - A match is "likely" only if it shares markings, has no other coat colour and no mark on the other side, and has no close rival on either side among the three best that are shown. Nothing is matched until you accept it.
 - Completeness is by mark and recapture, with a 95% Wilson interval. It counts likely matches as found, and an animal that's written off as not found. Last season's muster isn't judged in a paddock where it saw nothing, or where any animal is listed as `Not mustered`.
@@ -135,6 +137,7 @@ The proofs start at the rows that were read from each list, and end at the figur
 
 - The station's figures balance. So do each paddock's, counting its transfers and strays. There, a stray is any animal that was found away from where it was expected, even one that's "Back where they were". The figures count the same animals that the screens are given.
 - Each animal on last season's list or in the purchases is there once, with its own entry and just its own transfers. Every other animal is a sighting, and as many animals have a sighting as there are sightings.
+- An animal's transfers are in order of their dates if all are dated, and otherwise as listed, with "We moved" last. Reading a date, and which transfers are reported, are only tested.
 - An animal whose tag was read is never unseen, and is never taken for another.
 - A paddock that wasn't mustered has nothing missing, and one that was has nothing "not mustered". The cattle offered for writing off are just the missing ones.
 

@@ -1,5 +1,6 @@
 // Reads one cell of a pasted list, however the person in the yards happened to write it.
 import csv
+import time
 import unicode
 import ./records { Sex, Status, Year }
 
@@ -106,6 +107,21 @@ pub fn born_of(cell: Str, year: Int) -> Year? {
 // In a column of birth years, 19 means 2019 and not nineteen years old.
 pub fn birth_year_of(cell: Str, year: Int) -> Year? {
   born_of(if cell.size == 2 and is_number(cell) { "20{cell}" } else { cell }, year)
+}
+
+// Reads 5/3/2026, 5/3/26 or 2026-03-05, which are all in March, as a count of days.
+pub fn day_of(cell: Str) -> Int? {
+  parts = if cell.has('/') { cell.split('/').list() } else { cell.split('-').list().reversed() }
+  [day, month, year] = parts else return none
+  is_short = year.size == 2 and cell.has('/')
+  if year.size != 4 and not is_short { return none }
+  date = try time.Date.of(
+    (try year.parse_digits(10)) + if is_short { 2000 } else { 0 },
+    try month.parse_digits(10),
+    try day.parse_digits(10),
+  )
+
+  Int(date.day_number())
 }
 
 fn age_of(word: Str) -> Int? {

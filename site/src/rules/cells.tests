@@ -33,5 +33,19 @@ test "a paddock keeps its first spelling" {
 }
 
 test "any text can be tried as a cell" (cell: Text) {
-  _ = (is_tag(cell), id_of(cell), sex_of(cell), birth_year_of(cell, 2026))
+  _ = (is_tag(cell), id_of(cell), sex_of(cell), birth_year_of(cell, 2026), day_of(cell))
+}
+
+test "a transfer's date has its day first, unless it starts with the year" {
+  fifth_of_march = Int((time.Date.of(2026, 3, 5) else panic("it's a date")).day_number())
+  for cell in ["5/3/2026", "5/3/26", "05/03/26", "2026-03-05", "2026-3-5"] {
+    expect day_of(cell) == fifth_of_march
+  }
+
+  for cell in [
+    "", "winter", "31/6/2026", "29/2/26", "3/13/2026", "5/3", "5/3/202", "26-03-05", "2026/03/05",
+    "+5/3/26",
+  ] {
+    expect (cell, day_of(cell)) == (cell, none)
+  }
 }

@@ -1,5 +1,6 @@
 // Reconciles the two musters: who each animal is, how it came onto the books and what became of it.
 import ./records { Decisions, Entry, Records, Traits, Transfer }
+import ./transfers
 
 // An `unidentified` animal stands as an addition until the manager says who it is.
 pub table Origin | label: Str {
@@ -164,15 +165,15 @@ spec fn leaves_when_it_should(animal: Animal, records: Records, decisions: Decis
   (animal.fate == :written_off) == (verdict == some(:write_off))
 }
 
-// They're in the order listed, with those under its old tag first.
+// Where dates don't decide, they're in the order listed, with those under its old tag first.
 spec fn has_only_its_transfers(animal: Animal, records: Records) -> Bool {
   if animal.origin is not (:opening | :bought) { return animal.transfers.is_empty() }
   under_old_tag = records.transfers.get(animal.id) else []
   under_new_tag = records.transfers.get(animal.latest_id) else []
   if animal.latest_id == animal.id {
-    animal.transfers == under_old_tag
+    transfers.is_in_order(animal.transfers, under_old_tag)
   } else {
-    animal.transfers == under_old_tag + under_new_tag
+    transfers.is_in_order(animal.transfers, under_old_tag + under_new_tag)
   }
 }
 
@@ -325,8 +326,8 @@ fn close_account(id: Str, account: Account, records: Records, decisions: Decisio
 fn transfers_of(id: Str, account: Account, records: Records) -> List<Transfer> {
   if account.origin is not (:opening | :bought) { return [] }
   earlier = records.transfers.get(id) else []
-  if account.latest_id == id { return earlier }
-  earlier + (records.transfers.get(account.latest_id) else [])
+  if account.latest_id == id { return transfers.in_order(earlier) }
+  transfers.in_order(earlier + (records.transfers.get(account.latest_id) else []))
 }
 
 // The sale or death that's recorded under either of the animal's tags.

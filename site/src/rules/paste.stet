@@ -14,13 +14,33 @@ pub table Source | title: Str             | needs_paddock: Bool | allows_untagge
   purchases      | "Purchases"            | true                | false
 }
 
-// Only a transfer has a `from`.
-pub data Row { line: Int, id: Text, entry: Entry, from: Text? = none }
+// Only a transfer has a `from` or a date.
+pub data Row {
+  line: Int,
+  id: Text,
+  entry: Entry,
+  from: Text? = none,
+  day: Int? = none,
+  has_date_column: Bool = false,
+}
+
 pub data Problem { line: Int, message: Text }
 pub data Sheet { rows: List<Row> = [], problems: List<Problem> = [] }
 
 type Unreadable { message: Text }
-type Column = tag | paddock | from | destination | sex | born | age | markings | status | other
+
+type Column =
+  | tag
+  | paddock
+  | from
+  | destination
+  | date
+  | sex
+  | born
+  | age
+  | markings
+  | status
+  | other
 
 table column_named(name: Str) -> Column {
   "tag" or "tags" or "tag no" or "tag number" or "ear tag" or "vid" => :tag
@@ -39,11 +59,12 @@ table column_named(name: Str) -> Column {
 table transfer_column_named(name: Str) -> Column {
   "destination" or "new paddock" => :destination
   "from" or "from paddock"       => :from
+  "date"                         => :date
   else                           => column_named(name)
 }
 
 // A heading in the transfers `is_move` if it's written as one, such as "To Creek".
-type Heading { paddock: Text, from: Text? = none, is_move: Bool = false }
+type Heading { paddock: Text, from: Text = "", is_move: Bool = false }
 
 type Reader {
   source: Source,
@@ -96,7 +117,8 @@ fn Reader.read_line(edit self, line: Str, edit names: PaddockNames) {
     @start_heading(first, edit names)
   } else if @columns is some(named) {
     from: Text = @from_cell(values, named)
-    @add(@entry_by_header(values, named, names), edit names, from: from)
+    day = cells.day_of(cell_under(:date, values, named))
+    @add(@entry_by_header(values, named, names), edit names, from: from, day: day)
   } else {
     if values[0].is_empty() { @refuse_figures(line, filled[..1]) }
     @read_without_header(line, filled, edit names)
@@ -125,7 +147,7 @@ fn is_the_ear_tag(name: Text) -> Bool {
 // line would name, if it were a header row.
 fn Reader.is_an_animal(self, values: [Text], as_header: [Column], names: PaddockNames) -> Bool {
   columns = @columns else return cells.means_no_tag(values[0])
-    and as_header.all(it => it is :tag | :markings | :other)
+    and as_header.all(it => it is :tag | :markings | :date | :other)
 
   for index, value in values {
     fits = match columns.get(index) else :other {
@@ -221,11 +243,7 @@ fn Reader.start_heading(edit self, title: Str, edit names: PaddockNames) {
     if is_only_a_start or words[at].lower_ascii() != "to" { continue }
     (from, to) = (words[start..at].join(" "), words[at + 1..].join(" "))
     if is_one_place(from, names) and is_one_place(to, names) {
-      @heading = Heading {
-        paddock: paddock_named(to, edit names),
-        from: names.find(from),
-        is_move: true,
-      }
+      @heading = Heading { paddock: paddock_named(to, edit names), from, is_move: true }
 
       return
     }
@@ -409,7 +427,7 @@ fn Reader.entry_by_header(
       :age => entry.traits.born = cells.born_of(value, @year) else @doubt(value, "an age")
       :markings => markings.push(value)
       :status => entry.status = @read_status(value)
-      :from => {}
+      :from | :date => {}
       :other => others.push(value)
     }
   }
@@ -466,6 +484,10 @@ fn Reader.from_cell(self, values: [Text], columns: [Column]) -> Str {
     :from
   }
 
+  cell_under(column, values, columns)
+}
+
+fn cell_under(column: Column, values: [Text], columns: [Column]) -> Str {
   values.get(columns.find(column) else return "") else ""
 }
 
@@ -539,7 +561,13 @@ fn Reader.is_its_paddock(self, cell: Str, names: PaddockNames) -> Bool {
   false
 }
 
-fn Reader.add(edit self, take typed: Entry, edit names: PaddockNames, from: Str = "") {
+fn Reader.add(
+  edit self,
+  take typed: Entry,
+  edit names: PaddockNames,
+  from: Str = "",
+  day: Int? = none,
+) {
   var entry = typed
   is_untagged = entry.tag.is_empty() or cells.means_no_tag(entry.tag)
   if is_untagged and not @source.allows_untagged {
@@ -584,14 +612,22 @@ fn Reader.add(edit self, take typed: Entry, edit names: PaddockNames, from: Str 
 
   entry.tag = if is_untagged { "" } else { entry.tag.upper_ascii() }
   id = if is_untagged { @untagged_id(entry) } else { cells.id_of(entry.tag) }
-  @sheet.rows.push(Row { line: @line, id, from: @start_of_move(from, entry.paddock, names), entry })
+  @sheet.rows.push(Row {
+    line: @line,
+    id,
+    from: @start_of_move(from, entry.paddock, names),
+    day,
+    has_date_column: @has_column(:date),
+    entry,
+  })
 }
 
-// From makes no new paddock. No animal was found in one that the musters don't name.
+// From makes no new paddock, so a name that isn't known yet stays as it was typed.
 fn Reader.start_of_move(self, from: Str, to: Str, names: PaddockNames) -> Text? {
-  if not from.is_empty() { return names.find(from) }
+  if not from.is_empty() { return names.find(from) else from }
   heading = try @heading
-  if heading.paddock == to { heading.from } else { none }
+  if heading.paddock != to or heading.from.is_empty() { return none }
+  names.find(heading.from) else heading.from
 }
 
 // The id comes from the description and not the line, so that a decision about the animal stays

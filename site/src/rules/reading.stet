@@ -53,7 +53,7 @@ pub fn Station.read(self) -> Reading {
 
     paddock = if paddocks.has(typed) { typed } else { names.spell(typed) }
     paddocks.add(paddock)
-    records.transfers.get_or_insert(id, []).push(Transfer { to: paddock })
+    records.transfers.get_or_insert(id, []).push(Transfer { to: paddock, is_late: true })
   }
 
   sorted = in_order(paddocks)
@@ -77,10 +77,10 @@ pub proof fn transfers_are_on_record(saved: Station) {
 
   prove every row in rows_in(reading.sheets, :transfers) {
     reading.records.transfers.get(row.id) is some(moves)
-      and moves.has(Transfer { from: row.from, to: row.entry.paddock })
+      and moves.has(Transfer { from: row.from, to: row.entry.paddock, day: row.day })
   } by {
     prove moves_in(rows_in(reading.sheets, :transfers), row.id)
-      .has(Transfer { from: row.from, to: row.entry.paddock })
+      .has(Transfer { from: row.from, to: row.entry.paddock, day: row.day })
   }
 
   prove every id, found in reading.records.sightings {
@@ -119,6 +119,7 @@ fn Station.enter_lists(
     year = if source == :last_muster { @year - 1 } else { @year }
     var sheet = paste.read(@list(source), source, year, edit names)
     sheet.problems.append(enter_all(edit records, source, sheet.rows))
+    if source == :transfers { sheet.problems.append(transfers.problems_in(sheet.rows)) }
     sheet.problems.sort_by(problem => problem.line)
     sheets[source] = sheet
   }
@@ -180,17 +181,19 @@ pub spec fn rows_in(sheets: Map<Source, Sheet>, source: Source) -> [Row] {
 }
 
 spec fn moves_in(rows: [Row], id: Str) -> [Transfer] {
-  rows.filter(row => row.id == id).map(row => Transfer { from: row.from, to: row.entry.paddock })
+  rows
+    .filter(row => row.id == id)
+    .map(row => Transfer { from: row.from, to: row.entry.paddock, day: row.day })
 }
 
-// An animal's transfers are its rows in order, and then any that the manager has owned up to.
+// A tag's transfers are its rows as they're listed, and then any that the manager has owned up to.
 spec fn has_just_its_moves(id: Str, reading: Reading, late: Text?) -> Bool {
   moves = reading.records.transfers.get(id) else []
   written = moves_in(rows_in(reading.sheets, :transfers), id)
   typed = late else return moves == written
   last = moves.last() else return false
   moves == written + [last]
-    and last.from is none
+    and last == Transfer { to: last.to, is_late: true }
     and reading.paddocks.has(last.to)
     and (last.to == typed or not has_seen_cattle(rows_in(reading.sheets, :this_muster), typed))
 }
@@ -205,7 +208,7 @@ spec fn ends_with_late_move(
   typed = late else return moves == written
   last = moves.last() else return false
   moves == written + [last]
-    and last.from is none
+    and last == Transfer { to: last.to, is_late: true }
     and paddocks.has(last.to)
     and (last.to == typed or not listed.has(typed))
 }
@@ -285,7 +288,7 @@ fn enter(edit records: Records, source: Source, row: Row) -> Text? {
       records.dead.add(id)
     }
     :transfers => records.transfers.get_or_insert(id, [])
-      .push(Transfer { from: row.from, to: row.entry.paddock })
+      .push(Transfer { from: row.from, to: row.entry.paddock, day: row.day })
   }
 
   is_known = records.opening.has(id) or records.purchases.has(id) or records.sightings.has(id)

@@ -35,8 +35,8 @@ pub fn Entry.was_seen(self) -> Bool { @status == :seen }
 pub type Roll = Map<Text, Entry>
 
 // `from` is where the record says that the move began, which needn't be where the books had the
-// animal.
-pub data Transfer { from: Text? = none, to: Text }
+// animal. `day` is its date as a count of days. One that `is_late` is a "We moved", and has no date.
+pub data Transfer { from: Text? = none, to: Text, day: Int? = none, is_late: Bool = false }
 
 pub data Records {
   year: Year,
@@ -45,7 +45,7 @@ pub data Records {
   sightings: Roll = Map(),
   sold: Set<Text> = Set(),
   dead: Set<Text> = Set(),
-  // Each animal's moves, in order.
+  // Each tag's moves, as they're listed.
   transfers: Map<Text, List<Transfer>> = Map(),
   // The paddocks that were mustered this season.
   mustered: Set<Text> = Set(),

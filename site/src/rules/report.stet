@@ -142,6 +142,7 @@ pub fn of(saved: Station) -> Report {
   proof station.transfers_are_on_record(saved)
   animals = herd.reconcile(records, saved.decisions)
   fences = saved.layout.fences()
+  proof strays.transfers_are_never_evidence(records, saved.decisions, fences)
   suggestions = matching.suggest(animals, fences)
   likely = likely_retags(suggestions)
   mapped = saved.layout.paddocks()

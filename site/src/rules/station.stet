@@ -5,6 +5,7 @@ import ./layout { Layout }
 import ./paste { Problem, Row, Sheet, Source }
 import ./records { Decisions, Records, Roll, Transfer, Year }
 import ./strays { Mob }
+import ./transfers
 
 part reading
 
@@ -48,7 +49,8 @@ pub fn Station.state_of(self, fence: layout.Fence) -> FenceState {
 
 pub fn Station.list(self, source: Source) -> Str { @lists.get(source) else "" }
 
-// These belong to one season. A decision counts even if it has lapsed, since new lists may revive it.
+// These belong to one season. A decision counts even if it has lapsed, since new lists may revive
+// it.
 pub fn Station.has_anything_settled(self) -> Bool {
   not (@mustered.is_empty()
     and @decisions.identities.is_empty()

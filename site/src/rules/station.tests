@@ -50,7 +50,8 @@ test "lists that contradict each other are reported" {
 test "a late transfer follows the written ones" {
   var station = station_with([(:last_muster, "Bore: 1"), (:transfers, "Creek: 1")])
   station.late_transfers["1"] = "Ridge"
-  expect station.read().records.transfers["1"] == moves_to(["Creek", "Ridge"])
+  expect station.read().records.transfers["1"]
+    == moves_to(["Creek"]) + [Transfer { to: "Ridge", is_late: true }]
 }
 
 test "a station reads back from its saved form" (

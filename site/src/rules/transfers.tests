@@ -29,6 +29,29 @@ test "an only transfer needs no date" {
   expect report.problem_count() == 0
 }
 
+test "From is checked however it's written, even if that paddock is new or only comes later" {
+  (transfers, message) = each(
+    ("Date, Tag, From, To\n2/6/26, 101, dam paddock, Ridge\n5/3/26, 101, Bore, Dam", ""),
+    ("To Creek: 101\nTo Ridge: 101", ""),
+    (
+      "Tag, From, To\n101, Bore, Creek\n101, Yards, Ridge",
+      "from Yards, but line 2 left it in Creek",
+    ),
+    ("Bore to Creek: 101\nYards to Ridge: 101", "from Yards, but line 1 left it in Creek"),
+    ("Tag, Paddock, To\n101, Bore, Dam\n101, bore, Ridge", "from Bore, but line 2 left it in Dam"),
+  )
+
+  report = with_101_unseen(transfers)
+  expect report.animals[0].paddock() == "Ridge"
+  expect report.sheets[:transfers].problems.map(it => it.message)
+    == if message.is_empty() { [] } else { ["This moves 101 {message}. Both still count."] }
+}
+
+test "a transfer above the header row is reported if it keeps the dates below from counting" {
+  report = with_101_unseen("Ridge: 101\nDate, Tag, To\n5/3/26, 101, Creek")
+  expect report.animals[0].paddock() == "Creek" and reported(report, :transfers) == [1]
+}
+
 // These are in order, which they wouldn't be as text, or with the month first.
 table Day  | short: Str | long: Str    | dashed: Str {
   december | "31/12/25" | "31/12/2025" | "2025-12-31"

@@ -1,0 +1,59 @@
+// Puts an animal's transfers in the order that they were made, and finds any that don't add up.
+import ./cells
+import ./paste { Problem, Row }
+import ./records { Transfer }
+
+pub fn in_order(listed: [Transfer]) -> List<Transfer> {
+  claim is_in_order(result, listed)
+
+  is_dated = listed.all(move => move.is_late or move.day is not none)
+  listed.sorted_by(move => (move.is_late, if is_dated { move.day else 0 } else { 0 }))
+}
+
+// These are the transfers that were listed, and only a date or "We moved" changes their order.
+pub spec fn is_in_order(moves: [Transfer], listed: [Transfer]) -> Bool {
+  is_dated = every move in listed { move.is_late or move.day is not none }
+  moves.sorted((one, other) => comes_before(one, other, is_dated))
+    and keeps_ties(moves, listed, (one, other) => comes_before(one, other, is_dated))
+}
+
+spec fn comes_before(one: Transfer, other: Transfer, is_dated: Bool) -> Bool {
+  if one.is_late != other.is_late { return other.is_late }
+  is_dated and (one.day else 0) < (other.day else 0)
+}
+
+// Each tag's rows are checked by themselves. Those that are reported still count.
+pub fn problems_in(rows: [Row]) -> List<Problem> {
+  var by_tag = Map<Text, List<Row>>(), problems = List<Problem>()
+  for row in rows { by_tag.get_or_insert(row.id, []).push(row) }
+  for _, own in by_tag {
+    if own.size > 1 { problems.append(unread_dates(own) + gaps_in_trail(own)) }
+  }
+
+  problems
+}
+
+fn unread_dates(rows: [Row]) -> List<Problem> {
+  if not rows.any(row => row.has_date_column) { return [] }
+  rows.filter(row => row.day is none).map(row => Problem {
+    line: row.line,
+    message: "This needs a date such as 5/3/2026. Until it has one, {row.entry.tag}'s transfers are followed in the order listed.",
+  })
+}
+
+fn gaps_in_trail(rows: [Row]) -> List<Problem> {
+  is_dated = rows.all(row => row.day is not none)
+  trail = rows.sorted_by(row => if is_dated { row.day else 0 } else { 0 })
+  var problems = List<Problem>()
+  for at in 1..trail.size {
+    (previous, row) = (trail[at - 1], trail[at])
+    if row.from is some(from) and not cells.is_same_paddock(from, previous.entry.paddock) {
+      problems.push(Problem {
+        line: row.line,
+        message: "This moves {row.entry.tag} from {from}, but line {previous.line} left it in {previous.entry.paddock}. Both still count.",
+      })
+    }
+  }
+
+  problems
+}
