@@ -1,5 +1,6 @@
 import test_tabs { BrowserTab, css, open_tab }
-import ../steps { books_now, go_to, open_with }
+import ../rules/fixtures { mapped }
+import ../steps { books_now, go_to, open_saved, open_with }
 
 with test_tabs
 
@@ -64,4 +65,45 @@ test "two tabs that both start next season start it once" {
   for tab in [first, second] { tab.click("Start 2027") }
   expect second.is_visible("The 2026 and 2027 musters compared")
   expect books_now(second) == "4 0 0 0 0 4"
+}
+
+fn with_101_moved_to(destination: Str) -> BrowserTab {
+  open_saved(
+    mapped("Bore: 101 102", "Tag, Paddock, Moved to\n101, Bore, {destination}\n102, Bore,")
+  )
+}
+
+fn downloaded_herd(tab: BrowserTab) -> Text {
+  go_to(tab, "Herd")
+  tab.click("Download herd list")
+  tab.downloads()[0].text().lines()[1..].join(" / ")
+}
+
+fn has_no_fence_to_inspect(tab: BrowserTab) -> Bool {
+  go_to(tab, "Fences")
+  tab.is_visible("No unexplained move crosses a fence on the map.")
+    and tab.count(css("#far-strays, #back-again")) == 0
+}
+
+test "an animal that was moved on from the yards starts next season where it went" {
+  tab = with_101_moved_to("Creek")
+  expect tab.texts(css(".caption")) == ["2 seen", "not mustered", "not mustered"]
+  expect has_no_fence_to_inspect(tab)
+  expect downloaded_herd(tab) == "102,Bore,,,,Seen, / 101,Creek,,,,Seen,Mustered in Bore"
+  expect tab.texts(css("#herd tbody td")).filter(cell => not cell.is_empty())
+    == ["102", "Bore", "Seen", "101", "Creek", "Seen", "Mustered in Bore"]
+  go_to(tab, "Lists")
+  expect tab.count(css(".problems")) == 0
+  go_to(tab, "Herd")
+  tab.click("Start next season…")
+  tab.click("Start 2027")
+  tab.type("This season's muster", "Bore: 102\nCreek: 101")
+  expect books_now(tab) == "2 0 0 2 0" and has_no_fence_to_inspect(tab)
+}
+
+test "an animal that was moved to somewhere unknown stays where it was found, and is reported" {
+  tab = with_101_moved_to("Truck")
+  expect downloaded_herd(tab) == "101,Bore,,,,Seen, / 102,Bore,,,,Seen,"
+  tab.click("Lists 1")
+  expect tab.texts(css(".problems b")) == ["Line 2:"]
 }
