@@ -151,3 +151,40 @@ test "next season only judges this muster where it was held, and only doubts the
     expect (absence.reason == :unseen_twice) == was_missing
   }
 }
+
+// The dam isn't on the map, so it's only a paddock if a muster has cattle in it.
+type Place = bore | creek | dam
+
+test "next season opens with each animal where it was left, and finding it there blames no fence" (
+  last: Map<Tag, Place>,
+  this: Map<Tag, (Place, Place?)>,
+) {
+  rows = this.map((tag, places) => "{tag.name}1, {places.0.name}, {places.1?.name else ""}")
+  saved = mapped(
+    last.map((tag, place) => "{place.name}: {tag.name}1").join("\n"),
+    "Tag, Paddock, Moved to\n{rows.join("\n")}",
+  )
+
+  has_dam = last.values().has(:dam) or this.any((_, places) => places.0 == :dam)
+  var left_in = copy last, refused = 0
+  for tag, places in this {
+    to = places.1 else places.0
+    is_refused = to == :dam and not has_dam
+    left_in[tag] = if is_refused { places.0 } else { to }
+    if is_refused { refused += 1 }
+  }
+
+  first = report.of(saved)
+  var next = next_season(saved, first.animals) else panic("2027 is a year")
+  wanted = left_in.map((tag, place) => "{place.name}: {tag.name}1").sorted()
+  next.lists[:this_muster] = wanted.join("\n")
+  later = report.of(next)
+  expect later.animals.map(it => "{it.entry.paddock}: {it.id}".lower_ascii()).sorted() == wanted
+  expect later.inspections == [] and later.far_strays == []
+  expect first.problem_count() == refused
+  for line in lines_for(first.animals) {
+    tag = Tag.from_name(line.tag[..1].lower_ascii()) else panic("it's one of the tags")
+    (found, _) = this.get(tag) else continue
+    expect line.note.lower_ascii().ends_with("mustered in {found.name}") == (left_in[tag] != found)
+  }
+}
