@@ -14,7 +14,6 @@ It's written in Stet, whose pages are experimental. It has only been tried in Ch
 
 Each of these can give a wrong figure with no line reported. The spec doesn't settle them, so they've been left as they are.
 
-3. **Should a move after the muster be carried into next season?** The herd list has each animal where it was found. Unless you enter that move again next season, it blames a fence.
 4. **Should an animal have both a visual and an electronic tag?** Only the first that's filled in is used. One that keeps its electronic tag isn't matched by it, and two musters with those columns in different orders don't match at all.
 5. **Should a column such as `Seen` or `Present` be read?** It's ignored, so a row with `N` there is a sighting. Only a Status column says otherwise.
 6. **Should a `Year` column mean the year of birth?** It does. If it's the muster's year, every unknown tag is taken for a calf's. An animal that's born this year is never asked about, so it can't be marked as a neighbour's either.
@@ -61,7 +60,12 @@ A header row has to have a Tag column. Capitals and full stops don't matter, and
 
 If several columns could be the tag, the first that's filled in is used. An ID column is ignored if there's also a Tag, Ear tag or VID column.
 
-In last season's list and the purchases, an animal starts in its To column, or its Paddock column if that's blank. In this season's, it counts where it was found, and a different To is reported, since that move belongs in next season's transfers.
+In last season's list and the purchases, an animal starts in its To column, or its Paddock column if that's blank.
+
+In this season's, a different To is a move from the yards. The books and the fences count the animal where it was found. The herd list, its download and next season have it where it went, with a note such as "Mustered in Bore". The transfers list is only for moves between the musters.
+
+- If the destination isn't on the map and no row of either muster has cattle in it, the animal stays where it was found, and is reported. So is a To on a row that's no sighting.
+- Next season takes the animal to have been seen where it went. It's a stray if it's found back where it was mustered, and it counts towards last season's completeness in its new paddock.
 
 ### With no header row
 
@@ -163,7 +167,7 @@ The claims about handlers rest on Stet's model of a page, which is experimental.
 
 ## What's checked as it runs
 
-Each time that you start next season, the new list is read back. Unless it has exactly this herd, with each animal's tag, its paddock and its status, the season isn't started and you're told. It's proved that this check is made. That a herd passes it, and keeps its sexes, ages and markings, is only tested.
+Each time that you start next season, the new list is read back. Unless it has exactly this herd, with each animal's tag, its status and its paddock after any move from the yards, the season isn't started and you're told. It's proved that this check is made. That a herd passes it, and keeps its sexes, ages and markings, is only tested.
 
 ## What's only tested
 

@@ -1,6 +1,8 @@
 // Shorthand for the rules' tests.
+import ./cells { PaddockNames }
+import ./known { Known }
 import ./layout { Fence, Layout, Square }
-import ./paste { Source }
+import ./paste { Sheet, Source }
 import ./records { Decisions, Entry, Records, Roll, Transfer }
 import ./report { Report }
 import ./station { Station }
@@ -14,6 +16,18 @@ pub fn roll(text: Str) -> Roll {
   }
 
   entries
+}
+
+// Reads a list with no map, and no list before it.
+pub fn sheet_of(text: Str, source: Source = :this_muster) -> Sheet {
+  var names = PaddockNames()
+  paste.read(
+    text,
+    source,
+    2026,
+    Known { map: Layout {}, records: Records { year: 2026 } },
+    edit names,
+  )
 }
 
 pub fn moves_to(paddocks: [Str]) -> List<Transfer> { paddocks.map(to => Transfer { to }) }

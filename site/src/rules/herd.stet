@@ -53,6 +53,11 @@ pub fn Animal.paddock(self) -> Str {
   if @sighting is some(found) { found.paddock } else { @expected_in() }
 }
 
+// Where this season leaves it. The books and the fences don't follow a move from the yards.
+pub fn Animal.left_in(self) -> Str {
+  if @sighting is some(found) and found.moved_to is some(to) { to } else { @paddock() }
+}
+
 pub fn Animal.tag(self) -> Str {
   if @sighting is some(found) { found.tag } else { @entry.tag }
 }

@@ -44,7 +44,7 @@ pub fn line_for(animal: Animal) -> Line {
   Line {
     id: animal.id,
     tag: animal.tag(),
-    paddock: animal.paddock(),
+    paddock: animal.left_in(),
     sex: traits.sex?.label else "",
     born: traits.born_text(),
     markings: traits.markings,
@@ -65,6 +65,7 @@ fn notes_on(animal: Animal) -> List<Text> {
   }
 
   if strays.is_stray(animal) { notes.push("Strayed from {animal.expected_in()}") }
+  if animal.left_in() != animal.paddock() { notes.push("Mustered in {animal.paddock()}") }
   notes
 }
 
@@ -127,5 +128,5 @@ fn as_closed(animal: Animal) -> Standing {
     else => :missing
   }
 
-  (animal.tag(), cells.key_of(animal.paddock()), Int(status))
+  (animal.tag(), cells.key_of(animal.left_in()), Int(status))
 }

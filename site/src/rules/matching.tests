@@ -1,12 +1,7 @@
-import ./cells { PaddockNames }
-import ./fixtures { three_in_a_row }
-import ./paste
+import ./fixtures { sheet_of, three_in_a_row }
 import ./records { Decisions, Records, Roll }
 
-fn roll_of(text: Str) -> Roll {
-  var names = PaddockNames()
-  Map.of(paste.read(text, :this_muster, 2026, edit names).rows, row => (row.id, row.entry))
-}
+fn roll_of(text: Str) -> Roll { Map.of(sheet_of(text).rows, row => (row.id, row.entry)) }
 
 // Lists each newcomer's candidates, with a ! if the first is likely.
 fn suggested(last: Str, this: Str) -> List<Text> {

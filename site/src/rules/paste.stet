@@ -3,6 +3,7 @@
 import csv
 import unicode
 import ./cells { PaddockNames }
+import ./known { Known }
 import ./records { Entry, Status, Traits }
 
 pub table Source | title: Str             | needs_paddock: Bool | allows_untagged: Bool {
@@ -69,6 +70,7 @@ type Heading { paddock: Text, from: Text = "", is_move: Bool = false }
 type Reader {
   source: Source,
   year: Int,
+  known: Known,
   line: Int = 0,
   columns: List<Column>? = none,
   heading: Heading? = none,
@@ -77,8 +79,8 @@ type Reader {
 }
 
 // `year` is when the list was made, which its ages count back from.
-pub fn read(text: Str, source: Source, year: Int, edit names: PaddockNames) -> Sheet {
-  var reader = Reader { source, year }
+pub fn read(text: Str, source: Source, year: Int, known: Known, edit names: PaddockNames) -> Sheet {
+  var reader = Reader { source, year, known }
   for index, line in text
       .replace("\u{feff}", "")
       .replace("\r\n", "\n")
@@ -90,7 +92,30 @@ pub fn read(text: Str, source: Source, year: Int, edit names: PaddockNames) -> S
     }
   }
 
+  if source == :this_muster { reader.check_moves_from_yards(names) }
   reader.sheet
+}
+
+// A destination may be a truck or a saleyard, or a paddock that's only further down the list.
+fn Reader.check_moves_from_yards(edit self, names: PaddockNames) {
+  var paddocks = @known.paddocks()
+  for row in @sheet.rows { paddocks.add(row.entry.paddock) }
+  for edit row in @sheet.rows {
+    typed = row.entry.moved_to.take() else continue
+    if not row.entry.was_seen() {
+      @sheet.problems.push(Problem {
+        line: row.line,
+        message: "This one wasn't seen, so its move to {typed} is ignored.",
+      })
+    } else if names.find(typed) is some(to) and paddocks.has(to) {
+      row.entry.moved_to = to
+    } else {
+      @sheet.problems.push(Problem {
+        line: row.line,
+        message: "“{typed}” isn't on the map and has no cattle in either muster, so this one stays in {row.entry.paddock}.",
+      })
+    }
+  }
 }
 
 fn Reader.report(edit self, message: Str) { @sheet.problems.push(Problem { line: @line, message }) }
@@ -433,7 +458,7 @@ fn Reader.entry_by_header(
   }
 
   if columns.has(:destination) {
-    entry.paddock = @paddock_given(entry.paddock, destination)
+    (entry.paddock, entry.moved_to) = @paddocks_given(entry.paddock, destination)
   } else if @source == :transfers {
     to = names.find(
       if entry.paddock.is_empty() { @heading?.paddock else "" } else { entry.paddock }
@@ -450,19 +475,13 @@ fn Reader.entry_by_header(
 }
 
 // Chooses between a row's Paddock and To columns, either of which may be blank. This season's
-// cattle count where they were found, or a move from the yards would blame a fence.
-fn Reader.paddock_given(edit self, paddock: Str, destination: Str) -> Text {
-  if @source == :transfers { return destination }
-  if destination.is_empty() { return paddock }
-  if @source != :this_muster { return destination }
-  found: Text = if paddock.is_empty() { @heading?.paddock else return destination } else { paddock }
-  if not cells.is_same_paddock(found, destination) {
-    @report(
-      "This counts in {found}, where it was found. Put its move to {destination} in next season's transfers."
-    )
-  }
-
-  found
+// cattle count where they were found, so their move from the yards is given apart.
+fn Reader.paddocks_given(self, paddock: Str, destination: Str) -> (Text, Text?) {
+  if @source == :transfers { return (destination, none) }
+  if destination.is_empty() { return (paddock, none) }
+  if @source != :this_muster { return (destination, none) }
+  found: Text = if paddock.is_empty() { @heading?.paddock else destination } else { paddock }
+  if cells.is_same_paddock(found, destination) { (found, none) } else { (found, destination) }
 }
 
 // An unquoted comma in the markings makes extra cells. Unless that's the last column, it shifts the

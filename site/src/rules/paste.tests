@@ -1,9 +1,5 @@
+import ./fixtures { sheet_of }
 import ./records { Sex, Year }
-
-fn sheet_of(text: Str, source: Source = :this_muster) -> Sheet {
-  var names = PaddockNames()
-  read(text, source, 2026, edit names)
-}
 
 fn places(text: Str, source: Source = :this_muster) -> List<Text> {
   sheet = sheet_of(text, source: source)

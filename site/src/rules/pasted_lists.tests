@@ -359,7 +359,28 @@ test "a row number in an ID column isn't sold in place of the animal" {
 test "an animal that was moved on from the yards isn't a stray in the paddock that it went to" {
   report = pasted("Bore: 101\nCreek: 102", "Tag, Paddock, Moved to\n101, Bore, Creek")
   expect fences(report) == [] and books(report) == "2 + 0 - 0 = 1 + 0, and 1 not mustered"
-  expect reported(report, :this_muster) == [2]
+  expect report.problem_count() == 0
+}
+
+test "a move from the yards needs an animal that was seen, and a paddock on the map or in a muster" {
+  (row, left_in, is_reported) = each(
+    ("Seen, RIDGE paddock", "Ridge", false),
+    ("Seen, bore", "Bore", false),
+    ("Seen, Last", "Last", false),
+    ("Seen, Later", "Later", false),
+    ("Seen, Bought", "Bore", true),
+    ("Seen, Empty", "Bore", true),
+    ("Missing, Ridge", "Bore", true),
+  )
+
+  report = pasted(
+    "Bore: 101\nLast: 102\nEmpty:",
+    "Tag, Paddock, Status, To\n101, Bore, {row}\n103, Later",
+    others: [(:purchases, "Bought: 104")],
+  )
+
+  expect herd_list.line_for(report.animals[0]).paddock == left_in
+  expect reported(report, :this_muster) == if is_reported { [2] } else { [] }
 }
 
 test "where cattle went after this muster changes neither the books nor the fences" (
@@ -371,8 +392,7 @@ test "where cattle went after this muster changes neither the books nor the fenc
   with_moves = pasted(muster_of(last), "Tag, Paddock, {header}\n{rows.join("\n")}")
   without = pasted(muster_of(last), "Tag, Paddock, Note\n{rows.join("\n")}")
   expect outcomes(with_moves) == outcomes(without) and fences(with_moves) == fences(without)
-  expect with_moves.problem_count()
-    == this.count((_, places) => places.1 is some(to) and to != places.0)
+  expect with_moves.problem_count() == 0
 }
 
 test "last season's cattle start where they were moved to, or else where they were found" {

@@ -102,22 +102,25 @@ fn Station.enter_lists(
   }
 
   // Each list is read from its own text, and its sheet has the rows that were read.
-  claim before paste.read(text, source, _, _) { text == @list(source) }
-  claim every paste.read(_, source, _, _) returned sheet { sheet.rows == rows_in(result, source) }
+  claim before paste.read(text, source, _, _, _) { text == @list(source) }
+  claim every paste.read(_, source, _, _, _) returned sheet {
+    sheet.rows == rows_in(result, source)
+  }
+
   claim every source: Source { paste.read(source: source) called }
 
   var sheets = Map<Source, Sheet>()
   for at, source in reading_order {
     invariant every other: Source { sheets.has(other) == reading_order[..at].has(other) }
     invariant every other: Source { has_just(records, other, rows_in(sheets, other)) }
-    invariant every paste.read(_, other, _, _) returned sheet {
+    invariant every paste.read(_, other, _, _, _) returned sheet {
       sheets.has(other) and sheet.rows == rows_in(sheets, other)
     }
 
     invariant every other, _ in sheets { paste.read(source: other) called }
 
     year = if source == :last_muster { @year - 1 } else { @year }
-    var sheet = paste.read(@list(source), source, year, edit names)
+    var sheet = paste.read(@list(source), source, year, Known { map: @layout, records }, edit names)
     sheet.problems.append(enter_all(edit records, source, sheet.rows))
     if source == :transfers { sheet.problems.append(transfers.problems_in(sheet.rows)) }
     sheet.problems.sort_by(problem => problem.line)

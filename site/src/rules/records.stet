@@ -26,8 +26,9 @@ pub fn Traits.sex_and_age(self) -> Text {
 // A herd list keeps an animal on the books though it was missed, or wasn't looked for.
 pub type Status = seen | missing | not_mustered
 
-// One line of a list. The tag is empty if the animal had none.
-pub data Entry { tag: Text, paddock: Text, traits: Traits = Traits {}, status: Status = :seen }
+// One line of a list. The tag is empty if the animal had none. Only a sighting has `moved_to`, which
+// is another paddock that it was taken to from the yards.
+pub data Entry { tag: Text, paddock: Text, traits: Traits = Traits {}, status: Status = :seen, moved_to: Text? = none }
 
 pub fn Entry.was_seen(self) -> Bool { @status == :seen }
 

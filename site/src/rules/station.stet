@@ -1,6 +1,7 @@
 // Everything that's saved about a station.
 import json { Json }
 import ./cells { PaddockNames }
+import ./known { Known }
 import ./layout { Layout }
 import ./paste { Problem, Row, Sheet, Source }
 import ./records { Decisions, Records, Roll, Transfer, Year }
