@@ -14,7 +14,6 @@ It's written in Stet, whose pages are experimental. It has only been tried in Ch
 
 Each of these can give a wrong figure with no line reported. The spec doesn't settle them, so they've been left as they are.
 
-4. **Should an animal have both a visual and an electronic tag?** Only the first that's filled in is used. One that keeps its electronic tag isn't matched by it, and two musters with those columns in different orders don't match at all.
 5. **Should a column such as `Seen` or `Present` be read?** It's ignored, so a row with `N` there is a sighting. Only a Status column says otherwise.
 6. **Should a `Year` column mean the year of birth?** It does. If it's the muster's year, every unknown tag is taken for a calf's. An animal that's born this year is never asked about, so it can't be marked as a neighbour's either.
 7. **Should `101-105` be a range?** It's one tag, as `21-104` is. Likewise `Steers:` or `Paddock: 3` makes a paddock, `P1` with no colon is an animal until that paddock is known, and a row with only a paddock is a heading and not an untagged animal.
@@ -58,7 +57,11 @@ A header row has to have a Tag column. Capitals and full stops don't matter, and
 | Markings | Markings, Marks, Colour, Color, Description, Earmark |
 | Status | Status |
 
-If several columns could be the tag, the first that's filled in is used. An ID column is ignored if there's also a Tag, Ear tag or VID column.
+If a row has several tags, the first that's already known is used, or else the first that's filled in. An ID column is ignored if there's also a Tag, Ear tag or VID column.
+
+- Last season's list knows no tags. The purchases know last season's, this season's list knows both, and the sales, deaths and transfers know all three. A row of this season's that's no sighting makes no tag known.
+- A row whose tags are two different known animals is reported, and counts as the first. The old and new tags of an animal that you've matched are one animal.
+- An animal keeps only one tag, and its others are forgotten. So if it loses that one, its other tag doesn't match it.
 
 In last season's list and the purchases, an animal starts in its To column, or its Paddock column if that's blank.
 

@@ -25,7 +25,7 @@ pub fn sheet_of(text: Str, source: Source = :this_muster) -> Sheet {
     text,
     source,
     2026,
-    Known { map: Layout {}, records: Records { year: 2026 } },
+    Known { map: Layout {}, records: Records { year: 2026 }, decisions: Decisions {} },
     edit names,
   )
 }

@@ -438,12 +438,12 @@ fn Reader.entry_by_header(
   names: PaddockNames,
 ) -> Entry {
   var entry = Entry { tag: "", paddock: "" }, markings = List<Text>(), others = List<Text>()
-  var destination = ""
+  var tags = List<Text>(), destination = ""
   for index, value in values {
     if value.is_empty() { continue }
 
     match column_at(index, columns) {
-      :tag => if entry.tag.is_empty() { entry.tag = value }
+      :tag => tags.push(value)
       :paddock => entry.paddock = value
       :destination => destination = value
       :sex => entry.traits.sex = cells.sex_of(value) else @doubt(value, "a sex")
@@ -457,6 +457,7 @@ fn Reader.entry_by_header(
     }
   }
 
+  entry.tag = @tag_among(tags)
   if columns.has(:destination) {
     (entry.paddock, entry.moved_to) = @paddocks_given(entry.paddock, destination)
   } else if @source == :transfers {
@@ -472,6 +473,18 @@ fn Reader.entry_by_header(
 
   entry.traits.markings = markings.join(", ")
   entry
+}
+
+// An animal keeps one tag, so it has to be the one that the earlier lists have.
+fn Reader.tag_among(edit self, tags: [Text]) -> Text {
+  if tags.size < 2 { return tags.first() else "" }
+  tag = tags.first_where(it => @known.animal_tagged(it) is not none) else return tags[0]
+  animal = @known.animal_tagged(tag)
+  if tags.first_where(it => @known.animal_tagged(it) is some(id) and id != animal) is some(other) {
+    @report("{tag} and {other} are different animals in the earlier lists. This is taken as {tag}.")
+  }
+
+  tag
 }
 
 // Chooses between a row's Paddock and To columns, either of which may be blank. This season's

@@ -120,7 +120,8 @@ fn Station.enter_lists(
     invariant every other, _ in sheets { paste.read(source: other) called }
 
     year = if source == :last_muster { @year - 1 } else { @year }
-    var sheet = paste.read(@list(source), source, year, Known { map: @layout, records }, edit names)
+    so_far = Known { map: @layout, records, decisions: @decisions }
+    var sheet = paste.read(@list(source), source, year, so_far, edit names)
     sheet.problems.append(enter_all(edit records, source, sheet.rows))
     if source == :transfers { sheet.problems.append(transfers.problems_in(sheet.rows)) }
     sheet.problems.sort_by(problem => problem.line)
