@@ -412,3 +412,21 @@ test "no list makes more than 500 paddocks, and every animal that's left out for
   expect sheet.rows.size == 497 + 1
   expect sheet.problems.count(it => it.message.contains("500 paddocks")) == 23
 }
+
+fn with_102_seen(answer: Str) -> Report {
+  pasted(
+    "Bore: 101 102 103\nCreek: 104",
+    "Tag, Paddock, Status, Seen\n101, Bore, Missing, y\n102, Bore, Seen, {answer}\n103, Bore, Seen,\n104, Creek, Seen, No",
+  )
+}
+
+test "a row with N or nothing under Seen is no sighting" {
+  report = with_102_seen("N")
+  expect books(report) == "4 + 0 - 0 = 1 + 2, and 1 not mustered" and report.problem_count() == 0
+  expect report.animals.map(it => it.fate) == [:seen, :missing, :missing, :carried]
+}
+
+test "anything else under Seen is reported, and the Status decides" {
+  report = with_102_seen("maybe")
+  expect reported(report, :this_muster) == [3] and report.animals[1].fate == :seen
+}
