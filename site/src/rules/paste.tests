@@ -304,3 +304,49 @@ test "an ID column is the tag only where there's no column for the ear tag" (sou
   expect sheet_of("ID, EID, Paddock\n101, 9820001, Bore", source: source).rows.map(it => it.id)
     == ["101"]
 }
+
+// What a row comes to, by its Status, when Seen says yes, says no, or can't be read.
+const statuses: List<(Text, Status, Status, Status)> = [
+  ("", :seen, :missing, :seen),
+  ("Seen", :seen, :missing, :seen),
+  ("Sold", :seen, :missing, :seen),
+  ("Absent", :seen, :missing, :missing),
+  ("Not mustered", :seen, :not_mustered, :not_mustered),
+]
+
+test "wherever a Seen column is, it and the Status together say whether an animal was seen" {
+  source = each(Source.last_muster, Source.this_muster)
+  pattern = each(
+    "Tag, Paddock, Status, Seen\n1, Bore, @, #",
+    "PRESENT\tStatus\tTag\tPaddock\n#\t@\t1\tBore",
+    "Bore:\ntag;seen;status\n1;#;@",
+  )
+
+  for (status, if_yes, if_no, if_unread) in statuses {
+    for (answers, wanted, doubts) in [
+      ("Y|y|Yes|1|TRUE", if_yes, 0),
+      ("N|n|NO|0|False|", if_no, 0),
+      ("maybe|?|2|Seen", if_unread, 1),
+    ] {
+      for answer in answers.split('|') {
+        text = pattern.replace("@", status).replace("#", answer)
+        sheet = sheet_of(text, source: source)
+        expect (text, sheet.rows.map(row => row.entry.status)) == (text, [wanted])
+        expect (text, sheet.problems.size) == (text, doubts + if status == "Sold" { 1 } else { 0 })
+        expect wanted == :seen
+          or not sheet.problems.any(it => it.message.contains("counts as seen"))
+      }
+    }
+  }
+}
+
+test "a row that stops short of its Seen column is unseen, but only in a muster" (source: Source) {
+  sheet = sheet_of("Tag, Paddock, Seen\n1, Bore\n2, Bore, maybe", source: source)
+  is_muster = source is :last_muster | :this_muster
+  expect sheet.rows.map(row => row.entry.was_seen()) == [not is_muster, true]
+  expect sheet.problems.map(it => it.line) == if is_muster { [3] } else { [] }
+}
+
+test "an untagged animal isn't taken for a header row that has a Seen column" {
+  expect places("Bore:\nno tag, NLIS, Seen\n2") == ["@Bore", "2@Bore"]
+}
