@@ -14,7 +14,6 @@ It's written in Stet, whose pages are experimental. It has only been tried in Ch
 
 Each of these can give a wrong figure with no line reported. The spec doesn't settle them, so they've been left as they are.
 
-5. **Should a column such as `Seen` or `Present` be read?** It's ignored, so a row with `N` there is a sighting. Only a Status column says otherwise.
 6. **Should a `Year` column mean the year of birth?** It does. If it's the muster's year, every unknown tag is taken for a calf's. An animal that's born this year is never asked about, so it can't be marked as a neighbour's either.
 7. **Should `101-105` be a range?** It's one tag, as `21-104` is. Likewise `Steers:` or `Paddock: 3` makes a paddock, `P1` with no colon is an animal until that paddock is known, and a row with only a paddock is a heading and not an untagged animal.
 
@@ -56,6 +55,7 @@ A header row has to have a Tag column. Capitals and full stops don't matter, and
 | Age | Age |
 | Markings | Markings, Marks, Colour, Color, Description, Earmark |
 | Status | Status |
+| Seen | Seen, Present. In the musters only |
 
 If a row has several tags, the first that's already known is used, or else the first that's filled in. An ID column is ignored if there's also a Tag, Ear tag or VID column.
 
@@ -99,6 +99,7 @@ With no header row, a plain number after a comma or a semicolon is never taken f
 
 - In this season's list, a row whose Status is `Missing`, `Missed`, `Not mustered`, `Not seen`, `Unseen`, `Not found` or `Absent` is no sighting. It adds no animal, and doesn't make its paddock mustered. In last season's list, such an animal is still on the books.
 - Any other status counts as seen. `Sold`, `Dead` and `Died` do too, but they're reported, since only the sales and deaths remove an animal.
+- In either muster, `Y`, `Yes`, `1` or `True` under Seen means seen, whatever the Status. `N`, `No`, `0`, `False` or a blank means the Status `Missing`, unless that's `Not mustered`. So a Seen column that hasn't been filled in makes every row unseen. Anything else there is reported, and the Status decides. `Sold`, `Dead` and `Died` are still reported beside a no.
 - With no header row, a line of this season's list that has one of these words as a whole cell, or as its last words if it has no commas, is left out and reported. Cattle in a paddock of that name, as under `Missing:`, count as seen and are reported.
 - A tag that's blank, `none`, `lost`, `-` or `?` is an untagged animal only if it has a sex, an age or markings. Otherwise write `no tag`.
 
@@ -174,7 +175,7 @@ Each time that you start next season, the new list is read back. Unless it has e
 
 ## What's only tested
 
-Besides the things named above: reading the pasted text into rows, including its Status and From columns. Which newcomers are calves. That a match is only accepted when you press its button, and that each decision can be reopened. How matches are scored, the likeliest reason for a missing animal, and the completeness estimates. The downloaded CSV. Saving, backups and Undo. Everything that's drawn, which page tests read back and compare with known answers.
+Besides the things named above: reading the pasted text into rows, including its Status, Seen, From, Date and Moved to columns, and which of several tags is used. Which newcomers are calves. That a match is only accepted when you press its button, and that each decision can be reopened. How matches are scored, the likeliest reason for a missing animal, and the completeness estimates. The downloaded CSV. Saving, backups and Undo. Everything that's drawn, which page tests read back and compare with known answers.
 
 slow/mistakes.txt has 46 mistakes in the secondary figures, the drawing and the gestures, and the tests catch them all. Most of those tests were written after the mistake had got through, so other mistakes of that kind still may.
 

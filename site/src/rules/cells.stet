@@ -39,6 +39,15 @@ pub fn status_of(cell: Str) -> Status {
   }
 }
 
+// Reads a Seen column, in which a blank is a no.
+pub fn yes_or_no(cell: Str) -> Bool? {
+  match cell.lower_ascii() {
+    "y" | "yes" | "1" | "true" => true
+    "n" | "no" | "0" | "false" | "" => false
+    else => none
+  }
+}
+
 // Such an animal may have left before the muster, or after it.
 pub fn means_gone(cell: Str) -> Bool { cell.lower_ascii() is "sold" | "dead" | "died" }
 

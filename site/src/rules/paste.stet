@@ -41,6 +41,7 @@ type Column =
   | age
   | markings
   | status
+  | seen
   | other
 
 table column_named(name: Str) -> Column {
@@ -53,6 +54,7 @@ table column_named(name: Str) -> Column {
   "age"                                        => :age
   "markings" or "marks" or "colour" or "color" or "description" or "earmark" => :markings
   "status"                                     => :status
+  "seen" or "present"                          => :seen
   else                                         => :other
 }
 
@@ -61,6 +63,7 @@ table transfer_column_named(name: Str) -> Column {
   "destination" or "new paddock" => :destination
   "from" or "from paddock"       => :from
   "date"                         => :date
+  "seen" or "present"            => :other
   else                           => column_named(name)
 }
 
@@ -172,7 +175,7 @@ fn is_the_ear_tag(name: Text) -> Bool {
 // line would name, if it were a header row.
 fn Reader.is_an_animal(self, values: [Text], as_header: [Column], names: PaddockNames) -> Bool {
   columns = @columns else return cells.means_no_tag(values[0])
-    and as_header.all(it => it is :tag | :markings | :date | :other)
+    and as_header.all(it => it is :tag | :markings | :date | :seen | :other)
 
   for index, value in values {
     fits = match columns.get(index) else :other {
@@ -438,7 +441,7 @@ fn Reader.entry_by_header(
   names: PaddockNames,
 ) -> Entry {
   var entry = Entry { tag: "", paddock: "" }, markings = List<Text>(), others = List<Text>()
-  var tags = List<Text>(), destination = ""
+  var tags = List<Text>(), destination = "", status = "", seen = ""
   for index, value in values {
     if value.is_empty() { continue }
 
@@ -451,13 +454,15 @@ fn Reader.entry_by_header(
         entry.traits.born = cells.birth_year_of(value, @year) else @doubt(value, "a birth year")
       :age => entry.traits.born = cells.born_of(value, @year) else @doubt(value, "an age")
       :markings => markings.push(value)
-      :status => entry.status = @read_status(value)
+      :status => status = value
+      :seen => if seen.is_empty() { seen = value }
       :from | :date => {}
       :other => others.push(value)
     }
   }
 
   entry.tag = @tag_among(tags)
+  entry.status = @read_status(status, seen)
   if columns.has(:destination) {
     (entry.paddock, entry.moved_to) = @paddocks_given(entry.paddock, destination)
   } else if @source == :transfers {
@@ -523,14 +528,29 @@ fn cell_under(column: Column, values: [Text], columns: [Column]) -> Str {
   values.get(columns.find(column) else return "") else ""
 }
 
-fn Reader.read_status(edit self, status: Str) -> Status {
-  if @source is :last_muster | :this_muster and cells.means_gone(status) {
+// A Seen column beats the Status, except that it can't say whether the paddock was mustered.
+fn Reader.read_status(edit self, marked: Str, seen: Str) -> Status {
+  var status = cells.status_of(marked)
+  if @source is not (:last_muster | :this_muster) { return status }
+  if @has_column(:seen) {
+    match cells.yes_or_no(seen) {
+      some(true) => status = :seen
+      some(false) => if status == :seen { status = :missing }
+      none => @report("“{seen}” isn't a yes or a no. This one counts as {seen_or_not(status)}.")
+    }
+  }
+
+  if cells.means_gone(marked) {
     @report(
-      "This one is marked “{status}”, but counts as seen. Only the sales and deaths remove an animal."
+      "This one is marked “{marked}”, but counts as {seen_or_not(status)}. Only the sales and deaths remove an animal."
     )
   }
 
-  cells.status_of(status)
+  status
+}
+
+fn seen_or_not(status: Status) -> Str {
+  if status == :seen { "seen" } else { "unseen" }
 }
 
 fn Reader.doubt<T>(edit self, value: Str, wanted: Str) -> T? {
