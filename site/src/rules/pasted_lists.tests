@@ -430,3 +430,19 @@ test "anything else under Seen is reported, and the Status decides" {
   report = with_102_seen("maybe")
   expect reported(report, :this_muster) == [3] and report.animals[1].fate == :seen
 }
+
+const two_cows = "Bore:\n101, cow, 2019\n102, cow, 2019"
+
+test "a Year column with the muster's year in it doesn't make a retagged cow a calf" {
+  report = pasted(two_cows, "Tag, Paddock, Sex, Year\n101, Bore, cow, 2026\n900, Bore, cow, 2026")
+  expect report.suggestions.map(it => it.newcomer.id) == ["900"]
+  expect herd_list.line_for(report.animals[0]).born == "2019"
+  expect reported(report, :this_muster) == [2] and report.problem_count() == 1
+  expect report.sheets[:this_muster].problems[0].message.contains("head the column “Born”")
+}
+
+test "a Born column with this year in it still makes a calf" {
+  report = pasted(two_cows, "Tag, Paddock, Sex, Born\n900, Bore, heifer, 2026")
+  expect report.animals[2].origin == :calf and report.suggestions == []
+  expect report.problem_count() == 0
+}
