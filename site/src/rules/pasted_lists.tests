@@ -446,3 +446,33 @@ test "a Born column with this year in it still makes a calf" {
   expect report.animals[2].origin == :calf and report.suggestions == []
   expect report.problem_count() == 0
 }
+
+// How a Year cell is written. In a pattern, # is the year and @ is its last two digits.
+table YearCell | pattern: Str | years_ago: Int | is_own_year: Bool {
+  own          | "#"          | 0              | true
+  own_short    | "@"          | 0              | true
+  own_date     | "5/3/#"      | 0              | true
+  earlier      | "#"          | 1              | false
+  short        | "@"          | 7              | false
+  calf         | "calf"       | 0              | false
+}
+
+test "in any list, only the list's own year under Year gives no birth year, and it's reported once" (
+  source: Source,
+  written: List<YearCell>,
+  has_age: Bool,
+) {
+  own_year = if source == :last_muster { 2025 } else { 2026 }
+  var text = "Age, Tag, Paddock, YEAR", wanted = List<Int?>()
+  for at, cell in written {
+    year = own_year - cell.years_ago
+    typed = cell.pattern.replace("#", "{year}").replace("@", "{year % 100}")
+    text.add("\n{if has_age { "4" } else { "" }}, {at + 1}, Bore, {typed}")
+    wanted.push(if not cell.is_own_year { year } else if has_age { own_year - 4 } else { none })
+  }
+
+  sheet = pasted("", "", others: [(source, text)]).sheets[source]
+  expect sheet.rows.map(row => row.entry.traits.born.map(born => Int(born))) == wanted
+  expect sheet.problems.filter(it => it.message.contains("“Born”")).map(it => it.line)
+    == if written.find_where(cell => cell.is_own_year) is some(at) { [at + 2] } else { [] }
+}
