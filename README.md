@@ -14,7 +14,6 @@ It's written in Stet, whose pages are experimental. It has only been tried in Ch
 
 Each of these can give a wrong figure with no line reported. The spec doesn't settle them, so they've been left as they are.
 
-6. **Should a `Year` column mean the year of birth?** It does. If it's the muster's year, every unknown tag is taken for a calf's. An animal that's born this year is never asked about, so it can't be marked as a neighbour's either.
 7. **Should `101-105` be a range?** It's one tag, as `21-104` is. Likewise `Steers:` or `Paddock: 3` makes a paddock, `P1` with no colon is an animal until that paddock is known, and a row with only a paddock is a heading and not an untagged animal.
 
 ## Using it
@@ -51,7 +50,8 @@ A header row has to have a Tag column. Capitals and full stops don't matter, and
 | From | From, From paddock. In the transfers only |
 | Date | Date. In the transfers only |
 | Sex | Sex, Class, Gender |
-| Born | Born, Birth year, Year, Drop, DOB, YOB |
+| Born | Born, Birth year, Drop, DOB, YOB |
+| Year | Year |
 | Age | Age |
 | Markings | Markings, Marks, Colour, Color, Description, Earmark |
 | Status | Status |
@@ -62,6 +62,8 @@ If a row has several tags, the first that's already known is used, or else the f
 - Last season's list knows no tags. The purchases know last season's, this season's list knows both, and the sales, deaths and transfers know all three. A row of this season's that's no sighting makes no tag known.
 - A row whose tags are two different known animals is reported, and counts as the first. The old and new tags of an animal that you've matched are one animal.
 - An animal keeps only one tag, and its others are forgotten. So if it loses that one, its other tag doesn't match it.
+
+Year is read as Born, except that the list's own year gives no birth year, whether it's `2026`, `26` or a date. That's this season's year in every list but last season's. The first such line of a list is reported, and says to head the column Born if that's meant. An earlier year is always taken for a birth year, even if it's an old muster's.
 
 In last season's list and the purchases, an animal starts in its To column, or its Paddock column if that's blank.
 
@@ -124,7 +126,7 @@ Where the brief is silent, the page works like this:
 
 - A paddock counts as mustered if this season's list has cattle that were seen in it. You can tick or untick any, and you're asked about one where hardly any turned up.
 - If you change the year by hand, and there are ticks, decisions, "We moved" records or fence results, you're asked whether to keep them all, clear them all or cancel. The lists and the map stay, and one Undo restores everything. If another tab changes the station while you're being asked, the year isn't changed, and you're told. New lists that are pasted under the same year keep them all, with no question.
-- An unknown tag is an addition until it's settled. One on an animal born this year is taken to be a calf's.
+- An unknown tag is an addition until it's settled. One on an animal born this year is taken to be a calf's, and is never asked about, so it can't be marked as a neighbour's.
 - An animal that was seen, though it's recorded as sold or dead, counts as seen until you say that it left afterwards. A write-off lapses if the animal turns up. If another tab changes the station while you're being asked about a write-off, nothing is written off, and you're told.
 - Transfers happened between the musters. An animal found where it started, anywhere that a transfer took it, or in a paddock that one of its transfers names as From, blames no fence. Unless that's where it was expected, it's listed under "Back where they were". One found somewhere else counts against the fence between there and its last recorded paddock, if they share one.
 - Fences are ranked by how many head crossed them, and then shortest first.

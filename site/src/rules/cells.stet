@@ -118,6 +118,12 @@ pub fn birth_year_of(cell: Str, year: Int) -> Year? {
   born_of(if cell.size == 2 and is_number(cell) { "20{cell}" } else { cell }, year)
 }
 
+// Whether a cell gives this year, or a date in it. "Calf" and an age of 0 don't.
+pub fn is_year(cell: Str, year: Int) -> Bool {
+  is_an_age = means_calf(cell) or age_of(cell.lower_ascii()) == 0
+  birth_year_of(cell, year) is some(born) and born == year and not is_an_age
+}
+
 // Reads 5/3/2026, 5/3/26 or 2026-03-05, which are all in March, as a count of days.
 pub fn day_of(cell: Str) -> Int? {
   parts = if cell.has('/') { cell.split('/').list() } else { cell.split('-').list().reversed() }

@@ -38,6 +38,7 @@ type Column =
   | date
   | sex
   | born
+  | year
   | age
   | markings
   | status
@@ -50,7 +51,8 @@ table column_named(name: Str) -> Column {
   "paddock" or "pdk" or "location"             => :paddock
   "to" or "to paddock" or "moved to" or "into" => :destination
   "sex" or "class" or "gender"                 => :sex
-  "born" or "birth year" or "year" or "drop" or "dob" or "yob" => :born
+  "born" or "birth year" or "drop" or "dob" or "yob" => :born
+  "year"                                       => :year
   "age"                                        => :age
   "markings" or "marks" or "colour" or "color" or "description" or "earmark" => :markings
   "status"                                     => :status
@@ -78,6 +80,7 @@ type Reader {
   columns: List<Column>? = none,
   heading: Heading? = none,
   untagged_so_far: Map<Text, Int> = Map(),
+  has_doubted_year: Bool = false,
   sheet: Sheet = Sheet {},
 }
 
@@ -450,7 +453,8 @@ fn Reader.entry_by_header(
       :paddock => entry.paddock = value
       :destination => destination = value
       :sex => entry.traits.sex = cells.sex_of(value) else @doubt(value, "a sex")
-      :born =>
+      :year if cells.is_year(value, @year) => @doubt_year(value)
+      :born | :year =>
         entry.traits.born = cells.birth_year_of(value, @year) else @doubt(value, "a birth year")
       :age => entry.traits.born = cells.born_of(value, @year) else @doubt(value, "an age")
       :markings => markings.push(value)
@@ -551,6 +555,15 @@ fn Reader.read_status(edit self, marked: Str, seen: Str) -> Status {
 
 fn seen_or_not(status: Status) -> Str {
   if status == :seen { "seen" } else { "unseen" }
+}
+
+// If the column is the muster's year, every line has it, so one report will do.
+fn Reader.doubt_year(edit self, value: Str) {
+  if @has_doubted_year { return }
+  @has_doubted_year = true
+  @report(
+    "“{value}” under Year is this list's own year, so it gives no birth year, here or below. If that's what it means, head the column “Born”."
+  )
 }
 
 fn Reader.doubt<T>(edit self, value: Str, wanted: Str) -> T? {
