@@ -476,3 +476,10 @@ test "in any list, only the list's own year under Year gives no birth year, and 
   expect sheet.problems.filter(it => it.message.contains("“Born”")).map(it => it.line)
     == if written.find_where(cell => cell.is_own_year) is some(at) { [at + 2] } else { [] }
 }
+
+test "“Paddock: 3” is a paddock called 3, and not an animal" {
+  report = pasted("Paddock: 3\n101 102\nPaddock: Bore\n103", "3: 101 102\nBore: 103")
+  expect books(report) == "3 + 0 - 0 = 3 + 0" and report.problem_count() == 0
+  expect not report.animals.any(strays.is_stray)
+    and paddocks(report) == ["3", "Bore", "Creek", "Ridge"]
+}
