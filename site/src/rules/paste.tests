@@ -350,3 +350,22 @@ test "a row that stops short of its Seen column is unseen, but only in a muster"
 test "an untagged animal isn't taken for a header row that has a Seen column" {
   expect places("Bore:\nno tag, NLIS, Seen\n2") == ["@Bore", "2@Bore"]
 }
+
+test "in any list, “Paddock:” and a name is the same as that name and a colon" (source: Source) {
+  start = each("Home:\n1", "Tag, Paddock\n1, Home", "Sex\tTag\nHome:\ncow\t1")
+  others: List<Text> = [
+    "3", "P1", "Cows", "Tag", "Total", "Missing", "Bore to Creek", "'Roo paddock",
+  ]
+  for name in titles + others {
+    wanted = sheet_of("{start}\n{name}:\n2", source: source)
+    for pattern in ["Paddock: #", "PADDOCK:#", " pdk : #,,", "Paddock:\t#", ",\"Paddock:\",#"] {
+      line = pattern.replace("#", name)
+      expect (line, sheet_of("{start}\n{line}\n2", source: source)) == (line, wanted)
+    }
+  }
+}
+
+test "“Paddock:” with several tags after it, or none, is still a paddock of that name" {
+  expect places("Paddock: 1 2\nPaddock: 3, 4\nPaddock:\n5")
+    == ["1@Paddock", "2@Paddock", "3@Paddock", "4@Paddock", "5@Paddock"]
+}
