@@ -10,12 +10,6 @@ It's written in Stet, whose pages are experimental. It has only been tried in Ch
     stet release        # writes the site to site/dist
     slow/plant.py       # plants 46 mistakes, one at a time, to see that the tests catch them
 
-## Open questions for the owner
-
-Each of these can give a wrong figure with no line reported. The spec doesn't settle them, so they've been left as they are.
-
-7. **Should `101-105` be a range?** It's one tag, as `21-104` is. Likewise `Steers:` or `Paddock: 3` makes a paddock, `P1` with no colon is an animal until that paddock is known, and a row with only a paddock is a heading and not an untagged animal.
-
 ## Using it
 
 It opens on a made-up station. Press **Use my own lists** to start yours. If you paste over the example instead, the Overview names any made-up lists that are left.
@@ -107,6 +101,8 @@ With no header row, a plain number after a comma or a semicolon is never taken f
 
 ### Headings and totals
 
+- `Paddock: 3` or `Pdk: 3`, alone on a line of any list, means `3:`. The name may be in the next cell. If it ends in two tags or has a colon, it isn't taken for a name, so `Paddock: 101 102` is two animals in a paddock called Paddock.
+- `101-105` is one tag, as `21-104` is, and not a range. `Steers:` makes a paddock, and a row with only a paddock is a heading and not an untagged animal.
 - A paddock's name needs a colon if it has a digit in it. In a muster or the purchases with no header row, a line with no comma, tab or colon is left out and reported if it's `No` and a number, or a plain number followed only by words of which none is a sex or an age. That's `No 3` or `12 Mile`, and also `106 red`, so write that animal as `106, red`. Until you mend the line, the cattle below it stay under the heading before.
 - `105 cow red` and `Y 107` are animals. So are `7 Bull Run` and `P1` with no colon, but if the map or an earlier line has a paddock of that name, they're reported.
 - `Cows` or `Steers` with no colon is reported, unless you have such a paddock. Below a header row, a new name by itself is only a heading in the first, the Tag or the Paddock column.

@@ -128,7 +128,8 @@ fn Reader.report(edit self, message: Str) { @sheet.problems.push(Problem { line:
 
 fn Reader.read_line(edit self, line: Str, edit names: PaddockNames) {
   refuse_total(line)
-  values = split(line)
+  split_line = split(line)
+  values = if paddock_labelled(split_line) is some(name) { ["{name}:"] } else { split_line }
   filled = values.filter(value => not value.is_empty())
   first = filled.first() else return
   columns = @columns_named_by(values)
@@ -231,6 +232,18 @@ fn split(line: Str) -> List<Text> {
   }
 
   (rows.first() else []).map(cells.tidy)
+}
+
+// The name in a line such as "Paddock: 3", which a spreadsheet may have in two cells.
+fn paddock_labelled(values: [Text]) -> Text? {
+  filled = values.filter(value => not value.is_empty())
+  (label, some(rest)) = (try filled.first()).cut(':') else return none
+  if label.trim().lower_ascii() is not ("paddock" | "pdk") { return none }
+  [name] = ([cells.tidy(rest)] + filled[1..]).filter(cell => not cell.is_empty()) else return none
+
+  // Taking "Bore 101 102" or "Bore: 101" for a name would lose its cattle.
+  ends_in_tags = words_of(name) is [.., one, other] and cells.is_tag(one) and cells.is_tag(other)
+  if ends_in_tags or name.has(':') { none } else { name }
 }
 
 // A heading ends in a colon, after which its tags may follow. A colon after a tag doesn't make one.

@@ -368,4 +368,5 @@ test "in any list, “Paddock:” and a name is the same as that name and a colo
 test "“Paddock:” with several tags after it, or none, is still a paddock of that name" {
   expect places("Paddock: 1 2\nPaddock: 3, 4\nPaddock:\n5")
     == ["1@Paddock", "2@Paddock", "3@Paddock", "4@Paddock", "5@Paddock"]
+  expect refused_lines("Paddock: Bore 1 2\nPaddock: Bore: 3\nPaddock: Bore, 4") == [1, 2, 3]
 }
