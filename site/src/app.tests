@@ -1,4 +1,4 @@
-import test_tabs { css, open_tab }
+import test_tabs { BrowserTab, css, open_tab }
 import ./rules/paste { Source }
 import ./steps { books, books_now, go_to, open_with }
 
@@ -57,6 +57,19 @@ test "every screen fits a phone" {
     go_to(tab, screen)
     expect not tab.overflows_horizontally(css("html"))
   }
+}
+
+// The page's background is the body's.
+fn fills(tab: BrowserTab, width: Int, height: Int) -> Bool {
+  body = tab.bounding_box(css("body"))
+  body.x <= 0.0 and body.y <= 0.0 and body.width >= F64(width) and body.height >= F64(height)
+}
+
+test "the background fills the window behind Fences with no map" {
+  tab = open_with("", "")
+  tab.resize(1280, 1000)
+  go_to(tab, "Fences")
+  expect fills(tab, 1280, 1000)
 }
 
 test "no run of presses breaks the page" {
