@@ -1,5 +1,6 @@
 import test_tabs { BrowserTab, css, open_tab }
 import ./rules/paste { Source }
+import ./screens { Screen }
 import ./steps { books, books_now, go_to, open_with }
 
 with test_tabs
@@ -70,6 +71,18 @@ test "the background fills the window behind Fences with no map" {
   tab.resize(1280, 1000)
   go_to(tab, "Fences")
   expect fills(tab, 1280, 1000)
+}
+
+test "the background fills a tall window behind every screen, however little is on it" {
+  set_time_limit(120s)
+  tab = open_with("", "")
+  for (width, height) in [(1920, 2400), (360, 3000)] {
+    tab.resize(width, height)
+    for screen in Screen.all {
+      go_to(tab, screen.label)
+      expect (screen, fills(tab, width, height)) == (screen, true)
+    }
+  }
 }
 
 test "no run of presses breaks the page" {
