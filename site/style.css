@@ -22,6 +22,10 @@
 
 body { background: var(--paper) }
 
+@media screen {
+  body { min-height: 100dvh }
+}
+
 h1, h2, h3 { font-family: var(--font-heading) }
 h2 { font-size: 1.3rem }
 h3 { font-size: 1.1rem }
