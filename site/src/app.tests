@@ -125,6 +125,20 @@ test "ten thousand head that all have new tags" {
     == "10,000 10,000 0 10,000 10,000"
 }
 
+fn open_with_files(last: Str, this: Str, transfers: Str) -> BrowserTab {
+  tab = open_with("", "")
+  for (list, text) in [
+    ("Last season's muster", last),
+    ("This season's muster", this),
+    ("Transfers", transfers),
+  ] {
+    tab.add_file("{list}.csv", "text/csv", text.bytes)
+    tab.drop_files(list, ["{list}.csv"])
+  }
+
+  tab
+}
+
 test "ten thousand head that were all transferred, of which a thousand are marked as missing" {
   set_time_limit(120s)
   var this = "Tag,Paddock,Status\n", transfers = "Tag,Paddock,Destination,Date\n"
@@ -134,19 +148,30 @@ test "ten thousand head that were all transferred, of which a thousand are marke
     transfers.add("Y{n},Run {n % 30},{to},3/4/2026\n")
   }
 
-  tab = open_with("", "")
-  for (list, text) in [
-    ("Last season's muster", muster(10_000, n => "Y{n}")),
-    ("This season's muster", this),
-    ("Transfers", transfers),
-  ] {
-    tab.add_file("{list}.csv", "text/csv", text.bytes)
-    tab.drop_files(list, ["{list}.csv"])
-  }
-
+  tab = open_with_files(muster(10_000, n => "Y{n}"), this, transfers)
   expect tab.count(css(".problems")) == 0 and books_now(tab) == "10,000 0 0 9,000 1,000"
   go_to(tab, "Fences")
   expect tab.count(css("#far-strays, #back-again")) == 0
+}
+
+test "ten thousand head with two tags, two transfers listed newest first, and a move from the yards" {
+  set_time_limit(120s)
+  var this = "EID,VID,Paddock,Seen,Moved to\n", transfers = "Date,EID,VID,From,To\n"
+  for n in 0..10_000 {
+    both = "982{n.zero_pad(12)},Y{n}"
+    runs = List.filled_by(4, step => "Run {(n + step) % 30}")
+    this.add("{both},{runs[2]},{if n < 9000 { "Y,{runs[3]}" } else { "N," }}\n")
+    transfers.add("2/6/26,{both},{runs[1]},{runs[2]}\n5/3/26,{both},{runs[0]},{runs[1]}\n")
+  }
+
+  tab = open_with_files(muster(10_000, n => "Y{n}"), this, transfers)
+  expect tab.count(css(".problems")) == 0 and books_now(tab) == "10,000 0 0 9,000 1,000"
+  go_to(tab, "Fences")
+  expect tab.count(css("#far-strays, #back-again")) == 0
+  go_to(tab, "Herd")
+  tab.click("Start next season…")
+  tab.click("Start 2027")
+  expect books_now(tab) == "10,000 0 0 0 0 10,000"
 }
 
 // With no header row, the second cell is the paddock.
