@@ -143,7 +143,7 @@ The proofs start at the rows that were read from each list, and end at the figur
 
 - The station's figures balance. So do each paddock's, counting its transfers and strays. There, a stray is any animal that was found away from where it was expected, even one that's "Back where they were". The figures count the same animals that the screens are given.
 - Each animal on last season's list or in the purchases is there once, with its own entry and just its own transfers. Every other animal is a sighting, and as many animals have a sighting as there are sightings.
-- An animal's transfers are in order of their dates if all are dated, and otherwise as listed, with "We moved" last. Reading a date, and which transfers are reported, are only tested.
+- An animal's transfers are in order of their dates if all are dated, and otherwise as listed, with "We moved" last. If all are dated and there's no "We moved", it isn't missing when the one that's newest took it to a paddock that wasn't mustered. Reading a date, and which transfers are reported, are only tested.
 - An animal whose tag was read is never unseen, and is never taken for another.
 - A paddock that wasn't mustered has nothing missing, and one that was has nothing "not mustered". The cattle offered for writing off are just the missing ones.
 

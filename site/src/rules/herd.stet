@@ -127,6 +127,25 @@ pub fn reconcile(records: Records, decisions: Decisions) -> List<Animal> {
   accounts.map((id, account) => close_account(id, account, records, decisions))
 }
 
+// However its transfers are listed, no animal is missing if the newest took it to a paddock that
+// wasn't mustered.
+pub proof fn newest_transfer_decides(records: Records, decisions: Decisions) {
+  claim every animal in reconcile(records, decisions) {
+    every move in animal.transfers {
+      if is_newest(move, animal.transfers) and not records.mustered.has(move.to) {
+        animal.fate != :missing
+      }
+    }
+  }
+}
+
+spec fn is_newest(move: Transfer, moves: [Transfer]) -> Bool {
+  newest = move.day else return false
+  every other in moves {
+    not other.is_late and other.day is some(day) and (day < newest or other == move)
+  }
+}
+
 // An animal's entry is its line in the first list that has it.
 spec fn is_as_listed(id: Str, origin: Origin, entry: Entry, records: Records) -> Bool {
   if records.opening.has(id) {

@@ -26,9 +26,15 @@ pub fn Traits.sex_and_age(self) -> Text {
 // A herd list keeps an animal on the books though it was missed, or wasn't looked for.
 pub type Status = seen | missing | not_mustered
 
-// One line of a list. The tag is empty if the animal had none. Only a sighting has `moved_to`, which
-// is another paddock that it was taken to from the yards.
-pub data Entry { tag: Text, paddock: Text, traits: Traits = Traits {}, status: Status = :seen, moved_to: Text? = none }
+// One line of a list. The tag is empty if the animal had none. Only a sighting has `moved_to`,
+// which is another paddock that it was taken to from the yards.
+pub data Entry {
+  tag: Text,
+  paddock: Text,
+  traits: Traits = Traits {},
+  status: Status = :seen,
+  moved_to: Text? = none,
+}
 
 pub fn Entry.was_seen(self) -> Bool { @status == :seen }
 
@@ -36,7 +42,8 @@ pub fn Entry.was_seen(self) -> Bool { @status == :seen }
 pub type Roll = Map<Text, Entry>
 
 // `from` is where the record says that the move began, which needn't be where the books had the
-// animal. `day` is its date as a count of days. One that `is_late` is a "We moved", and has no date.
+// animal. `day` is its date as a count of days. One that `is_late` is a "We moved", and has no
+// date.
 pub data Transfer { from: Text? = none, to: Text, day: Int? = none, is_late: Bool = false }
 
 pub data Records {

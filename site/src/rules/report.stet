@@ -141,6 +141,13 @@ pub fn of(saved: Station) -> Report {
   station.Reading { records, paddocks, sheets } = saved.read()
   proof station.transfers_are_on_record(saved)
   animals = herd.reconcile(records, saved.decisions)
+  prove every animal in animals {
+    if animal.sighting is some(found)
+        and saved.late_transfers.get(animal.latest_id) == some(found.paddock) {
+      strays.is_on_record(records, animal.latest_id, found.paddock)
+    }
+  }
+
   fences = saved.layout.fences()
   proof strays.transfers_are_never_evidence(records, saved.decisions, fences)
   suggestions = matching.suggest(animals, fences)
