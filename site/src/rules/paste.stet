@@ -60,7 +60,7 @@ table column_named(name: Str) -> Column {
   else                                         => :other
 }
 
-// In another list, a destination may be a saleyard.
+// In another list, a destination may be a saleyard. A paddock under Seen could be where one went.
 table transfer_column_named(name: Str) -> Column {
   "destination" or "new paddock" => :destination
   "from" or "from paddock"       => :from
@@ -288,7 +288,6 @@ fn Reader.start_heading(edit self, title: Str, edit names: PaddockNames) {
     (from, to) = (words[start..at].join(" "), words[at + 1..].join(" "))
     if is_one_place(from, names) and is_one_place(to, names) {
       @heading = Heading { paddock: paddock_named(to, edit names), from, is_move: true }
-
       return
     }
   }
@@ -575,7 +574,7 @@ fn Reader.doubt_year(edit self, value: Str) {
   if @has_doubted_year { return }
   @has_doubted_year = true
   @report(
-    "“{value}” under Year is this list's own year, so it gives no birth year, here or below. If that's what it means, head the column “Born”."
+    "“{value}” under Year is this list's own year, so it isn't read as a birth year on any line. If it is one, head the column “Born”."
   )
 }
 
