@@ -14,7 +14,7 @@ It's written in Stet, whose pages are experimental. It has only been tried in Ch
 
 It opens on a made-up station. Press **Use my own lists** to start yours. If you paste over the example instead, the Overview names any made-up lists that are left.
 
-1. **Lists.** Paste both musters, and any sales, deaths, transfers and purchases.
+1. **Lists.** Paste both musters, and any sales, deaths, transfers, purchases and mob moves.
 2. **Map.** Drag out a block for each paddock. Where two meet, they share a fence.
 3. **Overview** has the books, the movements on the map, and how complete each muster was.
 4. **Settle.** Say who the animals with unknown tags are, and write off any that you've given up on. Each decision can be reopened.
@@ -34,15 +34,16 @@ A line that's unclear is left out and reported by its number.
 
 ### Column headers
 
-A header row has to have a Tag column. Capitals and full stops don't matter, and other columns are ignored. A row with more cells than its header is left out and reported, unless the last column is Markings. An animal whose markings say `NLIS` or `ear tag` isn't taken for a header row, so long as its line starts with its tag or `no tag`, or has a tag, a sex or one of your paddocks in the right column of the header above it.
+Except in the mob moves, a header row has to have a Tag column. Capitals and full stops don't matter, and other columns are ignored. A row with more cells than its header is left out and reported, unless the last column is Markings. An animal whose markings say `NLIS` or `ear tag` isn't taken for a header row, so long as its line starts with its tag or `no tag`, or has a tag, a sex or one of your paddocks in the right column of the header above it.
 
 | Column | Headers |
 |-|-|
 | Tag | Tag, Tags, Tag no, Tag number, Ear tag, ID, VID, EID, NLIS, RFID |
 | Paddock | Paddock, Pdk, Location |
-| To | To, To paddock, Moved to, Into. In the transfers, also Destination and New paddock |
-| From | From, From paddock. In the transfers only |
-| Date | Date. In the transfers only |
+| To | To, To paddock, Moved to, Into. In the transfers and mob moves, also Destination and New paddock |
+| From | From, From paddock. In the transfers and mob moves only |
+| Date | Date. In the transfers, purchases and mob moves only |
+| Head | Head. In the mob moves only |
 | Sex | Sex, Class, Gender |
 | Born | Born, Birth year, Drop, DOB, YOB |
 | Year | Year |
@@ -50,6 +51,7 @@ A header row has to have a Tag column. Capitals and full stops don't matter, and
 | Markings | Markings, Marks, Colour, Color, Description, Earmark |
 | Status | Status |
 | Seen | Seen, Present. In the musters only |
+| Note | Note, Notes. In last season's list only, for "May be in" |
 
 If a row has several tags, the first that's already known is used, or else the first that's filled in. An ID column is ignored if there's also a Tag, Ear tag or VID column.
 
@@ -82,10 +84,23 @@ The tag comes first, and then the paddock unless there's a heading. The rest are
 - If the header has no To column, a row that names another of your paddocks in an unknown column is left out and reported. Your paddocks are those on the map, in a muster or the purchases, or higher up in the transfers. Any other name isn't noticed.
 - The headings `Creek:`, `To Creek:`, `Bore to Creek:` and `From Bore to Creek:` all mean a move to Creek. One of your paddocks with "to" in its name is still that paddock. `Bore to Creek to Ridge:`, `From Bore:`, `Into Creek:`, `Bore - Creek:` and `Bore -> Creek:` are reported.
 - A row that gives its own paddock goes there, whatever its heading says. If that contradicts a heading with "to", and there's no To column, it's reported too.
-- From is the row's From column, or else a Paddock column beside a To column, or else the first paddock in a heading such as `Bore to Creek:`. It clears a fence, but moves no animal and makes no paddock. It's reported if it isn't where that tag's previous transfer ended, and the transfer still counts. A tag's first From isn't checked.
+- From is the row's From column, or else a Paddock column beside a To column, or else the first paddock in a heading such as `Bore to Creek:`. It clears a fence, but moves no animal and makes no paddock. It's reported if it isn't where that tag's previous transfer ended, and the transfer still counts. A whole mob's move since then counts as that previous transfer, and From isn't reported if a mob move since then may have put the animal there. A tag's first From isn't checked.
+- A transfer to a paddock that isn't on the map, in a muster or in the purchases is reported, and still counts.
 - An animal's transfers are followed by their dates, across its old and new tags. `5/3/2026`, `5/3/26` and `2026-03-05` are 5 March, and no other form is read. Those on the same day are followed in the order listed, with the old tag's first, and so are all of an animal's if any is undated. "We moved" always comes last. A date isn't checked against the musters' years.
 - A blank or unreadable date is reported only if its tag has several transfers, and the transfer still counts. A row with no Date column is reported only if another of that tag's rows has one. These checks take one tag at a time, so nothing is reported between a retagged animal's old tag and its new one.
 - A transfer that's left out explains nothing, so its animal can count as a stray until you mend the line.
+
+### Mob moves
+
+These are cattle that were walked between paddocks without their tags being read. The columns are `Date, From, To, Head`, in that order, or in any order under a header row.
+
+    5/3/26, Bore, Creek, all
+    2/6/26, Creek, Ridge, 40
+
+- Dates are read as in the transfers. Head is `all`, or a whole number from 1 in digits alone.
+- A row is left out and reported if any of the four is unreadable, if it has more cells than there are columns, if From is To, or if either paddock isn't on the map, in a muster or in the purchases. A heading with no cattle below it is enough to put a paddock in a muster.
+- A move from a paddock where no cattle could then be is reported. Only those on last season's list or in the purchases are considered.
+- In the purchases, a Date needs a header row. One that's unreadable is reported, and the animal is taken to have none.
 
 ### Sales and deaths
 
@@ -128,6 +143,24 @@ Where the brief is silent, the page works like this:
 - Fences are ranked by how many head crossed them, and then shortest first.
 - A match is "likely" only if it shares markings, has no other coat colour and no mark on the other side, and has no close rival on either side among the three best that are shown. Nothing is matched until you accept it.
 - Completeness is by mark and recapture, with a 95% Wilson interval. It counts likely matches as found, and an animal that's written off as not found. Last season's muster isn't judged in a paddock where it saw nothing, or where any animal is listed as `Not mustered`.
+
+### Moving a mob
+
+**Order.** Mob moves go by date. On one day they go as listed, after that day's tagged transfers. An animal with an undated transfer makes all its transfers before any mob move, and "We moved" stays last. A bought animal joins no mob move before its Date, and without one it's there from the start. Next season starts with no mob moves.
+
+**A whole mob.** `all` is a transfer of each animal that the books then have in From, even if it's unseen, untagged, sold or dead. Lists shows how many each such line took. That leaves out calves and other newcomers, and takes no account of earlier part moves, so your gate count may differ by those.
+
+**Part of a mob.** A part move gives numbers, guesses the tags, and can hide strays that went the same way. Any animal that may have been in From may now be in either paddock. Later mob moves carry that on, and the animal's own next transfer settles it.
+
+- Take the cattle that would be strays from one paddock to another where they may have been. The Heads of the part moves that could have brought any of them there are added up. Up to that many count as transferred there, in the order of last season's list and then the purchases. The rest stay strays, and Fences says that their tags are a guess.
+- The same goes for the cattle that would be missing from one paddock, and may still be in an unmustered one. Those that count as transferred are not mustered. The unmustered paddocks are taken alphabetically.
+- Every part move along the way is added, so 3 from Bore to Creek and then 2 from Creek to Ridge can explain 5 of Bore's cattle in Ridge. Each pair of paddocks is added up by itself, so one move can count for several.
+- The herd list and its download name an unseen animal's other possible paddocks, as in "May be in Creek or Ridge". Next season reads that back, from a pasted download too. If the animal is found in one of them, or where mob moves lead from there, it counts as transferred and uses up no Head, unless a transfer of its own has settled where it was. If it's unseen again, it keeps them, but only a part move of that season can make it not mustered there.
+
+These must always hold:
+
+- **If every move and purchase is recorded and dated, and nothing strayed, no fence is blamed,** whichever cattle went with each part move.
+- **A mob move never changes the station's opening, additions, removals or seen.**
 
 ## What's proved
 
