@@ -228,11 +228,12 @@ test "the manager is warned if he pastes his musters over the example, and leave
 test "each of the example's lists is named until it's been replaced" {
   tab = open_tab("/")
   expect tab.count(css("#made-up")) == 0
-  for at, source in Source.all {
+  made_up = Source.all.filter(it => it != :mob_moves)
+  for at, source in made_up {
     go_to(tab, "Lists")
     tab.type(source.title, "Bore: 1")
     go_to(tab, "Overview")
-    left = Source.all[at + 1..].map(it => "{it.title}")
+    left = made_up[at + 1..].map(it => "{it.title}")
     named = tab.texts(css("#made-up")).map(text => "{text.cut(':').1 else ""}")
     expect named == if left.is_empty() { [] } else { [" {left.join(", ")}."] }
   }

@@ -188,5 +188,7 @@ fn Writer.tell(edit self, place: Place, story: Story, sex: Str) {
 
 // The example's lists that are still in a station, which may otherwise be the manager's own.
 pub fn lists_left_in(saved: Station) -> List<Source> {
-  Source.all.filter(source => saved.list(source) == mulga_downs.list(source))
+  Source.all.filter(
+    source => mulga_downs.lists.has(source) and saved.list(source) == mulga_downs.list(source)
+  )
 }

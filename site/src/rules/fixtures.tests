@@ -18,6 +18,8 @@ pub fn roll(text: Str) -> Roll {
   entries
 }
 
+pub type TagList = Source where it != :mob_moves
+
 // Reads a list with no map, and no list before it.
 pub fn sheet_of(text: Str, source: Source = :this_muster) -> Sheet {
   var names = PaddockNames()

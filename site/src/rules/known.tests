@@ -48,7 +48,7 @@ test "in any list, a row with several tags is the first known animal, or else it
 ) {
   filled = row.filter(cell => cell != :blank)
   if filled.is_empty() { return }
-  for source in Source.all {
+  for source in Source.all.filter(it => it != :mob_moves) {
     var saved = mapped("Bore: Y1 7", "Tag, Paddock, Status\nN1, Bore\nU1, Bore, Missing", others: [
       (:purchases, "Bore: B1"),
       (:sales, "S1"),

@@ -4,7 +4,9 @@ import csv
 import unicode
 import ./cells { PaddockNames }
 import ./known { Known }
-import ./records { Entry, Status, Traits }
+import ./records { Entry, Head, MobMove, Status, Traits }
+
+part mob_rows
 
 pub table Source | title: Str             | needs_paddock: Bool | allows_untagged: Bool {
   last_muster    | "Last season's muster" | true                | true
@@ -13,6 +15,7 @@ pub table Source | title: Str             | needs_paddock: Bool | allows_untagge
   deaths         | "Known deaths"         | false               | false
   transfers      | "Transfers"            | true                | false
   purchases      | "Purchases"            | true                | false
+  mob_moves      | "Mob moves"            | false               | false
 }
 
 // Only a transfer has a `from` or a date.
@@ -26,7 +29,9 @@ pub data Row {
 }
 
 pub data Problem { line: Int, message: Text }
-pub data Sheet { rows: List<Row> = [], problems: List<Problem> = [] }
+
+// The mob moves have no tags, so their sheet has `moves` in place of rows.
+pub data Sheet { rows: List<Row> = [], moves: List<MobMove> = [], problems: List<Problem> = [] }
 
 type Unreadable { message: Text }
 
@@ -36,6 +41,7 @@ type Column =
   | from
   | destination
   | date
+  | head
   | sex
   | born
   | year
@@ -129,6 +135,7 @@ fn Reader.report(edit self, message: Str) { @sheet.problems.push(Problem { line:
 fn Reader.read_line(edit self, line: Str, edit names: PaddockNames) {
   refuse_total(line)
   split_line = split(line)
+  if @source == :mob_moves { return @read_mob_row(split_line, names) }
   values = if paddock_labelled(split_line) is some(name) { ["{name}:"] } else { split_line }
   filled = values.filter(value => not value.is_empty())
   first = filled.first() else return
@@ -166,6 +173,8 @@ fn Reader.columns_named_by(self, headers: [Text]) -> List<Column> {
     Column.other
   } else if @source == :transfers {
     transfer_column_named(name)
+  } else if @source == :mob_moves {
+    mob_column_named(name)
   } else {
     column_named(name)
   })
@@ -472,7 +481,7 @@ fn Reader.entry_by_header(
       :markings => markings.push(value)
       :status => status = value
       :seen => if seen.is_empty() { seen = value }
-      :from | :date => {}
+      :from | :date | :head => {}
       :other => others.push(value)
     }
   }

@@ -1,4 +1,4 @@
-import ./fixtures { sheet_of }
+import ./fixtures { TagList, sheet_of }
 import ./records { Sex, Year }
 
 fn places(text: Str, source: Source = :this_muster) -> List<Text> {
@@ -204,7 +204,7 @@ test "a numbered paddock is told how to mend its line, where it could be an anim
   expect places("Tag\nBore:\nNo 3") == ["NO 3@Bore"]
 }
 
-test "a total is left out of any list, with or without a header" (source: Source) {
+test "a total is left out of any list, with or without a header" (source: TagList) {
   for total in totals {
     for start in ["Bore:\n1", "Tag, Paddock\n1, Bore"] {
       sheet = sheet_of("{start}\n{total}", source: source)
@@ -215,7 +215,7 @@ test "a total is left out of any list, with or without a header" (source: Source
   expect places("Totally Dry: 1\n2, total loss of tail") == ["1@Totally Dry", "2@Totally Dry"]
 }
 
-test "a count is left out of any list, whatever it's called" (source: Source) {
+test "a count is left out of any list, whatever it's called" (source: TagList) {
   start = each("Bore:\n1", "Tag, Paddock\n1, Bore", "Paddock, Tag\nBore, 1")
   for name in "Totals|Grand total|Subtotal|Sub-total|Bore Total|12 Mile total|Head|Count|Tally".split(
     '|'
@@ -259,7 +259,7 @@ test "a row with more cells than its header is reported" {
   expect refused_lines("Tag, Markings, Paddock\n1, red, white face, Bore\n2, red, Bore,,") == [2]
 }
 
-test "a line of tags is read in full or is reported, whatever their numbers" (source: Source) {
+test "a line of tags is read in full or is reported, whatever their numbers" (source: TagList) {
   start = each("Bore:", "Bore:\nTag")
   separator = each(" ", ", ", ";", "\t")
   for first in [1, 8, 9, 29, 98, 999, 1995, 2001, 2025] {
@@ -294,7 +294,7 @@ test "a calf is still born this year" {
   expect sheet_of("Bore:\n{line}").rows.map(it => it.entry.traits.born) == [2026]
 }
 
-test "an ID column is the tag only where there's no column for the ear tag" (source: Source) {
+test "an ID column is the tag only where there's no column for the ear tag" (source: TagList) {
   for header in ["Tag", "Tags", "Tag no.", "Tag number", "Ear tag", "VID"] {
     expect places("ID, {header}, Paddock\n1, 101, Bore", source: source)
       == places("{header}, ID, Paddock\n101, 1, Bore", source: source)
@@ -340,7 +340,7 @@ test "wherever a Seen column is, it and the Status together say whether an anima
   }
 }
 
-test "a row that stops short of its Seen column is unseen, but only in a muster" (source: Source) {
+test "a row that stops short of its Seen column is unseen, but only in a muster" (source: TagList) {
   sheet = sheet_of("Tag, Paddock, Seen\n1, Bore\n2, Bore, maybe", source: source)
   is_muster = source is :last_muster | :this_muster
   expect sheet.rows.map(row => row.entry.was_seen()) == [not is_muster, true]
@@ -351,7 +351,7 @@ test "an untagged animal isn't taken for a header row that has a Seen column" {
   expect places("Bore:\nno tag, NLIS, Seen\n2") == ["@Bore", "2@Bore"]
 }
 
-test "in any list, “Paddock:” and a name is the same as that name and a colon" (source: Source) {
+test "in any list, “Paddock:” and a name is the same as that name and a colon" (source: TagList) {
   start = each("Home:\n1", "Tag, Paddock\n1, Home", "Sex\tTag\nHome:\ncow\t1")
   others: List<Text> = [
     "3", "P1", "Cows", "Tag", "Total", "Missing", "Bore to Creek", "'Roo paddock",

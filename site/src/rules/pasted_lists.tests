@@ -1,5 +1,5 @@
 // Follows pasted text all the way to the books and the fences.
-import ./fixtures { Paddock, Tag, books, fences, outcomes, paddocks, pasted, reported }
+import ./fixtures { Paddock, Tag, TagList, books, fences, outcomes, paddocks, pasted, reported }
 import ./herd_list
 import ./paste { Source }
 import ./report { Report }
@@ -458,7 +458,7 @@ table YearCell | pattern: Str | years_ago: Int | is_own_year: Bool {
 }
 
 test "in any list, only the list's own year under Year gives no birth year, and it's reported once" (
-  source: Source,
+  source: TagList,
   written: List<YearCell>,
   has_age: Bool,
 ) {

@@ -175,9 +175,10 @@ pub spec fn has_seen_cattle(rows: [Row], paddock: Str) -> Bool {
   any row in rows { row.entry.was_seen() and row.entry.paddock == paddock }
 }
 
-// The lists that bring animals in come first, so that the others can be checked against them.
+// The lists that bring animals in come first, so that the others can be checked against them. The
+// mob moves come before the transfers, so that a paddock which only a transfer names is unknown.
 const reading_order: List<Source> = [
-  :last_muster, :purchases, :this_muster, :sales, :deaths, :transfers,
+  :last_muster, :purchases, :this_muster, :sales, :deaths, :mob_moves, :transfers,
 ]
 
 pub spec fn rows_in(sheets: Map<Source, Sheet>, source: Source) -> [Row] {
@@ -234,6 +235,7 @@ spec fn has_just_for(id: Str, records: Records, source: Source, rows: [Row]) -> 
     :sales => records.sold.has(id) == not own.is_empty()
     :deaths => records.dead.has(id) == (not own.is_empty() and not records.sold.has(id))
     :transfers => (records.transfers.get(id) else []) == moves_in(rows, id)
+    :mob_moves => true
   }
 }
 
@@ -263,6 +265,7 @@ spec fn is_only_change(source: Source, was: Records, now: Records) -> Bool {
     :sales => identical(now, Records { ..was, sold: now.sold })
     :deaths => identical(now, Records { ..was, dead: now.dead })
     :transfers => identical(now, Records { ..was, transfers: now.transfers })
+    :mob_moves => identical(now, was)
   }
 }
 
@@ -293,6 +296,7 @@ fn enter(edit records: Records, source: Source, row: Row) -> Text? {
     }
     :transfers => records.transfers.get_or_insert(id, [])
       .push(Transfer { from: row.from, to: row.entry.paddock, day: row.day })
+    :mob_moves => panic("the mob moves have no tags")
   }
 
   is_known = records.opening.has(id) or records.purchases.has(id) or records.sightings.has(id)

@@ -46,6 +46,14 @@ pub type Roll = Map<Text, Entry>
 // date.
 pub data Transfer { from: Text? = none, to: Text, day: Int? = none, is_late: Bool = false }
 
+pub type Head = Int where it >= 1
+
+// Cattle that were walked between paddocks without their tags being read. One with no `head` took
+// the whole mob. `line` is where it's listed.
+pub data MobMove { line: Int, day: Int, from: Text, to: Text, head: Head? }
+
+pub fn MobMove.is_whole(self) -> Bool { @head is none }
+
 pub data Records {
   year: Year,
   opening: Roll = Map(),

@@ -15,6 +15,7 @@ table hint_for(source: Source) -> Str {
   :deaths      => "Y204"
   :transfers   => "Tag, From, To\nY201, Ten Mile, Bore"
   :purchases   => "B17, Bore, bull, 2022, grey"
+  :mob_moves   => "Date, From, To, Head\n5/3/26, Bore, Ten Mile, all\n2/6/26, Ten Mile, Bore, 40"
 }
 
 pub view Lists() {
@@ -28,6 +29,7 @@ pub view Lists() {
     <div class="records">
       for source in [Source.sales, :deaths, :transfers, :purchases] { <ListBox source={source}/> }
     </div>
+    <div class="records"><ListBox source={:mob_moves}/></div>
   </div>
 }
 
@@ -124,6 +126,7 @@ fn marks_for(problems: [paste.Problem], text: Str) -> List<code_view.Mark> {
 }
 
 fn summarize(sheet: Sheet, source: Source) -> Text {
+  if not sheet.moves.is_empty() { return sheet.moves.size.with_noun("move") }
   rows = sheet.rows.filter(row => source != :this_muster or row.entry.was_seen())
   head = Set.of(rows.map(row => row.id)).size
   if head == 0 { return "Nothing listed" }

@@ -11,7 +11,7 @@ test "pasted lists are counted, and are still there after a reload" {
   tab.type("Purchases", "7, Bore")
   expect tab.texts(css(".summary")) == [
     "6 head, 2 paddocks", "3 head, 1 paddock", "1 head", "1 head", "Nothing listed",
-    "1 head, 1 paddock",
+    "1 head, 1 paddock", "Nothing listed",
   ]
 
   tab.reload()
@@ -100,4 +100,30 @@ test "what the Tab and Enter keys put in a list is saved too" {
 test "only the first eight problems are listed, and the rest are counted" {
   tab = open_with("1\n".repeat(11), "")
   expect tab.texts(css(".problems li")).size == 9 and tab.is_visible("And 3 more.")
+}
+
+test "mob moves are counted, checked and saved like the other lists" {
+  tab = open_with("Bore: 1 2", "Creek: 1")
+  moves = "5/3/26, Bore, Creek, all\n6/3/26, Creek, Bore, 1\n7/3/26, Bore, Creak, 1"
+  tab.type("Mob moves", moves)
+  tab.reload()
+  tab.click("Lists 1")
+  expect tab.value("Mob moves") == moves
+  expect tab.texts(css("[data-list=mob_moves] .summary")) == ["2 moves"]
+  expect tab.texts(css(".problems li"))
+    == ["Line 3: “Creak” isn't on the map, in a muster or in the purchases. It was left out."]
+}
+
+test "a station that was saved before there were mob moves opens with none" {
+  tab = open_tab("/")
+  tab.store(
+    :local,
+    "station",
+    `{"name":"Wirra","year":2026,"lists":[["last_muster","Bore: 1 2"],["this_muster","Bore: 1"]]}`,
+  )
+
+  tab.reload()
+  expect books(tab) == "2 0 0 1 1" and tab.count(css(".alert")) == 0
+  go_to(tab, "Lists")
+  expect tab.value("Mob moves") == ""
 }
