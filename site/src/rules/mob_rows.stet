@@ -58,7 +58,7 @@ fn known_paddock(typed: Str, names: PaddockNames) -> Text {
   names.find(typed) else fail Unreadable { message: about_unknown_paddock(typed) }
 }
 
-fn about_unknown_paddock(typed: Str) -> Text {
+pub fn about_unknown_paddock(typed: Str) -> Text {
   "“{typed}” isn't on the map, in a muster or in the purchases."
 }
 

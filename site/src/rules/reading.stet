@@ -121,9 +121,14 @@ fn Station.enter_lists(
 
     year = if source == :last_muster { @year - 1 } else { @year }
     so_far = Known { map: @layout, records, decisions: @decisions }
+    earlier_names = copy names
     var sheet = paste.read(@list(source), source, year, so_far, edit names)
     sheet.problems.append(enter_all(edit records, source, sheet.rows))
-    if source == :transfers { sheet.problems.append(transfers.problems_in(sheet.rows)) }
+    if source == :transfers {
+      sheet.problems.append(transfers.to_unknown_paddocks(sheet.rows, earlier_names))
+      sheet.problems.append(transfers.problems_in(sheet.rows))
+    }
+
     sheet.problems.sort_by(problem => problem.line)
     sheets[source] = sheet
   }

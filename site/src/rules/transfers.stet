@@ -1,5 +1,5 @@
 // Puts an animal's transfers in the order that they were made, and finds any that don't add up.
-import ./cells
+import ./cells { PaddockNames }
 import ./paste { Problem, Row }
 import ./records { Transfer }
 
@@ -20,6 +20,20 @@ pub spec fn is_in_order(moves: [Transfer], listed: [Transfer]) -> Bool {
 spec fn comes_before(one: Transfer, other: Transfer, is_dated: Bool) -> Bool {
   if one.is_late != other.is_late { return other.is_late }
   is_dated and (one.day else 0) < (other.day else 0)
+}
+
+// A misspelling would otherwise make a new paddock without a word. `known` has the paddocks of the
+// map and the other lists.
+pub fn to_unknown_paddocks(rows: [Row], known: PaddockNames) -> List<Problem> {
+  var lines = Map<Text, Set<Int>>(), problems = List<Problem>()
+  for row in rows { lines.get_or_insert(row.entry.paddock, Set()).add(row.line) }
+  for to, naming_it in lines {
+    if known.has(to) { continue }
+    message = "{paste.about_unknown_paddock(to)} The transfer still counts."
+    for line in naming_it { problems.push(Problem { line, message }) }
+  }
+
+  problems
 }
 
 // Each tag's rows are checked by themselves. Those that are reported still count.

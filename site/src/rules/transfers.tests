@@ -1,5 +1,6 @@
 import ./fixtures { Paddock, books, mapped, pasted, reported }
 import ./report { Report }
+import ./strays
 
 fn with_101_unseen(transfers: Str) -> Report {
   pasted("Bore: 101 102\nCreek: 103", "Bore: 102\nCreek: 103", others: [(:transfers, transfers)])
@@ -41,10 +42,17 @@ test "From is checked however it's written, even if that paddock is new or only 
     ("Tag, Paddock, To\n101, Bore, Dam\n101, bore, Ridge", "from Bore, but line 2 left it in Dam"),
   )
 
+  var wanted = List<Text>()
+  if transfers.contains("Dam") {
+    wanted.push(
+      "“Dam” isn't on the map, in a muster or in the purchases. The transfer still counts."
+    )
+  }
+
+  if not message.is_empty() { wanted.push("This moves 101 {message}. Both still count.") }
   report = with_101_unseen(transfers)
   expect report.animals[0].paddock() == "Ridge"
-  expect report.sheets[:transfers].problems.map(it => it.message)
-    == if message.is_empty() { [] } else { ["This moves 101 {message}. Both still count."] }
+  expect report.sheets[:transfers].problems.map(it => it.message) == wanted
 }
 
 test "a transfer above the header row is reported if it keeps the dates below from counting" {
@@ -122,4 +130,20 @@ test "however its transfers are listed, a retagged animal follows them as they w
   expect found.animals[0].transfers.map(it => it.to.lower_ascii()) == trail.map(it => "{it.name}")
   expect reported(found, :transfers)
     == (lines_to_check(under_old) + lines_to_check(under_new)).sorted()
+}
+
+test "a transfer to a paddock that no other list has is reported, and still counts" {
+  report = pasted("Bore: 101 102", "Bore: 102\nCreek: 101", others: [(:transfers, "Creak: 102")])
+  expect report.sheets[:transfers].problems.map(it => "{it.line}: {it.message}")
+    == ["1: “Creak” isn't on the map, in a muster or in the purchases. The transfer still counts."]
+  expect report.animals.map(strays.movement_of) == [:unexplained, :back_again]
+}
+
+test "each line that goes there is reported once, and none that goes to a known paddock" {
+  report = pasted("Dam: 1 2 3\nWell:", "Flat: 1", others: [
+    (:purchases, "Yards: 4"),
+    (:transfers, "Lane: 1 2\nRidge: 1\nDam: 1\nWell: 1\nFlat: 1\nYards: 1\nlane:\n3"),
+  ])
+
+  expect reported(report, :transfers) == [1, 8]
 }
