@@ -41,6 +41,7 @@ type Column =
   | from
   | destination
   | date
+  | purchase_date
   | head
   | sex
   | born
@@ -175,6 +176,8 @@ fn Reader.columns_named_by(self, headers: [Text]) -> List<Column> {
     transfer_column_named(name)
   } else if @source == :mob_moves {
     mob_column_named(name)
+  } else if @source == :purchases and name == "date" {
+    Column.purchase_date
   } else {
     column_named(name)
   })
@@ -188,7 +191,7 @@ fn is_the_ear_tag(name: Text) -> Bool {
 // line would name, if it were a header row.
 fn Reader.is_an_animal(self, values: [Text], as_header: [Column], names: PaddockNames) -> Bool {
   columns = @columns else return cells.means_no_tag(values[0])
-    and as_header.all(it => it is :tag | :markings | :date | :seen | :other)
+    and as_header.all(it => it is :tag | :markings | :date | :purchase_date | :seen | :other)
 
   for index, value in values {
     fits = match columns.get(index) else :other {
@@ -478,6 +481,8 @@ fn Reader.entry_by_header(
       :born | :year =>
         entry.traits.born = cells.birth_year_of(value, @year) else @doubt(value, "a birth year")
       :age => entry.traits.born = cells.born_of(value, @year) else @doubt(value, "an age")
+      :purchase_date =>
+        entry.bought_on = cells.day_of(value) else @doubt(value, "a date such as 5/3/2026")
       :markings => markings.push(value)
       :status => status = value
       :seen => if seen.is_empty() { seen = value }

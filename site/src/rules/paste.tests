@@ -370,3 +370,20 @@ test "“Paddock:” with several tags after it, or none, is still a paddock of 
     == ["1@Paddock", "2@Paddock", "3@Paddock", "4@Paddock", "5@Paddock"]
   expect refused_lines("Paddock: Bore 1 2\nPaddock: Bore: 3\nPaddock: Bore, 4") == [1, 2, 3]
 }
+
+test "a purchase's date is read, and one that's unreadable is reported and counts as none" {
+  text = "Tag, Paddock, Date\n1, Bore, 1/4/26\n2, Bore,\n3, Bore, autumn"
+  sheet = sheet_of(text, source: :purchases)
+  expect sheet.rows.map(row => row.entry.bought_on) == [cells.day_of("2026-04-01"), none, none]
+  expect sheet.problems == [
+    Problem {
+      line: 4,
+      message: "“autumn” isn't a date such as 5/3/2026. The animal is counted without it.",
+    },
+  ]
+
+  for source in [Source.last_muster, :this_muster, :sales, :deaths, :transfers] {
+    other = sheet_of(text, source: source)
+    expect other.problems == [] and other.rows.all(row => row.entry.bought_on is none)
+  }
+}

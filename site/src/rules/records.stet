@@ -27,13 +27,15 @@ pub fn Traits.sex_and_age(self) -> Text {
 pub type Status = seen | missing | not_mustered
 
 // One line of a list. The tag is empty if the animal had none. Only a sighting has `moved_to`,
-// which is another paddock that it was taken to from the yards.
+// which is another paddock that it was taken to from the yards. Only a purchase has `bought_on`,
+// which is its date as a count of days.
 pub data Entry {
   tag: Text,
   paddock: Text,
   traits: Traits = Traits {},
   status: Status = :seen,
   moved_to: Text? = none,
+  bought_on: Int? = none,
 }
 
 pub fn Entry.was_seen(self) -> Bool { @status == :seen }
