@@ -27,6 +27,14 @@ pub table Fate | label: Str     | is_removal: Bool {
 // it was sighted under, which differs from its own if it was retagged.
 data Account { origin: Origin, entry: Entry, latest_id: Text, sighting: Entry? = none }
 
+// What the mob moves mean for one animal, which droving.stet fills in.
+pub data Droving {
+  // Where they leave it, if they move it after its own last transfer.
+  to: Text? = none,
+  // Whether it was found at either end of a whole mob's move that took it.
+  is_found_on_trail: Bool = false,
+}
+
 pub data Animal {
   key id: Text,
   origin: Origin,
@@ -35,14 +43,18 @@ pub data Animal {
   sighting: Entry?,
   transfers: List<Transfer>,
   fate: Fate,
+  droving: Droving = Droving {},
 }
 
-// Where the books put the animal, once its recorded transfers are followed.
+// Where the books put the animal, once its recorded transfers and the mob moves are followed.
 pub fn Animal.expected_in(self) -> Str {
-  claim result
-    == if @transfers.is_empty() { @entry.paddock } else { @transfers[@transfers.size - 1].to }
+  claim if @droving.to is some(to) { result == to }
+  claim if @droving.to is none {
+    result
+      == if @transfers.is_empty() { @entry.paddock } else { @transfers[@transfers.size - 1].to }
+  }
 
-  @transfers.last()?.to else @entry.paddock
+  @droving.to else @transfers.last()?.to else @entry.paddock
 }
 
 // Where it was found, or else where it should be.

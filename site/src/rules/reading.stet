@@ -3,6 +3,11 @@ part of station
 
 pub data Reading { records: Records, paddocks: List<Text>, sheets: Map<Source, Sheet> }
 
+// The mob moves, in the order that they were made.
+pub fn moves_on(sheets: Map<Source, Sheet>) -> List<MobMove> {
+  mob_moves.in_order(sheets[:mob_moves].moves)
+}
+
 pub fn Station.read(self) -> Reading {
   // Every row that was read reaches the records, and nothing else does.
   claim every source in [Source.last_muster, :purchases, :this_muster, :sales, :deaths] {
@@ -147,6 +152,9 @@ fn add_paddocks(edit paddocks: Set<Text>, sheets: Map<Source, Sheet>) {
     if not source.needs_paddock { continue }
     for row in sheet.rows { paddocks.add(row.entry.paddock) }
   }
+
+  // A muster may have named one of these with no cattle in it.
+  for move in sheets[:mob_moves].moves { paddocks.add(move.to) }
 }
 
 fn in_order(paddocks: Set<Text>) -> List<Text> {

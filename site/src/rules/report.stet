@@ -1,5 +1,6 @@
 // Works out everything that the page shows about a station.
 import ./completeness { Estimate }
+import ./droving
 import ./herd { Animal, Fate }
 import ./layout { Fence }
 import ./matching { Suggestion }
@@ -42,6 +43,7 @@ pub fn Paddock.looks_unmustered(self) -> Bool {
 pub data Report {
   sheets: Map<Source, Sheet>,
   animals: List<Animal>,
+  mob_counts: List<droving.Count>,
   tally: Tally,
   paddocks: List<Paddock>,
   inspections: List<Inspection>,
@@ -88,7 +90,12 @@ pub fn of(saved: Station) -> Report {
 
   // What the screens list is what the rules were proved of, and what those figures count.
   claim result.sheets == saved.read().sheets
-  claim result.animals == herd.reconcile(saved.read().records, saved.decisions)
+  claim result.animals
+    == droving.follow(
+      herd.reconcile(saved.read().records, saved.decisions),
+      station.moves_on(result.sheets),
+      saved.read().records.mustered,
+    ).animals
   claim result.inspections == strays.inspection_order(result.animals, saved.layout.fences())
   claim result.suggestions == matching.suggest(result.animals, saved.layout.fences())
   claim result.tally == tally.of_station(result.animals)
@@ -140,7 +147,11 @@ pub fn of(saved: Station) -> Report {
 
   station.Reading { records, paddocks, sheets } = saved.read()
   proof station.transfers_are_on_record(saved)
-  animals = herd.reconcile(records, saved.decisions)
+  droving.Followed { animals, counts } = droving.follow(
+    herd.reconcile(records, saved.decisions),
+    station.moves_on(sheets),
+    records.mustered,
+  )
   prove every animal in animals {
     if animal.sighting is some(found)
         and saved.late_transfers.get(animal.latest_id) == some(found.paddock) {
@@ -164,6 +175,7 @@ pub fn of(saved: Station) -> Report {
     absences: absences_in(animals, saved.year, likely),
     last_muster: completeness.of_last_muster(animals, records, likely),
     this_muster: completeness.of_this_muster(animals, records, likely),
+    mob_counts: counts,
     sheets,
     suggestions,
     animals,

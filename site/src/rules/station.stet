@@ -3,8 +3,9 @@ import json { Json }
 import ./cells { PaddockNames }
 import ./known { Known }
 import ./layout { Layout }
+import ./mob_moves
 import ./paste { Problem, Row, Sheet, Source }
-import ./records { Decisions, Records, Roll, Transfer, Year }
+import ./records { Decisions, MobMove, Records, Roll, Transfer, Year }
 import ./strays { Mob }
 import ./transfers
 

@@ -16,7 +16,8 @@ pub fn movement_of(animal: Animal) -> Movement {
     return :as_recorded
   }
 
-  is_on_trail = animal.transfers.any(move => move.to == found or move.from == found)
+  is_on_trail = animal.droving.is_found_on_trail
+    or animal.transfers.any(move => move.to == found or move.from == found)
   if found == animal.entry.paddock or is_on_trail { :back_again } else { :unexplained }
 }
 
@@ -24,7 +25,10 @@ pub fn is_stray(animal: Animal) -> Bool {
   // One of the station's own that's found where no record ever put it isn't overlooked.
   claim if animal.origin is :opening | :bought and animal.sighting is some(found) {
     result
-      == (found.paddock != animal.entry.paddock and not mentions(animal.transfers, found.paddock))
+      == (found.paddock != animal.entry.paddock
+        and not mentions(animal.transfers, found.paddock)
+        and found.paddock != animal.expected_in()
+        and not animal.droving.is_found_on_trail)
   }
 
   movement_of(animal) == :unexplained

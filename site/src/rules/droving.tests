@@ -1,0 +1,111 @@
+import ./fixtures { books, fences, mapped, outcomes, paddocks, pasted, reported }
+import ./report { Report }
+import ./strays
+
+fn walked(last: Str, this: Str, moves: Str) -> Report {
+  pasted(last, this, others: [(:mob_moves, moves)])
+}
+
+fn taken(report: Report) -> List<Int> { report.mob_counts.map(count => count.taken) }
+
+test "a whole mob's move takes its unseen along, and leaves only the real stray" {
+  report = walked(
+    "Bore: 101 102 103 104\nCreek: 201",
+    "Creek: 101 102 201\nRidge: 103",
+    "5/3/26, Bore, Creek, all",
+  )
+  expect taken(report) == [4] and report.problem_count() == 0
+  expect books(report) == "5 + 0 - 0 = 4 + 1" and outcomes(report).has("104 missing Creek")
+  expect report.paddocks.map(it => it.tally.transferred) == [-4, 4, 0]
+  expect fences(report) == ["Creek – Ridge: 1"] and report.far_strays == []
+}
+
+fn with_301_bought_on(date: Str) -> Report {
+  pasted("Bore: 101 102 103\nCreek: 201", "Ridge: 101 103", others: [
+    (:purchases, "Tag, Paddock, Date\n301, Bore, {date}"),
+    (
+      :transfers,
+      "Date, Tag, From, To\n1/2/26, 201, Creek, Bore\n5/3/26, 103, Bore, Ridge\n1/7/26, 201, Ridge, Bore",
+    ),
+    (:mob_moves, "Head, From, To, Date\nall, Creek, Ridge, 2/6/26\nall, Bore, Creek, 5/3/26"),
+  ])
+}
+
+test "mob moves go by date, after that day's transfers, and take nothing that's bought later" {
+  report = with_301_bought_on(each("1/4/26", "6/3/26"))
+  expect taken(report) == [3, 3] and books(report) == "4 + 1 - 0 = 2 + 1, and 2 not mustered"
+  expect outcomes(report) == [
+    "101 seen Ridge", "102 missing Ridge", "103 seen Ridge", "201 carried Bore", "301 carried Bore",
+  ]
+  expect report.animals.all(it => strays.movement_of(it) == :as_recorded)
+}
+
+test "they do take one that's bought that day, or that has no date" {
+  (date, lines) = each(("5/3/26", 0), ("", 0), ("autumn", 1))
+  report = with_301_bought_on(date)
+  expect taken(report) == [4, 4] and outcomes(report).has("301 missing Ridge")
+  expect reported(report, :purchases).size == lines
+}
+
+test "mob moves on one day go as listed" {
+  (first, second) = ("5/3/26, Bore, Creek, all", "5/3/26, Creek, Ridge, all")
+  expect outcomes(walked("Bore: 1", "", "{first}\n{second}")) == ["1 carried Ridge"]
+  expect outcomes(walked("Bore: 1", "", "{second}\n{first}")) == ["1 carried Creek"]
+}
+
+test "an animal with an undated transfer makes them all before any mob move" {
+  report = pasted("Bore: 1 2", "", others: [
+    (:transfers, "Date, Tag, To\n, 1, Ridge\n1/7/26, 1, Creek\n1/7/26, 2, Creek"),
+    (:mob_moves, "5/3/26, Creek, Ridge, all"),
+  ])
+
+  expect outcomes(report) == ["1 carried Ridge", "2 carried Creek"]
+}
+
+test "“We moved” comes after every mob move" {
+  var saved = mapped("Bore: 1", "Ridge: 1", others: [
+    (:mob_moves, "5/3/26, Bore, Creek, all\n6/3/26, Ridge, Bore, all"),
+  ])
+  saved.late_transfers["1"] = "Ridge"
+  found = report.of(saved)
+  expect found.animals[0].expected_in() == "Ridge" and taken(found) == [1, 0]
+}
+
+test "a whole mob takes the untagged, and one that's found under a new tag" {
+  var saved = mapped(
+    "Bore:\n101, cow, 2019, red\nno tag, steer, 2023, black",
+    "Creek:\n900, cow, 2019, red",
+    others: [(:mob_moves, "5/3/26, Bore, Creek, all")],
+  )
+  before = report.of(saved)
+  expect taken(before) == [2] and books(before) == "2 + 1 - 0 = 1 + 2"
+  expect before.absences.map(it => "{it.animal.paddock()}") == ["Creek", "Creek"]
+  saved.decisions.identities["900"] = :same_as("101")
+  after = report.of(saved)
+  expect taken(after) == [2] and books(after) == "2 + 0 - 0 = 1 + 1"
+  expect not after.animals.any(strays.is_stray) and after.problem_count() == 0
+}
+
+test "it takes the sold and the dead, which leave the books where it ended" {
+  report = pasted("Bore: 1 2 3", "Creek: 1", others: [
+    (:sales, "2"),
+    (:deaths, "3"),
+    (:mob_moves, "5/3/26, Bore, Creek, all"),
+  ])
+  expect taken(report) == [3] and report.paddocks.map(it => it.tally.removals) == [0, 2, 0]
+}
+
+test "an animal that's found anywhere along its mob's way is back where it was" {
+  report = pasted("Bore: 1 2", "Creek: 1 2", others: [
+    (:transfers, "Date, Tag, To\n1/7/26, 2, Bore"),
+    (:mob_moves, "5/3/26, Bore, Creek, all\n2/6/26, Creek, Ridge, all"),
+  ])
+
+  expect report.animals.map(strays.movement_of) == [:back_again, :back_again]
+}
+
+test "a paddock that a muster names with no cattle has its own books once a mob goes there" {
+  report = walked("Bore: 1\nDam:", "", "5/3/26, Bore, Dam, all")
+  expect paddocks(report) == ["Bore", "Creek", "Dam", "Ridge"]
+    and report.paddocks[2].tally.carried == 1
+}
