@@ -20,6 +20,21 @@
   overflow-wrap: anywhere;
 }
 
+.taken {
+  display: grid;
+  grid-template-columns: repeat(auto-fill, minmax(min(22rem, 100%), 1fr));
+  gap: 0.3rem 1rem;
+  max-height: 12rem;
+  margin: 0;
+  padding: 0;
+  overflow-y: auto;
+  font-size: 0.85rem;
+  list-style: none;
+  overflow-wrap: anywhere;
+}
+
+.taken li { margin: 0 }
+
 fieldset { display: flex; flex-flow: row wrap; gap: 0.4rem 1rem }
 fieldset small { flex-basis: 100% }
 

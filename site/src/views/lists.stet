@@ -90,7 +90,28 @@ view ListBox(source: Source) {
       <ListField source={source}/>
     </uploads.DropZone>
     if not sheet.problems.is_empty() { <Problems problems={sheet.problems}/> }
+    if source == :mob_moves { <WholeMobs/> }
   </section>
+}
+
+// Every line is shown, since each has a gate count to be checked against.
+view WholeMobs() {
+  live whole = state.findings.mob_counts.filter(count => count.move.is_whole())
+
+  if @whole.is_empty() { return }
+  <ul class="taken" tabindex="0" aria-label="What each whole mob's move took">
+    for count in @whole key count.move.line {
+      move = count.move
+      <li>
+        <b>"Line {move.line}"</b>
+        " took {count.taken.with_commas()} head from {move.from} to {move.to}."
+      </li>
+    }
+  </ul>
+  <small class="muted">
+    "These are the cattle on the books, with any that were sold or died, and without new calves. "
+    if @whole.size < state.findings.mob_counts.size { "They don't allow for the part moves." }
+  </small>
 }
 
 // The field's own var follows the saved list, which Undo, a file or another tab may change.

@@ -1,5 +1,6 @@
 import test_tabs { css, open_tab }
-import ../steps { books, books_now, go_to, open_with }
+import ../rules/fixtures { mapped }
+import ../steps { books, books_now, go_to, open_saved, open_with }
 
 with test_tabs
 
@@ -126,4 +127,32 @@ test "a station that was saved before there were mob moves opens with none" {
   expect books(tab) == "2 0 0 1 1" and tab.count(css(".alert")) == 0
   go_to(tab, "Lists")
   expect tab.value("Mob moves") == ""
+}
+
+test "a whole mob's move shows what it took, is drawn as a transfer, and can be undone" {
+  tab = open_saved(mapped("Bore: 101 102 103 104\nCreek: 201", "Creek: 101 102 201\nRidge: 103"))
+  go_to(tab, "Lists")
+  tab.type("Mob moves", "5/3/26, Bore, Creek, all")
+  expect tab.texts(css(".taken li")) == ["Line 1 took 4 head from Bore to Creek."]
+  expect books_now(tab) == "5 0 0 4 1" and tab.count(css(".alert")) == 0
+  expect tab.texts(css("#paddock-books tbody td"))[..9].join(" ") == "Bore 4 – – −4 – 0 – –"
+  expect tab.attribute(css(".flow-arrow.recorded"), "aria-label")
+    == "4 transferred from Bore to Creek"
+  go_to(tab, "Fences")
+  expect tab.texts(css(".fence-card :is(h3, summary)"))
+    == ["Creek – Ridge", "1 from Creek to Ridge"]
+  tab.click("Undo")
+  expect tab.texts(css(".fence-card :is(h3, summary)")) == ["Bore – Creek", "2 from Bore to Creek"]
+  expect books_now(tab) == "5 0 0 4 0 1"
+}
+
+test "the whole mobs' counts are in the list's order, and say if they don't allow for a part move" {
+  tab = open_with("Bore: 1 2\nCreek: 3", "Ridge: 1")
+  whole = "Date, From, To, Head\n2/6/26, Creek, Ridge, all\n5/3/26, Bore, Creek, all"
+  tab.type("Mob moves", whole)
+  expect not tab.screen().contains("They don't allow for the part moves.")
+  tab.type("Mob moves", "{whole}\n1/7/26, Ridge, Bore, 2")
+  expect tab.texts(css(".taken li"))
+    == ["Line 2 took 3 head from Creek to Ridge.", "Line 3 took 2 head from Bore to Creek."]
+  expect tab.screen().contains("They don't allow for the part moves.")
 }
