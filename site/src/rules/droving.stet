@@ -1,11 +1,12 @@
 // Follows each animal through the mob moves. They only change where it's expected, and so whether
 // it strayed, and whether it's missing or not mustered.
 import ./herd { Animal }
-import ./mob_moves { Trail }
+import ./mob_moves { Spread, Trail }
 import ./records { MobMove, Transfer }
 
-// How many head a move took on the books, which only follow a whole mob.
-pub data Count { move: MobMove, taken: Int }
+// How many head a move took on the books, which only follow a whole mob. It `is_possible` if any
+// cattle could have been in its From.
+pub data Count { move: MobMove, taken: Int = 0, is_possible: Bool = false }
 
 pub data Followed { animals: List<Animal>, counts: List<Count> }
 
@@ -14,7 +15,7 @@ pub data Followed { animals: List<Animal>, counts: List<Count> }
 data Leg { start: Text, first: Int, end: Int }
 
 // What those moves did to the `head` of cattle that share a leg. It's worked out once for them all.
-data Walk { trail: Trail, head: Int = 0 }
+data Walk { trail: Trail, spread: Spread, head: Int = 0 }
 
 // `moves` are in the order that they were made.
 pub fn follow(take animals: List<Animal>, moves: [MobMove], mustered: Set<Text>) -> Followed {
@@ -60,7 +61,11 @@ fn walks_for(legs: [List<Leg>], moves: [MobMove]) -> Map<Leg, Walk> {
 }
 
 fn walk_of(leg: Leg, moves: [MobMove]) -> Walk {
-  Walk { trail: mob_moves.trail_from(leg.start, moves[leg.first..leg.end]) }
+  made = moves[leg.first..leg.end]
+  Walk {
+    trail: mob_moves.trail_from(leg.start, made),
+    spread: mob_moves.spread_from([leg.start], made),
+  }
 }
 
 fn go_with_whole_mobs(
@@ -84,9 +89,10 @@ fn transfer(edit animal: Animal, to: Str, mustered: Set<Text>) {
 }
 
 fn count_all(walks: Map<Leg, Walk>, moves: [MobMove]) -> List<Count> {
-  var counts = Map.of(moves, move => (move.line, Count { move, taken: 0 }))
+  var counts = Map.of(moves, move => (move.line, Count { move }))
   for _, walk in walks {
     for line in walk.trail.lines { counts[line].taken += walk.head }
+    for line in walk.spread.lines { counts[line].is_possible = true }
   }
 
   counts.values().sorted_by(count => count.move.line)

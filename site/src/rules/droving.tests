@@ -1,4 +1,5 @@
 import ./fixtures { books, fences, mapped, outcomes, paddocks, pasted, reported }
+import ./paste { Source }
 import ./report { Report }
 import ./strays
 
@@ -108,4 +109,27 @@ test "a paddock that a muster names with no cattle has its own books once a mob 
   report = walked("Bore: 1\nDam:", "", "5/3/26, Bore, Dam, all")
   expect paddocks(report) == ["Bore", "Creek", "Dam", "Ridge"]
     and report.paddocks[2].tally.carried == 1
+}
+
+test "a mob move is reported if no cattle could then be in its From" {
+  (moves, line) = each(
+    ("5/3/26, Creek, Bore, 3", 1),
+    ("5/3/26, Bore, Creek, 3\n2/6/26, Creek, Ridge, all\n3/6/26, Bore, Ridge, 1", 0),
+    ("2/6/26, Bore, Creek, 3\n5/3/26, Creek, Ridge, all", 2),
+    ("5/3/26, Bore, Creek, all\n2/6/26, Bore, Ridge, 1", 2),
+    ("5/3/26, Bore, Creek, 3\n2/6/26, Creek, Ridge, all\n3/6/26, Creek, Bore, 1", 3),
+  )
+
+  expect reported(walked("Bore: 1 2 3 4", "Creek: 9", moves), :mob_moves)
+    == if line == 0 { [] } else { [line] }
+}
+
+test "cattle that are bought or transferred into a paddock are there from that day" {
+  arrival = each((Source.purchases, "2"), (Source.transfers, "1"))
+  report = pasted("Bore: 1", "", others: [
+    (arrival.0, "Tag, To, Date\n{arrival.1}, Creek, 5/3/26"),
+    (:mob_moves, "4/3/26, Creek, Ridge, 1\n5/3/26, Creek, Ridge, 1"),
+  ])
+
+  expect reported(report, :mob_moves) == [1]
 }

@@ -76,7 +76,7 @@ pub fn books(report: Report) -> Text {
 }
 
 pub fn reported(report: Report, source: Source) -> List<Int> {
-  report.sheets[source].problems.map(problem => problem.line)
+  report.problems_in(source).map(problem => problem.line)
 }
 
 pub fn fences(report: Report) -> List<Text> {

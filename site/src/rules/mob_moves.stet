@@ -25,3 +25,21 @@ pub fn trail_from(start: Str, moves: [MobMove]) -> Trail {
 
   trail
 }
+
+// Where an animal may be `now`, and where it may `ever` have been. `lines` has the moves that it
+// may have gone with.
+pub data Spread { now: Set<Text>, ever: Set<Text>, lines: Set<Int> = Set() }
+
+// The animal began in one of `starts`.
+pub fn spread_from(starts: [Text], moves: [MobMove]) -> Spread {
+  var spread = Spread { now: Set.of(starts), ever: Set.of(starts) }
+  for move in moves {
+    if not spread.now.has(move.from) { continue }
+    if move.is_whole() { spread.now.swap_remove(move.from) }
+    spread.now.add(move.to)
+    spread.ever.add(move.to)
+    spread.lines.add(move.line)
+  }
+
+  spread
+}

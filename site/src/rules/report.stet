@@ -4,7 +4,7 @@ import ./droving
 import ./herd { Animal, Fate }
 import ./layout { Fence }
 import ./matching { Suggestion }
-import ./paste { Sheet, Source }
+import ./paste { Problem, Sheet, Source }
 import ./records { Records }
 import ./station { Station }
 import ./strays { Inspection }
@@ -58,7 +58,19 @@ pub data Report {
 
 pub fn Report.open_questions(self) -> Int { @suggestions.size + @conflicts.size }
 
-pub fn Report.problem_count(self) -> Int { @sheets.values().sum(sheet => sheet.problems.size) }
+// What's wrong with a mob move may only show once the cattle have been followed.
+pub fn Report.problems_in(self, source: Source) -> List<Problem> {
+  as_read = @sheets[source].problems
+  if source != :mob_moves { return as_read }
+  from_nowhere = @mob_counts.filter(count => not count.is_possible).map(count => Problem {
+    line: count.move.line,
+    message: "No cattle on the books could have been in {count.move.from} then, so this moves none.",
+  })
+
+  (as_read + from_nowhere).sorted_by(problem => problem.line)
+}
+
+pub fn Report.problem_count(self) -> Int { Source.all.sum(source => @problems_in(source).size) }
 
 pub fn Report.unmapped(self) -> List<Text> {
   @paddocks.filter(paddock => not paddock.is_on_map).map(paddock => paddock.name)

@@ -70,6 +70,7 @@ view ListBox(source: Source) {
   }
 
   sheet = state.findings.sheets[source]
+  problems = state.findings.problems_in(source)
 
   <section class="panel" data-list={source.name}>
     <header>
@@ -89,7 +90,7 @@ view ListBox(source: Source) {
     <uploads.DropZone on.files={if value.first() is some(file) { open(file) }}>
       <ListField source={source}/>
     </uploads.DropZone>
-    if not sheet.problems.is_empty() { <Problems problems={sheet.problems}/> }
+    if not problems.is_empty() { <Problems problems={problems}/> }
     if source == :mob_moves { <WholeMobs/> }
   </section>
 }
@@ -118,7 +119,7 @@ view WholeMobs() {
 view ListField(source: Source) {
   var typed: Text = state.current.list(source)
   live saved: Text = state.current.list(source)
-  live marks = marks_for(state.findings.sheets[source].problems, @saved)
+  live marks = marks_for(state.findings.problems_in(source), @saved)
 
   task follow_saved_list {
     restart on @saved

@@ -156,3 +156,13 @@ test "the whole mobs' counts are in the list's order, and say if they don't allo
     == ["Line 2 took 3 head from Creek to Ridge.", "Line 3 took 2 head from Bore to Creek."]
   expect tab.screen().contains("They don't allow for the part moves.")
 }
+
+test "a mob move from an empty paddock is named among the lines that can't be read" {
+  tab = open_with("Bore: 1", "Creek: 1")
+  tab.type("Mob moves", "5/3/26, Creek, Bore, 3\nwinter, Bore, Creek, all")
+  expect tab.is_visible("Lists 2")
+    and tab.texts(css(".problems li")) == [
+      "Line 1: No cattle on the books could have been in Creek then, so this moves none.",
+      "Line 2: “winter” isn't a date such as 5/3/2026. It was left out.",
+    ]
+}
