@@ -39,13 +39,14 @@ test "mob moves go by date, after that day's transfers, and take nothing that's 
     "101 seen Ridge", "102 missing Ridge", "103 seen Ridge", "201 carried Bore", "301 carried Bore",
   ]
   expect report.animals.all(it => strays.movement_of(it) == :as_recorded)
+  expect report.problem_count() == 0
 }
 
 test "they do take one that's bought that day, or that has no date" {
   (date, lines) = each(("5/3/26", 0), ("", 0), ("autumn", 1))
   report = with_301_bought_on(date)
   expect taken(report) == [4, 4] and outcomes(report).has("301 missing Ridge")
-  expect reported(report, :purchases).size == lines
+  expect reported(report, :purchases).size == lines and report.problem_count() == lines
 }
 
 test "mob moves on one day go as listed" {

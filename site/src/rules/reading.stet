@@ -131,7 +131,7 @@ fn Station.enter_lists(
     sheet.problems.append(enter_all(edit records, source, sheet.rows))
     if source == :transfers {
       sheet.problems.append(transfers.to_unknown_paddocks(sheet.rows, earlier_names))
-      sheet.problems.append(transfers.problems_in(sheet.rows))
+      sheet.problems.append(transfers.problems_in(sheet.rows, moves_on(sheets)))
     }
 
     sheet.problems.sort_by(problem => problem.line)

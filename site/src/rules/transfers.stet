@@ -1,7 +1,8 @@
 // Puts an animal's transfers in the order that they were made, and finds any that don't add up.
 import ./cells { PaddockNames }
+import ./mob_moves
 import ./paste { Problem, Row }
-import ./records { Transfer }
+import ./records { MobMove, Transfer }
 
 pub fn in_order(listed: [Transfer]) -> List<Transfer> {
   claim is_in_order(result, listed)
@@ -37,11 +38,13 @@ pub fn to_unknown_paddocks(rows: [Row], known: PaddockNames) -> List<Problem> {
 }
 
 // Each tag's rows are checked by themselves. Those that are reported still count.
-pub fn problems_in(rows: [Row]) -> List<Problem> {
+pub fn problems_in(rows: [Row], mobs: [MobMove]) -> List<Problem> {
   var by_tag = Map<Text, List<Row>>(), problems = List<Problem>()
   for row in rows { by_tag.get_or_insert(row.id, []).push(row) }
   for _, own in by_tag {
-    if own.size > 1 { problems.append(unread_dates(own) + gaps_in_trail(own)) }
+    if own.size > 1 {
+      problems.append(unread_dates(own) + gaps_in_trail(own, mobs))
+    }
   }
 
   problems
@@ -55,19 +58,33 @@ fn unread_dates(rows: [Row]) -> List<Problem> {
   })
 }
 
-fn gaps_in_trail(rows: [Row]) -> List<Problem> {
+fn gaps_in_trail(rows: [Row], mobs: [MobMove]) -> List<Problem> {
   is_dated = rows.all(row => row.day is not none)
   trail = rows.sorted_by(row => if is_dated { row.day else 0 } else { 0 })
+  turns = trail.map(row => if is_dated and row.day is some(day) {
+    mob_moves.count_before(day, mobs)
+  } else {
+    0
+  })
+
   var problems = List<Problem>()
   for at in 1..trail.size {
-    (previous, row) = (trail[at - 1], trail[at])
-    if row.from is some(from) and not cells.is_same_paddock(from, previous.entry.paddock) {
-      problems.push(Problem {
-        line: row.line,
-        message: "This moves {row.entry.tag} from {from}, but line {previous.line} left it in {previous.entry.paddock}. Both still count.",
-      })
+    if gap_between(trail[at - 1], mobs[turns[at - 1]..turns[at]], trail[at]) is some(message) {
+      problems.push(Problem { line: trail[at].line, message })
     }
   }
 
   problems
+}
+
+// `mobs` has the mob moves that were made after the one transfer and before the other.
+fn gap_between(previous: Row, mobs: [MobMove], row: Row) -> Text? {
+  from = try row.from
+  start = previous.entry.paddock
+  left_in = mob_moves.trail_from(start, mobs).end
+  if cells.is_same_paddock(from, left_in) { return none }
+  spread = mob_moves.spread_from([start], mobs)
+  if mobs.any(move => move.to == from and spread.lines.has(move.line)) { return none }
+  cause: Text = if left_in == start { "line {previous.line}" } else { "a mob move" }
+  "This moves {row.entry.tag} from {from}, but {cause} left it in {left_in}. Both still count."
 }

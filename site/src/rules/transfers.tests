@@ -147,3 +147,38 @@ test "each line that goes there is reported once, and none that goes to a known 
 
   expect reported(report, :transfers) == [1, 8]
 }
+
+test "a From isn't reported if a mob move since the last transfer may have put the animal there" {
+  (moves, from, message) = each(
+    ("5/3/26, Creek, Ridge, all", "ridge", ""),
+    ("1/2/26, Creek, Ridge, 2", "Ridge", ""),
+    ("1/2/26, Creek, Ridge, 2", "Creek", ""),
+    ("5/3/26, Creek, Bore, 2\n6/3/26, Bore, Ridge, all", "Ridge", ""),
+    ("5/3/26, Creek, Ridge, all\n6/3/26, Ridge, Bore, all", "Ridge", ""),
+    ("5/3/26, Creek, Ridge, all", "Creek", "a mob move left it in Ridge"),
+    ("5/3/26, Bore, Ridge, all", "Ridge", "line 2 left it in Creek"),
+    ("31/1/26, Creek, Ridge, all", "Ridge", "line 2 left it in Creek"),
+    ("1/7/26, Creek, Ridge, all", "Ridge", "line 2 left it in Creek"),
+  )
+
+  report = pasted("Bore: 101", "", others: [
+    (:transfers, "Date, Tag, From, To\n1/2/26, 101, Bore, Creek\n1/7/26, 101, {from}, Bore"),
+    (:mob_moves, moves),
+  ])
+
+  expect report.sheets[:transfers].problems.map(it => it.message)
+    == if message.is_empty() {
+      []
+    } else {
+      ["This moves 101 from {from}, but {message}. Both still count."]
+    }
+}
+
+test "no mob move comes between transfers that aren't all dated" {
+  report = pasted("Bore: 101", "", others: [
+    (:transfers, "Date, Tag, From, To\n, 101, Bore, Creek\n1/7/26, 101, Ridge, Bore"),
+    (:mob_moves, "5/3/26, Creek, Ridge, all"),
+  ])
+
+  expect reported(report, :transfers) == [2, 3]
+}
