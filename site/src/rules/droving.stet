@@ -3,6 +3,7 @@
 import ./herd { Animal }
 import ./mob_moves { Spread, Trail }
 import ./records { MobMove, Transfer }
+import ./strays
 
 // How many head a move took on the books, which only follow a whole mob. It `is_possible` if any
 // cattle could have been in its From.
@@ -14,16 +15,22 @@ pub data Followed { animals: List<Animal>, counts: List<Count> }
 // to `end` were made during it.
 data Leg { start: Text, first: Int, end: Int }
 
-// What those moves did to the `head` of cattle that share a leg. It's worked out once for them all.
-data Walk { trail: Trail, spread: Spread, head: Int = 0 }
+// What those moves did. It's worked out once, for all the cattle that share a leg.
+data Walk { trail: Trail, spread: Spread }
+
+type Walks = Map<Leg, Frozen<Walk>>
 
 // `moves` are in the order that they were made.
 pub fn follow(take animals: List<Animal>, moves: [MobMove], mustered: Set<Text>) -> Followed {
   legs = animals.map(animal => legs_of(animal, moves))
-  walks = walks_for(legs, moves)
+  head_on = head_on_each(legs)
+  walks: Walks = Map.of(head_on.keys(), leg => (leg, Frozen.of(walk_of(leg, moves))))
   for at, edit animal in animals { go_with_whole_mobs(edit animal, legs[at], walks, mustered) }
 
-  Followed { animals, counts: count_all(walks, moves) }
+  // An animal's own transfer settles where it was, so only its last leg leaves any doubt.
+  latest = legs.map(own => own.last().map(leg => walks[leg]))
+  explain_strays(edit animals, latest, moves, mustered)
+  Followed { animals, counts: count_all(head_on, walks, moves) }
 }
 
 // A newcomer has none, since it enters the books where it was found.
@@ -48,16 +55,13 @@ fn moves_before(transfer: Transfer, is_dated: Bool, moves: [MobMove]) -> Int {
   if is_dated and transfer.day is some(day) { mob_moves.count_before(day, moves) } else { 0 }
 }
 
-fn walks_for(legs: [List<Leg>], moves: [MobMove]) -> Map<Leg, Walk> {
-  var walks = Map<Leg, Walk>()
+fn head_on_each(legs: [List<Leg>]) -> Map<Leg, Int> {
+  var head_on = Map<Leg, Int>()
   for own in legs {
-    for leg in own {
-      if not walks.has(leg) { walks[leg] = walk_of(leg, moves) }
-      walks[leg].head += 1
-    }
+    for leg in own { head_on.get_or_insert(leg, 0) += 1 }
   }
 
-  walks
+  head_on
 }
 
 fn walk_of(leg: Leg, moves: [MobMove]) -> Walk {
@@ -68,17 +72,49 @@ fn walk_of(leg: Leg, moves: [MobMove]) -> Walk {
   }
 }
 
-fn go_with_whole_mobs(
-  edit animal: Animal,
-  legs: [Leg],
-  walks: Map<Leg, Walk>,
-  mustered: Set<Text>,
-) {
+fn go_with_whole_mobs(edit animal: Animal, legs: [Leg], walks: Walks, mustered: Set<Text>) {
   last = walks[legs.last() else return]
   if last.trail.end != animal.expected_in() { transfer(edit animal, last.trail.end, mustered) }
   if animal.sighting is some(found) {
     animal.droving.is_found_on_trail = legs.any(leg => walks[leg].trail.paddocks.has(found.paddock))
   }
+}
+
+fn explain_strays(
+  edit animals: List<Animal>,
+  latest: [Frozen<Walk>?],
+  moves: [MobMove],
+  mustered: Set<Text>,
+) {
+  var by_route = Map<(Text, Text), List<Int>>()
+  for at, animal in animals {
+    walk = latest[at] else continue
+    if strays.is_stray(animal) and walk.spread.ever.has(animal.paddock()) {
+      by_route.get_or_insert((animal.expected_in(), animal.paddock()), []).push(at)
+    }
+  }
+
+  for route, group in by_route {
+    to = route.1
+    room = room_for(group, latest, mob_moves.leading_to(to, moves))
+    for at in group[..room] { transfer(edit animals[at], to, mustered) }
+    for at in group[room..] { animals[at].droving.is_guess = true }
+  }
+}
+
+// Adds up the Heads of the part moves that any of the group may have gone with, until they're
+// enough for all of it. `group` has places in the herd.
+fn room_for(group: [Int], latest: [Frozen<Walk>?], moves: [MobMove]) -> Int {
+  var left_over: Int = group.size
+  for move in moves {
+    head = move.head else continue
+    if left_over > 0
+        and group.any(at => latest[at] is some(walk) and walk.spread.lines.has(move.line)) {
+      left_over -= min(head, left_over)
+    }
+  }
+
+  group.size - left_over
 }
 
 fn transfer(edit animal: Animal, to: Str, mustered: Set<Text>) {
@@ -88,10 +124,10 @@ fn transfer(edit animal: Animal, to: Str, mustered: Set<Text>) {
   }
 }
 
-fn count_all(walks: Map<Leg, Walk>, moves: [MobMove]) -> List<Count> {
+fn count_all(head_on: Map<Leg, Int>, walks: Walks, moves: [MobMove]) -> List<Count> {
   var counts = Map.of(moves, move => (move.line, Count { move }))
-  for _, walk in walks {
-    for line in walk.trail.lines { counts[line].taken += walk.head }
+  for leg, walk in walks {
+    for line in walk.trail.lines { counts[line].taken += head_on[leg] }
     for line in walk.spread.lines { counts[line].is_possible = true }
   }
 

@@ -134,3 +134,82 @@ test "cattle that are bought or transferred into a paddock are there from that d
 
   expect reported(report, :mob_moves) == [1]
 }
+
+// Each stray's tag, with a question mark if it's a guess.
+fn strayed(report: Report) -> Text {
+  report.animals.filter(strays.is_stray)
+    .map(it => "{it.id}{if it.droving.is_guess { "?" } else { "" }}")
+    .join(" ")
+}
+
+fn four_in_creek(moves: Str) -> Report {
+  walked("Bore: 101 102 103 104 105 106", "Bore: 105\nCreek: 104 103 102 101", moves)
+}
+
+test "a part move explains as many strays as its Head, in the order of last season's list" {
+  report = four_in_creek("5/3/26, Bore, Creek, 3")
+  expect books(report) == "6 + 0 - 0 = 5 + 1" and report.problem_count() == 0
+  expect fences(report) == ["Bore – Creek: 1"] and strayed(report) == "104?"
+  expect (report.paddocks[0].tally.transferred, report.paddocks[0].tally.strayed) == (-3, -1)
+  expect outcomes(report).has("106 missing Bore")
+}
+
+test "nothing strayed if the Heads are enough, however large they are" {
+  moves = each(
+    "5/3/26, Bore, Creek, 4",
+    "5/3/26, Bore, Creek, 9",
+    "5/3/26, Bore, Creek, 2\n".repeat(2),
+    "5/3/26, Bore, Creek, {Int.max_value()}\n".repeat(2),
+  )
+  report = four_in_creek(moves)
+  expect strayed(report) == "" and report.problem_count() == 0
+  expect report.paddocks[0].tally.transferred == -4
+}
+
+test "a part move the other way explains nothing" {
+  report = four_in_creek("5/3/26, Creek, Bore, 3")
+  expect reported(report, :mob_moves) == [1] and fences(report) == ["Bore – Creek: 4"]
+  expect strayed(report) == "101 102 103 104"
+}
+
+fn along_the_row(moves: Str) -> Report {
+  walked("Bore: 101 102 103 104", "Bore: 104\nCreek: 103\nRidge: 101 102", moves)
+}
+
+test "later mob moves carry a part move on" {
+  report = along_the_row("5/3/26, Bore, Creek, 3\n2/6/26, Creek, Ridge, {each("all", "2")}")
+  expect report.animals.all(it => strays.movement_of(it) == :as_recorded)
+    and report.problem_count() == 0
+}
+
+test "earlier ones don't" {
+  report = along_the_row("2/6/26, Bore, Creek, 3\n5/3/26, Creek, Ridge, {each("all", "2")}")
+  expect reported(report, :mob_moves) == [2] and strayed(report) == "101 102"
+  expect report.far_strays.size == 2 and fences(report) == []
+}
+
+test "every part move along the way is added, and none that leads elsewhere" {
+  report = walked(
+    "Bore: 1 2 3 4 5 6\nDam: 7",
+    "Ridge: 1 2 3 4 5 6",
+    "1/3/26, Bore, Creek, 3\n2/3/26, Dam, Ridge, 9\n3/3/26, Creek, Ridge, 2\n4/3/26, Bore, Creek, 9",
+  )
+  expect strayed(report) == "6?"
+}
+
+test "last season's cattle are taken to have gone before the purchases" {
+  report = pasted("Bore: 9", "Creek: 1 9", others: [
+    (:purchases, "Bore: 1"),
+    (:mob_moves, "5/3/26, Bore, Creek, 1"),
+  ])
+  expect strayed(report) == "1?"
+}
+
+test "an animal's own next transfer settles where it was" {
+  (date, wanted) = each(("5/3/26", ""), ("6/3/26", "1"))
+  report = pasted("Bore: 1", "Creek: 1", others: [
+    (:transfers, "Date, Tag, To\n{date}, 1, Bore"),
+    (:mob_moves, "5/3/26, Bore, Creek, 1"),
+  ])
+  expect strayed(report) == wanted
+}

@@ -33,6 +33,8 @@ pub data Droving {
   to: Text? = none,
   // Whether it was found at either end of a whole mob's move that took it.
   is_found_on_trail: Bool = false,
+  // Whether it's a stray only because more turned up than the part moves took.
+  is_guess: Bool = false,
 }
 
 pub data Animal {

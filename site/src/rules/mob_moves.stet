@@ -43,3 +43,20 @@ pub fn spread_from(starts: [Text], moves: [MobMove]) -> Spread {
 
   spread
 }
+
+// The moves that may be on an animal's way to `paddock`, the latest first.
+pub fn leading_to(paddock: Str, moves: [MobMove]) -> List<MobMove> {
+  // An animal that's in one of these, between this move and the next, may get there.
+  var on_the_way = Set<Text>(), leading = List<MobMove>()
+  on_the_way.add(paddock)
+  for move in reverse moves {
+    if on_the_way.has(move.to) {
+      on_the_way.add(move.from)
+      leading.push(move)
+    } else if move.is_whole() and move.from != paddock {
+      on_the_way.swap_remove(move.from)
+    }
+  }
+
+  leading
+}

@@ -24,7 +24,7 @@ ol { display: grid; margin: 0; padding: 0; list-style: none }
 .done .rank { background: var(--seen) }
 
 .evidence { display: grid; grid-template-columns: 1fr auto; align-items: center; gap: 0.1rem 0.5rem }
-.evidence > :is(h3, details) { grid-column: 1 / -1 }
+.evidence > :is(h3, details, .guess) { grid-column: 1 / -1 }
 .evidence select { grid-area: 2 / 2; min-height: 1.8rem; padding-block: 0; font-size: 0.85rem }
 
 details { margin: 0; padding: 0; border: 0 }

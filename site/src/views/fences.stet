@@ -117,6 +117,17 @@ view Mobs(animals: [Animal]) {
         }
       </div>
     </details>
+    guessed = mob.animals.count(animal => animal.droving.is_guess)
+    if guessed > 0 {
+      <p class="muted hint guess">
+        if guessed == mob.animals.size {
+          "Their tags are a guess"
+        } else {
+          "The tags of {guessed} of them are a guess"
+        }
+        ", since a part move doesn't say which went."
+      </p>
+    }
   }
 }
 

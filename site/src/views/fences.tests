@@ -104,3 +104,31 @@ test "a fence's length follows the map's width" {
   go_to(tab, "Fences")
   expect tab.texts(css(".size"))[0] == "13 head · about 15.0 km"
 }
+
+test "the strays that a part move leaves over are said to be a guess" {
+  tab = open_saved(
+    mapped("Bore: 101 102 103 104 105 106", "Bore: 105\nCreek: 104 103 102 101", others: [
+      (:mob_moves, "5/3/26, Bore, Creek, 3"),
+    ])
+  )
+  go_to(tab, "Fences")
+  expect tab.is_visible("Their tags are a guess, since a part move doesn't say which went.")
+  tab.click("1 from Bore to Creek")
+  tab.click("We moved 104")
+  expect order(tab) == [] and tab.count(css(".guess")) == 0
+}
+
+test "a stray that no part move could have taken isn't a guess, with or without a shared fence" {
+  to = each("Creek", "Ridge")
+  tab = open_saved(mapped("Bore: 1 2 3", "{to}: 1 2 3 4", others: [
+    (:purchases, "Tag, Paddock, Date\n4, Bore, 1/4/26"),
+  ]))
+  go_to(tab, "Fences")
+  expect tab.is_visible("4 from Bore to {to}") and tab.count(css(".guess")) == 0
+  go_to(tab, "Lists")
+  tab.type("Mob moves", "5/3/26, Bore, {to}, 1")
+  go_to(tab, "Fences")
+  expect tab.is_visible("3 from Bore to {to}")
+    and tab.texts(css(".guess"))
+      == ["The tags of 2 of them are a guess, since a part move doesn't say which went."]
+}
