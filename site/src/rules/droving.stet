@@ -16,7 +16,7 @@ pub data Followed { animals: List<Animal>, counts: List<Count> }
 data Leg { start: Text, first: Int, end: Int }
 
 // What those moves did. It's worked out once, for all the cattle that share a leg.
-data Walk { trail: Trail, spread: Spread }
+data Walk { trail: Trail, spread: Spread, may_be_in: List<Text> }
 
 type Walks = Map<Leg, Frozen<Walk>>
 
@@ -30,6 +30,10 @@ pub fn follow(take animals: List<Animal>, moves: [MobMove], mustered: Set<Text>)
   // An animal's own transfer settles where it was, so only its last leg leaves any doubt.
   latest = legs.map(own => own.last().map(leg => walks[leg]))
   explain_strays(edit animals, latest, moves, mustered)
+  for paddock in alphabetical(Set.of(moves.map(move => move.to)).difference(mustered)) {
+    explain_missing(edit animals, paddock, latest, moves, mustered)
+  }
+
   Followed { animals, counts: count_all(head_on, walks, moves) }
 }
 
@@ -66,15 +70,18 @@ fn head_on_each(legs: [List<Leg>]) -> Map<Leg, Int> {
 
 fn walk_of(leg: Leg, moves: [MobMove]) -> Walk {
   made = moves[leg.first..leg.end]
-  Walk {
-    trail: mob_moves.trail_from(leg.start, made),
-    spread: mob_moves.spread_from([leg.start], made),
-  }
+  spread = mob_moves.spread_from([leg.start], made)
+  Walk { trail: mob_moves.trail_from(leg.start, made), may_be_in: alphabetical(spread.now), spread }
+}
+
+fn alphabetical(paddocks: Set<Text>) -> List<Text> {
+  paddocks.keys().sorted_by(name => name.lower_ascii())
 }
 
 fn go_with_whole_mobs(edit animal: Animal, legs: [Leg], walks: Walks, mustered: Set<Text>) {
   last = walks[legs.last() else return]
   if last.trail.end != animal.expected_in() { transfer(edit animal, last.trail.end, mustered) }
+  if animal.is_unseen() { animal.droving.may_be_in = last.may_be_in }
   if animal.sighting is some(found) {
     animal.droving.is_found_on_trail = legs.any(leg => walks[leg].trail.paddocks.has(found.paddock))
   }
@@ -99,6 +106,27 @@ fn explain_strays(
     room = room_for(group, latest, mob_moves.leading_to(to, moves))
     for at in group[..room] { transfer(edit animals[at], to, mustered) }
     for at in group[room..] { animals[at].droving.is_guess = true }
+  }
+}
+
+// `to` wasn't mustered, so the cattle that are taken to have gone there aren't missing.
+fn explain_missing(
+  edit animals: List<Animal>,
+  to: Str,
+  latest: [Frozen<Walk>?],
+  moves: [MobMove],
+  mustered: Set<Text>,
+) {
+  var by_paddock = Map<Text, List<Int>>()
+  for at, animal in animals {
+    if animal.fate == :missing and latest[at] is some(walk) and walk.spread.now.has(to) {
+      by_paddock.get_or_insert(animal.expected_in(), []).push(at)
+    }
+  }
+
+  leading = mob_moves.leading_to(to, moves, to_stay: true)
+  for _, group in by_paddock {
+    for at in group[..room_for(group, latest, leading)] { transfer(edit animals[at], to, mustered) }
   }
 }
 

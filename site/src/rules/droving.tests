@@ -1,4 +1,5 @@
 import ./fixtures { books, fences, mapped, outcomes, paddocks, pasted, reported }
+import ./herd_list
 import ./paste { Source }
 import ./report { Report }
 import ./strays
@@ -212,4 +213,55 @@ test "an animal's own next transfer settles where it was" {
     (:mob_moves, "5/3/26, Bore, Creek, 1"),
   ])
   expect strayed(report) == wanted
+}
+
+fn unseen(report: Report) -> List<Text> {
+  herd_list.lines_for(report.animals.filter(it => it.is_unseen()))
+    .map(it => "{it.tag}, {it.paddock}, {it.status}, {it.note}")
+}
+
+test "a part move to an unmustered paddock makes as many not mustered as its Head" {
+  report = walked("Bore: 101 102 103 104 105", "Bore: 101 102", "5/3/26, Bore, Creek, 2")
+  expect books(report) == "5 + 0 - 0 = 2 + 1, and 2 not mustered" and report.problem_count() == 0
+  expect unseen(report) == [
+    "105, Bore, Missing, May be in Creek",
+    "103, Creek, Not mustered, Transferred from Bore. May be in Bore",
+    "104, Creek, Not mustered, Transferred from Bore. May be in Bore",
+  ]
+}
+
+test "one to a mustered paddock leaves them missing, and only the unseen have a note" {
+  report = four_in_creek("5/3/26, Bore, Creek, 3")
+  expect unseen(report) == ["106, Bore, Missing, May be in Creek"]
+  expect report.animals.count(it => not it.other_paddocks().is_empty()) == 1
+}
+
+test "the unmustered paddocks are taken alphabetically, whatever their capitals" {
+  report = walked(
+    "Bore: 1 2 3 4\ndam:",
+    "Bore: 1",
+    "1/3/26, Bore, Ridge, 2\n2/3/26, Bore, dam, 1\n3/3/26, Bore, Creek, 1",
+  )
+  expect outcomes(report)[1..] == ["2 carried Creek", "3 carried dam", "4 carried Ridge"]
+  expect unseen(report)[0].ends_with("May be in Bore or dam or Ridge")
+}
+
+test "a part move doesn't count for a paddock that's since been emptied" {
+  report = walked(
+    "Bore: 1 2 3 4 5",
+    "Bore: 1\nRidge: 9",
+    "1/3/26, Bore, Creek, 3\n2/3/26, Creek, Ridge, all\n3/3/26, Bore, Creek, 1",
+  )
+  expect outcomes(report)[1..3] == ["2 carried Creek", "3 missing Bore"]
+    and report.tally.carried == 1
+}
+
+test "cattle that have left the books take up none of a part move's Head" {
+  var saved = mapped("Bore: 1 2 3 4 5", "Bore: 1", others: [
+    (:sales, "2"),
+    (:mob_moves, "5/3/26, Bore, Creek, 1"),
+  ])
+  saved.decisions.verdicts["3"] = :write_off
+  expect outcomes(report.of(saved))[1..]
+    == ["2 sold Bore", "3 written_off Bore", "4 carried Creek", "5 missing Bore"]
 }

@@ -35,6 +35,8 @@ pub data Droving {
   is_found_on_trail: Bool = false,
   // Whether it's a stray only because more turned up than the part moves took.
   is_guess: Bool = false,
+  // Everywhere that it may be if it's unseen, in alphabetical order.
+  may_be_in: List<Text> = [],
 }
 
 pub data Animal {
@@ -79,6 +81,11 @@ pub fn Animal.tag(self) -> Str {
 pub fn Animal.is_retagged(self) -> Bool { @latest_id != @id }
 
 pub fn Animal.is_unseen(self) -> Bool { @fate is :missing | :carried }
+
+// Where else an unseen animal may be.
+pub fn Animal.other_paddocks(self) -> List<Text> {
+  @droving.may_be_in.filter(paddock => paddock != @expected_in())
+}
 
 // The latest description, except that a birth year on the books beats one guessed in the yards.
 pub fn Animal.traits(self) -> Traits {

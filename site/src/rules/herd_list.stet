@@ -3,6 +3,7 @@ import csv
 import fields
 import ./cells
 import ./herd { Animal }
+import ./may_be_in
 import ./records { Entry, Status, Year }
 import ./station { Station }
 import ./strays
@@ -66,6 +67,8 @@ fn notes_on(animal: Animal) -> List<Text> {
 
   if strays.is_stray(animal) { notes.push("Strayed from {animal.expected_in()}") }
   if animal.left_in() != animal.paddock() { notes.push("Mustered in {animal.paddock()}") }
+  others = animal.other_paddocks()
+  if not others.is_empty() { notes.push(may_be_in.note_for(others)) }
   notes
 }
 

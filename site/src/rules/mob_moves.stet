@@ -44,8 +44,9 @@ pub fn spread_from(starts: [Text], moves: [MobMove]) -> Spread {
   spread
 }
 
-// The moves that may be on an animal's way to `paddock`, the latest first.
-pub fn leading_to(paddock: Str, moves: [MobMove]) -> List<MobMove> {
+// The moves that may be on an animal's way to `paddock`, the latest first. If it has `to_stay`
+// there, a way doesn't count if a whole mob's move would take it out again for good.
+pub fn leading_to(paddock: Str, moves: [MobMove], to_stay: Bool = false) -> List<MobMove> {
   // An animal that's in one of these, between this move and the next, may get there.
   var on_the_way = Set<Text>(), leading = List<MobMove>()
   on_the_way.add(paddock)
@@ -53,7 +54,7 @@ pub fn leading_to(paddock: Str, moves: [MobMove]) -> List<MobMove> {
     if on_the_way.has(move.to) {
       on_the_way.add(move.from)
       leading.push(move)
-    } else if move.is_whole() and move.from != paddock {
+    } else if move.is_whole() and (to_stay or move.from != paddock) {
       on_the_way.swap_remove(move.from)
     }
   }
