@@ -98,7 +98,7 @@ These are cattle that were walked between paddocks without their tags being read
     2/6/26, Creek, Ridge, 40
 
 - Dates are read as in the transfers. Head is `all`, or a whole number from 1 in digits alone.
-- A row is left out and reported if any of the four is unreadable, if it has more cells than there are columns, if From is To, or if either paddock isn't on the map, in a muster or in the purchases. A heading with no cattle below it is enough to put a paddock in a muster.
+- A row is left out and reported if any of the four is unreadable, if it has more cells than there are columns, if From is To, or if either paddock isn't on the map, in a muster or in the purchases. A heading with no cattle below it is enough to put a paddock in a muster, and so is an unseen animal's "May be in".
 - A move from a paddock where no cattle could then be is reported. Only those on last season's list or in the purchases are considered.
 - In the purchases, a Date needs a header row. One that's unreadable is reported, and the animal is taken to have none.
 
@@ -155,7 +155,7 @@ Where the brief is silent, the page works like this:
 - Take the cattle that would be strays from one paddock to another where they may have been. The Heads of the part moves that could have brought any of them there are added up. Up to that many count as transferred there, in the order of last season's list and then the purchases. The rest stay strays, and Fences says that their tags are a guess.
 - The same goes for the cattle that would be missing from one paddock, and may still be in an unmustered one. Those that count as transferred are not mustered. The unmustered paddocks are taken alphabetically.
 - Every part move along the way is added, so 3 from Bore to Creek and then 2 from Creek to Ridge can explain 5 of Bore's cattle in Ridge. Each pair of paddocks is added up by itself, so one move can count for several.
-- The herd list and its download name an unseen animal's other possible paddocks, as in "May be in Creek or Ridge". Next season reads that back, from a pasted download too. If the animal is found in one of them, or where mob moves lead from there, it counts as transferred and uses up no Head, unless a transfer of its own has settled where it was. If it's unseen again, it keeps them, but only a part move of that season can make it not mustered there.
+- The herd list and its download name an unseen animal's other possible paddocks, as in "May be in Creek or Ridge". Next season reads that back, from a pasted download too, so long as it's written just that way. If the animal is found in one of them, or where mob moves lead from there, it counts as transferred and uses up no Head, unless a transfer of its own has settled where it was. If it's unseen again, it keeps them, but only a part move of that season can make it not mustered there.
 
 These must always hold:
 
@@ -202,7 +202,7 @@ The claims about handlers rest on Stet's model of a page, which is experimental.
 
 ## What's checked as it runs
 
-Each time that you start next season, the new list is read back. Unless it has exactly this herd, with each animal's tag, its status and its paddock after any move from the yards, the season isn't started and you're told. It's proved that this check is made. That a herd passes it, and keeps its sexes, ages and markings, is only tested.
+Each time that you start next season, the new list is read back. Unless it has exactly this herd, with each animal's tag, its status, its paddock after any move from the yards and where else it may be, the season isn't started and you're told. It's proved that this check is made. That a herd passes it, and keeps its sexes, ages and markings, is only tested.
 
 ## What's only tested
 

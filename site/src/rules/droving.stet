@@ -12,11 +12,11 @@ pub data Count { move: MobMove, taken: Int = 0, is_possible: Bool = false }
 pub data Followed { animals: List<Animal>, counts: List<Count> }
 
 // A stretch of an animal's season, between two transfers of its own. The mob moves from `first` up
-// to `end` were made during it.
-data Leg { start: Text, first: Int, end: Int }
+// to `end` were made during it. The first leg has `other_starts` if last season left a doubt.
+data Leg { start: Text, other_starts: List<Text> = [], first: Int, end: Int }
 
 // What those moves did. It's worked out once, for all the cattle that share a leg.
-data Walk { trail: Trail, spread: Spread, may_be_in: List<Text> }
+data Walk { trail: Trail, spread: Spread, may_be_in: List<Text>, from_other_starts: Set<Text> }
 
 type Walks = Map<Leg, Frozen<Walk>>
 
@@ -42,7 +42,7 @@ fn legs_of(animal: Animal, moves: [MobMove]) -> List<Leg> {
   if animal.origin is not (:opening | :bought) { return [] }
   first = if animal.entry.bought_on is some(day) { mob_moves.count_before(day, moves) } else { 0 }
   is_dated = animal.transfers.all(it => it.is_late or it.day is not none)
-  var legs = List<Leg>(), leg = Leg { start: animal.entry.paddock, first, end: moves.size }
+  var legs = List<Leg>(), leg = Leg { start: animal.entry.paddock, other_starts: animal.entry.may_be_in, first, end: moves.size }
   for transfer in animal.transfers {
     turn = max(leg.first, moves_before(transfer, is_dated, moves))
     legs.push(Leg { ..leg, end: turn })
@@ -70,8 +70,8 @@ fn head_on_each(legs: [List<Leg>]) -> Map<Leg, Int> {
 
 fn walk_of(leg: Leg, moves: [MobMove]) -> Walk {
   made = moves[leg.first..leg.end]
-  spread = mob_moves.spread_from([leg.start], made)
-  Walk { trail: mob_moves.trail_from(leg.start, made), may_be_in: alphabetical(spread.now), spread }
+  spread = mob_moves.spread_from([leg.start] + leg.other_starts, made)
+  Walk { trail: mob_moves.trail_from(leg.start, made), may_be_in: alphabetical(spread.now), from_other_starts: mob_moves.spread_from(leg.other_starts, made).ever, spread }
 }
 
 fn alphabetical(paddocks: Set<Text>) -> List<Text> {
@@ -94,10 +94,15 @@ fn explain_strays(
   mustered: Set<Text>,
 ) {
   var by_route = Map<(Text, Text), List<Int>>()
-  for at, animal in animals {
+  for at, edit animal in animals {
     walk = latest[at] else continue
-    if strays.is_stray(animal) and walk.spread.ever.has(animal.paddock()) {
-      by_route.get_or_insert((animal.expected_in(), animal.paddock()), []).push(at)
+    if not strays.is_stray(animal) { continue }
+    found: Text = animal.paddock()
+    if walk.from_other_starts.has(found) {
+      // Last season's numbers are gone, so there's no Head to hold this against.
+      transfer(edit animal, found, mustered)
+    } else if walk.spread.ever.has(found) {
+      by_route.get_or_insert((animal.expected_in(), found), []).push(at)
     }
   }
 

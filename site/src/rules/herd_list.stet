@@ -50,7 +50,7 @@ pub fn line_for(animal: Animal) -> Line {
     born: traits.born_text(),
     markings: traits.markings,
     status: animal.fate.label,
-    note: notes_on(animal).join(". "),
+    note: may_be_in.added_to(notes_on(animal).join(". "), animal.other_paddocks()),
   }
 }
 
@@ -67,8 +67,6 @@ fn notes_on(animal: Animal) -> List<Text> {
 
   if strays.is_stray(animal) { notes.push("Strayed from {animal.expected_in()}") }
   if animal.left_in() != animal.paddock() { notes.push("Mustered in {animal.paddock()}") }
-  others = animal.other_paddocks()
-  if not others.is_empty() { notes.push(may_be_in.note_for(others)) }
   notes
 }
 
@@ -117,11 +115,12 @@ pub fn next_season(saved: Station, animals: [Animal]) -> Station? {
   if opening.map(as_listed).sorted() == closing.map(as_closed).sorted() { next } else { none }
 }
 
-// A tag, its paddock in any spelling, and its status as a number, so that these can be sorted.
-type Standing = (Text, Text, Int)
+// A tag, its paddock in any spelling, its status as a number and where else it may be, so that these
+// can be sorted.
+type Standing = (Text, Text, Int, List<Text>)
 
 fn as_listed(entry: Entry) -> Standing {
-  (entry.tag, cells.key_of(entry.paddock), Int(entry.status))
+  (entry.tag, cells.key_of(entry.paddock), Int(entry.status), entry.may_be_in.map(name => cells.key_of(name)))
 }
 
 fn as_closed(animal: Animal) -> Standing {
@@ -131,5 +130,5 @@ fn as_closed(animal: Animal) -> Standing {
     else => :missing
   }
 
-  (animal.tag(), cells.key_of(animal.left_in()), Int(status))
+  (animal.tag(), cells.key_of(animal.left_in()), Int(status), animal.other_paddocks().map(name => cells.key_of(name)))
 }

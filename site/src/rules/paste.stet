@@ -4,6 +4,7 @@ import csv
 import unicode
 import ./cells { PaddockNames }
 import ./known { Known }
+import ./may_be_in
 import ./records { Entry, Head, MobMove, Status, Traits }
 
 part mob_rows
@@ -50,6 +51,7 @@ type Column =
   | markings
   | status
   | seen
+  | note
   | other
 
 table column_named(name: Str) -> Column {
@@ -105,8 +107,24 @@ pub fn read(text: Str, source: Source, year: Int, known: Known, edit names: Padd
     }
   }
 
+  if source == :last_muster { reader.spell_other_paddocks(edit names) }
   if source == :this_muster { reader.check_moves_from_yards(names) }
   reader.sheet
+}
+
+// An unseen animal's note may be all that's left of a paddock that isn't on the map. For one that
+// was seen, an unknown name is likelier to be "May be in calf".
+fn Reader.spell_other_paddocks(edit self, edit names: PaddockNames) {
+  for edit row in @sheet.rows {
+    for typed in replace(edit row.entry.may_be_in, []) {
+      // A full stop may be part of the name, or may have been added after it.
+      if (names.find(typed) else names.find(typed.cut('.').0)) is some(paddock) {
+        row.entry.may_be_in.push(paddock)
+      } else if not row.entry.was_seen() and names.count() < most_paddocks {
+        row.entry.may_be_in.push(names.spell(typed))
+      }
+    }
+  }
 }
 
 // A destination may be a truck or a saleyard, or a paddock that's only further down the list.
@@ -178,6 +196,8 @@ fn Reader.columns_named_by(self, headers: [Text]) -> List<Column> {
     mob_column_named(name)
   } else if @source == :purchases and name == "date" {
     Column.purchase_date
+  } else if @source == :last_muster and name is "note" | "notes" {
+    Column.note
   } else {
     column_named(name)
   })
@@ -191,7 +211,7 @@ fn is_the_ear_tag(name: Text) -> Bool {
 // line would name, if it were a header row.
 fn Reader.is_an_animal(self, values: [Text], as_header: [Column], names: PaddockNames) -> Bool {
   columns = @columns else return cells.means_no_tag(values[0])
-    and as_header.all(it => it is :tag | :markings | :date | :purchase_date | :seen | :other)
+    and as_header.all(it => it is :tag | :markings | :date | :purchase_date | :seen | :note | :other)
 
   for index, value in values {
     fits = match columns.get(index) else :other {
@@ -486,6 +506,7 @@ fn Reader.entry_by_header(
       :markings => markings.push(value)
       :status => status = value
       :seen => if seen.is_empty() { seen = value }
+      :note => entry.may_be_in.append(may_be_in.named_in(value))
       :from | :date | :head => {}
       :other => others.push(value)
     }
@@ -619,6 +640,7 @@ fn Reader.entry_by_looks(self, values: [Text], names: PaddockNames) -> Entry {
     }
   }
 
+  if @source == :last_muster { entry.may_be_in = markings.flat_map(may_be_in.named_in) }
   if @source == :transfers and not markings.is_empty() {
     fail Unreadable {
       message: "It isn't clear where this one went. Add a header row such as “tag, from, to”.",

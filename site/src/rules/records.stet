@@ -28,7 +28,8 @@ pub type Status = seen | missing | not_mustered
 
 // One line of a list. The tag is empty if the animal had none. Only a sighting has `moved_to`,
 // which is another paddock that it was taken to from the yards. Only a purchase has `bought_on`,
-// which is its date as a count of days.
+// which is its date as a count of days. Only last season's has `may_be_in`, which is other paddocks
+// that a part move may have left it in.
 pub data Entry {
   tag: Text,
   paddock: Text,
@@ -36,6 +37,7 @@ pub data Entry {
   status: Status = :seen,
   moved_to: Text? = none,
   bought_on: Int? = none,
+  may_be_in: List<Text> = [],
 }
 
 pub fn Entry.was_seen(self) -> Bool { @status == :seen }
