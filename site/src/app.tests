@@ -125,12 +125,13 @@ test "ten thousand head that all have new tags" {
     == "10,000 10,000 0 10,000 10,000"
 }
 
-fn open_with_files(last: Str, this: Str, transfers: Str) -> BrowserTab {
+fn open_with_files(last: Str, this: Str, transfers: Str, moves: Str = "") -> BrowserTab {
   tab = open_with("", "")
   for (list, text) in [
     ("Last season's muster", last),
     ("This season's muster", this),
     ("Transfers", transfers),
+    ("Mob moves", moves),
   ] {
     tab.add_file("{list}.csv", "text/csv", text.bytes)
     tab.drop_files(list, ["{list}.csv"])
@@ -166,6 +167,45 @@ test "ten thousand head with two tags, two transfers listed newest first, and a 
 
   tab = open_with_files(muster(10_000, n => "Y{n}"), this, transfers)
   expect tab.count(css(".problems")) == 0 and books_now(tab) == "10,000 0 0 9,000 1,000"
+  go_to(tab, "Fences")
+  expect tab.count(css("#far-strays, #back-again")) == 0
+  go_to(tab, "Herd")
+  tab.click("Start next season…")
+  tab.click("Start 2027")
+  expect books_now(tab) == "10,000 0 0 0 0 10,000"
+}
+
+// Each move goes on from the run where the last one ended.
+fn two_hundred_moves(head: Str) -> Text {
+  List
+    .filled_by(
+      200,
+      at => "{at % 25 + 1}/{at / 25 + 1}/26, Run {at % 30}, Run {(at + 1) % 30}, {head}",
+    )
+    .join("\n")
+}
+
+test "ten thousand head that two hundred moves gather into one mob" {
+  set_time_limit(120s)
+  tab = open_with_files(
+    muster(10_000, n => "Y{n}"),
+    "Run 20: {List.filled_by(9000, n => "Y{n}").join(" ")}",
+    "",
+    moves: two_hundred_moves("all"),
+  )
+  taken = tab.texts(css(".taken li"))
+  expect taken.size == 200 and taken[0] == "Line 1 took 334 head from Run 0 to Run 1."
+  expect taken[199] == "Line 200 took 10,000 head from Run 19 to Run 20."
+  expect tab.count(css(".problems")) == 0 and books_now(tab) == "10,000 0 0 9,000 1,000"
+  go_to(tab, "Fences")
+  expect tab.count(css("#far-strays, #back-again")) == 0
+}
+
+test "ten thousand head that two hundred part moves may have taken anywhere, and their next season" {
+  set_time_limit(120s)
+  this = List.filled_by(9000, n => "Run {(n + 1) % 29}: Y{n}").join("\n")
+  tab = open_with_files(muster(10_000, n => "Y{n}"), this, "", moves: two_hundred_moves("50"))
+  expect tab.count(css(".problems")) == 0 and books_now(tab) == "10,000 0 0 9,000 0 1,000"
   go_to(tab, "Fences")
   expect tab.count(css("#far-strays, #back-again")) == 0
   go_to(tab, "Herd")

@@ -22,13 +22,17 @@ type Walks = Map<Leg, Frozen<Walk>>
 
 // `moves` are in the order that they were made.
 pub fn follow(take animals: List<Animal>, moves: [MobMove], mustered: Set<Text>) -> Followed {
+  if moves.is_empty() and animals.all(animal => animal.entry.may_be_in.is_empty()) {
+    return Followed { animals, counts: [] }
+  }
+
   legs = animals.map(animal => legs_of(animal, moves))
   head_on = head_on_each(legs)
   walks: Walks = Map.of(head_on.keys(), leg => (leg, Frozen.of(walk_of(leg, moves))))
   for at, edit animal in animals { go_with_whole_mobs(edit animal, legs[at], walks, mustered) }
 
   // An animal's own transfer settles where it was, so only its last leg leaves any doubt.
-  latest = legs.map(own => own.last().map(leg => walks[leg]))
+  latest = legs.map(own => if own is [.., last] { some(walks[last]) } else { none })
   explain_strays(edit animals, latest, moves, mustered)
   for paddock in alphabetical(Set.of(moves.map(move => move.to)).difference(mustered)) {
     explain_missing(edit animals, paddock, latest, moves, mustered)
@@ -42,7 +46,14 @@ fn legs_of(animal: Animal, moves: [MobMove]) -> List<Leg> {
   if animal.origin is not (:opening | :bought) { return [] }
   first = if animal.entry.bought_on is some(day) { mob_moves.count_before(day, moves) } else { 0 }
   is_dated = animal.transfers.all(it => it.is_late or it.day is not none)
-  var legs = List<Leg>(), leg = Leg { start: animal.entry.paddock, other_starts: animal.entry.may_be_in, first, end: moves.size }
+  var legs = List<Leg>()
+  var leg = Leg {
+    start: animal.entry.paddock,
+    other_starts: animal.entry.may_be_in,
+    first,
+    end: moves.size,
+  }
+
   for transfer in animal.transfers {
     turn = max(leg.first, moves_before(transfer, is_dated, moves))
     legs.push(Leg { ..leg, end: turn })
@@ -71,7 +82,12 @@ fn head_on_each(legs: [List<Leg>]) -> Map<Leg, Int> {
 fn walk_of(leg: Leg, moves: [MobMove]) -> Walk {
   made = moves[leg.first..leg.end]
   spread = mob_moves.spread_from([leg.start] + leg.other_starts, made)
-  Walk { trail: mob_moves.trail_from(leg.start, made), may_be_in: alphabetical(spread.now), from_other_starts: mob_moves.spread_from(leg.other_starts, made).ever, spread }
+  Walk {
+    trail: mob_moves.trail_from(leg.start, made),
+    may_be_in: alphabetical(spread.now),
+    from_other_starts: mob_moves.spread_from(leg.other_starts, made).ever,
+    spread,
+  }
 }
 
 fn alphabetical(paddocks: Set<Text>) -> List<Text> {

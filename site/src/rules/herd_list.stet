@@ -115,12 +115,17 @@ pub fn next_season(saved: Station, animals: [Animal]) -> Station? {
   if opening.map(as_listed).sorted() == closing.map(as_closed).sorted() { next } else { none }
 }
 
-// A tag, its paddock in any spelling, its status as a number and where else it may be, so that these
-// can be sorted.
+// A tag, its paddock in any spelling, its status as a number and where else it may be, so that
+// these can be sorted.
 type Standing = (Text, Text, Int, List<Text>)
 
 fn as_listed(entry: Entry) -> Standing {
-  (entry.tag, cells.key_of(entry.paddock), Int(entry.status), entry.may_be_in.map(name => cells.key_of(name)))
+  (
+    entry.tag,
+    cells.key_of(entry.paddock),
+    Int(entry.status),
+    entry.may_be_in.map(name => cells.key_of(name)),
+  )
 }
 
 fn as_closed(animal: Animal) -> Standing {
@@ -130,5 +135,10 @@ fn as_closed(animal: Animal) -> Standing {
     else => :missing
   }
 
-  (animal.tag(), cells.key_of(animal.left_in()), Int(status), animal.other_paddocks().map(name => cells.key_of(name)))
+  (
+    animal.tag(),
+    cells.key_of(animal.left_in()),
+    Int(status),
+    animal.other_paddocks().map(name => cells.key_of(name)),
+  )
 }

@@ -211,7 +211,9 @@ fn is_the_ear_tag(name: Text) -> Bool {
 // line would name, if it were a header row.
 fn Reader.is_an_animal(self, values: [Text], as_header: [Column], names: PaddockNames) -> Bool {
   columns = @columns else return cells.means_no_tag(values[0])
-    and as_header.all(it => it is :tag | :markings | :date | :purchase_date | :seen | :note | :other)
+    and as_header.all(
+      it => it is :tag | :markings | :date | :purchase_date | :seen | :note | :other
+    )
 
   for index, value in values {
     fits = match columns.get(index) else :other {
