@@ -2,7 +2,7 @@
 // it strayed, and whether it's missing or not mustered.
 import ./herd { Animal }
 import ./mob_moves { Spread, Trail }
-import ./records { MobMove, Transfer }
+import ./records { Decisions, MobMove, Records, Transfer }
 import ./strays
 
 // How many head a move took on the books, which only follow a whole mob. It `is_possible` if any
@@ -20,8 +20,43 @@ data Walk { trail: Trail, spread: Spread, may_be_in: List<Text>, from_other_star
 
 type Walks = Map<Leg, Frozen<Walk>>
 
-// `moves` are in the order that they were made.
-pub fn follow(take animals: List<Animal>, moves: [MobMove], mustered: Set<Text>) -> Followed {
+// Reconciles the musters, and then follows `moves`, which are in the order that they were made.
+pub fn reconcile(records: Records, decisions: Decisions, moves: [MobMove]) -> Followed {
+  spec unmoved = herd.reconcile(records, decisions)
+  claim is_same_herd(result.animals, unmoved)
+  claim every animal in result.animals { is_counted_fairly(animal, records.mustered) }
+
+  // No mob move changes the opening, the additions, the removals or the number seen.
+  claim result.animals.size == unmoved.size
+  claim result.animals.count(it => it.origin == :opening) == records.opening.size
+  claim result.animals.count(it => it.origin != :opening)
+    == unmoved.count(it => it.origin != :opening)
+  claim result.animals.count(it => it.fate.is_removal) == unmoved.count(it => it.fate.is_removal)
+  claim result.animals.count(it => it.fate == :seen) == unmoved.count(it => it.fate == :seen)
+
+  // Nor does one write an animal off, or hide one of its own transfers.
+  claim every animal in result.animals {
+    if animal.fate == :written_off {
+      animal.sighting is none and decisions.verdicts.get(animal.id) == some(:write_off)
+    }
+  }
+
+  claim every animal in result.animals {
+    animal.sighting == records.sightings.get(animal.latest_id)
+  }
+
+  claim every animal in result.animals { herd.has_its_transfers(animal, records) }
+
+  follow(herd.reconcile(records, decisions), moves, records.mustered)
+}
+
+fn follow(take animals: List<Animal>, moves: [MobMove], mustered: Set<Text>) -> Followed {
+  proved require every animal in animals { is_counted_fairly(animal, mustered) }
+
+  // The herd is the same, and nothing in it is missing from a paddock that wasn't mustered.
+  claim is_same_herd(result.animals, old animals)
+  claim every animal in result.animals { is_counted_fairly(animal, mustered) }
+
   if moves.is_empty() and animals.all(animal => animal.entry.may_be_in.is_empty()) {
     return Followed { animals, counts: [] }
   }
@@ -29,16 +64,39 @@ pub fn follow(take animals: List<Animal>, moves: [MobMove], mustered: Set<Text>)
   legs = animals.map(animal => legs_of(animal, moves))
   head_on = head_on_each(legs)
   walks: Walks = Map.of(head_on.keys(), leg => (leg, Frozen.of(walk_of(leg, moves))))
-  for at, edit animal in animals { go_with_whole_mobs(edit animal, legs[at], walks, mustered) }
+  for at, edit animal in animals {
+    invariant is_same_herd(animals, old animals)
+    invariant every other in animals { is_counted_fairly(other, mustered) }
+
+    go_with_whole_mobs(edit animal, legs[at], walks, mustered)
+  }
 
   // An animal's own transfer settles where it was, so only its last leg leaves any doubt.
   latest = legs.map(own => if own is [.., last] { some(walks[last]) } else { none })
   explain_strays(edit animals, latest, moves, mustered)
   for paddock in alphabetical(Set.of(moves.map(move => move.to)).difference(mustered)) {
+    invariant is_same_herd(animals, old animals)
+    invariant every other in animals { is_counted_fairly(other, mustered) }
+
     explain_missing(edit animals, paddock, latest, moves, mustered)
   }
 
   Followed { animals, counts: count_all(head_on, walks, moves) }
+}
+
+// Each animal is as it was, except for its droving and whether it's missing or not mustered.
+pub spec fn is_same_herd(now: [Animal], before: [Animal]) -> Bool {
+  now.size == before.size and every at in 0..now.size { is_same_animal(now[at], before[at]) }
+}
+
+spec fn is_same_animal(now: Animal, was: Animal) -> Bool {
+  now == Animal { ..was, droving: now.droving, fate: now.fate }
+    and (now.fate == was.fate or (now.is_unseen() and was.is_unseen()))
+}
+
+pub spec fn is_counted_fairly(animal: Animal, mustered: Set<Text>) -> Bool {
+  not animal.is_unseen()
+    or (animal.sighting is none and (animal.fate == :missing) == mustered.has(animal.expected_in()))
 }
 
 // A newcomer has none, since it enters the books where it was found.
@@ -109,6 +167,10 @@ fn explain_strays(
   moves: [MobMove],
   mustered: Set<Text>,
 ) {
+  proved require every animal in animals { is_counted_fairly(animal, mustered) }
+  claim is_same_herd(animals, old animals)
+  claim every animal in animals { is_counted_fairly(animal, mustered) }
+
   var by_route = Map<(Text, Text), List<Int>>()
   for at, edit animal in animals {
     walk = latest[at] else continue
@@ -138,6 +200,10 @@ fn explain_missing(
   moves: [MobMove],
   mustered: Set<Text>,
 ) {
+  proved require every animal in animals { is_counted_fairly(animal, mustered) }
+  claim is_same_herd(animals, old animals)
+  claim every animal in animals { is_counted_fairly(animal, mustered) }
+
   var by_paddock = Map<Text, List<Int>>()
   for at, animal in animals {
     if animal.fate == :missing and latest[at] is some(walk) and walk.spread.now.has(to) {

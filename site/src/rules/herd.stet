@@ -132,6 +132,7 @@ pub fn reconcile(records: Records, decisions: Decisions) -> List<Animal> {
     }
   }
 
+  claim every animal in result { animal.droving == Droving {} }
   claim every animal in result { has_a_fair_fate(animal, records, decisions) }
   claim every animal in result {
     if animal.is_unseen() {
@@ -223,7 +224,7 @@ spec fn has_only_its_transfers(animal: Animal, records: Records) -> Bool {
 }
 
 // No transfer of an animal on the books is overlooked, whichever of its tags it's recorded under.
-spec fn has_its_transfers(animal: Animal, records: Records) -> Bool {
+pub spec fn has_its_transfers(animal: Animal, records: Records) -> Bool {
   animal.origin is not (:opening | :bought) or every id in [animal.id, animal.latest_id] {
     if records.transfers.get(id) is some(moves) {
       every move in moves { animal.transfers.has(move) }

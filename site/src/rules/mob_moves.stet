@@ -2,10 +2,26 @@
 import ./records { MobMove }
 
 // The other functions here take their moves in this order.
-pub fn in_order(listed: [MobMove]) -> List<MobMove> { listed.sorted_by(move => move.day) }
+pub fn in_order(listed: [MobMove]) -> List<MobMove> {
+  claim is_by_date(result) and keeps_ties(result, listed, (one, other) => one.day < other.day)
+
+  listed.sorted_by(move => move.day)
+}
+
+pub spec fn is_by_date(moves: [MobMove]) -> Bool {
+  every later in 0..moves.size {
+    every earlier in 0..later { moves[earlier].day <= moves[later].day }
+  }
+}
 
 pub fn count_before(day: Int, moves: [MobMove]) -> Int {
   moves.partition_point(move => move.day < day)
+}
+
+// Those made on or after the day `first`, and before the day `end`.
+pub fn between(first: Int, end: Int, moves: [MobMove]) -> [MobMove] {
+  later = moves[count_before(first, moves)..]
+  later[..count_before(end, later)]
 }
 
 // How the books move an animal, which is with each whole mob that leaves its paddock. `lines` has

@@ -5,10 +5,14 @@ pub data Reading { records: Records, paddocks: List<Text>, sheets: Map<Source, S
 
 // The mob moves, in the order that they were made.
 pub fn moves_on(sheets: Map<Source, Sheet>) -> List<MobMove> {
+  proved require sheets.has(:mob_moves)
+
   mob_moves.in_order(sheets[:mob_moves].moves)
 }
 
 pub fn Station.read(self) -> Reading {
+  claim every source: Source { result.sheets.has(source) }
+
   // Every row that was read reaches the records, and nothing else does.
   claim every source in [Source.last_muster, :purchases, :this_muster, :sales, :deaths] {
     has_just(result.records, source, rows_in(result.sheets, source))
@@ -109,7 +113,7 @@ fn Station.enter_lists(
   // Each list is read from its own text, and its sheet has the rows that were read.
   claim before paste.read(text, source, _, _, _) { text == @list(source) }
   claim every paste.read(_, source, _, _, _) returned sheet {
-    sheet.rows == rows_in(result, source)
+    sheet.rows == rows_in(result, source) and sheet.moves == result.get(source)?.moves
   }
 
   claim every source: Source { paste.read(source: source) called }
@@ -119,7 +123,9 @@ fn Station.enter_lists(
     invariant every other: Source { sheets.has(other) == reading_order[..at].has(other) }
     invariant every other: Source { has_just(records, other, rows_in(sheets, other)) }
     invariant every paste.read(_, other, _, _, _) returned sheet {
-      sheets.has(other) and sheet.rows == rows_in(sheets, other)
+      sheets.has(other)
+        and sheet.rows == rows_in(sheets, other)
+        and sheet.moves == sheets[other].moves
     }
 
     invariant every other, _ in sheets { paste.read(source: other) called }
@@ -142,6 +148,7 @@ fn Station.enter_lists(
 }
 
 fn add_paddocks(edit paddocks: Set<Text>, sheets: Map<Source, Sheet>) {
+  proved require sheets.has(:mob_moves)
   claim every source, sheet in sheets {
     if source.needs_paddock {
       every row in sheet.rows { paddocks.has(row.entry.paddock) }
@@ -309,7 +316,8 @@ fn enter(edit records: Records, source: Source, row: Row) -> Text? {
     }
     :transfers => records.transfers.get_or_insert(id, [])
       .push(Transfer { from: row.from, to: row.entry.paddock, day: row.day })
-    :mob_moves => panic("the mob moves have no tags")
+    // Their sheet has no rows.
+    :mob_moves => return none
   }
 
   is_known = records.opening.has(id) or records.purchases.has(id) or records.sightings.has(id)

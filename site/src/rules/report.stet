@@ -83,6 +83,12 @@ pub fn of(saved: Station) -> Report {
   claim result.tally.opening + result.tally.additions - result.tally.removals
     == result.tally.seen + result.tally.missing + result.tally.carried
   claim result.tally.opening == saved.read().records.opening.size
+
+  // No mob move changes the first four of them.
+  spec unmoved = tally.of_station(herd.reconcile(saved.read().records, saved.decisions))
+  claim result.tally.opening == unmoved.opening and result.tally.additions == unmoved.additions
+  claim result.tally.removals == unmoved.removals and result.tally.seen == unmoved.seen
+
   claim every paddock in result.paddocks {
     if paddock.is_mustered { paddock.tally.carried == 0 } else { paddock.tally.missing == 0 }
   }
@@ -103,10 +109,10 @@ pub fn of(saved: Station) -> Report {
   // What the screens list is what the rules were proved of, and what those figures count.
   claim result.sheets == saved.read().sheets
   claim result.animals
-    == droving.follow(
-      herd.reconcile(saved.read().records, saved.decisions),
+    == droving.reconcile(
+      saved.read().records,
+      saved.decisions,
       station.moves_on(result.sheets),
-      saved.read().records.mustered,
     ).animals
   claim result.inspections == strays.inspection_order(result.animals, saved.layout.fences())
   claim result.suggestions == matching.suggest(result.animals, saved.layout.fences())
@@ -159,11 +165,8 @@ pub fn of(saved: Station) -> Report {
 
   station.Reading { records, paddocks, sheets } = saved.read()
   proof station.transfers_are_on_record(saved)
-  droving.Followed { animals, counts } = droving.follow(
-    herd.reconcile(records, saved.decisions),
-    station.moves_on(sheets),
-    records.mustered,
-  )
+  moves = station.moves_on(sheets)
+  droving.Followed { animals, counts } = droving.reconcile(records, saved.decisions, moves)
   prove every animal in animals {
     if animal.sighting is some(found)
         and saved.late_transfers.get(animal.latest_id) == some(found.paddock) {
@@ -172,7 +175,7 @@ pub fn of(saved: Station) -> Report {
   }
 
   fences = saved.layout.fences()
-  proof strays.transfers_are_never_evidence(records, saved.decisions, fences)
+  proof strays.transfers_are_never_evidence(records, saved.decisions, moves, fences)
   suggestions = matching.suggest(animals, fences)
   likely = likely_retags(suggestions)
   mapped = saved.layout.paddocks()

@@ -1,7 +1,8 @@
 // Finds the movements that no record explains, and puts the fences that they crossed in order.
+import ./droving
 import ./herd { Animal }
 import ./layout { Fence, Sides }
-import ./records { Decisions, Records, Transfer }
+import ./records { Decisions, MobMove, Records, Transfer }
 
 pub type Movement =
   | as_recorded
@@ -118,9 +119,22 @@ spec fn may_come_before(first: Inspection, second: Inspection) -> Bool {
 
 // No fence is blamed for an animal that was found at either end of a transfer, under either of its
 // tags, or where it started.
-pub proof fn transfers_are_never_evidence(records: Records, decisions: Decisions, fences: [Fence]) {
-  claim every inspection in inspection_order(herd.reconcile(records, decisions), fences) {
-    every stray in inspection.strays { is_unrecorded(stray, records) }
+pub proof fn transfers_are_never_evidence(
+  records: Records,
+  decisions: Decisions,
+  moves: [MobMove],
+  fences: [Fence],
+) {
+  claim if droving.reconcile(records, decisions, moves) returns followed {
+    every inspection in inspection_order(followed.animals, fences) {
+      every stray in inspection.strays { is_unrecorded(stray, records) }
+    }
+  }
+
+  prove if droving.reconcile(records, decisions, moves) returns followed {
+    every animal in followed.animals {
+      if is_stray(animal) { is_unrecorded(animal, records) }
+    }
   }
 }
 

@@ -1,7 +1,8 @@
 // Counts the herd, for the whole station and for one paddock. Each figure is counted by itself, and
 // none is worked out from the others, so that they balance is a fact about the animals.
+import ./droving
 import ./herd { Animal }
-import ./records { Decisions, Records }
+import ./records { Decisions, MobMove, Records }
 
 pub data Tally {
   opening: Int = 0,
@@ -23,6 +24,7 @@ pub fn of_station(animals: [Animal]) -> Tally {
     == result.seen + result.missing + result.carried
   claim result.opening == animals.count(animal => animal.origin == :opening)
   claim result.additions == animals.count(animal => animal.origin != :opening)
+  claim result.removals == animals.count(animal => animal.fate.is_removal)
   claim result.seen == animals.count(animal => animal.fate == :seen)
   claim result.missing == animals.count(animal => animal.fate == :missing)
   claim result.carried == animals.count(animal => animal.fate == :carried)
@@ -90,8 +92,19 @@ fn Tally.count_fate(edit self, animal: Animal) {
 pub proof fn mustering_decides_what_is_missing(
   records: Records,
   decisions: Decisions,
+  moves: [MobMove],
   paddock: Str,
 ) {
-  spec tally = of_paddock(herd.reconcile(records, decisions), paddock)
-  claim if records.mustered.has(paddock) { tally.carried == 0 } else { tally.missing == 0 }
+  claim if droving.reconcile(records, decisions, moves) returns followed {
+    tally = of_paddock(followed.animals, paddock)
+    if records.mustered.has(paddock) { tally.carried == 0 } else { tally.missing == 0 }
+  }
+
+  prove if droving.reconcile(records, decisions, moves) returns followed {
+    every animal in followed.animals {
+      if animal.is_unseen() {
+        (animal.fate == :missing) == records.mustered.has(animal.paddock())
+      }
+    }
+  }
 }

@@ -61,16 +61,17 @@ fn unread_dates(rows: [Row]) -> List<Problem> {
 fn gaps_in_trail(rows: [Row], mobs: [MobMove]) -> List<Problem> {
   is_dated = rows.all(row => row.day is not none)
   trail = rows.sorted_by(row => if is_dated { row.day else 0 } else { 0 })
-  turns = trail.map(row => if is_dated and row.day is some(day) {
-    mob_moves.count_before(day, mobs)
-  } else {
-    0
-  })
-
   var problems = List<Problem>()
   for at in 1..trail.size {
-    if gap_between(trail[at - 1], mobs[turns[at - 1]..turns[at]], trail[at]) is some(message) {
-      problems.push(Problem { line: trail[at].line, message })
+    (previous, row) = (trail[at - 1], trail[at])
+    between = if is_dated and previous.day is some(first) and row.day is some(end) {
+      mob_moves.between(first, end, mobs)
+    } else {
+      mobs[..0]
+    }
+
+    if gap_between(previous, between, row) is some(message) {
+      problems.push(Problem { line: row.line, message })
     }
   }
 

@@ -109,9 +109,13 @@ test "an animal that was moved to somewhere unknown stays where it was found, an
 }
 
 test "the herd list says where else an unseen animal may be, and next season remembers it" {
-  tab = open_saved(mapped("Bore: 101 102 103 104 105", "Bore: 101 102", others: [(:mob_moves, "5/3/26, Bore, Creek, 2")]))
+  tab = open_saved(mapped("Bore: 101 102 103 104 105", "Bore: 101 102", others: [
+    (:mob_moves, "5/3/26, Bore, Creek, 2"),
+  ]))
   expect books_now(tab) == "5 0 0 2 1 2"
-  expect downloaded_herd(tab).ends_with("105,Bore,,,,Missing,May be in Creek / 103,Creek,,,,Not mustered,Transferred from Bore. May be in Bore / 104,Creek,,,,Not mustered,Transferred from Bore. May be in Bore")
+  expect downloaded_herd(tab).ends_with(
+    "105,Bore,,,,Missing,May be in Creek / 103,Creek,,,,Not mustered,Transferred from Bore. May be in Bore / 104,Creek,,,,Not mustered,Transferred from Bore. May be in Bore"
+  )
   expect tab.is_visible("May be in Creek")
   tab.click("Start next season…")
   tab.click("Start 2027")
