@@ -1,9 +1,13 @@
 // Follows each animal through the mob moves. They only change where it's expected, and so whether
 // it strayed, and whether it's missing or not mustered.
 import ./herd { Animal }
-import ./mob_moves { Spread, Trail }
+import ./mob_moves { Journey, Spread, Trail }
 import ./records { Decisions, MobMove, Records, Transfer }
 import ./strays
+
+part guesses
+part droving_terms
+part droving_proofs
 
 // How many head a move took on the books, which only follow a whole mob. It `is_possible` if any
 // cattle could have been in its From.
@@ -46,16 +50,76 @@ pub fn reconcile(records: Records, decisions: Decisions, moves: [MobMove]) -> Fo
   }
 
   claim every animal in result.animals { herd.has_its_transfers(animal, records) }
+  claim every animal in result.animals { herd.has_only_its_transfers(animal, records) }
+
+  // The mob moves are followed in order, and explain nothing that they have no part in.
+  claim if mob_moves.is_by_date(moves) {
+    every animal in result.animals {
+      is_sought_by_the_books(animal, moves) and is_only_moved_on_record(animal, moves)
+    }
+  }
+
+  // If nothing need have strayed then nothing did, whichever cattle went with each part move.
+  claim if mob_moves.is_by_date(moves) {
+    every journeys: List<Journey> {
+      if accounts_for(journeys, result.animals, moves) {
+        every animal in result.animals { not strays.is_stray(animal) }
+      }
+    }
+  }
 
   follow(herd.reconcile(records, decisions), moves, records.mustered)
 }
 
-fn follow(take animals: List<Animal>, moves: [MobMove], mustered: Set<Text>) -> Followed {
-  proved require every animal in animals { is_counted_fairly(animal, mustered) }
+// No animal is missing if its newest transfer took it to a paddock that wasn't mustered, and no mob
+// move was made from that day on.
+pub proof fn newest_transfer_decides(records: Records, decisions: Decisions, moves: [MobMove]) {
+  require mob_moves.is_by_date(moves)
+  claim if reconcile(records, decisions, moves) returns followed {
+    every animal in followed.animals {
+      every move in animal.transfers {
+        if is_newest(move, animal.transfers, moves) and not records.mustered.has(move.to) {
+          animal.fate != :missing
+        }
+      }
+    }
+  }
 
-  // The herd is the same, and nothing in it is missing from a paddock that wasn't mustered.
+  prove if reconcile(records, decisions, moves) returns followed {
+    every animal in followed.animals { herd.has_only_its_transfers(animal, records) }
+  }
+
+  prove every animal: Animal {
+    every move in animal.transfers {
+      if herd.has_only_its_transfers(animal, records) and is_newest(move, animal.transfers, moves) {
+        animal.origin is :opening | :bought
+          and last_recorded_in(animal) == move.to
+          and open_to(animal, moves).is_empty()
+      }
+    }
+  }
+}
+
+fn follow(take animals: List<Animal>, moves: [MobMove], mustered: Set<Text>) -> Followed {
+  proved require every animal in animals {
+    is_counted_fairly(animal, mustered) and animal.droving == herd.Droving {}
+  }
+
   claim is_same_herd(result.animals, old animals)
   claim every animal in result.animals { is_counted_fairly(animal, mustered) }
+  claim if mob_moves.is_by_date(moves) {
+    every animal in result.animals {
+      is_sought_by_the_books(animal, moves) and is_only_moved_on_record(animal, moves)
+    }
+  }
+
+  claim if mob_moves.is_by_date(moves) {
+    every journeys: List<Journey> {
+      if accounts_for(journeys, result.animals, moves) {
+        every animal in result.animals { not strays.is_stray(animal) }
+      }
+    }
+  }
 
   if moves.is_empty() and animals.all(animal => animal.entry.may_be_in.is_empty()) {
     return Followed { animals, counts: [] }
@@ -63,19 +127,37 @@ fn follow(take animals: List<Animal>, moves: [MobMove], mustered: Set<Text>) -> 
 
   legs = animals.map(animal => legs_of(animal, moves))
   head_on = head_on_each(legs)
-  walks: Walks = Map.of(head_on.keys(), leg => (leg, Frozen.of(walk_of(leg, moves))))
-  for at, edit animal in animals {
-    invariant is_same_herd(animals, old animals)
-    invariant every other in animals { is_counted_fairly(other, mustered) }
-
-    go_with_whole_mobs(edit animal, legs[at], walks, mustered)
-  }
+  walks = walks_for(head_on.keys(), moves)
 
   // An animal's own transfer settles where it was, so only its last leg leaves any doubt.
   latest = legs.map(own => if own is [.., last] { some(walks[last]) } else { none })
-  explain_strays(edit animals, latest, moves, mustered)
-  for paddock in alphabetical(Set.of(moves.map(move => move.to)).difference(mustered)) {
+  prove if mob_moves.is_by_date(moves) {
+    every at, animal in animals { is_latest_walk(latest[at], animal, moves) }
+  }
+
+  for at, edit animal in animals {
     invariant is_same_herd(animals, old animals)
+    invariant every other in animals { is_counted_fairly(other, mustered) }
+    invariant every done in 0..at {
+      is_placed_by(latest[done], animals[done]) and is_only_excused_on_record(animals[done], moves)
+    }
+
+    invariant every later in at..animals.size {
+      animals[later].droving.to is none and not animals[later].droving.is_found_on_trail
+    }
+
+    if animal.sighting is some(found) {
+      animal.droving.is_found_on_trail =
+        legs[at].any(leg => walks[leg].trail.paddocks.has(found.paddock))
+    }
+
+    if latest[at] is some(walk) { go_with_mobs(edit animal, walk, mustered) }
+  }
+
+  explain_strays(edit animals, latest, moves, mustered)
+  spec explained = animals
+  for paddock in alphabetical(Set.of(moves.map(move => move.to)).difference(mustered)) {
+    invariant only_clears_doubts(animals, explained, latest)
     invariant every other in animals { is_counted_fairly(other, mustered) }
 
     explain_missing(edit animals, paddock, latest, moves, mustered)
@@ -84,23 +166,13 @@ fn follow(take animals: List<Animal>, moves: [MobMove], mustered: Set<Text>) -> 
   Followed { animals, counts: count_all(head_on, walks, moves) }
 }
 
-// Each animal is as it was, except for its droving and whether it's missing or not mustered.
-pub spec fn is_same_herd(now: [Animal], before: [Animal]) -> Bool {
-  now.size == before.size and every at in 0..now.size { is_same_animal(now[at], before[at]) }
-}
-
-spec fn is_same_animal(now: Animal, was: Animal) -> Bool {
-  now == Animal { ..was, droving: now.droving, fate: now.fate }
-    and (now.fate == was.fate or (now.is_unseen() and was.is_unseen()))
-}
-
-pub spec fn is_counted_fairly(animal: Animal, mustered: Set<Text>) -> Bool {
-  not animal.is_unseen()
-    or (animal.sighting is none and (animal.fate == :missing) == mustered.has(animal.expected_in()))
-}
-
 // A newcomer has none, since it enters the books where it was found.
 fn legs_of(animal: Animal, moves: [MobMove]) -> List<Leg> {
+  claim result.is_empty() == (animal.origin is not (:opening | :bought))
+  claim if mob_moves.is_by_date(moves) and result.last() is some(leg) {
+    is_last_leg(leg, animal, moves)
+  }
+
   if animal.origin is not (:opening | :bought) { return [] }
   first = if animal.entry.bought_on is some(day) { mob_moves.count_before(day, moves) } else { 0 }
   is_dated = animal.transfers.all(it => it.is_late or it.day is not none)
@@ -112,7 +184,15 @@ fn legs_of(animal: Animal, moves: [MobMove]) -> List<Leg> {
     end: moves.size,
   }
 
-  for transfer in animal.transfers {
+  for done, transfer in animal.transfers {
+    invariant leg.start
+      == if done == 0 { animal.entry.paddock } else { animal.transfers[done - 1].to }
+    invariant leg.other_starts == if done == 0 { animal.entry.may_be_in } else { [] }
+    invariant 0 <= leg.first <= leg.end and leg.end == moves.size
+    invariant if mob_moves.is_by_date(moves) {
+      every at, move in moves { (at >= leg.first) == comes_after(move, animal, done) }
+    }
+
     turn = max(leg.first, moves_before(transfer, is_dated, moves))
     legs.push(Leg { ..leg, end: turn })
     leg = Leg { start: transfer.to, first: turn, end: moves.size }
@@ -137,8 +217,23 @@ fn head_on_each(legs: [List<Leg>]) -> Map<Leg, Int> {
   head_on
 }
 
-fn walk_of(leg: Leg, moves: [MobMove]) -> Walk {
-  made = moves[leg.first..leg.end]
+fn walks_for(legs: [Leg], moves: [MobMove]) -> Walks {
+  claim every leg, walk in result {
+    0 <= leg.first <= leg.end <= moves.size
+      and is_walk_of(walk.value, leg.start, leg.other_starts, moves[leg.first..leg.end])
+  }
+
+  var walks = Walks()
+  for leg in legs {
+    walks[leg] = Frozen.of(walk_of(leg, moves[leg.first..leg.end]))
+  }
+
+  walks
+}
+
+fn walk_of(leg: Leg, made: [MobMove]) -> Walk {
+  claim is_walk_of(result, leg.start, leg.other_starts, made)
+
   spread = mob_moves.spread_from([leg.start] + leg.other_starts, made)
   Walk {
     trail: mob_moves.trail_from(leg.start, made),
@@ -152,84 +247,15 @@ fn alphabetical(paddocks: Set<Text>) -> List<Text> {
   paddocks.keys().sorted_by(name => name.lower_ascii())
 }
 
-fn go_with_whole_mobs(edit animal: Animal, legs: [Leg], walks: Walks, mustered: Set<Text>) {
-  last = walks[legs.last() else return]
-  if last.trail.end != animal.expected_in() { transfer(edit animal, last.trail.end, mustered) }
-  if animal.is_unseen() { animal.droving.may_be_in = last.may_be_in }
-  if animal.sighting is some(found) {
-    animal.droving.is_found_on_trail = legs.any(leg => walks[leg].trail.paddocks.has(found.paddock))
+// Does all that needs no guess. `walk` is the animal's last.
+fn go_with_mobs(edit animal: Animal, walk: Walk, mustered: Set<Text>) {
+  if walk.trail.end != animal.expected_in() { transfer(edit animal, walk.trail.end, mustered) }
+  if animal.is_unseen() { animal.droving.may_be_in = walk.may_be_in }
+
+  // Last season's numbers are gone, so there's no Head to hold this against.
+  if strays.is_stray(animal) and walk.from_other_starts.has(animal.paddock()) {
+    transfer(edit animal, "{animal.paddock()}", mustered)
   }
-}
-
-fn explain_strays(
-  edit animals: List<Animal>,
-  latest: [Frozen<Walk>?],
-  moves: [MobMove],
-  mustered: Set<Text>,
-) {
-  proved require every animal in animals { is_counted_fairly(animal, mustered) }
-  claim is_same_herd(animals, old animals)
-  claim every animal in animals { is_counted_fairly(animal, mustered) }
-
-  var by_route = Map<(Text, Text), List<Int>>()
-  for at, edit animal in animals {
-    walk = latest[at] else continue
-    if not strays.is_stray(animal) { continue }
-    found: Text = animal.paddock()
-    if walk.from_other_starts.has(found) {
-      // Last season's numbers are gone, so there's no Head to hold this against.
-      transfer(edit animal, found, mustered)
-    } else if walk.spread.ever.has(found) {
-      by_route.get_or_insert((animal.expected_in(), found), []).push(at)
-    }
-  }
-
-  for route, group in by_route {
-    to = route.1
-    room = room_for(group, latest, mob_moves.leading_to(to, moves))
-    for at in group[..room] { transfer(edit animals[at], to, mustered) }
-    for at in group[room..] { animals[at].droving.is_guess = true }
-  }
-}
-
-// `to` wasn't mustered, so the cattle that are taken to have gone there aren't missing.
-fn explain_missing(
-  edit animals: List<Animal>,
-  to: Str,
-  latest: [Frozen<Walk>?],
-  moves: [MobMove],
-  mustered: Set<Text>,
-) {
-  proved require every animal in animals { is_counted_fairly(animal, mustered) }
-  claim is_same_herd(animals, old animals)
-  claim every animal in animals { is_counted_fairly(animal, mustered) }
-
-  var by_paddock = Map<Text, List<Int>>()
-  for at, animal in animals {
-    if animal.fate == :missing and latest[at] is some(walk) and walk.spread.now.has(to) {
-      by_paddock.get_or_insert(animal.expected_in(), []).push(at)
-    }
-  }
-
-  leading = mob_moves.leading_to(to, moves, to_stay: true)
-  for _, group in by_paddock {
-    for at in group[..room_for(group, latest, leading)] { transfer(edit animals[at], to, mustered) }
-  }
-}
-
-// Adds up the Heads of the part moves that any of the group may have gone with, until they're
-// enough for all of it. `group` has places in the herd.
-fn room_for(group: [Int], latest: [Frozen<Walk>?], moves: [MobMove]) -> Int {
-  var left_over: Int = group.size
-  for move in moves {
-    head = move.head else continue
-    if left_over > 0
-        and group.any(at => latest[at] is some(walk) and walk.spread.lines.has(move.line)) {
-      left_over -= min(head, left_over)
-    }
-  }
-
-  group.size - left_over
 }
 
 fn transfer(edit animal: Animal, to: Str, mustered: Set<Text>) {

@@ -149,25 +149,6 @@ pub fn reconcile(records: Records, decisions: Decisions) -> List<Animal> {
   accounts.map((id, account) => close_account(id, account, records, decisions))
 }
 
-// However its transfers are listed, no animal is missing if the newest took it to a paddock that
-// wasn't mustered.
-pub proof fn newest_transfer_decides(records: Records, decisions: Decisions) {
-  claim every animal in reconcile(records, decisions) {
-    every move in animal.transfers {
-      if is_newest(move, animal.transfers) and not records.mustered.has(move.to) {
-        animal.fate != :missing
-      }
-    }
-  }
-}
-
-spec fn is_newest(move: Transfer, moves: [Transfer]) -> Bool {
-  newest = move.day else return false
-  every other in moves {
-    not other.is_late and other.day is some(day) and (day < newest or other == move)
-  }
-}
-
 // An animal's entry is its line in the first list that has it.
 spec fn is_as_listed(id: Str, origin: Origin, entry: Entry, records: Records) -> Bool {
   if records.opening.has(id) {
@@ -212,7 +193,7 @@ spec fn leaves_when_it_should(animal: Animal, records: Records, decisions: Decis
 }
 
 // Where dates don't decide, they're in the order listed, with those under its old tag first.
-spec fn has_only_its_transfers(animal: Animal, records: Records) -> Bool {
+pub spec fn has_only_its_transfers(animal: Animal, records: Records) -> Bool {
   if animal.origin is not (:opening | :bought) { return animal.transfers.is_empty() }
   under_old_tag = records.transfers.get(animal.id) else []
   under_new_tag = records.transfers.get(animal.latest_id) else []

@@ -6,6 +6,7 @@ pub data Reading { records: Records, paddocks: List<Text>, sheets: Map<Source, S
 // The mob moves, in the order that they were made.
 pub fn moves_on(sheets: Map<Source, Sheet>) -> List<MobMove> {
   proved require sheets.has(:mob_moves)
+  claim mob_moves.is_by_date(result) and is_permutation(result, sheets[:mob_moves].moves)
 
   mob_moves.in_order(sheets[:mob_moves].moves)
 }

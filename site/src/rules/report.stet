@@ -4,6 +4,7 @@ import ./droving
 import ./herd { Animal, Fate }
 import ./layout { Fence }
 import ./matching { Suggestion }
+import ./mob_moves
 import ./paste { Problem, Sheet, Source }
 import ./records { Records }
 import ./station { Station }
@@ -128,6 +129,13 @@ pub fn of(saved: Station) -> Report {
       and not any fence in saved.layout.fences() { fence.sides == strays.route_of(it) }
   )
 
+  // If the mob moves can account for where every animal was found, no fence is blamed.
+  claim every journeys: List<mob_moves.Journey> {
+    if droving.accounts_for(journeys, result.animals, station.moves_on(result.sheets)) {
+      not result.animals.any(strays.is_stray) and result.inspections.is_empty()
+    }
+  }
+
   // Nothing is shown as written off without the manager's word.
   claim every animal in result.animals {
     if animal.fate == :written_off {
@@ -172,6 +180,10 @@ pub fn of(saved: Station) -> Report {
         and saved.late_transfers.get(animal.latest_id) == some(found.paddock) {
       strays.is_on_record(records, animal.latest_id, found.paddock)
     }
+  }
+
+  prove every journeys: List<mob_moves.Journey> {
+    if droving.accounts_for(journeys, animals, moves) { not animals.any(strays.is_stray) }
   }
 
   fences = saved.layout.fences()

@@ -96,6 +96,8 @@ pub fn inspection_order(animals: [Animal], fences: [Fence]) -> List<Inspection> 
     }
   }
 
+  claim animals.any(is_stray) or result.is_empty()
+
   // No stray counts twice against its fence.
   claim every inspection in result {
     inspection.strays.size
