@@ -61,7 +61,12 @@ pub fn mobs_of(animals: [Animal]) -> List<Mob> {
   }
 
   var by_route = Map<(Text, Text), List<Animal>>()
-  for animal in animals {
+  for at, animal in animals {
+    // Each animal so far is with the others on its route.
+    invariant every done in animals[..at] {
+      by_route.get((done.expected_in(), done.paddock())) is some(members) and members.has(done)
+    }
+
     invariant every route, members in by_route {
       every member in members {
         animals.has(member) and member.expected_in() == route.0 and member.paddock() == route.1
