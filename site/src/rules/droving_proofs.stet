@@ -131,19 +131,11 @@ spec fn has_room(
     }
 }
 
+// No more of a group went with a move than of the whole herd, since it has no animal twice.
 proof fn count_among(group: [Int], journeys: [Journey], move: MobMove) {
   require is_rising(group, journeys.size)
   claim group.count(at => is_on(move, at, journeys))
     <= journeys.count(it => it.parts.has(move.line))
 
-  if group.last() is some(last) {
-    count_among(group[..group.size - 1], journeys[..last], move)
-    count_same(
-      group[..group.size - 1],
-      at => is_on(move, at, journeys),
-      at => is_on(move, at, journeys[..last]),
-    )
-    prove journeys[..last + 1].count(it => it.parts.has(move.line))
-      <= journeys.count(it => it.parts.has(move.line))
-  }
+  if group.last() is some(last) { count_among(group[..group.size - 1], journeys[..last], move) }
 }

@@ -20,7 +20,6 @@ fn explain_strays(
   by_route = strays_by_route(animals, latest)
   for route, group in by_route {
     invariant only_clears_doubts(animals, old animals, latest)
-    invariant every animal in animals { is_counted_fairly(animal, mustered) }
     invariant every journeys: List<Journey> {
       if all_went_with_parts(journeys, old animals, latest, moves) {
         every animal in animals {
@@ -125,7 +124,6 @@ fn explain_missing(
 
   leading = mob_moves.leading_to(to, moves, to_stay: true)
   for _, group in by_paddock {
-    invariant only_clears_doubts(animals, old animals, latest)
     invariant every animal in animals { is_counted_fairly(animal, mustered) }
 
     transfer_all(edit animals, group[..room_for(group, latest, leading)], to, mustered)

@@ -64,13 +64,7 @@ pub fn trail_from(start: Str, moves: [MobMove]) -> Trail {
   claim every paddock in result.paddocks { has_an_end_in(paddock, moves) }
 
   var trail = Trail { end: start }
-  for done, move in moves {
-    invariant every journey: Journey {
-      if journey.start == start and journey.place_after(done, moves) != trail.end {
-        any at in 0..done { journey.goes_with(at, moves) and not moves[at].is_whole() }
-      }
-    }
-
+  for move in moves {
     if move.is_whole() and move.from == trail.end {
       trail.end = move.to
       trail.lines.push(move.line)
@@ -143,7 +137,6 @@ pub fn leading_to(paddock: Str, moves: [MobMove], to_stay: Bool = false) -> List
   var on_the_way = Set<Text>(), leading = List<MobMove>()
   on_the_way.add(paddock)
   for left, move in reverse moves {
-    invariant every other in leading { moves.has(other) }
     invariant every journey: Journey {
       every first in 0..=moves.size {
         if journey.end(moves[first..]) == paddock {

@@ -122,6 +122,8 @@ fn Station.enter_lists(
   var sheets = Map<Source, Sheet>()
   for at, source in reading_order {
     invariant every other: Source { sheets.has(other) == reading_order[..at].has(other) }
+
+    // The records hold just the lists that have been read so far.
     invariant every other: Source { has_just(records, other, rows_in(sheets, other)) }
     invariant every paste.read(_, other, _, _, _) returned sheet {
       sheets.has(other)
