@@ -8,7 +8,11 @@ It's written in Stet, whose pages are experimental. It has only been tried in Ch
     stet prove          # proves the claims
     stet test           # runs the tests, many of them in Chromium
     stet release        # writes the site to site/dist
-    slow/plant.py       # plants 46 mistakes, one at a time, to see that the tests catch them
+    slow/plant.py       # plants 54 mistakes, one at a time, to see that the tests catch them
+
+## An open question
+
+When it takes two part moves to reach a paddock, are both Heads added? The page takes "the part moves that could have brought any of them there" to mean so. Counting only the last one would hide fewer strays. See "Moving a mob".
 
 ## Using it
 
@@ -139,7 +143,7 @@ Where the brief is silent, the page works like this:
 - If you change the year by hand, and there are ticks, decisions, "We moved" records or fence results, you're asked whether to keep them all, clear them all or cancel. The lists and the map stay, and one Undo restores everything. If another tab changes the station while you're being asked, the year isn't changed, and you're told. New lists that are pasted under the same year keep them all, with no question.
 - An unknown tag is an addition until it's settled. One on an animal born this year is taken to be a calf's, and is never asked about, so it can't be marked as a neighbour's.
 - An animal that was seen, though it's recorded as sold or dead, counts as seen until you say that it left afterwards. A write-off lapses if the animal turns up. If another tab changes the station while you're being asked about a write-off, nothing is written off, and you're told.
-- Transfers happened between the musters. An animal found where it started, anywhere that a transfer took it, or in a paddock that one of its transfers names as From, blames no fence. Unless that's where it was expected, it's listed under "Back where they were". One found somewhere else counts against the fence between there and its last recorded paddock, if they share one.
+- Transfers happened between the musters. An animal found where it started, anywhere that a transfer or a whole mob's move took it, or in a paddock that one of its transfers names as From, blames no fence. Unless that's where it was expected, it's listed under "Back where they were". One found somewhere else counts against the fence between there and its last recorded paddock, if they share one.
 - Fences are ranked by how many head crossed them, and then shortest first.
 - A match is "likely" only if it shares markings, has no other coat colour and no mark on the other side, and has no close rival on either side among the three best that are shown. Nothing is matched until you accept it.
 - Completeness is by mark and recapture, with a 95% Wilson interval. It counts likely matches as found, and an animal that's written off as not found. Last season's muster isn't judged in a paddock where it saw nothing, or where any animal is listed as `Not mustered`.
@@ -164,11 +168,11 @@ These must always hold:
 
 ## What's proved
 
-The proofs start at the rows that were read from each list, and end at the figures and lists that the screens are given. They hold for any rows, ticks and decisions.
+The proofs start at the rows that were read from each list, and end at the figures and lists that the screens are given. They hold for any rows, mob moves, ticks and decisions.
 
 **From the rows to the records**
 
-- Each list is read from its own text. Every animal, sale, death and transfer that was read reaches the records, and nothing else does but your "We moved". An animal that's listed twice counts where it was first listed, one on last season's list isn't bought as well, and one that's sold isn't dead as well.
+- Each list is read from its own text. Every animal, sale, death, transfer and mob move that was read reaches the records, and nothing else does but your "We moved". An animal that's listed twice counts where it was first listed, one on last season's list isn't bought as well, and one that's sold isn't dead as well.
 - This season's sightings are just its rows whose Status wasn't read as unseen.
 - A paddock that you've ticked is mustered, and one that you've unticked isn't. Any other is mustered just if it has a row for an animal that was seen. Ticking one changes no other's tick. Which spellings are the same paddock is only tested.
 
@@ -176,7 +180,7 @@ The proofs start at the rows that were read from each list, and end at the figur
 
 - The station's figures balance. So do each paddock's, counting its transfers and strays. There, a stray is any animal that was found away from where it was expected, even one that's "Back where they were". The figures count the same animals that the screens are given.
 - Each animal on last season's list or in the purchases is there once, with its own entry and just its own transfers. Every other animal is a sighting, and as many animals have a sighting as there are sightings.
-- An animal's transfers are in order of their dates if all are dated, and otherwise as listed, with "We moved" last. If all are dated and there's no "We moved", it isn't missing when the one that's newest took it to a paddock that wasn't mustered. Reading a date, and which transfers are reported, are only tested.
+- An animal's transfers are in order of their dates if all are dated, and otherwise as listed, with "We moved" last. If all are dated and there's no "We moved", it isn't missing when the one that's newest took it to a paddock that wasn't mustered, unless there's a mob move from that day on. Reading a date, and which transfers are reported, are only tested.
 - An animal whose tag was read is never unseen, and is never taken for another.
 - A paddock that wasn't mustered has nothing missing, and one that was has nothing "not mustered". The cattle offered for writing off are just the missing ones.
 
@@ -191,11 +195,19 @@ The proofs start at the rows that were read from each list, and end at the figur
 - "We moved all" records a move for each animal in its mob and for no other, and a mob's destination is where its cattle were found. That the button is given the right mob is only tested.
 - Every stray between two paddocks that share a fence counts once against it, and the rest are listed as having no shared fence. The fences are in order of their strays, and of two that tie, the shorter is first. Which paddocks share a fence, and how long it is, are only tested.
 
+**Mob moves**
+
+- They're followed by date, and as listed within a day. Following them changes only where an animal is expected, and so whether it strayed, and whether it's missing or not mustered. It never changes the station's opening, additions, removals or seen.
+- Suppose that cattle could have been chosen for each part move, no more than its Head, so that every animal would end up where it was found. Then nothing strayed, and no fence is blamed. Each animal sets out from its last transfer, or else from where it was listed or last season's "May be in", and only joins the mob moves that come after that and after its purchase.
+- An animal is only missing, or a stray, from the paddock where its transfers and the whole mobs' moves left it.
+- The mob moves only take an animal to a paddock that's in its "May be in", or that one of those later moves went to. They only excuse it for being somewhere else if that's one end of a mob move.
+- These are only tested, against a slow model that lists every journey: that the part moves explain no more cattle than their Heads allow, which cattle those are, and which tags are called a guess. That an animal left behind along a whole mob's way blames no fence. Where else an unseen animal may be, how many each `all` took, and which moves are reported.
+
 **Matches and the herd list**
 
 - A suggested match is always an unseen animal, and never one of the other sex or more than two years apart in age, where both are known. A likely one never has a clashing coat or side. Which words clash is only tested.
 - The animals chosen for the herd list are just those that are seen, missing or not mustered.
-- Next season has the same map, and no sales, deaths, transfers, ticks or decisions.
+- Next season has the same map, and no sales, deaths, transfers, mob moves, ticks or decisions.
 - Changing the year and keeping what was settled changes nothing else. Clearing it leaves no tick, decision, "We moved" or fence result, and the same lists and map. That you're asked is only tested.
 
 The claims about handlers rest on Stet's model of a page, which is experimental. No claim covers a call that panics.
@@ -206,15 +218,15 @@ Each time that you start next season, the new list is read back. Unless it has e
 
 ## What's only tested
 
-Besides the things named above: reading the pasted text into rows, including its Status, Seen, From, Date and Moved to columns, and which of several tags is used. Which newcomers are calves. That a match is only accepted when you press its button, and that each decision can be reopened. How matches are scored, the likeliest reason for a missing animal, and the completeness estimates. The downloaded CSV. Saving, backups and Undo. Everything that's drawn, which page tests read back and compare with known answers.
+Besides the things named above: reading the pasted text into rows, including the mob moves and the Status, Seen, From, Date, Note and Moved to columns, and which of several tags is used. Which newcomers are calves. That a match is only accepted when you press its button, and that each decision can be reopened. How matches are scored, the likeliest reason for a missing animal, and the completeness estimates. The downloaded CSV. Saving, backups and Undo. Everything that's drawn, which page tests read back and compare with known answers.
 
-slow/mistakes.txt has 46 mistakes in the secondary figures, the drawing and the gestures, and the tests catch them all. Most of those tests were written after the mistake had got through, so other mistakes of that kind still may.
+slow/mistakes.txt has 54 mistakes in the secondary figures, the mob moves, the drawing and the gestures, and the tests catch them all. Most of those tests were written after the mistake had got through, so other mistakes of that kind still may.
 
-The page is tested with 10,000 head, where a change took about half a second on the machine that built it. The matching has only been tried on made-up herds.
+The page is tested with 10,000 head, where a change took about half a second on the machine that built it. Two hundred mob moves add up to a fifth of a second to that, or half a second if every animal also has dated transfers of its own. The matching has only been tried on made-up herds.
 
 ## The code
 
-In site/src, rules/ has the rules and their claims, with no page in them. Start at herd.stet. Every change to the station is a case in changes.stet. map/ works out the drawing, state.stet holds what's saved, and views/ has the screens.
+In site/src, rules/ has the rules and their claims, with no page in them. Start at herd.stet, and go on to droving.stet, which follows the mob moves. Every change to the station is a case in changes.stet. map/ works out the drawing, state.stet holds what's saved, and views/ has the screens.
 
 The page uses Stet's look, data_table, zoomable, code_view's field, undo, uploads, icons, tabs, dialog, menus, toasts, tooltips and combobox. It leaves out these:
 

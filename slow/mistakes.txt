@@ -227,3 +227,43 @@ The herd list has last season's markings
 rules/herd.stet: rules/herd.tests
 - if now.markings.is_empty() {
 + if not before.markings.is_empty() {
+
+A part move explains one more than its Head
+rules/guesses.stet: rules/droving.tests
+- left_over -= min(head, left_over)
++ left_over -= min(head, left_over - 1) + 1
+
+A part move counts for cattle that couldn't have joined it
+rules/guesses.stet: rules/mob_model.tests
+- walk.spread.lines.has(move.line)
++ walk.spread.ever.has(move.from)
+
+A part move counts for a paddock that's since been emptied
+rules/guesses.stet: rules/droving.tests
+- to_stay: true
++ to_stay: false
+
+An animal is not mustered in a paddock that it can't still be in
+rules/guesses.stet: rules/mob_model.tests
+- walk.spread.now.has(to)
++ walk.spread.ever.has(to)
+
+The unmustered paddocks are taken with their capitals first
+rules/droving.stet: rules/droving.tests
+- sorted_by(name => name.lower_ascii())
++ sorted()
+
+A whole mob's count is of its legs and not its head
+rules/droving.stet: rules/droving.tests
+- taken += head_on[leg]
++ taken += min(head_on[leg], 1)
+
+A whole mob's move is forgotten after the animal's own transfer
+rules/droving.stet: rules/droving.tests
+- legs[at].any(
++ legs[at][max(legs[at].size - 1, 0)..].any(
+
+A whole mob's move leaves some behind
+rules/mob_moves.stet: rules/mob_model.tests
+- if move.is_whole() { spread.now.swap_remove(move.from) }
++ if move.head == 1 { spread.now.swap_remove(move.from) }
