@@ -222,7 +222,7 @@ Besides the things named above: reading the pasted text into rows, including the
 
 slow/mistakes.txt has 54 mistakes in the secondary figures, the mob moves, the drawing and the gestures, and the tests catch them all. Most of those tests were written after the mistake had got through, so other mistakes of that kind still may.
 
-The page is tested with 10,000 head, where a change took about half a second on the machine that built it. Two hundred mob moves add up to a fifth of a second to that, or half a second if every animal also has dated transfers of its own. The matching has only been tried on made-up herds.
+The page is tested with 10,000 head, where a change took about half a second on the machine that built it. With 200 mob moves it took about a tenth of a second more, or half a second more if every animal also had dated transfers of its own. The matching has only been tried on made-up herds.
 
 ## The code
 

@@ -244,7 +244,7 @@ rules/guesses.stet: rules/droving.tests
 + to_stay: false
 
 An animal is not mustered in a paddock that it can't still be in
-rules/guesses.stet: rules/mob_model.tests
+rules/guesses.stet: rules/droving.tests
 - walk.spread.now.has(to)
 + walk.spread.ever.has(to)
 

@@ -265,3 +265,12 @@ test "cattle that have left the books take up none of a part move's Head" {
   expect outcomes(report.of(saved))[1..]
     == ["2 sold Bore", "3 written_off Bore", "4 carried Creek", "5 missing Bore"]
 }
+
+test "a Head isn't used up by an animal that can't still be in the unmustered paddock" {
+  report = walked(
+    "Bore: 1\nDam: 2",
+    "Bore: 8\nRidge: 9",
+    "1/3/26, Bore, Creek, 1\n2/3/26, Creek, Ridge, all\n3/3/26, Dam, Creek, 1\n4/3/26, Dam, Bore, all",
+  )
+  expect outcomes(report)[..2] == ["1 missing Bore", "2 carried Creek"]
+}
