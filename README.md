@@ -10,10 +10,6 @@ It's written in Stet, whose pages are experimental. It has only been tried in Ch
     stet release        # writes the site to site/dist
     slow/plant.py       # plants 54 mistakes, one at a time, to see that the tests catch them
 
-## An open question
-
-When it takes two part moves to reach a paddock, are both Heads added? The page takes "the part moves that could have brought any of them there" to mean so. Counting only the last one would hide fewer strays. See "Moving a mob".
-
 ## Using it
 
 It opens on a made-up station. Press **Use my own lists** to start yours. If you paste over the example instead, the Overview names any made-up lists that are left.
@@ -159,6 +155,7 @@ Where the brief is silent, the page works like this:
 - Take the cattle that would be strays from one paddock to another where they may have been. The Heads of the part moves that could have brought any of them there are added up. Up to that many count as transferred there, in the order of last season's list and then the purchases. The rest stay strays, and Fences says that their tags are a guess.
 - The same goes for the cattle that would be missing from one paddock, and may still be in an unmustered one. Those that count as transferred are not mustered. The unmustered paddocks are taken alphabetically.
 - Every part move along the way is added, so 3 from Bore to Creek and then 2 from Creek to Ridge can explain 5 of Bore's cattle in Ridge. Each pair of paddocks is added up by itself, so one move can count for several.
+- That limits which strays the page can find. Only 2 of those 5 could have made both moves, so the other 3 strayed, and no fence is blamed for them.
 - The herd list and its download name an unseen animal's other possible paddocks, as in "May be in Creek or Ridge". Next season reads that back, from a pasted download too, so long as it's written just that way. If the animal is found in one of them, or where mob moves lead from there, it counts as transferred and uses up no Head, unless a transfer of its own has settled where it was. If it's unseen again, it keeps them, but only a part move of that season can make it not mustered there.
 
 These must always hold:
