@@ -10,6 +10,10 @@ It's written in Stet, whose pages are experimental. It has only been tried in Ch
     stet release        # writes the site to site/dist
     slow/plant.py       # plants 54 mistakes, one at a time, to see that the tests catch them
 
+## An open question
+
+Should "Times missed" go up for an animal that's Not mustered? The ticket adds 1 "each season that the animal isn't seen", but the brief says that an animal is never counted as missing from an unmustered paddock. The page keeps the brief's rule, so that count stays as it was. Otherwise, after two seasons of leaving a paddock alone, its cattle would be "Presumed dead" the first time that they were missed.
+
 ## Using it
 
 It opens on a made-up station. Press **Use my own lists** to start yours. If you paste over the example instead, the Overview names any made-up lists that are left.
@@ -52,6 +56,7 @@ Except in the mob moves, a header row has to have a Tag column. Capitals and ful
 | Status | Status |
 | Seen | Seen, Present. In the musters only |
 | Note | Note, Notes. In last season's list only, for "May be in" |
+| Times missed | Times missed. Read in last season's list, and ignored in the others |
 
 If a row has several tags, the first that's already known is used, or else the first that's filled in. An ID column is ignored if there's also a Tag, Ear tag or VID column.
 
@@ -143,6 +148,22 @@ Where the brief is silent, the page works like this:
 - Fences are ranked by how many head crossed them, and then shortest first.
 - A match is "likely" only if it shares markings, has no other coat colour and no mark on the other side, and has no close rival on either side among the three best that are shown. Nothing is matched until you accept it.
 - Completeness is by mark and recapture, with a 95% Wilson interval. It counts likely matches as found, and an animal that's written off as not found. Last season's muster isn't judged in a paddock where it saw nothing, or where any animal is listed as `Not mustered`.
+
+### Times missed
+
+The herd list, its download and "Still missing" show how many musters running have missed each animal.
+
+- An animal starts the season at its Times missed in last season's list, whatever its Status. That's a whole number from 0 to 99, in digits alone, under a header row. Anything else is reported and taken as blank, and the animal is kept.
+- With a blank or no such column, it starts at 1 if it was missed last season, and otherwise at 0, even if it was `Not mustered`. Bought cattle start at 0.
+- If it's Missing, the count goes up by 1, and stops at 99. If it's Not mustered, the count stays as it was. A sighting, under its old tag or a new one that you've matched, puts it back to 0. An animal that's off the books has no count.
+- A download that's pasted without its header row loses its counts, as it does its statuses. They aren't taken for ages or markings.
+- The likeliest reason in "Still missing" is the first of these that fits: "Probably lost its tag", "Presumed dead" from a count of 3, "Unseen two musters running" at 2, "Old, and may have died" from the age of 13, and "Probably missed". The Overview counts the middle three as cattle that may have died. An animal that's presumed dead stays on the books until you write it off.
+
+These must always hold:
+
+- **Next season carries on from the counts that the herd list showed,** whether you start it on the page or paste the download.
+- **An animal that was seen has a count of 0.**
+- **The count changes no figure in the books, no completeness estimate and no fence.**
 
 ### Moving a mob
 
