@@ -2,7 +2,7 @@
 import csv
 import time
 import unicode
-import ./records { Sex, Status, Year }
+import ./records { Sex, Status, TimesMissed, Year }
 
 const no_tag_words: List<Text> = ["no tag", "notag", "nt", "untagged", "lost tag"]
 
@@ -47,6 +47,8 @@ pub fn yes_or_no(cell: Str) -> Bool? {
     else => none
   }
 }
+
+pub fn times_missed_of(cell: Str) -> TimesMissed? { TimesMissed.of(try cell.parse_digits(10)) }
 
 // Such an animal may have left before the muster, or after it.
 pub fn means_gone(cell: Str) -> Bool { cell.lower_ascii() is "sold" | "dead" | "died" }

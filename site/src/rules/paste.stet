@@ -5,7 +5,7 @@ import unicode
 import ./cells { PaddockNames }
 import ./known { Known }
 import ./may_be_in
-import ./records { Entry, Head, MobMove, Status, Traits }
+import ./records { Entry, Head, MobMove, Status, Traits, most_times_missed }
 
 part mob_rows
 
@@ -52,6 +52,7 @@ type Column =
   | status
   | seen
   | note
+  | times_missed
   | other
 
 table column_named(name: Str) -> Column {
@@ -66,6 +67,7 @@ table column_named(name: Str) -> Column {
   "markings" or "marks" or "colour" or "color" or "description" or "earmark" => :markings
   "status"                                     => :status
   "seen" or "present"                          => :seen
+  "times missed"                               => :times_missed
   else                                         => :other
 }
 
@@ -212,7 +214,7 @@ fn is_the_ear_tag(name: Text) -> Bool {
 fn Reader.is_an_animal(self, values: [Text], as_header: [Column], names: PaddockNames) -> Bool {
   columns = @columns else return cells.means_no_tag(values[0])
     and as_header.all(
-      it => it is :tag | :markings | :date | :purchase_date | :seen | :note | :other
+      it => it is :tag | :markings | :date | :purchase_date | :seen | :note | :times_missed | :other
     )
 
   for index, value in values {
@@ -509,7 +511,9 @@ fn Reader.entry_by_header(
       :status => status = value
       :seen => if seen.is_empty() { seen = value }
       :note => entry.may_be_in.append(may_be_in.named_in(value))
-      :from | :date | :head => {}
+      :times_missed if @source == :last_muster => entry.times_missed =
+        cells.times_missed_of(value) else @doubt(value, "a count from 0 to {most_times_missed}")
+      :from | :date | :head | :times_missed => {}
       :other => others.push(value)
     }
   }

@@ -26,10 +26,15 @@ pub fn Traits.sex_and_age(self) -> Text {
 // A herd list keeps an animal on the books though it was missed, or wasn't looked for.
 pub type Status = seen | missing | not_mustered
 
+pub const most_times_missed = 99
+
+// How many musters running have missed an animal.
+pub type TimesMissed = Int where 0 <= it <= most_times_missed
+
 // One line of a list. The tag is empty if the animal had none. Only a sighting has `moved_to`,
 // which is another paddock that it was taken to from the yards. Only a purchase has `bought_on`,
 // which is its date as a count of days. Only last season's has `may_be_in`, which is other paddocks
-// that a part move may have left it in.
+// that a part move may have left it in, or `times_missed`.
 pub data Entry {
   tag: Text,
   paddock: Text,
@@ -38,6 +43,7 @@ pub data Entry {
   moved_to: Text? = none,
   bought_on: Int? = none,
   may_be_in: List<Text> = [],
+  times_missed: TimesMissed? = none,
 }
 
 pub fn Entry.was_seen(self) -> Bool { @status == :seen }
