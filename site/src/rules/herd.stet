@@ -1,5 +1,5 @@
 // Reconciles the two musters: who each animal is, how it came onto the books and what became of it.
-import ./records { Decisions, Entry, Records, Traits, Transfer }
+import ./records { Decisions, Entry, Records, TimesMissed, Traits, Transfer, most_times_missed }
 import ./transfers
 
 // An `unidentified` animal stands as an addition until the manager says who it is.
@@ -85,6 +85,22 @@ pub fn Animal.is_unseen(self) -> Bool { @fate is :missing | :carried }
 // Where else an unseen animal may be.
 pub fn Animal.other_paddocks(self) -> List<Text> {
   @droving.may_be_in.filter(paddock => paddock != @expected_in())
+}
+
+// The count that it started the season with.
+fn Animal.times_missed_before(self) -> TimesMissed {
+  if @origin != :opening { return 0 }
+  @entry.times_missed else if @entry.status == :missing { 1 } else { 0 }
+}
+
+// Nobody looked for an animal in a paddock that wasn't mustered, so it wasn't missed.
+pub fn Animal.times_missed(self) -> TimesMissed? {
+  match @fate {
+    :seen => 0
+    :missing => min(@times_missed_before() + 1, most_times_missed)
+    :carried => @times_missed_before()
+    :sold | :died | :written_off | :returned => none
+  }
 }
 
 // The latest description, except that a birth year on the books beats one guessed in the yards.

@@ -4,7 +4,7 @@ import fields
 import ./cells
 import ./herd { Animal }
 import ./may_be_in
-import ./records { Entry, Status, Year }
+import ./records { Entry, Status, TimesMissed, Year }
 import ./station { Station }
 import ./strays
 
@@ -17,6 +17,7 @@ pub data Line {
   markings: Text,
   status: Text,
   note: Text,
+  times_missed: TimesMissed?,
 }
 
 pub Line is fields.Fields
@@ -51,6 +52,7 @@ pub fn line_for(animal: Animal) -> Line {
     markings: traits.markings,
     status: animal.fate.label,
     note: may_be_in.added_to(notes_on(animal).join(". "), animal.other_paddocks()),
+    times_missed: animal.times_missed(),
   }
 }
 
@@ -72,10 +74,20 @@ fn notes_on(animal: Animal) -> List<Text> {
 
 pub fn to_csv(animals: [Animal]) -> Text {
   var sheet = csv.Writer.for_people(',', [:words], line_ending: :lf)
-  sheet.write_row(["Tag", "Paddock", "Sex", "Born", "Markings", "Status", "Note"])
+  sheet.write_row(["Tag", "Paddock", "Sex", "Born", "Markings", "Status", "Note", "Times missed"])
   for line in lines_for(animals) {
     tag: Text = if line.tag.is_empty() { "no tag" } else { line.tag }
-    sheet.write_row([tag, line.paddock, line.sex, line.born, line.markings, line.status, line.note])
+    count = line.times_missed.map(times => "{times}") else ""
+    sheet.write_row([
+      tag,
+      line.paddock,
+      line.sex,
+      line.born,
+      line.markings,
+      line.status,
+      line.note,
+      count,
+    ])
   }
 
   sheet.take_text()
@@ -115,9 +127,11 @@ pub fn next_season(saved: Station, animals: [Animal]) -> Station? {
   if opening.map(as_listed).sorted() == closing.map(as_closed).sorted() { next } else { none }
 }
 
-// A tag, its paddock in any spelling, its status as a number and where else it may be, so that
-// these can be sorted.
-type Standing = (Text, Text, Int, List<Text>)
+// A tag, its paddock in any spelling, its status as a number, where else it may be and its times
+// missed, so that these can be sorted.
+type Standing = (Text, Text, Int, List<Text>, Int)
+
+const no_count = -1
 
 fn as_listed(entry: Entry) -> Standing {
   (
@@ -125,6 +139,7 @@ fn as_listed(entry: Entry) -> Standing {
     cells.key_of(entry.paddock),
     Int(entry.status),
     entry.may_be_in.map(name => cells.key_of(name)),
+    entry.times_missed else no_count,
   )
 }
 
@@ -140,5 +155,6 @@ fn as_closed(animal: Animal) -> Standing {
     cells.key_of(animal.left_in()),
     Int(status),
     animal.other_paddocks().map(name => cells.key_of(name)),
+    animal.times_missed() else no_count,
   )
 }

@@ -10,11 +10,11 @@ test "the list has each animal's latest tag, place and story" {
   saved.decisions.identities["9"] = :same_as("1")
   rows = csv.rows(to_csv(on_books(report.of(saved).animals)), ',')
   expect rows.map(cells => cells.join("|")) == [
-    "Tag|Paddock|Sex|Born|Markings|Status|Note",
-    "no tag|Bore||2026|'=red, horned|Seen|Calf",
-    "2|Bore||||Missing|",
-    "'009|Creek|Cow|2023|red|Seen|Was 1. Strayed from Bore",
-    "3|Ridge||||Not mustered|",
+    "Tag|Paddock|Sex|Born|Markings|Status|Note|Times missed",
+    "no tag|Bore||2026|'=red, horned|Seen|Calf|0",
+    "2|Bore||||Missing||1",
+    "'009|Creek|Cow|2023|red|Seen|Was 1. Strayed from Bore|0",
+    "3|Ridge||||Not mustered||0",
   ]
 }
 

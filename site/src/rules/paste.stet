@@ -181,8 +181,17 @@ fn Reader.read_line(edit self, line: Str, edit names: PaddockNames) {
     @add(@entry_by_header(values, named, names), edit names, from: from, day: day)
   } else {
     if values[0].is_empty() { @refuse_figures(line, filled[..1]) }
-    @read_without_header(line, filled, edit names)
+    kept = if ends_in_a_count(values) { filled.size - 1 } else { filled.size }
+    @read_without_header(line, filled[..kept], edit names)
   }
+}
+
+// A row of the downloaded herd list ends in its Times missed, which has the looks of an age.
+fn ends_in_a_count(values: [Text]) -> Bool {
+  [_, _, _, _, _, status, _, count, ..] = values else return false
+  status is "Seen" | "Missing" | "Not mustered"
+    and cells.times_missed_of(count) is not none
+    and values[8..].all(value => value.is_empty())
 }
 
 fn Reader.columns_named_by(self, headers: [Text]) -> List<Column> {

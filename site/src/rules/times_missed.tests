@@ -1,5 +1,9 @@
 // Follows the count of musters missed from last season's list, through the herd list, to the next.
-import ./fixtures { TagList, books, fences, pasted, reported, sheet_of }
+import ./fixtures { TagList, books, fences, mapped, pasted, reported, sheet_of }
+import ./herd_list
+import ./report { Report }
+import ./station { Station }
+import ./strays
 
 test "last season's count is a whole number from 0 to 99" {
   (cell, wanted) = each(("0", 0), ("7", 7), (" 07 ", 7), ("99", 99))
@@ -28,4 +32,108 @@ test "a count in the transfers isn't taken for a paddock of that name" {
   ])
   expect books(found) == "2 + 0 - 0 = 2 + 0"
   expect reported(found, :transfers) == [] and fences(found) == []
+}
+
+// As in "101:0 102:1 103:", where the last has no count.
+fn counts(found: Report) -> Text {
+  herd_list.lines_for(found.animals)
+    .map(line => "{line.tag}:{line.times_missed.map(times => "{times}") else ""}")
+    .sorted()
+    .join(" ")
+}
+
+fn download(found: Report) -> Text { herd_list.to_csv(herd_list.on_books(found.animals)) }
+
+// Next season is either started on the page, or given the download as last season's list.
+fn season_after(saved: Station, muster: Str, is_pasted: Bool) -> Station {
+  found = report.of(saved)
+  var next = herd_list.next_season(saved, found.animals) else panic("the herd list reads back")
+  if is_pasted { next.lists[:last_muster] = "\u{feff}{download(found)}" }
+  next.lists[:this_muster] = muster
+  next
+}
+
+test "the seen have 0, and the missing have 1 whether they were listed or bought" {
+  found = pasted("Bore: 101 102", "Bore: 101 900", others: [(:purchases, "301, Bore")])
+  expect books(found) == "2 + 2 - 0 = 2 + 2" and found.problem_count() == 0
+  expect counts(found) == "101:0 102:1 301:1 900:0"
+  expect found.absences.map(it => it.reason) == [:missed, :missed]
+  lines = download(found).lines()
+  expect lines[0] == "Tag,Paddock,Sex,Born,Markings,Status,Note,Times missed"
+  expect lines[2] == "102,Bore,,,,Missing,,1"
+}
+
+test "a bought animal starts at 0, whatever its row says" {
+  found = pasted("Bore: 101", "Bore: 101", others: [
+    (:purchases, "Tag, Paddock, Status, Times missed\n301, Bore, Missing, 4"),
+  ])
+  expect counts(found) == "101:0 301:1"
+}
+
+test "a count is taken as given, and a blank one goes by the Status" {
+  found = pasted(
+    "Tag, Paddock, Status, Times missed\n101, Bore, Missing, 5\n102, Bore, Missing,\n103, Bore, Missing, 9\n104, Bore, Seen, 2\n105, Bore, Missing, twice\n106, Bore, Missing, 99\n107, Bore, Seen, 2024",
+    "Bore: 101",
+  )
+  expect reported(found, :last_muster) == [6, 8] and found.problem_count() == 2
+  expect books(found) == "7 + 0 - 0 = 1 + 6"
+  expect counts(found) == "101:0 102:2 103:10 104:3 105:2 106:99 107:1"
+}
+
+test "with no such column, only an animal that was missed last season starts at 1" {
+  last = each(
+    "Tag, Paddock, Status\n1, Bore, Seen\n2, Bore, Missing\n3, Bore, Not mustered",
+    "Tag, Paddock, Status, Seen\n1, Bore, Missing, Y\n2, Bore,, N\n3, Bore, Not mustered, N",
+  )
+  expect counts(pasted(last, "Bore: 9")) == "1:1 2:2 3:1 9:0"
+}
+
+test "this season's column changes no count, and a sold animal has none" {
+  found = pasted(
+    "Tag, Paddock, Status\n101, Bore, Seen\n102, Bore, Missing\n103, Bore, Missing",
+    "Tag, Paddock, Status, Times missed\n101, Bore, Seen, 7\n102, Bore, Missing, lots",
+    others: [(:sales, "103")],
+  )
+  expect books(found) == "3 + 0 - 1 = 1 + 1" and found.problem_count() == 0
+  expect counts(found) == "101:0 102:2 103:"
+}
+
+test "an animal that two part moves may have taken elsewhere is still missed" {
+  found = pasted(
+    "Bore: 101 102 103 104 105 106 107",
+    "Bore: 106\nRidge: 101 102 103 104 105\nCreek: 900",
+    others: [(:mob_moves, "5/3/26, Bore, Creek, 3\n2/6/26, Creek, Ridge, 2")],
+  )
+  expect not found.animals.any(strays.is_stray) and found.problem_count() == 0
+  expect download(found).lines().has("107,Bore,,,,Missing,May be in Creek or Ridge,1")
+}
+
+test "a season in which its paddock isn't mustered neither adds to a count nor clears it" (
+  is_pasted: Bool,
+) {
+  var saved = mapped("Bore: 1\nRidge: 2 3", "Bore: 1\nRidge: 3")
+  for _ in 0..3 {
+    saved = season_after(saved, "Bore: 1", is_pasted)
+    expect counts(report.of(saved)) == "1:0 2:1 3:0"
+  }
+
+  expect counts(report.of(season_after(saved, "Ridge: 1", is_pasted))) == "1:0 2:2 3:1"
+}
+
+test "untagged cattle that look alike keep their own counts" (is_pasted: Bool) {
+  saved = mapped("Tag, Paddock, Times missed\nno tag, Bore, 4\nno tag, Bore, 0", "Bore: 1")
+  expect counts(report.of(season_after(saved, "Bore: 1", is_pasted))) == "1:0 :2 :6"
+}
+
+test "in a download with no header row, the count isn't taken for an age or a marking" (
+  source: TagList,
+) {
+  separator = each(",", "\t")
+  rows = download(
+    pasted("Tag, Paddock, Times missed\n1, Bore,\n2, Bore, 4\n3, Bore, 50\n4, Ridge, 7", "Bore: 1")
+  ).lines()[1..]
+
+  with_counts = rows.join("{each("", ",,")}\n").replace(",", separator)
+  without = rows.map(row => "{row.cut_last(',').0}").join("\n").replace(",", separator)
+  expect sheet_of(with_counts, source: source) == sheet_of(without, source: source)
 }

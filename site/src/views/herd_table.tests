@@ -27,10 +27,10 @@ test "the download is the whole herd, whatever the table is showing" {
   [file] = tab.downloads() else panic("one file is downloaded")
   expect file.name == "My station herd 2026.csv"
   expect file.text().lines()[1..] == [
-    "1,Bore,,,,Seen,",
-    "2,Bore,,,,Missing,",
-    "9,Creek,,,,Seen,Not yet identified",
-    "4,Ridge,,,,Not mustered,",
+    "1,Bore,,,,Seen,,0",
+    "2,Bore,,,,Missing,,1",
+    "9,Creek,,,,Seen,Not yet identified,0",
+    "4,Ridge,,,,Not mustered,,0",
   ]
 }
 
@@ -89,7 +89,7 @@ test "an animal that was moved on from the yards starts next season where it wen
   tab = with_101_moved_to("Creek")
   expect tab.texts(css(".caption")) == ["2 seen", "not mustered", "not mustered"]
   expect has_no_fence_to_inspect(tab)
-  expect downloaded_herd(tab) == "102,Bore,,,,Seen, / 101,Creek,,,,Seen,Mustered in Bore"
+  expect downloaded_herd(tab) == "102,Bore,,,,Seen,,0 / 101,Creek,,,,Seen,Mustered in Bore,0"
   expect tab.texts(css("#herd tbody td")).filter(cell => not cell.is_empty())
     == ["102", "Bore", "Seen", "101", "Creek", "Seen", "Mustered in Bore"]
   go_to(tab, "Lists")
@@ -103,7 +103,7 @@ test "an animal that was moved on from the yards starts next season where it wen
 
 test "an animal that was moved to somewhere unknown stays where it was found, and is reported" {
   tab = with_101_moved_to("Truck")
-  expect downloaded_herd(tab) == "101,Bore,,,,Seen, / 102,Bore,,,,Seen,"
+  expect downloaded_herd(tab) == "101,Bore,,,,Seen,,0 / 102,Bore,,,,Seen,,0"
   tab.click("Lists 1")
   expect tab.texts(css(".problems b")) == ["Line 2:"]
 }
@@ -114,7 +114,7 @@ test "the herd list says where else an unseen animal may be, and next season rem
   ]))
   expect books_now(tab) == "5 0 0 2 1 2"
   expect downloaded_herd(tab).ends_with(
-    "105,Bore,,,,Missing,May be in Creek / 103,Creek,,,,Not mustered,Transferred from Bore. May be in Bore / 104,Creek,,,,Not mustered,Transferred from Bore. May be in Bore"
+    "105,Bore,,,,Missing,May be in Creek,1 / 103,Creek,,,,Not mustered,Transferred from Bore. May be in Bore,0 / 104,Creek,,,,Not mustered,Transferred from Bore. May be in Bore,0"
   )
   expect tab.is_visible("May be in Creek")
   tab.click("Start next season…")
