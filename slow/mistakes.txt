@@ -45,8 +45,8 @@ views/findings.stet: views/findings.tests
 
 Cattle unseen twice aren't said to be doubtful
 views/findings.stet: views/findings.tests
-- report.absent_for(:old_age) + report.absent_for(:unseen_twice)
-+ report.absent_for(:old_age)
+- :unseen_twice, :presumed_dead]
++ :presumed_dead]
 
 Strays with no shared fence are called explained
 views/findings.stet: views/findings.tests

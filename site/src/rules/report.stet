@@ -14,12 +14,16 @@ import ./tally { Tally }
 // Few range cattle live much past this age.
 const old_age = 13
 
+// The station gives up on an animal once this many musters running have missed it.
+const misses_to_give_up = 3
+
 // The likeliest reason that an animal is missing. It's advice, and takes nothing off the books.
 pub table Reason | label: Str {
   lost_tag       | "Probably lost its tag"
   missed         | "Probably missed"
   old_age        | "Old, and may have died"
   unseen_twice   | "Unseen two musters running"
+  presumed_dead  | "Presumed dead"
 }
 
 pub data Absence { animal: Animal, reason: Reason }
@@ -267,9 +271,12 @@ fn conflict_of(animal: Animal, records: Records, decisions: records.Decisions) -
 fn absences_in(animals: [Animal], year: Int, likely: Map<Text, Text>) -> List<Absence> {
   probably_retagged = Set.of(likely.values())
   animals.filter(animal => animal.fate == :missing).map(animal => {
+    times = animal.times_missed() else panic("a missing animal is on the books")
     reason: Reason = if probably_retagged.has(animal.id) {
       :lost_tag
-    } else if animal.entry.status == :missing {
+    } else if times >= misses_to_give_up {
+      :presumed_dead
+    } else if times == 2 {
       :unseen_twice
     } else if animal.entry.traits.born is some(born) and year - born >= old_age {
       :old_age

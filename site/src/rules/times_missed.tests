@@ -137,3 +137,45 @@ test "in a download with no header row, the count isn't taken for an age or a ma
   without = rows.map(row => "{row.cut_last(',').0}").join("\n").replace(",", separator)
   expect sheet_of(with_counts, source: source) == sheet_of(without, source: source)
 }
+
+fn reasons(found: Report) -> List<Text> {
+  found.absences.map(it => "{it.animal.id} {it.reason.label}")
+}
+
+test "an animal is presumed dead at its third muster running, and stays on the books" (
+  is_pasted: Bool,
+) {
+  first = mapped("Bore: 101 102 103", "Bore: 101")
+  expect counts(report.of(first)) == "101:0 102:1 103:1"
+
+  second = season_after(first, "Bore: 101 103", is_pasted)
+  expect counts(report.of(second)) == "101:0 102:2 103:0"
+  expect reasons(report.of(second)) == ["102 Unseen two musters running"]
+
+  third = report.of(season_after(second, "Bore: 101", is_pasted))
+  expect counts(third) == "101:0 102:3 103:1"
+  expect reasons(third) == ["102 Presumed dead", "103 Probably missed"]
+  expect books(third) == "3 + 0 - 0 = 1 + 2" and third.problem_count() == 0
+}
+
+test "a lost tag beats the count, which beats old age, and only an accepted match clears it" {
+  var saved = mapped(
+    "Tag, Paddock, Sex, Born, Markings, Times missed\n101, Bore, cow, 2019, red white face, 4\n102, Bore, steer, 2010, black, 2\n103, Bore, steer, 2010, black, 0",
+    "Bore:\n900, cow, 2019, red white face",
+  )
+  found = report.of(saved)
+  expect counts(found) == "101:5 102:3 103:1 900:0" and found.problem_count() == 0
+  expect reasons(found)
+    == ["101 Probably lost its tag", "102 Presumed dead", "103 Old, and may have died"]
+
+  saved.decisions.identities["900"] = :same_as("101")
+  expect counts(report.of(saved)) == "102:3 103:1 900:0"
+}
+
+test "the reason goes by the count, and not by last season's Status" {
+  found = pasted(
+    "Tag, Paddock, Status, Times missed\n1, Bore, Missing, 0\n2, Bore, Seen, 1\n3, Bore, Not mustered, 99",
+    "Bore: 9",
+  )
+  expect reasons(found) == ["1 Probably missed", "2 Unseen two musters running", "3 Presumed dead"]
+}

@@ -1,6 +1,6 @@
 // What the two musters show, in words.
 import ../rules/completeness { Estimate }
-import ../rules/report { Report }
+import ../rules/report { Reason, Report }
 import ../rules/strays
 import ../screens { Screen }
 import ../state
@@ -76,7 +76,7 @@ fn about_missing(report: Report) -> Text {
   }
 
   retagged = report.absent_for(:lost_tag)
-  doubtful = report.absent_for(:old_age) + report.absent_for(:unseen_twice)
+  doubtful = [Reason.old_age, :unseen_twice, :presumed_dead].sum(it => report.absent_for(it))
   var others = List<Text>()
   if retagged > 0 { others.push("{retagged} probably lost a tag") }
   if doubtful > 0 { others.push("{doubtful} may have died") }

@@ -48,3 +48,9 @@ test "a stray with no shared fence is unexplained, and an animal unseen twice ma
     "Among the other missing cattle, 1 may have died.",
   ]
 }
+
+test "cattle that are presumed dead are among those that may have died" {
+  tab = open_saved(mapped("Tag, Times missed\nBore:\n1, 5\n2, 0\n3, 1\n4, 2\n5, 40", "Bore: 1"))
+  expect tab.texts(css(".finding > strong")) == ["0", "0", "1"]
+  expect tab.texts(css(".finding p"))[2] == "Among the other missing cattle, 3 may have died."
+}
