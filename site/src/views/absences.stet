@@ -20,6 +20,7 @@ pub view Absences() {
     column("sex", "Sex"),
     column("born", "Born"),
     column("markings", "Markings"),
+    column("times_missed", "Times missed", searchable: false),
     column("note", "Likeliest reason", filter: true),
   ]
 

@@ -22,6 +22,7 @@ pub view Herd() {
     column("born", "Born"),
     column("markings", "Markings"),
     column("status", "Status", filter: true),
+    column("times_missed", "Times missed", searchable: false),
     column("note", "Note"),
   ]
 

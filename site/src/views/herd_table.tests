@@ -91,7 +91,7 @@ test "an animal that was moved on from the yards starts next season where it wen
   expect has_no_fence_to_inspect(tab)
   expect downloaded_herd(tab) == "102,Bore,,,,Seen,,0 / 101,Creek,,,,Seen,Mustered in Bore,0"
   expect tab.texts(css("#herd tbody td")).filter(cell => not cell.is_empty())
-    == ["102", "Bore", "Seen", "101", "Creek", "Seen", "Mustered in Bore"]
+    == ["102", "Bore", "Seen", "0", "101", "Creek", "Seen", "0", "Mustered in Bore"]
   go_to(tab, "Lists")
   expect tab.count(css(".problems")) == 0
   go_to(tab, "Herd")
