@@ -175,6 +175,21 @@ test "ten thousand head with two tags, two transfers listed newest first, and a 
   expect books_now(tab) == "10,000 0 0 0 0 10,000"
 }
 
+test "ten thousand head that all have a count, and their next season" {
+  set_time_limit(120s)
+  last = List.filled_by(10_000, n => "Y{n},Run {n % 30},{n % 100}").join("\n")
+  tab = open_with_files("Tag,Paddock,Times missed\n{last}", muster(5000, n => "Y{n}"), "")
+  expect tab.count(css(".problems")) == 0 and books_now(tab) == "10,000 0 0 5,000 5,000"
+  expect tab.is_visible("Among the other missing cattle, 4950 may have died.")
+  go_to(tab, "Herd")
+  tab.click("Times missed")
+  tab.click("Times missed")
+  expect tab.texts(css("#herd tbody td"))[6] == "99"
+  tab.click("Start next season…")
+  tab.click("Start 2027")
+  expect tab.value("Last season's muster").lines().count(line => line.ends_with(",99")) == 100
+}
+
 // Each move goes on from the run where the last one ended.
 fn two_hundred_moves(head: Str) -> Text {
   List

@@ -1,5 +1,9 @@
 // Follows the count of musters missed from last season's list, through the herd list, to the next.
-import ./fixtures { TagList, books, fences, mapped, pasted, reported, sheet_of }
+import random
+import ./example { mulga_downs }
+import ./fixtures {
+  Paddock, Tag, TagList, books, fences, mapped, outcomes, pasted, reported, sheet_of,
+}
 import ./herd_list
 import ./report { Report }
 import ./station { Station }
@@ -178,4 +182,73 @@ test "the reason goes by the count, and not by last season's Status" {
     "Bore: 9",
   )
   expect reasons(found) == ["1 Probably missed", "2 Unseen two musters running", "3 Presumed dead"]
+}
+
+// The rest compares the page with the count that the manager kept by hand.
+type Count = Int where 0 <= it <= 3 or 97 <= it <= 99
+type Season { seen: Map<Tag, Paddock>, sold: Tag?, unticked: Paddock?, is_pasted: Bool }
+type Seasons = List<Season> where it.size <= 6
+
+fn tag_of(tag: Tag) -> Text { "{tag.name.upper_ascii()}1" }
+
+test "the counts agree with a tally kept by hand, season after season" (
+  opening: Map<Tag, (Paddock, Count)>,
+  seasons: Seasons,
+) {
+  var by_hand = Map<Tag, (Paddock, Int)>(), last = "Tag, Paddock, Times missed"
+  for tag, start in opening {
+    by_hand[tag] = (start.0, start.1)
+    last.add("\n{tag_of(tag)}, {start.0.name}, {start.1}")
+  }
+
+  var saved = mapped(last, "")
+  for season in seasons {
+    saved.lists[:this_muster] = season.seen.map((tag, at) => "{at.name}: {tag_of(tag)}").join("\n")
+    if season.unticked is some(paddock) { saved.set_mustered(paddock.name, false) }
+    if season.sold is some(tag) {
+      saved.lists[:sales] = tag_of(tag)
+      by_hand.swap_remove(tag)
+    }
+
+    var dead = List<Text>()
+    for tag, (paddock, count) in copy by_hand {
+      was_mustered = season.seen.values().has(paddock) and season.unticked != paddock
+      if season.seen.has(tag) or not was_mustered { continue }
+      by_hand[tag] = (paddock, if count == 99 { 99 } else { count + 1 })
+      if count >= 2 { dead.push(tag_of(tag)) }
+    }
+
+    for tag, paddock in season.seen { by_hand[tag] = (paddock, 0) }
+
+    found = report.of(saved)
+    expect counts(Report { ..found, animals: herd_list.on_books(found.animals) })
+      == by_hand.map((tag, kept) => "{tag_of(tag)}:{kept.1}").sorted().join(" ")
+    expect found.absences.filter(it => it.reason == :presumed_dead).map(it => it.animal.id).sorted()
+      == dead.sorted()
+    saved = season_after(saved, "", season.is_pasted)
+  }
+}
+
+// The example, with mob moves and some statuses. Every animal in last season's list gets a count.
+fn example_with(count: fn(Int) -> Text) -> Report {
+  var saved = mulga_downs, last = "Times missed, Status, Tag, Paddock, Sex, Born, Markings"
+  for at, row in mulga_downs.list(:last_muster).lines()[1..] {
+    last.add("\n{count(at)}, {if at % 5 == 0 { "Missing" } else { "Seen" }}, {row}")
+  }
+
+  saved.lists[:last_muster] = last
+  saved.lists[:mob_moves] = "5/3/26, Ten Mile, Bore, 6\n2/6/26, Gidgee, Ironstone, 5"
+  report.of(saved)
+}
+
+test "the counts change no figure in the books, no estimate, no fence and no match" (seed: u32) {
+  var dice = random.new(seed)
+  drawn = List.filled_by(370, _ => ["", "0", "1", "2", "3", "40", "99", "lots"][dice.below(8)])
+  (counted, blank) = (example_with(at => drawn[at]), example_with(_ => ""))
+  expect counted.tally.opening == 370 and counts(counted) != counts(blank)
+  expect counted.tally == blank.tally and counted.paddocks == blank.paddocks
+  expect (counted.last_muster, counted.this_muster) == (blank.last_muster, blank.this_muster)
+  expect fences(counted) == fences(blank) and outcomes(counted) == outcomes(blank)
+  expect counted.suggestions.map(it => it.likely_id())
+    == blank.suggestions.map(it => it.likely_id())
 }
