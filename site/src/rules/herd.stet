@@ -95,11 +95,26 @@ fn Animal.times_missed_before(self) -> TimesMissed {
 
 // Nobody looked for an animal in a paddock that wasn't mustered, so it wasn't missed.
 pub fn Animal.times_missed(self) -> TimesMissed? {
+  claim (result is none) == @fate.is_removal
+  claim if @fate == :seen { result == 0 }
+  claim if @is_unseen() and result is some(count) {
+    count == min(starting_count(self) + (if @fate == :missing { 1 } else { 0 }), 99)
+  }
+
   match @fate {
     :seen => 0
     :missing => min(@times_missed_before() + 1, most_times_missed)
     :carried => @times_missed_before()
     :sold | :died | :written_off | :returned => none
+  }
+}
+
+// Only last season's list gives a count, which beats its Status.
+pub spec fn starting_count(animal: Animal) -> Int {
+  match (animal.origin, animal.entry.times_missed, animal.entry.status) {
+    (:opening, some(given), _) => given
+    (:opening, none, :missing) => 1
+    else => 0
   }
 }
 

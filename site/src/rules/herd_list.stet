@@ -38,10 +38,14 @@ pub fn on_books(animals: [Animal]) -> List<Animal> {
 }
 
 pub fn lines_for(animals: [Animal]) -> List<Line> {
+  claim is_permutation(result, animals.map(line_for))
+
   animals.map(line_for).sorted_by(line => (line.paddock.lower_ascii(), line.tag.size, line.tag[..]))
 }
 
 pub fn line_for(animal: Animal) -> Line {
+  claim result.id == animal.id and result.times_missed == animal.times_missed()
+
   traits = animal.traits()
   Line {
     id: animal.id,

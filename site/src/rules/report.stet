@@ -153,6 +153,30 @@ pub fn of(saved: Station) -> Report {
       and saved.read().records.mustered.has(absence.animal.expected_in())
   }
 
+  // An animal that was seen under either tag has no miss against it, and one that nobody looked for
+  // gets no new one.
+  claim every animal in result.animals {
+    if saved.read().records.sightings.has(animal.id)
+        or saved.read().records.sightings.has(animal.latest_id) {
+      animal.times_missed() == 0 or animal.fate.is_removal
+    }
+  }
+
+  claim every animal in result.animals {
+    if not saved.read().records.mustered.has(animal.paddock()) {
+      (animal.times_missed() else 0) <= herd.starting_count(animal)
+    }
+  }
+
+  claim every absence in result.absences { goes_by_the_count(absence) }
+
+  // None is presumed dead unless last season's list says that it had been missed twice already.
+  claim every absence in result.absences {
+    if absence.reason == :presumed_dead {
+      absence.animal.origin == :opening and (absence.animal.entry.times_missed else 0) >= 2
+    }
+  }
+
   // No fence is shown as crossed by an animal that was found at either end of a transfer.
   claim every inspection in result.inspections {
     every stray in inspection.strays { strays.is_unrecorded(stray, saved.read().records) }
@@ -266,6 +290,17 @@ fn strayed_far(animal: Animal, fences: [Fence]) -> Bool {
 fn conflict_of(animal: Animal, records: Records, decisions: records.Decisions) -> Conflict? {
   if animal.fate != :seen or decisions.verdicts.get(animal.id) == some(:still_here) { return none }
   Conflict { recorded_as: try herd.recorded_removal(animal, records), animal }
+}
+
+// Only a lost tag beats the count.
+spec fn goes_by_the_count(absence: Absence) -> Bool {
+  count = absence.animal.times_missed() else return false
+  match absence.reason {
+    :lost_tag => true
+    :presumed_dead => count >= 3
+    :unseen_twice => count == 2
+    :old_age | :missed => count == 1
+  }
 }
 
 fn absences_in(animals: [Animal], year: Int, likely: Map<Text, Text>) -> List<Absence> {
