@@ -8,7 +8,7 @@ It's written in Stet, whose pages are experimental. It has only been tried in Ch
     stet prove          # proves the claims
     stet test           # runs the tests, many of them in Chromium
     stet release        # writes the site to site/dist
-    slow/plant.py       # plants 54 mistakes, one at a time, to see that the tests catch them
+    slow/plant.py       # plants 60 mistakes, one at a time, to see that the tests catch them
 
 ## An open question
 
@@ -151,7 +151,7 @@ Where the brief is silent, the page works like this:
 
 ### Times missed
 
-The herd list, its download and "Still missing" show how many musters running have missed each animal.
+The herd list, its download and "Still missing" show how many musters running have missed each animal. The tables sort by it, and their search leaves it out.
 
 - An animal starts the season at its Times missed in last season's list, whatever its Status. That's a whole number from 0 to 99, in digits alone, under a header row. Anything else is reported and taken as blank, and the animal is kept.
 - With a blank or no such column, it starts at 1 if it was missed last season, and otherwise at 0, even if it was `Not mustered`. Bought cattle start at 0.
@@ -221,6 +221,13 @@ The proofs start at the rows that were read from each list, and end at the figur
 - The mob moves only take an animal to a paddock that's in its "May be in", or that one of those later moves went to. They only excuse it for being somewhere else if that's one end of a mob move.
 - These are only tested, against a slow model that lists every journey: that the part moves explain no more cattle than their Heads allow, which cattle those are, and which tags are called a guess. That an animal left behind along a whole mob's way blames no fence. Where else an unseen animal may be, how many each `all` took, and which moves are reported.
 
+**Times missed**
+
+- An animal that was seen, under its old tag or a matched new one, has a count of 0 for as long as it's on the books. Just those that are off the books have none.
+- A missing animal has 1 more than it started with, up to 99, and one that's not mustered has the same. It starts with the count that was read from last season's list, or else with 1 if its Status there was read as missing. Any other starts with 0. The herd list's lines have these counts.
+- Unless it probably lost its tag, a missing animal is "Presumed dead" just if its count is 3 or more, and "Unseen two musters running" just if it's 2. None is presumed dead unless last season's list gave it at least 2. That a lost tag beats both is only tested.
+- That the count changes no figure in the books, no completeness estimate and no fence is only tested. That it reaches next season is checked as the page runs, and only tested for a pasted download.
+
 **Matches and the herd list**
 
 - A suggested match is always an unseen animal, and never one of the other sex or more than two years apart in age, where both are known. A likely one never has a clashing coat or side. Which words clash is only tested.
@@ -232,13 +239,13 @@ The claims about handlers rest on Stet's model of a page, which is experimental.
 
 ## What's checked as it runs
 
-Each time that you start next season, the new list is read back. Unless it has exactly this herd, with each animal's tag, its status, its paddock after any move from the yards and where else it may be, the season isn't started and you're told. It's proved that this check is made. That a herd passes it, and keeps its sexes, ages and markings, is only tested.
+Each time that you start next season, the new list is read back. Unless it has exactly this herd, with each animal's tag, its status, its paddock after any move from the yards, where else it may be and its times missed, the season isn't started and you're told. It's proved that this check is made. That a herd passes it, and keeps its sexes, ages and markings, is only tested.
 
 ## What's only tested
 
-Besides the things named above: reading the pasted text into rows, including the mob moves and the Status, Seen, From, Date, Note and Moved to columns, and which of several tags is used. Which newcomers are calves. That a match is only accepted when you press its button, and that each decision can be reopened. How matches are scored, the likeliest reason for a missing animal, and the completeness estimates. The downloaded CSV. Saving, backups and Undo. Everything that's drawn, which page tests read back and compare with known answers.
+Besides the things named above: reading the pasted text into rows, including the mob moves and the Status, Seen, From, Date, Note, Times missed and Moved to columns, and which of several tags is used. Which newcomers are calves. That a match is only accepted when you press its button, and that each decision can be reopened. How matches are scored, the rest of the likeliest reason for a missing animal, and the completeness estimates. The downloaded CSV. Saving, backups and Undo. Everything that's drawn, which page tests read back and compare with known answers.
 
-slow/mistakes.txt has 54 mistakes in the secondary figures, the mob moves, the drawing and the gestures, and the tests catch them all. Most of those tests were written after the mistake had got through, so other mistakes of that kind still may.
+slow/mistakes.txt has 60 mistakes in the secondary figures, the mob moves, the times missed, the drawing and the gestures, and the tests catch them all. Most of those tests were written after the mistake had got through, so other mistakes of that kind still may.
 
 The page is tested with 10,000 head, where a change took about half a second on the machine that built it. With 200 mob moves it took about a tenth of a second more, or half a second more if every animal also had dated transfers of its own. The matching has only been tried on made-up herds.
 

@@ -267,3 +267,33 @@ A whole mob's move leaves some behind
 rules/mob_moves.stet: rules/mob_model.tests
 - if move.is_whole() { spread.now.swap_remove(move.from) }
 + if move.head == 1 { spread.now.swap_remove(move.from) }
+
+A count in the transfers is taken for a paddock
+rules/paste.stet: rules/times_missed.tests
+- "seen" or "present"            => :other
++ "seen" or "present" or "times missed" => :other
+
+This season's counts are reported
+rules/paste.stet: rules/times_missed.tests
+- :times_missed if @source == :last_muster
++ :times_missed if @source != :purchases
+
+A download with no header row has its counts taken for ages
+rules/paste.stet: rules/times_missed.tests
+- status is "Seen" | "Missing" | "Not mustered"
++ status is "Seen" | "Missing"
+
+The count beats a lost tag
+rules/report.stet: rules/times_missed.tests
+- if probably_retagged.has(animal.id) {
++ if probably_retagged.has(animal.id) and times < 3 {
+
+Cattle that are presumed dead aren't said to be doubtful
+views/findings.stet: views/findings.tests
+- :unseen_twice, :presumed_dead]
++ :unseen_twice]
+
+A search of the missing cattle finds their counts
+views/absences.stet: views/times_missed.tests
+- searchable: false
++ searchable: true
