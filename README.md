@@ -186,26 +186,28 @@ These must always hold:
 
 ## What's proved
 
-The proofs start at the rows that were read from each list, and end at the figures and lists that the screens are given. They hold for any rows, mob moves, ticks and decisions.
+The proofs start at the rows that were read from each list, and end at the figures and lists that the screens are given. They hold for any rows, mob moves, ticks and decisions. Reading the pasted text is only tested, so a line that's misread can still sell, add or misplace an animal, and the books will balance all the same. REVIEWS.md has the known cases.
 
 **From the rows to the records**
 
-- Each list is read from its own text. Every animal, sale, death, transfer and mob move that was read reaches the records, and nothing else does but your "We moved". An animal that's listed twice counts where it was first listed, one on last season's list isn't bought as well, and one that's sold isn't dead as well.
+- Each list is read from its own text. Every animal, sale, death, transfer and mob move that was read is recorded. Nothing else is, except your "We moved".
+- An animal that's listed twice counts where it was first listed. One on last season's list isn't bought as well, and one that's sold isn't dead as well.
 - This season's sightings are just its rows whose Status wasn't read as unseen.
 - A paddock that you've ticked is mustered, and one that you've unticked isn't. Any other is mustered just if it has a row for an animal that was seen. Ticking one changes no other's tick. Which spellings are the same paddock is only tested.
 
 **The books**
 
 - The station's figures balance. So do each paddock's, counting its transfers and strays. There, a stray is any animal that was found away from where it was expected, even one that's "Back where they were". The figures count the same animals that the screens are given.
-- Each animal on last season's list or in the purchases is there once, with its own entry and just its own transfers. Every other animal is a sighting, and as many animals have a sighting as there are sightings.
-- An animal's transfers are in order of their dates if all are dated, and otherwise as listed, with "We moved" last. If all are dated and there's no "We moved", it isn't missing when the one that's newest took it to a paddock that wasn't mustered, unless there's a mob move from that day on. Reading a date, and which transfers are reported, are only tested.
+- Each animal on last season's list or in the purchases is counted once, as it was listed, and with just its own transfers. Any other animal was seen at this muster. Each sighting counts for one animal.
+- An animal's transfers are in order of their dates if all are dated, and otherwise as listed, with "We moved" last.
+- An animal isn't missing if its newest transfer took it to a paddock that wasn't mustered. That's proved where all its transfers are dated, it has no "We moved", and there's no mob move from that day on.
 - An animal whose tag was read is never unseen, and is never taken for another.
 - A paddock that wasn't mustered has nothing missing, and one that was has nothing "not mustered". The cattle offered for writing off are just the missing ones.
 
 **Leaving the books**
 
 - An animal leaves the books only by a recorded sale or death, your write-off, or your saying that it's a neighbour's. A sale, a death or a write-off does take an unseen animal off. One of yours that was seen stays until you say that it left afterwards. An animal is only retagged if a decision says so.
-- No handler on the page can add a write-off without a yes to the "Write off" dialog, except by opening a backup, or by Undo and Redo. No other change adds one, and a new station or season has none. That the animals written off are the ones you ticked is only tested, and so is what Undo and Redo bring back. A backup, and what the browser has saved, are taken on trust.
+- Nothing on the page can add a write-off without a yes to the "Write off" dialog, except opening a backup, Undo and Redo. That the animals written off are the ones you ticked is only tested, and so is what Undo and Redo bring back. A backup, and what the browser has saved, are taken on trust.
 
 **The fences**
 
@@ -215,27 +217,29 @@ The proofs start at the rows that were read from each list, and end at the figur
 
 **Mob moves**
 
-- They're followed by date, and as listed within a day. Following them changes only where an animal is expected, and so whether it strayed, and whether it's missing or not mustered. It never changes the station's opening, additions, removals or seen.
-- Suppose that cattle could have been chosen for each part move, no more than its Head, so that every animal would end up where it was found. Then nothing strayed, and no fence is blamed. Each animal sets out from its last transfer, or else from where it was listed or last season's "May be in", and only joins the mob moves that come after that and after its purchase.
+- They're followed by date. That those of one day go as listed is only tested.
+- They change only where an animal is expected, and so whether it strayed, and whether it's missing or not mustered. They never change the station's opening, additions, removals or seen.
+- If the mob moves could have put every animal where it was found, with no part move taking more than its Head, then no animal is a stray and no fence is blamed. Each animal sets out from its last transfer, or else from where it was listed or last season's "May be in". It only joins the mob moves that come after that, and after its purchase.
 - An animal is only missing, or a stray, from the paddock where its transfers and the whole mobs' moves left it.
-- The mob moves only take an animal to a paddock that's in its "May be in", or that one of those later moves went to. They only excuse it for being somewhere else if that's one end of a mob move.
-- These are only tested, against a slow model that lists every journey: that the part moves explain no more cattle than their Heads allow, which cattle those are, and which tags are called a guess. That an animal left behind along a whole mob's way blames no fence. Where else an unseen animal may be, how many each `all` took, and which moves are reported.
+- The mob moves only put an animal in a paddock that's in its "May be in", or that a move after its last transfer and its purchase went to. If it's found anywhere else, they only keep it from being a stray where some mob move began or ended.
+- The rest is only tested, against a slow model that lists every journey. That includes how many cattle the part moves explain, so it isn't proved that they hide no more strays or missing cattle than the rules above allow. It also includes which tags are chosen or called a guess, that one left behind along a whole mob's way blames no fence, where else an unseen animal may be, how many each `all` took, and which moves are reported.
 
 **Times missed**
 
 - An animal that was seen, under its old tag or a matched new one, has a count of 0 for as long as it's on the books. Just those that are off the books have none.
 - A missing animal has 1 more than it started with, up to 99, and one that's not mustered has the same. It starts with the count that was read from last season's list, or else with 1 if its Status there was read as missing. Any other starts with 0. The herd list's lines have these counts.
-- Unless it probably lost its tag, a missing animal is "Presumed dead" just if its count is 3 or more, and "Unseen two musters running" just if it's 2. None is presumed dead unless last season's list gave it at least 2. That a lost tag beats both is only tested.
+- Unless it's shown as "Probably lost its tag", a missing animal is "Presumed dead" just if its count is 3 or more, and "Unseen two musters running" just if it's 2. None is presumed dead unless last season's list gave it at least 2. Which animals probably lost their tags, and that this beats the count, are only tested.
 - That the count changes no figure in the books, no completeness estimate and no fence is only tested. That it reaches next season is checked as the page runs, and only tested for a pasted download.
 
 **Matches and the herd list**
 
-- A suggested match is always an unseen animal, and never one of the other sex or more than two years apart in age, where both are known. A likely one never has a clashing coat or side. Which words clash is only tested.
-- The animals chosen for the herd list are just those that are seen, missing or not mustered.
-- Next season has the same map, and no sales, deaths, transfers, mob moves, ticks or decisions.
-- Changing the year and keeping what was settled changes nothing else. Clearing it leaves no tick, decision, "We moved" or fence result, and the same lists and map. That you're asked is only tested.
+- A suggested match is always an unseen animal, and never one of the other sex or more than two years apart in age, where both are known.
+- A likely match has always passed a check for a different coat or side. The check itself is only tested, and misses some: it takes a white cow for a black one (REVIEWS.md).
+- The herd list has just the animals that are seen, missing or not mustered. The tag, paddock, description, status and note on each line are only tested.
+- Next season is made with the same map, and no sales, deaths, transfers, mob moves, ticks or decisions. That a new season or station is saved as it was made, with none of the old ticks, write-offs or other decisions, is only tested.
+- If you change the year and keep what was settled, nothing else that's saved changes, though ages and calves are worked out afresh. If you clear it, no tick, decision, "We moved" or fence result is left, and the lists and the map stay. That you're asked is only tested.
 
-The claims about handlers rest on Stet's model of a page, which is experimental. No claim covers a call that panics.
+The claims about the "Write off" dialog rest on Stet's model of a page, which is experimental. No claim covers a call that panics.
 
 ## What's checked as it runs
 
@@ -243,7 +247,7 @@ Each time that you start next season, the new list is read back. Unless it has e
 
 ## What's only tested
 
-Besides the things named above: reading the pasted text into rows, including the mob moves and the Status, Seen, From, Date, Note, Times missed and Moved to columns, and which of several tags is used. Which newcomers are calves. That a match is only accepted when you press its button, and that each decision can be reopened. How matches are scored, the rest of the likeliest reason for a missing animal, and the completeness estimates. The downloaded CSV. Saving, backups and Undo. Everything that's drawn, which page tests read back and compare with known answers.
+Besides the things named above: reading the pasted text into rows, including the mob moves and the Status, Seen, From, Date, Note, Times missed and Moved to columns, which of several tags is used, and which lines are reported. Which newcomers are calves. That a match is only accepted when you press its button, and that each decision can be reopened. How matches are scored, the rest of the likeliest reason for a missing animal, and the completeness estimates. The downloaded CSV. Saving, backups and Undo. Everything that's drawn, which page tests read back and compare with known answers.
 
 slow/mistakes.txt has 60 mistakes in the secondary figures, the mob moves, the times missed, the drawing and the gestures, and the tests catch them all. Most of those tests were written after the mistake had got through, so other mistakes of that kind still may.
 
