@@ -1,0 +1,26 @@
+// Only a tag in the sales or deaths takes an animal off the books, and never some other figure.
+import ./fixtures { books, outcomes, pasted, reported }
+
+const numbered_herd = "Bore: 1 2 5 101 102 103 Y104"
+
+test "a date or a count in the sales sells nothing" {
+  sales = "5 March\n101 102\n2 head\n1 bull\nY104 steer"
+  report = pasted(numbered_herd, "Bore: 103", others: [(:sales, sales)])
+  expect reported(report, :sales) == [1, 3, 4] and report.problem_count() == 3
+  expect books(report) == "7 + 0 - 3 = 1 + 3"
+  expect report.absences.map(it => it.animal.id) == ["1", "2", "5"]
+}
+
+test "a numbered paddock in the deaths kills nothing" {
+  report = pasted("12 Mile: 12 101 103", "12 Mile: 103", others: [(:deaths, "12 Mile\n101")])
+  expect reported(report, :deaths) == [1] and report.problem_count() == 1
+  expect books(report) == "3 + 0 - 1 = 1 + 1"
+  expect outcomes(report) == ["101 died 12 Mile", "103 seen 12 Mile", "12 missing 12 Mile"]
+}
+
+test "a comma marks a number as a tag, and the figures after one may be a weight and a price" {
+  report = pasted(numbered_herd, "Bore: 103", others: [(:sales, "101, steer\n102, 450, 1200")])
+  expect report.animals.filter(it => it.fate == :sold).map(it => it.id) == ["101"]
+  expect reported(report, :sales) == [2] and report.problem_count() == 1
+  expect report.problems_in(:sales)[0].message.contains("could be a weight or a price")
+}
