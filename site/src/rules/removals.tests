@@ -1,5 +1,6 @@
 // Only a tag in the sales or deaths takes an animal off the books, and never some other figure.
-import ./fixtures { books, outcomes, pasted, reported }
+import ./fixtures { books, outcomes, pasted, reported, sheet_of }
+import ./paste { Source }
 
 const numbered_herd = "Bore: 1 2 5 101 102 103 Y104"
 
@@ -23,4 +24,48 @@ test "a comma marks a number as a tag, and the figures after one may be a weight
   expect report.animals.filter(it => it.fate == :sold).map(it => it.id) == ["101"]
   expect reported(report, :sales) == [2] and report.problem_count() == 1
   expect report.problems_in(:sales)[0].message.contains("could be a weight or a price")
+}
+
+type Remark = head | march | mile | bull | cow | to | dash | full_stop | weight | age | year
+
+table text_of(remark: Remark) -> Str {
+  :dash      => "-"
+  :full_stop => "hd."
+  :weight    => "450.5kg"
+  :age       => "3 years"
+  :year      => "March 2026"
+  else       => remark.name
+}
+
+test "a number and words remove an animal only if a comma or a tab marks it as a tag" (
+  number: u16,
+  first: Remark,
+  later: List<Remark>,
+) {
+  source = each(Source.sales, Source.deaths)
+  words = ([first] + later).map(it => "{text_of(it)}").join(" ")
+  for (before, after) in [("", ""), (" ", " "), ("", ",,"), (",", ""), ("\t", "\t"), ("\"", "\"")] {
+    line = "{before}{number} {words}{after}"
+    sheet = sheet_of("Y1\n{line}", source: source)
+    expect (line, sheet.rows.map(row => row.id)) == (line, ["Y1"])
+    expect sheet.problems.map(it => it.line) == [2]
+  }
+
+  for separator in [", ", ";", "\t"] {
+    sheet = sheet_of("{number}{separator}{words}", source: source)
+    expect sheet.rows.map(row => row.id) == ["{number}"] and sheet.problems == []
+  }
+}
+
+test "a line that's left out with a figure after its tag is warned of weights and prices" {
+  source = each(Source.sales, Source.deaths)
+  separator = each(", ", ";", "\t")
+  for tag in ["7", "980", "1042", "Y104"] {
+    for rest in ["450", "450|980", "450|1200", "1200|Smith", "Y12|450", "5|450", "Y105|Y106|980"] {
+      line = "{tag}|{rest}".replace("|", separator)
+      sheet = sheet_of(line, source: source)
+      warnings = sheet.problems.map(it => it.message.contains("could be a weight or a price"))
+      expect (line, sheet.rows, warnings) == (line, [], [true])
+    }
+  }
 }
