@@ -111,6 +111,8 @@ These are cattle that were walked between paddocks without their tags being read
 
 With no header row, a plain number after a comma or a semicolon is never taken for a tag, since it may be a weight or a price. A line that would need that, such as `101, 450, 980` or `Smith: 101, 450`, is left out and reported. `Y101, Y102, Y103` is three tags. So is `101 450 980`, since a figure after a space can't be told from a tag. To list weights or prices, use a header row such as `Tag, Weight, Price`.
 
+With no header row, a plain number followed by words that aren't tags, with only spaces between, is left out and reported too. That's `2 head`, `5 March` and `12 Mile`, and also `1 bull`, so write an animal as `101, steer`. `Y104 steer` needs no comma. A count still removes the animal of that number if it's written like a tag, as in `2`, `2, head` or `Sold: 2`.
+
 ### Status
 
 - In this season's list, a row whose Status is `Missing`, `Missed`, `Not mustered`, `Not seen`, `Unseen`, `Not found` or `Absent` is no sighting. It adds no animal, and doesn't make its paddock mustered. In last season's list, such an animal is still on the books.

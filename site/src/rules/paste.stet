@@ -168,7 +168,7 @@ fn Reader.read_line(edit self, line: Str, edit names: PaddockNames) {
 
   refuse_count(first.cut(':').0)
   if first.cut(':') is (name, some(rest)) and @is_heading(name, rest, filled) {
-    @refuse_figures(line, filled[1..])
+    if not line.has('\t') { @refuse_figures(filled[1..]) }
     @start_heading(name, edit names)
     @add_run(words_of(rest) + filled[1..], edit names)
   } else if filled.size == 1
@@ -180,7 +180,7 @@ fn Reader.read_line(edit self, line: Str, edit names: PaddockNames) {
     day = cells.day_of(cell_under(:date, values, named))
     @add(@entry_by_header(values, named, names), edit names, from: from, day: day)
   } else {
-    if values[0].is_empty() { @refuse_figures(line, filled[..1]) }
+    if values[0].is_empty() and not line.has('\t') { @refuse_figures(filled[..1]) }
     kept = if ends_in_a_count(values) { filled.size - 1 } else { filled.size }
     @read_without_header(line, filled[..kept], edit names)
   }
@@ -381,12 +381,13 @@ fn Reader.read_without_header(edit self, line: Str, filled: [Text], edit names: 
     and filled.all(cell => @is_only_a_tag(cell) and cell.size == filled[0].size)
 
   if is_run {
-    @refuse_figures(line, filled[1..])
+    @refuse_figures(filled[1..])
     return @add_run(filled, edit names)
   }
 
   if filled.get(1) is some(second)
       and (@may_be_another_tag(second, names) or @may_be_low_tags(filled)) {
+    @refuse_figures(filled[1..])
     fail Unreadable {
       message: "This could be several tags or one animal. Put spaces between tags, or add a header row.",
     }
@@ -419,9 +420,9 @@ fn Reader.may_be_a_numbered_paddock(self, line: Str, cell: Str, names: PaddockNa
     )
 }
 
-// `later` has the cells that are about to be read as tags, though they aren't first on the line.
-fn Reader.refuse_figures(self, line: Str, later: [Text]) {
-  if @source is not (:sales | :deaths) or line.has('\t') { return }
+// `later` has the cells that could be taken for tags, though they aren't first on the line.
+fn Reader.refuse_figures(self, later: [Text]) {
+  if @source is not (:sales | :deaths) { return }
   for cell in later {
     tag: Text = if cells.is_tag(cell) { cell } else { cell.cut(' ').0 }
     if cells.is_number(tag) {
@@ -440,6 +441,13 @@ fn Reader.read_words(edit self, line: Str, edit names: PaddockNames) {
   if lacks_paddock or words[1..].any(word => cells.has_digit(word) and not @is_an_age(word)) {
     fail Unreadable {
       message: "“{line}” needs commas between its parts, or a colon if it's a paddock.",
+    }
+  }
+
+  // "2 head", "5 March" and "12 Mile" have the shape of a tag and a remark.
+  if @source is :sales | :deaths and cells.is_number(words[0]) {
+    fail Unreadable {
+      message: "“{line}” could be a count, a date or a paddock. If {words[0]} is a tag, put a comma after it.",
     }
   }
 

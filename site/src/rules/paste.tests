@@ -200,7 +200,7 @@ test "a numbered paddock is told how to mend its line, where it could be an anim
     "“12 Mile” could be a paddock or an animal. A paddock's name needs a colon, and an animal a comma. It was left out.",
   ]
   expect places("Bore:\n105 cow red\n106, red\nY 107\nNo 3,\n108 red\t").size == 5
-  expect places("101 Smith\nNo 3", source: :sales) == ["101@", "NO 3@"]
+  expect places("101, Smith\nNo 3", source: :sales) == ["101@", "NO 3@"]
   expect places("Tag\nBore:\nNo 3") == ["NO 3@Bore"]
 }
 
