@@ -121,3 +121,55 @@ test "an answer changes nothing if another tab has changed the station since the
   expect saved_in(first) == ticked and first.value(field) == "2026"
   expect first.is_visible("The station was changed in another tab, so the year wasn't changed.")
 }
+
+fn keep_them_in(tab: BrowserTab, year: Str) {
+  type_year(tab, year)
+  tab.click("Keep them")
+}
+
+// The birth years of the untagged cattle on the herd list, and then of those that were removed.
+fn untagged_births(tab: BrowserTab) -> (List<Text>, List<Text>) {
+  go_to(tab, "Herd")
+  born = css("#herd tr:has(.ear-tag.absent) td:nth-child(4)")
+  on_books = tab.texts(born)
+  tab.click("Show the 1 removed")
+  (on_books, tab.texts(born))
+}
+
+fn expect_the_older_cow_stays_written_off(tab: BrowserTab) {
+  expect untagged_births(tab) == (["2012"], ["2011"]) and books_now(tab) == "3 0 1 1 1"
+  keep_them_in(tab, "2025")
+  expect untagged_births(tab) == (["2011"], ["2010"]) and books_now(tab) == "3 0 1 1 1"
+  keep_them_in(tab, "2027")
+  expect untagged_births(tab) == (["2013"], ["2012"]) and books_now(tab) == "3 0 1 1 1"
+}
+
+test "a write-off stays with its untagged cow when the year is mended" {
+  set_time_limit(120s)
+  tab = open_with("Bore:\n101\nno tag, cow, 14y\nno tag, cow, 13y", "Bore: 101")
+  go_to(tab, "Settle")
+  tab.click(in_row("2011", css("input[type=checkbox]")))
+  tab.click("Write off…")
+  tab.click("Write off")
+  expect_the_older_cow_stays_written_off(tab)
+}
+
+// As the page wrote it in January 2027, with # for its blank map.
+const earlier_backup = `{"name":"Wirra","year":2026,"lists":[["last_muster","Bore:\n101\nno tag, cow, 14y\nno tag, cow, 13y"],["this_muster","Bore: 101"]],"layout":{"squares":[#]},"width":24,"mustered":{},"decisions":{"identities":{},"verdicts":{"last_muster Bore cow 2011  #1":"write_off"}},"late_transfers":{},"fence_states":[],"is_example":false}`
+
+test "so does one in a station or a backup that an earlier version saved" {
+  set_time_limit(120s)
+  text = earlier_backup.replace("[#]", json.encode(layout.Layout {}.squares))
+  tab = open_tab("/")
+  if each(false, true) {
+    tab.store(:local, "station", text)
+    tab.reload()
+  } else {
+    tab.add_file("backup.json", "application/json", text.bytes)
+    tab.click("Station menu")
+    tab.click("Open a backup…")
+    tab.drop_files("Choose the file", ["backup.json"])
+  }
+
+  expect_the_older_cow_stays_written_off(tab)
+}
