@@ -137,6 +137,7 @@ With no header row, a plain number followed by words that aren't tags, with only
 - **The books balance.** Opening + additions − removals = seen + still missing.
 - **An unseen animal is never written off automatically,** or counted as missing from a paddock that wasn't mustered.
 - **A recorded transfer is never evidence of a broken fence.**
+- **Changing the year never moves a decision to another animal,** and "Keep them" loses none.
 
 Unseen cattle in an unmustered paddock are neither seen nor missing, so the first two rules need a third figure to hold together. The page shows those cattle as "not mustered" on the right of the sum, and leaves that term out when there are none.
 
@@ -144,6 +145,8 @@ Where the brief is silent, the page works like this:
 
 - A paddock counts as mustered if this season's list has cattle that were seen in it. You can tick or untick any, and you're asked about one where hardly any turned up.
 - If you change the year by hand, and there are ticks, decisions, "We moved" records or fence results, you're asked whether to keep them all, clear them all or cancel. The lists and the map stay, and one Undo restores everything. If another tab changes the station while you're being asked, the year isn't changed, and you're told. New lists that are pasted under the same year keep them all, with no question.
+- If you keep them, every decision stays with its animal, and ages are worked out afresh. One whose untagged animal isn't in the lists just then waits until its line is back.
+- An untagged animal is known by its paddock, sex, birth year and markings, and by its place among any that are just the same. If you edit those, its decision lapses, and it applies to any line that fits the old description.
 - An unknown tag is an addition until it's settled. One on an animal born this year is taken to be a calf's, and is never asked about, so it can't be marked as a neighbour's.
 - An animal that was seen, though it's recorded as sold or dead, counts as seen until you say that it left afterwards. A write-off lapses if the animal turns up. If another tab changes the station while you're being asked about a write-off, nothing is written off, and you're told.
 - Transfers happened between the musters. An animal found where it started, anywhere that a transfer or a whole mob's move took it, or in a paddock that one of its transfers names as From, blames no fence. Unless that's where it was expected, it's listed under "Back where they were". One found somewhere else counts against the fence between there and its last recorded paddock, if they share one.
@@ -209,7 +212,7 @@ The proofs start at the rows that were read from each list, and end at the figur
 **Leaving the books**
 
 - An animal leaves the books only by a recorded sale or death, your write-off, or your saying that it's a neighbour's. A sale, a death or a write-off does take an unseen animal off. One of yours that was seen stays until you say that it left afterwards. An animal is only retagged if a decision says so.
-- Nothing on the page can add a write-off without a yes to the "Write off" dialog, except opening a backup, Undo and Redo. That the animals written off are the ones you ticked is only tested, and so is what Undo and Redo bring back. A backup, and what the browser has saved, are taken on trust.
+- Nothing on the page can add a write-off without a yes to the "Write off" dialog, except opening a backup, Undo and Redo. Changing the year or a list can only carry over one that was already made. That the animals written off are the ones you ticked is only tested, and so is what Undo and Redo bring back. A backup, and what the browser has saved, are taken on trust.
 
 **The fences**
 
@@ -239,7 +242,8 @@ The proofs start at the rows that were read from each list, and end at the figur
 - A likely match has always passed a check for a different coat or side. The check itself is only tested, and misses some: it takes a white cow for a black one (REVIEWS.md).
 - The herd list has just the animals that are seen, missing or not mustered. The tag, paddock, description, status and note on each line are only tested.
 - Next season is made with the same map, and no sales, deaths, transfers, mob moves, ticks or decisions. That a new season or station is saved as it was made, with none of the old ticks, write-offs or other decisions, is only tested.
-- If you change the year and keep what was settled, nothing else that's saved changes, though ages and calves are worked out afresh. If you clear it, no tick, decision, "We moved" or fence result is left, and the lists and the map stay. That you're asked is only tested.
+- If you change the year and keep what was settled, no decision or "We moved" is made up, each is saved under the id that's worked out for its animal in the new year, and nothing else that's saved changes. A tagged animal's id stays the same. That an untagged animal's new id is its own and no other's is only tested.
+- If you clear it, no tick, decision, "We moved" or fence result is left, and the lists and the map stay. That you're asked is only tested.
 
 The claims about the "Write off" dialog rest on Stet's model of a page, which is experimental. No claim covers a call that panics.
 
@@ -257,7 +261,7 @@ The page is tested with 10,000 head, where a change took about half a second on 
 
 ## The code
 
-In site/src, rules/ has the rules and their claims, with no page in them. Start at herd.stet, and go on to droving.stet, which follows the mob moves. Every change to the station is a case in changes.stet. map/ works out the drawing, state.stet holds what's saved, and views/ has the screens.
+In site/src, rules/ has the rules and their claims, with no page in them. Start at herd.stet, and go on to droving.stet, which follows the mob moves. Every change to the station is a case in changes.stet, and new_year.stet carries the decisions to another year. map/ works out the drawing, state.stet holds what's saved, and views/ has the screens.
 
 The page uses Stet's look, data_table, zoomable, code_view's field, undo, uploads, icons, tabs, dialog, menus, toasts, tooltips and combobox. It leaves out these:
 

@@ -1,5 +1,6 @@
 // Every change that can be made to a station. They're values, so that one claim covers them all.
 import ./layout { Sides, Square }
+import ./new_year
 import ./paste { Source }
 import ./records { Decisions, Identity, Verdict, Year }
 import ./rulings { Question }
@@ -25,13 +26,15 @@ pub type Change =
   | set_fence_state(Sides, FenceState)
 
 pub fn apply(edit saved: Station, change: Change) {
-  // Outside a backup, a decision is only ever made by a change that names it and its animal.
-  claim change is :restore(_) or every id, verdict in saved.decisions.verdicts {
+  // Outside a backup, a decision is only ever made by a change that names it and its animal. A new
+  // year or list only carries over those that were made before, as the later claims say.
+  spec may_rename = change is :restore(_) | :set_year(_) | :set_list(_, _)
+  claim may_rename or every id, verdict in saved.decisions.verdicts {
     (old saved).decisions.verdicts.get(id) == verdict
       or (change is :rule_on(ids, given) and ids.has(id) and given == verdict)
   }
 
-  claim change is :restore(_) or every id, identity in saved.decisions.identities {
+  claim may_rename or every id, identity in saved.decisions.identities {
     (old saved).decisions.identities.get(id) == identity
       or (change is :identify(answers) and answers.has((id, identity)))
   }
@@ -47,7 +50,7 @@ pub fn apply(edit saved: Station, change: Change) {
 
   // A new year keeps everything that was settled or nothing, and never touches the lists or the
   // map.
-  claim if change is :set_year(year) { identical(saved, Station { ..old saved, year }) }
+  claim if change is :set_year(year) { new_year.is_carried(old saved, saved, year) }
   claim if change is :set_year_and_clear(year) {
     saved.year == year
       and not saved.has_anything_settled()
@@ -56,11 +59,19 @@ pub fn apply(edit saved: Station, change: Change) {
       and saved.width == (old saved).width
   }
 
+  claim if change is :set_list(_, _) {
+    new_year.is_carried(
+      Station { ..old saved, lists: saved.lists, is_example: false },
+      saved,
+      (old saved).year,
+    )
+  }
+
   match change {
     :start(other) => saved = Station { ..other, decisions: Decisions {} }
     :restore(backup) => saved = backup
     :rename(name) => saved.name = name
-    :set_year(year) => saved.year = year
+    :set_year(year) => new_year.carry_to(edit saved, year)
     :set_year_and_clear(year) => saved = Station {
       ..saved,
       year,
@@ -69,8 +80,13 @@ pub fn apply(edit saved: Station, change: Change) {
       late_transfers: Map(),
       fence_states: Map(),
     }
-    // Once a list has been changed, the station is the manager's own work.
-    :set_list(source, text) => (saved.lists[source], saved.is_example) = (text, false)
+    :set_list(source, text) => {
+      // Once a list has been changed, the station is the manager's own work.
+      (saved.lists[source], saved.is_example) = (text, false)
+
+      // It may have a line again that it lacked when the year was changed.
+      new_year.carry_to(edit saved, saved.year)
+    }
     :set_mustered(paddock, is_mustered) => saved.set_mustered(paddock, is_mustered)
     :paint(from, to, paddock) => saved.layout.paint(from, to, paddock)
     :set_width(width) => saved.width = width

@@ -767,7 +767,7 @@ fn Reader.start_of_move(self, from: Str, to: Str, names: PaddockNames) -> Text? 
 }
 
 // The id comes from the description and not the line, so that a decision about the animal stays
-// with it when other lines are added or removed.
+// with it when other lines are added or removed. new_year.stet follows it to another year.
 fn Reader.untagged_id(edit self, entry: Entry) -> Text {
   Traits { sex, born, markings } = entry.traits
   looks = "{@source.name} {entry.paddock} {sex?.name else ""} {born else 0} {markings}"
