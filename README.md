@@ -80,8 +80,19 @@ The tag comes first, and then the paddock unless there's a heading. The rest are
 - Below a heading, `101, heifer` is a heifer in that paddock, even if you have a Heifer paddock. `101, B` or `101, 7` is reported if you have a paddock of that name. Any other of your paddocks straight after the tag beats the heading, so `106, red` goes to a paddock called Red if you have one.
 - With no heading, `B17, bull` is reported as having no paddock, unless you have a Bull paddock.
 - A transfer that names two of your paddocks, such as `101, Bore, Heifer`, is reported.
-- Below a heading, `101, 5` and `1042, 2019` are one animal and its age. `7, 8` and `2001, 2002`, whose numbers are close, could be two tags and are reported. So is `7, 8, 9, 10`. Spaces between tags are always safe.
+- Below a heading, `101, 5` and `1042, 2019` are one animal and its age. `7, 8` and `2001, 2002`, whose numbers are close, could be two tags and are reported. So is `7, 8, 9, 10`.
 - `calf` or `bull calf` means born this year, unless it's about the calf of a `cow`. `in calf`, `with calf` and `red calf` are markings.
+
+### Runs of tags
+
+With no header row, a line can be a run of tags. Spaces between them are safest, and a run that follows its heading's colon is never read as ages.
+
+- Tags that all have a year in them, or all end in Y, are read just as Y101, Y102 and Y103 would be, and give no birth year. So `2019-001 2019-002`, `7/2021 8/2021` and `12Y, 13Y, 14Y` are runs, and below a heading `12Y, 13Y` is left out and reported. The year has to have four digits, and be set off by a dash or a slash.
+- A tag and then an age of another kind, such as `101 3y` or `101 7/2021`, are one animal, even if you meant two. `12Y 3y` is two, so write that animal as `12Y, cow, 3y`.
+- Any other run with a tag that could be an age, such as `101 12Y 13Y` or `101, 3y, 450`, is left out and reported. So is one such as `101, 102 103`.
+- With no heading, the cell after the first tag is its paddock. A new paddock that looks like that tag, as in `Y101, Y102`, is reported, unless it's a number of one or two digits. `Y101, 102` isn't reported.
+- `982 123456789012` is one electronic tag, in a run too. A tag such as `Y 104` needs commas round it, or a line of its own.
+- Tags that come after a paddock, a sex or a marking, as in `101, cow, 102`, are no run, and are taken for markings or an age.
 
 ### Transfers
 
@@ -138,6 +149,7 @@ With no header row, a plain number followed by words that aren't tags, with only
 - **An unseen animal is never written off automatically,** or counted as missing from a paddock that wasn't mustered.
 - **A recorded transfer is never evidence of a broken fence.**
 - **Changing the year never moves a decision to another animal,** and "Keep them" loses none.
+- **Every tag in a run of tags is counted as itself, or its line is reported.** "Runs of tags" says which lines are runs.
 
 Unseen cattle in an unmustered paddock are neither seen nor missing, so the first two rules need a third figure to hold together. The page shows those cattle as "not mustered" on the right of the sum, and leaves that term out when there are none.
 

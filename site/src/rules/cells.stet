@@ -61,15 +61,50 @@ pub fn has_digit(cell: Str) -> Bool { cell.bytes.any(c => digits.has(c)) }
 // electronic one may have a space after its maker's code. Two dashes or slashes make it a date.
 pub fn is_tag(cell: Str) -> Bool {
   if cell.cut(' ') is (prefix, some(rest)) {
-    is_electronic = prefix.size == 3 and rest.size == 12 and is_number(prefix) and is_number(rest)
     is_lettered = prefix.size <= 2 and prefix.bytes.all(c => c is 'A'..='Z' | 'a'..='z')
-    return is_electronic or (is_lettered and is_number(rest))
+    return is_electronic(cell) or (is_lettered and is_number(rest))
   }
 
   has_digit(cell)
     and cell.bytes.all(c => tag_characters.has(c))
     and cell.bytes.count(c => c is '-' | '/') <= 1
 }
+
+pub fn is_electronic(cell: Str) -> Bool {
+  (code, some(rest)) = cell.cut(' ') else return false
+  code.size == 3 and rest.size == 12 and is_number(code) and is_number(rest)
+}
+
+// "12Y" and "7/2021" have the looks of an age, but are tags beside others of their kind.
+pub fn is_series(tags: [Text]) -> Bool {
+  tags.size > 1
+    and (tags.all(tag => tag.lower_ascii().ends_with("y")) or tags.all(has_a_year))
+    and tags.all(is_tag)
+}
+
+// A plain number such as 2005 is only a number.
+fn has_a_year(tag: Text) -> Bool { not is_number(tag) and parts_of(tag).any(is_any_year) }
+
+// "2019-002" isn't a date, as "2019-02" and "2019/2020" are.
+pub fn is_serial(cell: Str) -> Bool {
+  parts = parts_of(cell)
+  parts.size > 1 and parts.any(part => part.size > 2 and not is_any_year(part))
+}
+
+fn parts_of(cell: Str) -> List<Text> {
+  cell.replace("/", "-").split('-').list().map(part => "{part}")
+}
+
+fn is_any_year(part: Text) -> Bool {
+  part.size == 4 and Year.of(part.parse_digits(10) else 0) is not none
+}
+
+// Whether two tags could be from one batch, as Y101 and Y102 could.
+pub fn are_alike(one: Str, other: Str) -> Bool {
+  is_series([one, other]) or (is_tag(one) and is_tag(other) and lettering(one) == lettering(other))
+}
+
+fn lettering(tag: Str) -> List<u8> { tag.upper_ascii().bytes.filter(c => not digits.has(c)) }
 
 pub fn is_number(cell: Str) -> Bool { not cell.is_empty() and cell.bytes.all(c => digits.has(c)) }
 
@@ -109,8 +144,8 @@ pub fn born_of(cell: Str, year: Int) -> Year? {
   if means_calf(word) { return Year.of(year) }
   if age_of(word) is some(age) { return Year.of(year - age) }
 
-  parts = word.replace("/", "-").split('-').list()
-  if not parts.all(is_number) { return none }
+  parts = parts_of(word)
+  if not parts.all(part => is_number(part)) { return none }
   born = try (try parts.first_where(part => part.size == 4)).to_int()
   if year - oldest_age <= born <= year { Year.of(born) } else { none }
 }

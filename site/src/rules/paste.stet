@@ -170,7 +170,7 @@ fn Reader.read_line(edit self, line: Str, edit names: PaddockNames) {
   if first.cut(':') is (name, some(rest)) and @is_heading(name, rest, filled) {
     if not line.has('\t') { @refuse_figures(filled[1..]) }
     @start_heading(name, edit names)
-    @add_run(words_of(rest) + filled[1..], edit names)
+    @add_run(joined(words_of(rest), cells.is_electronic) + filled[1..], edit names)
   } else if filled.size == 1
       and (names.has(first) or @is_in_a_headings_column(values))
       and @is_bare_heading(first, names) {
@@ -364,6 +364,25 @@ fn is_one_place(name: Str, names: PaddockNames) -> Bool {
 
 fn words_of(text: Str) -> List<Text> { text.words().list().map(word => "{word}") }
 
+// Puts together each two words that are one tag.
+fn joined(words: [Text], is_one_tag: fn(Str) -> Bool) -> List<Text> {
+  var found = List<Text>()
+  for word in words {
+    if found.last() is some(last) and is_one_tag("{last} {word}") {
+      found[found.size - 1].add(" {word}")
+    } else {
+      found.push(word)
+    }
+  }
+
+  found
+}
+
+// A line is only split at one kind of separator, so a cell may still hold several tags.
+fn pieces_of(cell: Str) -> List<Text> {
+  joined(words_of(cell.replace(",", " ").replace(";", " ")), cells.is_tag)
+}
+
 fn Reader.read_without_header(edit self, line: Str, filled: [Text], edit names: PaddockNames) {
   if filled is [only] and @may_be_a_numbered_paddock(line, only, names) {
     fail Unreadable {
@@ -378,15 +397,16 @@ fn Reader.read_without_header(edit self, line: Str, filled: [Text], edit names: 
   // "1042, 1200" could as well be a tag and a price, and would then sell the wrong animal.
   is_run = filled.size > 2
     and not line.has('\t')
-    and filled.all(cell => @is_only_a_tag(cell) and cell.size == filled[0].size)
+    and (cells.is_series(filled)
+      or filled.all(cell => @is_only_a_tag(cell) and cell.size == filled[0].size))
 
   if is_run {
     @refuse_figures(filled[1..])
     return @add_run(filled, edit names)
   }
 
-  if filled.get(1) is some(second)
-      and (@may_be_another_tag(second, names) or @may_be_low_tags(filled)) {
+  if filled is [first, second, ..]
+      and (@may_be_another_tag(first, second, names) or @may_be_low_tags(filled)) {
     @refuse_figures(filled[1..])
     fail Unreadable {
       message: "This could be several tags or one animal. Put spaces between tags, or add a header row.",
@@ -394,7 +414,23 @@ fn Reader.read_without_header(edit self, line: Str, filled: [Text], edit names: 
   }
 
   for cell in filled[1..] { @refuse_status(cell) }
-  @add(@entry_by_looks(filled, names), edit names)
+  entry = @entry_by_looks(filled, names)
+  may_be_a_run = @may_be_the_next_tag(entry, names)
+  @add(entry, edit names)
+  if may_be_a_run {
+    @report(
+      "This is taken as {filled[0]} in a new paddock, {filled[1]}. If they're both tags, put a heading such as “Bore:” before them."
+    )
+  }
+}
+
+// With no heading, the Y102 in "Y101, Y102" is read as a paddock. One is often called 7, and an
+// unknown one in the transfers is reported already.
+fn Reader.may_be_the_next_tag(self, entry: Entry, names: PaddockNames) -> Bool {
+  @source != :transfers
+    and cells.are_alike(entry.tag, entry.paddock)
+    and not is_short_name(entry.paddock)
+    and not names.has(entry.paddock)
 }
 
 // With no Status column, "missing" could also be said of an ear or a tag.
@@ -436,9 +472,21 @@ fn Reader.refuse_figures(self, later: [Text]) {
 // Reads a line that has only spaces between its parts.
 fn Reader.read_words(edit self, line: Str, edit names: PaddockNames) {
   words = words_of(line)
-  if words.all(word => @is_only_a_tag(word)) { return @add_run(words, edit names) }
+  if cells.is_series(words) or words.all(word => @is_only_a_tag(word)) {
+    return @add_run(joined(words, cells.is_electronic), edit names)
+  }
+
+  is_tag_and_age = words is [tag, age] and @is_age_after(tag, age)
+  if words.all(word => cells.is_tag(word)) and not is_tag_and_age {
+    fail Unreadable {
+      message: "This could be several tags, or one animal and its age. If they're all tags, give each a line of its own.",
+    }
+  }
+
   lacks_paddock = @source.needs_paddock and @heading is none
-  if lacks_paddock or words[1..].any(word => cells.has_digit(word) and not @is_an_age(word)) {
+  if lacks_paddock
+      or cells.is_series(words[..min(2, words.size)])
+      or words[1..].any(word => cells.has_digit(word) and not @is_an_age(word)) {
     fail Unreadable {
       message: "“{line}” needs commas between its parts, or a colon if it's a paddock.",
     }
@@ -470,19 +518,31 @@ fn phrases_of(words: [Text]) -> List<Text> {
   phrases
 }
 
-fn Reader.may_be_another_tag(self, cell: Str, names: PaddockNames) -> Bool {
-  is_paddock = @source.needs_paddock and (@heading is none or names.has(cell))
-  cells.is_tag(cell) and not is_paddock and not @is_an_age(cell)
+fn Reader.may_be_another_tag(self, first: Str, cell: Str, names: PaddockNames) -> Bool {
+  if not cells.has_digit(cell) or (@source.needs_paddock and names.has(cell)) { return false }
+  if pieces_of(cell) is [one, other, ..] and cells.is_tag(one) and cells.is_tag(other) {
+    return true
+  }
+
+  is_paddock = @source.needs_paddock and @heading is none
+  cells.is_tag(cell) and not is_paddock and not @is_age_after(first, cell)
 }
 
 // The 8 in "7, 8" has the shape of an age, and so has the 2002 in "2001, 2002".
 fn Reader.may_be_low_tags(self, filled: [Text]) -> Bool {
   [first, second, ..] = filled else return false
-  if @heading is none or not @is_an_age(second) { return false }
-  if not filled.all(cell => @is_only_a_tag(cell)) { return false }
+  if @heading is none or not @is_age_after(first, second) { return false }
+  if not filled.all(cell => pieces_of(cell).all(piece => cells.is_tag(piece))) { return false }
   tag = first.to_int() else return filled.size > 2
   filled.size > 2
     or (second.to_int() is some(next) and next - cells.oldest_age <= tag <= next + cells.oldest_age)
+}
+
+// Whether the cell straight after a tag is that animal's age, and not another tag.
+fn Reader.is_age_after(self, tag: Str, cell: Str) -> Bool {
+  @is_an_age(cell)
+    and not cells.is_series([tag, cell])
+    and not (cells.is_tag(cell) and cells.is_serial(cell))
 }
 
 fn Reader.is_an_age(self, cell: Str) -> Bool {
@@ -650,8 +710,8 @@ fn Reader.entry_by_looks(self, values: [Text], names: PaddockNames) -> Entry {
   if not @source.needs_paddock { return entry }
   for index, value in values[1..] {
     sex = cells.sex_of(value)
-    born = cells.born_of(value, @year)
-    if index == 0 and @is_its_paddock(value, names) {
+    born = if cells.is_series(values[..index + 2]) { none } else { cells.born_of(value, @year) }
+    if index == 0 and @is_its_paddock(value, sex is none and born is none, names) {
       entry.paddock = value
     } else if is_calf_at_foot(value, entry.traits) {
       markings.push(value)
@@ -681,12 +741,9 @@ fn is_calf_at_foot(cell: Str, so_far: Traits) -> Bool {
 }
 
 // Whether the cell after a tag is a paddock, which may be called Heifer, B or 7.
-fn Reader.is_its_paddock(self, cell: Str, names: PaddockNames) -> Bool {
-  if cells.sex_of(cell) is none and not @is_an_age(cell) {
-    return @heading is none or names.has(cell)
-  }
-
-  is_short = cell.size == 1 or (cell.size == 2 and cells.is_number(cell))
+fn Reader.is_its_paddock(self, cell: Str, is_nothing_else: Bool, names: PaddockNames) -> Bool {
+  if is_nothing_else { return @heading is none or names.has(cell) }
+  is_short = is_short_name(cell)
   if @heading is none { return is_short or names.has(cell) }
   if names.has(cell) and (is_short or @source == :transfers) {
     fail Unreadable {
@@ -696,6 +753,8 @@ fn Reader.is_its_paddock(self, cell: Str, names: PaddockNames) -> Bool {
 
   false
 }
+
+fn is_short_name(cell: Str) -> Bool { cell.size == 1 or (cell.size == 2 and cells.is_number(cell)) }
 
 fn Reader.add(
   edit self,
