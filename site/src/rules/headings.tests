@@ -1,7 +1,11 @@
 // An untagged animal or a note isn't a paddock, and takes no cattle from the heading above it.
-import ./fixtures { books, fences, paddocks, pasted }
+import ./cells { PaddockNames }
+import ./fixtures { TagList, books, fences, paddocks, pasted }
 import ./herd { Origin }
-import ./records { Traits }
+import ./known { Known }
+import ./layout { Layout }
+import ./paste { Sheet, Source }
+import ./records { Decisions, Entry, Records, Traits }
 import ./report { Report }
 
 fn with_third_line(line: Str) -> Report {
@@ -49,4 +53,149 @@ test "a note makes no paddock, and a line that does start one says so" {
     == if message.is_empty() { [] } else { [(3, "{message}")] }
   expect fences(report) == if paddock == "Creek" { ["Bore – Creek: 2"] } else { [] }
   expect not paddocks(report).has("Note")
+}
+
+// Reads a list on a station that has Bore, Creek, Ten Mile and P1, and gives its paddocks
+// afterwards.
+fn read_among_four(text: Str, source: Source) -> (Sheet, List<Text>) {
+  var names = PaddockNames()
+  for name in ["Bore", "Creek", "Ten Mile", "P1"] { _ = names.spell(name) }
+  known = Known { map: Layout {}, records: Records { year: 2026 }, decisions: Decisions {} }
+  sheet = paste.read(text, source, 2026, known, edit names)
+  (sheet, names.all())
+}
+
+table Piece | text: Str {
+  known     | "Creek"
+  unknown   | "Swamp"
+  heading   | "Swamp: "
+  moved     | "Bore to Swamp: "
+  colon     | ":"
+  comma     | ","
+  tab       | "\t"
+  space     | " "
+  tag       | " 101 "
+  total     | " Total-1 "
+  no_tag    | "no tag "
+  remark    | " gate open "
+  sex       | " cow "
+  status    | " missing"
+}
+
+// Each is two lines long, and leaves the cattle below it in Bore.
+const starts: List<Text> = ["Bore:\n7", "Tag, Sex\nBore:", "Bore:\nTag, Paddock"]
+
+test "a line that's reported as left out makes no paddock, and no animal or move" (
+  pieces: List<Piece>,
+  source: TagList,
+) {
+  for start in starts {
+    for size in 1..=pieces.size {
+      line = pieces[..size].map(it => "{it.text}").join("")
+      (sheet, names) = read_among_four("{start}\n{line}\n900", source)
+      if not sheet.problems.any(it => it.line == 3 and it.message.contains("left out")) { continue }
+      (without, names_without) = read_among_four("{start}\n\n900", source)
+      expect (line, names) == (line, names_without)
+
+      // The cattle below a heading that isn't one move are left out as well.
+      if sheet.problems.any(it => it.message.contains("isn't one move")) {
+        expect sheet.rows.all(row => row.line < 3)
+      } else {
+        expect (line, sheet.rows) == (line, without.rows)
+      }
+    }
+  }
+}
+
+test "a name, a colon and words start only a paddock that's known, and the report says which" {
+  source = each(Source.last_muster, :this_muster, :purchases, :transfers)
+  for start in starts {
+    for (name, starts_it) in [
+      ("Note", none), ("Swamp", none), ("creek pdk", "Creek"), ("P1", "P1"),
+    ] {
+      for words in ["gate was open", "2 gates open", "101 102 and a calf", "cows,,"] {
+        text = "{start}\n{name}: {words}\n900"
+        (sheet, names) = read_among_four(text, source)
+        expect (
+          text,
+          sheet.rows.filter(row => row.line >= 3).map(row => (row.id, row.entry.paddock)),
+        ) == (text, [("900", "{starts_it else "Bore"}")])
+        expect names.size == 4 and sheet.problems.map(it => it.line) == [3]
+        expect sheet.problems[0].message.contains(
+          if starts_it is some(paddock) { "starts {paddock}" } else { "left out" }
+        )
+      }
+    }
+  }
+}
+
+table Look | text: Str {
+  cow      | "cow"
+  steer    | "steer"
+  calf     | "bull calf"
+  age      | "3y"
+  year     | "2019"
+  colour   | "red"
+  weight   | "450kg"
+  marking  | "NLIS"
+}
+
+test "an untagged animal is read as it would be with commas, and never as a heading" (
+  looks: List<Look>,
+  source: TagList,
+) {
+  start = each("Bore:\n7", "\n")
+  paddock = each("", "Creek", "Ten Mile")
+  status = if source == :this_muster { each("", "not seen") } else { "" }
+  parts = (["{paddock}"] + looks.map(it => "{it.text}") + ["{status}"]).filter(
+    part => not part.is_empty()
+  )
+  for opening in ["no tag", "No Tag", "untagged"] {
+    (wanted, wanted_names) = read_among_four("{start}\n{opening}, {parts.join(", ")}\n900", source)
+    for line in ["{opening} {parts.join(" ")}", "{opening}: {parts.join(" ")},"] {
+      (sheet, names) = read_among_four("{start}\n{line}\n900", source)
+      expect (line, names.size) == (line, 4)
+
+      // It takes commas to make a new paddock of a word.
+      if wanted_names.size > 4 {
+        expect sheet.problems.any(it => it.line == 3)
+      } else {
+        expect (line, sheet.rows) == (line, wanted.rows)
+        expect sheet.problems.map(it => it.line) == wanted.problems.map(it => it.line)
+      }
+    }
+  }
+}
+
+test "it's that animal below a header row too, and with a colon or only some of its commas" {
+  (line, traits) = each(
+    ("no tag calf", Traits { born: 2026 }),
+    ("no tag: red", Traits { markings: "red" }),
+    ("Untagged - calf", Traits { born: 2026 }),
+    ("untagged:", Traits {}),
+    ("no tag cow in calf", Traits { sex: :cow, markings: "in calf" }),
+  )
+
+  for start in starts {
+    (sheet, _) = read_among_four("{start}\n{line}\n900", :this_muster)
+    expect sheet.problems == []
+      and sheet.rows.filter(row => row.line >= 3).map(row => row.entry)
+        == [Entry { tag: "", paddock: "Bore", traits }, Entry { tag: "900", paddock: "Bore" }]
+  }
+
+  expect read_among_four("Bore:\nno tag cow, red, white face", :this_muster)
+    == read_among_four("Bore:\nno tag, cow, red, white face", :this_muster)
+  expect read_among_four("No Tagged Hill\n900", :last_muster).0.rows.map(row => row.entry.paddock)
+    == ["No Tagged Hill"]
+}
+
+test "a name with no colon is reported just if it's new in this season's list" {
+  report = pasted(
+    "Old\n101\nEmpty:",
+    "{each("", "Tag")}\nRidge\nold paddock\nEmpty\nBought\nSwamp\n101\nSwamp\nDam:\nDam\nPaddock: Hill\nLater\nLater:",
+    others: [(:purchases, "Bought\n102"), (:transfers, "Old\n102")],
+  )
+
+  expect report.problems_in(:this_muster).map(it => it.line) == [6, 12]
+  expect report.problem_count() == 2 and report.animals[0].paddock() == "Swamp"
 }
