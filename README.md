@@ -136,6 +136,9 @@ With no header row, a plain number followed by words that aren't tags, with only
 
 - `Paddock: 3` or `Pdk: 3`, alone on a line of any list, means `3:`. The name may be in the next cell. If it ends in two tags or has a colon, it isn't taken for a name, so `Paddock: 101 102` is two animals in a paddock called Paddock.
 - `101-105` is one tag, as `21-104` is, and not a range. `Steers:` makes a paddock, and a row with only a paddock is a heading and not an untagged animal.
+- A name and a colon, followed by words that aren't all tags, is reported and adds no cattle. If it's already one of your paddocks, as in `Ridge: gate was open`, it starts that paddock, and the report says so. Otherwise, as in `Note: gate was open`, it's left out, and the cattle below it stay under the heading before. `Note:` by itself, or `Note: 5`, is still a paddock, and isn't reported.
+- A name with no colon starts a paddock, even if it's a note such as `gate was open`. In this season's list it's reported, unless it's on the map, in last season's list or the purchases, or higher up. In last season's list and the purchases it isn't reported.
+- A line that starts with the words `no tag` or `untagged` is never a heading. It's that animal, with each word taken as a cell, so `no tag calf` is `no tag, calf`, and `Untagged: 3` is one animal aged 3. Without a comma, only a paddock that you already have is read as one. Below a header row, such words are told by their looks if they're alone on the line, and are reported if they share the Tag cell of a longer row. Other wordings, such as `cleanskin` or `lost tag calf`, are taken for names.
 - A paddock's name needs a colon if it has a digit in it. In a muster or the purchases with no header row, a line with no comma, tab or colon is left out and reported if it's `No` and a number, or a plain number followed only by words of which none is a sex or an age. That's `No 3` or `12 Mile`, and also `106 red`, so write that animal as `106, red`. Until you mend the line, the cattle below it stay under the heading before.
 - `105 cow red` and `Y 107` are animals. So are `7 Bull Run` and `P1` with no colon, but if the map or an earlier line has a paddock of that name, they're reported.
 - `Cows` or `Steers` with no colon is reported, unless you have such a paddock. Below a header row, a new name by itself is only a heading in the first, the Tag or the Paddock column.
@@ -150,6 +153,7 @@ With no header row, a plain number followed by words that aren't tags, with only
 - **A recorded transfer is never evidence of a broken fence.**
 - **Changing the year never moves a decision to another animal,** and "Keep them" loses none.
 - **Every tag in a run of tags is counted as itself, or its line is reported.** "Runs of tags" says which lines are runs.
+- **A line that's reported as left out makes no paddock.**
 
 Unseen cattle in an unmustered paddock are neither seen nor missing, so the first two rules need a third figure to hold together. The page shows those cattle as "not mustered" on the right of the sum, and leaves that term out when there are none.
 

@@ -31,6 +31,19 @@ pub fn says_no_tag(cell: Str) -> Bool { no_tag_words.has(cell.lower_ascii()) }
 
 pub fn means_no_tag(cell: Str) -> Bool { says_no_tag(cell) or blanks.has(cell.lower_ascii()) }
 
+const punctuation = ascii_set(" :;,.-")
+
+// The "calf" in "no tag calf" or "Untagged: calf". It's none for those words by themselves.
+pub fn after_no_tag(cell: Str) -> Text? {
+  if is_tag(cell) or says_no_tag(cell) { return none }
+  text = cell.words().list().join(" ")
+  start = try ["no tag", "untagged"].first_where(words => text.lower_ascii().starts_with(words))
+  rest = text[start.size..]
+  if rest.chars.first() is some(c) and (unicode.is_letter(c) or c.is_digit()) { return none }
+  description = rest[rest.bytes.skip(0, punctuation)..]
+  description.strip_suffix(":") else description
+}
+
 pub fn status_of(cell: Str) -> Status {
   match cell.lower_ascii() {
     "missing" | "missed" | "not seen" | "unseen" | "not found" | "absent" => :missing
@@ -195,6 +208,16 @@ pub fn PaddockNames.spell(edit self, typed: Str) -> Text {
 pub fn PaddockNames.has(self, typed: Str) -> Bool { @find(typed) is not none }
 
 pub fn PaddockNames.find(self, typed: Str) -> Text? { @spellings.get(key_of(typed)) }
+
+// The longest name counts, and it may have "paddock" after it. It's 0 if they start with none.
+pub fn PaddockNames.words_in_name_at_start(self, words: [Text]) -> Int {
+  longest = @all().map(name => name.words().list().size).max() else return 0
+  for count in reverse 1..=min(longest + 1, words.size) {
+    if @has(words[..count].join(" ")) { return count }
+  }
+
+  0
+}
 
 pub fn PaddockNames.count(self) -> Int { @spellings.size }
 

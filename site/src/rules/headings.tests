@@ -70,6 +70,7 @@ table Piece | text: Str {
   unknown   | "Swamp"
   heading   | "Swamp: "
   moved     | "Bore to Swamp: "
+  only_from | "From Bore:"
   colon     | ":"
   comma     | ","
   tab       | "\t"

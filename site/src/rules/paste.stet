@@ -157,9 +157,16 @@ fn Reader.read_line(edit self, line: Str, edit names: PaddockNames) {
   refuse_total(line)
   split_line = split(line)
   if @source == :mob_moves { return @read_mob_row(split_line, names) }
-  values = if paddock_labelled(split_line) is some(name) { ["{name}:"] } else { split_line }
+  labelled = paddock_labelled(split_line)
+  values = if labelled is some(name) { ["{name}:"] } else { split_line }
   filled = values.filter(value => not value.is_empty())
   first = filled.first() else return
+  if labelled is none
+      and cells.after_no_tag(first) is some(description)
+      and (@columns is none or (filled.size == 1 and @is_in_a_headings_column(values))) {
+    return @read_untagged(line, words_of(description), filled[1..], edit names)
+  }
+
   columns = @columns_named_by(values)
   if columns.has(:tag) and not cells.is_tag(first) and not @is_an_animal(values, columns, names) {
     @columns = columns
@@ -167,14 +174,19 @@ fn Reader.read_line(edit self, line: Str, edit names: PaddockNames) {
   }
 
   refuse_count(first.cut(':').0)
-  if first.cut(':') is (name, some(rest)) and @is_heading(name, rest, filled) {
+  if first.cut(':') is (name, some(rest)) and @is_heading(name, rest, values, names) {
     if not line.has('\t') { @refuse_figures(filled[1..]) }
-    @start_heading(name, edit names)
-    @add_run(joined(words_of(rest), cells.is_electronic) + filled[1..], edit names)
+    @read_heading(name, joined(words_of(rest), cells.is_electronic) + filled[1..], edit names)
   } else if filled.size == 1
       and (names.has(first) or @is_in_a_headings_column(values))
       and @is_bare_heading(first, names) {
+    may_be_a_note = @source == :this_muster and not names.has(first)
     @start_heading(first, edit names)
+    if may_be_a_note {
+      @report(
+        "“{first}” is taken as a new paddock. If it is one, put a colon after it. If it's a note, take it out."
+      )
+    }
   } else if @columns is some(named) {
     from: Text = @from_cell(values, named)
     day = cells.day_of(cell_under(:date, values, named))
@@ -291,11 +303,23 @@ fn paddock_labelled(values: [Text]) -> Text? {
   if ends_in_tags or name.has(':') { none } else { name }
 }
 
-// A heading ends in a colon, after which its tags may follow. A colon after a tag doesn't make one.
-fn Reader.is_heading(self, name: Str, rest: Str, filled: [Text]) -> Bool {
-  is_alone = rest.is_blank() and filled.size == 1
+// A heading ends in a colon, after which its tags or a note may follow. A colon after a tag doesn't
+// make one.
+fn Reader.is_heading(self, name: Str, rest: Str, values: [Text], names: PaddockNames) -> Bool {
+  if name.is_blank() { return false }
+  is_only_cell = values.count(value => not value.is_empty()) == 1
+  if rest.is_blank() and is_only_cell { return true }
   has_tags = not rest.is_blank() and words_of(rest).all(cells.is_tag)
-  not name.is_blank() and (is_alone or (@columns is none and (has_tags or not cells.is_tag(name))))
+  if not has_tags and cells.is_tag(name) and not names.has(name) { return false }
+  columns = @columns else return true
+
+  // Below a header row only a note may follow, and a paddock's name may have a colon in it.
+  if has_tags or rest.is_blank() or names.has("{name}:{rest}") { return false }
+  if is_only_cell {
+    @is_in_a_headings_column(values)
+  } else {
+    columns[0] == :tag and not values[0].is_empty()
+  }
 }
 
 // A cell that's alone in another column is a note, or the markings of an animal with no tag.
@@ -314,30 +338,46 @@ fn Reader.is_bare_heading(self, cell: Str, names: PaddockNames) -> Bool {
   not describes_an_animal or cell.lower_ascii().ends_with(" paddock")
 }
 
+// A name that's followed by anything but tags may be a note's, so it makes no new paddock.
+fn Reader.read_heading(edit self, title: Str, tags: [Text], edit names: PaddockNames) {
+  refuse_unless_tags(tags) catch Unreadable(e) {
+    if not @source.needs_paddock { fail e }
+    heading = @heading_titled(title, names) else fail e
+    paddock = names.find(heading.paddock) else fail e
+    @heading = Heading { ..heading, paddock }
+    return @report("{e.message} This line starts {paddock}, but adds no cattle.")
+  }
+
+  @start_heading(title, edit names)
+  @add_run(tags, edit names)
+}
+
 fn Reader.start_heading(edit self, title: Str, edit names: PaddockNames) {
   // A heading in the sales may be a buyer, who mustn't be taken for one of the paddocks.
   if not @source.needs_paddock { return }
 
   // If this one can't be read, the cattle below it mustn't go where the last heading said.
   @heading = none
-  if @source != :transfers or is_one_place(title, names) {
-    @heading = Heading { paddock: paddock_named(title, edit names) }
-    return
-  }
+  heading = @heading_titled(title, names)
+    else fail Unreadable { message: "“{title}” isn't one move. Write it like “Bore to Creek:”." }
+  @heading = Heading { ..heading, paddock: paddock_named(heading.paddock, edit names) }
+}
 
+// Its paddock is as it was typed. It's none for a heading in the transfers that isn't one move.
+fn Reader.heading_titled(self, title: Str, names: PaddockNames) -> Heading? {
+  if @source != :transfers or is_one_place(title, names) { return Heading { paddock: title } }
   words = words_of(title)
   start = if words[0].lower_ascii() == "from" { 1 } else { 0 }
-  is_only_a_start = names.has(words[start..].join(" "))
+  if names.has(words[start..].join(" ")) { return none }
   for at in start..words.size - 1 {
-    if is_only_a_start or words[at].lower_ascii() != "to" { continue }
+    if words[at].lower_ascii() != "to" { continue }
     (from, to) = (words[start..at].join(" "), words[at + 1..].join(" "))
     if is_one_place(from, names) and is_one_place(to, names) {
-      @heading = Heading { paddock: paddock_named(to, edit names), from, is_move: true }
-      return
+      return Heading { paddock: to, from, is_move: true }
     }
   }
 
-  fail Unreadable { message: "“{title}” isn't one move. Write it like “Bore to Creek:”." }
+  none
 }
 
 // This is more than the map has squares. Thousands would freeze the page, and only come of taking
@@ -499,16 +539,39 @@ fn Reader.read_words(edit self, line: Str, edit names: PaddockNames) {
     }
   }
 
-  // A status is one word or two.
-  for start in max(1, words.size - 2)..words.size { @refuse_status(words[start..].join(" ")) }
-  @add(@entry_by_looks(phrases_of(words), names), edit names)
+  @refuse_final_status(words[1..])
+  @add(@entry_by_looks([words[0]] + phrases_of(words[1..]), names), edit names)
 }
 
-// "calf" goes with the word before it, as in "bull calf" or "in calf", unless that's the tag.
+// Reads a line such as "no tag steer 3y, black" as if it had all its commas. Only a paddock that's
+// known can be told from the other `words`.
+fn Reader.read_untagged(
+  edit self,
+  line: Str,
+  words: [Text],
+  later: [Text],
+  edit names: PaddockNames,
+) {
+  paddock_ends = names.words_in_name_at_start(words)
+  if @source.allows_untagged and @heading is none and paddock_ends == 0 and not words.is_empty() {
+    fail Unreadable { message: about_no_paddock }
+  }
+
+  @refuse_final_status(words)
+  parts = ["no tag", words[..paddock_ends].join(" ")] + phrases_of(words[paddock_ends..]) + later
+  @read_without_header(line, parts.filter(part => not part.is_empty()), edit names)
+}
+
+// A status is one word or two.
+fn Reader.refuse_final_status(self, words: [Text]) {
+  for start in max(0, words.size - 2)..words.size { @refuse_status(words[start..].join(" ")) }
+}
+
+// "calf" goes with the word before it, as in "bull calf" or "in calf".
 fn phrases_of(words: [Text]) -> List<Text> {
   var phrases = List<Text>()
   for word in words {
-    if phrases.size > 1 and cells.means_calf(word) {
+    if not phrases.is_empty() and cells.means_calf(word) {
       phrases[phrases.size - 1].add(" {word}")
     } else {
       phrases.push(word)
@@ -554,11 +617,16 @@ fn Reader.is_only_a_tag(self, cell: Str) -> Bool {
   cells.is_tag(cell) and (cell.to_int() is not none or cells.born_of(cell, @year) is none)
 }
 
-fn Reader.add_run(edit self, tags: [Text], edit names: PaddockNames) {
-  if tags.first_where(tag => not cells.is_tag(tag)) is some(odd) {
-    fail Unreadable { message: "“{odd}” isn't a tag." }
+fn refuse_unless_tags(tags: [Text]) {
+  for tag in tags {
+    if not cells.is_tag(tag) { fail Unreadable { message: "“{tag}” isn't a tag." } }
+    refuse_count(tag)
   }
+}
 
+// A line is left out whole or not at all, so every tag is checked before any is added.
+fn Reader.add_run(edit self, tags: [Text], edit names: PaddockNames) {
+  refuse_unless_tags(tags)
   for tag in tags { @add(Entry { tag, paddock: "" }, edit names) }
 }
 
@@ -756,6 +824,8 @@ fn Reader.is_its_paddock(self, cell: Str, is_nothing_else: Bool, names: PaddockN
 
 fn is_short_name(cell: Str) -> Bool { cell.size == 1 or (cell.size == 2 and cells.is_number(cell)) }
 
+const about_no_paddock = "This has no paddock. Put a line such as “Bore:” above it."
+
 fn Reader.add(
   edit self,
   take typed: Entry,
@@ -783,8 +853,7 @@ fn Reader.add(
   entry.paddock = if not @source.needs_paddock {
     ""
   } else if entry.paddock.is_empty() {
-    @heading?.paddock
-      else fail Unreadable { message: "This has no paddock. Put a line such as “Bore:” above it." }
+    @heading?.paddock else fail Unreadable { message: about_no_paddock }
   } else {
     paddock_named(entry.paddock, edit names)
   }

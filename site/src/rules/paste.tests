@@ -27,7 +27,10 @@ test "one animal, written in several ways" {
     "tag;sex;born;markings\rBore:\r1042;cow;2019;red;torn ear",
   )
   sheet = sheet_of(text)
-  expect sheet.rows.map(row => row.entry) == [red_cow] and sheet.problems == []
+  expect sheet.rows.map(row => row.entry) == [red_cow]
+
+  // With no colon, a new paddock could be a note.
+  expect sheet.problems.map(it => it.line) == if text.starts_with("Bore\r") { [1] } else { [] }
 }
 
 test "bare tags go under the heading above them" {
@@ -168,7 +171,7 @@ const beasts: List<Text> = [
 
 type Jotting = heading(u8, has_colon: Bool) | total(u8) | beast(u8)
 
-test "a typed list has just the cattle that were written, each under its heading unless that's reported" (
+test "a typed list has just the cattle that were written, each under its heading unless that's left out" (
   jottings: List<Jotting>,
 ) {
   var text = "Home:", paddock: Text = "Home", wanted = List<Text>()
@@ -179,7 +182,9 @@ test "a typed list has just the cattle that were written, each under its heading
       :heading(kind, has_colon) => {
         title = titles[Int(kind) % titles.size]
         text.add("\n{title}{if has_colon { ":" } else { "" }}")
-        if has_colon or not refused_lines(text, source: source).has(line) { paddock = title }
+        is_left_out = sheet_of(text, source: source).problems
+          .any(it => it.line == line and it.message.ends_with("left out."))
+        if has_colon or not is_left_out { paddock = title }
       }
       :total(kind) => {
         text.add("\n{totals[Int(kind) % totals.size]}")
