@@ -1,5 +1,6 @@
-import ./fixtures { sheet_of, three_in_a_row }
+import ./fixtures { pasted, sheet_of, three_in_a_row }
 import ./records { Decisions, Records, Roll }
+import ./report { Report }
 
 fn roll_of(text: Str) -> Roll { Map.of(sheet_of(text).rows, row => (row.id, row.entry)) }
 
@@ -77,4 +78,34 @@ test "only markings that agree make a likely match" {
 
   rest = "Bore, cow, 2020, bob tail, white star"
   expect suggested("1, {rest}, {before}", "9, {rest}, {now}") == [wanted]
+}
+
+fn with_markings(before: Str, now: Str) -> Report {
+  pasted("Bore:\n101, cow, 2019, {before}\n102", "Bore:\n900, cow, 2019, {now}\n102")
+}
+
+test "no match is likely where each has a colour or a side that the other lacks" {
+  (before, now) = each(
+    ("white, horned, bob tail", "black, horned, bob tail"),
+    ("brindled, horned, bob tail", "black, horned, bob tail"),
+    ("red, black nose, horned", "grey, black nose, horned"),
+    ("red, left ear notch, right horn broken", "red, right ear notch, left horn broken"),
+  )
+
+  report = with_markings(before, now)
+  expect report.suggestions.map(it => it.is_likely) == [false]
+  expect report.absences.map(it => it.reason) == [:missed] and report.problem_count() == 0
+}
+
+test "one is still likely where a description only says more, or says the same another way" {
+  (before, now) = each(
+    ("red, white face, horned, bob tail", "red, horned, bob tail"),
+    ("red, left ear notch, right horn broken", "red, left ear notch, right horn broken"),
+    ("red, left ear notch, right horn broken", "Right horn broken, notched left ear, red"),
+    ("brindled, horned, bob tail", "brindle, horned, bob tail"),
+  )
+
+  report = with_markings(before, now)
+  expect report.suggestions.map(it => it.is_likely) == [true]
+  expect report.absences.map(it => it.reason) == [:lost_tag] and report.problem_count() == 0
 }
