@@ -109,3 +109,64 @@ test "one is still likely where a description only says more, or says the same a
   expect report.suggestions.map(it => it.is_likely) == [true]
   expect report.absences.map(it => it.reason) == [:lost_tag] and report.problem_count() == 0
 }
+
+// A marking, with the colour and the side that a stockman would say that it names.
+table Mark   | text: Str           | colour: Str | side: Str {
+  white      | "white"             | "white"     | ""
+  white_face | "White-faced"       | "white"     | ""
+  black      | "black"             | "black"     | ""
+  black_nose | "(black nose)"      | "black"     | ""
+  red        | "red."              | "red"       | ""
+  gray       | "gray"              | "grey"      | ""
+  grey       | "grey"              | "grey"      | ""
+  brindle    | "brindle"           | "brindle"   | ""
+  brindled   | "Brindled"          | "brindle"   | ""
+  yellow     | "yellow"            | "yellow"    | ""
+  left_ear   | "left ear notch"    | ""          | "left ear"
+  left_ears  | "torn LEFT-ear"     | ""          | "left ear"
+  right_ear  | "right ear notch"   | ""          | "right ear"
+  left_horn  | "left horn broken"  | ""          | "left horn"
+  right_horn | "right horn broken" | ""          | "right horn"
+  lame       | "lame"              | ""          | ""
+}
+
+fn has_more(one: [Mark], other: [Mark], named: fn(Mark) -> Text) -> Bool {
+  one.any(mark => not named(mark).is_empty() and other.all(it => named(it) != named(mark)))
+}
+
+fn expect_likely_unless_they_differ(before: [Mark], now: [Mark], separator: Str) {
+  // These are enough to outweigh any difference.
+  shared = "horned, bob tail, scar, rump, star, socks, blind, quiet, tall, lean, wart"
+  (was, is_now) = (before.map(it => "{it.text}"), now.map(it => "{it.text}"))
+  report = with_markings("{shared}, {was.join(separator)}", "{is_now.join(separator)}, {shared}")
+  colours_differ = has_more(before, now, it => it.colour) and has_more(now, before, it => it.colour)
+  sides_differ = has_more(before, now, it => it.side) and has_more(now, before, it => it.side)
+  expect (was, is_now, report.suggestions.map(it => it.is_likely))
+    == (was, is_now, [not colours_differ and not sides_differ])
+}
+
+test "a close match is likely just if they don't each name a colour or a side of their own" (
+  before: List<Mark>,
+  now: List<Mark>,
+) {
+  expect_likely_unless_they_differ(before, now, each(", ", " ", "/", " and "))
+}
+
+test "so it is for every two markings, beside any that both have" {
+  for both in Mark.all {
+    for one in Mark.all {
+      for other in Mark.all {
+        expect_likely_unless_they_differ([both, one], [other, both], ", ")
+      }
+    }
+  }
+}
+
+test "a side goes with its next word, though the line had no commas" {
+  report = pasted(
+    "Bore:\n101 cow 2019 red left ear notch right horn broken",
+    "Bore:\n900 cow 2019 red right ear notch left horn broken",
+  )
+
+  expect report.suggestions.map(it => (it.candidates.size, it.is_likely)) == [(1, false)]
+}
