@@ -167,7 +167,9 @@ Where the brief is silent, the page works like this:
 - An animal that was seen, though it's recorded as sold or dead, counts as seen until you say that it left afterwards. A write-off lapses if the animal turns up. If another tab changes the station while you're being asked about a write-off, nothing is written off, and you're told.
 - Transfers happened between the musters. An animal found where it started, anywhere that a transfer or a whole mob's move took it, or in a paddock that one of its transfers names as From, blames no fence. Unless that's where it was expected, it's listed under "Back where they were". One found somewhere else counts against the fence between there and its last recorded paddock, if they share one.
 - Fences are ranked by how many head crossed them, and then shortest first.
-- A match is "likely" only if it shares markings, has no other coat colour and no mark on the other side, and has no close rival on either side among the three best that are shown. Nothing is matched until you accept it.
+- A match is "likely" only if it shares markings, and has no close rival on either side among the three best that are shown. Nothing is matched until you accept it.
+- It isn't likely if each description names a colour that the other doesn't, anywhere in its markings, or a side that the other doesn't. It may still be offered. A side is `left` or `right` with the next word, as in `left ear`, passing over commas and small words such as `of`.
+- The colours are black, blue, brindle or brindled, brown, chestnut, chocolate, cream, dun, fawn, ginger, gold, green, grey or gray, honey, orange, pink, purple, red, roan, silver, tan, white and yellow. No other word counts, such as `blk`, `reddish` or `nearside`. One description may say more than the other, so `red, white face` can still be likely for `red`, and even `black, white face` for `white`.
 - Completeness is by mark and recapture, with a 95% Wilson interval. It counts likely matches as found, and an animal that's written off as not found. Last season's muster isn't judged in a paddock where it saw nothing, or where any animal is listed as `Not mustered`.
 
 ### Times missed
@@ -255,7 +257,7 @@ The proofs start at the rows that were read from each list, and end at the figur
 **Matches and the herd list**
 
 - A suggested match is always an unseen animal, and never one of the other sex or more than two years apart in age, where both are known.
-- A likely match has always passed a check for a different coat or side. The check itself is only tested, and misses some: it takes a white cow for a black one (REVIEWS.md).
+- A likely match has always passed the check for different colours and sides. The check itself is only tested.
 - The herd list has just the animals that are seen, missing or not mustered. The tag, paddock, description, status and note on each line are only tested.
 - Next season is made with the same map, and no sales, deaths, transfers, mob moves, ticks or decisions. That a new season or station is saved as it was made, with none of the old ticks, write-offs or other decisions, is only tested.
 - If you change the year and keep what was settled, no decision or "We moved" is made up, each is saved under the id that's worked out for its animal in the new year, and nothing else that's saved changes. A tagged animal's id stays the same. That an untagged animal's new id is its own and no other's is only tested.

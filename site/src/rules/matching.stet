@@ -21,6 +21,12 @@ const coats: List<Text> = [
   "black", "brindle", "brown", "cream", "dun", "grey", "red", "roan", "tan",
 ]
 
+// Unlike a coat, one of these may be anywhere on the animal.
+const colours: List<Text> = coats + [
+  "white", "blue", "chestnut", "chocolate", "fawn", "ginger", "gold", "green", "honey", "orange",
+  "pink", "purple", "silver", "yellow",
+]
+
 const sides: List<Text> = ["left", "right"]
 
 pub data Candidate { former: Animal, score: Int, shared_words: List<Text> }
@@ -178,10 +184,36 @@ fn score_markings(before: [Text], now: [Text], weights: Map<Text, Int>) -> Int {
   score - (min(before.size, now.size) - shared)
 }
 
-// Whether the two have different coats, or are marked on opposite sides.
+// Whether each names a colour that the other doesn't, or a side that the other doesn't.
 fn markings_clash(one: Traits, other: Traits) -> Bool {
-  (before, now) = (words_in(one.markings), words_in(other.markings))
-  disagree(before, now, coats) or disagree(before, now, sides)
+  (before, now) = (words_in_order(one.markings), words_in_order(other.markings))
+  each_has_its_own(before.filter(word => colours.has(word)), now.filter(word => colours.has(word)))
+    or each_has_its_own(sides_in(before), sides_in(now))
+}
+
+fn each_has_its_own(before: [Text], now: [Text]) -> Bool {
+  before.any(it => not now.has(it)) and now.any(it => not before.has(it))
+}
+
+// A side goes with the next word, as in "left ear". A line that was typed with no commas has one
+// after every word, so a comma doesn't part them.
+fn sides_in(words: [Text]) -> List<Text> {
+  var found = List<Text>()
+  for at, word in words {
+    if sides.has(word) { found.push("{word} {words.get(at + 1) else ""}") }
+  }
+
+  found
+}
+
+// Any punctuation ends a word here, so that "red-brown" names two colours.
+fn words_in_order(markings: Str) -> List<Text> {
+  var spaced = ""
+  for c in markings.chars {
+    spaced.push_char(if unicode.is_letter(c) or c.is_digit() { c } else { ' ' })
+  }
+
+  spaced.words().list().map(stem).filter(word => not filler_words.has(word))
 }
 
 // Whether each description names one of the choices, and they have none in common.
@@ -244,6 +276,7 @@ fn words_in(markings: Str) -> List<Text> {
 pub fn stem(typed: Str) -> Text {
   word =
     unicode.lower(typed).replace(",", "").replace(".", "").replace(";", "").replace("gray", "grey")
+  if word == "brindled" { return "brindle" }
   if word.size <= 3 { return word }
   word.strip_suffix("ed") else word.strip_suffix("s") else word
 }
