@@ -166,3 +166,19 @@ test "a mob move from an empty paddock is named among the lines that can't be re
       "Line 2: “winter” isn't a date such as 5/3/2026. It was left out.",
     ]
 }
+
+test "a note, a count and a new paddock with no colon are each shown by their line" {
+  tab = open_with(
+    "Bore: 2 101 102 103\nRidge:",
+    "Bore: 103\nNote: gate was open\nRidge: gate was open\n101\nSwamp\nno tag calf",
+  )
+
+  tab.type("Sales", "102\n2 head")
+  expect tab.texts(css(".problems li")) == [
+    "Line 2: “gate” isn't a tag. It was left out.",
+    "Line 3: “gate” isn't a tag. This line starts Ridge, but adds no cattle.",
+    "Line 5: “Swamp” is taken as a new paddock. If it is one, put a colon after it. If it's a note, take it out.",
+    "Line 2: “2 head” could be a count, a date or a paddock. If 2 is a tag, put a comma after it. It was left out.",
+  ]
+  expect books_now(tab) == "4 1 1 3 1"
+}

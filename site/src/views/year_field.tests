@@ -173,3 +173,18 @@ test "so does one in a station or a backup that an earlier version saved" {
 
   expect_the_older_cow_stays_written_off(tab)
 }
+
+test "ten thousand untagged head keep their five thousand write-offs" {
+  set_time_limit(120s)
+  last = List.filled_by(10_000, n => "no tag cow {if n % 2 == 0 { 14 } else { 13 }}y")
+  var saved = mapped("Bore:\n101\n{last.join("\n")}", "Bore: 101")
+  for id, entry in saved.read().records.opening {
+    if entry.traits.born == 2011 { saved.decisions.verdicts[id] = :write_off }
+  }
+
+  tab = open_saved(saved)
+  keep_them_in(tab, "2025")
+  expect books_now(tab) == "10,001 0 5,000 1 5,000"
+  go_to(tab, "Herd")
+  expect Set.of(tab.texts(css("#herd tr:has(.ear-tag.absent) td:nth-child(4)"))) == Set.of(["2011"])
+}
