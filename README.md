@@ -8,11 +8,7 @@ It's written in Stet, whose pages are experimental. It has only been tried in Ch
     stet prove          # proves the claims
     stet test           # runs the tests, many of them in Chromium
     stet release        # writes the site to site/dist
-    slow/plant.py       # plants 60 mistakes, one at a time, to see that the tests catch them
-
-## An open question
-
-Should "Times missed" go up for an animal that's Not mustered? The ticket adds 1 "each season that the animal isn't seen", but the brief says that an animal is never counted as missing from an unmustered paddock. The page keeps the brief's rule, so that count stays as it was. Otherwise, after two seasons of leaving a paddock alone, its cattle would be "Presumed dead" the first time that they were missed.
+    slow/plant.py       # plants 68 mistakes, one at a time, to see that the tests catch them
 
 ## Using it
 
@@ -32,7 +28,7 @@ The menu saves and opens a backup. A list can be spreadsheet columns under a hea
     no tag, steer, 3y, black
     Y103 Y104 Y105
 
-A line that's unclear is left out and reported by its number.
+A line that the page can tell is unclear is reported by its number, and the report says if it was left out. It can't always tell, and the next section gives the limits.
 
 ## How the lists are read
 
@@ -82,6 +78,7 @@ The tag comes first, and then the paddock unless there's a heading. The rest are
 - A transfer that names two of your paddocks, such as `101, Bore, Heifer`, is reported.
 - Below a heading, `101, 5` and `1042, 2019` are one animal and its age. `7, 8` and `2001, 2002`, whose numbers are close, could be two tags and are reported. So is `7, 8, 9, 10`.
 - `calf` or `bull calf` means born this year, unless it's about the calf of a `cow`. `in calf`, `with calf` and `red calf` are markings.
+- Any cell with the looks of a sex or an age is taken for one, with no report. That includes a date such as `5/3/2026`, which becomes a birth year, the `M` in `101 cow M brand`, and the `2` in `101 cow 2 notches`. Use a header row for these.
 
 ### Runs of tags
 
@@ -91,7 +88,7 @@ With no header row, a line can be a run of tags. Spaces between them are safest,
 - A tag and then an age of another kind, such as `101 3y` or `101 7/2021`, are one animal, even if you meant two. `12Y 3y` is two, so write that animal as `12Y, cow, 3y`.
 - Any other run with a tag that could be an age, such as `101 12Y 13Y` or `101, 3y, 450`, is left out and reported. So is one such as `101, 102 103`.
 - With no heading, the cell after the first tag is its paddock. A new paddock that looks like that tag, as in `Y101, Y102`, is reported, unless it's a number of one or two digits. `Y101, 102` isn't reported.
-- `982 123456789012` is one electronic tag, in a run too. A tag such as `Y 104` needs commas round it, or a line of its own.
+- `982 123456789012` is one electronic tag, in a run too. A run that has a tag such as `Y 104` may be reported, so write `Y104`.
 - Tags that come after a paddock, a sex or a marking, as in `101, cow, 102`, are no run, and are taken for markings or an age.
 
 ### Transfers
@@ -136,7 +133,7 @@ With no header row, a plain number followed by words that aren't tags, with only
 
 - `Paddock: 3` or `Pdk: 3`, alone on a line of any list, means `3:`. The name may be in the next cell. If it ends in two tags or has a colon, it isn't taken for a name, so `Paddock: 101 102` is two animals in a paddock called Paddock.
 - `101-105` is one tag, as `21-104` is, and not a range. `Steers:` makes a paddock, and a row with only a paddock is a heading and not an untagged animal.
-- A name and a colon, followed by words that aren't all tags, is reported and adds no cattle. If it's already one of your paddocks, as in `Ridge: gate was open`, it starts that paddock, and the report says so. Otherwise, as in `Note: gate was open`, it's left out, and the cattle below it stay under the heading before. `Note:` by itself, or `Note: 5`, is still a paddock, and isn't reported.
+- A name and a colon, followed by words that aren't all tags, is reported and adds no cattle. If it's already one of your paddocks, as in `Ridge: gate was open`, it starts that paddock, and the report says so. Otherwise, as in `Note: gate was open`, it's left out, and the cattle below it stay under the heading before. `Note:` by itself, or `Note: 5`, is still a paddock, and isn't reported. Below a header row, such a line only starts a paddock if it's one cell, or its Tag column is the first.
 - A name with no colon starts a paddock, even if it's a note such as `gate was open`. In this season's list it's reported, unless it's on the map, in last season's list or the purchases, or higher up. In last season's list and the purchases it isn't reported.
 - A line that starts with the words `no tag` or `untagged` is never a heading. It's that animal, with each word taken as a cell, so `no tag calf` is `no tag, calf`, and `Untagged: 3` is one animal aged 3. Without a comma, only a paddock that you already have is read as one. Below a header row, such words are told by their looks if they're alone on the line, and are reported if they share the Tag cell of a longer row. Other wordings, such as `cleanskin` or `lost tag calf`, are taken for names.
 - A paddock's name needs a colon if it has a digit in it. In a muster or the purchases with no header row, a line with no comma, tab or colon is left out and reported if it's `No` and a number, or a plain number followed only by words of which none is a sex or an age. That's `No 3` or `12 Mile`, and also `106 red`, so write that animal as `106, red`. Until you mend the line, the cattle below it stay under the heading before.
@@ -162,7 +159,7 @@ Where the brief is silent, the page works like this:
 - A paddock counts as mustered if this season's list has cattle that were seen in it. You can tick or untick any, and you're asked about one where hardly any turned up.
 - If you change the year by hand, and there are ticks, decisions, "We moved" records or fence results, you're asked whether to keep them all, clear them all or cancel. The lists and the map stay, and one Undo restores everything. If another tab changes the station while you're being asked, the year isn't changed, and you're told. New lists that are pasted under the same year keep them all, with no question.
 - If you keep them, every decision stays with its animal, and ages are worked out afresh. One whose untagged animal isn't in the lists just then waits until its line is back.
-- An untagged animal is known by its paddock, sex, birth year and markings, and by its place among any that are just the same. If you edit those, its decision lapses, and it applies to any line that fits the old description.
+- An untagged animal is known by its paddock, sex, birth year and markings, and by its place among any that are just the same. If those change, as when you mend a heading above it, its decision lapses, and applies to any line that fits the old description.
 - An unknown tag is an addition until it's settled. One on an animal born this year is taken to be a calf's, and is never asked about, so it can't be marked as a neighbour's.
 - An animal that was seen, though it's recorded as sold or dead, counts as seen until you say that it left afterwards. A write-off lapses if the animal turns up. If another tab changes the station while you're being asked about a write-off, nothing is written off, and you're told.
 - Transfers happened between the musters. An animal found where it started, anywhere that a transfer or a whole mob's move took it, or in a paddock that one of its transfers names as From, blames no fence. Unless that's where it was expected, it's listed under "Back where they were". One found somewhere else counts against the fence between there and its last recorded paddock, if they share one.
@@ -186,6 +183,7 @@ These must always hold:
 
 - **Next season carries on from the counts that the herd list showed,** whether you start it on the page or paste the download.
 - **An animal that was seen has a count of 0.**
+- **An animal that's Not mustered keeps its count,** since nobody looked for it.
 - **The count changes no figure in the books, no completeness estimate and no fence.**
 
 ### Moving a mob
@@ -209,7 +207,7 @@ These must always hold:
 
 ## What's proved
 
-The proofs start at the rows that were read from each list, and end at the figures and lists that the screens are given. They hold for any rows, mob moves, ticks and decisions. Reading the pasted text is only tested, so a line that's misread can still sell, add or misplace an animal, and the books will balance all the same. REVIEWS.md has the known cases.
+The proofs start at the rows that were read from each list, and end at the figures and lists that the screens are given. They hold for any rows, mob moves, ticks and decisions. Reading the pasted text is only tested, so a line that's misread can still sell, add or misplace an animal, and the books will balance all the same. REVIEWS.md has the known cases, and says which are still open.
 
 **From the rows to the records**
 
@@ -273,9 +271,9 @@ Each time that you start next season, the new list is read back. Unless it has e
 
 Besides the things named above: reading the pasted text into rows, including the mob moves and the Status, Seen, From, Date, Note, Times missed and Moved to columns, which of several tags is used, and which lines are reported. Which newcomers are calves. That a match is only accepted when you press its button, and that each decision can be reopened. How matches are scored, the rest of the likeliest reason for a missing animal, and the completeness estimates. The downloaded CSV. Saving, backups and Undo. Everything that's drawn, which page tests read back and compare with known answers.
 
-slow/mistakes.txt has 60 mistakes in the secondary figures, the mob moves, the times missed, the drawing and the gestures, and the tests catch them all. Most of those tests were written after the mistake had got through, so other mistakes of that kind still may.
+slow/mistakes.txt has 68 mistakes in the secondary figures, the mob moves, the times missed, the reading of lines, the change of year, the matches, the drawing and the gestures, and the tests catch them all. Most of those tests were written after the mistake had got through, so other mistakes of that kind still may.
 
-The page is tested with 10,000 head, where a change took about half a second on the machine that built it. With 200 mob moves it took about a tenth of a second more, or half a second more if every animal also had dated transfers of its own. The matching has only been tried on made-up herds.
+The page is tested with 10,000 head, where a change took about half a second on the machine that built it. With 200 mob moves it took about a tenth of a second more, or half a second more if every animal also had dated transfers of its own. While a decision is waiting for its line after a change of year, each edit to a list takes longer, since the lists are read in both years. The matching has only been tried on made-up herds.
 
 ## The code
 

@@ -1,5 +1,7 @@
 # Reviews
 
+Each review describes the page as it was then. Of their bugs, 4 and 5 in the first and 4 and 6 in the second are still open, and the rest are fixed.
+
 ## 9 January 2027, at 25b465c
 
 I tried about 50 small stations, through the rules and on the page, with lists that look like other things: counts, dates, brands, electronic tags, and cells with line breaks. I also tried two tabs, Undo and reload, full or unreadable storage, a filter over ticked rows, a pasted download, 506 new seasons with odd names and tags, and 10,000 head with 200 part moves. No sum failed to balance, no count was lost on the way to next season with its header row, and nothing panicked or hung.

@@ -297,3 +297,43 @@ A search of the missing cattle finds their counts
 views/absences.stet: views/times_missed.tests
 - searchable: false
 + searchable: true
+
+A count in the deaths kills an animal
+rules/paste.stet: rules/removals.tests
+- if @source is :sales | :deaths and cells.is_number(words[0])
++ if @source == :sales and cells.is_number(words[0])
+
+A decision whose line is gone falls to another animal
+rules/new_year.stet: rules/new_year.tests
+- .get(made_as) else "{made_in} {made_as}"
++ .get(made_as) else made_as
+
+A match forgets an untagged former animal
+rules/new_year.stet: rules/new_year.tests
+- { ids.push(former) }
++ { ids.push(former.upper_ascii()) }
+
+A plain number is taken for a tag with a year in it
+rules/cells.stet: rules/runs.tests
+- not is_number(tag) and parts_of(tag)
++ parts_of(tag)
+
+A note below a known name leaves the heading as it was
+rules/paste.stet: rules/headings.tests
+- @heading = Heading { ..heading, paddock }
++ _ = heading
+
+A bare name is reported in the purchases too
+rules/paste.stet: rules/headings.tests
+- may_be_a_note = @source == :this_muster
++ may_be_a_note = @source != :last_muster
+
+One colour more rules out a likely match
+rules/matching.stet: rules/matching.tests
+- not now.has(it)) and now.any
++ not now.has(it)) or now.any
+
+A side goes without its next word
+rules/matching.stet: rules/matching.tests
+- words.get(at + 1)
++ words.get(at)
