@@ -38,7 +38,7 @@ pub fn after_no_tag(cell: Str) -> Text? {
   if is_tag(cell) or says_no_tag(cell) { return none }
   text = cell.words().list().join(" ")
   start = try ["no tag", "untagged"].first_where(words => text.lower_ascii().starts_with(words))
-  rest = text[start.size..]
+  rest = try text.strip_prefix(text.first_bytes(start.size))
   if rest.chars.first() is some(c) and (unicode.is_letter(c) or c.is_digit()) { return none }
   description = rest[rest.bytes.skip(0, punctuation)..]
   description.strip_suffix(":") else description
@@ -211,6 +211,8 @@ pub fn PaddockNames.find(self, typed: Str) -> Text? { @spellings.get(key_of(type
 
 // The longest name counts, and it may have "paddock" after it. It's 0 if they start with none.
 pub fn PaddockNames.words_in_name_at_start(self, words: [Text]) -> Int {
+  claim 0 <= result <= words.size
+
   longest = @all().map(name => name.words().list().size).max() else return 0
   for count in reverse 1..=min(longest + 1, words.size) {
     if @has(words[..count].join(" ")) { return count }

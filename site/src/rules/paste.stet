@@ -233,7 +233,8 @@ fn is_the_ear_tag(name: Text) -> Bool {
 // A marking such as "NLIS" is a name for the Tag column too. `as_header` has the columns that the
 // line would name, if it were a header row.
 fn Reader.is_an_animal(self, values: [Text], as_header: [Column], names: PaddockNames) -> Bool {
-  columns = @columns else return cells.means_no_tag(values[0])
+  first = values.first() else return false
+  columns = @columns else return cells.means_no_tag(first)
     and as_header.all(
       it => it is :tag | :markings | :date | :purchase_date | :seen | :note | :times_missed | :other
     )
@@ -318,7 +319,7 @@ fn Reader.is_heading(self, name: Str, rest: Str, values: [Text], names: PaddockN
   if is_only_cell {
     @is_in_a_headings_column(values)
   } else {
-    columns[0] == :tag and not values[0].is_empty()
+    columns is [:tag, ..] and values is [first, ..] and not first.is_empty()
   }
 }
 
@@ -459,7 +460,7 @@ fn Reader.read_without_header(edit self, line: Str, filled: [Text], edit names: 
   @add(entry, edit names)
   if may_be_a_run {
     @report(
-      "This is taken as {filled[0]} in a new paddock, {filled[1]}. If they're both tags, put a heading such as “Bore:” before them."
+      "This is taken as {entry.tag} in a new paddock, {entry.paddock}. If they're both tags, put a heading such as “Bore:” before them."
     )
   }
 }
@@ -558,8 +559,9 @@ fn Reader.read_untagged(
   }
 
   @refuse_final_status(words)
-  parts = ["no tag", words[..paddock_ends].join(" ")] + phrases_of(words[paddock_ends..]) + later
-  @read_without_header(line, parts.filter(part => not part.is_empty()), edit names)
+  var parts: List<Text> = ["no tag"]
+  if paddock_ends > 0 { parts.push(words[..paddock_ends].join(" ")) }
+  @read_without_header(line, parts + phrases_of(words[paddock_ends..]) + later, edit names)
 }
 
 // A status is one word or two.
