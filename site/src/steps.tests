@@ -1,6 +1,6 @@
 // Steps and questions that the page tests share.
 import json
-import test_tabs { BrowserTab, css, open_tab }
+import test_tabs { BrowserTab, css, in_row, open_tab }
 import ./rules/station { Station }
 
 // Opening, additions, removals, seen, missing, and any that weren't mustered.
@@ -34,4 +34,12 @@ pub fn tags(first: Int, last: Int) -> Text {
 pub fn books_now(tab: BrowserTab) -> Text {
   go_to(tab, "Overview")
   books(tab)
+}
+
+// Writes off the missing animal whose row has this cell, and stays on Settle.
+pub fn write_off(tab: BrowserTab, cell: Str) {
+  go_to(tab, "Settle")
+  tab.click(in_row(cell, css("input[type=checkbox]")))
+  tab.click("Write off…")
+  tab.click("Write off")
 }

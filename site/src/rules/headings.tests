@@ -1,6 +1,6 @@
 // An untagged animal or a note isn't a paddock, and takes no cattle from the heading above it.
 import ./cells { PaddockNames }
-import ./fixtures { TagList, books, fences, paddocks, pasted }
+import ./fixtures { TagList, books, fences, paddocks, pasted, reported }
 import ./herd { Origin }
 import ./known { Known }
 import ./layout { Layout }
@@ -199,4 +199,24 @@ test "a name with no colon is reported just if it's new in this season's list" {
 
   expect report.problems_in(:this_muster).map(it => it.line) == [6, 12]
   expect report.problem_count() == 2 and report.animals[0].paddock() == "Swamp"
+}
+
+test "“Untagged: 3” is one animal aged 3, and “201-205” is one tag" {
+  (line, added) = each(
+    ("Untagged: 3", Entry { tag: "", paddock: "Bore", traits: Traits { born: 2023 } }),
+    ("201-205", Entry { tag: "201-205", paddock: "Bore" }),
+  )
+
+  report = pasted("Bore: 101", "Bore:\n{line}\n101")
+  expect books(report) == "1 + 1 - 0 = 2 + 0" and report.problem_count() == 0
+  expect report.animals[1].entry == added
+}
+
+test "“Steers:” and “cleanskin” are paddocks, and the one with no colon is reported" {
+  (line, paddock, is_reported) =
+    each(("Steers:", "Steers", false), ("cleanskin", "cleanskin", true))
+  report = pasted("Bore: 101", "Bore:\n{line}\n101")
+  expect books(report) == "1 + 0 - 0 = 1 + 0" and report.animals[0].paddock() == paddock
+  expect reported(report, :this_muster) == if is_reported { [2] } else { [] }
+  expect report.problem_count() == reported(report, :this_muster).size
 }

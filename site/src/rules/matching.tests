@@ -1,4 +1,4 @@
-import ./fixtures { pasted, sheet_of, three_in_a_row }
+import ./fixtures { books, pasted, sheet_of, three_in_a_row }
 import ./records { Decisions, Records, Roll }
 import ./report { Report }
 
@@ -169,4 +169,22 @@ test "a side goes with its next word, though the line had no commas" {
   )
 
   expect report.suggestions.map(it => (it.candidates.size, it.is_likely)) == [(1, false)]
+}
+
+type Offer = no_offer | possible | likely
+
+test "the score and the check on a likely match each read the colours in their own way" {
+  (before, now, wanted) = each(
+    ("white", "black", Offer.possible),
+    ("red-brown", "black", Offer.possible),
+    ("red", "black", Offer.no_offer),
+    ("red/brown", "black", Offer.no_offer),
+    ("red-brown, horned, bob tail", "black, horned, bob tail", Offer.possible),
+    ("red-brown, horned, bob tail", "brown, horned, bob tail", Offer.likely),
+  )
+
+  report = with_markings(before, now)
+  expect books(report) == "2 + 1 - 0 = 2 + 1" and report.problem_count() == 0
+  expect report.suggestions.map(it => (it.candidates.map(one => one.former.id), it.is_likely))
+    == [(if wanted == :no_offer { [] } else { ["101"] }, wanted == :likely)]
 }

@@ -69,3 +69,15 @@ test "a line that's left out with a figure after its tag is warned of weights an
     }
   }
 }
+
+test "a count that's written like a tag sells the animal of that number" {
+  report = pasted("Bore: 2 101", "Bore: 101", others: [(:sales, each("2", "2, head", "Sold: 2"))])
+  expect books(report) == "2 + 0 - 1 = 1 + 0" and report.problem_count() == 0
+  expect outcomes(report) == ["101 seen Bore", "2 sold Bore"]
+}
+
+test "a note after a paddock's name in the sales is reported, and sells nothing" {
+  report = pasted("Bore: 2 101", "Bore: 101", others: [(:sales, "Bore: gate was open")])
+  expect books(report) == "2 + 0 - 0 = 1 + 1"
+  expect reported(report, :sales) == [1] and report.problem_count() == 1
+}

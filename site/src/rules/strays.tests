@@ -1,4 +1,5 @@
-import ./fixtures { moves_to, musters, three_in_a_row }
+import ./fixtures { books, fences, mapped, moves_to, musters, three_in_a_row }
+import ./report
 
 fn order(records: Records, decisions: Decisions = Decisions {}) -> List<Text> {
   inspection_order(herd.reconcile(records, decisions), three_in_a_row()).map(
@@ -40,4 +41,21 @@ test "a From under either of a retagged animal's tags clears the fence" {
   decisions.identities["9"] = :same_as("1")
   records.transfers[each("1", "9")] = [Transfer { from: "Creek", to: "Ridge" }]
   expect order(records, decisions: decisions) == []
+}
+
+test "a bought animal can stray, and a newcomer can't until it's matched to one on the books" {
+  var saved = mapped("Bore: 101", "Bore: 101\nCreek: 301 900", others: [
+    (:purchases, "Bore: 301 302"),
+    (:transfers, "Ridge: 900"),
+  ])
+
+  unmatched = report.of(saved)
+  expect books(unmatched) == "1 + 3 - 0 = 3 + 1" and unmatched.problem_count() == 0
+  expect unmatched.animals.filter(is_stray).map(it => it.id) == ["301"]
+  expect fences(unmatched) == ["Bore – Creek: 1"]
+
+  saved.decisions.identities["900"] = :same_as("302")
+  matched = report.of(saved)
+  expect books(matched) == "1 + 2 - 0 = 3 + 0" and matched.problem_count() == 0
+  expect fences(matched) == ["Creek – Ridge: 1", "Bore – Creek: 1"]
 }

@@ -1,9 +1,9 @@
 import json
-import test_tabs { BrowserTab, css, in_row, open_tab }
+import test_tabs { BrowserTab, css, open_tab }
 import ../rules/fixtures { mapped }
 import ../rules/layout
 import ../rules/station { Station }
-import ../steps { books_now, go_to, open_saved, open_with }
+import ../steps { books_now, go_to, open_saved, open_with, write_off }
 
 with test_tabs
 
@@ -18,10 +18,7 @@ fn type_year(tab: BrowserTab, year: Str) {
 fn with_a_tick_and_a_write_off() -> BrowserTab {
   tab = open_with("Bore: 11 12 13\nCreek: 14", "Bore: 11 12")
   tab.click("Creek")
-  go_to(tab, "Settle")
-  tab.click(in_row("13", css("input[type=checkbox]")))
-  tab.click("Write off…")
-  tab.click("Write off")
+  write_off(tab, "13")
   expect books_now(tab) == "4 0 1 2 1"
   tab
 }
@@ -144,34 +141,65 @@ fn expect_the_older_cow_stays_written_off(tab: BrowserTab) {
   expect untagged_births(tab) == (["2013"], ["2012"]) and books_now(tab) == "3 0 1 1 1"
 }
 
+const two_untagged_cows = "Bore:\n101\nno tag, cow, 14y\nno tag, cow, 13y"
+
 test "a write-off stays with its untagged cow when the year is mended" {
   set_time_limit(120s)
-  tab = open_with("Bore:\n101\nno tag, cow, 14y\nno tag, cow, 13y", "Bore: 101")
-  go_to(tab, "Settle")
-  tab.click(in_row("2011", css("input[type=checkbox]")))
-  tab.click("Write off…")
-  tab.click("Write off")
+  tab = open_with(two_untagged_cows, "Bore: 101")
+  write_off(tab, "2011")
   expect_the_older_cow_stays_written_off(tab)
 }
 
 // As the page wrote it in January 2027, with # for its blank map.
 const earlier_backup = `{"name":"Wirra","year":2026,"lists":[["last_muster","Bore:\n101\nno tag, cow, 14y\nno tag, cow, 13y"],["this_muster","Bore: 101"]],"layout":{"squares":[#]},"width":24,"mustered":{},"decisions":{"identities":{},"verdicts":{"last_muster Bore cow 2011  #1":"write_off"}},"late_transfers":{},"fence_states":[],"is_example":false}`
 
-test "so does one in a station or a backup that an earlier version saved" {
-  set_time_limit(120s)
-  text = earlier_backup.replace("[#]", json.encode(layout.Layout {}.squares))
+fn open_as_written(backup: Str, is_a_file: Bool) -> BrowserTab {
+  text = backup.replace("[#]", json.encode(layout.Layout {}.squares))
   tab = open_tab("/")
-  if each(false, true) {
-    tab.store(:local, "station", text)
-    tab.reload()
-  } else {
+  if is_a_file {
     tab.add_file("backup.json", "application/json", text.bytes)
     tab.click("Station menu")
     tab.click("Open a backup…")
     tab.drop_files("Choose the file", ["backup.json"])
+  } else {
+    tab.store(:local, "station", text)
+    tab.reload()
   }
 
-  expect_the_older_cow_stays_written_off(tab)
+  tab
+}
+
+test "an untagged cow's write-off follows her in a station or a backup that was saved earlier" {
+  set_time_limit(120s)
+  expect_the_older_cow_stays_written_off(open_as_written(earlier_backup, each(false, true)))
+}
+
+fn expect_the_write_off_comes_back_with_its_line(tab: BrowserTab) {
+  expect books_now(tab) == "1 0 0 1 0"
+  go_to(tab, "Lists")
+  tab.type("Last season's muster", two_untagged_cows)
+  expect books_now(tab) == "3 0 1 1 1" and tab.count(css(".alert")) == 0
+  expect untagged_births(tab) == (["2011"], ["2010"])
+}
+
+test "a write-off whose line is gone when the year changes waits for it, even over a reload" {
+  set_time_limit(120s)
+  tab = open_saved(mapped(two_untagged_cows, "Bore: 101"))
+  write_off(tab, "2011")
+  go_to(tab, "Lists")
+  tab.type("Last season's muster", "Bore: 101")
+  keep_them_in(tab, "2025")
+  expect books_now(tab) == "1 0 0 1 0"
+  tab.reload()
+  expect_the_write_off_comes_back_with_its_line(tab)
+}
+
+// As the page wrote it in January 2027, while that write-off was waiting.
+const waiting_backup = `{"name":"","year":2025,"lists":[["last_muster","Bore: 101"],["this_muster","Bore: 101"]],"layout":{"squares":[#]},"width":24,"mustered":{},"decisions":{"identities":{},"verdicts":{"2026 last_muster Bore cow 2011  #1":"write_off"}},"late_transfers":{},"fence_states":[],"is_example":false}`
+
+test "a write-off is still waiting for its line in a station or a backup that was saved earlier" {
+  set_time_limit(120s)
+  expect_the_write_off_comes_back_with_its_line(open_as_written(waiting_backup, each(false, true)))
 }
 
 test "ten thousand untagged head keep their five thousand write-offs" {
