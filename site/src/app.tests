@@ -101,31 +101,7 @@ fn muster(head: Int, tag_of: fn(Int) -> Text?) -> Text {
   text
 }
 
-fn books_for(last: Str, this: Str) -> Text {
-  tab = open_tab("/")
-  tab.click("Use my own lists")
-  tab.type("This season's year", "2026")
-  tab.add_file("last.csv", "text/csv", last.bytes)
-  tab.add_file("this.csv", "text/csv", this.bytes)
-  tab.drop_files("Last season's muster", ["last.csv"])
-  tab.drop_files("This season's muster", ["this.csv"])
-  for screen in ["Settle", "Herd"] { go_to(tab, screen) }
-  books_now(tab)
-}
-
-test "ten thousand head, of which a thousand are unseen and half of those have new tags" {
-  set_time_limit(120s)
-  this = muster(10_000, n => if n < 9000 { "Y{n}" } else if n < 9500 { "G{n}" } else { none })
-  expect books_for(muster(10_000, n => "Y{n}"), this) == "10,000 500 0 9,500 1,000"
-}
-
-test "ten thousand head that all have new tags" {
-  set_time_limit(120s)
-  expect books_for(muster(10_000, n => "Y{n}"), muster(10_000, n => "G{n}"))
-    == "10,000 10,000 0 10,000 10,000"
-}
-
-fn open_with_files(last: Str, this: Str, transfers: Str, moves: Str = "") -> BrowserTab {
+fn open_with_files(last: Str, this: Str, transfers: Str = "", moves: Str = "") -> BrowserTab {
   tab = open_with("", "")
   for (list, text) in [
     ("Last season's muster", last),
@@ -140,6 +116,25 @@ fn open_with_files(last: Str, this: Str, transfers: Str, moves: Str = "") -> Bro
   tab
 }
 
+// Settle and Herd are drawn on the way, since they list the most.
+fn books_after_the_long_screens(tab: BrowserTab) -> Text {
+  for screen in ["Settle", "Herd"] { go_to(tab, screen) }
+  books_now(tab)
+}
+
+test "ten thousand head, of which a thousand are unseen and half of those have new tags" {
+  set_time_limit(120s)
+  this = muster(10_000, n => if n < 9000 { "Y{n}" } else if n < 9500 { "G{n}" } else { none })
+  tab = open_with_files(muster(10_000, n => "Y{n}"), this)
+  expect books_after_the_long_screens(tab) == "10,000 500 0 9,500 1,000"
+}
+
+test "ten thousand head that all have new tags" {
+  set_time_limit(120s)
+  tab = open_with_files(muster(10_000, n => "Y{n}"), muster(10_000, n => "G{n}"))
+  expect books_after_the_long_screens(tab) == "10,000 10,000 0 10,000 10,000"
+}
+
 test "ten thousand head that were all transferred, of which a thousand are marked as missing" {
   set_time_limit(120s)
   var this = "Tag,Paddock,Status\n", transfers = "Tag,Paddock,Destination,Date\n"
@@ -149,7 +144,7 @@ test "ten thousand head that were all transferred, of which a thousand are marke
     transfers.add("Y{n},Run {n % 30},{to},3/4/2026\n")
   }
 
-  tab = open_with_files(muster(10_000, n => "Y{n}"), this, transfers)
+  tab = open_with_files(muster(10_000, n => "Y{n}"), this, transfers: transfers)
   expect tab.count(css(".problems")) == 0 and books_now(tab) == "10,000 0 0 9,000 1,000"
   go_to(tab, "Fences")
   expect tab.count(css("#far-strays, #back-again")) == 0
@@ -165,7 +160,7 @@ test "ten thousand head with two tags, two transfers listed newest first, and a 
     transfers.add("2/6/26,{both},{runs[1]},{runs[2]}\n5/3/26,{both},{runs[0]},{runs[1]}\n")
   }
 
-  tab = open_with_files(muster(10_000, n => "Y{n}"), this, transfers)
+  tab = open_with_files(muster(10_000, n => "Y{n}"), this, transfers: transfers)
   expect tab.count(css(".problems")) == 0 and books_now(tab) == "10,000 0 0 9,000 1,000"
   go_to(tab, "Fences")
   expect tab.count(css("#far-strays, #back-again")) == 0
@@ -178,7 +173,7 @@ test "ten thousand head with two tags, two transfers listed newest first, and a 
 test "ten thousand head that all have a count, and their next season" {
   set_time_limit(120s)
   last = List.filled_by(10_000, n => "Y{n},Run {n % 30},{n % 100}").join("\n")
-  tab = open_with_files("Tag,Paddock,Times missed\n{last}", muster(5000, n => "Y{n}"), "")
+  tab = open_with_files("Tag,Paddock,Times missed\n{last}", muster(5000, n => "Y{n}"))
   expect tab.count(css(".problems")) == 0 and books_now(tab) == "10,000 0 0 5,000 5,000"
   expect tab.is_visible("Among the other missing cattle, 4950 may have died.")
   go_to(tab, "Herd")
@@ -205,7 +200,6 @@ test "ten thousand head that two hundred moves gather into one mob" {
   tab = open_with_files(
     muster(10_000, n => "Y{n}"),
     "Run 20: {List.filled_by(9000, n => "Y{n}").join(" ")}",
-    "",
     moves: two_hundred_moves("all"),
   )
   taken = tab.texts(css(".taken li"))
@@ -219,7 +213,7 @@ test "ten thousand head that two hundred moves gather into one mob" {
 test "ten thousand head that two hundred part moves may have taken anywhere, and their next season" {
   set_time_limit(120s)
   this = List.filled_by(9000, n => "Run {(n + 1) % 29}: Y{n}").join("\n")
-  tab = open_with_files(muster(10_000, n => "Y{n}"), this, "", moves: two_hundred_moves("50"))
+  tab = open_with_files(muster(10_000, n => "Y{n}"), this, moves: two_hundred_moves("50"))
   expect tab.count(css(".problems")) == 0 and books_now(tab) == "10,000 0 0 9,000 0 1,000"
   go_to(tab, "Fences")
   expect tab.count(css("#far-strays, #back-again")) == 0
@@ -233,7 +227,7 @@ test "ten thousand head that two hundred part moves may have taken anywhere, and
 test "ten thousand head whose electronic tags are taken for paddocks don't freeze the page" {
   set_time_limit(120s)
   list = List.filled_by(10_000, n => "Y{n}\t982 {n.zero_pad(12)}\tBore").join("\n")
-  expect books_for(list, list) == "500 0 0 500 0"
+  expect books_after_the_long_screens(open_with_files(list, list)) == "500 0 0 500 0"
 }
 
 test "a paddock with one sighting is queried, and then has nothing missing" {

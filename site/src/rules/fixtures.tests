@@ -1,5 +1,6 @@
 // Shorthand for the rules' tests.
 import ./cells { PaddockNames }
+import ./herd_list
 import ./known { Known }
 import ./layout { Fence, Layout, Square }
 import ./paste { Sheet, Source }
@@ -20,16 +21,18 @@ pub fn roll(text: Str) -> Roll {
 
 pub type TagList = Source where it != :mob_moves
 
-// Reads a list with no map, and no list before it.
+// Reads a list with no list before it, on a station that has just these paddocks. It also gives the
+// station's paddocks afterwards.
+pub fn read_among(names: [Str], text: Str, source: Source) -> (Sheet, List<Text>) {
+  var spellings = PaddockNames()
+  for name in names { _ = spellings.spell(name) }
+  known = Known { map: Layout {}, records: Records { year: 2026 }, decisions: Decisions {} }
+  sheet = paste.read(text, source, 2026, known, edit spellings)
+  (sheet, spellings.all())
+}
+
 pub fn sheet_of(text: Str, source: Source = :this_muster) -> Sheet {
-  var names = PaddockNames()
-  paste.read(
-    text,
-    source,
-    2026,
-    Known { map: Layout {}, records: Records { year: 2026 }, decisions: Decisions {} },
-    edit names,
-  )
+  read_among([], text, source).0
 }
 
 pub fn moves_to(paddocks: [Str]) -> List<Transfer> { paddocks.map(to => Transfer { to }) }
@@ -69,6 +72,17 @@ pub fn pasted(last: Str, this: Str, others: [(Source, Str)] = []) -> Report {
   report.of(mapped(last, this, others: others))
 }
 
+pub fn download(report: Report) -> Text { herd_list.to_csv(herd_list.on_books(report.animals)) }
+
+// Next season is either started on the page, or given the download as last season's list.
+pub fn season_after(saved: Station, muster: Str = "", is_pasted: Bool = false) -> Station {
+  found = report.of(saved)
+  var next = herd_list.next_season(saved, found.animals) else panic("the herd list reads back")
+  if is_pasted { next.lists[:last_muster] = "\u{feff}{download(found)}" }
+  next.lists[:this_muster] = muster
+  next
+}
+
 pub fn books(report: Report) -> Text {
   it = report.tally
   sum = "{it.opening} + {it.additions} - {it.removals} = {it.seen} + {it.missing}"
@@ -92,6 +106,13 @@ pub fn outcomes(report: Report) -> List<Text> {
 // With so few tags and paddocks, generated lists often name the same ones.
 pub type Tag = a | b | c | d | e
 pub type Paddock = bore | creek | ridge
+
+// As in "A1", since a tag needs a digit. That's its id too.
+pub fn tag_of(tag: Tag) -> Text { "{tag.name.upper_ascii()}1" }
+
+pub fn muster_of(cattle: Map<Tag, Paddock>) -> Text {
+  cattle.map((tag, paddock) => "{paddock.name}: {tag.name}1").join("\n")
+}
 
 pub type Fact =
   | listed(Tag, Paddock)

@@ -1,11 +1,8 @@
 // An untagged animal or a note isn't a paddock, and takes no cattle from the heading above it.
-import ./cells { PaddockNames }
-import ./fixtures { TagList, books, fences, paddocks, pasted, reported }
+import ./fixtures { TagList, books, fences, paddocks, pasted, read_among, reported }
 import ./herd { Origin }
-import ./known { Known }
-import ./layout { Layout }
-import ./paste { Sheet, Source }
-import ./records { Decisions, Entry, Records, Traits }
+import ./paste { Source }
+import ./records { Entry, Traits }
 import ./report { Report }
 
 fn with_third_line(line: Str) -> Report {
@@ -55,15 +52,7 @@ test "a note makes no paddock, and a line that does start one says so" {
   expect not paddocks(report).has("Note")
 }
 
-// Reads a list on a station that has Bore, Creek, Ten Mile and P1, and gives its paddocks
-// afterwards.
-fn read_among_four(text: Str, source: Source) -> (Sheet, List<Text>) {
-  var names = PaddockNames()
-  for name in ["Bore", "Creek", "Ten Mile", "P1"] { _ = names.spell(name) }
-  known = Known { map: Layout {}, records: Records { year: 2026 }, decisions: Decisions {} }
-  sheet = paste.read(text, source, 2026, known, edit names)
-  (sheet, names.all())
-}
+const four_paddocks: List<Str> = ["Bore", "Creek", "Ten Mile", "P1"]
 
 table Piece | text: Str {
   known     | "Creek"
@@ -93,9 +82,9 @@ test "a line that's reported as left out makes no paddock, and no animal or move
   for start in starts {
     for size in 1..=pieces.size {
       line = pieces[..size].map(it => "{it.text}").join("")
-      (sheet, names) = read_among_four("{start}\n{line}\n900", source)
+      (sheet, names) = read_among(four_paddocks, "{start}\n{line}\n900", source)
       if not sheet.problems.any(it => it.line == 3 and it.message.contains("left out")) { continue }
-      (without, names_without) = read_among_four("{start}\n\n900", source)
+      (without, names_without) = read_among(four_paddocks, "{start}\n\n900", source)
       expect (line, names) == (line, names_without)
 
       // The cattle below a heading that isn't one move are left out as well.
@@ -116,7 +105,7 @@ test "a name, a colon and words start only a paddock that's known, and the repor
     ] {
       for words in ["gate was open", "2 gates open", "101 102 and a calf", "cows,,"] {
         text = "{start}\n{name}: {words}\n900"
-        (sheet, names) = read_among_four(text, source)
+        (sheet, names) = read_among(four_paddocks, text, source)
         expect (
           text,
           sheet.rows.filter(row => row.line >= 3).map(row => (row.id, row.entry.paddock)),
@@ -152,9 +141,10 @@ test "an untagged animal is read as it would be with commas, and never as a head
     part => not part.is_empty()
   )
   for opening in ["no tag", "No Tag", "untagged"] {
-    (wanted, wanted_names) = read_among_four("{start}\n{opening}, {parts.join(", ")}\n900", source)
+    (wanted, wanted_names) =
+      read_among(four_paddocks, "{start}\n{opening}, {parts.join(", ")}\n900", source)
     for line in ["{opening} {parts.join(" ")}", "{opening}: {parts.join(" ")},"] {
-      (sheet, names) = read_among_four("{start}\n{line}\n900", source)
+      (sheet, names) = read_among(four_paddocks, "{start}\n{line}\n900", source)
       expect (line, names.size) == (line, 4)
 
       // It takes commas to make a new paddock of a word.
@@ -178,15 +168,16 @@ test "it's that animal below a header row too, and with a colon or only some of 
   )
 
   for start in starts {
-    (sheet, _) = read_among_four("{start}\n{line}\n900", :this_muster)
+    (sheet, _) = read_among(four_paddocks, "{start}\n{line}\n900", :this_muster)
     expect sheet.problems == []
       and sheet.rows.filter(row => row.line >= 3).map(row => row.entry)
         == [Entry { tag: "", paddock: "Bore", traits }, Entry { tag: "900", paddock: "Bore" }]
   }
 
-  expect read_among_four("Bore:\nno tag cow, red, white face", :this_muster)
-    == read_among_four("Bore:\nno tag, cow, red, white face", :this_muster)
-  expect read_among_four("No Tagged Hill\n900", :last_muster).0.rows.map(row => row.entry.paddock)
+  expect read_among(four_paddocks, "Bore:\nno tag cow, red, white face", :this_muster)
+    == read_among(four_paddocks, "Bore:\nno tag, cow, red, white face", :this_muster)
+  expect read_among(four_paddocks, "No Tagged Hill\n900", :last_muster).0.rows
+      .map(row => row.entry.paddock)
     == ["No Tagged Hill"]
 }
 

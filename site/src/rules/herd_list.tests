@@ -1,5 +1,5 @@
 import ./example { mulga_downs }
-import ./fixtures { Paddock, Tag, mapped }
+import ./fixtures { Paddock, Tag, mapped, muster_of, season_after }
 import ./report
 
 test "the list has each animal's latest tag, place and story" {
@@ -119,15 +119,9 @@ test "next season isn't started from a list that would lose an animal" {
 test "a paddock that wasn't mustered isn't held against that muster, or its cattle, next season" {
   var saved = mapped("Bore: 20\nRidge: 1 2 3 4 5 6 7", "Bore: 20\nRidge: 1")
   saved.set_mustered("Ridge", false)
-  var next = next_season(saved, report.of(saved).animals) else panic("2027 is a year")
-  next.lists[:this_muster] = "Bore: 20\nRidge: 1 2 3 4 5 6"
-  later = report.of(next)
+  later = report.of(season_after(saved, muster: "Bore: 20\nRidge: 1 2 3 4 5 6"))
   expect later.last_muster.percent() == 100
   expect later.absences.map(it => it.reason) == [:missed]
-}
-
-fn typed(cattle: Map<Tag, Paddock>) -> Text {
-  cattle.map((tag, paddock) => "{paddock.name}: {tag.name}1").join("\n")
 }
 
 test "next season only judges this muster where it was held, and only doubts the cattle it missed" (
@@ -136,12 +130,10 @@ test "next season only judges this muster where it was held, and only doubts the
   following: Map<Tag, Paddock>,
   unticked: Paddock,
 ) {
-  var saved = mapped(typed(last), typed(this))
+  var saved = mapped(muster_of(last), muster_of(this))
   saved.set_mustered(unticked.name, false)
   first = report.of(saved)
-  var next = next_season(saved, first.animals) else panic("2027 is a year")
-  next.lists[:this_muster] = typed(following)
-  later = report.of(next)
+  later = report.of(season_after(saved, muster: muster_of(following)))
   for at, paddock in first.paddocks {
     if paddock.tally.carried > 0 { expect later.paddocks[at].last_muster.sample == 0 }
   }
@@ -175,10 +167,8 @@ test "next season opens with each animal where it was left, and finding it there
   }
 
   first = report.of(saved)
-  var next = next_season(saved, first.animals) else panic("2027 is a year")
   wanted = left_in.map((tag, place) => "{place.name}: {tag.name}1").sorted()
-  next.lists[:this_muster] = wanted.join("\n")
-  later = report.of(next)
+  later = report.of(season_after(saved, muster: wanted.join("\n")))
   expect later.animals.map(it => "{it.entry.paddock}: {it.id}".lower_ascii()).sorted() == wanted
   expect later.inspections == [] and later.far_strays == []
   expect first.problem_count() == refused

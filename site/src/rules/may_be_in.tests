@@ -1,14 +1,10 @@
 // Follows the note from one season's herd list into the next season.
-import ./fixtures { fences, mapped, outcomes, pasted, reported }
+import ./fixtures { fences, mapped, outcomes, pasted, reported, season_after }
 import ./herd_list
 import ./paste { Source }
 import ./report { Report }
 import ./station { Station }
 import ./strays
-
-fn season_after(saved: Station) -> Station {
-  herd_list.next_season(saved, report.of(saved).animals) else panic("the herd list reads back")
-}
 
 // 103 and 104 are in Creek and may be in Bore, and 105 is in Bore and may be in Creek.
 fn after_a_part_move() -> Station {

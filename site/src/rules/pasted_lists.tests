@@ -1,5 +1,7 @@
 // Follows pasted text all the way to the books and the fences.
-import ./fixtures { Paddock, Tag, TagList, books, fences, outcomes, paddocks, pasted, reported }
+import ./fixtures {
+  Paddock, Tag, TagList, books, fences, muster_of, outcomes, paddocks, pasted, reported,
+}
 import ./herd_list
 import ./paste { Source }
 import ./report { Report }
@@ -167,10 +169,6 @@ test "a weight and a price don't leave the books with the animal" {
   report = pasted("Bore: 101 102 450 980", "Bore: 102", others: [(source, text)])
   expect books(report) == sum
   expect reported(report, source) == if is_reported { [1] } else { [] }
-}
-
-fn muster_of(cattle: Map<Tag, Paddock>) -> Text {
-  cattle.map((tag, paddock) => "{paddock.name}: {tag.name}1").join("\n")
 }
 
 test "the herd list, pasted as this season's muster, tells the same story" (

@@ -1,5 +1,5 @@
 import ./changes { Change }
-import ./fixtures { Tag }
+import ./fixtures { Tag, tag_of }
 import ./records { Verdict }
 import ./report
 import ./strays { Mob }
@@ -15,8 +15,6 @@ fn unsettled() -> Station {
 
 fn listed(saved: Station) -> List<Ruling> { in_force(report.of(saved).animals, saved) }
 
-fn id_of(tag: Tag) -> Text { "{tag.name.upper_ascii()}1" }
-
 type Step =
   | same(Tag, Tag)
   | calf(Tag)
@@ -27,11 +25,11 @@ type Step =
 
 fn change_for(step: Step, saved: Station) -> Change {
   match step {
-    :same(tag, former) => :identify([(id_of(tag), :same_as(id_of(former)))])
-    :calf(tag) => :identify([(id_of(tag), :calf)])
-    :missed(tag) => :identify([(id_of(tag), :missed_before)])
-    :sent_home(tag) => :identify([(id_of(tag), :neighbours)])
-    :ruled(tag, verdict) => :rule_on([id_of(tag)], verdict)
+    :same(tag, former) => :identify([(tag_of(tag), :same_as(tag_of(former)))])
+    :calf(tag) => :identify([(tag_of(tag), :calf)])
+    :missed(tag) => :identify([(tag_of(tag), :missed_before)])
+    :sent_home(tag) => :identify([(tag_of(tag), :neighbours)])
+    :ruled(tag, verdict) => :rule_on([tag_of(tag)], verdict)
     :moved_all => {
       animals = report.of(saved).animals.filter(strays.is_stray)
       :record_transfer(Mob { from: "Bore", to: "Creek", animals })

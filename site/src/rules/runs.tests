@@ -62,7 +62,7 @@ table Style  | pattern: Str       | is_an_age_too: Bool {
   small_y    | "#y"               | true
 }
 
-fn tag_of(style: Style, number: Int) -> Text { style.pattern.replace("#", "{number}") }
+fn tag_in(style: Style, number: Int) -> Text { style.pattern.replace("#", "{number}") }
 
 table Gap   | text: Str {
   space     | " "
@@ -74,10 +74,10 @@ table Gap   | text: Str {
 type Later = List<(Gap, Style)> where 1 <= it.size <= 4
 
 fn expect_counted_or_reported(start: Str, first: Style, later: [(Gap, Style)], source: TagList) {
-  var tags: List<Text> = [tag_of(first, 1)], text = "{start}{tag_of(first, 1)}"
+  var tags: List<Text> = [tag_in(first, 1)], text = "{start}{tag_in(first, 1)}"
   for at, (gap, style) in later {
-    tags.push(tag_of(style, at + 2))
-    text.add("{gap.text}{tag_of(style, at + 2)}")
+    tags.push(tag_in(style, at + 2))
+    text.add("{gap.text}{tag_in(style, at + 2)}")
   }
 
   // As in "101 3y", this is one animal and its age.

@@ -2,11 +2,11 @@
 import random
 import ./example { mulga_downs }
 import ./fixtures {
-  Paddock, Tag, TagList, books, fences, mapped, outcomes, pasted, reported, sheet_of,
+  Paddock, Tag, TagList, books, download, fences, mapped, outcomes, pasted, reported, season_after,
+  sheet_of, tag_of,
 }
 import ./herd_list
 import ./report { Report }
-import ./station { Station }
 import ./strays
 
 test "last season's count is a whole number from 0 to 99" {
@@ -44,17 +44,6 @@ fn counts(found: Report) -> Text {
     .map(line => "{line.tag}:{line.times_missed.map(times => "{times}") else ""}")
     .sorted()
     .join(" ")
-}
-
-fn download(found: Report) -> Text { herd_list.to_csv(herd_list.on_books(found.animals)) }
-
-// Next season is either started on the page, or given the download as last season's list.
-fn season_after(saved: Station, muster: Str, is_pasted: Bool) -> Station {
-  found = report.of(saved)
-  var next = herd_list.next_season(saved, found.animals) else panic("the herd list reads back")
-  if is_pasted { next.lists[:last_muster] = "\u{feff}{download(found)}" }
-  next.lists[:this_muster] = muster
-  next
 }
 
 test "the seen have 0, and the missing have 1 whether they were listed or bought" {
@@ -117,16 +106,18 @@ test "a season in which its paddock isn't mustered neither adds to a count nor c
 ) {
   var saved = mapped("Bore: 1\nRidge: 2 3", "Bore: 1\nRidge: 3")
   for _ in 0..3 {
-    saved = season_after(saved, "Bore: 1", is_pasted)
+    saved = season_after(saved, muster: "Bore: 1", is_pasted: is_pasted)
     expect counts(report.of(saved)) == "1:0 2:1 3:0"
   }
 
-  expect counts(report.of(season_after(saved, "Ridge: 1", is_pasted))) == "1:0 2:2 3:1"
+  expect counts(report.of(season_after(saved, muster: "Ridge: 1", is_pasted: is_pasted)))
+    == "1:0 2:2 3:1"
 }
 
 test "untagged cattle that look alike keep their own counts" (is_pasted: Bool) {
   saved = mapped("Tag, Paddock, Times missed\nno tag, Bore, 4\nno tag, Bore, 0", "Bore: 1")
-  expect counts(report.of(season_after(saved, "Bore: 1", is_pasted))) == "1:0 :2 :6"
+  expect counts(report.of(season_after(saved, muster: "Bore: 1", is_pasted: is_pasted)))
+    == "1:0 :2 :6"
 }
 
 test "in a download with no header row, the count isn't taken for an age or a marking" (
@@ -152,11 +143,11 @@ test "an animal is presumed dead at its third muster running, and stays on the b
   first = mapped("Bore: 101 102 103", "Bore: 101")
   expect counts(report.of(first)) == "101:0 102:1 103:1"
 
-  second = season_after(first, "Bore: 101 103", is_pasted)
+  second = season_after(first, muster: "Bore: 101 103", is_pasted: is_pasted)
   expect counts(report.of(second)) == "101:0 102:2 103:0"
   expect reasons(report.of(second)) == ["102 Unseen two musters running"]
 
-  third = report.of(season_after(second, "Bore: 101", is_pasted))
+  third = report.of(season_after(second, muster: "Bore: 101", is_pasted: is_pasted))
   expect counts(third) == "101:0 102:3 103:1"
   expect reasons(third) == ["102 Presumed dead", "103 Probably missed"]
   expect books(third) == "3 + 0 - 0 = 1 + 2" and third.problem_count() == 0
@@ -188,8 +179,6 @@ test "the reason goes by the count, and not by last season's Status" {
 type Count = Int where 0 <= it <= 3 or 97 <= it <= 99
 type Season { seen: Map<Tag, Paddock>, sold: Tag?, unticked: Paddock?, is_pasted: Bool }
 type Seasons = List<Season> where it.size <= 6
-
-fn tag_of(tag: Tag) -> Text { "{tag.name.upper_ascii()}1" }
 
 test "the counts agree with a tally kept by hand, season after season" (
   opening: Map<Tag, (Paddock, Count)>,
@@ -225,7 +214,7 @@ test "the counts agree with a tally kept by hand, season after season" (
       == by_hand.map((tag, kept) => "{tag_of(tag)}:{kept.1}").sorted().join(" ")
     expect found.absences.filter(it => it.reason == :presumed_dead).map(it => it.animal.id).sorted()
       == dead.sorted()
-    saved = season_after(saved, "", season.is_pasted)
+    saved = season_after(saved, is_pasted: season.is_pasted)
   }
 }
 
