@@ -1,4 +1,4 @@
-test "what is a tag" {
+test "a tag is one word with a digit in it, which may follow a prefix, and isn't a date or a price" {
   for cell in ["1042", "Y104", "y 104", "21/104", "982 000123456789"] { expect is_tag(cell) }
   for cell in ["", "Bore", "Bore 2", "1042 1043", "2026-03-04", "$1200", "1.5"] {
     expect not is_tag(cell)

@@ -43,7 +43,7 @@ test "mob moves go by date, after that day's transfers, and take nothing that's 
   expect report.problem_count() == 0
 }
 
-test "they do take one that's bought that day, or that has no date" {
+test "a mob move takes an animal that's bought that day, or whose purchase has no date" {
   (date, lines) = each(("5/3/26", 0), ("", 0), ("autumn", 1))
   report = with_301_bought_on(date)
   expect taken(report) == [4, 4] and outcomes(report).has("301 missing Ridge")
@@ -89,7 +89,7 @@ test "a whole mob takes the untagged, and one that's found under a new tag" {
   expect not after.animals.any(strays.is_stray) and after.problem_count() == 0
 }
 
-test "it takes the sold and the dead, which leave the books where it ended" {
+test "a whole mob takes the sold and the dead, which leave the books where it ended" {
   report = pasted("Bore: 1 2 3", "Creek: 1", others: [
     (:sales, "2"),
     (:deaths, "3"),
@@ -155,7 +155,7 @@ test "a part move explains as many strays as its Head, in the order of last seas
   expect outcomes(report).has("106 missing Bore")
 }
 
-test "nothing strayed if the Heads are enough, however large they are" {
+test "nothing strayed if the part moves' Heads are enough, however large they are" {
   moves = each(
     "5/3/26, Bore, Creek, 4",
     "5/3/26, Bore, Creek, 9",
@@ -183,7 +183,7 @@ test "later mob moves carry a part move on" {
     and report.problem_count() == 0
 }
 
-test "earlier ones don't" {
+test "a mob move that was made before a part move doesn't carry it on" {
   report = along_the_row("2/6/26, Bore, Creek, 3\n5/3/26, Creek, Ridge, {each("all", "2")}")
   expect reported(report, :mob_moves) == [2] and strayed(report) == "101 102"
   expect report.far_strays.size == 2 and fences(report) == []
@@ -230,7 +230,7 @@ test "a part move to an unmustered paddock makes as many not mustered as its Hea
   ]
 }
 
-test "one to a mustered paddock leaves them missing, and only the unseen have a note" {
+test "a part move to a mustered paddock leaves the unseen missing, and only they have a note" {
   report = four_in_creek("5/3/26, Bore, Creek, 3")
   expect unseen(report) == ["106, Bore, Missing, May be in Creek"]
   expect report.animals.count(it => not it.other_paddocks().is_empty()) == 1

@@ -158,7 +158,7 @@ test "an untagged animal is read as it would be with commas, and never as a head
   }
 }
 
-test "it's that animal below a header row too, and with a colon or only some of its commas" {
+test "an untagged animal is read below a header row, and with a colon or only some of its commas" {
   (line, traits) = each(
     ("no tag calf", Traits { born: 2026 }),
     ("no tag: red", Traits { markings: "red" }),

@@ -49,7 +49,7 @@ test "bare tags suggest nothing, and an animal that was seen is never offered" {
   expect suggested("1, {looks}", "1, {looks}\n9, {looks}") == ["9: "]
 }
 
-test "past the limit, newcomers wait, and no match is called likely" {
+test "past the limit on comparisons, newcomers wait, and no match is called likely" {
   looks = "Bore, cow, 2020, roan, bob tail"
   records = Records {
     year: 2026,
@@ -97,7 +97,7 @@ test "no match is likely where each has a colour or a side that the other lacks"
   expect report.absences.map(it => it.reason) == [:missed] and report.problem_count() == 0
 }
 
-test "one is still likely where a description only says more, or says the same another way" {
+test "a match is likely though one description says more, or says the same another way" {
   (before, now) = each(
     ("red, white face, horned, bob tail", "red, horned, bob tail"),
     ("red, left ear notch, right horn broken", "red, left ear notch, right horn broken"),
@@ -152,7 +152,7 @@ test "a close match is likely just if they don't each name a colour or a side of
   expect_likely_unless_they_differ(before, now, each(", ", " ", "/", " and "))
 }
 
-test "so it is for every two markings, beside any that both have" {
+test "of every two markings beside a shared one, just those that clash make a match unlikely" {
   for both in Mark.all {
     for one in Mark.all {
       for other in Mark.all {

@@ -30,24 +30,24 @@ test "next season has no mob moves, and finding an animal where it may be blames
   expect fences(next_with("Bore: 102 103\nCreek: 101 104 105")) == ["Bore – Creek: 1"]
 }
 
-test "nor does finding it where mob moves lead from there, and that takes up no Head" {
+test "an animal found where mob moves lead from its “May be in” is no stray, and takes no Head" {
   found = next_with("Bore: 101 102\nRidge: 103 105", others: [
     (:mob_moves, "5/3/27, Creek, Ridge, {each("all", "1")}"),
   ])
   expect is_all_as_recorded(found)
 }
 
-test "a part move from where it was listed still has to be enough" {
+test "an animal with a “May be in” still needs room in a part move from where it was listed" {
   found = next_with("Ridge: 101 105", others: [(:mob_moves, "5/3/27, Bore, Ridge, 1")])
   expect found.far_strays.map(it => it.id) == ["105"]
 }
 
-test "its own transfer settles where it was" {
+test "an animal's own transfer overrules its “May be in”" {
   expect fences(next_with("Creek: 105", others: [(:transfers, "Ridge: 105")]))
     == ["Creek – Ridge: 1"]
 }
 
-test "one that's unseen again keeps its other paddocks, as the mob moves leave them" {
+test "an animal that's unseen again keeps its other paddocks, as the mob moves leave them" {
   found = next_with("Bore: 101 102", others: [(:mob_moves, "5/3/27, Creek, Ridge, all")])
   expect herd_list.lines_for(found.animals)[2..]
       .map(it => "{it.tag}, {it.paddock}, {it.status}, {it.note}")
@@ -58,7 +58,7 @@ test "one that's unseen again keeps its other paddocks, as the mob moves leave t
     ]
 }
 
-test "a download can be pasted, from a spreadsheet or without its header row" {
+test "“May be in” is read from a pasted download, even from a spreadsheet or without its header row" {
   download = after_a_part_move().list(:last_muster)
   last = each(
     "\u{feff}{download}",
@@ -111,7 +111,7 @@ test "whatever the paddocks are called, next season reads back where an animal m
     and next.animals.map(it => it.other_paddocks().size).sorted() == [0, 2]
 }
 
-test "a name with the note's own words in it isn't taken for them" {
+test "a paddock's name isn't split at an “or” or a “May be in” of its own" {
   note = added_to("Transferred from A. May be in Roo", ["This or That", "Creek"])
   expect named_in(note) == ["This Or That", "Creek"]
   expect named_in(added_to("Transferred from A. May be in Roo", [])) == []

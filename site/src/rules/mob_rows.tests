@@ -23,7 +23,7 @@ test "a mob move is read in the usual order, or in any order under a header row"
   expect report.sheets[:mob_moves].moves[0].day == cells.day_of("5/3/2026")
 }
 
-test "a row with an unknown paddock, a bad date, no move or a bad Head is left out and reported" {
+test "a mob move with an unknown paddock, a bad date or Head, or no move is left out and reported" {
   report = with_moves(
     "5/3/26, Bore, Creak, all\nwinter, Bore, Creek, all\n5/3/26, Bore, Bore, 2\n5/3/26, Bore, Creek, 0\n5/3/26, Bore, Creek,"
   )
@@ -39,7 +39,7 @@ test "a row with an unknown paddock, a bad date, no move or a bad Head is left o
   expect books(report) == "2 + 0 - 0 = 2 + 0"
 }
 
-test "so is any other line that isn't one clear move" {
+test "any line of the mob moves that isn't one clear move is left out and reported" {
   text = each(
     "5/3/26, Bore, Creek, 1,200",
     "5/3/26, Bore, Creek, -3",
@@ -60,7 +60,7 @@ test "so is any other line that isn't one clear move" {
   expect moves_of(report) == [] and reported(report, :mob_moves) == [text.lines().size]
 }
 
-test "a paddock is known from the map, a muster or the purchases, but not from a transfer" {
+test "a mob move knows the paddocks of the map, the musters and the purchases, but no transfer's" {
   report = pasted("Dam: 1\nWell:", "Flat: 1", others: [
     (:purchases, "Yards: 2"),
     (:transfers, "Lane: 2"),

@@ -17,7 +17,7 @@ const red_cow = Entry {
   traits: Traits { sex: :cow, born: 2019, markings: "red, torn ear" },
 }
 
-test "one animal, written in several ways" {
+test "an animal is read the same with or without a header row, whatever separates its cells" {
   text = each(
     "1042, Bore, cow, 2019, red, torn ear",
     "Bore paddock:\n1042, 7y, Cow, red, torn ear",
@@ -49,7 +49,7 @@ test "a price or a date beside a sold tag isn't taken for another tag" {
   expect refused_lines("1042,1200\n1043,450,1200\n1044\t1200", source: :sales) == [1, 2, 3]
 }
 
-test "sold tags that can't be figures may still have commas, and a muster's always may" {
+test "sold tags that can't be figures may have commas between them, and a muster's always may" {
   expect places("Y101, Y102, Y103\n1001; Y104; Y105\n,Y106\n\t107", source: :sales).size == 8
   expect places("Smith: 101 102, Y103\n450, Smith, 450", source: :sales).size == 4
   expect places(",982 000123456789", source: :deaths) == ["982 000123456789@"]
@@ -248,7 +248,7 @@ test "an animal whose markings name a kind of tag isn't a header row" {
   expect places(start.replace("#", marking)) == ["{tag}@Bore", "2@Bore"]
 }
 
-test "a second header row still takes over from the first" {
+test "a second header row takes over from the first" {
   expect places("Tag, Paddock, Marks\n1, Bore\nPaddock, Sex, NLIS\nCreek, cow, 2")
     == ["1@Bore", "2@Creek"]
   expect places("-, Tag, Paddock\n1, 7, Bore") == ["7@Bore"]
@@ -293,7 +293,7 @@ test "what's said about a calf doesn't change its mother's sex or age" {
   }
 }
 
-test "a calf is still born this year" {
+test "an animal that's called a calf was born this year" {
   line =
     each("Y1, calf", "Y1 calf", "Y1, red, calf", "Y1 bull calf", "Y1, heifer, calf", "Y1, Cow calf")
   expect sheet_of("Bore:\n{line}").rows.map(it => it.entry.traits.born) == [2026]
@@ -370,7 +370,7 @@ test "in any list, “Paddock:” and a name is the same as that name and a colo
   }
 }
 
-test "“Paddock:” with several tags after it, or none, is still a paddock of that name" {
+test "“Paddock:” with several tags after it, or none, is a paddock of that name" {
   expect places("Paddock: 1 2\nPaddock: 3, 4\nPaddock:\n5")
     == ["1@Paddock", "2@Paddock", "3@Paddock", "4@Paddock", "5@Paddock"]
   expect refused_lines("Paddock: Bore 1 2\nPaddock: Bore: 3\nPaddock: Bore, 4") == [1, 2, 3]

@@ -63,7 +63,7 @@ test "an animal that's found where its transfer began blames no fence" {
   expect (line.paddock, line.note) == ("Creek", "Transferred from Bore")
 }
 
-test "From changes nothing else" {
+test "a transfer's From makes no paddock, and clears no fence for an animal found elsewhere" {
   report = one_in_creek(
     each(
       "Tag, From, To\n101, Bore, Ridge",
@@ -199,7 +199,7 @@ test "a numbered paddock with no colon is reported, and isn't an animal" {
   expect reported(report, :last_muster) == [3] and report.tally.opening == 4
 }
 
-test "with its colon it's a paddock" {
+test "a numbered paddock with a colon is a paddock" {
   report = pasted("Bore\n101 102\n12 Mile:\n103 104", "Bore: 101 102\n12 Mile: 103 104")
   expect books(report) == "4 + 0 - 0 = 4 + 0" and report.problem_count() == 0
   expect not report.animals.any(strays.is_stray)
@@ -424,7 +424,7 @@ test "a row with N or nothing under Seen is no sighting" {
   expect report.animals.map(it => it.fate) == [:seen, :missing, :missing, :carried]
 }
 
-test "anything else under Seen is reported, and the Status decides" {
+test "a Seen cell that's neither a yes nor a no is reported, and the Status decides" {
   report = with_102_seen("maybe")
   expect reported(report, :this_muster) == [3] and report.animals[1].fate == :seen
 }
@@ -439,7 +439,7 @@ test "a Year column with the muster's year in it doesn't make a retagged cow a c
   expect report.sheets[:this_muster].problems[0].message.contains("head the column “Born”")
 }
 
-test "a Born column with this year in it still makes a calf" {
+test "a Born column with this year in it makes a calf" {
   report = pasted(two_cows, "Tag, Paddock, Sex, Born\n900, Bore, heifer, 2026")
   expect report.animals[2].origin == :calf and report.suggestions == []
   expect report.problem_count() == 0

@@ -1,7 +1,7 @@
 import ./example { mulga_downs }
 
 // The answers here are added up by hand from the example's script.
-test "the example's books" {
+test "the example's books are as they were added up by hand" {
   report = of(mulga_downs)
   expect report.problem_count() == 0
   expect report.tally

@@ -16,12 +16,12 @@ test "tags that have a year in them, or end in Y, are a run and not an animal an
   }
 }
 
-test "two such tags with a comma between them are left out, as any two are" {
+test "two tags with a comma between them are left out, even if they end in Y" {
   report = pasted("", "Bore:\n{each("12Y, 13Y", "Y101, Y102")}")
   expect report.animals == [] and reported(report, :this_muster) == [2]
 }
 
-test "an age after another kind of tag, or after a sex, is still an age" {
+test "an age after a tag of another kind, or after a sex, is an age and not a tag" {
   (line, born) = each(
     ("101 3y", 2023),
     ("101, cow, 3/2019", 2019),
@@ -102,7 +102,7 @@ test "any run of tags is counted tag by tag, or is reported" (
   expect_counted_or_reported(each("Bore:\n", "Bore: ", "Bore:\nTag\n"), first, later, source)
 }
 
-test "so is every run of two or three" {
+test "every run of two or three tags below a heading is counted tag by tag, or is reported" {
   source: TagList = each(Source.last_muster, Source.sales, Source.transfers)
   for first in Style.all {
     for second in Style.all {
@@ -118,7 +118,7 @@ test "so is every run of two or three" {
   }
 }
 
-test "so is a run of one kind with no heading, whose second tag could be a paddock" {
+test "a run with no heading, whose second tag could be a paddock, is counted or is reported" {
   source: TagList = each(Source.last_muster, Source.this_muster, Source.purchases, Source.deaths)
   for style in Style.all {
     for gap in Gap.all {

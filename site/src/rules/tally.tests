@@ -9,7 +9,7 @@ fn busy_season() -> List<Animal> {
   herd.reconcile(records, Decisions {})
 }
 
-test "the station's figures" {
+test "the station's figures count each animal by its origin and its fate" {
   expect of_station(busy_season())
     == Tally { opening: 6, additions: 2, removals: 1, seen: 4, missing: 2, carried: 1 }
 }

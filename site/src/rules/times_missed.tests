@@ -15,7 +15,7 @@ test "last season's count is a whole number from 0 to 99" {
   expect sheet.rows.map(row => row.entry.times_missed) == [wanted] and sheet.problems == []
 }
 
-test "any other count is reported, and the animal is kept as if it had none" {
+test "a count that isn't from 0 to 99 is reported, and the animal is kept as if it had none" {
   cell = each("100", "-1", "+1", "1.0", "1 2", "1_0", "1e1", "twice", "-", "٣", "9".repeat(30))
   sheet = sheet_of("Tag, Paddock, Times missed\n1, Bore, {cell}", source: :last_muster)
   blank = sheet_of("Tag, Paddock, Times missed\n1, Bore,", source: :last_muster)
@@ -24,7 +24,7 @@ test "any other count is reported, and the animal is kept as if it had none" {
     == ["2: “{cell}” isn't a count from 0 to 99. The animal is counted without it."]
 }
 
-test "the other lists ignore the column" (source: TagList) {
+test "every list but last season's ignores a Times missed column" (source: TagList) {
   if source == :last_muster { return }
   sheet = sheet_of("Tag, Paddock, Times missed\n1, Bore, 7\n2, Bore, lots", source: source)
   expect sheet == sheet_of("Tag, Paddock\n1, Bore\n2, Bore", source: source)
@@ -46,7 +46,7 @@ fn counts(found: Report) -> Text {
     .join(" ")
 }
 
-test "the seen have 0, and the missing have 1 whether they were listed or bought" {
+test "the seen have a count of 0, and the missing have 1 whether they were listed or bought" {
   found = pasted("Bore: 101 102", "Bore: 101 900", others: [(:purchases, "301, Bore")])
   expect books(found) == "2 + 2 - 0 = 2 + 2" and found.problem_count() == 0
   expect counts(found) == "101:0 102:1 301:1 900:0"
@@ -56,7 +56,7 @@ test "the seen have 0, and the missing have 1 whether they were listed or bought
   expect lines[2] == "102,Bore,,,,Missing,,1"
 }
 
-test "a bought animal starts at 0, whatever its row says" {
+test "a bought animal's count starts at 0, whatever its row says" {
   found = pasted("Bore: 101", "Bore: 101", others: [
     (:purchases, "Tag, Paddock, Status, Times missed\n301, Bore, Missing, 4"),
   ])
@@ -73,7 +73,7 @@ test "a count is taken as given, and a blank one goes by the Status" {
   expect counts(found) == "101:0 102:2 103:10 104:3 105:2 106:99 107:1"
 }
 
-test "with no such column, only an animal that was missed last season starts at 1" {
+test "with no Times missed column, only an animal that was missed last season starts at 1" {
   last = each(
     "Tag, Paddock, Status\n1, Bore, Seen\n2, Bore, Missing\n3, Bore, Not mustered",
     "Tag, Paddock, Status, Seen\n1, Bore, Missing, Y\n2, Bore,, N\n3, Bore, Not mustered, N",
@@ -81,7 +81,7 @@ test "with no such column, only an animal that was missed last season starts at 
   expect counts(pasted(last, "Bore: 9")) == "1:1 2:2 3:1 9:0"
 }
 
-test "this season's column changes no count, and a sold animal has none" {
+test "this season's Times missed column changes no count, and a sold animal has none" {
   found = pasted(
     "Tag, Paddock, Status\n101, Bore, Seen\n102, Bore, Missing\n103, Bore, Missing",
     "Tag, Paddock, Status, Times missed\n101, Bore, Seen, 7\n102, Bore, Missing, lots",
@@ -167,7 +167,7 @@ test "a lost tag beats the count, which beats old age, and only an accepted matc
   expect counts(report.of(saved)) == "102:3 103:1 900:0"
 }
 
-test "the reason goes by the count, and not by last season's Status" {
+test "the likeliest reason goes by the count, and not by last season's Status" {
   found = pasted(
     "Tag, Paddock, Status, Times missed\n1, Bore, Missing, 0\n2, Bore, Seen, 1\n3, Bore, Not mustered, 99",
     "Bore: 9",

@@ -139,7 +139,7 @@ test "a transfer to a paddock that no other list has is reported, and still coun
   expect report.animals.map(strays.movement_of) == [:unexplained, :back_again]
 }
 
-test "each line that goes there is reported once, and none that goes to a known paddock" {
+test "each transfer to an unknown paddock is reported once, and none to a known one" {
   report = pasted("Dam: 1 2 3\nWell:", "Flat: 1", others: [
     (:purchases, "Yards: 4"),
     (:transfers, "Lane: 1 2\nRidge: 1\nDam: 1\nWell: 1\nFlat: 1\nYards: 1\nlane:\n3"),

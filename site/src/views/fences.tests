@@ -63,7 +63,7 @@ test "pointing at a fence picks it out on the map" {
   expect tab.count(css(".faded")) == 0
 }
 
-test "so does reaching it by the keyboard" {
+test "reaching a fence by the keyboard picks it out on the map" {
   tab = open_fences()
   tab.focus("State of the Gidgee – Ironstone fence")
   expect tab.texts(css(".flow-arrow:not(.faded) text")) == ["3"]
@@ -89,7 +89,7 @@ test "an animal that's back where it was transferred from is listed, but isn't a
   expect tab.count(css("#far-strays")) == 0 and order(tab) == []
 }
 
-test "so is one that's found in its transfer's From paddock" {
+test "an animal that's found in its transfer's From paddock is listed, but isn't a stray" {
   tab = open_with("Bore: 101 102", "Bore: 102\nCreek: 101")
   tab.type("Transfers", "Tag, From, To\n101, Creek, Ridge")
   go_to(tab, "Fences")

@@ -17,7 +17,7 @@ test "strays, lost tags and missed cattle are told apart" {
 // This season's sample is the 370 and 3 bought, less 31 removed and Ironstone's 37. Of those, 33
 // are missing and 4 of them are likely retags. Last season's is the 272 seen again, those 4, and
 // the 5 grown cattle that match nobody for sure.
-test "each muster's completeness" {
+test "the Overview shows each muster's completeness" {
   tab = open_tab("/")
   expect tab.texts(css(".gauge small")) == [
     "Found 276 of 281 grown cattle seen since",

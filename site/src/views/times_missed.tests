@@ -44,7 +44,7 @@ test "a search for a tag doesn't find a count" {
   }
 }
 
-test "those presumed dead can be filtered for and written off, and then show no count" {
+test "cattle that are presumed dead can be filtered for and written off, and then show no count" {
   tab = with_seven_counts()
   expect books_now(tab) == "7 0 0 1 6"
   go_to(tab, "Settle")

@@ -52,7 +52,7 @@ test "with nothing to clear, the year just changes" {
   expect tab.count(css("dialog")) == 0 and tab.is_visible("The 2026 and 2027 musters compared")
 }
 
-test "the question is asked however the field is left, and Escape cancels it" {
+test "the question about a new year is asked however the field is left, and Escape cancels it" {
   tab = with_a_tick_and_a_write_off()
   go_to(tab, "Lists")
   tab.type(field, "2027")
@@ -107,7 +107,7 @@ test "whatever has been settled, it only reaches another year if the manager kee
   }
 }
 
-test "an answer changes nothing if another tab has changed the station since the question" {
+test "the year isn't changed if another tab has changed the station since the question" {
   first = open_saved(with_work(:tick, untouched()))
   type_year(first, "2030")
   second = open_tab("/")
