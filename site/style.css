@@ -14,7 +14,7 @@
   /* Each kind of animal has one color, on the map and in the figures. */
   --seen: light-dark(#41602f, #9cc27f);
   --missing: light-dark(#b3202c, #ff8d8d);
-  --carried: light-dark(#6f6a63, #aaa398);
+  --not-mustered: light-dark(#6f6a63, #aaa398);
   --stray: light-dark(#c2500a, #ffa35c);
   --transfer: light-dark(#2a6691, #86bde6);
   --tag: #f6c945;

@@ -218,7 +218,7 @@ rules/completeness.stet: rules/completeness.tests
 - animal.origin is not (:opening | :bought) or
 + animal.origin != :opening or
 
-A paddock that was only carried last season counts as mustered then
+A paddock that wasn't mustered last season counts as mustered then
 rules/completeness.stet: rules/completeness.tests
 - it.was_seen() and not skipped
 + not skipped

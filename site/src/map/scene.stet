@@ -8,14 +8,15 @@ import ./geometry { Point }
 const most_dots = 1200
 const tint_count = 5
 
-pub table Dot | label: Str {
-  seen        | "Seen"
-  stray       | "Strayed here"
-  missing     | "Missing"
-  carried     | "Not mustered"
+pub table Dot  | label: Str {
+  seen         | "Seen"
+  stray        | "Strayed here"
+  missing      | "Missing"
+  not_mustered | "Not mustered"
 }
 
-pub data Mob { key dot: Dot, path: Text }
+// All the dots of one kind in a paddock, which are drawn as one path.
+pub data DotGroup { key dot: Dot, path: Text }
 
 pub data Field {
   key name: Text,
@@ -47,29 +48,29 @@ pub fn fields_of(map: Layout, paddocks: [Paddock]) -> List<Field> {
 
 pub fn head_per_dot(report: Report) -> Int { max(1, report.tally.on_books().ceil_div(most_dots)) }
 
-pub fn mobs_in(field: Field, map: Layout, report: Report) -> List<Mob> {
+pub fn dot_groups_in(field: Field, map: Layout, report: Report) -> List<DotGroup> {
   dots =
     report.animals.filter_map(it => if it.paddock() == field.name { dot_for(it) } else { none })
   counts = Dot.all.map(dot => Int(dots.count(it => it == dot)).ceil_div(head_per_dot(report)))
   points = geometry.scatter(map.squares_of(field.name), field.label, counts.sum())
-  var mobs = List<Mob>(), start = 0
+  var groups = List<DotGroup>(), start = 0
   for index, dot in Dot.all {
     end = start + counts[index]
     if end > start {
-      mobs.push(Mob { dot, path: geometry.dots_at(points[start..end]) })
+      groups.push(DotGroup { dot, path: geometry.dots_at(points[start..end]) })
     }
 
     start = end
   }
 
-  mobs
+  groups
 }
 
 fn dot_for(animal: Animal) -> Dot? {
   match animal.fate {
     :seen => if strays.is_stray(animal) { :stray } else { :seen }
     :missing => :missing
-    :carried => :carried
+    :not_mustered => :not_mustered
     :sold | :died | :written_off | :returned => none
   }
 }

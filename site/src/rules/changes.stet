@@ -50,7 +50,7 @@ pub fn apply(edit saved: Station, change: Change) {
 
   // A new year keeps everything that was settled or nothing, and never touches the lists or the
   // map.
-  claim if change is :set_year(year) { new_year.is_carried(old saved, saved, year) }
+  claim if change is :set_year(year) { new_year.keeps_each_decision(old saved, saved, year) }
   claim if change is :set_year_and_clear(year) {
     saved.year == year
       and not saved.has_anything_settled()
@@ -60,7 +60,7 @@ pub fn apply(edit saved: Station, change: Change) {
   }
 
   claim if change is :set_list(_, _) {
-    new_year.is_carried(
+    new_year.keeps_each_decision(
       Station { ..old saved, lists: saved.lists, is_example: false },
       saved,
       (old saved).year,

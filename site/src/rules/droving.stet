@@ -249,19 +249,20 @@ fn alphabetical(paddocks: Set<Text>) -> List<Text> {
 
 // Does all that needs no guess. `walk` is the animal's last.
 fn go_with_mobs(edit animal: Animal, walk: Walk, mustered: Set<Text>) {
-  if walk.trail.end != animal.expected_in() { transfer(edit animal, walk.trail.end, mustered) }
+  if walk.trail.end != animal.expected_in() { expect_in(edit animal, walk.trail.end, mustered) }
   if animal.is_unseen() { animal.droving.may_be_in = walk.may_be_in }
 
   // Last season's numbers are gone, so there's no Head to hold this against.
   if strays.is_stray(animal) and walk.from_other_starts.has(animal.paddock()) {
-    transfer(edit animal, "{animal.paddock()}", mustered)
+    expect_in(edit animal, "{animal.paddock()}", mustered)
   }
 }
 
-fn transfer(edit animal: Animal, to: Str, mustered: Set<Text>) {
+// Changes where the books have the animal. Its `transfers` stay just those recorded by its tag.
+fn expect_in(edit animal: Animal, to: Str, mustered: Set<Text>) {
   animal.droving.to = to
   if animal.is_unseen() {
-    animal.fate = if mustered.has(to) { :missing } else { :carried }
+    animal.fate = if mustered.has(to) { :missing } else { :not_mustered }
   }
 }
 

@@ -37,7 +37,11 @@ test "mob moves go by date, after that day's transfers, and take nothing that's 
   report = with_301_bought_on(each("1/4/26", "6/3/26"))
   expect taken(report) == [3, 3] and books(report) == "4 + 1 - 0 = 2 + 1, and 2 not mustered"
   expect outcomes(report) == [
-    "101 seen Ridge", "102 missing Ridge", "103 seen Ridge", "201 carried Bore", "301 carried Bore",
+    "101 seen Ridge",
+    "102 missing Ridge",
+    "103 seen Ridge",
+    "201 not_mustered Bore",
+    "301 not_mustered Bore",
   ]
   expect report.animals.all(it => strays.movement_of(it) == :as_recorded)
   expect report.problem_count() == 0
@@ -52,8 +56,8 @@ test "a mob move takes an animal that's bought that day, or whose purchase has n
 
 test "mob moves on one day go as listed" {
   (first, second) = ("5/3/26, Bore, Creek, all", "5/3/26, Creek, Ridge, all")
-  expect outcomes(walked("Bore: 1", "", "{first}\n{second}")) == ["1 carried Ridge"]
-  expect outcomes(walked("Bore: 1", "", "{second}\n{first}")) == ["1 carried Creek"]
+  expect outcomes(walked("Bore: 1", "", "{first}\n{second}")) == ["1 not_mustered Ridge"]
+  expect outcomes(walked("Bore: 1", "", "{second}\n{first}")) == ["1 not_mustered Creek"]
 }
 
 test "an animal with an undated transfer makes them all before any mob move" {
@@ -62,7 +66,7 @@ test "an animal with an undated transfer makes them all before any mob move" {
     (:mob_moves, "5/3/26, Creek, Ridge, all"),
   ])
 
-  expect outcomes(report) == ["1 carried Ridge", "2 carried Creek"]
+  expect outcomes(report) == ["1 not_mustered Ridge", "2 not_mustered Creek"]
 }
 
 test "“We moved” comes after every mob move" {
@@ -110,7 +114,7 @@ test "an animal that's found anywhere along its mob's way is back where it was" 
 test "a paddock that a muster names with no cattle has its own books once a mob goes there" {
   report = walked("Bore: 1\nDam:", "", "5/3/26, Bore, Dam, all")
   expect paddocks(report) == ["Bore", "Creek", "Dam", "Ridge"]
-    and report.paddocks[2].tally.carried == 1
+    and report.paddocks[2].tally.not_mustered == 1
 }
 
 test "a mob move is reported if no cattle could then be in its From" {
@@ -242,7 +246,8 @@ test "the unmustered paddocks are taken alphabetically, whatever their capitals"
     "Bore: 1",
     "1/3/26, Bore, Ridge, 2\n2/3/26, Bore, dam, 1\n3/3/26, Bore, Creek, 1",
   )
-  expect outcomes(report)[1..] == ["2 carried Creek", "3 carried dam", "4 carried Ridge"]
+  expect outcomes(report)[1..]
+    == ["2 not_mustered Creek", "3 not_mustered dam", "4 not_mustered Ridge"]
   expect unseen(report)[0].ends_with("May be in Bore or dam or Ridge")
 }
 
@@ -252,8 +257,8 @@ test "a part move doesn't count for a paddock that's since been emptied" {
     "Bore: 1\nRidge: 9",
     "1/3/26, Bore, Creek, 3\n2/3/26, Creek, Ridge, all\n3/3/26, Bore, Creek, 1",
   )
-  expect outcomes(report)[1..3] == ["2 carried Creek", "3 missing Bore"]
-    and report.tally.carried == 1
+  expect outcomes(report)[1..3] == ["2 not_mustered Creek", "3 missing Bore"]
+    and report.tally.not_mustered == 1
 }
 
 test "cattle that have left the books take up none of a part move's Head" {
@@ -263,7 +268,7 @@ test "cattle that have left the books take up none of a part move's Head" {
   ])
   saved.decisions.verdicts["3"] = :write_off
   expect outcomes(report.of(saved))[1..]
-    == ["2 sold Bore", "3 written_off Bore", "4 carried Creek", "5 missing Bore"]
+    == ["2 sold Bore", "3 written_off Bore", "4 not_mustered Creek", "5 missing Bore"]
 }
 
 test "a Head isn't used up by an animal that can't still be in the unmustered paddock" {
@@ -272,5 +277,5 @@ test "a Head isn't used up by an animal that can't still be in the unmustered pa
     "Bore: 8\nRidge: 9",
     "1/3/26, Bore, Creek, 1\n2/3/26, Creek, Ridge, all\n3/3/26, Dam, Creek, 1\n4/3/26, Dam, Bore, all",
   )
-  expect outcomes(report)[..2] == ["1 missing Bore", "2 carried Creek"]
+  expect outcomes(report)[..2] == ["1 missing Bore", "2 not_mustered Creek"]
 }

@@ -86,7 +86,7 @@ pub fn season_after(saved: Station, muster: Str = "", is_pasted: Bool = false) -
 pub fn books(report: Report) -> Text {
   it = report.tally
   sum = "{it.opening} + {it.additions} - {it.removals} = {it.seen} + {it.missing}"
-  if it.carried == 0 { sum } else { "{sum}, and {it.carried} not mustered" }
+  if it.not_mustered == 0 { sum } else { "{sum}, and {it.not_mustered} not mustered" }
 }
 
 pub fn reported(report: Report, source: Source) -> List<Int> {

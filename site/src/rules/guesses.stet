@@ -44,7 +44,7 @@ fn explain_strays(
       prove has_room(group, journeys, latest, leading)
     }
 
-    transfer_all(edit animals, group[..room], to, mustered)
+    expect_all_in(edit animals, group[..room], to, mustered)
     mark_as_guesses(edit animals, group[room..])
   }
 }
@@ -126,7 +126,7 @@ fn explain_missing(
   for _, group in by_paddock {
     invariant every animal in animals { is_counted_fairly(animal, mustered) }
 
-    transfer_all(edit animals, group[..room_for(group, latest, leading)], to, mustered)
+    expect_all_in(edit animals, group[..room_for(group, latest, leading)], to, mustered)
   }
 }
 
@@ -157,7 +157,7 @@ fn room_for(group: [Int], latest: [Frozen<Walk>?], moves: [MobMove]) -> Int {
   group.size - left_over
 }
 
-fn transfer_all(edit animals: List<Animal>, group: [Int], to: Str, mustered: Set<Text>) {
+fn expect_all_in(edit animals: List<Animal>, group: [Int], to: Str, mustered: Set<Text>) {
   proved require every animal in animals { is_counted_fairly(animal, mustered) }
   claim is_same_herd(animals, old animals)
   claim every animal in animals { is_counted_fairly(animal, mustered) }
@@ -169,7 +169,7 @@ fn transfer_all(edit animals: List<Animal>, group: [Int], to: Str, mustered: Set
     }
   }
 
-  for at in group { transfer(edit animals[at], to, mustered) }
+  for at in group { expect_in(edit animals[at], to, mustered) }
 }
 
 fn mark_as_guesses(edit animals: List<Animal>, group: [Int]) {

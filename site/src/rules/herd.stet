@@ -12,11 +12,11 @@ pub table Origin | label: Str {
   unidentified   | "Not yet identified"
 }
 
-// A `carried` animal belongs in a paddock that wasn't mustered, so nobody has looked for it.
+// A `not_mustered` animal belongs in a paddock that wasn't mustered, so nobody has looked for it.
 pub table Fate | label: Str     | is_removal: Bool {
   seen         | "Seen"         | false
   missing      | "Missing"      | false
-  carried      | "Not mustered" | false
+  not_mustered | "Not mustered" | false
   sold         | "Sold"         | true
   died         | "Died"         | true
   written_off  | "Written off"  | true
@@ -80,7 +80,7 @@ pub fn Animal.tag(self) -> Str {
 
 pub fn Animal.is_retagged(self) -> Bool { @latest_id != @id }
 
-pub fn Animal.is_unseen(self) -> Bool { @fate is :missing | :carried }
+pub fn Animal.is_unseen(self) -> Bool { @fate is :missing | :not_mustered }
 
 // Where else an unseen animal may be.
 pub fn Animal.other_paddocks(self) -> List<Text> {
@@ -104,7 +104,7 @@ pub fn Animal.times_missed(self) -> TimesMissed? {
   match @fate {
     :seen => 0
     :missing => min(@times_missed_before() + 1, most_times_missed)
-    :carried => @times_missed_before()
+    :not_mustered => @times_missed_before()
     :sold | :died | :written_off | :returned => none
   }
 }
@@ -200,7 +200,7 @@ spec fn has_a_fair_fate(animal: Animal, records: Records, decisions: Decisions) 
   match animal.fate {
     :seen => not is_unseen
     :missing => is_unseen and records.mustered.has(animal.paddock())
-    :carried => is_unseen and not records.mustered.has(animal.paddock())
+    :not_mustered => is_unseen and not records.mustered.has(animal.paddock())
     :sold => records.sold.has(animal.id) or records.sold.has(animal.latest_id)
     :died => records.dead.has(animal.id) or records.dead.has(animal.latest_id)
     :written_off => is_unseen and decisions.verdicts.get(animal.id) == some(:write_off)
@@ -407,5 +407,5 @@ fn fate_of(animal: Animal, records: Records, decisions: Decisions) -> Fate {
 
   if removal is some(recorded) { return recorded }
   if verdict == some(:write_off) { return :written_off }
-  if records.mustered.has(animal.expected_in()) { :missing } else { :carried }
+  if records.mustered.has(animal.expected_in()) { :missing } else { :not_mustered }
 }

@@ -9,7 +9,7 @@ test "an unseen animal is missing only if its paddock was mustered" {
   expect outline(musters("1@Bore 2@Bore 3@Ridge 4@Ridge", "1@Bore 4@Creek")) == [
     "1 opening seen Bore",
     "2 opening missing Bore",
-    "3 opening carried Ridge",
+    "3 opening not_mustered Ridge",
     "4 opening seen Creek",
   ]
 }
@@ -18,7 +18,7 @@ test "an animal is looked for where its last transfer took it" {
   var records = musters("1@Bore 2@Ridge", "")
   records.transfers["1"] = moves_to(["Creek", "Ridge"])
   records.transfers["2"] = moves_to(["Creek"])
-  expect outline(records) == ["1 opening carried Ridge", "2 opening missing Creek"]
+  expect outline(records) == ["1 opening not_mustered Ridge", "2 opening missing Creek"]
 }
 
 test "sales and deaths are removals, and purchases and calves are additions" {

@@ -27,12 +27,12 @@ pub fn on_books(animals: [Animal]) -> List<Animal> {
   claim result.size
     == animals.count(it => it.fate == :seen)
       + animals.count(it => it.fate == :missing)
-      + animals.count(it => it.fate == :carried)
+      + animals.count(it => it.fate == :not_mustered)
   claim every animal in animals {
     if animal.is_unseen() { result.has(animal) }
   }
 
-  claim result == animals.filter(it => it.fate is :seen | :missing | :carried)
+  claim result == animals.filter(it => it.fate is :seen | :missing | :not_mustered)
 
   animals.filter(animal => not animal.fate.is_removal)
 }
@@ -103,7 +103,7 @@ pub fn next_season(saved: Station, animals: [Animal]) -> Station? {
   claim if result is some(next) {
     is_permutation(
       next.read().records.opening.values().map(as_listed),
-      animals.filter(it => it.fate is :seen | :missing | :carried).map(as_closed),
+      animals.filter(it => it.fate is :seen | :missing | :not_mustered).map(as_closed),
     )
   }
 
@@ -150,7 +150,7 @@ fn as_listed(entry: Entry) -> Standing {
 fn as_closed(animal: Animal) -> Standing {
   status: Status = match animal.fate {
     :seen => :seen
-    :carried => :not_mustered
+    :not_mustered => :not_mustered
     else => :missing
   }
 

@@ -135,7 +135,7 @@ test "next season only judges this muster where it was held, and only doubts the
   first = report.of(saved)
   later = report.of(season_after(saved, muster: muster_of(following)))
   for at, paddock in first.paddocks {
-    if paddock.tally.carried > 0 { expect later.paddocks[at].last_muster.sample == 0 }
+    if paddock.tally.not_mustered > 0 { expect later.paddocks[at].last_muster.sample == 0 }
   }
 
   for absence in later.absences {

@@ -250,5 +250,6 @@ test "no mob move changes the station's opening, additions, removals or seen" (s
   [walked, still] = [season, Season { ..season, moves: [] }].map(
     it => report.of(as_pasted(it)).tally
   ) else panic("there are two")
-  expect walked == tally.Tally { ..still, missing: walked.missing, carried: walked.carried }
+  expect walked
+    == tally.Tally { ..still, missing: walked.missing, not_mustered: walked.not_mustered }
 }

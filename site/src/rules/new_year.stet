@@ -9,7 +9,7 @@ import ./station { Station }
 
 // With the station's own year, this just brings back what was set aside.
 pub fn carry_to(edit saved: Station, year: Year) {
-  claim is_carried(old saved, saved, year)
+  claim keeps_each_decision(old saved, saved, year)
 
   ids = new_ids(saved, year)
   saved.year = year
@@ -20,7 +20,7 @@ pub fn carry_to(edit saved: Station, year: Year) {
 }
 
 // Each decision is now under its animal's new id, there's no other, and nothing else has changed.
-pub spec fn is_carried(was: Station, now: Station, year: Year) -> Bool {
+pub spec fn keeps_each_decision(was: Station, now: Station, year: Year) -> Bool {
   ids = new_ids(was, year)
   (identities, verdicts) = (was.decisions.identities, was.decisions.verdicts)
   identical(now, Station {

@@ -421,7 +421,7 @@ fn with_102_seen(answer: Str) -> Report {
 test "a row with N or nothing under Seen is no sighting" {
   report = with_102_seen("N")
   expect books(report) == "4 + 0 - 0 = 1 + 2, and 1 not mustered" and report.problem_count() == 0
-  expect report.animals.map(it => it.fate) == [:seen, :missing, :missing, :carried]
+  expect report.animals.map(it => it.fate) == [:seen, :missing, :missing, :not_mustered]
 }
 
 test "a Seen cell that's neither a yes nor a no is reported, and the Status decides" {

@@ -86,7 +86,7 @@ pub fn Report.absent_for(self, reason: Reason) -> Int { @absences.count(it => it
 pub fn of(saved: Station) -> Report {
   // These are the figures at the top of the page.
   claim result.tally.opening + result.tally.additions - result.tally.removals
-    == result.tally.seen + result.tally.missing + result.tally.carried
+    == result.tally.seen + result.tally.missing + result.tally.not_mustered
   claim result.tally.opening == saved.read().records.opening.size
 
   // No mob move changes the first four of them.
@@ -95,7 +95,7 @@ pub fn of(saved: Station) -> Report {
   claim result.tally.removals == unmoved.removals and result.tally.seen == unmoved.seen
 
   claim every paddock in result.paddocks {
-    if paddock.is_mustered { paddock.tally.carried == 0 } else { paddock.tally.missing == 0 }
+    if paddock.is_mustered { paddock.tally.not_mustered == 0 } else { paddock.tally.missing == 0 }
   }
 
   claim every paddock in result.paddocks {
@@ -259,11 +259,12 @@ fn describe_paddock(
     }
   }
 
-  claim if result.is_mustered { result.tally.carried == 0 } else { result.tally.missing == 0 }
+  claim if result.is_mustered { result.tally.not_mustered == 0 } else { result.tally.missing == 0 }
   claim result.name == name and result.tally == tally.of_paddock(animals, name)
   claim result.is_mustered == records.mustered.has(name)
   claim result.tally.missing == animals.count(it => it.fate == :missing and it.paddock() == name)
-  claim result.tally.carried == animals.count(it => it.fate == :carried and it.paddock() == name)
+  claim result.tally.not_mustered
+    == animals.count(it => it.fate == :not_mustered and it.paddock() == name)
 
   Paddock {
     name,

@@ -5,7 +5,7 @@ test "the example's books are as they were added up by hand" {
   report = of(mulga_downs)
   expect report.problem_count() == 0
   expect report.tally
-    == Tally { opening: 370, additions: 47, removals: 31, seen: 319, missing: 33, carried: 34 }
+    == Tally { opening: 370, additions: 47, removals: 31, seen: 319, missing: 33, not_mustered: 34 }
 }
 
 test "the example's fences leave out its sixteen transfers" {

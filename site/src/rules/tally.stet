@@ -13,7 +13,7 @@ pub data Tally {
   strayed: Int = 0,
   seen: Int = 0,
   missing: Int = 0,
-  carried: Int = 0,
+  not_mustered: Int = 0,
 }
 
 // What the books say should be there.
@@ -21,13 +21,13 @@ pub fn Tally.on_books(self) -> Int { @opening + @additions - @removals + @transf
 
 pub fn of_station(animals: [Animal]) -> Tally {
   claim result.opening + result.additions - result.removals
-    == result.seen + result.missing + result.carried
+    == result.seen + result.missing + result.not_mustered
   claim result.opening == animals.count(animal => animal.origin == :opening)
   claim result.additions == animals.count(animal => animal.origin != :opening)
   claim result.removals == animals.count(animal => animal.fate.is_removal)
   claim result.seen == animals.count(animal => animal.fate == :seen)
   claim result.missing == animals.count(animal => animal.fate == :missing)
-  claim result.carried == animals.count(animal => animal.fate == :carried)
+  claim result.not_mustered == animals.count(animal => animal.fate == :not_mustered)
 
   var tally = Tally {}
   for animal in animals {
@@ -40,13 +40,14 @@ pub fn of_station(animals: [Animal]) -> Tally {
 
 pub fn of_paddock(animals: [Animal], paddock: Str) -> Tally {
   claim result.opening + result.additions - result.removals + result.transferred + result.strayed
-    == result.seen + result.missing + result.carried
+    == result.seen + result.missing + result.not_mustered
   claim result.opening == animals.count(it => it.origin == :opening and it.entry.paddock == paddock)
   claim result.additions
     == animals.count(it => it.origin != :opening and it.entry.paddock == paddock)
   claim result.seen == animals.count(it => it.fate == :seen and it.paddock() == paddock)
   claim result.missing == animals.count(it => it.fate == :missing and it.paddock() == paddock)
-  claim result.carried == animals.count(it => it.fate == :carried and it.paddock() == paddock)
+  claim result.not_mustered
+    == animals.count(it => it.fate == :not_mustered and it.paddock() == paddock)
   claim result.transferred
     == animals.count(it => it.expected_in() == paddock)
       - animals.count(it => it.entry.paddock == paddock)
@@ -82,13 +83,13 @@ fn Tally.count_fate(edit self, animal: Animal) {
   match animal.fate {
     :seen => @seen += 1
     :missing => @missing += 1
-    :carried => @carried += 1
+    :not_mustered => @not_mustered += 1
     :sold | :died | :written_off | :returned => @removals += 1
   }
 }
 
-// A paddock that wasn't mustered has nothing missing. One that was has nothing carried, so there
-// the books equal just those seen plus those missing.
+// A paddock that wasn't mustered has nothing missing. One that was has nothing "not mustered", so
+// there the books equal just those seen plus those missing.
 pub proof fn mustering_decides_what_is_missing(
   records: Records,
   decisions: Decisions,
@@ -97,7 +98,7 @@ pub proof fn mustering_decides_what_is_missing(
 ) {
   claim if droving.reconcile(records, decisions, moves) returns followed {
     tally = of_paddock(followed.animals, paddock)
-    if records.mustered.has(paddock) { tally.carried == 0 } else { tally.missing == 0 }
+    if records.mustered.has(paddock) { tally.not_mustered == 0 } else { tally.missing == 0 }
   }
 
   prove if droving.reconcile(records, decisions, moves) returns followed {

@@ -11,7 +11,7 @@ fn busy_season() -> List<Animal> {
 
 test "the station's figures count each animal by its origin and its fate" {
   expect of_station(busy_season())
-    == Tally { opening: 6, additions: 2, removals: 1, seen: 4, missing: 2, carried: 1 }
+    == Tally { opening: 6, additions: 2, removals: 1, seen: 4, missing: 2, not_mustered: 1 }
 }
 
 test "a paddock's figures tell a transfer from a stray" {
@@ -20,7 +20,7 @@ test "a paddock's figures tell a transfer from a stray" {
     == Tally { opening: 5, removals: 1, transferred: -1, strayed: -1, seen: 1, missing: 1 }
   expect of_paddock(animals, "Creek")
     == Tally { additions: 2, transferred: 1, strayed: 1, seen: 3, missing: 1 }
-  expect of_paddock(animals, "Ridge") == Tally { opening: 1, carried: 1 }
+  expect of_paddock(animals, "Ridge") == Tally { opening: 1, not_mustered: 1 }
 }
 
 test "the paddocks add up to the station" (facts: List<Fact>) {
@@ -35,6 +35,6 @@ test "the paddocks add up to the station" (facts: List<Fact>) {
     strayed: parts.sum(it => it.strayed),
     seen: parts.sum(it => it.seen),
     missing: parts.sum(it => it.missing),
-    carried: parts.sum(it => it.carried),
+    not_mustered: parts.sum(it => it.not_mustered),
   }
 }

@@ -26,7 +26,7 @@ test "transfers that can't be put in order are followed as listed, and are repor
 
 test "an only transfer needs no date" {
   report = with_101_unseen("Date, Tag, To\nwinter, 101, Ridge")
-  expect report.animals[0].fate == :carried and report.animals[0].paddock() == "Ridge"
+  expect report.animals[0].fate == :not_mustered and report.animals[0].paddock() == "Ridge"
   expect report.problem_count() == 0
 }
 

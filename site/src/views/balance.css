@@ -8,7 +8,7 @@
 
 .seen { color: var(--seen) }
 .missing { color: var(--missing) }
-.carried { color: var(--carried) }
+.not_mustered { color: var(--not-mustered) }
 
 .sign { padding-top: 1.15rem; color: var(--muted-foreground); font: 1.8rem / 2.85rem var(--font-heading) }
 .equals { display: grid; align-content: start; text-align: center }

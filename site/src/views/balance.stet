@@ -31,12 +31,12 @@ pub view Balance() {
         count={tally.missing}
         detail="and still on the books"
       />
-      if tally.carried > 0 {
+      if tally.not_mustered > 0 {
         <span class="sign">"+"</span>
         <Term
-          class="carried"
+          class="not_mustered"
           label="Not mustered"
-          count={tally.carried}
+          count={tally.not_mustered}
           detail="so not counted as missing"
         />
       }

@@ -13,7 +13,7 @@ data Line {
   strayed: Int,
   seen: Int,
   missing: Int,
-  carried: Int,
+  not_mustered: Int,
   last_found: Int?,
   this_found: Int?,
 }
@@ -31,7 +31,7 @@ fn line_for(paddock: Paddock) -> Line {
     strayed: tally.strayed,
     seen: tally.seen,
     missing: tally.missing,
-    carried: tally.carried,
+    not_mustered: tally.not_mustered,
     last_found: paddock.last_muster.percent(),
     this_found: paddock.this_muster.percent(),
   }
@@ -48,7 +48,7 @@ pub view PaddockTable() {
     column("strayed", "Strays"),
     column("seen", "Seen"),
     column("missing", "Missing"),
-    column("carried", "Not mustered"),
+    column("not_mustered", "Not mustered"),
     column("last_found", "Found {state.current.year - 1}"),
     column("this_found", "Found {state.current.year}"),
   ]
@@ -70,7 +70,7 @@ pub view PaddockTable() {
           "transferred" => "{signed(line.transferred)}"
           "strayed" => "{signed(line.strayed)}"
           "missing" => <span class.danger={line.missing > 0}>{plain(line.missing)}</span>
-          "carried" => "{plain(line.carried)}"
+          "not_mustered" => "{plain(line.not_mustered)}"
           "last_found" => "{percent(line.last_found)}"
           "this_found" => "{percent(line.this_found)}"
           else => "{@table.cell_text(line, field)}"

@@ -7,7 +7,7 @@ figure { margin: 0 }
 .dots.seen { stroke: var(--seen); stroke-width: 6; opacity: 0.8 }
 .dots.stray { stroke: var(--stray) }
 .dots.missing { stroke: var(--missing) }
-.dots.carried { stroke: var(--carried); stroke-width: 8 }
+.dots.not_mustered { stroke: var(--not-mustered); stroke-width: 8 }
 
 figcaption { display: flex; flex-wrap: wrap; gap: 0.2rem 1rem; color: var(--muted-foreground); font-size: 0.8rem }
 figcaption span { display: inline-flex; align-items: center; gap: 0.35rem }

@@ -56,15 +56,15 @@ fn caption_for(field: Field) -> Text {
 }
 
 view Cattle(field: Field) {
-  for mob in scene.mobs_in(field, state.current.layout, state.findings) {
-    <Dots dot={mob.dot} path={mob.path}/>
+  for group in scene.dot_groups_in(field, state.current.layout, state.findings) {
+    <Dots dot={group.dot} path={group.path}/>
   }
 }
 
 // An animal that wasn't seen is drawn as a ring.
 view Dots(dot: Dot, path: Str) {
   <path class="dots {dot.name}" d={path}/>
-  if dot is :missing | :carried { <path class="hollow" d={path}/> }
+  if dot is :missing | :not_mustered { <path class="hollow" d={path}/> }
 }
 
 view Legend() {

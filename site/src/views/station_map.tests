@@ -12,7 +12,7 @@ fn dots(tab: BrowserTab, paddock: Str, kind: Str) -> Int {
 
 test "the map has a dot for each animal, in its paddock" {
   tab = open_tab("/")
-  kinds = ["seen", "stray", "missing", "carried"]
+  kinds = ["seen", "stray", "missing", "not_mustered"]
   expect kinds.map(kind => dots(tab, "Bore", kind)) == [70, 11, 3, 0]
   expect kinds.map(kind => dots(tab, "Ironstone", kind)) == [0, 0, 0, 34]
   expect tab.texts(css(".map .caption"))[0] == "81 seen · 3 missing"
