@@ -1,15 +1,32 @@
 // The animals that are still missing. This is the only place where one can be written off.
+import fields
 import extra/data_table { DataTable, column }
 import widgets/dialog
 import widgets/toasts
-import ../rules/herd_list { Line }
-import ../rules/report { Absence, Reason }
+import ../rules/herd_list
+import ../rules/records { TimesMissed }
+import ../rules/report { Absence }
 import ../state
 import ./ear_tag { EarTag }
 
-// The note's place is taken by the likeliest reason.
+data Line {
+  id: Text,
+  tag: Text,
+  paddock: Text,
+  sex: Text,
+  born: Text,
+  markings: Text,
+  times_missed: TimesMissed?,
+  reason: Text,
+}
+
+Line is fields.Fields
+
+// The animal is described as it is in the herd list.
 fn line_for(absence: Absence) -> Line {
-  Line { ..herd_list.line_for(absence.animal), note: absence.reason.label }
+  herd_list.Line { id, tag, paddock, sex, born, markings, times_missed, .. } =
+    herd_list.line_for(absence.animal)
+  Line { id, tag, paddock, sex, born, markings, times_missed, reason: absence.reason.label }
 }
 
 pub view Absences() {
@@ -21,19 +38,19 @@ pub view Absences() {
     column("born", "Born"),
     column("markings", "Markings"),
     column("times_missed", "Times missed", searchable: false),
-    column("note", "Likeliest reason", filter: true),
+    column("reason", "Likeliest reason", filter: true),
   ]
 
   live table =
-    data_table.table(@lines, line => line.id, @columns, default_sort: "note", selectable: true)
+    data_table.table(@lines, line => line.id, @columns, default_sort: "reason", selectable: true)
 
   // An animal may have been matched to a newcomer since it was ticked.
-  live ticked = @lines.filter(line => @table.selected.has(line.id))
+  live ticked = state.findings.absences.filter(it => @table.selected.has(it.animal.id))
 
   action write_off() {
     skip if running
 
-    ids = @ticked.map(line => line.id)
+    ids = @ticked.map(it => it.animal.id)
     asked_about = copy state.current
     is_sure = await dialog.confirm(
       "Write off {ids.size} head?",
@@ -79,8 +96,8 @@ pub view Absences() {
   </section>
 }
 
-fn warning_for(lines: [Line]) -> Text {
-  retagged = lines.count(line => line.note == Reason.lost_tag.label)
+fn warning_for(absences: [Absence]) -> Text {
+  retagged = absences.count(it => it.reason == :lost_tag)
   effect = "They come off the herd list as removals. You can reopen this later."
   if retagged == 0 {
     effect
