@@ -215,7 +215,7 @@ rules/completeness.stet: rules/completeness.tests
 
 A bought animal isn't looked for
 rules/completeness.stet: rules/completeness.tests
-- animal.origin is not (:opening | :bought) or
+- not animal.origin.was_on_books or
 + animal.origin != :opening or
 
 A paddock that wasn't mustered last season counts as mustered then

@@ -44,7 +44,7 @@ pub fn of_this_muster(animals: [Animal], records: Records, likely: Map<Text, Tex
   var estimate = Estimate {}
   for animal in animals {
     has_left = animal.sighting is none and animal.fate is :sold | :died
-    if animal.origin is not (:opening | :bought) or has_left { continue }
+    if not animal.origin.was_on_books or has_left { continue }
     if not records.mustered.has(animal.expected_in()) { continue }
     estimate.add(animal.sighting is not none or probably_seen.has(animal.id))
   }

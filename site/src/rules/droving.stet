@@ -4,6 +4,7 @@ import ./herd { Animal }
 import ./mob_moves { Journey, Spread, Trail }
 import ./records { Decisions, MobMove, Records, Transfer }
 import ./strays
+import ./transfers
 
 part guesses
 part droving_terms
@@ -92,7 +93,7 @@ pub proof fn newest_transfer_decides(records: Records, decisions: Decisions, mov
   prove every animal: Animal {
     every move in animal.transfers {
       if herd.has_only_its_transfers(animal, records) and is_newest(move, animal.transfers, moves) {
-        animal.origin is :opening | :bought
+        herd.is_listed_or_bought(animal.origin)
           and last_recorded_in(animal) == move.to
           and open_to(animal, moves).is_empty()
       }
@@ -168,14 +169,14 @@ fn follow(take animals: List<Animal>, moves: [MobMove], mustered: Set<Text>) -> 
 
 // A newcomer has none, since it enters the books where it was found.
 fn legs_of(animal: Animal, moves: [MobMove]) -> List<Leg> {
-  claim result.is_empty() == (animal.origin is not (:opening | :bought))
+  claim result.is_empty() != herd.is_listed_or_bought(animal.origin)
   claim if mob_moves.is_by_date(moves) and result.last() is some(leg) {
     is_last_leg(leg, animal, moves)
   }
 
-  if animal.origin is not (:opening | :bought) { return [] }
+  if not animal.origin.was_on_books { return [] }
   first = if animal.entry.bought_on is some(day) { mob_moves.count_before(day, moves) } else { 0 }
-  is_dated = animal.transfers.all(it => it.is_late or it.day is not none)
+  is_dated = transfers.are_all_dated(animal.transfers)
   var legs = List<Leg>()
   var leg = Leg {
     start: animal.entry.paddock,
@@ -202,7 +203,7 @@ fn legs_of(animal: Animal, moves: [MobMove]) -> List<Leg> {
   legs
 }
 
-// `is_dated` is whether all of that animal's listed transfers are.
+// `is_dated` is whether that animal's transfers are all dated.
 fn moves_before(transfer: Transfer, is_dated: Bool, moves: [MobMove]) -> Int {
   if transfer.is_late { return moves.size }
   if is_dated and transfer.day is some(day) { mob_moves.count_before(day, moves) } else { 0 }

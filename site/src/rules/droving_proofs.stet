@@ -40,7 +40,7 @@ spec fn went_with_a_part(journey: Journey, walk: Walk, made: [MobMove]) -> Bool 
 }
 
 spec fn is_latest_walk(latest: Frozen<Walk>?, animal: Animal, moves: [MobMove]) -> Bool {
-  walk = latest else return animal.origin is not (:opening | :bought)
+  walk = latest else return not herd.is_listed_or_bought(animal.origin)
   any leg: Leg {
     is_last_leg(leg, animal, moves)
       and is_walk_of(walk.value, leg.start, leg.other_starts, moves[leg.first..leg.end])

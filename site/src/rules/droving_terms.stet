@@ -39,7 +39,7 @@ pub spec fn last_recorded_in(animal: Animal) -> Str {
 
 // An animal is only missing or a stray from where its transfers and the whole mobs' moves left it.
 pub spec fn is_sought_by_the_books(animal: Animal, moves: [MobMove]) -> Bool {
-  not (animal.origin is :opening | :bought and is_in_doubt(animal))
+  not (herd.is_listed_or_bought(animal.origin) and is_in_doubt(animal))
     or animal.expected_in()
       == Journey { start: last_recorded_in(animal) }.end(open_to(animal, moves))
 }
@@ -63,7 +63,7 @@ pub spec fn keeps_to_heads(journeys: [Journey], moves: [MobMove]) -> Bool {
 }
 
 pub spec fn may_have_made(journey: Journey, animal: Animal, moves: [MobMove]) -> Bool {
-  if animal.origin is not (:opening | :bought) { return true }
+  if not herd.is_listed_or_bought(animal.origin) { return true }
   found = animal.sighting else return true
   journey.end(open_to(animal, moves)) == found.paddock
     and (journey.start == last_recorded_in(animal)

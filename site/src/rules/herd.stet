@@ -2,15 +2,21 @@
 import ./records { Decisions, Entry, Records, TimesMissed, Traits, Transfer, most_times_missed }
 import ./transfers
 
-// An `unidentified` animal stands as an addition until the manager says who it is.
-pub table Origin | label: Str {
-  opening        | "On last season's list"
-  bought         | "Bought"
-  calf           | "Calf"
-  missed_before  | "Missed last season"
-  neighbours     | "A neighbour's"
-  unidentified   | "Not yet identified"
+// An `unidentified` animal stands as an addition until the manager says who it is. One that
+// `was_on_books` before this muster was expected somewhere, so it can be transferred, stray or be
+// missed. Any other is a newcomer, which enters the books where it was found.
+pub table Origin | label: Str              | was_on_books: Bool {
+  opening        | "On last season's list" | true
+  bought         | "Bought"                | true
+  calf           | "Calf"                  | false
+  missed_before  | "Missed last season"    | false
+  neighbours     | "A neighbour's"         | false
+  unidentified   | "Not yet identified"    | false
 }
+
+// The claims use this in place of `was_on_books`, so that a slip in the table can't change them
+// too.
+pub spec fn is_listed_or_bought(origin: Origin) -> Bool { origin is :opening | :bought }
 
 // A `not_mustered` animal belongs in a paddock that wasn't mustered, so nobody has looked for it.
 pub table Fate | label: Str     | is_removal: Bool {
@@ -190,7 +196,7 @@ spec fn is_as_listed(id: Str, origin: Origin, entry: Entry, records: Records) ->
     return origin == :bought and records.purchases.get(id) == entry
   }
 
-  origin is not (:opening | :bought) and records.sightings.get(id) == entry
+  not is_listed_or_bought(origin) and records.sightings.get(id) == entry
 }
 
 // Nothing leaves the books without a record or the manager's word, and nothing is missing from a
@@ -225,7 +231,7 @@ spec fn leaves_when_it_should(animal: Animal, records: Records, decisions: Decis
 
 // Where dates don't decide, they're in the order listed, with those under its old tag first.
 pub spec fn has_only_its_transfers(animal: Animal, records: Records) -> Bool {
-  if animal.origin is not (:opening | :bought) { return animal.transfers.is_empty() }
+  if not is_listed_or_bought(animal.origin) { return animal.transfers.is_empty() }
   under_old_tag = records.transfers.get(animal.id) else []
   under_new_tag = records.transfers.get(animal.latest_id) else []
   if animal.latest_id == animal.id {
@@ -237,7 +243,7 @@ pub spec fn has_only_its_transfers(animal: Animal, records: Records) -> Bool {
 
 // No transfer of an animal on the books is overlooked, whichever of its tags it's recorded under.
 pub spec fn has_its_transfers(animal: Animal, records: Records) -> Bool {
-  animal.origin is not (:opening | :bought) or every id in [animal.id, animal.latest_id] {
+  not is_listed_or_bought(animal.origin) or every id in [animal.id, animal.latest_id] {
     if records.transfers.get(id) is some(moves) {
       every move in moves { animal.transfers.has(move) }
     }
@@ -273,7 +279,7 @@ spec fn is_opening(account: Account) -> Bool { account.origin == :opening }
 spec fn is_sighted(account: Account) -> Bool { account.sighting is not none }
 
 spec fn is_fresh(id: Str, account: Account) -> Bool {
-  account.latest_id == id and account.sighting is none and account.origin is :opening | :bought
+  account.latest_id == id and account.sighting is none and is_listed_or_bought(account.origin)
 }
 
 // An account is only retagged, or taken for a neighbour's, on the manager's word.
@@ -382,7 +388,7 @@ fn close_account(id: Str, account: Account, records: Records, decisions: Decisio
 
 // A newcomer enters the books where it was found, so earlier moves don't concern it.
 fn transfers_of(id: Str, account: Account, records: Records) -> List<Transfer> {
-  if account.origin is not (:opening | :bought) { return [] }
+  if not account.origin.was_on_books { return [] }
   earlier = records.transfers.get(id) else []
   if account.latest_id == id { return transfers.in_order(earlier) }
   transfers.in_order(earlier + (records.transfers.get(account.latest_id) else []))

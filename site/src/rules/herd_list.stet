@@ -23,15 +23,7 @@ pub data Line {
 pub Line is fields.Fields
 
 pub fn on_books(animals: [Animal]) -> List<Animal> {
-  // The list is as long as the books say, and no unseen animal is left off it.
-  claim result.size
-    == animals.count(it => it.fate == :seen)
-      + animals.count(it => it.fate == :missing)
-      + animals.count(it => it.fate == :not_mustered)
-  claim every animal in animals {
-    if animal.is_unseen() { result.has(animal) }
-  }
-
+  // The list has just the cattle that the books count, so no unseen animal is left off it.
   claim result == animals.filter(it => it.fate is :seen | :missing | :not_mustered)
 
   animals.filter(animal => not animal.fate.is_removal)

@@ -13,9 +13,7 @@ pub type Movement =
 
 pub fn movement_of(animal: Animal) -> Movement {
   found = animal.paddock()
-  if animal.origin is not (:opening | :bought) or found == animal.expected_in() {
-    return :as_recorded
-  }
+  if not animal.origin.was_on_books or found == animal.expected_in() { return :as_recorded }
 
   is_on_trail = animal.droving.is_found_on_trail
     or animal.transfers.any(move => move.to == found or move.from == found)
@@ -24,7 +22,7 @@ pub fn movement_of(animal: Animal) -> Movement {
 
 pub fn is_stray(animal: Animal) -> Bool {
   // One of the station's own that's found where no record ever put it isn't overlooked.
-  claim if animal.origin is :opening | :bought and animal.sighting is some(found) {
+  claim if herd.is_listed_or_bought(animal.origin) and animal.sighting is some(found) {
     result
       == (found.paddock != animal.entry.paddock
         and not mentions(animal.transfers, found.paddock)

@@ -7,8 +7,14 @@ import ./records { MobMove, Transfer }
 pub fn in_order(listed: [Transfer]) -> List<Transfer> {
   claim is_in_order(result, listed)
 
-  is_dated = listed.all(move => move.is_late or move.day is not none)
+  is_dated = are_all_dated(listed)
   listed.sorted_by(move => (move.is_late, if is_dated { move.day else 0 } else { 0 }))
+}
+
+// An animal's dates only count if none of its transfers lacks one. "We moved" needs none, since it
+// always comes last.
+pub fn are_all_dated(own: [Transfer]) -> Bool {
+  own.all(move => move.is_late or move.day is not none)
 }
 
 // These are the transfers that were listed, and only a date or "We moved" changes their order.
