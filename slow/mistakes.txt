@@ -329,11 +329,11 @@ rules/paste.stet: rules/headings.tests
 + may_be_a_note = @source != :last_muster
 
 One colour more rules out a likely match
-rules/matching.stet: rules/matching.tests
+rules/markings.stet: rules/matching.tests
 - not now.has(it)) and now.any
 + not now.has(it)) or now.any
 
 A side goes without its next word
-rules/matching.stet: rules/matching.tests
+rules/markings.stet: rules/matching.tests
 - words.get(at + 1)
 + words.get(at)

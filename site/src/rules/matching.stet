@@ -1,8 +1,8 @@
 // Suggests who an unidentified animal might be, from among those that weren't seen. It only
-// suggests: nothing here changes the books.
-import unicode
+// suggests: nothing here changes the books. markings.stet has the two ways that it reads markings.
 import ./herd { Animal }
 import ./layout { Fence }
+import ./markings
 import ./records { Sex, Traits }
 
 // Sex, birth year and paddock give six points at most, so a likely match needs markings too.
@@ -13,21 +13,6 @@ const most_candidates = 3
 
 // Ages are guessed from teeth, and are often out by a year or two.
 const most_years_out = 2
-
-const filler_words: List<Text> = ["a", "an", "and", "in", "of", "on", "the", "with"]
-
-// White isn't here, since it's more often a face or a patch than a coat.
-const coats: List<Text> = [
-  "black", "brindle", "brown", "cream", "dun", "grey", "red", "roan", "tan",
-]
-
-// Unlike a coat, one of these may be anywhere on the animal.
-const colours: List<Text> = coats + [
-  "white", "blue", "chestnut", "chocolate", "fawn", "ginger", "gold", "green", "honey", "orange",
-  "pink", "purple", "silver", "yellow",
-]
-
-const sides: List<Text> = ["left", "right"]
 
 pub data Candidate { former: Animal, score: Int, shared_words: List<Text> }
 
@@ -88,7 +73,7 @@ pub fn suggest(
   claim every suggestion in result {
     if suggestion.is_likely {
       suggestion.candidates.first() is some(best)
-        and not markings_clash(best.former.entry.traits, suggestion.newcomer.entry.traits)
+        and not markings.clash(best.former.entry.traits, suggestion.newcomer.entry.traits)
     }
   }
 
@@ -120,7 +105,7 @@ data Described { animal: Animal, words: List<Text> }
 fn describe(animal: Animal) -> Described {
   claim result.animal == animal
 
-  Described { animal, words: words_in(animal.entry.traits.markings) }
+  Described { animal, words: markings.words_to_score(animal.entry.traits.markings) }
 }
 
 fn best_candidates(
@@ -179,55 +164,18 @@ fn score_markings(before: [Text], now: [Text], weights: Map<Text, Int>) -> Int {
     }
   }
 
-  if disagree(before, now, coats) { score -= 5 }
-  if disagree(before, now, sides) { score -= 5 }
+  if markings.have_other_coats(before, now) { score -= 5 }
+  if markings.have_other_sides(before, now) { score -= 5 }
   score - (min(before.size, now.size) - shared)
-}
-
-// Whether each names a colour that the other doesn't, or a side that the other doesn't.
-fn markings_clash(one: Traits, other: Traits) -> Bool {
-  (before, now) = (words_in_order(one.markings), words_in_order(other.markings))
-  each_has_its_own(before.filter(word => colours.has(word)), now.filter(word => colours.has(word)))
-    or each_has_its_own(sides_in(before), sides_in(now))
-}
-
-fn each_has_its_own(before: [Text], now: [Text]) -> Bool {
-  before.any(it => not now.has(it)) and now.any(it => not before.has(it))
-}
-
-// A side goes with the next word, as in "left ear". A line that was typed with no commas has one
-// after every word, so a comma doesn't part them.
-fn sides_in(words: [Text]) -> List<Text> {
-  var found = List<Text>()
-  for at, word in words {
-    if sides.has(word) { found.push("{word} {words.get(at + 1) else ""}") }
-  }
-
-  found
-}
-
-// Any punctuation ends a word here, so that "red-brown" names two colours.
-fn words_in_order(markings: Str) -> List<Text> {
-  var spaced = ""
-  for c in markings.chars {
-    spaced.push_char(if unicode.is_letter(c) or c.is_digit() { c } else { ' ' })
-  }
-
-  spaced.words().list().map(stem).filter(word => not filler_words.has(word))
-}
-
-// Whether each description names one of the choices, and they have none in common.
-fn disagree(before: [Text], now: [Text], choices: [Text]) -> Bool {
-  before.any(word => choices.has(word))
-    and now.any(word => choices.has(word))
-    and not before.any(word => choices.has(word) and now.has(word))
 }
 
 // A word is worth more the fewer animals it describes. In a red herd, "red" says little.
 fn word_weights(animals: [Animal]) -> Map<Text, Int> {
   var uses = Map<Text, Int>()
   for animal in animals {
-    for word in words_in(animal.entry.traits.markings) { uses.get_or_insert(word, 0) += 1 }
+    for word in markings.words_to_score(animal.entry.traits.markings) {
+      uses.get_or_insert(word, 0) += 1
+    }
   }
 
   for _, edit count in uses {
@@ -246,37 +194,16 @@ fn word_weights(animals: [Animal]) -> Map<Text, Int> {
 fn stands_out(suggestion: Suggestion, all: [Suggestion]) -> Bool {
   claim if result {
     suggestion.candidates.first() is some(first)
-      and not markings_clash(first.former.entry.traits, suggestion.newcomer.entry.traits)
+      and not markings.clash(first.former.entry.traits, suggestion.newcomer.entry.traits)
   }
 
   best = suggestion.candidates.first() else return false
   bar = best.score - winning_margin
   best.score >= likely_score
-    and not markings_clash(best.former.entry.traits, suggestion.newcomer.entry.traits)
+    and not markings.clash(best.former.entry.traits, suggestion.newcomer.entry.traits)
     and suggestion.candidates[1..].all(other => other.score <= bar)
     and all.all(
       rival => rival.newcomer.id == suggestion.newcomer.id
         or rival.candidates.all(other => other.score <= bar or other.former.id != best.former.id)
     )
-}
-
-fn words_in(markings: Str) -> List<Text> {
-  var found = List<Text>()
-  for typed in markings.replace(",", " ").replace(";", " ").replace("/", " ").words() {
-    word = stem(typed)
-    if not word.is_empty() and not filler_words.has(word) and not found.has(word) {
-      found.push(word)
-    }
-  }
-
-  found
-}
-
-// Makes "Horned," and "horns" the same word as "horn".
-pub fn stem(typed: Str) -> Text {
-  word =
-    unicode.lower(typed).replace(",", "").replace(".", "").replace(";", "").replace("gray", "grey")
-  if word == "brindled" { return "brindle" }
-  if word.size <= 3 { return word }
-  word.strip_suffix("ed") else word.strip_suffix("s") else word
 }

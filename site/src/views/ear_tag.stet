@@ -1,5 +1,5 @@
 // An animal's tag and description, as every screen shows them.
-import ../rules/matching
+import ../rules/markings
 import ../rules/records { Traits }
 
 pub fn tag_text(tag: Str) -> Str {
@@ -24,7 +24,7 @@ pub view Looks(traits: Traits, place: Str, shared_words: [Text] = []) {
   <div class="looks">
     <div>
       for index, word in traits.markings.words().list() key index {
-        if shared_words.has(matching.stem(word)) { <mark>{word}</mark> } else { {word} }
+        if shared_words.has(markings.stem(word)) { <mark>{word}</mark> } else { {word} }
         " "
       }
       if traits.markings.is_empty() { <span class="muted">"No markings noted"</span> }
