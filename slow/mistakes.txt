@@ -305,7 +305,7 @@ rules/paste.stet: rules/removals.tests
 
 A decision whose line is gone falls to another animal
 rules/new_year.stet: rules/new_year.tests
-- .get(made_as) else "{made_in} {made_as}"
+- .get(made_as) else animal_ids.waiting(made_in, made_as)
 + .get(made_as) else made_as
 
 A match forgets an untagged former animal

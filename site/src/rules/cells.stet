@@ -121,13 +121,6 @@ fn lettering(tag: Str) -> List<u8> { tag.upper_ascii().bytes.filter(c => not dig
 
 pub fn is_number(cell: Str) -> Bool { not cell.is_empty() and cell.bytes.all(c => digits.has(c)) }
 
-// The spellings of a tag share an id, even after a spreadsheet has dropped its leading zeros.
-pub fn id_of(tag: Str) -> Text {
-  id = tag.upper_ascii().replace(" ", "")
-  if is_number(id) { return "{id.to_int() else return id}" }
-  if id.bytes.first() is some('A'..='Z') { id.replace("-", "") } else { id }
-}
-
 pub fn sex_of(cell: Str) -> Sex? {
   word = cell.lower_ascii()
   match word.strip_suffix(" calf") else word {

@@ -5,13 +5,6 @@ test "a tag is one word with a digit in it, which may follow a prefix, and isn't
   }
 }
 
-test "spellings of one tag share an id, and different tags don't" {
-  expect ["y104", "Y 104", "Y-104"].map(id_of) == ["Y104", "Y104", "Y104"]
-  expect id_of("0042") == id_of("42")
-  expect id_of("1-23") != id_of("12-3")
-  expect id_of("99999999999999999999999") == "99999999999999999999999"
-}
-
 test "a birth year is read from a year, a date or an age" {
   for cell in ["2019", "4/3/2019", "2019-03-04", "7", "7y", "7 Yrs"] {
     expect born_of(cell, 2026) == 2019
@@ -33,7 +26,7 @@ test "a paddock keeps its first spelling" {
 }
 
 test "any text can be tried as a cell" (cell: Text) {
-  _ = (is_tag(cell), id_of(cell), sex_of(cell), birth_year_of(cell, 2026), day_of(cell))
+  _ = (is_tag(cell), sex_of(cell), birth_year_of(cell, 2026), day_of(cell))
 }
 
 test "a transfer's date has its day first, unless it starts with the year" {

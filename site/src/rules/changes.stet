@@ -83,9 +83,7 @@ pub fn apply(edit saved: Station, change: Change) {
     :set_list(source, text) => {
       // Once a list has been changed, the station is the manager's own work.
       (saved.lists[source], saved.is_example) = (text, false)
-
-      // It may have a line again that it lacked when the year was changed.
-      new_year.carry_to(edit saved, saved.year)
+      new_year.bring_back_waiting(edit saved)
     }
     :set_mustered(paddock, is_mustered) => saved.set_mustered(paddock, is_mustered)
     :paint(from, to, paddock) => saved.layout.paint(from, to, paddock)

@@ -1,4 +1,5 @@
 // What the map and the earlier lists have established, by the time that a list is read.
+import ./animal_ids
 import ./cells
 import ./layout { Layout }
 import ./records { Decisions, Records }
@@ -16,7 +17,7 @@ pub fn Known.paddocks(self) -> Set<Text> {
 // The id of the animal that a cell names, which is its old one if it's been retagged.
 pub fn Known.animal_tagged(self, cell: Str) -> Text? {
   if not cells.is_tag(cell) { return none }
-  id = cells.id_of(cell)
+  id = animal_ids.of_tag(cell)
   if @was_on_books(id) { return id }
   if not @records.sightings.has(id) { return none }
   match @decisions.identities.get(id) {

@@ -1,18 +1,31 @@
 // Keeps each decision with its animal when the year changes. An untagged animal's id has its birth
 // year in it, so where its line gives an age, it has another id in each year.
 //
-// A decision whose line can't be found is set aside, by putting its old year in front of its id. No
-// animal has such an id, so the decision waits there until the line is back.
+// A decision whose line can't be found is given a waiting id, which no animal has. It stays there
+// until the line is back.
+import ./animal_ids
 import ./paste { Source }
 import ./records { Identity, Year }
 import ./station { Station }
 
-// With the station's own year, this just brings back what was set aside.
 pub fn carry_to(edit saved: Station, year: Year) {
   claim keeps_each_decision(old saved, saved, year)
 
   ids = new_ids(saved, year)
   saved.year = year
+  rename_decisions(edit saved, ids)
+}
+
+// A list that's been changed may have a line again that it lacked when the year was changed. The
+// year stays, so only the decisions that were waiting can get new ids.
+pub fn bring_back_waiting(edit saved: Station) {
+  claim keeps_each_decision(old saved, saved, (old saved).year)
+
+  ids = new_ids(saved, saved.year)
+  rename_decisions(edit saved, ids)
+}
+
+fn rename_decisions(edit saved: Station, ids: Map<Text, Text>) {
   saved.late_transfers = renamed(saved.late_transfers, ids)
   saved.decisions.verdicts = renamed(saved.decisions.verdicts, ids)
   saved.decisions.identities = renamed(saved.decisions.identities, ids)
@@ -68,23 +81,25 @@ fn new_ids(saved: Station, year: Year) -> Map<Text, Text> {
   for id in decided_ids(saved) {
     invariant every done, new_id in ids { may_become(done, new_id, saved.year, year) }
 
-    (made_in, made_as) = origin_of(id, saved.year) else continue
+    (made_in, made_as) = animal_ids.year_and_id_of(id, saved.year) else continue
     if made_in == year {
       ids[id] = made_as
       continue
     }
 
     if not ids_since.has(made_in) { ids_since[made_in] = ids_between(saved, made_in, year) }
-    ids[id] = ids_since[made_in].get(made_as) else "{made_in} {made_as}"
+    ids[id] = ids_since[made_in].get(made_as) else animal_ids.waiting(made_in, made_as)
   }
 
   ids
 }
 
+// This tells the forms of an id apart for itself, so that a slip in animal_ids.stet can't change
+// it.
 spec fn may_become(id: Str, new_id: Str, from: Year, to: Year) -> Bool {
   (first, some(_)) = id.cut(' ') else return false
-  is_set_aside = first.to_int() is not none
-  new_id == id or is_set_aside or from != to
+  is_waiting = first.to_int() is not none
+  new_id == id or is_waiting or from != to
 }
 
 fn decided_ids(saved: Station) -> List<Text> {
@@ -95,16 +110,6 @@ fn decided_ids(saved: Station) -> List<Text> {
   }
 
   ids
-}
-
-// The year that an untagged animal's id belongs to, and what it was then. A tag's has no spaces.
-fn origin_of(id: Str, this_year: Year) -> (Year, Text)? {
-  (first, some(rest)) = id.cut(' ') else return none
-  if first.to_int() is some(number) and Year.of(number) is some(year) {
-    (year, rest)
-  } else {
-    (this_year, id)
-  }
 }
 
 // Pairs the ids that each untagged animal's line has in the two years.

@@ -2,6 +2,7 @@
 // A line that can't be read for certain is reported, and never guessed at.
 import csv
 import unicode
+import ./animal_ids
 import ./cells { PaddockNames }
 import ./known { Known }
 import ./may_be_in
@@ -90,7 +91,7 @@ type Reader {
   line: Int = 0,
   columns: List<Column>? = none,
   heading: Heading? = none,
-  untagged_so_far: Map<Text, Int> = Map(),
+  untagged_so_far: animal_ids.Lookalikes = Map(),
   has_doubted_year: Bool = false,
   sheet: Sheet = Sheet {},
 }
@@ -877,7 +878,12 @@ fn Reader.add(
   }
 
   entry.tag = if is_untagged { "" } else { entry.tag.upper_ascii() }
-  id = if is_untagged { @untagged_id(entry) } else { cells.id_of(entry.tag) }
+  id = if is_untagged {
+    animal_ids.of_untagged(entry, @source, edit @untagged_so_far)
+  } else {
+    animal_ids.of_tag(entry.tag)
+  }
+
   @sheet.rows.push(Row {
     line: @line,
     id,
@@ -894,14 +900,4 @@ fn Reader.start_of_move(self, from: Str, to: Str, names: PaddockNames) -> Text? 
   heading = try @heading
   if heading.paddock != to or heading.from.is_empty() { return none }
   names.find(heading.from) else heading.from
-}
-
-// The id comes from the description and not the line, so that a decision about the animal stays
-// with it when other lines are added or removed. new_year.stet follows it to another year.
-fn Reader.untagged_id(edit self, entry: Entry) -> Text {
-  Traits { sex, born, markings } = entry.traits
-  looks = "{@source.name} {entry.paddock} {sex?.name else ""} {born else 0} {markings}"
-  edit count = @untagged_so_far.get_or_insert(looks, 0)
-  count += 1
-  "{looks} #{count}"
 }

@@ -123,12 +123,6 @@ test "an animal with an unreadable sex is still counted" {
   expect sheet.rows.size == 1 and sheet.problems.map(problem => problem.line) == [2]
 }
 
-test "untagged animals are told apart, and keep their ids when the list grows" {
-  ids = sheet_of("Bore:\nno tag, cow, red\nNT, cow, red").rows.map(row => row.id)
-  later = sheet_of("Bore:\n7\n-, bull\nno tag, cow, red\nNT, cow, red").rows.map(row => row.id)
-  expect ids[0] != ids[1] and later[2..] == ids
-}
-
 type Piece = tag | name | colon | comma | tab | space | quote | newline | header | sex
 
 test "no line with a tag in it is dropped without a word" (pieces: List<Piece>, source: Source) {

@@ -3,7 +3,7 @@ import text_search
 import widgets/combobox
 import widgets/menus
 import widgets/toasts
-import ../rules/cells
+import ../rules/animal_ids
 import ../rules/herd { Animal }
 import ../rules/matching { Candidate, Suggestion }
 import ../rules/records { Identity }
@@ -157,7 +157,7 @@ view FormerTag(name: Str, on.pick: Text) {
 
 fn search_unseen(animals: [Animal], typed: Str) -> List<Animal> {
   if typed.is_blank() { return [] }
-  id = cells.id_of(typed.trim())
+  id = animal_ids.of_tag(typed.trim())
   var found = animals.filter(
     it => it.is_unseen() and (it.id == id or text_search.contains(one_line(it), typed.trim()))
   )
