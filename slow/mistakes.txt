@@ -269,17 +269,17 @@ rules/mob_moves.stet: rules/mob_model.tests
 + if move.head == 1 { spread.now.swap_remove(move.from) }
 
 A count in the transfers is taken for a paddock
-rules/paste.stet: rules/times_missed.tests
+rules/paste/columns.stet: rules/times_missed.tests
 - "seen" or "present"            => :other
 + "seen" or "present" or "times missed" => :other
 
 This season's counts are reported
-rules/paste.stet: rules/times_missed.tests
+rules/paste/columns.stet: rules/times_missed.tests
 - :times_missed if @source == :last_muster
 + :times_missed if @source != :purchases
 
 A download with no header row has its counts taken for ages
-rules/paste.stet: rules/times_missed.tests
+rules/paste/no_header.stet: rules/times_missed.tests
 - status is "Seen" | "Missing" | "Not mustered"
 + status is "Seen" | "Missing"
 
@@ -299,7 +299,7 @@ views/absences.stet: views/times_missed.tests
 + searchable: true
 
 A count in the deaths kills an animal
-rules/paste.stet: rules/removals.tests
+rules/paste/no_header.stet: rules/removals.tests
 - if @source is :sales | :deaths and cells.is_number(words[0])
 + if @source == :sales and cells.is_number(words[0])
 
@@ -319,12 +319,12 @@ rules/cells.stet: rules/runs.tests
 + parts_of(tag)
 
 A note below a known name leaves the heading as it was
-rules/paste.stet: rules/headings.tests
+rules/paste/headings.stet: rules/headings.tests
 - @heading = Heading { ..heading, paddock }
 + _ = heading
 
 A bare name is reported in the purchases too
-rules/paste.stet: rules/headings.tests
+rules/paste/lines.stet: rules/headings.tests
 - may_be_a_note = @source == :this_muster
 + may_be_a_note = @source != :last_muster
 

@@ -1,5 +1,5 @@
-import ./fixtures { books, fences, paddocks, pasted, reported }
-import ./report { Report }
+import ../fixtures { books, fences, paddocks, pasted, reported }
+import ../report { Report }
 
 fn with_moves(text: Str) -> Report {
   pasted("Bore: 101 102", "Bore: 102\nCreek: 101", others: [(:mob_moves, text)])

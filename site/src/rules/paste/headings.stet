@@ -1,0 +1,122 @@
+// Reads the headings, which say what paddock the cattle below them are in.
+part of paste
+
+// A heading in the transfers `is_move` if it's written as one, such as "To Creek".
+type Heading { paddock: Text, from: Text = "", is_move: Bool = false }
+
+// The name in a line such as "Paddock: 3", which a spreadsheet may have in two cells.
+fn paddock_labelled(values: [Text]) -> Text? {
+  filled = values.filter(value => not value.is_empty())
+  (label, some(rest)) = (try filled.first()).cut(':') else return none
+  if label.trim().lower_ascii() is not ("paddock" | "pdk") { return none }
+  [name] = ([cells.tidy(rest)] + filled[1..]).filter(cell => not cell.is_empty()) else return none
+
+  // Taking "Bore 101 102" or "Bore: 101" for a name would lose its cattle.
+  ends_in_tags = words_of(name) is [.., one, other] and cells.is_tag(one) and cells.is_tag(other)
+  if ends_in_tags or name.has(':') { none } else { name }
+}
+
+// A heading ends in a colon, after which its tags or a note may follow. A colon after a tag doesn't
+// make one.
+fn Reader.is_heading(self, name: Str, rest: Str, values: [Text], names: PaddockNames) -> Bool {
+  if name.is_blank() { return false }
+  is_only_cell = values.count(value => not value.is_empty()) == 1
+  if rest.is_blank() and is_only_cell { return true }
+  has_tags = not rest.is_blank() and words_of(rest).all(cells.is_tag)
+  if not has_tags and cells.is_tag(name) and not names.has(name) { return false }
+  columns = @columns else return true
+
+  // Below a header row only a note may follow, and a paddock's name may have a colon in it.
+  if has_tags or rest.is_blank() or names.has("{name}:{rest}") { return false }
+  if is_only_cell {
+    @is_in_a_headings_column(values)
+  } else {
+    columns is [:tag, ..] and values is [first, ..] and not first.is_empty()
+  }
+}
+
+// A cell that's alone in another column is a note, or the markings of an animal with no tag.
+fn Reader.is_in_a_headings_column(self, values: [Text]) -> Bool {
+  columns = @columns else return true
+  at = values.find_where(value => not value.is_empty()) else return false
+  at == 0 or columns.get(at) is some(:tag | :paddock | :destination)
+}
+
+// The colon can be left off a name that has letters, and couldn't be anything else.
+fn Reader.is_bare_heading(self, cell: Str, names: PaddockNames) -> Bool {
+  if not @source.needs_paddock or cells.has_digit(cell) or cells.means_no_tag(cell) { return false }
+  if unicode.lower(cell) == unicode.upper(cell) { return false }
+  if cells.is_class_of_cattle(cell) { return names.has(cell) }
+  describes_an_animal = words_of(cell).any(word => word.size > 1 and cells.sex_of(word) is not none)
+  not describes_an_animal or cell.lower_ascii().ends_with(" paddock")
+}
+
+// "No 3" has the shape of a tag, and "12 Mile" that of a tag and a marking.
+fn Reader.may_be_a_numbered_paddock(self, line: Str, cell: Str, names: PaddockNames) -> Bool {
+  if @source is not (:last_muster | :this_muster | :purchases) { return false }
+  if line.has(',') or line.has('\t') or line.has(':') { return false }
+  if names.has(cell) and not cells.is_number(cell) { return true }
+  words = words_of(cell)
+  if words is [no, number] and no.lower_ascii() == "no" { return cells.is_number(number) }
+  words.size > 1
+    and cells.is_number(words[0])
+    and words[1..].all(
+      word => not cells.has_digit(word) and cells.sex_of(word) is none and not @is_an_age(word)
+    )
+}
+
+// A name that's followed by anything but tags may be a note's, so it makes no new paddock.
+fn Reader.read_heading(edit self, title: Str, tags: [Text], edit names: PaddockNames) {
+  refuse_unless_tags(tags) catch Unreadable(e) {
+    if not @source.needs_paddock { fail e }
+    heading = @heading_titled(title, names) else fail e
+    paddock = names.find(heading.paddock) else fail e
+    @heading = Heading { ..heading, paddock }
+    return @report("{e.message} This line starts {paddock}, but adds no cattle.")
+  }
+
+  @start_heading(title, edit names)
+  @add_run(tags, edit names)
+}
+
+fn Reader.start_heading(edit self, title: Str, edit names: PaddockNames) {
+  // A heading in the sales may be a buyer, who mustn't be taken for one of the paddocks.
+  if not @source.needs_paddock { return }
+
+  // If this one can't be read, the cattle below it mustn't go where the last heading said.
+  @heading = none
+  heading = @heading_titled(title, names)
+    else fail Unreadable { message: "“{title}” isn't one move. Write it like “Bore to Creek:”." }
+  @heading = Heading { ..heading, paddock: paddock_named(heading.paddock, edit names) }
+}
+
+// Its paddock is as it was typed. It's none for a heading in the transfers that isn't one move.
+fn Reader.heading_titled(self, title: Str, names: PaddockNames) -> Heading? {
+  if @source != :transfers or is_one_place(title, names) { return Heading { paddock: title } }
+  words = words_of(title)
+  start = if words[0].lower_ascii() == "from" { 1 } else { 0 }
+  if names.has(words[start..].join(" ")) { return none }
+  for at in start..words.size - 1 {
+    if words[at].lower_ascii() != "to" { continue }
+    (from, to) = (words[start..at].join(" "), words[at + 1..].join(" "))
+    if is_one_place(from, names) and is_one_place(to, names) {
+      return Heading { paddock: to, from, is_move: true }
+    }
+  }
+
+  none
+}
+
+// This is more than the map has squares. Thousands would freeze the page, and only come of taking
+// some other column for the paddock.
+const most_paddocks = 500
+
+fn paddock_named(typed: Str, edit names: PaddockNames) -> Text {
+  if names.count() >= most_paddocks and not names.has(typed) {
+    fail Unreadable {
+      message: "“{typed}” would make more than {most_paddocks} paddocks. If it isn't one, add a header row.",
+    }
+  }
+
+  names.spell(typed)
+}

@@ -1,0 +1,155 @@
+// Reads cattle that have no header row above them, so that each cell is told by its looks.
+part of paste
+
+fn Reader.read_without_header(edit self, line: Str, filled: [Text], edit names: PaddockNames) {
+  if filled is [only] and @may_be_a_numbered_paddock(line, only, names) {
+    fail Unreadable {
+      message: "“{only}” could be a paddock or an animal. A paddock's name needs a colon, and an animal a comma.",
+    }
+  }
+
+  if filled is [only] and not cells.is_tag(only) and not cells.means_no_tag(only) {
+    return @read_words(only, edit names)
+  }
+
+  // "1042, 1200" could as well be a tag and a price, and would then sell the wrong animal.
+  is_run = filled.size > 2
+    and not line.has('\t')
+    and (cells.is_series(filled)
+      or filled.all(cell => @is_only_a_tag(cell) and cell.size == filled[0].size))
+
+  if is_run {
+    @refuse_figures(filled[1..])
+    return @add_run(filled, edit names)
+  }
+
+  if filled is [first, second, ..]
+      and (@may_be_another_tag(first, second, names) or @may_be_low_tags(filled)) {
+    @refuse_figures(filled[1..])
+    fail Unreadable {
+      message: "This could be several tags or one animal. Put spaces between tags, or add a header row.",
+    }
+  }
+
+  for cell in filled[1..] { @refuse_status(cell) }
+  entry = @entry_by_looks(filled, names)
+  may_be_a_run = @may_be_the_next_tag(entry, names)
+  @add(entry, edit names)
+  if may_be_a_run {
+    @report(
+      "This is taken as {entry.tag} in a new paddock, {entry.paddock}. If they're both tags, put a heading such as “Bore:” before them."
+    )
+  }
+}
+
+// Reads a line that has only spaces between its parts.
+fn Reader.read_words(edit self, line: Str, edit names: PaddockNames) {
+  words = words_of(line)
+  if cells.is_series(words) or words.all(word => @is_only_a_tag(word)) {
+    return @add_run(joined(words, cells.is_electronic), edit names)
+  }
+
+  is_tag_and_age = words is [tag, age] and @is_age_after(tag, age)
+  if words.all(word => cells.is_tag(word)) and not is_tag_and_age {
+    fail Unreadable {
+      message: "This could be several tags, or one animal and its age. If they're all tags, give each a line of its own.",
+    }
+  }
+
+  lacks_paddock = @source.needs_paddock and @heading is none
+  if lacks_paddock
+      or cells.is_series(words[..min(2, words.size)])
+      or words[1..].any(word => cells.has_digit(word) and not @is_an_age(word)) {
+    fail Unreadable {
+      message: "“{line}” needs commas between its parts, or a colon if it's a paddock.",
+    }
+  }
+
+  // "2 head", "5 March" and "12 Mile" have the shape of a tag and a remark.
+  if @source is :sales | :deaths and cells.is_number(words[0]) {
+    fail Unreadable {
+      message: "“{line}” could be a count, a date or a paddock. If {words[0]} is a tag, put a comma after it.",
+    }
+  }
+
+  @refuse_final_status(words[1..])
+  @add(@entry_by_looks([words[0]] + phrases_of(words[1..]), names), edit names)
+}
+
+// A row of the downloaded herd list ends in its Times missed, which has the looks of an age.
+fn ends_in_a_count(values: [Text]) -> Bool {
+  [_, _, _, _, _, status, _, count, ..] = values else return false
+  status is "Seen" | "Missing" | "Not mustered"
+    and cells.times_missed_of(count) is not none
+    and values[8..].all(value => value.is_empty())
+}
+
+// "calf" goes with the word before it, as in "bull calf" or "in calf".
+fn phrases_of(words: [Text]) -> List<Text> {
+  var phrases = List<Text>()
+  for word in words {
+    if not phrases.is_empty() and cells.means_calf(word) {
+      phrases[phrases.size - 1].add(" {word}")
+    } else {
+      phrases.push(word)
+    }
+  }
+
+  phrases
+}
+
+// With no header, the tag comes first and then any paddock. The rest are told by their looks.
+fn Reader.entry_by_looks(self, values: [Text], names: PaddockNames) -> Entry {
+  var entry = Entry { tag: values[0], paddock: "" }, markings = List<Text>()
+  if not @source.needs_paddock { return entry }
+  for index, value in values[1..] {
+    sex = cells.sex_of(value)
+    born = if cells.is_series(values[..index + 2]) { none } else { cells.born_of(value, @year) }
+    if index == 0 and @is_its_paddock(value, sex is none and born is none, names) {
+      entry.paddock = value
+    } else if is_calf_at_foot(value, entry.traits) {
+      markings.push(value)
+    } else if (sex is none and born is none) or (@source == :transfers and names.has(value)) {
+      markings.push(value)
+    } else {
+      if sex is not none { entry.traits.sex = sex }
+      if entry.traits.born is none { entry.traits.born = born }
+    }
+  }
+
+  if @source == :last_muster { entry.may_be_in = markings.flat_map(may_be_in.named_in) }
+  if @source == :transfers and not markings.is_empty() {
+    fail Unreadable {
+      message: "It isn't clear where this one went. Add a header row such as “tag, from, to”.",
+    }
+  }
+
+  entry.traits.markings = markings.join(", ")
+  entry
+}
+
+fn Reader.is_an_age(self, cell: Str) -> Bool {
+  @source.needs_paddock and cells.born_of(cell, @year) is not none
+}
+
+// In "cow, calf" or "heifer, bull calf", the calf is another animal.
+fn is_calf_at_foot(cell: Str, so_far: Traits) -> Bool {
+  sex = so_far.sex else return false
+  cells.means_calf(cell) and (sex == :cow or cells.sex_of(cell) is not none)
+}
+
+// Whether the cell after a tag is a paddock, which may be called Heifer, B or 7.
+fn Reader.is_its_paddock(self, cell: Str, is_nothing_else: Bool, names: PaddockNames) -> Bool {
+  if is_nothing_else { return @heading is none or names.has(cell) }
+  is_short = is_short_name(cell)
+  if @heading is none { return is_short or names.has(cell) }
+  if names.has(cell) and (is_short or @source == :transfers) {
+    fail Unreadable {
+      message: "“{cell}” could be a paddock, or this one's sex or age. Add a header row.",
+    }
+  }
+
+  false
+}
+
+fn is_short_name(cell: Str) -> Bool { cell.size == 1 or (cell.size == 2 and cells.is_number(cell)) }
