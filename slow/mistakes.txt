@@ -324,7 +324,7 @@ rules/paste/headings.stet: rules/headings.tests
 + _ = heading
 
 A bare name is reported in the purchases too
-rules/paste/lines.stet: rules/headings.tests
+rules/paste/headings.stet: rules/headings.tests
 - may_be_a_note = @source == :this_muster
 + may_be_a_note = @source != :last_muster
 

@@ -45,6 +45,13 @@ table transfer_column_named(name: Str) -> Column {
   else                           => column_named(name)
 }
 
+// It's none unless the line is a header row.
+fn Reader.columns_headed_by(self, line: Line, names: PaddockNames) -> List<Column>? {
+  if cells.is_tag(try line.filled.first()) { return none }
+  columns = @columns_named_by(line.values)
+  if columns.has(:tag) and not @is_an_animal(line.values, columns, names) { columns } else { none }
+}
+
 fn Reader.columns_named_by(self, headers: [Text]) -> List<Column> {
   names = headers.map(header => header.lower_ascii().replace(".", ""))
 
@@ -93,6 +100,17 @@ fn Reader.is_an_animal(self, values: [Text], as_header: [Column], names: Paddock
 }
 
 fn Reader.has_column(self, column: Column) -> Bool { @columns?.has(column) else false }
+
+fn Reader.read_below_header(
+  edit self,
+  values: [Text],
+  columns: [Column],
+  edit names: PaddockNames,
+) {
+  from: Text = @from_cell(values, columns)
+  day = cells.day_of(cell_under(:date, values, columns))
+  @add(@entry_by_header(values, columns, names), edit names, from: from, day: day)
+}
 
 fn Reader.entry_by_header(
   edit self,

@@ -5,8 +5,7 @@ part of paste
 type Heading { paddock: Text, from: Text = "", is_move: Bool = false }
 
 // The name in a line such as "Paddock: 3", which a spreadsheet may have in two cells.
-fn paddock_labelled(values: [Text]) -> Text? {
-  filled = values.filter(value => not value.is_empty())
+fn paddock_labelled(filled: [Text]) -> Text? {
   (label, some(rest)) = (try filled.first()).cut(':') else return none
   if label.trim().lower_ascii() is not ("paddock" | "pdk") { return none }
   [name] = ([cells.tidy(rest)] + filled[1..]).filter(cell => not cell.is_empty()) else return none
@@ -18,9 +17,9 @@ fn paddock_labelled(values: [Text]) -> Text? {
 
 // A heading ends in a colon, after which its tags or a note may follow. A colon after a tag doesn't
 // make one.
-fn Reader.is_heading(self, name: Str, rest: Str, values: [Text], names: PaddockNames) -> Bool {
+fn Reader.is_heading(self, line: Line, name: Str, rest: Str, names: PaddockNames) -> Bool {
   if name.is_blank() { return false }
-  is_only_cell = values.count(value => not value.is_empty()) == 1
+  is_only_cell = line.filled.size == 1
   if rest.is_blank() and is_only_cell { return true }
   has_tags = not rest.is_blank() and words_of(rest).all(cells.is_tag)
   if not has_tags and cells.is_tag(name) and not names.has(name) { return false }
@@ -29,22 +28,23 @@ fn Reader.is_heading(self, name: Str, rest: Str, values: [Text], names: PaddockN
   // Below a header row only a note may follow, and a paddock's name may have a colon in it.
   if has_tags or rest.is_blank() or names.has("{name}:{rest}") { return false }
   if is_only_cell {
-    @is_in_a_headings_column(values)
+    @is_in_a_headings_column(line)
   } else {
-    columns is [:tag, ..] and values is [first, ..] and not first.is_empty()
+    columns is [:tag, ..] and line.values is [first, ..] and not first.is_empty()
   }
 }
 
 // A cell that's alone in another column is a note, or the markings of an animal with no tag.
-fn Reader.is_in_a_headings_column(self, values: [Text]) -> Bool {
+fn Reader.is_in_a_headings_column(self, line: Line) -> Bool {
   columns = @columns else return true
-  at = values.find_where(value => not value.is_empty()) else return false
+  at = line.values.find_where(value => not value.is_empty()) else return false
   at == 0 or columns.get(at) is some(:tag | :paddock | :destination)
 }
 
 // The colon can be left off a name that has letters, and couldn't be anything else.
-fn Reader.is_bare_heading(self, cell: Str, names: PaddockNames) -> Bool {
+fn Reader.is_bare_heading(self, line: Line, cell: Str, names: PaddockNames) -> Bool {
   if not @source.needs_paddock or cells.has_digit(cell) or cells.means_no_tag(cell) { return false }
+  if not @is_in_a_headings_column(line) and not names.has(cell) { return false }
   if unicode.lower(cell) == unicode.upper(cell) { return false }
   if cells.is_class_of_cattle(cell) { return names.has(cell) }
   describes_an_animal = words_of(cell).any(word => word.size > 1 and cells.sex_of(word) is not none)
@@ -52,9 +52,9 @@ fn Reader.is_bare_heading(self, cell: Str, names: PaddockNames) -> Bool {
 }
 
 // "No 3" has the shape of a tag, and "12 Mile" that of a tag and a marking.
-fn Reader.may_be_a_numbered_paddock(self, line: Str, cell: Str, names: PaddockNames) -> Bool {
+fn Reader.may_be_a_numbered_paddock(self, line: Line, cell: Str, names: PaddockNames) -> Bool {
   if @source is not (:last_muster | :this_muster | :purchases) { return false }
-  if line.has(',') or line.has('\t') or line.has(':') { return false }
+  if line.text.has(',') or line.has_tabs() or line.text.has(':') { return false }
   if names.has(cell) and not cells.is_number(cell) { return true }
   words = words_of(cell)
   if words is [no, number] and no.lower_ascii() == "no" { return cells.is_number(number) }
@@ -66,7 +66,9 @@ fn Reader.may_be_a_numbered_paddock(self, line: Str, cell: Str, names: PaddockNa
 }
 
 // A name that's followed by anything but tags may be a note's, so it makes no new paddock.
-fn Reader.read_heading(edit self, title: Str, tags: [Text], edit names: PaddockNames) {
+fn Reader.read_heading(edit self, line: Line, title: Str, rest: Str, edit names: PaddockNames) {
+  if not line.has_tabs() { @refuse_figures(line.filled[1..]) }
+  tags = joined(words_of(rest), cells.is_electronic) + line.filled[1..]
   refuse_unless_tags(tags) catch Unreadable(e) {
     if not @source.needs_paddock { fail e }
     heading = @heading_titled(title, names) else fail e
@@ -77,6 +79,16 @@ fn Reader.read_heading(edit self, title: Str, tags: [Text], edit names: PaddockN
 
   @start_heading(title, edit names)
   @add_run(tags, edit names)
+}
+
+fn Reader.read_bare_heading(edit self, name: Str, edit names: PaddockNames) {
+  may_be_a_note = @source == :this_muster and not names.has(name)
+  @start_heading(name, edit names)
+  if may_be_a_note {
+    @report(
+      "“{name}” is taken as a new paddock. If it is one, put a colon after it. If it's a note, take it out."
+    )
+  }
 }
 
 fn Reader.start_heading(edit self, title: Str, edit names: PaddockNames) {

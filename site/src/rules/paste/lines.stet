@@ -1,49 +1,78 @@
-// Tells what a line is, and passes it to the part that reads that kind.
+// Tells what kind a line is, and passes it to the part that reads that kind.
 part of paste
 
-fn Reader.read_line(edit self, line: Str, edit names: PaddockNames) {
-  refuse_total(line)
-  split_line = split(line)
-  if @source == :mob_moves { return @read_mob_row(split_line, names) }
-  labelled = paddock_labelled(split_line)
-  values = if labelled is some(name) { ["{name}:"] } else { split_line }
+// `values` has every cell, and `filled` has those that aren't empty.
+type Line { text: Str, values: List<Text>, filled: List<Text> }
+
+// A line with tabs came from a spreadsheet, so its cells are columns and not a typed list.
+fn Line.has_tabs(self) -> Bool { @text.has('\t') }
+
+type Kind =
+  | blank
+  | total
+  | header_row(List<Column>)
+  // "Bore:", which tags or a note may follow
+  | heading(title: Text, after_colon: Text)
+  // "Paddock: Bore"
+  | labelled_heading(name: Text)
+  // "Bore"
+  | bare_heading(name: Text)
+  // "no tag calf"
+  | untagged(description: Text)
+  // One animal, or a run of tags
+  | cattle
+
+fn Reader.read_line(edit self, text: Str, edit names: PaddockNames) {
+  // This comes before the split, since it holds in every list and however the line is punctuated.
+  refuse_total(text)
+  values = split(text)
+  if @source == :mob_moves { return @read_mob_row(values, names) }
+
   filled = values.filter(value => not value.is_empty())
-  first = filled.first() else return
-  if labelled is none
-      and cells.after_no_tag(first) is some(description)
-      and (@columns is none or (filled.size == 1 and @is_in_a_headings_column(values))) {
-    return @read_untagged(line, words_of(description), filled[1..], edit names)
-  }
-
-  columns = @columns_named_by(values)
-  if columns.has(:tag) and not cells.is_tag(first) and not @is_an_animal(values, columns, names) {
-    @columns = columns
-    return
-  }
-
-  refuse_count(first.cut(':').0)
-  if first.cut(':') is (name, some(rest)) and @is_heading(name, rest, values, names) {
-    if not line.has('\t') { @refuse_figures(filled[1..]) }
-    @read_heading(name, joined(words_of(rest), cells.is_electronic) + filled[1..], edit names)
-  } else if filled.size == 1
-      and (names.has(first) or @is_in_a_headings_column(values))
-      and @is_bare_heading(first, names) {
-    may_be_a_note = @source == :this_muster and not names.has(first)
-    @start_heading(first, edit names)
-    if may_be_a_note {
-      @report(
-        "“{first}” is taken as a new paddock. If it is one, put a colon after it. If it's a note, take it out."
-      )
+  line = Line { text, values, filled }
+  match @kind_of(line, names) {
+    :blank => {}
+    :total => fail Unreadable { message: about_totals }
+    :header_row(columns) => @columns = columns
+    :heading(title, after_colon) => @read_heading(line, title, after_colon, edit names)
+    :labelled_heading(name) => @start_heading(name, edit names)
+    :bare_heading(name) => @read_bare_heading(name, edit names)
+    :untagged(description) => @read_untagged(line, words_of(description), edit names)
+    :cattle => if @columns is some(columns) {
+      @read_below_header(line.values, columns, edit names)
+    } else {
+      @read_without_header(line, edit names)
     }
-  } else if @columns is some(named) {
-    from: Text = @from_cell(values, named)
-    day = cells.day_of(cell_under(:date, values, named))
-    @add(@entry_by_header(values, named, names), edit names, from: from, day: day)
-  } else {
-    if values[0].is_empty() and not line.has('\t') { @refuse_figures(filled[..1]) }
-    kept = if ends_in_a_count(values) { filled.size - 1 } else { filled.size }
-    @read_without_header(line, filled[..kept], edit names)
   }
+}
+
+// Many lines fit more than one kind, and the first that fits wins. Each comment says what a later
+// test would take that line for.
+fn Reader.kind_of(self, line: Line, names: PaddockNames) -> Kind {
+  first = line.filled.first() else return :blank
+
+  // "Paddock: 3" would be a heading called Paddock, with animal 3 after it.
+  if paddock_labelled(line.filled) is some(name) {
+    return if names_a_count(name) { :total } else { :labelled_heading(name) }
+  }
+
+  // "no tag calf" and "Untagged: 3" would be headings, and "no tag cow, NLIS" a header row.
+  if @untagged_description(line) is some(description) { return :untagged(description) }
+
+  // "Head, Tag, Paddock" would be a total, and "Tag" a heading.
+  if @columns_headed_by(line, names) is some(columns) { return :header_row(columns) }
+
+  // "Count: 45" would be a heading, with animal 45 after it.
+  (title, after_colon) = first.cut(':')
+  if names_a_count(title) { return :total }
+
+  // "Bore: 101" and "Bore" would be cattle whose tags can't be read.
+  if after_colon is some(rest) and @is_heading(line, title, rest, names) {
+    return :heading(title, rest)
+  }
+
+  if line.filled is [only] and @is_bare_heading(line, only, names) { return :bare_heading(only) }
+  :cattle
 }
 
 fn split(line: Str) -> List<Text> {

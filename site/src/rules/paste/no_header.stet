@@ -1,7 +1,13 @@
 // Reads cattle that have no header row above them, so that each cell is told by its looks.
 part of paste
 
-fn Reader.read_without_header(edit self, line: Str, filled: [Text], edit names: PaddockNames) {
+fn Reader.read_without_header(edit self, line: Line, edit names: PaddockNames) {
+  if line.values[0].is_empty() and not line.has_tabs() { @refuse_figures(line.filled[..1]) }
+  kept = if ends_in_a_count(line.values) { line.filled.size - 1 } else { line.filled.size }
+  @read_by_looks(line, line.filled[..kept], edit names)
+}
+
+fn Reader.read_by_looks(edit self, line: Line, filled: [Text], edit names: PaddockNames) {
   if filled is [only] and @may_be_a_numbered_paddock(line, only, names) {
     fail Unreadable {
       message: "“{only}” could be a paddock or an animal. A paddock's name needs a colon, and an animal a comma.",
@@ -14,7 +20,7 @@ fn Reader.read_without_header(edit self, line: Str, filled: [Text], edit names: 
 
   // "1042, 1200" could as well be a tag and a price, and would then sell the wrong animal.
   is_run = filled.size > 2
-    and not line.has('\t')
+    and not line.has_tabs()
     and (cells.is_series(filled)
       or filled.all(cell => @is_only_a_tag(cell) and cell.size == filled[0].size))
 

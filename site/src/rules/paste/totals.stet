@@ -8,12 +8,14 @@ fn refuse_total(text: Str) {
 }
 
 // `label` starts a line that isn't a header row, such as "Grand total: 45" or "Head, 45".
-fn refuse_count(label: Str) {
+fn names_a_count(label: Str) -> Bool {
   name = label.trim().lower_ascii()
   words = words_of(name.replace("-", " ")).map(first_word)
-  if name is "head" | "count" | "tally" or words.any(it => it is "total" | "totals" | "subtotal") {
-    fail Unreadable { message: about_totals }
-  }
+  name is "head" | "count" | "tally" or words.any(it => it is "total" | "totals" | "subtotal")
+}
+
+fn refuse_count(label: Str) {
+  if names_a_count(label) { fail Unreadable { message: about_totals } }
 }
 
 fn first_word(line: Str) -> Text {
