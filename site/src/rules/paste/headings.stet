@@ -4,6 +4,9 @@ part of paste
 // A heading in the transfers `is_move` if it's written as one, such as "To Creek".
 type Heading { paddock: Text, from: Text = "", is_move: Bool = false }
 
+// Whether a line has to give its own paddock.
+fn Reader.lacks_a_heading(self) -> Bool { @source.needs_paddock and @heading is none }
+
 // The name in a line such as "Paddock: 3", which a spreadsheet may have in two cells.
 fn paddock_labelled(filled: [Text]) -> Text? {
   (label, some(rest)) = (try filled.first()).cut(':') else return none

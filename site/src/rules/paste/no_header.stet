@@ -7,6 +7,14 @@ fn Reader.read_without_header(edit self, line: Line, edit names: PaddockNames) {
   @read_by_looks(line, line.filled[..kept], edit names)
 }
 
+// A row of the downloaded herd list ends in its Times missed, which has the looks of an age.
+fn ends_in_a_count(values: [Text]) -> Bool {
+  [_, _, _, _, _, status, _, count, ..] = values else return false
+  status is "Seen" | "Missing" | "Not mustered"
+    and cells.times_missed_of(count) is not none
+    and values[8..].all(value => value.is_empty())
+}
+
 fn Reader.read_by_looks(edit self, line: Line, filled: [Text], edit names: PaddockNames) {
   if filled is [only] and @may_be_a_numbered_paddock(line, only, names) {
     fail Unreadable {
@@ -14,67 +22,32 @@ fn Reader.read_by_looks(edit self, line: Line, filled: [Text], edit names: Paddo
     }
   }
 
-  if filled is [only] and not cells.is_tag(only) and not cells.means_no_tag(only) {
-    return @read_words(only, edit names)
-  }
-
-  // "1042, 1200" could as well be a tag and a price, and would then sell the wrong animal.
-  is_run = filled.size > 2
-    and not line.has_tabs()
-    and (cells.is_series(filled)
-      or filled.all(cell => @is_only_a_tag(cell) and cell.size == filled[0].size))
-
-  if is_run {
-    @refuse_figures(filled[1..])
-    return @add_run(filled, edit names)
-  }
-
-  if filled is [first, second, ..]
-      and (@may_be_another_tag(first, second, names) or @may_be_low_tags(filled)) {
-    @refuse_figures(filled[1..])
-    fail Unreadable {
-      message: "This could be several tags or one animal. Put spaces between tags, or add a header row.",
-    }
-  }
-
-  for cell in filled[1..] { @refuse_status(cell) }
-  entry = @entry_by_looks(filled, names)
-  may_be_a_run = @may_be_the_next_tag(entry, names)
-  @add(entry, edit names)
-  if may_be_a_run {
-    @report(
-      "This is taken as {entry.tag} in a new paddock, {entry.paddock}. If they're both tags, put a heading such as “Bore:” before them."
-    )
+  shape = @shape_of(line, filled, names)
+  if shape is :run(_) | :unclear(_) { @refuse_figures(filled[1..]) }
+  match shape {
+    :run(tags) => @add_run(tags, edit names)
+    :unclear(message) => fail Unreadable { message }
+    :animal_in_words(words) => @read_animal_in_words(filled[0], words, edit names)
+    :animal_in_cells => @read_animal_in_cells(filled, edit names)
   }
 }
 
-// Reads a line that has only spaces between its parts.
-fn Reader.read_words(edit self, line: Str, edit names: PaddockNames) {
-  words = words_of(line)
-  if cells.is_series(words) or words.all(word => @is_only_a_tag(word)) {
-    return @add_run(joined(words, cells.is_electronic), edit names)
-  }
+fn Reader.read_animal_in_cells(edit self, filled: [Text], edit names: PaddockNames) {
+  for cell in filled[1..] { @refuse_status(cell) }
+  entry = @entry_by_looks(filled, names)
+  warning = @warning_if_paddock_is_a_tag(entry, names)
+  @add(entry, edit names)
+  if warning is some(message) { @report(message) }
+}
 
-  is_tag_and_age = words is [tag, age] and @is_age_after(tag, age)
-  if words.all(word => cells.is_tag(word)) and not is_tag_and_age {
-    fail Unreadable {
-      message: "This could be several tags, or one animal and its age. If they're all tags, give each a line of its own.",
-    }
-  }
-
-  lacks_paddock = @source.needs_paddock and @heading is none
-  if lacks_paddock
-      or cells.is_series(words[..min(2, words.size)])
-      or words[1..].any(word => cells.has_digit(word) and not @is_an_age(word)) {
-    fail Unreadable {
-      message: "“{line}” needs commas between its parts, or a colon if it's a paddock.",
-    }
-  }
+fn Reader.read_animal_in_words(edit self, text: Str, words: [Text], edit names: PaddockNames) {
+  // Only a comma can say where a paddock's name ends.
+  if @lacks_a_heading() { fail Unreadable { message: about_commas(text) } }
 
   // "2 head", "5 March" and "12 Mile" have the shape of a tag and a remark.
   if @source is :sales | :deaths and cells.is_number(words[0]) {
     fail Unreadable {
-      message: "“{line}” could be a count, a date or a paddock. If {words[0]} is a tag, put a comma after it.",
+      message: "“{text}” could be a count, a date or a paddock. If {words[0]} is a tag, put a comma after it.",
     }
   }
 
@@ -82,12 +55,8 @@ fn Reader.read_words(edit self, line: Str, edit names: PaddockNames) {
   @add(@entry_by_looks([words[0]] + phrases_of(words[1..]), names), edit names)
 }
 
-// A row of the downloaded herd list ends in its Times missed, which has the looks of an age.
-fn ends_in_a_count(values: [Text]) -> Bool {
-  [_, _, _, _, _, status, _, count, ..] = values else return false
-  status is "Seen" | "Missing" | "Not mustered"
-    and cells.times_missed_of(count) is not none
-    and values[8..].all(value => value.is_empty())
+fn about_commas(text: Str) -> Text {
+  "“{text}” needs commas between its parts, or a colon if it's a paddock."
 }
 
 // "calf" goes with the word before it, as in "bull calf" or "in calf".
