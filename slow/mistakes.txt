@@ -270,13 +270,13 @@ rules/mob_moves.stet: rules/mob_model.tests
 
 A count in the transfers is taken for a paddock
 rules/paste/columns.stet: rules/times_missed.tests
-- "seen" or "present"            => :other
-+ "seen" or "present" or "times missed" => :other
+- => :ignored
++ => :unknown
 
 This season's counts are reported
 rules/paste/columns.stet: rules/times_missed.tests
-- :times_missed if @source == :last_muster
-+ :times_missed if @source != :purchases
+- :last_muster                 | "times missed"
++ :last_muster or :this_muster | "times missed"
 
 A download with no header row has its counts taken for ages
 rules/paste/no_header.stet: rules/times_missed.tests

@@ -12,14 +12,19 @@ part paste/lines, paste/totals, paste/headings, paste/columns, paste/no_header, 
 part paste/untagged, paste/whole_list
 part paste/musters, paste/removals, paste/transfer_rows, paste/mob_rows
 
-pub table Source | title: Str             | needs_paddock: Bool | allows_untagged: Bool {
-  last_muster    | "Last season's muster" | true                | true
-  this_muster    | "This season's muster" | true                | true
-  sales          | "Sales"                | false               | false
-  deaths         | "Known deaths"         | false               | false
-  transfers      | "Transfers"            | true                | false
-  purchases      | "Purchases"            | true                | false
-  mob_moves      | "Mob moves"            | false               | false
+// The lists. Their names are saved, so they can't be changed.
+// - `needs_paddock`: every animal has to be given one, by its row or by a heading.
+// - `has_traits`: a cell may be a sex, an age or a marking. Otherwise only the tag is wanted.
+// - `adds_cattle`: it can bring animals onto the books, and paddocks with them.
+pub table Source | title: Str | needs_paddock: Bool | has_traits: Bool | adds_cattle: Bool
+    | allows_untagged: Bool {
+  last_muster | "Last season's muster" | true  | true  | true  | true
+  this_muster | "This season's muster" | true  | true  | true  | true
+  sales       | "Sales"                | false | false | false | false
+  deaths      | "Known deaths"         | false | false | false | false
+  transfers   | "Transfers"            | true  | true  | false | false
+  purchases   | "Purchases"            | true  | true  | true  | false
+  mob_moves   | "Mob moves"            | false | false | false | false
 }
 
 // Only a transfer has a `from` or a date.

@@ -18,8 +18,24 @@ type Column =
   | seen
   | note
   | times_missed
-  | other
+  // Neither of these is read. But in the transfers, an unknown column may say where an animal went.
+  | ignored
+  | unknown
 
+// These columns belong to some lists only. In the sales, for one, a Destination may be a saleyard.
+table column_in(source: Source, name: Str) -> Column {
+  :last_muster or :this_muster | "seen" or "present"            => :seen
+  :last_muster                 | "note" or "notes"              => :note
+  :last_muster                 | "times missed"                 => :times_missed
+  :purchases                   | "date"                         => :purchase_date
+  :transfers or :mob_moves     | "date"                         => :date
+  :transfers or :mob_moves     | "from" or "from paddock"       => :from
+  :transfers or :mob_moves     | "destination" or "new paddock" => :destination
+  :mob_moves                   | "head"                         => :head
+  _                            | _                              => column_named(name)
+}
+
+// These are the same in every list.
 table column_named(name: Str) -> Column {
   "tag" or "tags" or "tag no" or "tag number" or "ear tag" or "vid" => :tag
   "id" or "eid" or "nlis" or "rfid"            => :tag
@@ -31,18 +47,8 @@ table column_named(name: Str) -> Column {
   "age"                                        => :age
   "markings" or "marks" or "colour" or "color" or "description" or "earmark" => :markings
   "status"                                     => :status
-  "seen" or "present"                          => :seen
-  "times missed"                               => :times_missed
-  else                                         => :other
-}
-
-// In another list, a destination may be a saleyard. A paddock under Seen could be where one went.
-table transfer_column_named(name: Str) -> Column {
-  "destination" or "new paddock" => :destination
-  "from" or "from paddock"       => :from
-  "date"                         => :date
-  "seen" or "present"            => :other
-  else                           => column_named(name)
+  "times missed"                               => :ignored
+  else                                         => :unknown
 }
 
 // It's none unless the line is a header row.
@@ -58,17 +64,9 @@ fn Reader.columns_named_by(self, headers: [Text]) -> List<Column> {
   // Beside the ear tag's own column, an ID may be just the row's number.
   ignores_id = names.has("id") and names.any(is_the_ear_tag)
   names.map(name => if ignores_id and name == "id" {
-    Column.other
-  } else if @source == :transfers {
-    transfer_column_named(name)
-  } else if @source == :mob_moves {
-    mob_column_named(name)
-  } else if @source == :purchases and name == "date" {
-    Column.purchase_date
-  } else if @source == :last_muster and name is "note" | "notes" {
-    Column.note
+    Column.unknown
   } else {
-    column_named(name)
+    column_in(@source, name)
   })
 }
 
@@ -82,11 +80,12 @@ fn Reader.is_an_animal(self, values: [Text], as_header: [Column], names: Paddock
   first = values.first() else return false
   columns = @columns else return cells.means_no_tag(first)
     and as_header.all(
-      it => it is :tag | :markings | :date | :purchase_date | :seen | :note | :times_missed | :other
+      it => it is :tag | :markings | :date | :purchase_date | :seen | :note | :times_missed
+        | :ignored | :unknown
     )
 
   for index, value in values {
-    fits = match columns.get(index) else :other {
+    fits = match columns.get(index) else :unknown {
       :tag => cells.is_tag(value) or cells.means_no_tag(value)
       :paddock => names.has(value)
       :sex => cells.sex_of(value) is not none
@@ -138,10 +137,10 @@ fn Reader.entry_by_header(
       :status => status = value
       :seen => if seen.is_empty() { seen = value }
       :note => entry.may_be_in.append(may_be_in.named_in(value))
-      :times_missed if @source == :last_muster => entry.times_missed =
+      :times_missed => entry.times_missed =
         cells.times_missed_of(value) else @doubt(value, "a count from 0 to {most_times_missed}")
-      :from | :date | :head | :times_missed => {}
-      :other => others.push(value)
+      :from | :date | :head | :ignored => {}
+      :unknown => others.push(value)
     }
   }
 
@@ -210,7 +209,7 @@ fn Reader.doubt_year(edit self, value: Str) {
 }
 
 fn Reader.doubt<T>(edit self, value: Str, wanted: Str) -> T? {
-  if @source.needs_paddock {
+  if @source.has_traits {
     @report("“{value}” isn't {wanted}. The animal is counted without it.")
   }
 

@@ -56,7 +56,7 @@ fn Reader.is_bare_heading(self, line: Line, cell: Str, names: PaddockNames) -> B
 
 // "No 3" has the shape of a tag, and "12 Mile" that of a tag and a marking.
 fn Reader.may_be_a_numbered_paddock(self, line: Line, cell: Str, names: PaddockNames) -> Bool {
-  if @source is not (:last_muster | :this_muster | :purchases) { return false }
+  if not @source.adds_cattle { return false }
   if line.text.has(',') or line.has_tabs() or line.text.has(':') { return false }
   if names.has(cell) and not cells.is_number(cell) { return true }
   words = words_of(cell)

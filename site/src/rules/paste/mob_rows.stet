@@ -3,11 +3,6 @@ part of paste
 
 const mob_columns: List<Column> = [:date, :from, :destination, :head]
 
-table mob_column_named(name: Str) -> Column {
-  "head" => :head
-  else   => transfer_column_named(name)
-}
-
 fn Reader.read_mob_row(edit self, values: [Text], names: PaddockNames) {
   first = values.first_where(value => not value.is_empty()) else return
   as_header = @columns_named_by(values)

@@ -76,7 +76,7 @@ fn phrases_of(words: [Text]) -> List<Text> {
 // With no header, the tag comes first and then any paddock. The rest are told by their looks.
 fn Reader.entry_by_looks(self, values: [Text], names: PaddockNames) -> Entry {
   var entry = Entry { tag: values[0], paddock: "" }, markings = List<Text>()
-  if not @source.needs_paddock { return entry }
+  if not @source.has_traits { return entry }
   for index, value in values[1..] {
     sex = cells.sex_of(value)
     born = if cells.is_series(values[..index + 2]) { none } else { cells.born_of(value, @year) }
@@ -104,7 +104,7 @@ fn Reader.entry_by_looks(self, values: [Text], names: PaddockNames) -> Entry {
 }
 
 fn Reader.is_an_age(self, cell: Str) -> Bool {
-  @source.needs_paddock and cells.born_of(cell, @year) is not none
+  @source.has_traits and cells.born_of(cell, @year) is not none
 }
 
 // In "cow, calf" or "heifer, bull calf", the calf is another animal.

@@ -90,7 +90,7 @@ fn Reader.could_its_age_be_a_tag(self, filled: [Text]) -> Bool {
 // With no heading the second cell is the paddock, so "Y101, Y102" is read as one animal, with this
 // warning. A paddock is often called 7, and an unknown one in the transfers is reported already.
 fn Reader.warning_if_paddock_is_a_tag(self, entry: Entry, names: PaddockNames) -> Text? {
-  is_like_its_tag = @source != :transfers and cells.are_alike(entry.tag, entry.paddock)
+  is_like_its_tag = @source.adds_cattle and cells.are_alike(entry.tag, entry.paddock)
   if not is_like_its_tag or is_short_name(entry.paddock) or names.has(entry.paddock) { return none }
   "This is taken as {entry.tag} in a new paddock, {entry.paddock}. If they're both tags, put a heading such as “Bore:” before them."
 }
