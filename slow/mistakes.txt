@@ -299,9 +299,9 @@ views/absences.stet: views/times_missed.tests
 + searchable: true
 
 A count in the deaths kills an animal
-rules/paste/no_header.stet: rules/removals.tests
-- if @source is :sales | :deaths and cells.is_number(words[0])
-+ if @source == :sales and cells.is_number(words[0])
+rules/paste/removals.stet: rules/removals.tests
+- if @removes_cattle() and cells.is_number(first)
++ if @source == :sales and cells.is_number(first)
 
 A decision whose line is gone falls to another animal
 rules/new_year.stet: rules/new_year.tests
@@ -324,9 +324,9 @@ rules/paste/headings.stet: rules/headings.tests
 + _ = heading
 
 A bare name is reported in the purchases too
-rules/paste/headings.stet: rules/headings.tests
-- may_be_a_note = @source == :this_muster
-+ may_be_a_note = @source != :last_muster
+rules/paste/musters.stet: rules/headings.tests
+- @source == :this_muster and not names.has(name)
++ @source != :last_muster and not names.has(name)
 
 One colour more rules out a likely match
 rules/markings.stet: rules/matching.tests

@@ -1,5 +1,7 @@
-// Reads a pasted list. Each line is a header row, a paddock's heading, a run of tags or one animal.
-// A line that can't be read for certain is reported, and never guessed at.
+// Reads a pasted list, a line at a time. Below a header row, the columns say what each cell is.
+// Anything else is told by its looks, which is a guess. Where the reader can see that a line has
+// two meanings, it reports the line, and usually leaves it out. It can't always see that, and
+// README.md has the known limits.
 import csv
 import unicode
 import ./animal_ids
@@ -8,9 +10,16 @@ import ./known { Known }
 import ./may_be_in
 import ./records { Entry, Head, MobMove, Status, Traits, most_times_missed }
 
+// Start at lines.stet, which tells what kind a line is. These read each kind.
 part paste/lines, paste/totals, paste/headings, paste/columns, paste/no_header, paste/runs
-part paste/untagged, paste/whole_list
+part paste/untagged
+
+// These have what's special about one list. Each of their checks can be called for any
+// list, and does nothing in the others.
 part paste/musters, paste/removals, paste/transfer_rows, paste/mob_rows
+
+// This runs after the last line.
+part paste/whole_list
 
 // The lists. Their names are saved, so they can't be changed.
 // - `needs_paddock`: every animal has to be given one, by its row or by a heading.
@@ -42,6 +51,8 @@ pub data Problem { line: Int, message: Text }
 // The mob moves have no tags, so their sheet has `moves` in place of rows.
 pub data Sheet { rows: List<Row> = [], moves: List<MobMove> = [], problems: List<Problem> = [] }
 
+// Failing with this leaves the line out, and reports it. So a function that's called `refuse_…` may
+// fail with it, while one that's called `doubt_…` only reports, and the line still counts.
 type Unreadable { message: Text }
 
 type Reader {
@@ -70,8 +81,7 @@ pub fn read(text: Str, source: Source, year: Int, known: Known, edit names: Padd
     }
   }
 
-  if source == :last_muster { reader.spell_other_paddocks(edit names) }
-  if source == :this_muster { reader.check_moves_from_yards(names) }
+  reader.finish(edit names)
   reader.sheet
 }
 
@@ -79,6 +89,7 @@ fn Reader.report(edit self, message: Str) { @sheet.problems.push(Problem { line:
 
 const about_no_paddock = "This has no paddock. Put a line such as “Bore:” above it."
 
+// Every row is added here. It makes no paddock until nothing else can leave its line out.
 fn Reader.add(
   edit self,
   take typed: Entry,
@@ -88,14 +99,7 @@ fn Reader.add(
 ) {
   var entry = typed
   is_untagged = entry.tag.is_empty() or cells.means_no_tag(entry.tag)
-  if is_untagged and not @source.allows_untagged {
-    fail Unreadable { message: "Without a tag, there's no telling which animal this is." }
-  }
-
-  if is_untagged and not cells.says_no_tag(entry.tag) and entry.traits == Traits {} {
-    fail Unreadable { message: "This may not be an animal. If it is one, write “no tag”." }
-  }
-
+  if is_untagged { @refuse_unless_an_untagged_animal(entry) }
   if not is_untagged and not cells.is_tag(entry.tag) {
     hint = if @source.needs_paddock { " If it's a paddock, end the line with a colon." } else { "" }
     fail Unreadable { message: "“{entry.tag}” isn't a tag.{hint}" }
@@ -111,22 +115,8 @@ fn Reader.add(
     paddock_named(entry.paddock, edit names)
   }
 
-  if @source == :this_muster and entry.was_seen() and cells.casts_doubt_on_sighting(entry.paddock) {
-    @report(
-      "This counts as seen, in a paddock called {entry.paddock}. If it wasn't seen, take it out."
-    )
-  }
-
-  // Below "To Creek:", the Bore in "101, Bore" could as well be where it came from.
-  if @heading is some(heading)
-      and heading.is_move
-      and heading.paddock != entry.paddock
-      and not @has_column(:destination) {
-    @report(
-      "This is taken as a move to {entry.paddock}, though its heading says {heading.paddock}."
-    )
-  }
-
+  @doubt_sighting(entry)
+  @doubt_move(entry.paddock)
   entry.tag = if is_untagged { "" } else { entry.tag.upper_ascii() }
   id = if is_untagged {
     animal_ids.of_untagged(entry, @source, edit @untagged_so_far)

@@ -117,7 +117,7 @@ fn Reader.entry_by_header(
   columns: [Column],
   names: PaddockNames,
 ) -> Entry {
-  var entry = Entry { tag: "", paddock: "" }, markings = List<Text>(), others = List<Text>()
+  var entry = Entry { tag: "", paddock: "" }, markings = List<Text>(), unknown = List<Text>()
   var tags = List<Text>(), destination = "", status = "", seen = ""
   for index, value in values {
     if value.is_empty() { continue }
@@ -140,37 +140,22 @@ fn Reader.entry_by_header(
       :times_missed => entry.times_missed =
         cells.times_missed_of(value) else @doubt(value, "a count from 0 to {most_times_missed}")
       :from | :date | :head | :ignored => {}
-      :unknown => others.push(value)
+      :unknown => unknown.push(value)
     }
   }
 
   entry.tag = @tag_among(tags)
   entry.status = @read_status(status, seen)
-  if columns.has(:destination) {
-    (entry.paddock, entry.moved_to) = @paddocks_given(entry.paddock, destination)
-  } else if @source == :transfers {
-    to = names.find(
-      if entry.paddock.is_empty() { @heading?.paddock else "" } else { entry.paddock }
-    )
-    if others.first_where(cell => names.has(cell) and names.find(cell) != to) is some(other) {
-      fail Unreadable {
-        message: "It isn't clear whether this one went to {other}. Head the columns “From” and “To”.",
-      }
-    }
+
+  // A To column means something else in each of these.
+  match @source {
+    :transfers => entry.paddock = @end_of_move(entry.paddock, destination, unknown, names)
+    :this_muster => @move_from_yards(edit entry, destination)
+    else => if not destination.is_empty() { entry.paddock = destination }
   }
 
   entry.traits.markings = markings.join(", ")
   entry
-}
-
-// Chooses between a row's Paddock and To columns, either of which may be blank. This season's
-// cattle count where they were found, so their move from the yards is given apart.
-fn Reader.paddocks_given(self, paddock: Str, destination: Str) -> (Text, Text?) {
-  if @source == :transfers { return (destination, none) }
-  if destination.is_empty() { return (paddock, none) }
-  if @source != :this_muster { return (destination, none) }
-  found: Text = if paddock.is_empty() { @heading?.paddock else destination } else { paddock }
-  if cells.is_same_paddock(found, destination) { (found, none) } else { (found, destination) }
 }
 
 // An unquoted comma in the markings makes extra cells. Unless that's the last column, it shifts the

@@ -85,9 +85,9 @@ fn Reader.read_heading(edit self, line: Line, title: Str, rest: Str, edit names:
 }
 
 fn Reader.read_bare_heading(edit self, name: Str, edit names: PaddockNames) {
-  may_be_a_note = @source == :this_muster and not names.has(name)
+  is_doubtful = @may_be_a_note(name, names)
   @start_heading(name, edit names)
-  if may_be_a_note {
+  if is_doubtful {
     @report(
       "“{name}” is taken as a new paddock. If it is one, put a colon after it. If it's a note, take it out."
     )
@@ -107,19 +107,11 @@ fn Reader.start_heading(edit self, title: Str, edit names: PaddockNames) {
 
 // Its paddock is as it was typed. It's none for a heading in the transfers that isn't one move.
 fn Reader.heading_titled(self, title: Str, names: PaddockNames) -> Heading? {
-  if @source != :transfers or is_one_place(title, names) { return Heading { paddock: title } }
-  words = words_of(title)
-  start = if words[0].lower_ascii() == "from" { 1 } else { 0 }
-  if names.has(words[start..].join(" ")) { return none }
-  for at in start..words.size - 1 {
-    if words[at].lower_ascii() != "to" { continue }
-    (from, to) = (words[start..at].join(" "), words[at + 1..].join(" "))
-    if is_one_place(from, names) and is_one_place(to, names) {
-      return Heading { paddock: to, from, is_move: true }
-    }
+  if @is_worded_as_a_move(title, names) {
+    move_titled(title, names)
+  } else {
+    Heading { paddock: title }
   }
-
-  none
 }
 
 // This is more than the map has squares. Thousands would freeze the page, and only come of taking

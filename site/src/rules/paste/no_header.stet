@@ -43,14 +43,7 @@ fn Reader.read_animal_in_cells(edit self, filled: [Text], edit names: PaddockNam
 fn Reader.read_animal_in_words(edit self, text: Str, words: [Text], edit names: PaddockNames) {
   // Only a comma can say where a paddock's name ends.
   if @lacks_a_heading() { fail Unreadable { message: about_commas(text) } }
-
-  // "2 head", "5 March" and "12 Mile" have the shape of a tag and a remark.
-  if @source is :sales | :deaths and cells.is_number(words[0]) {
-    fail Unreadable {
-      message: "“{text}” could be a count, a date or a paddock. If {words[0]} is a tag, put a comma after it.",
-    }
-  }
-
+  @refuse_number_and_words(text, words[0])
   @refuse_final_status(words[1..])
   @add(@entry_by_looks([words[0]] + phrases_of(words[1..]), names), edit names)
 }
@@ -84,7 +77,7 @@ fn Reader.entry_by_looks(self, values: [Text], names: PaddockNames) -> Entry {
       entry.paddock = value
     } else if is_calf_at_foot(value, entry.traits) {
       markings.push(value)
-    } else if (sex is none and born is none) or (@source == :transfers and names.has(value)) {
+    } else if (sex is none and born is none) or @may_be_an_end_of_its_move(value, names) {
       markings.push(value)
     } else {
       if sex is not none { entry.traits.sex = sex }
@@ -92,13 +85,8 @@ fn Reader.entry_by_looks(self, values: [Text], names: PaddockNames) -> Entry {
     }
   }
 
-  if @source == :last_muster { entry.may_be_in = markings.flat_map(may_be_in.named_in) }
-  if @source == :transfers and not markings.is_empty() {
-    fail Unreadable {
-      message: "It isn't clear where this one went. Add a header row such as “tag, from, to”.",
-    }
-  }
-
+  @refuse_markings_in_a_transfer(markings)
+  entry.may_be_in = @other_paddocks_among(markings)
   entry.traits.markings = markings.join(", ")
   entry
 }
@@ -118,7 +106,7 @@ fn Reader.is_its_paddock(self, cell: Str, is_nothing_else: Bool, names: PaddockN
   if is_nothing_else { return @heading is none or names.has(cell) }
   is_short = is_short_name(cell)
   if @heading is none { return is_short or names.has(cell) }
-  if names.has(cell) and (is_short or @source == :transfers) {
+  if (is_short and names.has(cell)) or @may_be_an_end_of_its_move(cell, names) {
     fail Unreadable {
       message: "“{cell}” could be a paddock, or this one's sex or age. Add a header row.",
     }

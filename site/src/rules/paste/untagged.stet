@@ -22,3 +22,14 @@ fn Reader.read_untagged(edit self, line: Line, words: [Text], edit names: Paddoc
   if paddock_ends > 0 { parts.push(words[..paddock_ends].join(" ")) }
   @read_by_looks(line, parts + phrases_of(words[paddock_ends..]) + line.filled[1..], edit names)
 }
+
+// A blank, "none" or "-" may stand for a tag, or may mean that there was no animal.
+fn Reader.refuse_unless_an_untagged_animal(self, entry: Entry) {
+  if not @source.allows_untagged {
+    fail Unreadable { message: "Without a tag, there's no telling which animal this is." }
+  }
+
+  if not cells.says_no_tag(entry.tag) and entry.traits == Traits {} {
+    fail Unreadable { message: "This may not be an animal. If it is one, write “no tag”." }
+  }
+}

@@ -1,5 +1,14 @@
-// The checks that wait for the end of a list, since a paddock may be named further down.
+// The checks that wait for the end of a list, since a paddock may be named further down. Those
+// that compare one list with another are in reading.stet and transfers.stet.
 part of paste
+
+fn Reader.finish(edit self, edit names: PaddockNames) {
+  match @source {
+    :last_muster => @spell_other_paddocks(edit names)
+    :this_muster => @check_moves_from_yards(names)
+    else => {}
+  }
+}
 
 // An unseen animal's note may be all that's left of a paddock that isn't on the map. For one that
 // was seen, an unknown name is likelier to be "May be in calf".
