@@ -299,7 +299,7 @@ views/absences.stet: views/times_missed.tests
 + searchable: true
 
 A count in the deaths kills an animal
-rules/paste/removals.stet: rules/removals.tests
+rules/paste/removals.stet: rules/paste/removals.tests
 - if @removes_cattle() and cells.is_number(first)
 + if @source == :sales and cells.is_number(first)
 
@@ -314,17 +314,17 @@ rules/new_year.stet: rules/new_year.tests
 + { ids.push(former.upper_ascii()) }
 
 A plain number is taken for a tag with a year in it
-rules/cells.stet: rules/runs.tests
+rules/cells.stet: rules/paste/runs.tests
 - not is_number(tag) and parts_of(tag)
 + parts_of(tag)
 
 A note below a known name leaves the heading as it was
-rules/paste/headings.stet: rules/headings.tests
+rules/paste/headings.stet: rules/paste/headings.tests
 - @heading = Heading { ..heading, paddock }
 + _ = heading
 
 A bare name is reported in the purchases too
-rules/paste/musters.stet: rules/headings.tests
+rules/paste/musters.stet: rules/paste/headings.tests
 - @source == :this_muster and not names.has(name)
 + @source != :last_muster and not names.has(name)
 

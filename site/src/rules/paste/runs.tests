@@ -1,7 +1,6 @@
 // Every tag in a run of tags is counted as itself, or its line is reported.
-import ./fixtures { TagList, books, pasted, reported, sheet_of }
-import ./paste { Source }
-import ./records { Entry, Traits }
+import ../fixtures { TagList, books, pasted, reported, sheet_of }
+import ./samples { places, refused_lines }
 
 test "tags that have a year in them, or end in Y, are a run and not an animal and its age" {
   on_one_line = "Bore: 2019-001 2019-002 2019-003 12Y 13Y 14Y 7/2021 8/2021"
@@ -47,6 +46,32 @@ test "an electronic tag in a run is one animal" {
   both = each("982 123456789012, 982 123456789013", "982 123456789012 982 123456789013")
   report = pasted("Bore:\n982 123456789012\n982 123456789013", "Bore: {both}")
   expect books(report) == "2 + 0 - 0 = 2 + 0" and report.problem_count() == 0
+}
+
+test "a tag isn't lost among the words that follow another" {
+  expect refused_lines("1042 1043 to Smith\n1044, 1045, Smith\n6 and 7", source: :sales)
+    == [1, 2, 3]
+  expect refused_lines("Bore:\n2 and 3?\n??\n1042, 1043, red\n1044 cow 2019 red") == [2, 3, 4]
+}
+
+test "low tags with commas between them aren't taken for one animal and its age" {
+  expect refused_lines("Bore:\n7, 8, 9, 10, 11\n21, 22\n2001, 2002\n45, 12, Y105") == [2, 3, 4, 5]
+  expect places("Bore:\n101, 5\n1042, 2019\n5, 2019\n7, 8, cow\n8, 9y").size == 5
+}
+
+test "a line of tags is read in full or is reported, whatever their numbers" (source: TagList) {
+  start = each("Bore:", "Bore:\nTag")
+  separator = each(" ", ", ", ";", "\t")
+  for first in [1, 8, 9, 29, 98, 999, 1995, 2001, 2025] {
+    for count in 1..=4 {
+      tags = List.filled_by(count, at => "{first + at}")
+      text = "{start}\n{tags.join(separator)}"
+      sheet = sheet_of(text, source: source)
+      wanted = if sheet.problems.is_empty() { tags } else { [] }
+      expect (text, sheet.rows.map(row => row.id)) == (text, wanted)
+      if count == 1 { expect sheet.problems == [] }
+    }
+  }
 }
 
 // Each has # for its number.
