@@ -1,6 +1,7 @@
 // Steps and questions that the page tests share.
 import json
 import test_tabs { BrowserTab, css, in_row, open_tab }
+import ./map/geometry
 import ./rules/station { Station }
 
 // Opening, additions, removals, seen, missing, and any that weren't mustered.
@@ -42,4 +43,20 @@ pub fn write_off(tab: BrowserTab, cell: Str) {
   tab.click(in_row(cell, css("input[type=checkbox]")))
   tab.click("Write off…")
   tab.click("Write off")
+}
+
+pub const pad = "Sketch of the station"
+
+// Points at the middle of a square on the Map screen.
+pub fn point_at(tab: BrowserTab, column: Int, row: Int) {
+  at = geometry.at(F64(column) + 0.5, F64(row) + 0.5)
+  scale = tab.bounding_box(pad).width / geometry.width
+  tab.point_at(pad, at.x * scale, at.y * scale)
+}
+
+pub fn drag(tab: BrowserTab, from: (Int, Int), to: (Int, Int)) {
+  point_at(tab, from.0, from.1)
+  tab.pointer_down()
+  point_at(tab, to.0, to.1)
+  tab.pointer_up()
 }

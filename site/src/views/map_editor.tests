@@ -1,23 +1,7 @@
 import test_tabs { BrowserTab, css, open_blank_tab }
-import ../map/geometry
-import ../steps { go_to, open_with }
+import ../steps { drag, go_to, open_with, pad, point_at }
 
 with test_tabs
-
-const pad = "Sketch of the station"
-
-fn point_at(tab: BrowserTab, column: Int, row: Int) {
-  at = geometry.at(F64(column) + 0.5, F64(row) + 0.5)
-  scale = tab.bounding_box(pad).width / geometry.width
-  tab.point_at(pad, at.x * scale, at.y * scale)
-}
-
-fn drag(tab: BrowserTab, from: (Int, Int), to: (Int, Int)) {
-  point_at(tab, from.0, from.1)
-  tab.pointer_down()
-  point_at(tab, to.0, to.1)
-  tab.pointer_up()
-}
 
 fn open_map() -> BrowserTab {
   tab = open_with("Bore: 1 2\nCreek: 3", "Bore: 1\nCreek: 2 3")
