@@ -14,8 +14,8 @@ import ./records { Entry, Head, MobMove, Status, Traits, most_times_missed }
 part paste/lines, paste/totals, paste/headings, paste/columns, paste/no_header, paste/runs
 part paste/untagged
 
-// These have what's special about one list. Each of their checks can be called for any
-// list, and does nothing in the others.
+// These have what's special about one list. The parts above call their `refuse_…` and `doubt_…`
+// checks whatever the list is, and each does nothing outside its own.
 part paste/musters, paste/removals, paste/transfer_rows, paste/mob_rows
 
 // This runs after the last line.

@@ -3,12 +3,12 @@ part of paste
 
 fn Reader.read_without_header(edit self, line: Line, edit names: PaddockNames) {
   if line.values[0].is_empty() and not line.has_tabs() { @refuse_figures(line.filled[..1]) }
-  kept = if ends_in_a_count(line.values) { line.filled.size - 1 } else { line.filled.size }
+  kept = if ends_in_times_missed(line.values) { line.filled.size - 1 } else { line.filled.size }
   @read_by_looks(line, line.filled[..kept], edit names)
 }
 
 // A row of the downloaded herd list ends in its Times missed, which has the looks of an age.
-fn ends_in_a_count(values: [Text]) -> Bool {
+fn ends_in_times_missed(values: [Text]) -> Bool {
   [_, _, _, _, _, status, _, count, ..] = values else return false
   status is "Seen" | "Missing" | "Not mustered"
     and cells.times_missed_of(count) is not none
