@@ -10,8 +10,11 @@ fn refuse_total(text: Str) {
 // `label` starts a line that isn't a header row, such as "Grand total: 45" or "Head, 45".
 fn names_a_count(label: Str) -> Bool {
   name = label.trim().lower_ascii()
-  words = words_of(name.replace("-", " ")).map(first_word)
-  name is "head" | "count" | "tally" or words.any(it => it is "total" | "totals" | "subtotal")
+  if name is "head" | "count" | "tally" { return true }
+
+  // Every line and every tag comes here, so most are let go before they're split into words.
+  if not name.contains("total") { return false }
+  words_of(name.replace("-", " ")).map(first_word).any(it => it is "total" | "totals" | "subtotal")
 }
 
 fn refuse_count(label: Str) {
