@@ -53,7 +53,7 @@ table column_named(name: Str) -> Column {
 
 // It's none unless the line is a header row.
 fn Reader.columns_headed_by(self, line: Line, names: PaddockNames) -> List<Column>? {
-  if cells.is_tag(try line.filled.first()) { return none }
+  if cells.is_tag(line.filled[0]) { return none }
   columns = @columns_named_by(line.values)
   if columns.has(:tag) and not @is_an_animal(line.values, columns, names) { columns } else { none }
 }

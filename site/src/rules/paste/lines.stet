@@ -1,14 +1,14 @@
 // Tells what kind a line is, and passes it to the part that reads that kind.
 part of paste
 
-// `values` has every cell, and `filled` has those that aren't empty.
+// A line that isn't blank. `values` has every cell.
 type Line { text: Str, values: List<Text>, filled: List<Text> }
+  claim @filled == @values.filter(value => not value.is_empty()) and not @filled.is_empty()
 
 // A line with tabs came from a spreadsheet, so its cells are columns and not a typed list.
 fn Line.has_tabs(self) -> Bool { @text.has('\t') }
 
 type Kind =
-  | blank
   | total
   | header_row(List<Column>)
   // "Bore:", which tags or a note may follow
@@ -29,9 +29,9 @@ fn Reader.read_line(edit self, text: Str, edit names: PaddockNames) {
   if @source == :mob_moves { return @read_mob_row(values, names) }
 
   filled = values.filter(value => not value.is_empty())
+  if filled.is_empty() { return }
   line = Line { text, values, filled }
   match @kind_of(line, names) {
-    :blank => {}
     :total => fail Unreadable { message: about_totals }
     :header_row(columns) => @columns = columns
     :heading(title, after_colon) => @read_heading(line, title, after_colon, edit names)
@@ -49,7 +49,7 @@ fn Reader.read_line(edit self, text: Str, edit names: PaddockNames) {
 // Many lines fit more than one kind, and the first that fits wins. Each comment says what a later
 // test would take that line for.
 fn Reader.kind_of(self, line: Line, names: PaddockNames) -> Kind {
-  first = line.filled.first() else return :blank
+  first = line.filled[0]
 
   // "Paddock: 3" would be a heading called Paddock, with animal 3 after it.
   if paddock_labelled(line.filled) is some(name) {

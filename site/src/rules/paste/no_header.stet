@@ -16,6 +16,8 @@ fn ends_in_times_missed(values: [Text]) -> Bool {
 }
 
 fn Reader.read_by_looks(edit self, line: Line, filled: [Text], edit names: PaddockNames) {
+  proved require not filled.is_empty()
+
   if filled is [only] and @may_be_a_numbered_paddock(line, only, names) {
     fail Unreadable {
       message: "“{only}” could be a paddock or an animal. A paddock's name needs a colon, and an animal a comma.",
@@ -27,12 +29,14 @@ fn Reader.read_by_looks(edit self, line: Line, filled: [Text], edit names: Paddo
   match shape {
     :run(tags) => @add_run(tags, edit names)
     :unclear(message) => fail Unreadable { message }
-    :animal_in_words(words) => @read_animal_in_words(filled[0], words, edit names)
+    :animal_in_words(tag, rest) => @read_animal_in_words(filled[0], tag, rest, edit names)
     :animal_in_cells => @read_animal_in_cells(filled, edit names)
   }
 }
 
 fn Reader.read_animal_in_cells(edit self, filled: [Text], edit names: PaddockNames) {
+  proved require not filled.is_empty()
+
   for cell in filled[1..] { @refuse_status(cell) }
   entry = @entry_by_looks(filled, names)
   warning = @warning_if_paddock_is_a_tag(entry, names)
@@ -40,12 +44,18 @@ fn Reader.read_animal_in_cells(edit self, filled: [Text], edit names: PaddockNam
   if warning is some(message) { @report(message) }
 }
 
-fn Reader.read_animal_in_words(edit self, text: Str, words: [Text], edit names: PaddockNames) {
+fn Reader.read_animal_in_words(
+  edit self,
+  text: Str,
+  tag: Text,
+  rest: [Text],
+  edit names: PaddockNames,
+) {
   // Only a comma can say where a paddock's name ends.
   if @lacks_a_heading() { fail Unreadable { message: about_commas(text) } }
-  @refuse_number_and_words(text, words[0])
-  @refuse_final_status(words[1..])
-  @add(@entry_by_looks([words[0]] + phrases_of(words[1..]), names), edit names)
+  @refuse_number_and_words(text, tag)
+  @refuse_final_status(rest)
+  @add(@entry_by_looks([tag] + phrases_of(rest), names), edit names)
 }
 
 fn about_commas(text: Str) -> Text {

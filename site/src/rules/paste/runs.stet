@@ -7,7 +7,7 @@ type Shape =
   // It could be a run, so reading it as one animal might lose the others.
   | unclear(message: Text)
   // "101 cow 3y"
-  | animal_in_words(List<Text>)
+  | animal_in_words(tag: Text, rest: List<Text>)
   // "101, cow, 3y"
   | animal_in_cells
 
@@ -43,7 +43,7 @@ fn Reader.shape_of_words(self, text: Str) -> Shape {
     return :unclear(about_commas(text))
   }
 
-  :animal_in_words(words)
+  :animal_in_words(words[0], words[1..])
 }
 
 fn Reader.shape_of_cells(self, line: Line, filled: [Text], names: PaddockNames) -> Shape {

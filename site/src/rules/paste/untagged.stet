@@ -4,7 +4,7 @@ part of paste
 // The rest of a first cell that starts with "no tag". Below a header row, the columns say what each
 // cell is, unless this one is alone where a heading could be.
 fn Reader.untagged_description(self, line: Line) -> Text? {
-  description = try cells.after_no_tag(try line.filled.first())
+  description = try cells.after_no_tag(line.filled[0])
   is_alone = line.filled.size == 1 and @is_in_a_headings_column(line)
   if @columns is none or is_alone { description } else { none }
 }
